@@ -1,0 +1,57 @@
+// What a restaurant serves, and what may be changed about each dish.
+import unicode
+
+pub table Action | sign: Str {
+  remove         | "-"
+  add            | "+"
+  extra          | "++"
+  choose         | ""
+}
+
+// What a server writes about a dish, such as `-on` or `mr`.
+pub data Modifier { action: Action, code: Text }
+
+pub fn Modifier.written(self) -> Text { "{@action.sign}{@code}" }
+
+// One way for a part of a dish to be, such as "without onion" or "medium rare".
+pub data Setting {
+  modifier: Modifier,
+  name: Text,
+  station: Text,
+  lead: Text = "",  // The word that comes before an option's name in speech, as in "on rye".
+}
+
+// A part of a dish that has exactly one setting on each plate. It's either a choice, or an
+// ingredient, whose settings are without it, with it and with extra. A slot that has no standard
+// setting is a required choice.
+pub data Slot { name: Text, settings: List<Setting>, standard: Setting? }
+
+pub fn Slot.has(self, modifier: Modifier) -> Bool {
+  @settings.any(setting => setting.modifier == modifier)
+}
+
+pub data Dish { code: Text, name: Text, plural: Text, station: Text, slots: List<Slot> }
+
+pub fn Dish.slot_for(self, modifier: Modifier) -> read Slot? {
+  @slots.first_where(slot => slot.has(modifier))
+}
+
+pub fn Dish.allows(self, modifier: Modifier) -> Bool { @slots.any(slot => slot.has(modifier)) }
+
+pub data Menu {
+  stations: List<Text>,
+  dishes: List<Dish>,
+  allergies: Map<Text, Text>,  // From a code to what the guest is allergic to.
+}
+
+pub fn Menu.dish(self, code: Str) -> read Dish? { @dishes.first_where(dish => dish.code == code) }
+
+// Words of the shorthand itself, which can't be codes.
+pub table Keyword | action: Action {
+  no              | :remove
+  add             | :add
+  extra           | :extra
+  sub             | :choose
+}
+
+pub fn is_code_char(char: Char) -> Bool { unicode.is_letter(char) or char.is_digit() }

@@ -1,0 +1,159 @@
+// Reads a menu file, such as diner.menu, and checks that its parts fit together.
+import unicode
+import ./menu { Action, Dish, Keyword, Menu, Modifier, Setting, Slot, is_code_char }
+import ./menu_sections { Entry, Section }
+
+// An ingredient or an option. If it has no station, it's made where its dish is.
+type Food { code: Text, name: Text, station: Text? }
+type Choice { name: Text, lead: Text, options: List<Food> }
+
+// All that a dish can refer to.
+type Stock { stations: List<Text>, ingredients: List<Food> = [], choices: List<Choice> = [] }
+
+pub fn parse(text: Str) -> Menu {
+  sections = menu_sections.split(text)
+  var stock = Stock { stations: read_stations(sections[0]) }, allergies = Map<Text, Text>()
+  for section in sections[1..] {
+    match (section.kind[..], section.name.is_empty()) {
+      ("ingredients", true) => stock.ingredients = section.entries.map(entry => stock.food(entry))
+      ("choice", false) => stock.choices.push(stock.choice(section))
+      ("allergies", true) => for entry in section.entries {
+        check_code(entry.key, entry.line_number)
+        allergies[entry.key] = unicode.lower(entry.value)
+      }
+      ("dish", false) => {}
+      else =>
+        fail section.error("expected [ingredients], [choice NAME], [allergies] or [dish CODE]")
+    }
+  }
+
+  dishes = sections.filter(section => section.kind == "dish").map(section => stock.dish(section))
+  if dishes.is_empty() { fail sections[0].error("the menu has no dish") }
+  Menu { stations: stock.stations, dishes, allergies }
+}
+
+fn check_code(code: Str, line_number: Int) {
+  chars = code.char_list()
+  if not chars.all(char => is_code_char(char)) or chars.first()?.is_digit() != false {
+    message = "the code \"{code}\" has to be a letter, and then letters or digits"
+    fail menu_sections.MenuError { line_number, message }
+  }
+
+  if Keyword.from_name(code) is not none {
+    message = "\"{code}\" is a word of the shorthand, so it can't be a code"
+    fail menu_sections.MenuError { line_number, message }
+  }
+}
+
+fn read_stations(top: Section) -> List<Text> {
+  top.allow_only(["stations"])
+  entry = top.required("stations")
+  var stations = List<Text>()
+  for part in entry.value.split(',') {
+    name = part.trim()
+    if name.is_empty() or stations.any(other => unicode.equals_no_case(other, name)) {
+      fail entry.error("each station needs a name of its own")
+    }
+
+    stations.push(name)
+  }
+
+  stations
+}
+
+fn Stock.station(self, name: Str, entry: Entry) -> Text {
+  @stations.first_where(station => unicode.equals_no_case(station, name))
+    else fail entry.error("\"{name}\" isn't one of the stations")
+}
+
+// Reads `ff = fries @ Fryer`.
+fn Stock.food(self, entry: Entry) -> Food {
+  check_code(entry.key, entry.line_number)
+  (name, place) = entry.value.cut('@')
+  if name.is_blank() { fail entry.error("\"{entry.key}\" needs a name") }
+  Food { code: entry.key, name: name.trim(), station: place.map(at => @station(at.trim(), entry)) }
+}
+
+fn Stock.choice(self, section: Section) -> Choice {
+  options = section.entries.filter(entry => entry.key != "read as").map(entry => @food(entry))
+  if options.is_empty() { fail section.error("the choice has no options") }
+  Choice { name: section.name, lead: section.entry("read as")?.value else "", options }
+}
+
+fn Stock.dish(self, section: Section) -> Dish {
+  check_code(section.name, section.line_number)
+  section.allow_only(["name", "plural", "station", "comes with", "may add", "choose"])
+  name = section.required("name").value
+  station = section.required("station")
+  var dish = Dish {
+    code: section.name,
+    name,
+    plural: section.entry("plural")?.value else "{name}s",
+    station: @station(station.value, station),
+    slots: [],
+  }
+
+  if section.entry("choose") is some(entry) {
+    for part in unicode.lower(entry.value).split(',') {
+      add_slot(edit dish, @choice_slot(part, dish.station, entry), entry)
+    }
+  }
+
+  for (key, standard) in [("comes with", Action.add), ("may add", Action.remove)] {
+    entry = section.entry(key) else continue
+    for code in unicode.lower(entry.value).replace(",", " ").words() {
+      food = @ingredients.first_where(each_food => each_food.code == code)
+        else fail entry.error("\"{code}\" isn't one of the ingredients")
+      add_slot(edit dish, ingredient_slot(food, standard, dish.station), entry)
+    }
+  }
+
+  dish
+}
+
+// A modifier has to mean one thing on a dish, though it may mean another on the next dish.
+fn add_slot(edit dish: Dish, take slot: Slot, entry: Entry) {
+  if slot.settings.first_where(setting => dish.allows(setting.modifier)) is some(repeated) {
+    fail entry.error("this dish has \"{repeated.modifier.code}\" twice")
+  }
+
+  dish.slots.push(slot)
+}
+
+// Reads `temperature`, which is required, or `side (ff)`, which has a standard option.
+fn Stock.choice_slot(self, text: Str, dish_station: Str, entry: Entry) -> Slot {
+  (name, rest) = text.cut('(')
+  choice = @choices.first_where(each_choice => each_choice.name == name.trim())
+    else fail entry.error("there's no [choice {name.trim()}]")
+  settings = choice.options.map(food => Setting {
+    modifier: Modifier { action: :choose, code: food.code },
+    name: food.name,
+    station: food.station else dish_station,
+    lead: choice.lead,
+  })
+
+  some(standard_text) = rest else return Slot { name: choice.name, settings, standard: none }
+  code = standard_text.trim().strip_suffix(")") else fail entry.error("a \")\" is missing")
+  standard: Setting = settings.first_where(setting => setting.modifier.code == code.trim())
+    else fail entry.error("\"{code.trim()}\" isn't an option of [choice {choice.name}]")
+  Slot { name: choice.name, settings, standard }
+}
+
+fn ingredient_slot(food: Food, standard: Action, dish_station: Str) -> Slot {
+  Slot {
+    name: food.name,
+    settings: [Action.remove, Action.add, Action.extra].map(
+      action => food.setting(action, dish_station)
+    ),
+    standard: food.setting(standard, dish_station),
+  }
+}
+
+// An ingredient that's left off gives its own station nothing to do.
+fn Food.setting(self, action: Action, dish_station: Str) -> Setting {
+  Setting {
+    modifier: Modifier { action, code: @code },
+    name: @name,
+    station: if action is :remove { dish_station } else { @station else dish_station },
+  }
+}
