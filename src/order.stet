@@ -1,0 +1,75 @@
+// A finished order, in a form that doesn't depend on how it was written.
+import ./menu { Dish, Menu, Setting }
+import ./plates { Item, Plate, Portion, is_on_menu, total }
+
+// All the plates of one dish, with the largest portion first.
+pub data Batch { dish: Dish, portions: List<Portion> }
+
+pub fn Batch.quantity(self) -> Int { @portions.sum(portion => Int(portion.count)) }
+
+// The plate's required choices, and whatever else isn't as the dish comes.
+pub fn Batch.changes(self, plate: Plate) -> List<Setting> {
+  plate.settings.filter(setting => not @dish.slots.any(slot => slot.standard == setting))
+}
+
+// The batches are in the menu's order.
+pub data Order { table_name: Text?, batches: List<Batch> }
+
+// The batch has as many plates as were ordered of its dish. The menu allows each of them, and no
+// two of its portions are alike.
+spec fn is_sound(batch: Batch, items: [Item]) -> Bool {
+  total(batch.portions) == ordered(batch.dish, items)
+    and every portion in batch.portions { is_on_menu(portion.plate, batch.dish) }
+    and every i in 0..batch.portions.size {
+      every j in 0..i { batch.portions[i].plate != batch.portions[j].plate }
+    }
+}
+
+spec fn ordered(dish: Dish, items: [Item]) -> Int {
+  items.sum(item => if item.dish == dish { Int(item.quantity) } else { 0 })
+}
+
+fn make_batch(dish: Dish, items: [Item]) -> Batch? {
+  claim if result is some(batch) { batch.dish == dish and is_sound(batch, items) }
+
+  var portions = List<Portion>()
+  for item in items {
+    if item.dish == dish { portions.append(try item.split()) }
+  }
+
+  batch = Batch { dish, portions: plates.combine(portions) }
+  sorted = batch.portions.sorted_by(
+    portion => (
+      -portion.count,
+      portion.plate.allergies,
+      batch.changes(portion.plate).map(setting => setting.modifier.written()),
+    )
+  )
+  Batch { dish, portions: sorted }
+}
+
+// Returns none if one of the items can't be split into plates.
+pub fn gather(menu: Menu, items: [Item]) -> List<Batch>? {
+  claim if result is some(batches) {
+    every item in items { batches.any(batch => batch.dish == item.dish) }
+  }
+
+  claim if result is some(batches) {
+    every batch in batches { is_sound(batch, items) }
+  }
+
+  claim if result is some(batches) {
+    every i in 0..batches.size {
+      every j in 0..i { batches[i].dish != batches[j].dish }
+    }
+  }
+
+  var batches = List<Batch>()
+  for item in items {
+    if not batches.any(batch => batch.dish == item.dish) {
+      batches.push(try make_batch(item.dish, items))
+    }
+  }
+
+  batches.sorted_by(batch => menu.dishes.find(batch.dish) else panic("the dish is on the menu"))
+}
