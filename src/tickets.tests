@@ -1,0 +1,65 @@
+import ./menu { Action, Modifier }
+import ./order as orders
+import ./plates { Count, Item, Wishes }
+import ./samples
+
+fn item(quantity: Count, code: Str, wanted: [(Action, Str)], allergies: List<Text> = []) -> Item {
+  modifiers = wanted.map(((action, name)) => Modifier { action, code: name })
+  Item { dish: samples.dish(code), quantity, shared: Wishes { modifiers, allergies } }
+}
+
+fn printed(items: [Item], table_name: Text? = none) -> Text {
+  diner = samples.diner()
+  batches = orders.gather(diner, items) else panic("the items are complete")
+  rows(diner.stations, Order { table_name, batches }).join("\n")
+}
+
+test "each station gets its part of a plate, with the plate's allergies" {
+  expect printed([
+    item(2, "bgr", [(:choose, "mr"), (:remove, "on"), (:extra, "pk"), (:extra, "bac")]),
+    item(1, "bgr", [(:choose, "wd"), (:choose, "sal"), (:add, "ch")], ["nuts", "egg"]),
+  ]) == """
+    == GRILL =======================
+    A  2 x BURGER
+         medium rare
+         fries (from Fryer)
+         NO onion
+         EXTRA pickles
+         ADD EXTRA bacon
+    B  1 x BURGER
+         *** ALLERGY: EGG ***
+         *** ALLERGY: NUTS ***
+         well done
+         SUB salad for fries (from Pantry)
+         ADD cheese
+
+    == FRYER =======================
+    A  2 x FRIES
+         for burger (Grill)
+
+    == PANTRY ======================
+    B  1 x SALAD
+         *** ALLERGY: EGG ***
+         *** ALLERGY: NUTS ***
+         for burger (Grill)
+
+    """
+}
+
+test "an ingredient brings in its own station only when it's on the plate" {
+  expect printed([item(1, "cae", [(:extra, "chk")], ["dairy"]), item(3, "cae", [])], "12") == """
+    == GRILL / TABLE 12 ============
+    B  1 x EXTRA GRILLED CHICKEN
+         *** ALLERGY: DAIRY ***
+         for Caesar salad (Pantry)
+
+    == PANTRY / TABLE 12 ===========
+    A  3 x CAESAR SALAD
+    B  1 x CAESAR SALAD
+         *** ALLERGY: DAIRY ***
+         ADD EXTRA grilled chicken (from Grill)
+
+    """
+}
+
+expect [0, 25, 26, 701, 702].map(index => letter(index)) == ["A", "Z", "AA", "ZZ", "AAA"]
