@@ -1,0 +1,118 @@
+// Cuts an order line into its words and signs. Case and spacing make no difference.
+import unicode
+import ./menu { Action, Keyword, Modifier, is_code_char }
+import ./plates { Count }
+import ./question { Question, Span }
+
+pub type Kind =
+  | number(Count)
+  | word(Text)          // A dish or an option, which only the menu can tell apart.
+  | modifier(Modifier)  // `-on`, `no on` or `sub sal`
+  | allergy(Text)
+  | table_name(Text)
+  | open
+  | close
+  | comma
+
+pub data Token { kind: Kind, span: Span }
+
+type Scanner { line: Str, at: Size = 0, token_start: Size = 0 }
+
+pub fn split(line: Str) -> List<Token> {
+  var scanner = Scanner { line }, tokens = List<Token>(), sum_of_numbers = 0
+  loop {
+    scanner.skip_spaces()
+    scanner.token_start = scanner.at
+    kind = scanner.next_kind() else return tokens
+
+    // Since all of the line's numbers fit in one sum, so does any count of plates made from them.
+    // A word may be a dish, which counts as one.
+    sum_of_numbers = sum_of_numbers.checked_add(if kind is :number(n) { Int(n) } else { 1 })
+      else fail scanner.problem("That's too many plates to count.")
+    tokens.push(Token { kind, span: scanner.span() })
+  }
+}
+
+fn Scanner.span(self) -> Span { Span { start: @token_start, end: @at } }
+
+fn Scanner.problem(self, text: Str) -> Question { Question { span: @span(), text } }
+
+fn Scanner.take_while(edit self, is_wanted: fn(Char) -> Bool) -> Text {
+  (run, _) = unicode.split_prefix_where(@line[@at..], is_wanted)
+  @at += run.size
+  run
+}
+
+fn Scanner.skip_spaces(edit self) { _ = @take_while(char => char.is_space()) }
+
+fn Scanner.skip(edit self, sign: Str) -> Bool {
+  if not @line[@at..].starts_with(sign) { return false }
+  @at += sign.size
+  true
+}
+
+fn Scanner.word(edit self) -> Text { unicode.lower(@take_while(char => is_code_char(char))) }
+
+fn Scanner.next_kind(edit self) -> Kind? {
+  var rest = @line[@at..]
+  first = try rest.next_char()
+  if first.is_digit() { return :number(@number()) }
+  if is_code_char(first) {
+    word = @word()
+    keyword = Keyword.from_name(word) else return :word(word)
+    return :modifier(@modifier(keyword.action))
+  }
+
+  @at += first.utf8_size()
+  match first {
+    '(' => :open
+    ')' => :close
+    ',' | ';' => :comma
+    '-' => :modifier(@modifier(:remove))
+    '+' => :modifier(@modifier(if @skip("+") { :extra } else { :add }))
+    '!' => :allergy(@allergy())
+    '#' => :table_name(@table_name())
+    else => fail @problem("This sign isn't part of the shorthand.")
+  }
+}
+
+fn Scanner.number(edit self) -> Count {
+  number = @take_while(char => char.is_digit()).to_int()
+    else fail @problem("That's too many plates to count.")
+  Count.of(number) else fail @problem("A quantity has to be 1 or more.")
+}
+
+fn Scanner.modifier(edit self, action: Action) -> Modifier {
+  missing = @problem("A code has to follow this, as in \"-on\" or \"sub sal\".")
+  @skip_spaces()
+  code = @word()
+  if code.is_empty() { fail missing }
+  Modifier { action, code }
+}
+
+// No space may follow the `!`, or `nut! mr` would be an allergy to "mr".
+fn Scanner.allergy(edit self) -> Text {
+  name = if @skip("\"") { @quoted() } else { @word() }
+  if name.is_empty() {
+    fail @problem(
+      "What's the allergy? Write it right after the \"!\", as in !nut or !\"sea bass\"."
+    )
+  }
+
+  name
+}
+
+fn Scanner.quoted(edit self) -> Text {
+  text = @take_while(char => char != '"' and not char.is_unsafe_to_print())
+  if not @skip("\"") { fail @problem("The closing quote is missing.") }
+  unicode.lower(unicode.words(text).join(" "))
+}
+
+fn Scanner.table_name(edit self) -> Text {
+  name = @word()
+  if name.is_empty() {
+    fail @problem("Which table? Write it right after the \"#\", as in #12.")
+  }
+
+  name
+}

@@ -1,0 +1,59 @@
+fn kinds(line: Str) -> List<Kind> { split(line).map(token => token.kind) }
+
+fn change(action: Action, code: Str) -> Kind { :modifier(Modifier { action, code }) }
+
+fn questioned_part(line: Str) -> Text {
+  _ = split(line) catch question { return question.span.of_line(line) }
+  "nothing"
+}
+
+test "the spec's line, however it's spaced or spelled" {
+  line = each(
+    "3 bgr mr -on (1 +ch sub sal)",
+    "3BGR\tMr-on(1+ch SUB  sal)",
+    "3 bgr mr no on ( 1 add ch sub sal )",
+  )
+  expect kinds(line) == [
+    :number(3),
+    :word("bgr"),
+    :word("mr"),
+    change(:remove, "on"),
+    :open,
+    :number(1),
+    change(:add, "ch"),
+    change(:choose, "sal"),
+    :close,
+  ]
+}
+
+test "tables, extras and allergies" {
+  expect kinds("#B4 ++pk extra on; !Nut!\" Sea  bass\" !céleri") == [
+    :table_name("b4"),
+    change(:extra, "pk"),
+    change(:extra, "on"),
+    :comma,
+    :allergy("nut"),
+    :allergy("sea bass"),
+    :allergy("céleri"),
+  ]
+}
+
+test "what can't be read is pointed out" {
+  for (line, part) in [
+    ("0 bgr", "0"),
+    ("1.5 bgr", "."),
+    ("bgr –on", "–"),
+    ("bgr sub (1)", "sub"),
+    ("bgr +++ch", "++"),
+    ("bgr nut! mr", "!"),
+    ("bgr !\"\"", "!\"\""),
+    ("bgr !\"sea bass", "!\"sea bass"),
+    ("# 12", "#"),
+    ("9223372036854775808 bgr", "9223372036854775808"),
+    ("5000000000000000000 bgr 5000000000000000001 bgr", "5000000000000000001"),
+  ] {
+    expect questioned_part(line) == part
+  }
+}
+
+test "any text is read or questioned" (line: Text) { _ = questioned_part(line) }
