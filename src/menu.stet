@@ -38,13 +38,20 @@ pub fn Dish.slot_for(self, modifier: Modifier) -> read Slot? {
 
 pub fn Dish.allows(self, modifier: Modifier) -> Bool { @slots.any(slot => slot.has(modifier)) }
 
+// Returns "the burger" or "the 3 burgers".
+pub fn Dish.the(self, count: Int) -> Text {
+  if count == 1 { "the {@name}" } else { "the {count} {@plural}" }
+}
+
 pub data Menu {
   stations: List<Text>,
   dishes: List<Dish>,
-  allergies: Map<Text, Text>,  // From a code to what the guest is allergic to.
+  allergies: Map<Text, Text>,  // What each code means after a `!`, in lower case.
 }
 
 pub fn Menu.dish(self, code: Str) -> read Dish? { @dishes.first_where(dish => dish.code == code) }
+
+pub fn Menu.knows(self, modifier: Modifier) -> Bool { @dishes.any(dish => dish.allows(modifier)) }
 
 // Words of the shorthand itself, which can't be codes.
 pub table Keyword | action: Action {

@@ -27,6 +27,11 @@ pub fn parse(text: Str) -> Menu {
     }
   }
 
+  // A guest can be allergic to any ingredient.
+  for food in stock.ingredients {
+    if not allergies.has(food.code) { allergies[food.code] = unicode.lower(food.name) }
+  }
+
   dishes = sections.filter(section => section.kind == "dish").map(section => stock.dish(section))
   if dishes.is_empty() { fail sections[0].error("the menu has no dish") }
   Menu { stations: stock.stations, dishes, allergies }

@@ -1,6 +1,7 @@
-// The sample menu, for the other tests.
+// The sample menu and a few helpers, for the other tests.
 import ./menu { Dish, Menu }
 import ./menu_file
+import ./question { Question }
 
 pub const diner_file: [u8] = embed "../diner.menu"
 
@@ -9,3 +10,9 @@ pub fn diner() -> Menu {
 }
 
 pub fn dish(code: Str) -> Dish { diner().dish(code) else panic("the diner has no {code}") }
+
+// The part in question, the question, and the line that each answer leads to.
+pub fn summary(question: Question, line: Str) -> Text {
+  outcomes = question.answers.map(answer => " | {answer.apply(line)}")
+  "[{question.span.of_line(line)}] {question.text}{outcomes.join("")}"
+}

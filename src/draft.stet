@@ -1,0 +1,207 @@
+// Finds the dishes and subgroups of an order line, and notes where each modifier was written.
+// Which dish a modifier belongs to is decided later, in attach.stet.
+import ./menu { Dish, Menu, Modifier }
+import ./plates { Count }
+import ./question { Answer, Question, Span, leave_out }
+import ./tokens { Token }
+
+pub type Wish = modifier(Modifier) | allergy(Text)
+
+// Commas cut a line into clauses, which are numbered from 0.
+pub data Mark { wish: Wish, span: Span, clause: Int }
+
+// The span starts at the count, and leaves out the parentheses.
+pub data Group { count: Count, count_span: Span?, span: Span, marks: List<Mark> = [] }
+
+// A dish with all that was written after it. Its head is the quantity and the code.
+pub data Entry {
+  dish: Dish,
+  quantity: Count,
+  head: Span,
+  clause: Int,
+  marks: List<Mark> = [],
+  groups: List<Group> = [],
+}
+
+pub fn Entry.the(self) -> Text { @dish.the(@quantity) }
+
+// The loose marks are those that come before the first dish of their clause.
+pub data Draft { table_name: Text? = none, entries: List<Entry> = [], loose: List<Mark> = [] }
+
+type Parser {
+  menu: read Menu,
+  tokens: [Token],
+  at: Size = 0,
+  clause: Int = 0,
+  draft: Draft = Draft {},
+}
+
+pub fn parse(menu: Menu, line: Str) -> Draft {
+  all_tokens = tokens.split(line)
+  var parser = Parser { menu, tokens: all_tokens }
+  while parser.next() is some(token) { parser.read_token(token) }
+
+  if parser.draft.entries.is_empty() {
+    fail Question { span: Span { start: 0, end: line.size }, text: "There's no dish on this line." }
+  }
+
+  for entry in parser.draft.entries { check_counts(entry) }
+  parser.draft
+}
+
+fn Parser.next(edit self) -> Token? {
+  token: Token = try @tokens.get(@at)
+  @at += 1
+  token
+}
+
+// The position of the dish that's being written, if this clause has one yet.
+fn Parser.current(self) -> Int? {
+  if @draft.entries.last()?.clause == @clause { @draft.entries.size - 1 } else { none }
+}
+
+fn Parser.read_token(edit self, token: Token) {
+  span = token.span
+  match token.kind {
+    :number(quantity) => @read_counted_dish(quantity, span)
+    :word(code) if @menu.dish(code) is some(dish) and not @is_option(code, span) => {
+      @draft.entries.push(Entry { dish, quantity: 1, head: span, clause: @clause })
+    }
+    :word(_) | :modifier(_) | :allergy(_) => {
+      mark = @mark(token)
+      if @current() is some(at) {
+        @draft.entries[at].marks.push(mark)
+      } else {
+        @draft.loose.push(mark)
+      }
+    }
+    :table_name(name) => {
+      if @draft.table_name is some(earlier) and earlier != name {
+        fail Question { span, text: "This order already has a table.", answers: [leave_out(span)] }
+      }
+
+      @draft.table_name = name
+    }
+    :open => @read_groups(span)
+    :close => fail Question { span, text: "This \")\" has no \"(\" before it." }
+    :comma => @clause += 1
+  }
+}
+
+fn Parser.read_counted_dish(edit self, quantity: Count, span: Span) {
+  some(Token { kind: :word(code), span: code_span }) = @next() else fail lone_number(span)
+  dish = @menu.dish(code) else {
+    if @menu.knows(Modifier { action: :choose, code }) { fail lone_number(span) }
+    fail Question { span: code_span, text: "The menu has no such dish." }
+  }
+
+  @draft.entries.push(Entry { dish, quantity, head: span.through(code_span), clause: @clause })
+}
+
+fn lone_number(span: Span) -> Question {
+  Question {
+    span,
+    text: "A dish has to follow this number. For some of a dish's plates, write it as in \"3 bgr (1 +ch)\".",
+  }
+}
+
+// Decides about a bare code that names a dish, and may also be an option, as fries are.
+fn Parser.is_option(self, code: Str, span: Span) -> Bool {
+  option = Modifier { action: :choose, code }
+  entry = @draft.entries.last_where(entry => entry.clause == @clause and entry.dish.allows(option))
+    else return false
+  slot = entry.dish.slot_for(option) else panic("the dish allows the option")
+  is_chosen = (entry.marks + entry.groups.flat_map(group => group.marks)).any(
+    mark => mark.wish is :modifier(modifier) and slot.has(modifier)
+  )
+  if slot.standard is none and not is_chosen and @draft.entries.last()?.head == entry.head {
+    return true
+  }
+
+  fail Question {
+    span,
+    text: "Is this the {slot.name} for {entry.the()}, or a dish of its own?",
+    answers: [
+      Answer { label: "The {slot.name}", edits: [span.erase(), entry.head.append("sub {code}")] },
+      Answer { label: "A dish of its own", edits: [span.prepend("1")] },
+    ],
+  }
+}
+
+fn Parser.mark(self, token: Token) -> Mark {
+  span = token.span
+  wish: Wish = match token.kind {
+    :word(code) => :modifier(Modifier { action: :choose, code })
+    :modifier(modifier) => :modifier(modifier)
+    // An allergy that the menu doesn't list is passed on as it's written.
+    :allergy(code) => :allergy(@menu.allergies.get(code) else code)
+    else => fail Question { span, text: "This can't stand inside parentheses." }
+  }
+
+  if wish is :modifier(modifier) and not @menu.knows(modifier) {
+    if token.kind is :word(code) and @menu.dish(code) is not none {
+      fail Question { span, text: "A dish can't stand inside parentheses." }
+    }
+
+    fail Question { span, text: "No dish on the menu takes this.", answers: [leave_out(span)] }
+  }
+
+  Mark { wish, span, clause: @clause }
+}
+
+// Reads up to the closing parenthesis. Each number starts a subgroup, as in `(1 mr, 2 wd)`.
+fn Parser.read_groups(edit self, open: Span) {
+  at = @current() else fail Question { span: open, text: "A dish has to come before this \"(\"." }
+  var groups = List<Group>()
+  loop {
+    token = @next() else fail Question { span: open, text: "This \"(\" is never closed." }
+    match token.kind {
+      :close => break
+      :comma => {}
+      :number(count) => groups.push(Group { count, count_span: token.span, span: token.span })
+      else => {
+        if groups.is_empty() {
+          groups.push(Group { count: 1, count_span: none, span: token.span })
+        }
+
+        edit group = groups[groups.size - 1]
+        group.marks.push(@mark(token))
+        group.span = group.span.through(token.span)
+      }
+    }
+  }
+
+  @draft.entries[at].groups.append(groups)
+}
+
+// A longer list of counts would be slower to read than the line is to retype.
+const most_counts_offered = 9
+
+fn check_counts(entry: Entry) {
+  named = entry.groups.sum(group => Int(group.count))
+  if entry.quantity > 1
+      and entry.groups.first_where(group => group.count_span is none) is some(group) {
+    most = (entry.quantity - named + 1).clamp(1, most_counts_offered)
+    fail Question {
+      span: group.span,
+      text: "How many of {entry.the()} is this for?",
+      answers: List.filled_by(most, at => Answer {
+        label: "{at + 1} of them",
+        edits: [group.span.prepend("{at + 1}")],
+      }),
+    }
+  }
+
+  if named > entry.quantity {
+    fail Question {
+      span: entry.head,
+      text: "The subgroups add up to {named} plates, but the quantity is {entry.quantity}.",
+      answers: [
+        Answer {
+          label: "Make it {named} {entry.dish.plural}",
+          edits: [entry.head.replace("{named} {entry.dish.code}")],
+        },
+      ],
+    }
+  }
+}

@@ -1,0 +1,71 @@
+import ./samples
+
+fn marks_text(marks: [Mark]) -> Text {
+  marks
+    .map(mark => match mark.wish {
+      :modifier(modifier) => " {modifier.written()}"
+      :allergy(name) => " !{name}"
+    })
+    .join("")
+}
+
+// The draft's dishes, or else its question.
+fn outline(line: Str) -> Text {
+  draft = parse(samples.diner(), line) catch question { return samples.summary(question, line) }
+  draft.entries
+    .map(entry => {
+      groups = entry.groups.map(group => " ({group.count}{marks_text(group.marks)})")
+      "{entry.quantity} {entry.dish.code}{marks_text(entry.marks)}{groups.join("")}"
+    })
+    .join(" / ")
+}
+
+test "dishes, subgroups and what's written after them" {
+  expect outline("3 bgr mr -on (1 +ch sub sal) cola") == "3 bgr mr -on (1 +ch sal) / 1 cola"
+  expect outline("4 bgr (1 mr, sal, 2 wd) () (1) -on") == "4 bgr -on (1 mr sal) (2 wd) (1)"
+  expect outline("bgr (+ch) !nut !on !kiwi") == "1 bgr !nuts !onion !kiwi (1 +ch)"
+}
+
+test "the table, and marks that come before any dish" {
+  draft = parse(samples.diner(), "#12 mr bgr, -ice cola #12")
+  expect draft.table_name == "12"
+  expect draft.loose.map(mark => mark.clause) == [0, 1]
+  expect outline("#1 cola #2") == "[#2] This order already has a table. | #1 cola"
+}
+
+test "a code that's both a dish and an option is questioned, unless its place decides" {
+  expect outline("bgr mr sal")
+    == "[sal] Is this the side for the burger, or a dish of its own? | bgr sub sal mr | bgr mr 1 sal"
+  expect outline(each("bgr mr, ff", "bgr mr 1 ff")) == "1 bgr mr / 1 ff"
+  expect outline("cola ff") == "1 cola / 1 ff"
+  expect outline("stk mr ff") == "1 stk mr ff"
+  expect outline(each("stk sal ff", "stk (1 sal) ff", "stk cola ff"))
+    .starts_with("[ff] Is this the side")
+}
+
+test "subgroups need counts that fit the quantity" {
+  expect outline("3 bgr (2 +ch) (2 +bac)")
+    == "[3 bgr] The subgroups add up to 4 plates, but the quantity is 3. | 4 bgr (2 +ch) (2 +bac)"
+  expect outline("3 bgr (+ch) (1 wd)")
+    == "[+ch] How many of the 3 burgers is this for? | 3 bgr (1 +ch) (1 wd) | 3 bgr (2 +ch) (1 wd)"
+}
+
+test "a line that's malformed has to be typed again" {
+  for (line, start) in [
+    ("", "[] There's no dish"),
+    ("!nut", "[!nut] There's no dish"),
+    ("3 bgr 1 +ch", "[1] A dish has to follow"),
+    ("3 bgr 1 mr", "[1] A dish has to follow"),
+    ("bgr 2", "[2] A dish has to follow"),
+    ("2 pizza", "[pizza] The menu has no such dish."),
+    ("bgr, (1 +ch)", "[(] A dish has to come before"),
+    ("bgr (1 +ch", "[(] This \"(\" is never closed."),
+    ("bgr +ch)", "[)] This \")\" has no"),
+    ("3 bgr (2 +ch (1 wd))", "[(] This can't stand inside"),
+    ("3 bgr (1 cola)", "[cola] A dish can't stand inside"),
+  ] {
+    expect outline(line).starts_with(start) and not outline(line).contains("|")
+  }
+}
+
+expect outline("bgr +truffle mr") == "[+truffle] No dish on the menu takes this. | bgr mr"
