@@ -2,8 +2,8 @@
 
 ## Open questions about the spec
 - **How far may a modifier travel without a question?** In `bgr mr cola -on`, the cola can't take
-  `-on`. It goes to the burger, with a note, because that's the only dish on the line that can take
-  it and no comma lies between them. With two such dishes, or across a comma, the server is asked.
+  `-on`. It goes to the burger, with a note, because that's the only dish between the same commas
+  that can take it. With two such dishes, or across a comma, the server is asked.
 - **Can subgroups overlap?** They can't: `3 bgr mr (1 +ch) (1 +bac)` is three different burgers.
   Plates that no subgroup names get just the modifiers outside the parentheses.
 - **Should an allergy be checked against the ingredients?** It isn't. The menu doesn't say what

@@ -53,6 +53,12 @@ pub fn Menu.dish(self, code: Str) -> read Dish? { @dishes.first_where(dish => di
 
 pub fn Menu.knows(self, modifier: Modifier) -> Bool { @dishes.any(dish => dish.allows(modifier)) }
 
+// How to write a modifier so that it can't be taken for a dish.
+pub fn Menu.spell(self, modifier: Modifier) -> Text {
+  is_ambiguous = modifier.action is :choose and @dish(modifier.code) is not none
+  if is_ambiguous { "sub {modifier.code}" } else { modifier.written() }
+}
+
 // Words of the shorthand itself, which can't be codes.
 pub table Keyword | action: Action {
   no              | :remove

@@ -1,0 +1,65 @@
+import ./draft as drafts
+import ./samples
+
+fn written(all_placed: [Placed]) -> Text {
+  all_placed.map(placed => " {placed.modifier.written()}").join("")
+}
+
+// Each dish with its modifiers, and then the notes, or else the question.
+fn outcome(line: Str) -> Text {
+  diner = samples.diner()
+  parsed = drafts.parse(diner, line) catch question { panic("{question.text}") }
+  attached = modifiers(diner, parsed) catch question { return samples.summary(question, line) }
+  var parts = List<Text>()
+  for at, placement in attached.placements {
+    groups = placement.groups.map(own => " ({written(own).trim()})").join("")
+    parts.push("{parsed.entries[at].dish.code}{written(placement.shared)}{groups}")
+  }
+
+  (parts + attached.notes).join(" / ")
+}
+
+test "a modifier belongs to the dish that it follows" {
+  expect outcome("bgr mr club -tom") == "bgr mr / club -tom"
+  expect outcome("3 bgr mr -on (1 wd +on) +ch sub ff") == "bgr mr -on +ch ff (wd +on)"
+}
+
+test "it goes to the only dish of its clause that can take it, with a note" {
+  expect outcome("2 bgr cola -on") == "bgr -on / cola / \"-on\" went to the 2 burgers."
+  expect outcome("bgr, wd stk") == "bgr / stk wd / \"wd\" went to the steak."
+  expect outcome("club bgr cola -bac")
+    == "club -bac / bgr / cola / \"-bac\" went to the club sandwich."
+}
+
+test "it's questioned if two dishes or none can take it, or a comma is in the way" {
+  expect outcome("bgr club cola -tom")
+    == "[-tom] The menu doesn't allow \"-tom\" on the cola. What did you mean?"
+      + " | bgr -tom club cola | bgr club -tom cola | bgr club cola"
+  expect outcome("cola +ch")
+    == "[+ch] The menu doesn't allow \"+ch\" on the cola. What did you mean? | cola"
+  expect outcome("bgr, sub sal") == "[sub sal] Which dish is \"sal\" for? | bgr sub sal, | bgr,"
+  expect outcome("bgr, cola mr").ends_with("? | bgr mr, cola | bgr, cola")
+}
+
+test "it never leaves its parentheses, or displaces another without a question" {
+  expect outcome("bgr 2 cola (1 +ch)").ends_with("? | bgr 2 cola (1)")
+  expect outcome("bgr mr cola wd").ends_with("? | bgr wd cola | bgr mr cola")
+}
+
+test "modifiers that clash or repeat are questioned" {
+  expect outcome("bgr stk mr wd")
+    == "[wd] There's already \"mr\" on the steak. What did you mean?"
+      + " | bgr wd stk mr | bgr stk wd | bgr stk mr"
+  expect outcome("bgr +ch +ch").ends_with("? | bgr ++ch | bgr +ch")
+  expect outcome("2 bgr (1 -on ++on)").ends_with("? | 2 bgr (1 ++on) | 2 bgr (1 -on)")
+}
+
+test "a modifier that would have no effect is questioned" {
+  expect outcome("bgr +on")
+    == "[+on] \"+on\" would change nothing on the burger. What did you mean? | bgr ++on | bgr"
+  expect outcome("club bgr -bac").ends_with("? | club -bac bgr | club bgr")
+  expect outcome("2 bgr +ch (1 +ch)").ends_with("? | 2 bgr +ch (1 ++ch) | 2 bgr +ch (1)")
+  expect outcome("2 bgr mr (1 wd) (1 m)")
+    == "[mr] No plate is left for this, since every subgroup says otherwise. | 2 bgr (1 wd) (1 m)"
+  expect outcome("2 bgr mr (1 wd) (1 +ch)") == "bgr mr (wd) (+ch)"
+}
