@@ -59,6 +59,15 @@ pub fn Menu.spell(self, modifier: Modifier) -> Text {
   if is_ambiguous { "sub {modifier.code}" } else { modifier.written() }
 }
 
+// How to write an allergy so that it's read back under the same name.
+pub fn Menu.spell_allergy(self, name: Str) -> Text {
+  for code, meaning in @allergies {
+    if meaning == name { return "!{code}" }
+  }
+
+  if name.char_list().all(char => is_code_char(char)) { "!{name}" } else { "!\"{name}\"" }
+}
+
 // Words of the shorthand itself, which can't be codes.
 pub table Keyword | action: Action {
   no              | :remove

@@ -1,0 +1,56 @@
+// Makes sure whose allergy each one is. An allergy belongs to the plates that it's written on, and
+// no answer to a question about one leaves it out.
+import ./draft { Draft, Entry, Mark }
+import ./menu { Menu }
+import ./question { Answer, Edit, Question, Span }
+
+pub fn among(marks: [Mark]) -> List<Text> {
+  marks.filter_map(mark => if mark.wish is :allergy(name) { copy name } else { none })
+}
+
+// An allergy that comes before several dishes, or after several with no comma between them, may be
+// meant for all of them.
+pub fn check_owners(menu: Menu, draft: Draft) {
+  for mark in draft.loose {
+    if mark.wish is :allergy(name) and draft.entries.size > 1 {
+      fail whose(menu, draft.entries, name, mark.span)
+    }
+  }
+
+  for at, entry in draft.entries {
+    if not ends_a_run(draft.entries, at) { continue }
+    for mark in entry.marks {
+      :allergy(name) = mark.wish else continue
+      if draft.entries.any(
+        other => other.clause == entry.clause and not among(other.marks).has(name)
+      ) {
+        fail whose(menu, draft.entries, name, mark.span)
+      }
+    }
+  }
+}
+
+// Whether this is the last of several dishes in its clause.
+fn ends_a_run(entries: [Entry], at: Int) -> Bool {
+  clause = entries[at].clause
+  entries.get(at - 1)?.clause == clause and entries.get(at + 1)?.clause != clause
+}
+
+fn whose(menu: Menu, entries: [Entry], name: Str, span: Span) -> Question {
+  written = menu.spell_allergy(name)
+  var answers = List<Answer>()
+  for at, entry in entries {
+    var edits: List<Edit> = [span.erase(), entry.head.append(written)]
+
+    // Without the comma, the answer would raise the same question again.
+    if ends_a_run(entries, at) { edits.push(entry.head.prepend(",")) }
+    answers.push(Answer { label: "Only {entry.the()} (dish {at + 1})", edits })
+  }
+
+  answers.push(Answer {
+    label: "Every dish on the line",
+    edits: [span.erase()] + entries.map(entry => entry.head.append(written)),
+  })
+
+  Question { span, text: "Which plates does the allergy to {name} apply to?", answers }
+}

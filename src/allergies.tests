@@ -1,0 +1,26 @@
+import ./draft as drafts
+import ./samples
+
+fn outcome(line: Str) -> Text {
+  diner = samples.diner()
+  check_owners(diner, drafts.parse(diner, line)) catch question {
+    return samples.summary(question, line)
+  }
+
+  "clear"
+}
+
+test "an allergy is clear on a lone dish, after a comma, before the next dish or in parentheses" {
+  line =
+    each("!nut bgr", "bgr, cae !nut", "bgr !nut cae", "bgr 2 cae (1 !nut)", "bgr !nuts cae !nut")
+  expect outcome(line) == "clear"
+}
+
+test "an allergy before or after several dishes is questioned" {
+  expect outcome("bgr cae !nut")
+    == "[!nut] Which plates does the allergy to nuts apply to?"
+      + " | bgr !nut cae | bgr, cae !nut | bgr !nut cae !nut"
+  expect outcome("!\"sea bass\" bgr, cae").ends_with(" | bgr !\"sea bass\", cae !\"sea bass\"")
+  expect outcome("bgr, cae, !kiwi")
+    .ends_with("? | bgr !kiwi, cae, | bgr, cae !kiwi, | bgr !kiwi, cae !kiwi,")
+}
