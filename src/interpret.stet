@@ -1,0 +1,123 @@
+// Turns an order line into an order, or else into questions.
+import ./allergies
+import ./attach { Placed, Placement }
+import ./draft { Entry, Group, Mark }
+import ./menu { Menu, Slot }
+import ./order { Order }
+import ./plates { Item, Subgroup, Wishes }
+import ./question { Answer, Question, Span }
+
+// The notes tell of decisions that the server should know about.
+pub data Understood { order: Order, notes: List<Text> }
+
+// Only the first question can be answered, since its answer may change the others.
+pub data Unclear { questions: List<Question> } where questions.size > 0
+
+pub fn interpret(menu: Menu, line: Str) -> Understood {
+  (written, attached) = {
+    parsed = draft.parse(menu, line)
+    placed = attach.modifiers(menu, parsed)
+    allergies.check_owners(menu, parsed)
+    (parsed, placed)
+  } catch doubt {
+    fail Unclear { questions: [doubt] }
+  }
+
+  var items = List<Item>(), questions = List<Question>()
+  for at, entry in written.entries {
+    item = make_item(entry, written.loose, attached.placements[at])
+    questions.append(missing_choices(menu, line, entry, item))
+    items.push(item)
+  }
+
+  if not questions.is_empty() { fail Unclear { questions } }
+  batches = order.gather(menu, items) else panic("the counts and choices have been checked")
+  Understood { order: Order { table_name: written.table_name, batches }, notes: attached.notes }
+}
+
+spec fn keeps_allergies(wishes: Wishes, marks: [Mark]) -> Bool {
+  every mark in marks {
+    if mark.wish is :allergy(name) { wishes.allergies.has(name) }
+  }
+}
+
+// A loose allergy only gets this far on a line with one dish.
+fn make_item(entry: Entry, loose: [Mark], placement: Placement) -> Item {
+  claim result.dish == entry.dish and result.quantity == entry.quantity
+  claim keeps_allergies(result.shared, entry.marks) and keeps_allergies(result.shared, loose)
+  claim result.subgroups.size == entry.groups.size and every at, group in entry.groups {
+    result.subgroups[at].count == group.count
+      and keeps_allergies(result.subgroups[at].wishes, group.marks)
+  }
+
+  var subgroups = List<Subgroup>()
+  for at, group in entry.groups {
+    subgroups.push(Subgroup {
+      count: group.count,
+      wishes: wishes(placement.groups[at], group.marks),
+    })
+  }
+
+  shared = wishes(placement.shared, loose + entry.marks)
+  Item { dish: entry.dish, quantity: entry.quantity, shared, subgroups }
+}
+
+fn wishes(all_placed: [Placed], marks: [Mark]) -> Wishes {
+  Wishes { modifiers: all_placed.map(placed => placed.modifier), allergies: allergies.among(marks) }
+}
+
+// The subgroups come first. The answer for the rest goes outside the parentheses, where it would
+// also reach any subgroup that hadn't been asked yet.
+fn missing_choices(menu: Menu, line: Str, entry: Entry, item: Item) -> List<Question> {
+  var questions = List<Question>()
+  for at, group in entry.groups {
+    for slot in unfilled(item, item.subgroups[at].wishes) {
+      var asked = choice_question(menu, slot, group.span, item.dish.the(group.count))
+      if group.count > 1 { asked.answers.push(one_at_a_time(split_group(line, group))) }
+      questions.push(asked)
+    }
+  }
+
+  rest = item.rest()
+  if rest == 0 { return questions }
+  the_rest = item.dish.the(rest)
+  for slot in unfilled(item, Wishes {}) {
+    who = if entry.groups.is_empty() {
+      copy the_rest
+    } else {
+      the_rest.replace_first("the", "the other")
+    }
+
+    var asked = choice_question(menu, slot, entry.head, who)
+    if rest > 1 { asked.answers.push(one_at_a_time(entry.head.append("(1)"))) }
+    questions.push(asked)
+  }
+
+  questions
+}
+
+fn unfilled(item: Item, own: Wishes) -> List<Slot> {
+  item.dish.slots.filter(slot => plates.setting_for(slot, item.shared, own) is none)
+}
+
+fn choice_question(menu: Menu, slot: Slot, span: Span, who: Str) -> Question {
+  answers = slot.settings.map(setting => Answer {
+    label: setting.name,
+    edits: [span.append(menu.spell(setting.modifier))],
+    code: setting.modifier.code,
+  })
+
+  Question { span, text: "Which {slot.name} for {who}?", answers }
+}
+
+// No option's code starts with a digit, so this one is always free.
+fn one_at_a_time(change: question.Edit) -> Answer {
+  Answer { label: "They differ, so ask one at a time", edits: [change], code: "1" }
+}
+
+// Rewrites `3 +ch` as `1 +ch, 2 +ch`.
+fn split_group(line: Str, group: Group) -> question.Edit {
+  count_span = group.count_span else panic("a count above 1 was written")
+  marks = line[count_span.end..group.span.end]
+  group.span.replace("1{marks}, {group.count - 1}{marks}")
+}
