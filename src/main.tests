@@ -1,5 +1,5 @@
 // These tests run the real main on a simulated machine.
-import server/scenarios { CommandResult, run_command }
+import server/scenarios { CommandResult, run_command, start_command }
 import ./samples
 
 fn with_tool(scene: fn()) {
@@ -16,5 +16,41 @@ test "a menu that can't be used ends the command with 2" with scenarios {
       exit_code: 2,
       stderr: "shorthand: bad.menu:2: expected a line such as \"on = onion\"\n",
     }
+  })
+}
+
+test "an order on the command line may be one argument or several" with scenarios {
+  with_tool(() => {
+    result = run_command("diner.menu '2 cola -ice'")
+    expect result.exit_code == 0 and result.stdout.contains("A  2 x COLA\n     NO ice\n")
+    expect run_command("diner.menu 2 cola -ice") == result
+  })
+}
+
+test "no part of an unclear order is sent, and the next lines still are" with scenarios {
+  with_tool(() => {
+    expect run_command("diner.menu", input: "cola, sal\r\n\n \nff") == CommandResult {
+      exit_code: 1,
+      stdout: run_command("diner.menu ff").stdout,
+      stderr: """
+          cola, sal
+                ^^^
+        Which dressing for the house salad?
+          ranch  ranch
+          vin    vinaigrette
+        This order was not sent.
+
+
+        """,
+    }
+  })
+}
+
+test "tickets that can't be written end the command with 3" with scenarios {
+  with_tool(() => {
+    process = start_command("diner.menu")
+    process.close_output()
+    process.type_text("cola\n")
+    expect process.wait_for_exit(1m) == 3
   })
 }
