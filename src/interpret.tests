@@ -29,7 +29,7 @@ test "the spec's line is three burgers, and one of them differs" {
   expect batch.portions.map(portion => {
     codes = batch.changes(portion.plate).map(setting => setting.modifier.written())
     "{portion.count} {codes.join(" ")}"
-  }) == ["2 mr -on", "1 mr sal -on +ch"]
+  }) == ["2 mr -on", "1 mr -on +ch sal"]
 }
 
 test "every missing choice is asked for, and no other" {

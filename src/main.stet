@@ -4,6 +4,7 @@ import system
 import ./interpret { Understood }
 import ./menu { Menu }
 import ./menu_file
+import ./normal_line
 import ./question { Question }
 import ./tickets
 
@@ -31,8 +32,9 @@ fn next_line(edit input: io.Reader) -> Text? {
 fn show(question: Question, line: Str) { io.print_error(question.rows(line).join("\n")) }
 
 fn send(menu: Menu, understood: Understood) {
-  rows =
-    tickets.rows(menu.stations, understood.order) + understood.notes.map(note => "Note: {note}")
+  rows = tickets.rows(menu.stations, understood.order)
+    + understood.notes.map(note => "Note: {note}")
+    + ["Order: {normal_line.of_order(menu, understood.order)}", ""]
   io.write_stdout("{rows.join("\n")}\n") catch e {
     fail Failure.write_failed("the tickets are incomplete: {e.text()}")
   }

@@ -38,6 +38,11 @@ pub fn Dish.slot_for(self, modifier: Modifier) -> read Slot? {
 
 pub fn Dish.allows(self, modifier: Modifier) -> Bool { @slots.any(slot => slot.has(modifier)) }
 
+// The standard option that this one takes the place of, as a salad does of fries.
+pub fn Dish.replaced_by(self, setting: Setting) -> Setting? {
+  if setting.modifier.action is :choose { @slot_for(setting.modifier)?.standard } else { none }
+}
+
 // Returns "the burger" or "the 3 burgers".
 pub fn Dish.the(self, count: Int) -> Text {
   if count == 1 { "the {@name}" } else { "the {count} {@plural}" }
@@ -76,4 +81,8 @@ pub table Keyword | action: Action {
   sub             | :choose
 }
 
-pub fn is_code_char(char: Char) -> Bool { unicode.is_letter(char) or char.is_digit() }
+pub fn is_code_char(char: Char) -> Bool {
+  unicode.is_letter(char)
+    or char.is_digit()
+    or unicode.category(char) is :nonspacing_mark | :spacing_mark
+}

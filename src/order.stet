@@ -1,15 +1,45 @@
 // A finished order, in a form that doesn't depend on how it was written.
 import ./menu { Dish, Menu, Setting }
-import ./plates { Item, Plate, Portion, is_on_menu, total }
+import ./plates { Count, Item, Plate, Portion, is_on_menu, total }
 
 // All the plates of one dish, with the largest portion first.
 pub data Batch { dish: Dish, portions: List<Portion> }
 
 pub fn Batch.quantity(self) -> Int { @portions.sum(portion => Int(portion.count)) }
 
-// The plate's required choices, and whatever else isn't as the dish comes.
+// The plate's required choices, and whatever else isn't as the dish comes. Substitutions are last.
 pub fn Batch.changes(self, plate: Plate) -> List<Setting> {
-  plate.settings.filter(setting => not @dish.slots.any(slot => slot.standard == setting))
+  plate.settings
+    .filter(setting => not @dish.slots.any(slot => slot.standard == setting))
+    .sorted_by(setting => @dish.replaced_by(setting) is not none)
+}
+
+// What sets some plates apart, from the menu's dish or from the rest of their batch.
+pub data Traits { settings: List<Setting>, allergies: List<Text> }
+
+pub data Variant { count: Count, traits: Traits }
+
+// Returns the changes and allergies that all of the plates share, and then what each portion has
+// besides. A portion that has nothing besides is left out.
+pub fn Batch.outline(self) -> (Traits, List<Variant>) {
+  first = @portions[0].plate
+  shared = Traits {
+    settings: @changes(first)
+      .filter(setting => @portions.all(portion => portion.plate.settings.has(setting))),
+    allergies: first.allergies.filter(
+      allergy => @portions.all(portion => portion.plate.allergies.has(allergy))
+    ),
+  }
+
+  var variants = List<Variant>()
+  for portion in @portions {
+    settings = @changes(portion.plate).filter(setting => not shared.settings.has(setting))
+    allergies = portion.plate.allergies.filter(allergy => not shared.allergies.has(allergy))
+    if settings.is_empty() and allergies.is_empty() { continue }
+    variants.push(Variant { count: portion.count, traits: Traits { settings, allergies } })
+  }
+
+  (shared, variants)
 }
 
 // The batches are in the menu's order.
