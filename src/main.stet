@@ -6,6 +6,7 @@ import ./menu { Menu }
 import ./menu_file
 import ./normal_line
 import ./question { Question }
+import ./read_back
 import ./tickets
 
 // Expands a server's order codes into kitchen tickets. With no ORDER, it reads one from each line
@@ -34,6 +35,7 @@ fn show(question: Question, line: Str) { io.print_error(question.rows(line).join
 fn send(menu: Menu, understood: Understood) {
   rows = tickets.rows(menu.stations, understood.order)
     + understood.notes.map(note => "Note: {note}")
+    + ["Read back: {read_back.sentence(understood.order)}"]
     + ["Order: {normal_line.of_order(menu, understood.order)}", ""]
   io.write_stdout("{rows.join("\n")}\n") catch e {
     fail Failure.write_failed("the tickets are incomplete: {e.text()}")

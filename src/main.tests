@@ -54,3 +54,37 @@ test "tickets that can't be written end the command with 3" with scenarios {
     expect process.wait_for_exit(1m) == 3
   })
 }
+
+test "the spec's order gives tickets, a sentence and a normalized line" with scenarios {
+  with_tool(() => {
+    expect run_command("diner.menu '3 bgr cola mr, bgr mr -on +ch sub sal'").stdout
+      .contains("\n\nNote: \"mr\" went to the 3 burgers.\nRead back: Four burgers")
+    expect run_command("diner.menu '3 bgr mr -on (1 +ch sub sal)'") == CommandResult {
+      stdout: """
+        == GRILL =======================
+        A  2 x BURGER
+             medium rare
+             fries (from Fryer)
+             NO onion
+        B  1 x BURGER
+             medium rare
+             SUB salad for fries (from Pantry)
+             NO onion
+             ADD cheese
+
+        == FRYER =======================
+        A  2 x FRIES
+             for burger (Grill)
+
+        == PANTRY ======================
+        B  1 x SALAD
+             for burger (Grill)
+
+        Read back: Three burgers medium rare with no onion, one of them with cheese and salad instead of fries.
+        Order: 3 bgr mr -on (1 +ch sub sal)
+
+
+        """,
+    }
+  })
+}
