@@ -5,13 +5,17 @@ import ./interpret { Understood }
 import ./menu { Menu }
 import ./menu_file
 import ./normal_line
-import ./question { Question }
+import ./question { Answer, Question }
 import ./read_back
 import ./tickets
 
 // Expands a server's order codes into kitchen tickets. With no ORDER, it reads one from each line
 // of standard input. An order looks like '3 bgr mr -on (1 +ch sub sal)'.
-data Options { menu: cli.File, order: List<cli.AnyText> }
+data Options {
+  menu: cli.File,  // the menu's file, such as diner.menu
+  order: List<cli.AnyText>,
+  ask: Bool,  // wait for answers even if standard input isn't a terminal
+}
 
 Options is cli.Cli { menu as "MENU", order as "ORDER" }
 
@@ -25,13 +29,6 @@ fn load_menu(file: cli.File) -> Menu {
   }
 }
 
-fn next_line(edit input: io.Reader) -> Text? {
-  line = input.read_line() catch e { fail Failure.read_failed("{e}") }
-  line?.utf8_lossy()
-}
-
-fn show(question: Question, line: Str) { io.print_error(question.rows(line).join("\n")) }
-
 fn send(menu: Menu, understood: Understood) {
   rows = tickets.rows(menu.stations, understood.order)
     + understood.notes.map(note => "Note: {note}")
@@ -42,10 +39,51 @@ fn send(menu: Menu, understood: Understood) {
   }
 }
 
+// Where the server types. Prompts and questions go to standard error, so that standard output can
+// go to a printer.
+unique type Session { input: io.Reader, can_ask: Bool }
+
+fn Session.next_line(edit self, prompt: Str) -> Text? {
+  if @can_ask { _ = Stderr.write(prompt) }
+  line = @input.read_line() catch e { fail Failure.read_failed("{e}") }
+  if @can_ask and line is none { io.print_error("") }
+  line?.utf8_lossy()
+}
+
+// Returns none if the server gives up on the order, or the input ends.
+fn Session.ask(edit self, question: Question, line: Str) -> Answer? {
+  show(question, line)
+  if question.answers.is_empty() { return none }
+  loop {
+    reply = try @next_line("answer (Enter cancels)> ")
+    if reply.is_blank() { return none }
+    if question.answer_for(reply) is some(answer) { return answer }
+    io.print_error("That isn't one of the answers.")
+  }
+}
+
+// Asks until the line is clear. If nobody can be asked, it shows the questions and returns none.
+fn Session.settle(edit self, menu: Menu, typed: Str) -> Understood? {
+  var line = copy typed
+  loop {
+    return interpret.interpret(menu, line) catch unclear {
+      if not @can_ask {
+        for question in unclear.questions { show(question, line) }
+        return none
+      }
+
+      answer = try @ask(unclear.questions[0], line)
+      line = answer.apply(line)
+      continue
+    }
+  }
+}
+
+fn show(question: Question, line: Str) { io.print_error(question.rows(line).join("\n")) }
+
 // Returns whether the order went to the kitchen.
-fn take_order(menu: Menu, line: Str) -> Bool {
-  understood = interpret.interpret(menu, line) catch unclear {
-    for question in unclear.questions { show(question, line) }
+fn Session.take_order(edit self, menu: Menu, line: Str) -> Bool {
+  understood = @settle(menu, line) else {
     io.print_error("This order was not sent.\n")
     return false
   }
@@ -57,13 +95,14 @@ fn take_order(menu: Menu, line: Str) -> Bool {
 // Returns whether every order went to the kitchen.
 fn run(options: Options) -> Bool {
   menu = load_menu(options.menu)
+  var session = Session { input: io.stdin(), can_ask: options.ask or Terminal.is_terminal(:input) }
   if not options.order.is_empty() {
-    return take_order(menu, options.order.map(word => word.text()).join(" "))
+    return session.take_order(menu, options.order.map(word => word.text()).join(" "))
   }
 
-  var input = io.stdin(), all_sent = true
-  while next_line(edit input) is some(line) {
-    if not line.is_blank() and not take_order(menu, line) { all_sent = false }
+  var all_sent = true
+  while session.next_line("order> ") is some(line) {
+    if not line.is_blank() and not session.take_order(menu, line) { all_sent = false }
   }
 
   all_sent

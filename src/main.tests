@@ -1,5 +1,5 @@
 // These tests run the real main on a simulated machine.
-import server/scenarios { CommandResult, run_command, start_command }
+import server/scenarios { CommandResult, becomes_true, run_command, start_command }
 import ./samples
 
 fn with_tool(scene: fn()) {
@@ -86,5 +86,39 @@ test "the spec's order gives tickets, a sentence and a normalized line" with sce
 
         """,
     }
+  })
+}
+
+test "at a terminal, nothing is printed for the kitchen until the questions are answered"
+    with scenarios {
+  with_tool(() => {
+    process = start_command("diner.menu", has_terminal: true)
+    process.type_text("cola, 2 bgr (1 +ch)\n")
+    expect becomes_true(1s, () => process.terminal_output().contains("for the burger?"))
+    process.type_text("wd\n")
+    expect becomes_true(1s, () => process.terminal_output().contains("for the other burger?"))
+    expect not process.terminal_output().contains("==")
+    process.type_text("mr\n")
+    expect becomes_true(
+      1s,
+      () => process.terminal_output().contains("Order: 2 bgr (1 mr) (1 wd +ch), 1 cola"),
+    )
+  })
+}
+
+test "a reply that isn't an answer is asked for again" with scenarios {
+  with_tool(() => {
+    result = run_command("--ask diner.menu bgr", input: "cola\nMR\n")
+    expect (result.exit_code, result.stdout) == (0, run_command("diner.menu bgr mr").stdout)
+    expect result.stderr.count("That isn't one of the answers.") == 1
+  })
+}
+
+test "an order is dropped whole by a blank reply, a malformed line or the end of the input"
+    with scenarios {
+  with_tool(() => {
+    result = run_command("--ask diner.menu", input: "cola bgr\n\ncola (\nff\ncola stk\nr\n")
+    expect (result.exit_code, result.stdout) == (1, run_command("diner.menu ff").stdout)
+    expect result.stderr.count("This order was not sent.") == 3
   })
 }
