@@ -3,6 +3,7 @@
 import ./menu { Dish, Menu, Modifier }
 import ./plates { Count }
 import ./question { Answer, Question, Span, leave_out }
+import ./suggestions
 import ./tokens { Token }
 
 pub type Wish = modifier(Modifier) | allergy(Text)
@@ -68,7 +69,7 @@ fn Parser.read_token(edit self, token: Token) {
       @draft.entries.push(Entry { dish, quantity: 1, head: span, clause: @clause })
     }
     :word(_) | :modifier(_) | :allergy(_) => {
-      mark = @mark(token)
+      mark = @mark(token, is_in_group: false)
       if @current() is some(at) {
         @draft.entries[at].marks.push(mark)
       } else {
@@ -92,7 +93,10 @@ fn Parser.read_counted_dish(edit self, quantity: Count, span: Span) {
   some(Token { kind: :word(code), span: code_span }) = @next() else fail lone_number(span)
   dish = @menu.dish(code) else {
     if @menu.knows(Modifier { action: :choose, code }) { fail lone_number(span) }
-    fail Question { span: code_span, text: "The menu has no such dish." }
+
+    // Leaving the word out isn't offered, since the number would pass to the next dish.
+    answers = suggestions.answers(code, code_span, suggestions.dishes(@menu))
+    fail Question { span: code_span, text: "The menu has no such dish.", answers }
   }
 
   @draft.entries.push(Entry { dish, quantity, head: span.through(code_span), clause: @clause })
@@ -128,7 +132,7 @@ fn Parser.is_option(self, code: Str, span: Span) -> Bool {
   }
 }
 
-fn Parser.mark(self, token: Token) -> Mark {
+fn Parser.mark(self, token: Token, is_in_group: Bool) -> Mark {
   span = token.span
   wish: Wish = match token.kind {
     :word(code) => :modifier(Modifier { action: :choose, code })
@@ -143,7 +147,15 @@ fn Parser.mark(self, token: Token) -> Mark {
       fail Question { span, text: "A dish can't stand inside parentheses." }
     }
 
-    fail Question { span, text: "No dish on the menu takes this.", answers: [leave_out(span)] }
+    is_bare = token.kind is :word(_)
+    var candidates = suggestions.marks(@menu, if is_bare { none } else { modifier.action })
+    if is_bare and not is_in_group { candidates = suggestions.dishes(@menu, "1 ") + candidates }
+    answers = suggestions.answers(modifier.code, span, candidates) + [leave_out(span)]
+    fail Question {
+      span,
+      text: "The menu has nothing that's written this way. What did you mean?",
+      answers,
+    }
   }
 
   Mark { wish, span, clause: @clause }
@@ -165,7 +177,7 @@ fn Parser.read_groups(edit self, open: Span) {
         }
 
         edit group = groups[groups.size - 1]
-        group.marks.push(@mark(token))
+        group.marks.push(@mark(token, is_in_group: true))
         group.span = group.span.through(token.span)
       }
     }

@@ -68,4 +68,5 @@ test "a line that's malformed has to be typed again" {
   }
 }
 
-expect outline("bgr +truffle mr") == "[+truffle] No dish on the menu takes this. | bgr mr"
+expect outline("bgr +truffle mr")
+  == "[+truffle] The menu has nothing that's written this way. What did you mean? | bgr mr"

@@ -1,0 +1,26 @@
+import ./interpret
+import ./samples
+
+fn offered(line: Str) -> List<Text> {
+  _ = interpret.interpret(samples.diner(), line) catch unclear {
+    return unclear.questions[0].answers.map(answer => answer.label)
+  }
+
+  []
+}
+
+test "a slip of one character, or a name in place of the code" {
+  expect offered(each("2 brg", "2 bg", "2 bgrr", "2 bfr", "2 burger", "2 burgers"))
+    == ["bgr (burger)"]
+  expect offered("burger") == ["1 bgr (burger)", "Leave it out"]
+  expect offered("bgr +cheese") == ["+ch (cheese)", "Leave it out"]
+  expect offered("bgr (burger)") == ["Leave it out"]
+  expect offered("2 pizza") == []
+}
+
+test "a sign that's missing or wrong" {
+  expect offered("bgr on")
+    == ["-on (onion)", "+on (onion)", "++on (onion)", "!on (allergy to onion)", "Leave it out"]
+  expect offered("bgr +sal") == ["sub sal (salad)", "Leave it out"]
+  expect offered(each("bgr nut", "bgr no nuts")) == ["!nut (allergy to nuts)", "Leave it out"]
+}
