@@ -1,0 +1,160 @@
+// Compares the program with plain models of the spec. They know the sample menu by heart, and call
+// none of the program's code.
+import ./interpret
+import ./normal_line
+import ./samples
+import ./tickets
+
+table Temperature | code: Str | words: Str {
+  rare            | "r"       | "rare"
+  well_done       | "wd"      | "well done"
+}
+
+table Side | code: Str | station: Str | on_grill: Str {
+  fries    | "sub ff"  | "FRYER"      | "fries (from Fryer)"
+  salad    | "sub sal" | "PANTRY"     | "SUB salad for fries (from Pantry)"
+}
+
+table Amount | sign: Str | onion: Str    | cheese: Str {
+  without    | "-"       | "NO onion"    | ""
+  regular    | "+"       | ""            | "ADD cheese"
+  extra      | "++"      | "EXTRA onion" | "ADD EXTRA cheese"
+}
+
+data Burger {
+  temperature: Temperature,
+  side: Side,
+  onion: Amount,
+  cheese: Amount,
+  kiwi: Bool,
+  nuts: Bool,
+}
+
+type Few = Int where 1 <= it <= 3
+
+// The subgroups are given as the burgers that the guests want. The line says only how they differ.
+data Round { shared: Burger, rest: Few, subgroups: List<(Few, Burger)> }
+
+fn differences(burger: Burger, from: Burger, needs_temperature: Bool) -> Text {
+  var text = ""
+  if burger.nuts { text.add(" !nut") }
+  if burger.cheese != from.cheese { text.add(" {burger.cheese.sign}ch") }
+  if burger.side != from.side { text.add(" {burger.side.code}") }
+  if needs_temperature or burger.temperature != from.temperature {
+    text.add(" {burger.temperature.code}")
+  }
+
+  if burger.onion != from.onion { text.add(" {burger.onion.sign}on") }
+  if burger.kiwi { text.add(" !kiwi") }
+  text
+}
+
+fn written(round: Round) -> Text {
+  as_it_comes = Burger { ..round.shared, side: :fries, onion: :regular, cheese: :without }
+  quantity = round.rest + round.subgroups.sum(((count, _)) => Int(count))
+  groups =
+    round.subgroups.map(((count, burger)) => " ({count}{differences(burger, round.shared, false)})")
+  "{quantity} bgr{differences(round.shared, as_it_comes, true)}{groups.join("")}"
+}
+
+// One item for each plate. An allergy outside the parentheses holds for all of them.
+fn plates_of(round: Round) -> List<Burger> {
+  var all = List.filled(round.rest, round.shared)
+  for (count, burger) in round.subgroups {
+    all.grow_by(count, Burger {
+      ..burger,
+      kiwi: burger.kiwi or round.shared.kiwi,
+      nuts: burger.nuts or round.shared.nuts,
+    })
+  }
+
+  all
+}
+
+fn expected_entries(burgers: [Burger]) -> List<Text> {
+  var entries = List<Text>()
+  for at, burger in burgers {
+    if burgers[..at].has(burger) { continue }
+    count = burgers.count(other => other == burger)
+    kiwi = if burger.kiwi { "/*** ALLERGY: KIWI ***" } else { "" }
+    nuts = if burger.nuts { "/*** ALLERGY: NUTS ***" } else { "" }
+    details = [
+      burger.temperature.words,
+      burger.side.on_grill,
+      burger.onion.onion,
+      burger.cheese.cheese,
+    ].filter(detail => not detail.is_empty())
+    entries.push("GRILL {count} x BURGER{kiwi}{nuts}/{details.join("/")}")
+    entries.push(
+      "{burger.side.station} {count} x {burger.side.name.upper_ascii()}{kiwi}{nuts}/for burger (Grill)"
+    )
+  }
+
+  entries.sorted()
+}
+
+// Each entry of each ticket on one line, with its station in place of its letter.
+fn printed_entries(rows: [Text]) -> List<Text> {
+  var entries = List<Text>(), station = ""
+  for row in rows {
+    if row.starts_with("==") {
+      station = row.trim_chars("=").trim()
+    } else if row.starts_with(" ") {
+      entries[entries.size - 1].add("/{row.trim()}")
+    } else if row.cut(' ') is (_, some(title)) {
+      entries.push("{station} {title.trim()}")
+    }
+  }
+
+  entries.sorted()
+}
+
+test "the tickets hold exactly the plates that the guests want" (first: Round, more: List<Round>) {
+  rounds = [first].list() + more
+  order = samples.order_of(rounds.map(round => written(round)).join(", "))
+  expect printed_entries(tickets.rows(samples.diner().stations, order))
+    == expected_entries(rounds.flat_map(round => plates_of(round)))
+  expect samples.order_of(normal_line.of_order(samples.diner(), order)) == order
+}
+
+// `pointless` is what the dish allows, but has already.
+table Course | written: Str | takes: Str       | pointless: Str {
+  burger     | "bgr mr"     | "-tom +bac +avo" | "-bac +tom"
+  club       | "club"       | "-tom -bac +avo" | "+bac +tom"
+  caesar     | "cae"        | "+avo"           | ""
+  cola       | "cola"       | "+lem"           | ""
+}
+
+// The position of the dish that gets the modifier, or none if the server has to be asked.
+fn expected_owner(courses: [Course], has_comma: Bool, after: Int, modifier: Str) -> Int? {
+  if courses[after].takes.contains(modifier) { return after }
+  if courses[after].pointless.contains(modifier) { return none }
+  takers = [0, 1, 2].filter(at => {
+    courses[at].takes.contains(modifier) and (not has_comma or (at == 0) == (after == 0))
+  })
+
+  if takers.size == 1 { takers[0] } else { none }
+}
+
+test "one modifier, after each of any three dishes" {
+  diner = samples.diner()
+  courses = [each(Course.all), each(Course.all), each(Course.all)]
+  for modifier in ["-tom", "+tom", "-bac", "+bac", "+avo", "+lem"] {
+    for has_comma in [false, true] {
+      for after in 0..3 {
+        var parts = courses.map(course => copy course.written)
+        parts[after].add(" {modifier}")
+        line = "{parts[0]}{if has_comma { "," } else { "" }} {parts[1]} {parts[2]}"
+        owner = expected_owner(courses, has_comma, after, modifier) else {
+          expect interpret.interpret(diner, line) fails interpret.Unclear { .. }
+          continue
+        }
+
+        var clear = courses.map(course => copy course.written)
+        clear[owner].add(" {modifier}")
+        expect interpret.interpret(diner, line).order
+          == interpret.interpret(diner, clear.join(", ")).order
+      }
+    }
+  }
+}
