@@ -1,6 +1,6 @@
 // A finished order, in a form that doesn't depend on how it was written.
 import ./menu { Dish, Menu, Setting }
-import ./plates { Count, Item, Plate, Portion, is_on_menu, total }
+import ./plates { Count, Item, Plate, Portion, count_of, is_on_menu, total }
 
 // All the plates of one dish, with the largest portion first.
 pub data Batch { dish: Dish, portions: List<Portion> }
@@ -61,6 +61,15 @@ spec fn ordered(dish: Dish, items: [Item]) -> Int {
 
 fn make_batch(dish: Dish, items: [Item]) -> Batch? {
   claim if result is some(batch) { batch.dish == dish and is_sound(batch, items) }
+
+  // Each kind of plate, allergies included, is in the batch as often as it is in the items.
+  claim if result is some(batch) {
+    every plate: Plate {
+      count_of(plate, batch.portions) == items.sum(item => {
+        if item.dish == dish and item.split() is some(own) { count_of(plate, own) } else { 0 }
+      })
+    }
+  }
 
   var portions = List<Portion>()
   for item in items {
