@@ -8,8 +8,8 @@ pub fn among(marks: [Mark]) -> List<Text> {
   marks.filter_map(mark => if mark.wish is :allergy(name) { copy name } else { none })
 }
 
-// An allergy that comes before several dishes, or after several with no comma between them, may be
-// meant for all of them.
+// An allergy that comes before several dishes may be meant for all of them, and so may one that
+// follows several with no comma between them, as in `bgr cola !nut`.
 pub fn check_owners(menu: Menu, draft: Draft) {
   for mark in draft.loose {
     if mark.wish is :allergy(name) and draft.entries.size > 1 {
@@ -18,22 +18,15 @@ pub fn check_owners(menu: Menu, draft: Draft) {
   }
 
   for at, entry in draft.entries {
-    if not ends_a_run(draft.entries, at) { continue }
     for mark in entry.marks {
       :allergy(name) = mark.wish else continue
-      if draft.entries.any(
-        other => other.clause == entry.clause and not among(other.marks).has(name)
+      if draft.entries[..at].any(
+        earlier => earlier.clause == entry.clause and not among(earlier.marks).has(name)
       ) {
         fail whose(menu, draft.entries, name, mark.span)
       }
     }
   }
-}
-
-// Whether this is the last of several dishes in its clause.
-fn ends_a_run(entries: [Entry], at: Int) -> Bool {
-  clause = entries[at].clause
-  entries.get(at - 1)?.clause == clause and entries.get(at + 1)?.clause != clause
 }
 
 fn whose(menu: Menu, entries: [Entry], name: Str, span: Span) -> Question {
@@ -43,7 +36,7 @@ fn whose(menu: Menu, entries: [Entry], name: Str, span: Span) -> Question {
     var edits: List<Edit> = [span.erase(), entry.head.append(written)]
 
     // Without the comma, the answer would raise the same question again.
-    if ends_a_run(entries, at) { edits.push(entry.head.prepend(",")) }
+    if entries.get(at - 1)?.clause == entry.clause { edits.push(entry.head.prepend(",")) }
     answers.push(Answer { label: "Only {entry.the()} (dish {at + 1})", edits })
   }
 

@@ -10,7 +10,7 @@ fn outcome(line: Str) -> Text {
   "clear"
 }
 
-test "an allergy is clear on a lone dish, after a comma, before the next dish or in parentheses" {
+test "an allergy is clear on a lone dish, after a comma, on the first dish or in parentheses" {
   line =
     each("!nut bgr", "bgr, cae !nut", "bgr !nut cae", "bgr 2 cae (1 !nut)", "bgr !nuts cae !nut")
   expect outcome(line) == "clear"
@@ -23,4 +23,10 @@ test "an allergy before or after several dishes is questioned" {
   expect outcome("!\"sea bass\" bgr, cae").ends_with(" | bgr !\"sea bass\", cae !\"sea bass\"")
   expect outcome("bgr, cae, !kiwi")
     .ends_with("? | bgr !kiwi, cae, | bgr, cae !kiwi, | bgr !kiwi, cae !kiwi,")
+}
+
+test "so is one in the middle, since a guest's drink may come between their dish and their allergy" {
+  expect outcome("bgr cola !nut cae").ends_with(
+    "? | bgr !nut cola cae | bgr, cola !nut cae | bgr cola, cae !nut | bgr !nut cola !nut cae !nut"
+  )
 }
