@@ -41,12 +41,12 @@ fn send(menu: Menu, understood: Understood) {
 
 // Where the server types. Prompts and questions go to standard error, so that standard output can
 // go to a printer.
-unique type Session { input: io.Reader, can_ask: Bool }
+unique type Session { input: io.Reader, is_terminal: Bool, can_ask: Bool }
 
 fn Session.next_line(edit self, prompt: Str) -> Text? {
-  if @can_ask { _ = Stderr.write(prompt) }
+  if @is_terminal { _ = Stderr.write(prompt) }
   line = @input.read_line() catch e { fail Failure.read_failed("{e}") }
-  if @can_ask and line is none { io.print_error("") }
+  if @is_terminal and line is none { io.print_error("") }
   line?.utf8_lossy()
 }
 
@@ -95,7 +95,8 @@ fn Session.take_order(edit self, menu: Menu, line: Str) -> Bool {
 // Returns whether every order went to the kitchen.
 fn run(options: Options) -> Bool {
   menu = load_menu(options.menu)
-  var session = Session { input: io.stdin(), can_ask: options.ask or Terminal.is_terminal(:input) }
+  is_terminal = Terminal.is_terminal(:input)
+  var session = Session { input: io.stdin(), is_terminal, can_ask: options.ask or is_terminal }
   if not options.order.is_empty() {
     return session.take_order(menu, options.order.map(word => word.text()).join(" "))
   }

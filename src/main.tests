@@ -110,6 +110,7 @@ test "a reply that isn't an answer is asked for again" with scenarios {
   with_tool(() => {
     result = run_command("--ask diner.menu bgr", input: "cola\nMR\n")
     expect (result.exit_code, result.stdout) == (0, run_command("diner.menu bgr mr").stdout)
+    expect result.stderr.starts_with("  bgr\n  ^^^\n")
     expect result.stderr.count("That isn't one of the answers.") == 1
   })
 }
