@@ -18,8 +18,34 @@ expect_text() {
   grep -qF -- "$2" "$1" || { echo "expected '$2' in $1, but got: $(cat "$1")"; exit 1; }
 }
 
+cp "$(dirname "$0")/../diner.menu" menu
+
+expect_exit 0 "$PROGRAM" menu '3 bgr mr -on (1 +ch sub sal)' < /dev/null
+expect_text out 'Order: 3 bgr mr -on (1 +ch sub sal)'
+
+expect_exit 1 "$PROGRAM" menu 2 bgr -on < /dev/null
+expect_text err 'Which temperature for the 2 burgers?'
+[ ! -s out ]
+
+echo wd | expect_exit 0 "$PROGRAM" --ask menu 2 bgr -on
+expect_text out 'Order: 2 bgr wd -on'
+
 expect_exit 2 "$PROGRAM" missing
 expect_text err 'no such file or folder'
 
 expect_exit 0 "$PROGRAM" --help
 expect_text out usage
+
+# The largest quantity.
+expect_exit 0 "$PROGRAM" menu '9223372036854775800 bgr mr (1 wd)' < /dev/null
+expect_text out '9223372036854775799 x BURGER'
+
+# A long day's orders. Each has an allergy that two stations have to see.
+yes '3 bgr mr -on (1 +ch sub sal !nut), 2 cola' | head -n 20000 > orders
+expect_exit 0 "$PROGRAM" menu < orders
+[ "$(grep -c 'ALLERGY: NUTS' out)" = 40000 ]
+
+# A banquet on one line, at which no two plates are alike.
+seq 2000 | sed 's/.*/bgr mr !a&,/' | tr '\n' ' ' > banquet
+expect_exit 0 "$PROGRAM" menu < banquet
+[ "$(grep -c ' 1 x BURGER' out)" = 2000 ]
