@@ -17,3 +17,24 @@
 4. An allergy is on the ticket of every station that works on that plate.
 5. Plates are combined only if they're identical, allergies included.
 6. The normalized line, typed in again, is the same order and raises no question.
+
+## Other rules
+- An allergy outside parentheses is for all of that dish's plates, and a subgroup can't take it back.
+- The server is asked whose an allergy is if it follows no dish on a line with several, or if it
+  follows several dishes with no comma between them. No answer leaves it out.
+- A code that's both a dish and an option, such as `ff`, is a dish after a number or a comma. Right
+  after a dish that still requires that choice, it's the option. After any other dish that offers
+  it, the server is asked.
+- A modifier that follows no dish, as in `mr bgr`, is placed like one that its dish doesn't allow.
+- A modifier inside parentheses never moves to another dish.
+- An ingredient's modifier that would change nothing is questioned, such as `+on` on a dish that has
+  onion, and so are two for the same ingredient or choice, and one that every subgroup overrides.
+- A subgroup needs a count, unless the dish's quantity is 1. Subgroups don't nest.
+- A misspelled code is never corrected without a question.
+- A line's first doubt is reported alone. Once there's none, all of its missing choices are listed.
+- Identical plates are combined within a line, and never across lines. The sides of different plates
+  stay apart on a ticket.
+- Dishes are printed in the menu's order, and a dish's largest portion comes first.
+- Case doesn't matter, and `;` is a comma. A code is a letter and then letters or digits, and can't
+  be `no`, `add`, `extra` or `sub`.
+- Quantities have no limit, except that a line's numbers have to add up to a 64-bit integer.
