@@ -77,7 +77,7 @@ gives the word that's said before an option.
 
 ## What's proved, and what's tested
 
-Proved, for every order that gets as far as the kitchen:
+Proved, once a line has been read into its dishes and subgroups:
 - A dish's subgroups and its other plates add up to its quantity, and each dish has as many plates
   as were ordered of it in all.
 - Each plate has one setting for each of its dish's choices and ingredients, and only one that the

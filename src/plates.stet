@@ -56,6 +56,11 @@ fn make_plate(dish: Dish, shared: Wishes, own: Wishes) -> Plate? {
   claim if result is some(plate) { is_on_menu(plate, dish) }
   claim if result is some(plate) { has_allergies(plate, shared) and has_allergies(plate, own) }
 
+  // Neither the order of the allergies nor a repeat of one can make two plates differ.
+  claim if result is some(plate) {
+    every at in 1..plate.allergies.size { plate.allergies[at - 1] < plate.allergies[at] }
+  }
+
   var settings = List<Setting>()
   for slot in dish.slots { settings.push(try setting_for(slot, shared, own)) }
 
