@@ -37,4 +37,4 @@
 - Dishes are printed in the menu's order, and a dish's largest portion comes first.
 - Case doesn't matter, and `;` is a comma. A code is a letter and then letters or digits, and can't
   be `no`, `add`, `extra` or `sub`.
-- Quantities have no limit, except that a line's numbers have to add up to a 64-bit integer.
+- Quantities have no limit, except that a line's plates have to add up to a 64-bit integer.

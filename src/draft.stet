@@ -46,7 +46,13 @@ pub fn parse(menu: Menu, line: Str) -> Draft {
     fail Question { span: Span { start: 0, end: line.size }, text: "There's no dish on this line." }
   }
 
-  for entry in parser.draft.entries { check_counts(entry) }
+  // Since all of the line's plates fit in one sum, so does any count that's made from them.
+  var plate_count = 0
+  for entry in parser.draft.entries {
+    plate_count = add_plates(plate_count, entry.quantity, entry.head)
+    check_counts(entry)
+  }
+
   parser.draft
 }
 
@@ -186,11 +192,16 @@ fn Parser.read_groups(edit self, open: Span) {
   @draft.entries[at].groups.append(groups)
 }
 
+fn add_plates(so_far: Int, count: Count, span: Span) -> Int {
+  so_far.checked_add(count) else fail Question { span, text: "That's too many plates to count." }
+}
+
 // A longer list of counts would be slower to read than the line is to retype.
 const most_counts_offered = 9
 
 fn check_counts(entry: Entry) {
-  named = entry.groups.sum(group => Int(group.count))
+  var named = 0
+  for group in entry.groups { named = add_plates(named, group.count, group.span) }
   if entry.quantity > 1
       and entry.groups.first_where(group => group.count_span is none) is some(group) {
     most = (entry.quantity - named + 1).clamp(1, most_counts_offered)

@@ -50,6 +50,16 @@ test "subgroups need counts that fit the quantity" {
     == "[+ch] How many of the 3 burgers is this for? | 3 bgr (1 +ch) (1 wd) | 3 bgr (2 +ch) (1 wd)"
 }
 
+test "the plates of a line, and of a dish's subgroups, have to fit in 64 bits" {
+  for (line, part) in [
+    ("5000000000000000000 bgr 5000000000000000001 bgr", "5000000000000000001 bgr"),
+    ("9223372036854775807 bgr, cola", "cola"),
+    ("2 bgr (9223372036854775807 mr) (1 wd)", "1 wd"),
+  ] {
+    expect outline(line) == "[{part}] That's too many plates to count."
+  }
+}
+
 test "a line that's malformed has to be typed again" {
   for (line, start) in [
     ("", "[] There's no dish"),

@@ -27,3 +27,9 @@ test "allergies keep their plates, whether or not the menu lists them" {
     == "2 cae !nut (1 !kiwi !on !\"sea bass\")"
   expect normalized("#İ cola !मूंगफली").ends_with(" 1 cola !मूंगफली")
 }
+
+test "the largest orders come back too, though their normalized lines have more numbers" {
+  expect normalized("9223372036854775800 bgr mr (1 wd)")
+    == "9223372036854775800 bgr (9223372036854775799 mr) (1 wd)"
+  expect normalized("9223372036854775806 cola, ff") == "1 ff, 9223372036854775806 cola"
+}

@@ -19,16 +19,11 @@ pub data Token { kind: Kind, span: Span }
 type Scanner { line: Str, at: Size = 0, token_start: Size = 0 }
 
 pub fn split(line: Str) -> List<Token> {
-  var scanner = Scanner { line }, tokens = List<Token>(), sum_of_numbers = 0
+  var scanner = Scanner { line }, tokens = List<Token>()
   loop {
     scanner.skip_spaces()
     scanner.token_start = scanner.at
     kind = scanner.next_kind() else return tokens
-
-    // Since all of the line's numbers fit in one sum, so does any count of plates made from them.
-    // A word may be a dish, which counts as one.
-    sum_of_numbers = sum_of_numbers.checked_add(if kind is :number(n) { Int(n) } else { 1 })
-      else fail scanner.problem("That's too many plates to count.")
     tokens.push(Token { kind, span: scanner.span() })
   }
 }

@@ -50,7 +50,6 @@ test "what can't be read is pointed out" {
     ("bgr !\"sea bass", "!\"sea bass"),
     ("# 12", "#"),
     ("9223372036854775808 bgr", "9223372036854775808"),
-    ("5000000000000000000 bgr 5000000000000000001 bgr", "5000000000000000001"),
   ] {
     expect questioned_part(line) == part
   }
