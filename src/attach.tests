@@ -6,10 +6,9 @@ fn written(all_placed: [Placed]) -> Text {
 }
 
 // Each dish with its modifiers, and then the notes, or else the question.
-fn outcome(line: Str) -> Text {
-  diner = samples.diner()
-  parsed = drafts.parse(diner, line) catch question { panic("{question.text}") }
-  attached = modifiers(diner, parsed) catch question { return samples.summary(question, line) }
+fn outcome(line: Str, menu: Menu = samples.diner()) -> Text {
+  parsed = drafts.parse(menu, line) catch question { panic("{question.text}") }
+  attached = modifiers(menu, parsed) catch question { return samples.summary(question, line) }
   var parts = List<Text>()
   for at, placement in attached.placements {
     groups = placement.groups.map(own => " ({written(own).trim()})").join("")
@@ -62,4 +61,13 @@ test "a modifier that would have no effect is questioned" {
   expect outcome("2 bgr mr (1 wd) (1 m)")
     == "[mr] No plate is left for this, since every subgroup says otherwise. | 2 bgr (1 wd) (1 m)"
   expect outcome("2 bgr mr (1 wd) (1 +ch)") == "bgr mr (wd) (+ch)"
+}
+
+test "a code that's in two choices stays with its dish, and is questioned if either could take it" {
+  bistro = samples.bistro()
+  expect outcome("stk m 1 ff m", bistro) == "stk m / ff m"
+  expect outcome("stk 1 egg m, ff", bistro) == "stk m / egg / ff / \"m\" went to the steak."
+  expect outcome("stk 1 ff 1 egg m", bistro)
+    .ends_with("? | stk m 1 ff 1 egg | stk 1 ff m 1 egg | stk 1 ff 1 egg")
+  expect outcome("stk 1 ff lg m", bistro).ends_with("? | stk m 1 ff lg | stk 1 ff m | stk 1 ff lg")
 }

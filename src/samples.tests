@@ -1,4 +1,4 @@
-// The sample menu and a few helpers, for the other tests.
+// The sample menus and a few helpers, for the other tests.
 import ./interpret
 import ./menu { Dish, Menu }
 import ./menu_file
@@ -11,6 +11,54 @@ pub fn diner() -> Menu {
   menu_file.parse(diner_file.utf8_lossy()) catch e { panic("diner.menu: {e.message}") }
 }
 
+// What the diner lacks. The bowl comes with chicken from the grill, and can get a second part from
+// there or two from the fryer. `m` is in two choices, `egg` is an ingredient, an option and a dish,
+// and `nut` means two things.
+const bistro_file = """
+  stations = Pantry, Pastry, Fryer, Grill
+  [ingredients]
+  chk = grilled chicken @ Grill
+  egg = fried egg @ Grill
+  on = crispy onions @ Fryer
+  nut = almonds
+  [allergies]
+  nut = nuts
+  [choice temperature]
+  r = rare
+  m = medium
+  [choice size]
+  m = regular
+  lg = large
+  [choice side]
+  read as = with
+  ff = fries @ Fryer
+  egg = egg salad @ Pantry
+  [dish bowl]
+  name = bowl
+  station = Pantry
+  comes with = chk nut
+  may add = egg on
+  choose = size (m), side (ff)
+  [dish stk]
+  name = steak
+  station = Grill
+  comes with = on
+  may add = egg
+  choose = temperature, side
+  [dish egg]
+  name = omelet
+  station = Grill
+  may add = chk
+  [dish ff]
+  name = cone
+  station = Fryer
+  choose = size
+  """
+
+pub fn bistro() -> Menu {
+  menu_file.parse(bistro_file) catch e { panic("bistro: {e.message}") }
+}
+
 pub fn dish(code: Str) -> Dish { diner().dish(code) else panic("the diner has no {code}") }
 
 // The part in question, the question, and the line that each answer leads to.
@@ -19,8 +67,8 @@ pub fn summary(question: Question, line: Str) -> Text {
   "[{question.span.of_line(line)}] {question.text}{outcomes.join("")}"
 }
 
-pub fn order_of(line: Str) -> Order {
-  understood = interpret.interpret(diner(), line) catch unclear {
+pub fn order_of(line: Str, menu: Menu = diner()) -> Order {
+  understood = interpret.interpret(menu, line) catch unclear {
     panic("{summary(unclear.questions[0], line)}")
   }
 

@@ -1,17 +1,36 @@
 // Careless lines, with random answers to whatever is asked.
 import random
 import ./interpret
+import ./menu { Menu }
 import ./normal_line
 import ./read_back
 import ./samples
 import ./tickets
 
-const dishes: List<Text> = ["bgr", "3 bgr", "2 stk", "club", "2 cae", "sal", "ff", "cola", "2 brg"]
+// A menu, and what a server might type there.
+data Restaurant { menu: Menu, dishes: List<Text>, marks: List<Text> }
 
-const marks: List<Text> = [
-  "mr", "wd", "rye", "sub sal", "sub ff", "ff", "-on", "+on", "++on", "+ch", "-ch", "-tom", "-bac",
-  "+chk", "!nut", "!kiwi", "!\"sea bass\"", "on", "xyz",
-]
+fn diner() -> Restaurant {
+  Restaurant {
+    menu: samples.diner(),
+    dishes: ["bgr", "3 bgr", "2 stk", "club", "2 cae", "sal", "ff", "cola", "2 brg"],
+    marks: [
+      "mr", "wd", "rye", "sub sal", "sub ff", "ff", "-on", "+on", "++on", "+ch", "-ch", "-tom",
+      "-bac", "+chk", "!nut", "!kiwi", "!\"sea bass\"", "on", "xyz",
+    ],
+  }
+}
+
+fn bistro() -> Restaurant {
+  Restaurant {
+    menu: samples.bistro(),
+    dishes: ["bowl", "3 bowl", "stk", "2 stk", "egg", "2 egg", "ff", "2 ff", "2 bwl"],
+    marks: [
+      "m", "r", "lg", "egg", "sub egg", "+egg", "++egg", "ff", "sub ff", "-chk", "+chk", "++chk",
+      "-on", "+on", "-nut", "!nut", "!kiwi", "!\"sea bass\"", "xyz",
+    ],
+  }
+}
 
 const signs: List<Text> = ["(", ")", "2", "#4", "#5", "-", "!", "é"]
 
@@ -19,7 +38,8 @@ type Piece = dish(u8) | mark(u8) | group(count: u8, u8, u8) | comma
 
 fn pick(words: [Text], at: u8) -> Text { words[Int(at) % words.size] }
 
-fn written(piece: Piece) -> Text {
+fn written(restaurant: Restaurant, piece: Piece) -> Text {
+  Restaurant { dishes, marks, .. } = restaurant
   match piece {
     :dish(at) => pick(dishes, at)
     :mark(at) => pick(marks, at)
@@ -29,25 +49,24 @@ fn written(piece: Piece) -> Text {
 }
 
 // Answers until the line is understood, or has to be typed again.
-fn check(typed: Str, seed: u64) {
-  diner = samples.diner()
+fn check(menu: Menu, typed: Str, seed: u64) {
   var line = copy typed, rng = random.new(seed)
   for _ in 0..20 * typed.size + 1 {
-    understood = interpret.interpret(diner, line) catch unclear {
+    understood = interpret.interpret(menu, line) catch unclear {
       for question in unclear.questions { expect question.rows(line).size >= 3 }
       answer = rng.choice(unclear.questions[0].answers) else return
       line = answer.apply(line)
       continue
     }
 
-    rows = tickets.rows(diner.stations, understood.order)
+    rows = tickets.rows(menu.stations, understood.order)
     sentence = read_back.sentence(understood.order)
     for (code, name) in [("!nut", "nuts"), ("!kiwi", "kiwi"), ("!\"sea bass\"", "sea bass")] {
       expect typed.contains(code) == rows.has("     *** ALLERGY: {name.upper_ascii()} ***")
       expect typed.contains(code) == sentence.contains(name)
     }
 
-    again = interpret.interpret(diner, normal_line.of_order(diner, understood.order))
+    again = interpret.interpret(menu, normal_line.of_order(menu, understood.order))
     expect again == interpret.Understood { order: understood.order, notes: [] }
     return
   }
@@ -55,15 +74,33 @@ fn check(typed: Str, seed: u64) {
   panic("the questions never end")
 }
 
+fn check_pieces(restaurant: Restaurant, first: u8, pieces: [Piece], seed: u64) {
+  rest = pieces.map(piece => written(restaurant, piece)).join(" ")
+  check(restaurant.menu, "{pick(restaurant.dishes, first)} {rest}", seed)
+}
+
+fn check_words(restaurant: Restaurant, picks: [u8], seed: u64) {
+  words = restaurant.dishes + restaurant.marks + signs
+  check(restaurant.menu, picks.map(at => pick(words, at)).join(" "), seed)
+}
+
 test "the questions end, no allergy is lost, and the normalized line is the same order" (
   first: u8,
   pieces: List<Piece>,
   seed: u64,
 ) {
-  check("{pick(dishes, first)} {pieces.map(piece => written(piece)).join(" ")}", seed)
+  check_pieces(diner(), first, pieces, seed)
 }
 
 test "so too if the words come in any order" (picks: List<u8>, seed: u64) {
-  words = dishes + marks + signs
-  check(picks.map(at => pick(words, at)).join(" "), seed)
+  check_words(diner(), picks, seed)
+}
+
+// Each answer has the whole line read again, so a thousand unfinished steaks would take minutes.
+type Pieces = List<Piece> where it.size <= 40
+type Picks = List<u8> where it.size <= 40
+
+test "and at the bistro" (first: u8, pieces: Pieces, picks: Picks, seed: u64) {
+  check_pieces(bistro(), first, pieces, seed)
+  check_words(bistro(), picks, seed)
 }

@@ -62,4 +62,52 @@ test "an ingredient brings in its own station only when it's on the plate" {
     """
 }
 
+fn at_bistro(line: Str) -> Text {
+  bistro = samples.bistro()
+  rows(bistro.stations, samples.order_of(line, bistro)).join("\n")
+}
+
+test "a standard ingredient goes to its station, and a station's parts share an entry" {
+  expect at_bistro("3 bowl !nut (1 -chk sub egg) (1 ++chk +egg +on !kiwi)") == """
+    == PANTRY ======================
+    A  1 x BOWL
+         *** ALLERGY: KIWI ***
+         *** ALLERGY: NUTS ***
+         regular
+         fries (from Fryer)
+         EXTRA grilled chicken (from Grill)
+         ADD fried egg (from Grill)
+         ADD crispy onions (from Fryer)
+    B  1 x BOWL
+         *** ALLERGY: NUTS ***
+         regular
+         fries (from Fryer)
+         grilled chicken (from Grill)
+    C  1 x BOWL
+         *** ALLERGY: NUTS ***
+         regular
+         SUB egg salad for fries
+         NO grilled chicken
+
+    == FRYER =======================
+    A  1 x FRIES + CRISPY ONIONS
+         *** ALLERGY: KIWI ***
+         *** ALLERGY: NUTS ***
+         for bowl (Pantry)
+    B  1 x FRIES
+         *** ALLERGY: NUTS ***
+         for bowl (Pantry)
+
+    == GRILL =======================
+    A  1 x EXTRA GRILLED CHICKEN + FRIED EGG
+         *** ALLERGY: KIWI ***
+         *** ALLERGY: NUTS ***
+         for bowl (Pantry)
+    B  1 x GRILLED CHICKEN
+         *** ALLERGY: NUTS ***
+         for bowl (Pantry)
+
+    """
+}
+
 expect [0, 25, 26, 701, 702].map(index => letter(index)) == ["A", "Z", "AA", "ZZ", "AAA"]
