@@ -1,6 +1,8 @@
 // A finished order, in a form that doesn't depend on how it was written.
 import ./menu { Dish, Menu, Setting }
-import ./plates { Count, Item, Plate, Portion, count_of, is_on_menu, total }
+import ./plates {
+  Count, Item, Plate, Portion, asked_count, count_of, is_complete, is_on_menu, total,
+}
 
 // All the plates of one dish, with the largest portion first.
 pub data Batch { dish: Dish, portions: List<Portion> }
@@ -45,10 +47,15 @@ pub fn Batch.outline(self) -> (Traits, List<Variant>) {
 // The batches are in the menu's order.
 pub data Order { table_name: Text?, batches: List<Batch> }
 
-// The batch has as many plates as were ordered of its dish. The menu allows each of them, and no
-// two of its portions are alike.
+// The batch has as many plates as were ordered of its dish, and each kind of plate, allergies
+// included, as often as it was asked for. The menu allows each of them, and no two portions are
+// alike.
 spec fn is_sound(batch: Batch, items: [Item]) -> Bool {
+  opaque
   total(batch.portions) == ordered(batch.dish, items)
+    and every plate: Plate {
+      count_of(plate, batch.portions) == asked_of(plate, batch.dish, items)
+    }
     and every portion in batch.portions { is_on_menu(portion.plate, batch.dish) }
     and every i in 0..batch.portions.size {
       every j in 0..i { batch.portions[i].plate != batch.portions[j].plate }
@@ -59,24 +66,22 @@ spec fn ordered(dish: Dish, items: [Item]) -> Int {
   items.sum(item => if item.dish == dish { Int(item.quantity) } else { 0 })
 }
 
+spec fn asked_of(plate: Plate, dish: Dish, items: [Item]) -> Int {
+  items.sum(item => if item.dish == dish { asked_count(plate, item) } else { 0 })
+}
+
 fn make_batch(dish: Dish, items: [Item]) -> Batch? {
   claim if result is some(batch) { batch.dish == dish and is_sound(batch, items) }
-
-  // Each kind of plate, allergies included, is in the batch as often as it is in the items.
-  claim if result is some(batch) {
-    every plate: Plate {
-      count_of(plate, batch.portions) == items.sum(item => {
-        if item.dish == dish and item.split() is some(own) { count_of(plate, own) } else { 0 }
-      })
-    }
-  }
+  claim (result is not none) == every item in items { item.dish != dish or is_complete(item) }
 
   var portions = List<Portion>()
   for item in items {
     if item.dish == dish { portions.append(try item.split()) }
   }
 
+  prove every portion in portions { is_on_menu(portion.plate, dish) }
   batch = Batch { dish, portions: plates.combine(portions) }
+  prove every portion in batch.portions { is_on_menu(portion.plate, dish) }
   sorted = batch.portions.sorted_by(
     portion => (
       -portion.count,
@@ -84,17 +89,28 @@ fn make_batch(dish: Dish, items: [Item]) -> Batch? {
       batch.changes(portion.plate).map(setting => setting.modifier.written()),
     )
   )
+  prove is_permutation(sorted, batch.portions)
+  prove every portion in sorted { is_on_menu(portion.plate, dish) }
+  prove total(sorted) == ordered(dish, items)
+  prove every plate: Plate { count_of(plate, sorted) == asked_of(plate, dish, items) }
+  prove every i in 0..sorted.size {
+    every j in 0..i { sorted[i].plate != sorted[j].plate }
+  }
+
   Batch { dish, portions: sorted }
 }
 
 // Returns none if one of the items can't be split into plates.
 pub fn gather(menu: Menu, items: [Item]) -> List<Batch>? {
+  claim (result is not none) == every item in items { is_complete(item) }
   claim if result is some(batches) {
     every item in items { batches.any(batch => batch.dish == item.dish) }
   }
 
   claim if result is some(batches) {
-    every batch in batches { is_sound(batch, items) }
+    every batch in batches {
+      is_sound(batch, items) and items.any(item => item.dish == batch.dish)
+    }
   }
 
   claim if result is some(batches) {
@@ -105,6 +121,10 @@ pub fn gather(menu: Menu, items: [Item]) -> List<Batch>? {
 
   var batches = List<Batch>()
   for item in items {
+    invariant every batch in batches {
+      every other in items { other.dish != batch.dish or is_complete(other) }
+    }
+
     if not batches.any(batch => batch.dish == item.dish) {
       batches.push(try make_batch(item.dish, items))
     }

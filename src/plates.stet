@@ -28,6 +28,10 @@ pub fn Wishes.setting(self, slot: Slot) -> Setting? {
 
 // A subgroup's own wish comes before a shared one, and that comes before the menu's standard.
 pub fn setting_for(slot: Slot, shared: Wishes, own: Wishes) -> Setting? {
+  claim (result is none)
+    == (slot.standard is none and not names_any(shared, slot) and not names_any(own, slot))
+  claim if result is some(setting) { is_wanted(setting, slot, shared, own) }
+
   own.setting(slot) else shared.setting(slot) else slot.standard
 }
 
@@ -42,47 +46,132 @@ pub spec fn count_of(plate: Plate, portions: [Portion]) -> Int {
 
 // The plate has one setting for each slot, and the menu offers it there.
 pub spec fn is_on_menu(plate: Plate, dish: Dish) -> Bool {
+  opaque
   plate.settings.size == dish.slots.size and every at, slot in dish.slots {
     slot.settings.has(plate.settings[at]) or slot.standard == plate.settings[at]
   }
 }
 
-pub spec fn has_allergies(plate: Plate, wishes: Wishes) -> Bool {
-  every allergy in wishes.allergies { plate.allergies.has(allergy) }
+// The setting is the one that the subgroup names. If it names none of the slot's, it's the one
+// that's named outside the parentheses, and if there's none there either, it's the standard one.
+pub spec fn is_wanted(setting: Setting, slot: Slot, shared: Wishes, own: Wishes) -> Bool {
+  if names_any(own, slot) {
+    is_first_named(setting, slot, own)
+  } else if names_any(shared, slot) {
+    is_first_named(setting, slot, shared)
+  } else {
+    slot.standard == setting
+  }
+}
+
+pub spec fn names_any(wishes: Wishes, slot: Slot) -> Bool {
+  any setting in slot.settings { wishes.modifiers.has(setting.modifier) }
+}
+
+pub spec fn is_first_named(setting: Setting, slot: Slot, wishes: Wishes) -> Bool {
+  slot.settings.find_where(other => wishes.modifiers.has(other.modifier)) is some(at)
+    and slot.settings[at] == setting
+}
+
+// The plate has the wanted setting in every slot. It has the allergies that were written for it and
+// no others, in order and without repeats, so that those can't make two plates differ.
+pub spec fn is_as_asked(plate: Plate, dish: Dish, shared: Wishes, own: Wishes) -> Bool {
+  plate.settings.size == dish.slots.size
+    and every at, slot in dish.slots { is_wanted(plate.settings[at], slot, shared, own) }
+    and every allergy in shared.allergies { plate.allergies.has(allergy) }
+    and every allergy in own.allergies { plate.allergies.has(allergy) }
+    and every allergy in plate.allergies {
+      shared.allergies.has(allergy) or own.allergies.has(allergy)
+    }
+    and every at in 1..plate.allergies.size { plate.allergies[at - 1] < plate.allergies[at] }
+}
+
+pub spec fn has_required_choices(dish: Dish, shared: Wishes, own: Wishes) -> Bool {
+  every slot in dish.slots {
+    slot.standard is not none or names_any(shared, slot) or names_any(own, slot)
+  }
+}
+
+pub spec fn named_count(item: Item) -> Int { item.subgroups.sum(subgroup => Int(subgroup.count)) }
+
+// The subgroups fit in the quantity, and no plate lacks a required choice.
+pub spec fn is_complete(item: Item) -> Bool {
+  opaque
+  named_count(item) <= item.quantity
+    and every subgroup in item.subgroups {
+      has_required_choices(item.dish, item.shared, subgroup.wishes)
+    }
+    and (named_count(item) == item.quantity
+      or has_required_choices(item.dish, item.shared, Wishes {}))
+}
+
+// How many of the item's plates should be exactly this one.
+pub spec fn asked_count(plate: Plate, item: Item) -> Int {
+  opaque
+  in_subgroups = item.subgroups.sum(subgroup => {
+    if is_as_asked(plate, item.dish, item.shared, subgroup.wishes) {
+      Int(subgroup.count)
+    } else {
+      0
+    }
+  })
+
+  is_like_rest = is_as_asked(plate, item.dish, item.shared, Wishes {})
+  in_subgroups + if is_like_rest { item.quantity - named_count(item) } else { 0 }
+}
+
+proof fn one_plate_is_as_asked(a: Plate, b: Plate, dish: Dish, shared: Wishes, own: Wishes) {
+  require is_as_asked(a, dish, shared, own), is_as_asked(b, dish, shared, own)
+  claim a == b
+
+  prove a.settings == b.settings
+
+  same_members_sorted(a.allergies, b.allergies, (x, y) => x < y)
 }
 
 // Returns none if a required choice is missing.
 fn make_plate(dish: Dish, shared: Wishes, own: Wishes) -> Plate? {
-  claim if result is some(plate) { is_on_menu(plate, dish) }
-  claim if result is some(plate) { has_allergies(plate, shared) and has_allergies(plate, own) }
-
-  // Neither the order of the allergies nor a repeat of one can make two plates differ.
+  claim (result is not none) == has_required_choices(dish, shared, own)
   claim if result is some(plate) {
-    every at in 1..plate.allergies.size { plate.allergies[at - 1] < plate.allergies[at] }
+    every other: Plate { is_as_asked(other, dish, shared, own) == (other == plate) }
   }
+
+  claim if result is some(plate) { is_on_menu(plate, dish) }
 
   var settings = List<Setting>()
   for slot in dish.slots { settings.push(try setting_for(slot, shared, own)) }
 
   var allergies = (shared.allergies + own.allergies).sorted()
   allergies.dedup()
-  Plate { settings, allergies }
+  plate = Plate { settings, allergies }
+  prove is_as_asked(plate, dish, shared, own)
+  prove every other: Plate {
+    if is_as_asked(other, dish, shared, own) { other == plate }
+  } by {
+    one_plate_is_as_asked(other, plate, dish, shared, own)
+  }
+
+  plate
 }
 
 // Returns a portion for each subgroup, and then one for the rest. Returns none if the subgroups
 // have too many plates, or a plate lacks a required choice.
 pub fn Item.split(self) -> List<Portion>? {
+  claim (result is not none) == is_complete(self)
   claim if result is some(portions) { total(portions) == @quantity }
   claim if result is some(portions) {
-    every portion in portions {
-      is_on_menu(portion.plate, @dish) and has_allergies(portion.plate, @shared)
-    }
+    every portion in portions { is_on_menu(portion.plate, @dish) }
   }
 
   claim if result is some(portions) {
     portions.size >= @subgroups.size and every at, subgroup in @subgroups {
-      portions[at].count == subgroup.count and has_allergies(portions[at].plate, subgroup.wishes)
+      portions[at].count == subgroup.count
+        and is_as_asked(portions[at].plate, @dish, @shared, subgroup.wishes)
     }
+  }
+
+  claim if result is some(portions) {
+    every plate: Plate { count_of(plate, portions) == asked_count(plate, self) }
   }
 
   var portions = List<Portion>()
@@ -104,6 +193,7 @@ pub fn combine(portions: [Portion]) -> List<Portion> {
   // No plate is lost, added or turned into another, and no two portions are left that are alike.
   claim every plate: Plate { count_of(plate, result) == count_of(plate, portions) }
   claim total(result) == total(portions)
+  claim every portion in result { portions.any(other => other.plate == portion.plate) }
   claim every i in 0..result.size {
     every j in 0..i { result[i].plate != result[j].plate }
   }
