@@ -48,10 +48,56 @@ pub fn Dish.the(self, count: Int) -> Text {
   if count == 1 { "the {@name}" } else { "the {count} {@plural}" }
 }
 
-pub data Menu {
-  stations: List<Text>,
-  dishes: List<Dish>,
-  allergies: Map<Text, Text>,  // What each code means after a `!`, in lower case.
+pub spec fn offers(slot: Slot, modifier: Modifier) -> Bool {
+  any setting in slot.settings { setting.modifier == modifier }
+}
+
+// However it's set, the slot is made at one of these stations.
+pub spec fn is_made_at(slot: Slot, stations: [Text]) -> Bool {
+  every setting in slot.settings { stations.has(setting.station) }
+    and if slot.standard is some(standard) { slot.settings.has(standard) }
+}
+
+// No modifier is in two of the slots.
+pub spec fn are_distinct(slots: [Slot]) -> Bool {
+  every i in 0..slots.size {
+    every j in 0..i {
+      every setting in slots[i].settings { not offers(slots[j], setting.modifier) }
+    }
+  }
+}
+
+pub spec fn is_servable(dish: Dish, stations: [Text]) -> Bool {
+  stations.has(dish.station)
+    and every slot in dish.slots { is_made_at(slot, stations) }
+    and are_distinct(dish.slots)
+}
+
+pub spec fn has_no_repeat(stations: [Text]) -> Bool {
+  every i in 0..stations.size {
+    every j in 0..i { stations[i] != stations[j] }
+  }
+}
+
+pub type Menu {
+  pub readonly stations: List<Text>,
+  pub readonly dishes: List<Dish>,
+  pub readonly allergies: Map<Text, Text>,  // What each code means after a `!`, in lower case.
+}
+  // Tickets are printed for these stations alone, so work for any other would be lost, and one that
+  // was listed twice would cook everything twice.
+  claim every dish in @dishes { is_servable(dish, @stations) }
+  claim has_no_repeat(@stations)
+
+pub fn Menu.new(
+  take stations: List<Text>,
+  take dishes: List<Dish>,
+  take allergies: Map<Text, Text>,
+) -> Menu {
+  proved require has_no_repeat(stations)
+  proved require every dish in dishes { is_servable(dish, stations) }
+
+  Menu { stations, dishes, allergies }
 }
 
 pub fn Menu.dish(self, code: Str) -> read Dish? { @dishes.first_where(dish => dish.code == code) }

@@ -1,6 +1,9 @@
 // Reads a menu file, such as diner.menu, and checks that its parts fit together.
 import unicode
-import ./menu { Action, Dish, Keyword, Menu, Modifier, Setting, Slot, is_code_char }
+import ./menu {
+  Action, Dish, Keyword, Menu, Modifier, Setting, Slot, are_distinct, has_no_repeat, is_code_char,
+  is_made_at, is_servable,
+}
 import ./menu_sections { Entry, Section }
 
 // An ingredient or an option. If it has no station, it's made where its dish is.
@@ -10,10 +13,25 @@ type Choice { name: Text, lead: Text, options: List<Food> }
 // All that a dish can refer to.
 type Stock { stations: List<Text>, ingredients: List<Food> = [], choices: List<Choice> = [] }
 
+spec fn is_placed(food: Food, stations: [Text]) -> Bool {
+  if food.station is some(station) { stations.has(station) }
+}
+
+spec fn are_placed(foods: [Food], stations: [Text]) -> Bool {
+  every food in foods { is_placed(food, stations) }
+}
+
+spec fn is_stocked(stock: Stock) -> Bool {
+  are_placed(stock.ingredients, stock.stations)
+    and every choice in stock.choices { are_placed(choice.options, stock.stations) }
+}
+
 pub fn parse(text: Str) -> Menu {
   sections = menu_sections.split(text)
   var stock = Stock { stations: read_stations(sections[0]) }, allergies = Map<Text, Text>()
   for section in sections[1..] {
+    invariant is_stocked(stock) and has_no_repeat(stock.stations)
+
     match (section.kind[..], section.name.is_empty()) {
       ("ingredients", true) => stock.ingredients = section.entries.map(entry => stock.food(entry))
       ("choice", false) => stock.choices.push(stock.choice(section))
@@ -34,7 +52,7 @@ pub fn parse(text: Str) -> Menu {
 
   dishes = sections.filter(section => section.kind == "dish").map(section => stock.dish(section))
   if dishes.is_empty() { fail sections[0].error("the menu has no dish") }
-  Menu { stations: stock.stations, dishes, allergies }
+  Menu(stock.stations, dishes, allergies)
 }
 
 fn check_code(code: Str, line_number: Int) {
@@ -51,6 +69,8 @@ fn check_code(code: Str, line_number: Int) {
 }
 
 fn read_stations(top: Section) -> List<Text> {
+  claim if succeeds { has_no_repeat(result) }
+
   top.allow_only(["stations"])
   entry = top.required("stations")
   var stations = List<Text>()
@@ -67,12 +87,16 @@ fn read_stations(top: Section) -> List<Text> {
 }
 
 fn Stock.station(self, name: Str, entry: Entry) -> Text {
+  claim if succeeds { @stations.has(result) }
+
   @stations.first_where(station => unicode.equals_no_case(station, name))
     else fail entry.error("\"{name}\" isn't one of the stations")
 }
 
 // Reads `ff = fries @ Fryer`.
 fn Stock.food(self, entry: Entry) -> Food {
+  claim if succeeds { is_placed(result, @stations) }
+
   check_code(entry.key, entry.line_number)
   (name, place) = entry.value.cut('@')
   if name.is_blank() { fail entry.error("\"{entry.key}\" needs a name") }
@@ -80,12 +104,17 @@ fn Stock.food(self, entry: Entry) -> Food {
 }
 
 fn Stock.choice(self, section: Section) -> Choice {
+  claim if succeeds { are_placed(result.options, @stations) }
+
   options = section.entries.filter(entry => entry.key != "read as").map(entry => @food(entry))
   if options.is_empty() { fail section.error("the choice has no options") }
   Choice { name: section.name, lead: section.entry("read as")?.value else "", options }
 }
 
 fn Stock.dish(self, section: Section) -> Dish {
+  proved require is_stocked(self)
+  claim if succeeds { is_servable(result, @stations) }
+
   check_code(section.name, section.line_number)
   section.allow_only(["name", "plural", "station", "comes with", "may add", "choose"])
   name = section.required("name").value
@@ -100,13 +129,19 @@ fn Stock.dish(self, section: Section) -> Dish {
 
   if section.entry("choose") is some(entry) {
     for part in unicode.lower(entry.value).split(',') {
+      invariant is_servable(dish, @stations)
+
       add_slot(edit dish, @choice_slot(part, dish.station, entry), entry)
     }
   }
 
   for (key, standard) in [("comes with", Action.add), ("may add", Action.remove)] {
+    invariant is_servable(dish, @stations)
+
     entry = section.entry(key) else continue
     for code in unicode.lower(entry.value).replace(",", " ").words() {
+      invariant is_servable(dish, @stations)
+
       food = @ingredients.first_where(each_food => each_food.code == code)
         else fail entry.error("\"{code}\" isn't one of the ingredients")
       add_slot(edit dish, ingredient_slot(food, standard, dish.station), entry)
@@ -118,6 +153,12 @@ fn Stock.dish(self, section: Section) -> Dish {
 
 // A modifier has to mean one thing on a dish, though it may mean another on the next dish.
 fn add_slot(edit dish: Dish, take slot: Slot, entry: Entry) {
+  claim if succeeds {
+    dish.station == old dish.station and dish.slots == old dish.slots + [slot]
+  }
+
+  claim if succeeds and are_distinct(old dish.slots) { are_distinct(dish.slots) }
+
   if slot.settings.first_where(setting => dish.allows(setting.modifier)) is some(repeated) {
     fail entry.error("this dish has \"{repeated.modifier.code}\" twice")
   }
@@ -127,6 +168,9 @@ fn add_slot(edit dish: Dish, take slot: Slot, entry: Entry) {
 
 // Reads `temperature`, which is required, or `side (ff)`, which has a standard option.
 fn Stock.choice_slot(self, text: Str, dish_station: Str, entry: Entry) -> Slot {
+  proved require is_stocked(self), @stations.has(dish_station)
+  claim if succeeds { is_made_at(result, @stations) }
+
   (name, rest) = text.cut('(')
   choice = @choices.first_where(each_choice => each_choice.name == name.trim())
     else fail entry.error("there's no [choice {name.trim()}]")
@@ -145,6 +189,11 @@ fn Stock.choice_slot(self, text: Str, dish_station: Str, entry: Entry) -> Slot {
 }
 
 fn ingredient_slot(food: Food, standard: Action, dish_station: Str) -> Slot {
+  proved require standard is not :choose
+  claim every stations: List<Text> {
+    if is_placed(food, stations) and stations.has(dish_station) { is_made_at(result, stations) }
+  }
+
   Slot {
     name: food.name,
     settings: [Action.remove, Action.add, Action.extra].map(
