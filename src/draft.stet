@@ -29,6 +29,15 @@ pub fn Entry.the(self) -> Text { @dish.the(@quantity) }
 // The loose marks are those that come before the first dish of their clause.
 pub data Draft { table_name: Text? = none, entries: List<Entry> = [], loose: List<Mark> = [] }
 
+pub spec fn are_from(entries: [Entry], menu: Menu) -> Bool {
+  every entry in entries { menu.dishes.has(entry.dish) }
+}
+
+// The subgroups have no more plates than were ordered.
+pub spec fn counts_fit(entry: Entry) -> Bool {
+  entry.groups.sum(group => Int(group.count)) <= entry.quantity
+}
+
 type Parser {
   menu: read Menu,
   tokens: [Token],
@@ -36,8 +45,14 @@ type Parser {
   clause: Int = 0,
   draft: Draft = Draft {},
 }
+  claim are_from(@draft.entries, @menu)
 
 pub fn parse(menu: Menu, line: Str) -> Draft {
+  claim if succeeds { result.entries.size > 0 and are_from(result.entries, menu) }
+  claim if succeeds {
+    every entry in result.entries { counts_fit(entry) }
+  }
+
   all_tokens = tokens.split(line)
   var parser = Parser { menu, tokens: all_tokens }
   while parser.next() is some(token) { parser.read_token(token) }
@@ -200,6 +215,8 @@ fn add_plates(so_far: Int, count: Count, span: Span) -> Int {
 const most_counts_offered = 9
 
 fn check_counts(entry: Entry) {
+  claim if succeeds { counts_fit(entry) }
+
   var named = 0
   for group in entry.groups { named = add_plates(named, group.count, group.span) }
   if entry.quantity > 1
