@@ -1,7 +1,11 @@
 // Decides which dish each modifier belongs to. It belongs to the dish that it follows, if that dish
 // allows it, and otherwise to the only dish of its clause that does. Any other case is a question.
-import ./draft { Draft, Entry, Group, Mark }
-import ./menu { Dish, Menu, Modifier, Slot }
+import ./draft { Draft, Entry, Group, Mark, are_from }
+import ./meaning {
+  belongs, can_take, has_one_taker_for_each_stray, is_loose, is_refused, is_stray, taker_count,
+  writes,
+}
+import ./menu { Dish, Menu, Modifier, Slot, are_allowed, are_distinct, is_offered, offers }
 import ./question { Answer, Question, Span, leave_out }
 
 pub data Placed { modifier: Modifier, span: Span }
@@ -17,6 +21,41 @@ type Objection = no_dish | not_allowed | changes_nothing | clashes(Placed)
 // A modifier that can't stay where it was written. Its home is the entry that it follows.
 type Stray { placed: Placed, clause: Int, home: Int?, objection: Objection }
 
+pub spec fn holds(all_placed: [Placed], modifier: Modifier) -> Bool {
+  any placed in all_placed { placed.modifier == modifier }
+}
+
+pub spec fn suit(all_placed: [Placed], dish: Dish) -> Bool {
+  are_allowed(all_placed.map(placed => placed.modifier), dish)
+}
+
+pub spec fn has_just(all_placed: [Placed], marks: [Mark]) -> Bool {
+  every modifier: Modifier { holds(all_placed, modifier) == writes(marks, modifier) }
+}
+
+pub spec fn is_right(placement: Placement, entry: Entry, draft: Draft) -> Bool {
+  suit(placement.shared, entry.dish)
+    and every modifier: Modifier {
+      holds(placement.shared, modifier) == belongs(modifier, entry, draft)
+    }
+    and placement.groups.size == entry.groups.size
+    and every at, group in entry.groups {
+      suit(placement.groups[at], entry.dish) and has_just(placement.groups[at], group.marks)
+    }
+}
+
+spec fn may_move(stray: Stray) -> Bool { stray.objection is :no_dish | :not_allowed }
+
+spec fn lists(strays: [Stray], modifier: Modifier, clause: Int) -> Bool {
+  any stray in strays { stray.placed.modifier == modifier and stray.clause == clause }
+}
+
+spec fn has_own(shared: [Placed], entry: Entry) -> Bool {
+  every modifier: Modifier {
+    holds(shared, modifier) == (writes(entry.marks, modifier) and is_offered(entry.dish, modifier))
+  }
+}
+
 fn in_slot(slot: Slot, all_placed: [Placed]) -> Placed? {
   all_placed.first_where(placed => slot.has(placed.modifier))
 }
@@ -29,6 +68,20 @@ fn objection(
   beside: [Placed] = [],
   inherits: [Placed] = [],
 ) -> Objection? {
+  claim (result is some(:not_allowed)) == not is_offered(dish, modifier)
+  claim result is not some(:no_dish)
+  claim if are_distinct(dish.slots) and beside.is_empty() and inherits.is_empty() {
+    (result is none) == can_take(dish, modifier)
+  }
+
+  claim if are_distinct(dish.slots) and result is none {
+    every slot in dish.slots {
+      every other in beside {
+        not (offers(slot, modifier) and offers(slot, other.modifier))
+      }
+    }
+  }
+
   slot = dish.slot_for(modifier) else return :not_allowed
   if in_slot(slot, beside) is some(other) { return :clashes(other) }
 
@@ -42,33 +95,18 @@ fn modifier_of(mark: Mark) -> Placed? {
 }
 
 pub fn modifiers(menu: Menu, draft: Draft) -> Attached {
-  var attached = Attached { placements: [] }, strays = List<Stray>()
-  for mark in draft.loose {
-    placed = modifier_of(mark) else continue
-    strays.push(Stray { placed, clause: mark.clause, home: none, objection: :no_dish })
+  proved require are_from(draft.entries, menu)
+
+  claim if succeeds {
+    result.placements.size == draft.entries.size
+      and every at, entry in draft.entries { is_right(result.placements[at], entry, draft) }
   }
 
-  for at, entry in draft.entries {
-    var shared = List<Placed>()
-    for placed in entry.marks.filter_map(mark => modifier_of(mark)) {
-      if objection(entry.dish, placed.modifier, shared) is some(reason) {
-        strays.push(Stray { placed, clause: entry.clause, home: at, objection: reason })
-      } else {
-        shared.push(placed)
-      }
-    }
+  // A modifier that has to move is neither lost nor put on two dishes.
+  claim if succeeds { has_one_taker_for_each_stray(draft) }
 
-    attached.placements.push(Placement { shared })
-  }
-
-  // Strays wait until every dish has its own modifiers, so that they never displace one.
-  for stray in strays.sorted_by(each_stray => each_stray.placed.span.start) {
-    at = sole_taker(stray, draft.entries, attached.placements)
-      else fail stray_question(menu, stray, draft.entries, attached.placements)
-    attached.placements[at].shared.push(stray.placed)
-    attached.notes.push("\"{stray.placed.modifier.written()}\" went to {draft.entries[at].the()}.")
-  }
-
+  var (attached, strays) = keep_at_home(draft)
+  place_strays(menu, draft.entries, strays, edit attached)
   for at, entry in draft.entries {
     edit placement = attached.placements[at]
     placement.groups =
@@ -79,7 +117,151 @@ pub fn modifiers(menu: Menu, draft: Draft) -> Attached {
   attached
 }
 
+// Gives each dish the modifiers after it that it can take, and returns the others.
+fn keep_at_home(draft: Draft) -> (Attached, List<Stray>) {
+  proved require every entry in draft.entries { are_distinct(entry.dish.slots) }
+  claim result.0.placements.size == draft.entries.size
+  claim every at, entry in draft.entries { suit(result.0.placements[at].shared, entry.dish) }
+  claim if result.1.all(stray => may_move(stray)) {
+    every at, entry in draft.entries { has_own(result.0.placements[at].shared, entry) }
+  }
+
+  claim if result.1.all(stray => may_move(stray)) {
+    every modifier: Modifier {
+      every clause: Int {
+        lists(result.1, modifier, clause) == is_stray(modifier, clause, draft)
+      }
+    }
+  }
+
+  var attached = Attached { placements: [] }, strays = List<Stray>()
+  for at, mark in draft.loose {
+    invariant every modifier: Modifier {
+      every clause: Int {
+        lists(strays, modifier, clause) == is_loose(modifier, clause, draft.loose[..at])
+      }
+    }
+
+    placed = modifier_of(mark) else continue
+    strays.push(Stray { placed, clause: mark.clause, home: none, objection: :no_dish })
+  }
+
+  for at, entry in draft.entries {
+    invariant if strays.all(stray => may_move(stray)) {
+      every modifier: Modifier {
+        every clause: Int {
+          lists(strays, modifier, clause)
+            == (is_loose(modifier, clause, draft.loose)
+              or is_refused(modifier, clause, draft.entries[..at]))
+        }
+      }
+    }
+
+    (shared, refused) = sort_marks(entry, at)
+    attached.placements.push(Placement { shared })
+    strays.append(refused)
+  }
+
+  (attached, strays)
+}
+
+fn sort_marks(entry: Entry, at: Int) -> (List<Placed>, List<Stray>) {
+  proved require are_distinct(entry.dish.slots)
+  claim suit(result.0, entry.dish)
+  claim if result.1.all(stray => may_move(stray)) { has_own(result.0, entry) }
+  claim if result.1.all(stray => may_move(stray)) {
+    every modifier: Modifier {
+      every clause: Int {
+        lists(result.1, modifier, clause)
+          == (entry.clause == clause
+            and writes(entry.marks, modifier)
+            and not is_offered(entry.dish, modifier))
+      }
+    }
+  }
+
+  var shared = List<Placed>(), strays = List<Stray>()
+  for mark in entry.marks {
+    placed = modifier_of(mark) else continue
+    if objection(entry.dish, placed.modifier, shared) is some(reason) {
+      strays.push(Stray { placed, clause: entry.clause, home: at, objection: reason })
+    } else {
+      shared.push(placed)
+    }
+  }
+
+  (shared, strays)
+}
+
+// Strays wait until every dish has its own modifiers, so that they never displace one.
+fn place_strays(menu: Menu, entries: [Entry], strays: [Stray], edit attached: Attached) {
+  proved require attached.placements.size == entries.size
+  proved require every at, entry in entries {
+    are_distinct(entry.dish.slots) and suit(attached.placements[at].shared, entry.dish)
+  }
+
+  claim attached.placements.size == entries.size
+  claim every at, entry in entries { suit(attached.placements[at].shared, entry.dish) }
+  claim if succeeds {
+    every stray in strays {
+      may_move(stray) and taker_count(stray.placed.modifier, stray.clause, entries) == 1
+    }
+  }
+
+  claim if succeeds {
+    every at, entry in entries {
+      every modifier: Modifier {
+        holds(attached.placements[at].shared, modifier)
+          == (holds((old attached).placements[at].shared, modifier)
+            or (lists(strays, modifier, entry.clause) and can_take(entry.dish, modifier)))
+      }
+    }
+  }
+
+  in_order = strays.sorted_by(stray => stray.placed.span.start)
+  prove every modifier: Modifier {
+    every clause: Int {
+      lists(in_order, modifier, clause) == lists(strays, modifier, clause)
+    }
+  }
+
+  for done, stray in in_order {
+    invariant attached.placements.size == entries.size
+    invariant every at, entry in entries {
+      every modifier: Modifier {
+        holds(attached.placements[at].shared, modifier)
+          == (holds((old attached).placements[at].shared, modifier)
+            or (lists(in_order[..done], modifier, entry.clause) and can_take(entry.dish, modifier)))
+      }
+    }
+
+    at = sole_taker(stray, entries, attached.placements)
+      else fail stray_question(menu, stray, entries, attached.placements)
+    attached.placements[at].shared.push(stray.placed)
+    attached.notes.push("\"{stray.placed.modifier.written()}\" went to {entries[at].the()}.")
+  }
+}
+
 fn sole_taker(stray: Stray, entries: [Entry], placements: [Placement]) -> Int? {
+  proved require placements.size == entries.size
+  proved require every entry in entries { are_distinct(entry.dish.slots) }
+  claim if result is some(at) {
+    may_move(stray)
+      and 0 <= at < entries.size
+      and taker_count(stray.placed.modifier, stray.clause, entries) == 1
+  }
+
+  claim if result is some(at) {
+    every other, entry in entries {
+      (other == at)
+        == (entry.clause == stray.clause and can_take(entry.dish, stray.placed.modifier))
+    }
+  }
+
+  claim if result is some(at) and suit(placements[at].shared, entries[at].dish) {
+    suit(placements[at].shared + [stray.placed], entries[at].dish)
+  }
+
   if stray.objection is :changes_nothing | :clashes(_) { return none }
   modifier = stray.placed.modifier
   var takers = List<Int>()
@@ -93,6 +275,9 @@ fn sole_taker(stray: Stray, entries: [Entry], placements: [Placement]) -> Int? {
 
 // A modifier in parentheses never moves to another dish, since the count wouldn't go with it.
 fn place_in_group(dish: Dish, group: Group, shared: [Placed]) -> List<Placed> {
+  proved require are_distinct(dish.slots)
+  claim if succeeds { suit(result, dish) and has_just(result, group.marks) }
+
   var own = List<Placed>()
   for placed in group.marks.filter_map(mark => modifier_of(mark)) {
     if objection(dish, placed.modifier, own, shared) is some(reason) {

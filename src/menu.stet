@@ -52,6 +52,21 @@ pub spec fn offers(slot: Slot, modifier: Modifier) -> Bool {
   any setting in slot.settings { setting.modifier == modifier }
 }
 
+pub spec fn is_offered(dish: Dish, modifier: Modifier) -> Bool {
+  any slot in dish.slots { offers(slot, modifier) }
+}
+
+// The dish allows each of the modifiers, and no two of them are for the same slot.
+pub spec fn are_allowed(modifiers: [Modifier], dish: Dish) -> Bool {
+  every modifier in modifiers { is_offered(dish, modifier) } and every slot in dish.slots {
+    every a in modifiers {
+      every b in modifiers {
+        if offers(slot, a) and offers(slot, b) { a == b }
+      }
+    }
+  }
+}
+
 // However it's set, the slot is made at one of these stations.
 pub spec fn is_made_at(slot: Slot, stations: [Text]) -> Bool {
   every setting in slot.settings { stations.has(setting.station) }

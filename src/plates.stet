@@ -1,5 +1,5 @@
 // Works out the individual plates of an order, and combines those that are identical.
-import ./menu { Dish, Modifier, Setting, Slot }
+import ./menu { Dish, Modifier, Setting, Slot, are_allowed, offers }
 
 pub type Count = Int where it >= 1
 
@@ -118,6 +118,32 @@ pub spec fn asked_count(plate: Plate, item: Item) -> Int {
 
   is_like_rest = is_as_asked(plate, item.dish, item.shared, Wishes {})
   in_subgroups + if is_like_rest { item.quantity - named_count(item) } else { 0 }
+}
+
+spec fn carries(plate: Plate, modifier: Modifier) -> Bool {
+  any setting in plate.settings { setting.modifier == modifier }
+}
+
+// No modifier drops off a plate, unless it's a shared one and the subgroup says otherwise. And
+// nothing on the plate differs from the standard unless it was asked for.
+pub proof fn no_modifier_is_lost_or_invented(
+  plate: Plate,
+  dish: Dish,
+  shared: Wishes,
+  own: Wishes,
+) {
+  require is_as_asked(plate, dish, shared, own)
+  require are_allowed(shared.modifiers, dish), are_allowed(own.modifiers, dish)
+
+  claim every modifier in own.modifiers { carries(plate, modifier) }
+  claim every modifier in shared.modifiers {
+    carries(plate, modifier)
+      or any slot in dish.slots { offers(slot, modifier) and names_any(own, slot) }
+  }
+
+  claim every at, setting in plate.settings {
+    dish.slots[at].standard == setting or (shared.modifiers + own.modifiers).has(setting.modifier)
+  }
 }
 
 proof fn one_plate_is_as_asked(a: Plate, b: Plate, dish: Dish, shared: Wishes, own: Wishes) {
