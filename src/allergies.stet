@@ -1,18 +1,24 @@
 // Makes sure whose allergy each one is. An allergy belongs to the plates that it's written on, and
 // no answer to a question about one leaves it out.
 import ./draft { Draft, Entry, Mark }
+import ./meaning { has_clear_allergies, warns }
 import ./menu { Menu }
 import ./question { Answer, Edit, Question, Span }
 
 pub fn among(marks: [Mark]) -> List<Text> {
+  claim every name: Text { result.has(name) == warns(marks, name) }
+
   marks.filter_map(mark => if mark.wish is :allergy(name) { copy name } else { none })
 }
 
 // An allergy that comes before several dishes may be meant for all of them, and so may one that
 // follows several with no comma between them, as in `bgr cola !nut`.
 pub fn check_owners(menu: Menu, draft: Draft) {
+  claim succeeds == has_clear_allergies(draft)
+
   for mark in draft.loose {
     if mark.wish is :allergy(name) and draft.entries.size > 1 {
+      prove warns(draft.loose, name)
       fail whose(menu, draft.entries, name, mark.span)
     }
   }
@@ -23,6 +29,7 @@ pub fn check_owners(menu: Menu, draft: Draft) {
       if draft.entries[..at].any(
         earlier => earlier.clause == entry.clause and not among(earlier.marks).has(name)
       ) {
+        prove warns(entry.marks, name)
         fail whose(menu, draft.entries, name, mark.span)
       }
     }

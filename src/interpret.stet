@@ -1,8 +1,9 @@
 // Turns an order line into an order, or else into questions.
 import ./allergies
-import ./attach { Placed, Placement }
-import ./draft { Entry, Group, Mark }
-import ./menu { Menu, Slot }
+import ./attach { Placed, Placement, holds, is_right, suit }
+import ./draft { Draft, Entry, Group, Mark }
+import ./meaning { has_clear_allergies, is_in_group, is_shared_by, stands_for, warns }
+import ./menu { Dish, Menu, Modifier, Slot, are_allowed }
 import ./order { Order }
 import ./plates { Item, Subgroup, Wishes }
 import ./question { Answer, Question, Span }
@@ -25,7 +26,7 @@ pub fn interpret(menu: Menu, line: Str) -> Understood {
 
   var items = List<Item>(), questions = List<Question>()
   for at, entry in written.entries {
-    item = make_item(entry, written.loose, attached.placements[at])
+    item = make_item(entry, written, attached.placements[at])
     questions.append(missing_choices(menu, line, entry, item))
     items.push(item)
   }
@@ -35,34 +36,41 @@ pub fn interpret(menu: Menu, line: Str) -> Understood {
   Understood { order: Order { table_name: written.table_name, batches }, notes: attached.notes }
 }
 
-spec fn keeps_allergies(wishes: Wishes, marks: [Mark]) -> Bool {
-  every mark in marks {
-    if mark.wish is :allergy(name) { wishes.allergies.has(name) }
-  }
-}
-
 // A loose allergy only gets this far on a line with one dish.
-fn make_item(entry: Entry, loose: [Mark], placement: Placement) -> Item {
-  claim result.dish == entry.dish and result.quantity == entry.quantity
-  claim keeps_allergies(result.shared, entry.marks) and keeps_allergies(result.shared, loose)
-  claim result.subgroups.size == entry.groups.size and every at, group in entry.groups {
-    result.subgroups[at].count == group.count
-      and keeps_allergies(result.subgroups[at].wishes, group.marks)
-  }
+fn make_item(entry: Entry, written: Draft, placement: Placement) -> Item {
+  proved require is_right(placement, entry, written)
+  proved require written.entries.size > 0 and has_clear_allergies(written)
+  claim stands_for(result, entry, written)
 
   var subgroups = List<Subgroup>()
   for at, group in entry.groups {
+    invariant subgroups.size == at and every done, subgroup in subgroups {
+      subgroup.count == entry.groups[done].count
+        and is_in_group(subgroup.wishes, entry.groups[done])
+        and are_allowed(subgroup.wishes.modifiers, entry.dish)
+    }
+
     subgroups.push(Subgroup {
       count: group.count,
       wishes: wishes(placement.groups[at], group.marks),
     })
   }
 
-  shared = wishes(placement.shared, loose + entry.marks)
+  shared = wishes(placement.shared, written.loose + entry.marks)
+  prove is_shared_by(shared, entry, written)
   Item { dish: entry.dish, quantity: entry.quantity, shared, subgroups }
 }
 
 fn wishes(all_placed: [Placed], marks: [Mark]) -> Wishes {
+  claim every modifier: Modifier {
+    result.modifiers.has(modifier) == holds(all_placed, modifier)
+  }
+
+  claim every name: Text { result.allergies.has(name) == warns(marks, name) }
+  claim every dish: Dish {
+    if suit(all_placed, dish) { are_allowed(result.modifiers, dish) }
+  }
+
   Wishes { modifiers: all_placed.map(placed => placed.modifier), allergies: allergies.among(marks) }
 }
 

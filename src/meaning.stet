@@ -1,6 +1,7 @@
 // What a draft asks for, in terms that only claims use. Nothing here calls the code that it judges.
-import ./draft { Draft, Entry, Mark }
-import ./menu { Dish, Modifier, is_offered, offers }
+import ./draft { Draft, Entry, Group, Mark }
+import ./menu { Dish, Modifier, are_allowed, is_offered, offers }
+import ./plates { Item, Wishes }
 
 pub spec fn writes(marks: [Mark], modifier: Modifier) -> Bool {
   any mark in marks { mark.wish is :modifier(written) and written == modifier }
@@ -48,4 +49,54 @@ pub spec fn has_one_taker_for_each_stray(draft: Draft) -> Bool {
       if is_stray(modifier, clause, draft) { taker_count(modifier, clause, draft.entries) == 1 }
     }
   }
+}
+
+pub spec fn warns(marks: [Mark], name: Text) -> Bool {
+  any mark in marks { mark.wish is :allergy(written) and written == name }
+}
+
+// No allergy comes before the dishes of a line that has several. One that follows several dishes of
+// a clause is written on the earlier ones too.
+pub spec fn has_clear_allergies(draft: Draft) -> Bool {
+  every name: Text {
+    (draft.entries.size <= 1 or not warns(draft.loose, name)) and every at, entry in draft.entries {
+      every earlier in draft.entries[..at] {
+        if earlier.clause == entry.clause and warns(entry.marks, name) {
+          warns(earlier.marks, name)
+        }
+      }
+    }
+  }
+}
+
+// A subgroup's own wishes are those in its parentheses.
+pub spec fn is_in_group(own: Wishes, group: Group) -> Bool {
+  every modifier: Modifier { own.modifiers.has(modifier) == writes(group.marks, modifier) }
+    and every name: Text { own.allergies.has(name) == warns(group.marks, name) }
+}
+
+// An allergy that follows no dish counts only if the line has just one.
+pub spec fn is_shared_by(shared: Wishes, entry: Entry, draft: Draft) -> Bool {
+  every modifier: Modifier {
+    shared.modifiers.has(modifier) == belongs(modifier, entry, draft)
+  }
+    and every name: Text {
+      shared.allergies.has(name)
+        == (warns(entry.marks, name) or (draft.entries.size == 1 and warns(draft.loose, name)))
+    }
+}
+
+// The item has all that the draft asks for on this entry and nothing else, and its dish allows it.
+pub spec fn stands_for(item: Item, entry: Entry, draft: Draft) -> Bool {
+  opaque
+  item.dish == entry.dish
+    and item.quantity == entry.quantity
+    and is_shared_by(item.shared, entry, draft)
+    and are_allowed(item.shared.modifiers, item.dish)
+    and item.subgroups.size == entry.groups.size
+    and every at, subgroup in item.subgroups {
+      subgroup.count == entry.groups[at].count
+        and is_in_group(subgroup.wishes, entry.groups[at])
+        and are_allowed(subgroup.wishes.modifiers, item.dish)
+    }
 }
