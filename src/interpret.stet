@@ -1,11 +1,14 @@
 // Turns an order line into an order, or else into questions.
 import ./allergies
 import ./attach { Placed, Placement, holds, is_right, suit }
-import ./draft { Draft, Entry, Group, Mark }
-import ./meaning { has_clear_allergies, is_in_group, is_shared_by, stands_for, warns }
+import ./draft { Draft, Entry, Group, Mark, counts_fit }
+import ./meaning {
+  are_items_of, has_clear_allergies, has_one_taker_for_each_stray, is_order_for, quantity_of,
+  is_in_group, is_shared_by, stands_for, warns,
+}
 import ./menu { Dish, Menu, Modifier, Slot, are_allowed }
-import ./order { Order }
-import ./plates { Item, Subgroup, Wishes }
+import ./order { Order, are_gathered, is_from, ordered, plates_of }
+import ./plates { Item, Subgroup, Wishes, has_required_choices, is_complete, named_count }
 import ./question { Answer, Question, Span }
 
 // The notes tell of decisions that the server should know about.
@@ -15,6 +18,25 @@ pub data Understood { order: Order, notes: List<Text> }
 pub data Unclear { questions: List<Question> } where questions.size > 0
 
 pub fn interpret(menu: Menu, line: Str) -> Understood {
+  claim if succeeds { is_from(result.order, menu) }
+  claim if succeeds {
+    draft.parse(menu, line) returns parsed and is_order_for(result.order, parsed)
+  }
+
+  // A line is never understood while it's in doubt whose a modifier or an allergy is.
+  claim if succeeds {
+    draft.parse(menu, line) returns parsed
+      and has_one_taker_for_each_stray(parsed)
+      and has_clear_allergies(parsed)
+  }
+
+  // There are as many of each dish as were ordered, whatever the subgroups and modifiers are.
+  claim if succeeds {
+    draft.parse(menu, line) returns parsed and every dish: Dish {
+      plates_of(dish, result.order.batches) == quantity_of(dish, parsed)
+    }
+  }
+
   (written, attached) = {
     parsed = draft.parse(menu, line)
     placed = attach.modifiers(menu, parsed)
@@ -26,12 +48,21 @@ pub fn interpret(menu: Menu, line: Str) -> Understood {
 
   var items = List<Item>(), questions = List<Question>()
   for at, entry in written.entries {
+    invariant items.size == at and every done, item in items {
+      stands_for(item, written.entries[done], written)
+        and if questions.is_empty() { is_complete(item) }
+    }
+
     item = make_item(entry, written, attached.placements[at])
     questions.append(missing_choices(menu, line, entry, item))
     items.push(item)
   }
 
   if not questions.is_empty() { fail Unclear { questions } }
+
+  // So a missing choice is always a question, and never the panic below.
+  prove are_items_of(items, written)
+  prove every dish: Dish { ordered(dish, items) == quantity_of(dish, written) }
   batches = order.gather(menu, items) else panic("the counts and choices have been checked")
   Understood { order: Order { table_name: written.table_name, batches }, notes: attached.notes }
 }
@@ -41,6 +72,7 @@ fn make_item(entry: Entry, written: Draft, placement: Placement) -> Item {
   proved require is_right(placement, entry, written)
   proved require written.entries.size > 0 and has_clear_allergies(written)
   claim stands_for(result, entry, written)
+  claim if counts_fit(entry) { named_count(result) <= result.quantity }
 
   var subgroups = List<Subgroup>()
   for at, group in entry.groups {
@@ -77,6 +109,9 @@ fn wishes(all_placed: [Placed], marks: [Mark]) -> Wishes {
 // The subgroups come first. The answer for the rest goes outside the parentheses, where it would
 // also reach any subgroup that hadn't been asked yet.
 fn missing_choices(menu: Menu, line: Str, entry: Entry, item: Item) -> List<Question> {
+  proved require item.subgroups.size == entry.groups.size and named_count(item) <= item.quantity
+  claim result.is_empty() == is_complete(item)
+
   var questions = List<Question>()
   for at, group in entry.groups {
     for slot in unfilled(item, item.subgroups[at].wishes) {
@@ -105,6 +140,8 @@ fn missing_choices(menu: Menu, line: Str, entry: Entry, item: Item) -> List<Ques
 }
 
 fn unfilled(item: Item, own: Wishes) -> List<Slot> {
+  claim result.is_empty() == has_required_choices(item.dish, item.shared, own)
+
   item.dish.slots.filter(slot => plates.setting_for(slot, item.shared, own) is none)
 }
 

@@ -1,7 +1,8 @@
 // What a draft asks for, in terms that only claims use. Nothing here calls the code that it judges.
 import ./draft { Draft, Entry, Group, Mark }
 import ./menu { Dish, Modifier, are_allowed, is_offered, offers }
-import ./plates { Item, Wishes }
+import ./order { Order, are_gathered }
+import ./plates { Item, Wishes, is_complete }
 
 pub spec fn writes(marks: [Mark], modifier: Modifier) -> Bool {
   any mark in marks { mark.wish is :modifier(written) and written == modifier }
@@ -99,4 +100,21 @@ pub spec fn stands_for(item: Item, entry: Entry, draft: Draft) -> Bool {
         and is_in_group(subgroup.wishes, entry.groups[at])
         and are_allowed(subgroup.wishes.modifiers, item.dish)
     }
+}
+
+pub spec fn are_items_of(items: [Item], draft: Draft) -> Bool {
+  items.size == draft.entries.size and every at, item in items {
+    stands_for(item, draft.entries[at], draft) and is_complete(item)
+  }
+}
+
+// The order has each kind of plate exactly as often as the draft asks for it.
+pub spec fn is_order_for(order: Order, draft: Draft) -> Bool {
+  order.table_name == draft.table_name and any items: List<Item> {
+    are_items_of(items, draft) and are_gathered(order.batches, items)
+  }
+}
+
+pub spec fn quantity_of(dish: Dish, draft: Draft) -> Int {
+  draft.entries.sum(entry => if entry.dish == dish { Int(entry.quantity) } else { 0 })
 }

@@ -47,10 +47,21 @@ pub fn Batch.outline(self) -> (Traits, List<Variant>) {
 // The batches are in the menu's order.
 pub data Order { table_name: Text?, batches: List<Batch> }
 
+pub spec fn is_from(order: Order, menu: Menu) -> Bool {
+  every batch in order.batches {
+    menu.dishes.has(batch.dish)
+      and every portion in batch.portions { is_on_menu(portion.plate, batch.dish) }
+  }
+}
+
+pub spec fn plates_of(dish: Dish, batches: [Batch]) -> Int {
+  batches.sum(batch => if batch.dish == dish { total(batch.portions) } else { 0 })
+}
+
 // The batch has as many plates as were ordered of its dish, and each kind of plate, allergies
 // included, as often as it was asked for. The menu allows each of them, and no two portions are
 // alike.
-spec fn is_sound(batch: Batch, items: [Item]) -> Bool {
+pub spec fn is_sound(batch: Batch, items: [Item]) -> Bool {
   opaque
   total(batch.portions) == ordered(batch.dish, items)
     and every plate: Plate {
@@ -62,11 +73,11 @@ spec fn is_sound(batch: Batch, items: [Item]) -> Bool {
     }
 }
 
-spec fn ordered(dish: Dish, items: [Item]) -> Int {
+pub spec fn ordered(dish: Dish, items: [Item]) -> Int {
   items.sum(item => if item.dish == dish { Int(item.quantity) } else { 0 })
 }
 
-spec fn asked_of(plate: Plate, dish: Dish, items: [Item]) -> Int {
+pub spec fn asked_of(plate: Plate, dish: Dish, items: [Item]) -> Int {
   items.sum(item => if item.dish == dish { asked_count(plate, item) } else { 0 })
 }
 
@@ -100,23 +111,40 @@ fn make_batch(dish: Dish, items: [Item]) -> Batch? {
   Batch { dish, portions: sorted }
 }
 
+// There's one sound batch for each dish among the items, and no other.
+pub spec fn are_gathered(batches: [Batch], items: [Item]) -> Bool {
+  every item in items { batches.any(batch => batch.dish == item.dish) }
+    and every batch in batches {
+      is_sound(batch, items) and items.any(item => item.dish == batch.dish)
+    }
+    and every i in 0..batches.size {
+      every j in 0..i { batches[i].dish != batches[j].dish }
+    }
+}
+
+proof fn one_batch_counts(batches: [Batch], dish: Dish, quantity: Int) {
+  require every batch in batches {
+    if batch.dish == dish { total(batch.portions) == quantity }
+  }
+
+  require every i in 0..batches.size {
+    every j in 0..i { batches[i].dish != batches[j].dish }
+  }
+
+  claim plates_of(dish, batches)
+    == if batches.any(batch => batch.dish == dish) { quantity } else { 0 }
+
+  if batches.size > 0 {
+    one_batch_counts(batches[..batches.size - 1], dish, quantity)
+  }
+}
+
 // Returns none if one of the items can't be split into plates.
 pub fn gather(menu: Menu, items: [Item]) -> List<Batch>? {
   claim (result is not none) == every item in items { is_complete(item) }
+  claim if result is some(batches) { are_gathered(batches, items) }
   claim if result is some(batches) {
-    every item in items { batches.any(batch => batch.dish == item.dish) }
-  }
-
-  claim if result is some(batches) {
-    every batch in batches {
-      is_sound(batch, items) and items.any(item => item.dish == batch.dish)
-    }
-  }
-
-  claim if result is some(batches) {
-    every i in 0..batches.size {
-      every j in 0..i { batches[i].dish != batches[j].dish }
-    }
+    every dish: Dish { plates_of(dish, batches) == ordered(dish, items) }
   }
 
   var batches = List<Batch>()
@@ -128,6 +156,10 @@ pub fn gather(menu: Menu, items: [Item]) -> List<Batch>? {
     if not batches.any(batch => batch.dish == item.dish) {
       batches.push(try make_batch(item.dish, items))
     }
+  }
+
+  prove every dish: Dish { plates_of(dish, batches) == ordered(dish, items) } by {
+    one_batch_counts(batches, dish, ordered(dish, items))
   }
 
   batches.sorted_by(batch => menu.dishes.find(batch.dish) else panic("the dish is on the menu"))
