@@ -243,7 +243,6 @@ test "on any menu, the tickets hold exactly the plates that the guests want" (
 
   understood = interpret.interpret(menu, clauses.join(", "))
   expect understood.notes == []
-  expect printed_jobs(tickets.rows(menu.stations, understood.order))
-    == expected_jobs(kitchen, meals)
+  expect printed_jobs(tickets.rows(menu, understood.order)) == expected_jobs(kitchen, meals)
   expect interpret.interpret(menu, normal_line.of_order(menu, understood.order)) == understood
 }

@@ -5,6 +5,7 @@ import ./interpret { Understood }
 import ./menu { Menu }
 import ./menu_file
 import ./normal_line
+import ./order { is_from }
 import ./question { Answer, Question }
 import ./read_back
 import ./tickets
@@ -30,7 +31,9 @@ fn load_menu(file: cli.File) -> Menu {
 }
 
 fn send(menu: Menu, understood: Understood) {
-  rows = tickets.rows(menu.stations, understood.order)
+  proved require is_from(understood.order, menu)
+
+  rows = tickets.rows(menu, understood.order)
     + understood.notes.map(note => "Note: {note}")
     + ["Read back: {read_back.sentence(understood.order)}"]
     + ["Order: {normal_line.of_order(menu, understood.order)}", ""]
@@ -64,6 +67,8 @@ fn Session.ask(edit self, question: Question, line: Str) -> Answer? {
 
 // Asks until the line is clear. If nobody can be asked, it shows the questions and returns none.
 fn Session.settle(edit self, menu: Menu, typed: Str) -> Understood? {
+  claim if succeeds and result is some(understood) { is_from(understood.order, menu) }
+
   var line = copy typed
   loop {
     return interpret.interpret(menu, line) catch unclear {

@@ -112,7 +112,7 @@ fn printed_entries(rows: [Text]) -> List<Text> {
 test "the tickets hold exactly the plates that the guests want" (first: Round, more: List<Round>) {
   rounds = [first].list() + more
   order = samples.order_of(rounds.map(round => written(round)).join(", "))
-  expect printed_entries(tickets.rows(samples.diner().stations, order))
+  expect printed_entries(tickets.rows(samples.diner(), order))
     == expected_entries(rounds.flat_map(round => plates_of(round)))
   expect samples.order_of(normal_line.of_order(samples.diner(), order)) == order
 }

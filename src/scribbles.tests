@@ -59,7 +59,7 @@ fn check(menu: Menu, typed: Str, seed: u64) {
       continue
     }
 
-    rows = tickets.rows(menu.stations, understood.order)
+    rows = tickets.rows(menu, understood.order)
     sentence = read_back.sentence(understood.order)
     for (code, name) in [("!nut", "nuts"), ("!kiwi", "kiwi"), ("!\"sea bass\"", "sea bass")] {
       expect typed.contains(code) == rows.has("     *** ALLERGY: {name.upper_ascii()} ***")

@@ -1,13 +1,17 @@
 // The ticket that each kitchen station gets.
+part ticket_rules
+
 import unicode
-import ./menu { Dish, Setting }
-import ./order { Order }
-import ./plates { Plate, Portion }
+import ./menu { Dish, Menu, Setting, is_servable }
+import ./order { Batch, Order, is_from, plates_of }
+import ./plates { Plate, Portion, count_of, is_on_menu, total }
 
 const heading_width = 32
 
 // A portion, with the letter by which the stations match up its parts.
 data Job { letter: Text, dish: Dish, portion: Portion }
+
+data Ticket { station: Text, jobs: List<Job> }
 
 // Counts A to Z, then AA, AB and so on.
 fn letter(index: Int) -> Text {
@@ -16,15 +20,44 @@ fn letter(index: Int) -> Text {
 }
 
 fn jobs_of(order: Order) -> List<Job> {
-  claim every batch in order.batches {
-    every portion in batch.portions {
-      result.any(job => job.dish == batch.dish and job.portion == portion)
+  claim every dish: Dish {
+    every plate: Plate {
+      count_in_jobs(dish, plate, result) == count_in_batches(dish, plate, order.batches)
     }
   }
 
+  claim every dish: Dish {
+    total_in_jobs(dish, result) == plates_of(dish, order.batches)
+  }
+
+  claim every job in result {
+    any batch in order.batches { batch.dish == job.dish and batch.portions.has(job.portion) }
+  }
+
   var jobs = List<Job>()
-  for batch in order.batches {
-    for portion in batch.portions {
+  for at, batch in order.batches {
+    invariant every dish: Dish {
+      total_in_jobs(dish, jobs) == plates_of(dish, order.batches[..at]) and every plate: Plate {
+        count_in_jobs(dish, plate, jobs) == count_in_batches(dish, plate, order.batches[..at])
+      }
+    }
+
+    spec earlier = jobs
+    for done, portion in batch.portions {
+      invariant every dish: Dish {
+        total_in_jobs(dish, jobs)
+          == total_in_jobs(dish, earlier)
+            + if batch.dish == dish { total(batch.portions[..done]) } else { 0 }
+      }
+
+      invariant every dish: Dish {
+        every plate: Plate {
+          count_in_jobs(dish, plate, jobs)
+            == count_in_jobs(dish, plate, earlier)
+              + if batch.dish == dish { count_of(plate, batch.portions[..done]) } else { 0 }
+        }
+      }
+
       jobs.push(Job { letter: letter(jobs.size), dish: batch.dish, portion })
     }
   }
@@ -32,25 +65,62 @@ fn jobs_of(order: Order) -> List<Job> {
   jobs
 }
 
-spec fn works_on(station: Str, dish: Dish, plate: Plate) -> Bool {
-  dish.station == station or any setting in plate.settings { setting.station == station }
+fn Job.involves(self, station: Text) -> Bool {
+  claim result == works_on(station, @dish, @portion.plate)
+
+  @dish.station == station or @portion.plate.settings.any(setting => setting.station == station)
+}
+
+// A ticket for each station that has work to do.
+fn tickets_for(menu: Menu, order: Order) -> List<Ticket> {
+  proved require is_from(order, menu)
+  claim are_tickets_for(result, order)
+
+  all_jobs = jobs_of(order)
+  var tickets = List<Ticket>()
+  for at, station in menu.stations {
+    invariant every other: Text {
+      jobs_at(other, tickets)
+        == if menu.stations[..at].has(other) { share_of(other, all_jobs) } else { [] }
+    }
+
+    jobs = all_jobs.filter(job => job.involves(station))
+    prove jobs == share_of(station, all_jobs)
+    if not jobs.is_empty() { tickets.push(Ticket { station, jobs }) }
+  }
+
+  prove every station: Text { jobs_at(station, tickets) == share_of(station, all_jobs) } by {
+    prove every job in all_jobs {
+      if works_on(station, job.dish, job.portion.plate) { menu.stations.has(station) }
+    } by {
+      workers_are_listed(station, job.dish, job.portion.plate, menu.stations)
+    }
+  }
+
+  prove every station: Text { is_share(share_of(station, all_jobs), station, order) } by {
+    share_counts(station, all_jobs)
+  }
+
+  prove every dish: Dish {
+    total_in_jobs(dish, jobs_at(dish.station, tickets)) == plates_of(dish, order.batches)
+  } by {
+    share_total(all_jobs, dish)
+  }
+
+  tickets
 }
 
 fn allergy_row(allergy: Str) -> Text { "     *** ALLERGY: {unicode.upper(allergy)} ***" }
 
-// What the station is told about one portion. It's empty if the station has no part in it.
+// What the station is told about one portion.
 fn job_rows(station: Str, job: Job) -> List<Text> {
-  claim result.is_empty() == not works_on(station, job.dish, job.portion.plate)
-  claim result.is_empty()
-    or every allergy in job.portion.plate.allergies { result.has(allergy_row(allergy)) }
+  claim shows_job(result, station, job)
 
   plate = job.portion.plate
-  parts = plate.settings.filter(setting => setting.station == station)
   (title, details) = if job.dish.station == station {
     (copy job.dish.name, instructions(job.dish, plate))
-  } else if parts.is_empty() {
-    return []
   } else {
+    parts = plate.settings.filter(setting => setting.station == station)
     (
       parts.map(part => part_name(part)).join(" + "),
       ["for {job.dish.name} ({job.dish.station})"].list(),
@@ -95,34 +165,25 @@ fn change(setting: Setting, standard: Setting) -> Text {
 }
 
 fn heading(station: Str, table_name: Text?) -> Text {
-  place = if table_name is some(name) { " / TABLE {name}" } else { "" }
-  unicode.pad_end(unicode.upper("== {station}{place} =="), heading_width, '=')
+  claim result.starts_with("== {unicode.upper(station)} ")
+
+  place = if table_name is some(name) { " / TABLE {unicode.upper(name)}" } else { "" }
+  title = "== {unicode.upper(station)}{place} =="
+  title + "=".repeat(max(heading_width - unicode.display_width(title), 0))
 }
 
-// The rows of the station's ticket, below its heading.
-fn ticket_rows(station: Str, order: Order) -> List<Text> {
-  // No station works on a plate without being told of its allergies.
-  claim every batch in order.batches {
-    every portion in batch.portions {
-      if works_on(station, batch.dish, portion.plate) {
-        every allergy in portion.plate.allergies { result.has(allergy_row(allergy)) }
-      }
-    }
-  }
+fn Ticket.rows(self, table_name: Text?) -> List<Text> {
+  claim shows_ticket(result, self)
 
-  jobs_of(order).flat_map(job => job_rows(station, job))
+  entries = @jobs.map(job => job_rows(@station, job))
+  [heading(@station, table_name)].list() + entries.flatten() + [""]
 }
 
-// A ticket for each station that has work to do, each followed by a blank line.
-pub fn rows(stations: [Text], order: Order) -> List<Text> {
-  var all_rows = List<Text>()
-  for station in stations {
-    ticket = ticket_rows(station, order)
-    if ticket.is_empty() { continue }
-    all_rows.push(heading(station, order.table_name))
-    all_rows.append(ticket)
-    all_rows.push("")
-  }
+// Each ticket is followed by a blank line.
+pub fn rows(menu: Menu, order: Order) -> List<Text> {
+  proved require is_from(order, menu)
+  claim show_order(result, order)
 
-  all_rows
+  tickets = tickets_for(menu, order)
+  tickets.map(ticket => ticket.rows(order.table_name)).flatten()
 }

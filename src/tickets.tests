@@ -11,7 +11,7 @@ fn item(quantity: Count, code: Str, wanted: [(Action, Str)], allergies: List<Tex
 fn printed(items: [Item], table_name: Text? = none) -> Text {
   diner = samples.diner()
   batches = orders.gather(diner, items) else panic("the items are complete")
-  rows(diner.stations, Order { table_name, batches }).join("\n")
+  rows(diner, Order { table_name, batches }).join("\n")
 }
 
 test "each station gets its part of a plate, with the plate's allergies" {
@@ -64,7 +64,7 @@ test "an ingredient brings in its own station only when it's on the plate" {
 
 fn at_bistro(line: Str) -> Text {
   bistro = samples.bistro()
-  rows(bistro.stations, samples.order_of(line, bistro)).join("\n")
+  rows(bistro, samples.order_of(line, bistro)).join("\n")
 }
 
 test "a standard ingredient goes to its station, and a station's parts share an entry" {

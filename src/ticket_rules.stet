@@ -1,0 +1,102 @@
+// What the tickets have to hold, in terms that only claims use.
+part of tickets
+
+spec fn works_on(station: Text, dish: Dish, plate: Plate) -> Bool {
+  dish.station == station or any setting in plate.settings { setting.station == station }
+}
+
+spec fn count_in_batches(dish: Dish, plate: Plate, batches: [Batch]) -> Int {
+  batches.sum(batch => if batch.dish == dish { count_of(plate, batch.portions) } else { 0 })
+}
+
+spec fn count_in_jobs(dish: Dish, plate: Plate, jobs: [Job]) -> Int {
+  jobs.sum(job => if job.dish == dish and job.portion.plate == plate {
+    Int(job.portion.count)
+  } else {
+    0
+  })
+}
+
+spec fn total_in_jobs(dish: Dish, jobs: [Job]) -> Int {
+  jobs.sum(job => if job.dish == dish { Int(job.portion.count) } else { 0 })
+}
+
+// The jobs that the station gets, which are none if it has no ticket.
+spec fn jobs_at(station: Text, tickets: [Ticket]) -> [Job] {
+  tickets.flat_map(ticket => if ticket.station == station { ticket.jobs } else { [] })
+}
+
+// The station gets each kind of plate that it works on exactly as often as the order has it, and
+// gets no other.
+spec fn is_share(jobs: [Job], station: Text, order: Order) -> Bool {
+  every dish: Dish {
+    every plate: Plate {
+      in_order = count_in_batches(dish, plate, order.batches)
+      count_in_jobs(dish, plate, jobs) == if works_on(station, dish, plate) { in_order } else { 0 }
+    }
+  }
+}
+
+// Every station gets its share, so none that has work can be missing from the menu's list. And the
+// counts at a dish's own station add up to its quantity.
+spec fn are_tickets_for(tickets: [Ticket], order: Order) -> Bool {
+  every station: Text { is_share(jobs_at(station, tickets), station, order) } and every dish: Dish {
+    total_in_jobs(dish, jobs_at(dish.station, tickets)) == plates_of(dish, order.batches)
+  }
+}
+
+// The first row has the count, and at the dish's own station the dish. Right below it are the
+// plate's allergies. The other rows are indented too, so none can be taken for another entry.
+spec fn shows_job(rows: [Text], station: Text, job: Job) -> Bool {
+  allergies = job.portion.plate.allergies
+  rows.size > allergies.size
+    and rows[0].starts_with("{job.letter.pad_end(2)} {job.portion.count} x ")
+    and (job.dish.station != station or rows[0].ends_with(" x {unicode.upper(job.dish.name)}"))
+    and every at, allergy in allergies {
+      rows[at + 1] == "     *** ALLERGY: {unicode.upper(allergy)} ***"
+    }
+    and every row in rows[1..] { row.starts_with("     ") }
+}
+
+spec fn shows_ticket(rows: [Text], ticket: Ticket) -> Bool {
+  rows.size > 0
+    and rows[0].starts_with("== {unicode.upper(ticket.station)} ")
+    and any entries: List<List<Text>> {
+      entries.size == ticket.jobs.size
+        and every at, job in ticket.jobs { shows_job(entries[at], ticket.station, job) }
+        and rows[1..] == entries.flat_map(entry => entry) + [""]
+    }
+}
+
+// The rows are the order's tickets, one after another, and nothing else.
+pub spec fn show_order(rows: [Text], order: Order) -> Bool {
+  any tickets: List<Ticket> {
+    are_tickets_for(tickets, order) and any slips: List<List<Text>> {
+      slips.size == tickets.size
+        and every at, ticket in tickets { shows_ticket(slips[at], ticket) }
+        and rows == slips.flat_map(slip => slip)
+    }
+  }
+}
+
+spec fn share_of(station: Text, jobs: [Job]) -> [Job] {
+  jobs.filter(job => works_on(station, job.dish, job.portion.plate))
+}
+
+proof fn share_counts(station: Text, jobs: [Job]) {
+  claim every dish: Dish {
+    every plate: Plate {
+      count_in_jobs(dish, plate, share_of(station, jobs))
+        == if works_on(station, dish, plate) { count_in_jobs(dish, plate, jobs) } else { 0 }
+    }
+  }
+}
+
+proof fn share_total(jobs: [Job], dish: Dish) {
+  claim total_in_jobs(dish, share_of(dish.station, jobs)) == total_in_jobs(dish, jobs)
+}
+
+proof fn workers_are_listed(station: Text, dish: Dish, plate: Plate, stations: [Text]) {
+  require is_servable(dish, stations), is_on_menu(plate, dish)
+  claim if works_on(station, dish, plate) { stations.has(station) }
+}
