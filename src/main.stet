@@ -20,6 +20,13 @@ data Options {
 
 Options is cli.Cli { menu as "MENU", order as "ORDER" }
 
+// The kitchen gets nothing but the order of a line that raised no question.
+claim never uses Stdout except [send, cli.read, cli.report]
+
+claim before send(_, sent) {
+  last interpret.interpret returned understood and understood == sent
+}
+
 // The ways that a run can fail. Each one holds the message for the user.
 type Failure = read_failed(Text) | write_failed(Text)
 
@@ -32,6 +39,10 @@ fn load_menu(file: cli.File) -> Menu {
 
 fn send(menu: Menu, understood: Understood) {
   proved require is_from(understood.order, menu)
+  claim if succeeds {
+    io.printed() is some(printed)
+      and printed.starts_with(tickets.rows(menu, understood.order).join("\n"))
+  }
 
   rows = tickets.rows(menu, understood.order)
     + understood.notes.map(note => "Note: {note}")
@@ -88,6 +99,9 @@ fn show(question: Question, line: Str) { io.print_error(question.rows(line).join
 
 // Returns whether the order went to the kitchen.
 fn Session.take_order(edit self, menu: Menu, line: Str) -> Bool {
+  claim send.calls.size <= 1
+  claim if succeeds { result == send returned _ }
+
   understood = @settle(menu, line) else {
     io.print_error("This order was not sent.\n")
     return false
