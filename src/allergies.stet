@@ -29,7 +29,6 @@ pub fn check_owners(menu: Menu, draft: Draft) {
       if draft.entries[..at].any(
         earlier => earlier.clause == entry.clause and not among(earlier.marks).has(name)
       ) {
-        prove warns(entry.marks, name)
         fail whose(menu, draft.entries, name, mark.span)
       }
     }

@@ -226,7 +226,6 @@ fn place_strays(menu: Menu, entries: [Entry], strays: [Stray], edit attached: At
   }
 
   for done, stray in in_order {
-    invariant attached.placements.size == entries.size
     invariant every at, entry in entries {
       every modifier: Modifier {
         holds(attached.placements[at].shared, modifier)

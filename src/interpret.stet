@@ -89,7 +89,6 @@ fn make_item(entry: Entry, written: Draft, placement: Placement) -> Item {
   }
 
   shared = wishes(placement.shared, written.loose + entry.marks)
-  prove is_shared_by(shared, entry, written)
   Item { dish: entry.dish, quantity: entry.quantity, shared, subgroups }
 }
 

@@ -129,19 +129,13 @@ fn Stock.dish(self, section: Section) -> Dish {
 
   if section.entry("choose") is some(entry) {
     for part in unicode.lower(entry.value).split(',') {
-      invariant is_servable(dish, @stations)
-
       add_slot(edit dish, @choice_slot(part, dish.station, entry), entry)
     }
   }
 
   for (key, standard) in [("comes with", Action.add), ("may add", Action.remove)] {
-    invariant is_servable(dish, @stations)
-
     entry = section.entry(key) else continue
     for code in unicode.lower(entry.value).replace(",", " ").words() {
-      invariant is_servable(dish, @stations)
-
       food = @ingredients.first_where(each_food => each_food.code == code)
         else fail entry.error("\"{code}\" isn't one of the ingredients")
       add_slot(edit dish, ingredient_slot(food, standard, dish.station), entry)

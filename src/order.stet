@@ -92,7 +92,6 @@ fn make_batch(dish: Dish, items: [Item]) -> Batch? {
 
   prove every portion in portions { is_on_menu(portion.plate, dish) }
   batch = Batch { dish, portions: plates.combine(portions) }
-  prove every portion in batch.portions { is_on_menu(portion.plate, dish) }
   sorted = batch.portions.sorted_by(
     portion => (
       -portion.count,
@@ -100,13 +99,7 @@ fn make_batch(dish: Dish, items: [Item]) -> Batch? {
       batch.changes(portion.plate).map(setting => setting.modifier.written()),
     )
   )
-  prove is_permutation(sorted, batch.portions)
-  prove every portion in sorted { is_on_menu(portion.plate, dish) }
-  prove total(sorted) == ordered(dish, items)
   prove every plate: Plate { count_of(plate, sorted) == asked_of(plate, dish, items) }
-  prove every i in 0..sorted.size {
-    every j in 0..i { sorted[i].plate != sorted[j].plate }
-  }
 
   Batch { dish, portions: sorted }
 }

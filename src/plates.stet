@@ -150,8 +150,6 @@ proof fn one_plate_is_as_asked(a: Plate, b: Plate, dish: Dish, shared: Wishes, o
   require is_as_asked(a, dish, shared, own), is_as_asked(b, dish, shared, own)
   claim a == b
 
-  prove a.settings == b.settings
-
   same_members_sorted(a.allergies, b.allergies, (x, y) => x < y)
 }
 

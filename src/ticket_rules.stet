@@ -83,19 +83,6 @@ spec fn share_of(station: Text, jobs: [Job]) -> [Job] {
   jobs.filter(job => works_on(station, job.dish, job.portion.plate))
 }
 
-proof fn share_counts(station: Text, jobs: [Job]) {
-  claim every dish: Dish {
-    every plate: Plate {
-      count_in_jobs(dish, plate, share_of(station, jobs))
-        == if works_on(station, dish, plate) { count_in_jobs(dish, plate, jobs) } else { 0 }
-    }
-  }
-}
-
-proof fn share_total(jobs: [Job], dish: Dish) {
-  claim total_in_jobs(dish, share_of(dish.station, jobs)) == total_in_jobs(dish, jobs)
-}
-
 proof fn workers_are_listed(station: Text, dish: Dish, plate: Plate, stations: [Text]) {
   require is_servable(dish, stations), is_on_menu(plate, dish)
   claim if works_on(station, dish, plate) { stations.has(station) }

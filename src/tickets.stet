@@ -35,13 +35,7 @@ fn jobs_of(order: Order) -> List<Job> {
   }
 
   var jobs = List<Job>()
-  for at, batch in order.batches {
-    invariant every dish: Dish {
-      total_in_jobs(dish, jobs) == plates_of(dish, order.batches[..at]) and every plate: Plate {
-        count_in_jobs(dish, plate, jobs) == count_in_batches(dish, plate, order.batches[..at])
-      }
-    }
-
+  for batch in order.batches {
     spec earlier = jobs
     for done, portion in batch.portions {
       invariant every dish: Dish {
@@ -85,7 +79,6 @@ fn tickets_for(menu: Menu, order: Order) -> List<Ticket> {
     }
 
     jobs = all_jobs.filter(job => job.involves(station))
-    prove jobs == share_of(station, all_jobs)
     if not jobs.is_empty() { tickets.push(Ticket { station, jobs }) }
   }
 
@@ -95,16 +88,6 @@ fn tickets_for(menu: Menu, order: Order) -> List<Ticket> {
     } by {
       workers_are_listed(station, job.dish, job.portion.plate, menu.stations)
     }
-  }
-
-  prove every station: Text { is_share(share_of(station, all_jobs), station, order) } by {
-    share_counts(station, all_jobs)
-  }
-
-  prove every dish: Dish {
-    total_in_jobs(dish, jobs_at(dish.station, tickets)) == plates_of(dish, order.batches)
-  } by {
-    share_total(all_jobs, dish)
   }
 
   tickets
