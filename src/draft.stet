@@ -1,5 +1,6 @@
 // Finds the dishes and subgroups of an order line, and notes where each modifier was written.
 // Which dish a modifier belongs to is decided later, in attach.stet.
+import ./meaning { warns }
 import ./menu { Dish, Menu, Modifier }
 import ./plates { Count }
 import ./question { Answer, Question, Span, leave_out }
@@ -38,6 +39,36 @@ pub spec fn counts_fit(entry: Entry) -> Bool {
   entry.groups.sum(group => Int(group.count)) <= entry.quantity
 }
 
+pub spec fn groups_warn(groups: [Group], name: Text) -> Bool {
+  any group in groups { warns(group.marks, name) }
+}
+
+pub spec fn has_allergy(draft: Draft, name: Text) -> Bool {
+  warns(draft.loose, name)
+    or any entry in draft.entries { warns(entry.marks, name) or groups_warn(entry.groups, name) }
+}
+
+pub spec fn is_allergy(token: Token, name: Text, menu: Menu) -> Bool {
+  token.kind is :allergy(code) and name == (menu.allergies.get(code) else code)
+}
+
+pub spec fn mention_allergy(some_tokens: [Token], name: Text, menu: Menu) -> Bool {
+  any token in some_tokens { is_allergy(token, name, menu) }
+}
+
+// The parser has only moved on, and its draft has gained the allergies of the tokens that it
+// passed.
+spec fn has_noted(now: Parser, then: Parser) -> Bool {
+  now.tokens == then.tokens
+    and identical(now.menu, then.menu)
+    and then.at <= now.at <= now.tokens.size
+    and every name: Text {
+      has_allergy(now.draft, name)
+        == (has_allergy(then.draft, name)
+          or mention_allergy(now.tokens[then.at..now.at], name, now.menu))
+    }
+}
+
 type Parser {
   menu: read Menu,
   tokens: [Token],
@@ -53,9 +84,25 @@ pub fn parse(menu: Menu, line: Str) -> Draft {
     every entry in result.entries { counts_fit(entry) }
   }
 
+  // No allergy is lost or made up.
+  claim if succeeds {
+    tokens.split(line) returns typed and every name: Text {
+      has_allergy(result, name) == mention_allergy(typed, name, menu)
+    }
+  }
+
   all_tokens = tokens.split(line)
   var parser = Parser { menu, tokens: all_tokens }
-  while parser.next() is some(token) { parser.read_token(token) }
+  while parser.next() is some(token) {
+    invariant parser.tokens == all_tokens
+      and identical(parser.menu, menu)
+      and parser.at <= all_tokens.size
+    invariant every name: Text {
+      has_allergy(parser.draft, name) == mention_allergy(all_tokens[..parser.at], name, menu)
+    }
+
+    parser.read_token(token)
+  }
 
   if parser.draft.entries.is_empty() {
     fail Question { span: Span { start: 0, end: line.size }, text: "There's no dish on this line." }
@@ -83,6 +130,19 @@ fn Parser.current(self) -> Int? {
 }
 
 fn Parser.read_token(edit self, token: Token) {
+  proved require 0 < @at <= @tokens.size and @tokens[@at - 1] == token
+  claim if succeeds {
+    @tokens == old @tokens and identical(@menu, old @menu) and old @at <= @at <= @tokens.size
+  }
+
+  claim if succeeds {
+    every name: Text {
+      has_allergy(@draft, name)
+        == (has_allergy(old @draft, name)
+          or mention_allergy(@tokens[old @at - 1..@at], name, @menu))
+    }
+  }
+
   span = token.span
   match token.kind {
     :number(quantity) => @read_counted_dish(quantity, span)
@@ -111,6 +171,8 @@ fn Parser.read_token(edit self, token: Token) {
 }
 
 fn Parser.read_counted_dish(edit self, quantity: Count, span: Span) {
+  claim if succeeds { has_noted(self, old self) }
+
   some(Token { kind: :word(code), span: code_span }) = @next() else fail lone_number(span)
   dish = @menu.dish(code) else {
     if @menu.knows(Modifier { action: :choose, code }) { fail lone_number(span) }
@@ -154,6 +216,12 @@ fn Parser.is_option(self, code: Str, span: Span) -> Bool {
 }
 
 fn Parser.mark(self, token: Token, is_in_group: Bool) -> Mark {
+  claim if succeeds {
+    every name: Text {
+      (result.wish == :allergy(name)) == is_allergy(token, name, @menu)
+    }
+  }
+
   span = token.span
   wish: Wish = match token.kind {
     :word(code) => :modifier(Modifier { action: :choose, code })
@@ -184,9 +252,20 @@ fn Parser.mark(self, token: Token, is_in_group: Bool) -> Mark {
 
 // Reads up to the closing parenthesis. Each number starts a subgroup, as in `(1 mr, 2 wd)`.
 fn Parser.read_groups(edit self, open: Span) {
+  proved require @at <= @tokens.size
+  claim if succeeds { has_noted(self, old self) }
+
   at = @current() else fail Question { span: open, text: "A dish has to come before this \"(\"." }
   var groups = List<Group>()
   loop {
+    invariant @tokens == old @tokens
+      and identical(@menu, old @menu)
+      and @draft == old @draft
+      and old @at <= @at
+    invariant @at <= @tokens.size and every name: Text {
+      groups_warn(groups, name) == mention_allergy(@tokens[old @at..@at], name, @menu)
+    }
+
     token = @next() else fail Question { span: open, text: "This \"(\" is never closed." }
     match token.kind {
       :close => break
