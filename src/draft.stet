@@ -94,9 +94,6 @@ pub fn parse(menu: Menu, line: Str) -> Draft {
   all_tokens = tokens.split(line)
   var parser = Parser { menu, tokens: all_tokens }
   while parser.next() is some(token) {
-    invariant parser.tokens == all_tokens
-      and identical(parser.menu, menu)
-      and parser.at <= all_tokens.size
     invariant every name: Text {
       has_allergy(parser.draft, name) == mention_allergy(all_tokens[..parser.at], name, menu)
     }
@@ -258,10 +255,6 @@ fn Parser.read_groups(edit self, open: Span) {
   at = @current() else fail Question { span: open, text: "A dish has to come before this \"(\"." }
   var groups = List<Group>()
   loop {
-    invariant @tokens == old @tokens
-      and identical(@menu, old @menu)
-      and @draft == old @draft
-      and old @at <= @at
     invariant @at <= @tokens.size and every name: Text {
       groups_warn(groups, name) == mention_allergy(@tokens[old @at..@at], name, @menu)
     }

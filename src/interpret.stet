@@ -3,11 +3,11 @@ import ./allergies
 import ./attach { Placed, Placement, holds, is_right, suit }
 import ./draft { Draft, Entry, Group, Mark, counts_fit }
 import ./meaning {
-  are_items_of, has_clear_allergies, has_one_taker_for_each_stray, is_order_for, quantity_of,
-  is_in_group, is_shared_by, stands_for, warns,
+  are_items_of, has_clear_allergies, has_one_taker_for_each_stray, is_in_group, is_order_for,
+  quantity_of, stands_for, warns,
 }
 import ./menu { Dish, Menu, Modifier, Slot, are_allowed }
-import ./order { Order, are_gathered, is_from, ordered, plates_of }
+import ./order { Order, is_from, ordered, plates_of }
 import ./plates { Item, Subgroup, Wishes, has_required_choices, is_complete, named_count }
 import ./question { Answer, Question, Span }
 
