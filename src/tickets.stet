@@ -9,7 +9,7 @@ import ./plates { Plate, Portion, count_of, is_on_menu, total }
 const heading_width = 32
 
 // A portion, with the letter by which the stations match up its parts.
-data Job { letter: Text, dish: Dish, portion: Portion }
+data Job { letter: Text, dish: Frozen<Dish>, portion: Portion }
 
 data Ticket { station: Text, jobs: List<Job> }
 
@@ -36,6 +36,7 @@ fn jobs_of(order: Order) -> List<Job> {
 
   var jobs = List<Job>()
   for batch in order.batches {
+    shared_dish = Frozen.of(batch.dish)  // A dish is large, and every station copies its jobs.
     spec earlier = jobs
     for done, portion in batch.portions {
       invariant every dish: Dish {
@@ -52,7 +53,7 @@ fn jobs_of(order: Order) -> List<Job> {
         }
       }
 
-      jobs.push(Job { letter: letter(jobs.size), dish: batch.dish, portion })
+      jobs.push(Job { letter: letter(jobs.size), dish: shared_dish, portion })
     }
   }
 
