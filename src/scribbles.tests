@@ -84,21 +84,22 @@ fn check_words(restaurant: Restaurant, picks: [u8], seed: u64) {
   check(restaurant.menu, picks.map(at => pick(words, at)).join(" "), seed)
 }
 
+// Each answer has the whole line read again, so hundreds of unfinished dishes would take minutes
+// here. test/run.sh tries such a line on the built program.
+type Pieces = List<Piece> where it.size <= 80
+type Picks = List<u8> where it.size <= 80
+
 test "the questions end, no allergy is lost, and the normalized line is the same order" (
   first: u8,
-  pieces: List<Piece>,
+  pieces: Pieces,
   seed: u64,
 ) {
   check_pieces(diner(), first, pieces, seed)
 }
 
-test "so too if the words come in any order" (picks: List<u8>, seed: u64) {
+test "so too if the words come in any order" (picks: Picks, seed: u64) {
   check_words(diner(), picks, seed)
 }
-
-// Each answer has the whole line read again, so a thousand unfinished steaks would take minutes.
-type Pieces = List<Piece> where it.size <= 40
-type Picks = List<u8> where it.size <= 40
 
 test "and at the bistro" (first: u8, pieces: Pieces, picks: Picks, seed: u64) {
   check_pieces(bistro(), first, pieces, seed)

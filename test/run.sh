@@ -49,3 +49,8 @@ expect_exit 0 "$PROGRAM" menu < orders
 seq 2000 | sed 's/.*/bgr mr !a&,/' | tr '\n' ' ' > banquet
 expect_exit 0 "$PROGRAM" menu < banquet
 [ "$(grep -c ' 1 x BURGER' out)" = 2000 ]
+
+# A long line on which every dish has to be asked about.
+{ yes bgr | head -n 566 | tr '\n' ' '; echo; yes mr | head -n 566; } > unfinished
+expect_exit 0 "$PROGRAM" --ask menu < unfinished
+expect_text out 'Order: 566 bgr mr'
