@@ -40,6 +40,11 @@ expect_text out usage
 expect_exit 0 "$PROGRAM" menu '9223372036854775800 bgr mr (1 wd)' < /dev/null
 expect_text out '9223372036854775799 x BURGER'
 
+# Its normalized line gives the same tickets.
+mv out first
+expect_exit 0 "$PROGRAM" menu "$(sed -n 's/^Order: //p' first)" < /dev/null
+cmp first out
+
 # A long day's orders. Each has an allergy that two stations have to see.
 yes '3 bgr mr -on (1 +ch sub sal !nut), 2 cola' | head -n 20000 > orders
 expect_exit 0 "$PROGRAM" menu < orders
