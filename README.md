@@ -77,18 +77,44 @@ gives the word that's said before an option.
 
 ## What's proved, and what's tested
 
-Proved, once a line has been read into its dishes and subgroups:
-- A dish's subgroups and its other plates add up to its quantity, and each dish has as many plates
-  as were ordered of it in all.
-- Each plate has one setting for each of its dish's choices and ingredients, and only one that the
-  menu offers for that dish.
-- An allergy that was found on a dish or a subgroup is on all of those plates.
-- Combining loses no plate and changes none, and leaves no two identical ones apart.
-- A station has an entry for a plate exactly when it makes the dish or a part of it, and that entry
-  has every one of the plate's allergies.
+The proofs start from the *draft*: the line's dishes, quantities and subgroups, with each modifier
+and allergy where it was written. They end at the text of the tickets. They hold for any menu, and
+say nothing of a run that crashes. src/meaning.stet says what a draft asks for, and
+src/ticket_rules.stet what the tickets have to hold.
 
-Only tested: reading the menu and the line, which dish a modifier or an allergy goes to, that a plate
-gets the modifiers that were asked for, when a question is asked and what its answers do, the wording
-of the tickets and putting them together for printing, the sentence, and that the normalized line is
-the same order. Besides examples, the tests compare the tickets with a plain model's, and answer the
-questions about random lines at random.
+Proved:
+- **Counts.** An order has as many of each dish as were ordered, and the counts on the ticket of the
+  dish's own station add up to that. Each subgroup has its count, and the other plates make up the
+  rest.
+- **Which dish.** A modifier is on the dish that it follows if the menu allows it there. Otherwise
+  it's on the only dish between the same commas that can take it, or else the line isn't sent. One
+  in parentheses stays with its subgroup. No dish gets a modifier that the menu doesn't allow on it.
+- **Each plate.** For every choice and ingredient, a plate has its subgroup's wish, or else the
+  shared one, or else the standard. No modifier drops off, except a shared one that the subgroup
+  overrides.
+- **Allergies.** The draft has every allergy among the line's words, and no other. A plate has just
+  those of its dish and its subgroup, and on a line with one dish, those that follow no dish.
+- **Combining.** Plates are combined exactly when they're identical, allergies included.
+- **Tickets.** Every station that makes a plate or a part of it gets a ticket, under its name. That
+  has an entry with the plate's count, and its allergies right below. No other station gets the
+  plate.
+- **Doubts.** A line isn't sent if a plate lacks a required choice, if the subgroups have too many
+  plates, if two different modifiers are for the same choice or ingredient in the same place, or if
+  it's unclear whose an allergy is, as NOTES.md defines that.
+- **Printing.** Apart from `--help`, nothing goes to standard output but the order of a line that
+  was understood. That's sent at most once, and unless the write fails, it starts with all of its
+  tickets.
+
+Only tested:
+- That the menu's file is read as it's meant, such as which station makes an ingredient.
+- Cutting the line into words and making the draft, so which dish or subgroup a word was written on,
+  and whether `ff` is a dish or a side.
+- That a clear line is accepted. The proofs would allow a needless question.
+- The other doubts, such as a modifier that would change nothing, and all of the questions' wording
+  and what their answers do.
+- The rest of a ticket's text: the rows such as `NO onion`, the names of the parts that another
+  station makes, the table, and that the letters tell plates apart.
+- The notes, the sentence, and that the normalized line is the same order.
+
+Besides examples, the tests compare the tickets with plain models', on the sample menu and on
+generated ones, and answer the questions about random lines at random, on two menus.
