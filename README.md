@@ -101,15 +101,16 @@ Proved:
 - **Doubts.** A line isn't sent if a plate lacks a required choice, if the subgroups have too many
   plates, if two different modifiers are for the same choice or ingredient in the same place, or if
   it's unclear whose an allergy is, as NOTES.md defines that.
-- **Printing.** Apart from `--help`, nothing goes to standard output but the order of a line that
-  was understood. That's sent at most once, and unless the write fails, it starts with all of its
-  tickets.
+- **Printing.** Apart from `--help`, standard output is written only to send the order of a line
+  that was understood. That happens at most once for a line, and unless the write fails, it starts
+  with all of the order's tickets.
 
 Only tested:
 - That the menu's file is read as it's meant, such as which station makes an ingredient.
 - Cutting the line into words and making the draft, so which dish or subgroup a word was written on,
   and whether `ff` is a dish or a side.
-- That a clear line is accepted. The proofs would allow a needless question.
+- That a clear line is accepted and sent, as it was typed. The proofs would allow a needless
+  question.
 - The other doubts, such as a modifier that would change nothing, and all of the questions' wording
   and what their answers do.
 - The rest of a ticket's text: the rows such as `NO onion`, the names of the parts that another
