@@ -123,3 +123,11 @@ test "an order is dropped whole by a blank reply, a malformed line or the end of
     expect result.stderr.count("This order was not sent.") == 3
   })
 }
+
+test "each of two doubtful allergies is asked about" with scenarios {
+  with_tool(() => {
+    result = run_command("--ask diner.menu 'bgr mr cola !nut !gf'", input: "2\n3\n")
+    expect result.stderr.contains("Which plates does the allergy to gluten apply to?")
+    expect result.stdout.contains("Order: 1 bgr mr !gf, 1 cola !gf !nut\n")
+  })
+}
