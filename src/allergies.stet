@@ -26,13 +26,15 @@ pub fn check_owners(menu: Menu, draft: Draft) {
   for at, entry in draft.entries {
     for mark in entry.marks {
       :allergy(name) = mark.wish else continue
-      if draft.entries[..at].any(
-        earlier => earlier.clause == entry.clause and not among(earlier.marks).has(name)
-      ) {
+      if is_in_doubt(name, entry, draft.entries[..at]) {
         fail whose(menu, draft.entries, name, mark.span)
       }
     }
   }
+}
+
+fn is_in_doubt(name: Text, entry: Entry, before: [Entry]) -> Bool {
+  before.any(earlier => earlier.clause == entry.clause and not among(earlier.marks).has(name))
 }
 
 fn whose(menu: Menu, entries: [Entry], name: Str, span: Span) -> Question {
@@ -42,7 +44,10 @@ fn whose(menu: Menu, entries: [Entry], name: Str, span: Span) -> Question {
     var edits: List<Edit> = [span.erase(), entry.head.append(written)]
 
     // Without the comma, the answer would raise the same question again.
-    if entries.get(at - 1)?.clause == entry.clause { edits.push(entry.head.prepend(",")) }
+    if entries.get(at - 1)?.clause == entry.clause {
+      edits.append(comma_before(menu, entries, at, name))
+    }
+
     answers.push(Answer { label: "Only {entry.the()} (dish {at + 1})", edits })
   }
 
@@ -52,4 +57,23 @@ fn whose(menu: Menu, entries: [Entry], name: Str, span: Span) -> Question {
   })
 
   Question { span, text: "Which plates does the allergy to {name} apply to?", answers }
+}
+
+// The comma would also settle the other allergies that are in doubt behind it, though nobody has
+// been asked about them. So they move next to it, where they follow no dish.
+fn comma_before(menu: Menu, entries: [Entry], first: Int, settled: Str) -> List<Edit> {
+  var edits = List<Edit>(), comma = ","
+  for at in first..entries.size {
+    entry = entries[at]
+    if entry.clause != entries[first].clause { break }
+    for mark in entry.marks {
+      :allergy(name) = mark.wish else continue
+      if name != settled and is_in_doubt(name, entry, entries[..at]) {
+        edits.push(mark.span.erase())
+        comma.add(" {menu.spell_allergy(name)}")
+      }
+    }
+  }
+
+  edits + [entries[first].head.prepend(comma)]
 }

@@ -30,3 +30,9 @@ test "so is one in the middle, since a guest's drink may come between their dish
     "? | bgr !nut cola cae | bgr, cola !nut cae | bgr cola, cae !nut | bgr !nut cola !nut cae !nut"
   )
 }
+
+test "an answer leaves the other allergies in doubt, or clear, as they were" {
+  expect outcome("bgr !gf cola !gf !nut !soy").ends_with(
+    "? | bgr !nut !gf cola !gf !soy | bgr !gf, !soy cola !nut !gf | bgr !nut !gf cola !nut !gf !soy"
+  )
+}
