@@ -36,3 +36,11 @@ test "an answer leaves the other allergies in doubt, or clear, as they were" {
     "? | bgr !nut !gf cola !gf !soy | bgr !gf, !soy cola !nut !gf | bgr !nut !gf cola !nut !gf !soy"
   )
 }
+
+test "parentheses around all of a dish's plates don't say whose an allergy is" {
+  expect outcome("bgr cola (!nut)")
+    == "[!nut] Which plates does the allergy to nuts apply to?"
+      + " | bgr !nut cola () | bgr, cola !nut () | bgr !nut cola !nut ()"
+  expect outcome(each("bgr cae (+chk !nut)", "bgr cola (1 !nut)", "2 bgr 2 cola (2 !nut)"))
+    .starts_with("[!nut] Which plates")
+}
