@@ -56,14 +56,20 @@ pub spec fn warns(marks: [Mark], name: Text) -> Bool {
   any mark in marks { mark.wish is :allergy(written) and written == name }
 }
 
+// The allergy is written after the dish, or in a subgroup that has all of its plates.
+pub spec fn warns_of_dish(entry: Entry, name: Text) -> Bool {
+  warns(entry.marks, name)
+    or any group in entry.groups { group.count == entry.quantity and warns(group.marks, name) }
+}
+
 // No allergy comes before the dishes of a line that has several. One that follows several dishes of
 // a clause is written on the earlier ones too.
 pub spec fn has_clear_allergies(draft: Draft) -> Bool {
   every name: Text {
     (draft.entries.size <= 1 or not warns(draft.loose, name)) and every at, entry in draft.entries {
       every earlier in draft.entries[..at] {
-        if earlier.clause == entry.clause and warns(entry.marks, name) {
-          warns(earlier.marks, name)
+        if earlier.clause == entry.clause and warns_of_dish(entry, name) {
+          warns_of_dish(earlier, name)
         }
       }
     }

@@ -11,7 +11,7 @@ type Position = Int where 0 <= it <= 3
 // It's written after a course, or else at the start. It's meant for one course, or else for all.
 data Warning { after: Position?, meant_for: Position? }
 
-data Scribble { has_comma_before: [Bool; 4], warnings: [Warning; 3] }
+data Scribble { has_comma_before: [Bool; 4], has_parentheses: [Bool; 4], warnings: [Warning; 3] }
 
 fn Scribble.warnings_after(self, course: Position?) -> Text {
   var text = ""
@@ -25,7 +25,9 @@ fn Scribble.warnings_after(self, course: Position?) -> Text {
 fn Scribble.line(self) -> Text {
   var line = @warnings_after(none)
   for at, course in courses {
-    line.add("{if @has_comma_before[at] { "," } else { "" }} {course}{@warnings_after(at)}")
+    if @has_comma_before[at] { line.add(",") }
+    notes = @warnings_after(at)
+    line.add(if @has_parentheses[at] { " {course} ({notes})" } else { " {course}{notes}" })
   }
 
   line
