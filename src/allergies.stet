@@ -1,7 +1,7 @@
 // Makes sure whose allergy each one is. An allergy belongs to the plates that it's written on, and
 // no answer to a question about one leaves it out.
 import ./draft { Draft, Entry, Mark }
-import ./meaning { has_clear_allergies, warns }
+import ./meaning { has_clear_allergies, warns, warns_of_dish }
 import ./menu { Menu }
 import ./question { Answer, Edit, Question, Span }
 
@@ -9,6 +9,18 @@ pub fn among(marks: [Mark]) -> List<Text> {
   claim every name: Text { result.has(name) == warns(marks, name) }
 
   marks.filter_map(mark => if mark.wish is :allergy(name) { copy name } else { none })
+}
+
+// A subgroup that has all of the plates picks out none, so `cola (!nut)` is just `cola !nut`.
+fn marks_of_dish(entry: Entry) -> List<Mark> {
+  claim every name: Text { warns(result, name) == warns_of_dish(entry, name) }
+
+  var marks = copy entry.marks
+  for group in entry.groups {
+    if group.count == entry.quantity { marks.extend(group.marks) }
+  }
+
+  marks
 }
 
 // An allergy that comes before several dishes may be meant for all of them, and so may one that
@@ -24,7 +36,7 @@ pub fn check_owners(menu: Menu, draft: Draft) {
   }
 
   for at, entry in draft.entries {
-    for mark in entry.marks {
+    for mark in marks_of_dish(entry) {
       :allergy(name) = mark.wish else continue
       if is_in_doubt(name, entry, draft.entries[..at]) {
         fail whose(menu, draft.entries, name, mark.span)
@@ -34,7 +46,13 @@ pub fn check_owners(menu: Menu, draft: Draft) {
 }
 
 fn is_in_doubt(name: Text, entry: Entry, before: [Entry]) -> Bool {
-  before.any(earlier => earlier.clause == entry.clause and not among(earlier.marks).has(name))
+  claim result == any earlier in before {
+    earlier.clause == entry.clause and not warns_of_dish(earlier, name)
+  }
+
+  before.any(
+    earlier => earlier.clause == entry.clause and not among(marks_of_dish(earlier)).has(name)
+  )
 }
 
 fn whose(menu: Menu, entries: [Entry], name: Str, span: Span) -> Question {
@@ -66,7 +84,7 @@ fn comma_before(menu: Menu, entries: [Entry], first: Int, settled: Str) -> List<
   for at in first..entries.size {
     entry = entries[at]
     if entry.clause != entries[first].clause { break }
-    for mark in entry.marks {
+    for mark in marks_of_dish(entry) {
       :allergy(name) = mark.wish else continue
       if name != settled and is_in_doubt(name, entry, entries[..at]) {
         edits.push(mark.span.erase())

@@ -10,9 +10,15 @@ fn outcome(line: Str) -> Text {
   "clear"
 }
 
-test "an allergy is clear on a lone dish, after a comma, on the first dish or in parentheses" {
-  line =
-    each("!nut bgr", "bgr, cae !nut", "bgr !nut cae", "bgr 2 cae (1 !nut)", "bgr !nuts cae !nut")
+test "an allergy is clear on a lone dish, after a comma, on the first dish or on some plates" {
+  line = each(
+    "!nut bgr",
+    "bgr, cae !nut",
+    "bgr !nut cae",
+    "bgr 2 cae (1 !nut)",
+    "bgr !nuts cae !nut",
+    "bgr (!nut) cae !nut",
+  )
   expect outcome(line) == "clear"
 }
 

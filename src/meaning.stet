@@ -58,6 +58,7 @@ pub spec fn warns(marks: [Mark], name: Text) -> Bool {
 
 // The allergy is written after the dish, or in a subgroup that has all of its plates.
 pub spec fn warns_of_dish(entry: Entry, name: Text) -> Bool {
+  opaque
   warns(entry.marks, name)
     or any group in entry.groups { group.count == entry.quantity and warns(group.marks, name) }
 }
