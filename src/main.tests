@@ -2,8 +2,26 @@
 import server/scenarios { CommandResult, becomes_true, run_command, start_command }
 import ./samples
 
+// Leaving off any of its ingredients looks like one of the command's options.
+const deli_file = """
+  stations = Deli
+  [ingredients]
+  h = ham
+  hh = half and half
+  help = second helping
+  ask = ask sauce
+  [dish sw]
+  name = sandwich
+  station = Deli
+  comes with = h hh help ask
+  """
+
 fn with_tool(scene: fn()) {
-  files: List<(Str, [u8])> = [("diner.menu", samples.diner_file), ("bad.menu", "\nonion".bytes)]
+  files: List<(Str, [u8])> = [
+    ("diner.menu", samples.diner_file),
+    ("deli.menu", deli_file.bytes),
+    ("bad.menu", "\nonion".bytes),
+  ]
   scenarios.run(main, autostart: false, files: files, scene)
 }
 
@@ -24,6 +42,12 @@ test "an order on the command line may be one argument or several" with scenario
     result = run_command("diner.menu '2 cola -ice'")
     expect result.exit_code == 0 and result.stdout.contains("A  2 x COLA\n     NO ice\n")
     expect run_command("diner.menu 2 cola -ice") == result
+  })
+}
+
+test "-h in an order is a modifier" with scenarios {
+  with_tool(() => {
+    expect run_command("deli.menu sw -h").stdout.contains("A  1 x SANDWICH\n     NO ham\n")
   })
 }
 
