@@ -51,6 +51,26 @@ test "-h in an order is a modifier" with scenarios {
   })
 }
 
+test "an order is the same on the command line as on standard input" with scenarios {
+  word = each("-h", "-hh", "-help", "-ask", "-x", "help", "++h", "-")
+  line = each("{word} sw", "sw {word}", "2 sw {word} sw")
+  with_tool(() => {
+    expect run_command("deli.menu {line}") == run_command("deli.menu", input: line)
+  })
+}
+
+test "--ask may come before or after the menu, and -- may come before the order" with scenarios {
+  command = each(
+    "--ask diner.menu bgr",
+    "diner.menu --ask bgr",
+    "diner.menu bgr --ask",
+    "--ask diner.menu -- bgr",
+  )
+  with_tool(() => {
+    expect run_command(command, input: "mr\n").stdout == run_command("diner.menu bgr mr").stdout
+  })
+}
+
 test "no part of an unclear order is sent, and the next lines still are" with scenarios {
   with_tool(() => {
     expect run_command("diner.menu", input: "cola, sal\r\n\n \nff") == CommandResult {
