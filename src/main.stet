@@ -14,7 +14,7 @@ import ./tickets
 // of standard input. An order looks like '3 bgr mr -on (1 +ch sub sal)'.
 data Options {
   menu: cli.File,  // the menu's file, such as diner.menu
-  order: List<cli.AnyText>,
+  order: cli.Rest,
   ask: Bool,  // wait for answers even if standard input isn't a terminal
 }
 
@@ -114,11 +114,14 @@ fn Session.take_order(edit self, menu: Menu, line: Str) -> Bool {
 // Returns whether every order went to the kitchen.
 fn run(options: Options) -> Bool {
   menu = load_menu(options.menu)
+
+  // Options stop at the menu, since `-h` may be a modifier. No modifier starts with two dashes.
+  rest = options.order.texts()
+  words = rest.filter(word => word != "--ask" and word != "--")
   is_terminal = Terminal.is_terminal(:input)
-  var session = Session { input: io.stdin(), is_terminal, can_ask: options.ask or is_terminal }
-  if not options.order.is_empty() {
-    return session.take_order(menu, options.order.map(word => word.text()).join(" "))
-  }
+  can_ask = options.ask or rest.has("--ask") or is_terminal
+  var session = Session { input: io.stdin(), is_terminal, can_ask }
+  if not words.is_empty() { return session.take_order(menu, words.join(" ")) }
 
   var all_sent = true
   while session.next_line("order> ") is some(line) {
