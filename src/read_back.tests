@@ -18,3 +18,7 @@ test "longer ones are kept apart by semicolons" {
     == "Three steaks with fries, two of them rare, another one well done (allergy to gluten and nuts);"
       + " and one club sandwich on rye instead of white with extra bacon, no lettuce and no mayo."
 }
+
+test "an option such as \"no side\" is said last, like anything else that's left off" {
+  expect said("stk mr ns +mush") == "One steak medium rare with mushrooms and no side."
+}
