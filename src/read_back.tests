@@ -22,3 +22,12 @@ test "longer ones are kept apart by semicolons" {
 test "an option such as \"no side\" is said last, like anything else that's left off" {
   expect said("stk mr ns +mush") == "One steak medium rare with mushrooms and no side."
 }
+
+test "nothing that's on the plate is said after a \"no\"" {
+  dish = each("stk mr", "bgr mr", "bgr mr -tom", "bgr mr -tom ++pk", "club rye -mayo +ch")
+  side = each("sub ff", "rings", "ns")
+  topping = if dish.starts_with("club") { each("", "+avo") } else { each("", "+mush", "++on") }
+  (_, some(list)) = said("{dish} {side} {topping}").cut_text(" with ") else return
+  parts = list.replace(" and ", ", ").split_text(", ")
+  expect parts.map(part => part.starts_with("no ")).is_sorted()
+}
