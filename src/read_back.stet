@@ -39,9 +39,7 @@ fn of_batch(batch: Batch) -> Text {
 // As in " medium rare on rye with cheese and no onion".
 fn of_traits(dish: Dish, traits: Traits) -> Text {
   var text = "", with_parts = List<Text>()
-
-  // What's added comes before what's left off, or "no onion and cheese" would sound like neither.
-  for setting in traits.settings.sorted_by(each_one => each_one.modifier.action is :remove) {
+  for setting in traits.settings {
     if setting.modifier.action is not :choose or setting.lead == "with" {
       with_parts.push(phrase(dish, setting))
     } else if setting.lead.is_empty() {
@@ -51,6 +49,9 @@ fn of_traits(dish: Dish, traits: Traits) -> Text {
     }
   }
 
+  // What's added comes before what's left off, or "no onion and cheese" would sound like neither.
+  // It goes by the words, since an option may be called "no side".
+  with_parts.sort_by(part => unicode.lower(part).starts_with("no "))
   if not with_parts.is_empty() { text.add(" with {listed(with_parts)}") }
   if not traits.allergies.is_empty() { text.add(" (allergy to {listed(traits.allergies)})") }
   text
