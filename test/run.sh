@@ -59,3 +59,8 @@ expect_exit 0 "$PROGRAM" menu < banquet
 { yes bgr | head -n 566 | tr '\n' ' '; echo; yes mr | head -n 566; } > unfinished
 expect_exit 0 "$PROGRAM" --ask menu < unfinished
 expect_text out 'Order: 566 bgr mr'
+
+# The time for a line doesn't grow with the square of its dishes. This takes about a second.
+yes bgr | head -n 20000 | tr '\n' ' ' > crowd
+expect_exit 1 timeout 20 "$PROGRAM" menu < crowd
+[ "$(grep -c '^Which temperature' err)" = 20000 ]
