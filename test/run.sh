@@ -64,3 +64,10 @@ expect_text out 'Order: 566 bgr mr'
 yes bgr | head -n 20000 | tr '\n' ' ' > crowd
 expect_exit 1 timeout 20 "$PROGRAM" menu < crowd
 [ "$(grep -c '^Which temperature' err)" = 20000 ]
+
+# Nor for any other dish, such as one whose code is also an option.
+for code in $(sed -n 's/^\[dish \(.*\)\]$/\1/p' menu); do
+  { yes "$code" | head -n 40000 | tr '\n' ' '; echo ')'; } > crowd
+  expect_exit 1 timeout 20 "$PROGRAM" menu < crowd
+  expect_text err 'This ")" has no "(" before it.'
+done
