@@ -75,6 +75,7 @@ type Parser {
   at: Size = 0,
   clause: Int = 0,
   draft: Draft = Draft {},
+  last_to_offer: Map<Text, Int> = Map(),  // For each option's code, the position of an entry.
 }
   claim are_from(@draft.entries, @menu)
 
@@ -144,7 +145,7 @@ fn Parser.read_token(edit self, token: Token) {
   match token.kind {
     :number(quantity) => @read_counted_dish(quantity, span)
     :word(code) if @menu.dish(code) is some(dish) and not @is_option(code, span) => {
-      @draft.entries.push(Entry { dish, quantity: 1, head: span, clause: @clause })
+      @add_entry(Entry { dish, quantity: 1, head: span, clause: @clause })
     }
     :word(_) | :modifier(_) | :allergy(_) => {
       mark = @mark(token, is_in_group: false)
@@ -179,7 +180,22 @@ fn Parser.read_counted_dish(edit self, quantity: Count, span: Span) {
     fail Question { span: code_span, text: "The menu has no such dish.", answers }
   }
 
-  @draft.entries.push(Entry { dish, quantity, head: span.through(code_span), clause: @clause })
+  @add_entry(Entry { dish, quantity, head: span.through(code_span), clause: @clause })
+}
+
+fn Parser.add_entry(edit self, take entry: Entry) {
+  proved require @menu.dishes.has(entry.dish)
+  claim @draft.entries == old @draft.entries + [entry] and @draft.loose == old @draft.loose
+
+  for slot in entry.dish.slots {
+    for setting in slot.settings {
+      if setting.modifier.action is :choose {
+        @last_to_offer[setting.modifier.code] = @draft.entries.size
+      }
+    }
+  }
+
+  @draft.entries.push(entry)
 }
 
 fn lone_number(span: Span) -> Question {
@@ -191,9 +207,10 @@ fn lone_number(span: Span) -> Question {
 
 // Decides about a bare code that names a dish, and may also be an option, as fries are.
 fn Parser.is_option(self, code: Str, span: Span) -> Bool {
+  at = @last_to_offer.get(code) else return false
+  entry = @draft.entries[at]
+  if entry.clause != @clause { return false }
   option = Modifier { action: :choose, code }
-  entry = @draft.entries.last_where(entry => entry.clause == @clause and entry.dish.allows(option))
-    else return false
   slot = entry.dish.slot_for(option) else panic("the dish allows the option")
   is_chosen = (entry.marks + entry.groups.flat_map(group => group.marks)).any(
     mark => mark.wish is :modifier(modifier) and slot.has(modifier)
