@@ -8,6 +8,17 @@
   Plates that no subgroup names get just the modifiers outside the parentheses.
 - **Should an allergy be checked against the ingredients?** It isn't. The menu doesn't say what
   contains what, so `!dairy +ch` prints both, and the kitchen has to judge.
+- **Is an allergy on some of a dish's plates also for the dishes before it?** It isn't:
+  `2 bgr mr 2 cola (1 !nut)` warns only the bar, with no question. The server could be asked, but
+  would have to retype the line to say which burger is that guest's.
+- **Should an allergy that's also an ingredient's code be expanded?** It is, even in quotes. With
+  `egg = fried egg`, `!egg` prints FRIED EGG, which says less than the guest did, unless the menu's
+  `[allergies]` has `egg` too. A quoted allergy could be printed as it's written.
+- **Should "Leave it out" drop more than the unknown word?** It doesn't. In `bgr mr pizza +mush`
+  the mushrooms pass to the burger, and `!sea bass` without quotes becomes an allergy to "sea". The
+  answer could be withheld there, so that the line has to be retyped.
+- **Can a side have modifiers?** It can't, so in `bgr mr sub sal -tom` it's the burger that has no
+  tomato, with no question. The server could be asked if the side is also a dish that allows it.
 
 ## Rules that must always hold
 1. I get as many plates as I ordered: the subgroups and the rest add up to the quantity.
@@ -21,7 +32,10 @@
 ## Other rules
 - An allergy outside parentheses is for all of that dish's plates, and a subgroup can't take it back.
 - The server is asked whose an allergy is if it follows no dish on a line with several, or if it
-  follows several dishes with no comma between them. No answer leaves it out.
+  follows several dishes with no comma between them, unless the earlier ones have it too. That
+  includes one in a subgroup that has all of its dish's plates, as in `bgr mr cola (!nut)`, and no
+  other subgroup's. No answer leaves it out, takes it off a dish where it's clear, or decides about
+  a different allergy.
 - A code that's both a dish and an option, such as `ff`, is a dish after a number or a comma. Right
   after a dish that still requires that choice, it's the option. After any other dish that offers
   it, the server is asked.
@@ -29,12 +43,14 @@
 - A modifier inside parentheses never moves to another dish.
 - An ingredient's modifier that would change nothing is questioned, such as `+on` on a dish that has
   onion, and so are two for the same ingredient or choice, and one that every subgroup overrides.
-- A subgroup needs a count, unless the dish's quantity is 1. Subgroups don't nest.
+- A subgroup needs a count, unless the dish's quantity is 1. Subgroups don't nest, and a comma alone
+  doesn't start one: `(1 +ch, -on)` is one plate.
 - A misspelled code is never corrected without a question.
 - A line's first doubt is reported alone. Once there's none, all of its missing choices are listed.
 - Identical plates are combined within a line, and never across lines. The sides of different plates
   stay apart on a ticket.
 - Dishes are printed in the menu's order, and a dish's largest portion comes first.
+- The sentence says what's added before anything that starts with "no", such as "no side".
 - Case doesn't matter, and `;` is a comma. A code is a letter and then letters or digits, and can't
   be `no`, `add`, `extra` or `sub`.
 - Quantities have no limit, except that a line's plates have to add up to a 64-bit integer.

@@ -31,7 +31,8 @@ Build it with `stet build -o out/shorthand`, and try it with the sample menu:
     Order: 3 bgr mr -on (1 +ch sub sal !nut)
 
 The letters let the stations match up the parts of a plate. With no order, `out/shorthand diner.menu`
-reads one from each line of standard input.
+reads one from each line of standard input. All that follows the menu is the order, even `-h`,
+except for `--ask` and `--`.
 
 At a terminal, it asks its questions one at a time: type the code or number beside an answer, or
 just Enter to cancel the order. Otherwise it prints the questions and goes on to the next line,
@@ -109,13 +110,14 @@ Only tested:
 - That the menu's file is read as it's meant, such as which station makes an ingredient.
 - Cutting the line into words and making the draft, so which dish or subgroup a word was written on,
   and whether `ff` is a dish or a side.
-- That a clear line is accepted and sent, as it was typed. The proofs would allow a needless
-  question.
+- That a clear line is accepted and sent, as it was typed, and the exit code. The proofs would
+  allow a needless question.
 - The other doubts, such as a modifier that would change nothing, and all of the questions' wording
-  and what their answers do.
+  and what their answers do. An answer rewrites the line, and the proofs start from the new one.
 - The rest of a ticket's text: the rows such as `NO onion`, the names of the parts that another
   station makes, the table, and that the letters tell plates apart.
 - The notes, the sentence, and that the normalized line is the same order.
 
 Besides examples, the tests compare the tickets with plain models', on the sample menu and on
-generated ones, and answer the questions about random lines at random, on two menus.
+generated ones, and answer the questions about random lines at random, on two menus. A model
+server answers truthfully about allergies, which have to end up on the dishes that were meant.

@@ -60,12 +60,12 @@ expect_exit 0 "$PROGRAM" menu < banquet
 expect_exit 0 "$PROGRAM" --ask menu < unfinished
 expect_text out 'Order: 566 bgr mr'
 
-# The time for a line doesn't grow with the square of its dishes. This takes about a second.
+# Finding a line's dishes doesn't get slower with each one. This takes under a second.
 yes bgr | head -n 20000 | tr '\n' ' ' > crowd
 expect_exit 1 timeout 20 "$PROGRAM" menu < crowd
 [ "$(grep -c '^Which temperature' err)" = 20000 ]
 
-# Nor for any other dish, such as one whose code is also an option.
+# So too for any other dish, even if its code is also an option. The ")" ends the work there.
 for code in $(sed -n 's/^\[dish \(.*\)\]$/\1/p' menu); do
   { yes "$code" | head -n 40000 | tr '\n' ' '; echo ')'; } > crowd
   expect_exit 1 timeout 20 "$PROGRAM" menu < crowd
