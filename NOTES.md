@@ -1,13 +1,6 @@
 # Notes
 
 ## Open questions about the spec
-- **How far may a modifier travel without a question?** In `bgr mr cola -on`, the cola can't take
-  `-on`. It goes to the burger, with a note, because that's the only dish between the same commas
-  that can take it. With two such dishes, or across a comma, the server is asked.
-- **Can subgroups overlap?** They can't: `3 bgr mr (1 +ch) (1 +bac)` is three different burgers.
-  Plates that no subgroup names get just the modifiers outside the parentheses.
-- **Should an allergy be checked against the ingredients?** It isn't. The menu doesn't say what
-  contains what, so `!dairy +ch` prints both, and the kitchen has to judge.
 - **Is an allergy on some of a dish's plates also for the dishes before it?** It isn't:
   `2 bgr mr 2 cola (1 !nut)` warns only the bar, with no question. The server could be asked, but
   would have to retype the line to say which burger is that guest's.
@@ -17,8 +10,6 @@
 - **Should "Leave it out" drop more than the unknown word?** It doesn't. In `bgr mr pizza +mush`
   the mushrooms pass to the burger, and `!sea bass` without quotes becomes an allergy to "sea". The
   answer could be withheld there, so that the line has to be retyped.
-- **Can a side have modifiers?** It can't, so in `bgr mr sub sal -tom` it's the burger that has no
-  tomato, with no question. The server could be asked if the side is also a dish that allows it.
 
 ## Rules that must always hold
 1. I get as many plates as I ordered: the subgroups and the rest add up to the quantity.
@@ -39,12 +30,18 @@
 - A code that's both a dish and an option, such as `ff`, is a dish after a number or a comma. Right
   after a dish that still requires that choice, it's the option. After any other dish that offers
   it, the server is asked.
+- A modifier that its dish doesn't allow moves without a question only if just one dish between the
+  same commas can take it, as in `bgr mr cola -on`. It never crosses a comma without one.
 - A modifier that follows no dish, as in `mr bgr`, is placed like one that its dish doesn't allow.
 - A modifier inside parentheses never moves to another dish.
 - An ingredient's modifier that would change nothing is questioned, such as `+on` on a dish that has
   onion, and so are two for the same ingredient or choice, and one that every subgroup overrides.
 - A subgroup needs a count, unless the dish's quantity is 1. Subgroups don't nest, and a comma alone
   doesn't start one: `(1 +ch, -on)` is one plate.
+- Subgroups never overlap: `3 bgr mr (1 +ch) (1 +bac)` is three different burgers. Plates that no
+  subgroup names get just the modifiers outside the parentheses.
+- Allergies aren't checked against ingredients, so `!dairy +ch` prints both.
+- A side has no modifiers, so in `bgr mr sub sal -tom` the burger loses its tomato.
 - A misspelled code is never corrected without a question.
 - A line's first doubt is reported alone. Once there's none, all of its missing choices are listed.
 - Identical plates are combined within a line, and never across lines. The sides of different plates

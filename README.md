@@ -76,6 +76,12 @@ Copy [diner.menu](diner.menu), which uses every feature. It lists the stations, 
 A choice is required unless its standard option follows in parentheses. In a choice, `read as = with`
 gives the word that's said before an option.
 
+## Limits
+
+- Allergies aren't checked against ingredients. `!dairy +ch` prints both, and the kitchen has to
+  judge.
+- A side has no modifiers. In `bgr mr sub sal -tom`, it's the burger that loses its tomato.
+
 ## What's proved, and what's tested
 
 The proofs start from the *draft*: the line's dishes, quantities and subgroups, with each modifier
