@@ -19,6 +19,7 @@ const deli_file = """
 fn with_tool(scene: fn()) {
   files: List<(Str, [u8])> = [
     ("diner.menu", samples.diner_file),
+    ("cafe.menu", samples.cafe_file.bytes),
     ("deli.menu", deli_file.bytes),
     ("bad.menu", "\nonion".bytes),
   ]
@@ -173,5 +174,91 @@ test "each of two doubtful allergies is asked about" with scenarios {
     result = run_command("--ask diner.menu 'bgr mr cola !nut !gf'", input: "2\n3\n")
     expect result.stderr.contains("Which plates does the allergy to gluten apply to?")
     expect result.stdout.contains("Order: 1 bgr mr !gf, 1 cola !gf !nut\n")
+  })
+}
+
+test "an allergy on one of the drinks is asked about, since that guest may have food too"
+    with scenarios {
+  with_tool(() => {
+    unasked = run_command("cafe.menu '2 bgr mr 2 cola (1 !nut)'")
+    expect (unasked.exit_code, unasked.stdout) == (1, "") and unasked.stderr.contains("allergy")
+
+    input = "2 bgr mr 2 cola (1 !nut)\n1\n2 bgr mr 2 cola (1 !nut)\n2\n"
+    result = run_command("cafe.menu --ask", input: input)
+    expect result.exit_code == 0
+    expect result.stdout == """
+      == GRILL =======================
+      A  2 x BURGER
+           medium rare
+           fries (from Fryer)
+
+      == FRYER =======================
+      A  2 x FRIES
+           for burger (Grill)
+
+      == BAR =========================
+      B  1 x COLA
+      C  1 x COLA
+           *** ALLERGY: NUTS ***
+
+      Read back: Two burgers medium rare; and two colas, one of them (allergy to nuts).
+      Order: 2 bgr mr, 2 cola (1 !nut)
+
+      == GRILL =======================
+      A  2 x BURGER
+           *** ALLERGY: NUTS ***
+           medium rare
+           fries (from Fryer)
+
+      == FRYER =======================
+      A  2 x FRIES
+           *** ALLERGY: NUTS ***
+           for burger (Grill)
+
+      == BAR =========================
+      B  1 x COLA
+      C  1 x COLA
+           *** ALLERGY: NUTS ***
+
+      Read back: Two burgers medium rare (allergy to nuts); and two colas, one of them (allergy to nuts).
+      Order: 2 bgr mr !nut, 2 cola (1 !nut)
+
+
+      """
+  })
+}
+
+test "it isn't if some of the food has it too, or a comma comes between them" with scenarios {
+  with_tool(() => {
+    expect run_command("cafe.menu '2 bgr mr, 2 cola (1 !nut)'").exit_code == 0
+    expect run_command("cafe.menu '2 bgr mr (1 !nut) 2 cola (1 !nut)'") == CommandResult {
+      stdout: """
+        == GRILL =======================
+        A  1 x BURGER
+             medium rare
+             fries (from Fryer)
+        B  1 x BURGER
+             *** ALLERGY: NUTS ***
+             medium rare
+             fries (from Fryer)
+
+        == FRYER =======================
+        A  1 x FRIES
+             for burger (Grill)
+        B  1 x FRIES
+             *** ALLERGY: NUTS ***
+             for burger (Grill)
+
+        == BAR =========================
+        C  1 x COLA
+        D  1 x COLA
+             *** ALLERGY: NUTS ***
+
+        Read back: Two burgers medium rare, one of them (allergy to nuts); and two colas, one of them (allergy to nuts).
+        Order: 2 bgr mr (1 !nut), 2 cola (1 !nut)
+
+
+        """,
+    }
   })
 }

@@ -59,6 +59,39 @@ pub fn bistro() -> Menu {
   menu_file.parse(bistro_file) catch e { panic("bistro: {e.message}") }
 }
 
+// `egg` is a whole word of its ingredient's name, and `pea` is only a part of one.
+pub const cafe_file = """
+  stations = Grill, Fryer, Bar
+  [ingredients]
+  on = onion
+  mush = mushrooms
+  egg = fried egg
+  pea = snow peas
+  [choice temperature]
+  mr = medium rare
+  wd = well done
+  [choice side]
+  read as = with
+  ff = fries @ Fryer
+  [allergies]
+  nut = nuts
+  [dish bgr]
+  name = burger
+  plural = burgers
+  station = Grill
+  comes with = on
+  may add = mush egg pea
+  choose = temperature, side (ff)
+  [dish ff]
+  name = basket of fries
+  plural = baskets of fries
+  station = Fryer
+  [dish cola]
+  name = cola
+  plural = colas
+  station = Bar
+  """
+
 pub fn dish(code: Str) -> Dish { diner().dish(code) else panic("the diner has no {code}") }
 
 // The part in question, the question, and the line that each answer leads to.
