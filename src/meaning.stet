@@ -63,15 +63,25 @@ pub spec fn warns_of_dish(entry: Entry, name: Text) -> Bool {
     or any group in entry.groups { group.count == entry.quantity and warns(group.marks, name) }
 }
 
+// The allergy is written on at least one of the dish's plates.
+pub spec fn warns_of_a_plate(entry: Entry, name: Text) -> Bool {
+  opaque
+  warns(entry.marks, name) or any group in entry.groups { warns(group.marks, name) }
+}
+
+// The earlier dish has the allergy as widely as this one: on the whole dish, or on some plate.
+pub spec fn is_matched(name: Text, entry: Entry, earlier: Entry) -> Bool {
+  (not warns_of_dish(entry, name) or warns_of_dish(earlier, name))
+    and (not warns_of_a_plate(entry, name) or warns_of_a_plate(earlier, name))
+}
+
 // No allergy comes before the dishes of a line that has several. One that follows several dishes of
 // a clause is written on the earlier ones too.
 pub spec fn has_clear_allergies(draft: Draft) -> Bool {
   every name: Text {
     (draft.entries.size <= 1 or not warns(draft.loose, name)) and every at, entry in draft.entries {
       every earlier in draft.entries[..at] {
-        if earlier.clause == entry.clause and warns_of_dish(entry, name) {
-          warns_of_dish(earlier, name)
-        }
+        if earlier.clause == entry.clause { is_matched(name, entry, earlier) }
       }
     }
   }

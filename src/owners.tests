@@ -5,13 +5,27 @@ import ./samples
 // In the menu's order, as an order's batches are.
 const courses: [Str; 4] = ["bgr mr", "club", "cae", "cola"]
 const allergens: [Str; 3] = ["egg", "kiwi", "soy"]
+const guest_allergens: [Str; 2] = ["celery", "mustard"]
 
 type Position = Int where 0 <= it <= 3
 
 // It's written after a course, or else at the start. It's meant for one course, or else for all.
 data Warning { after: Position?, meant_for: Position? }
 
-data Scribble { has_comma_before: [Bool; 4], has_parentheses: [Bool; 4], warnings: [Warning; 3] }
+// It's written on one of a course's two plates. The guest may also have had the earlier courses
+// between the same commas.
+data GuestWarning { course: Position, had_earlier: Bool }
+
+data Scribble {
+  has_comma_before: [Bool; 4],
+  has_parentheses: [Bool; 4],
+  warnings: [Warning; 3],
+  guest_warnings: [GuestWarning?; 2],
+}
+
+fn Scribble.on_one_plate(self, course: Position) -> List<Text> {
+  [0, 1].filter(at => @guest_warnings[at]?.course == course).map(at => copy guest_allergens[at])
+}
 
 fn Scribble.warnings_after(self, course: Position?) -> Text {
   var text = ""
@@ -27,7 +41,12 @@ fn Scribble.line(self) -> Text {
   for at, course in courses {
     if @has_comma_before[at] { line.add(",") }
     notes = @warnings_after(at)
-    line.add(if @has_parentheses[at] { " {course} ({notes})" } else { " {course}{notes}" })
+    own = @on_one_plate(at).map(name => " !{name}").join("")
+    if own.is_empty() {
+      line.add(if @has_parentheses[at] { " {course} ({notes})" } else { " {course}{notes}" })
+    } else {
+      line.add(" 2 {course}{notes} (1{own})")
+    }
   }
 
   line
@@ -42,28 +61,85 @@ fn Scribble.owner(self, warning: Warning) -> Position? {
   }
 }
 
-fn Scribble.expected(self, course: Position) -> List<Text> {
-  [0, 1, 2]
+// The allergies on each of the course's portions.
+fn Scribble.expected(self, course: Position) -> List<List<Text>> {
+  var shared = [0, 1, 2]
     .filter(at => (@owner(@warnings[at]) else course) == course)
     .map(at => copy allergens[at])
+  for at, written in @guest_warnings {
+    warning = written else continue
+    if warning.had_earlier
+        and course < warning.course
+        and not @has_comma_before[course + 1..warning.course + 1].has(true) {
+      shared.push(guest_allergens[at])
+    }
+  }
+
+  own = @on_one_plate(course)
+  if own.is_empty() {
+    [shared.sorted()]
+  } else {
+    [shared.sorted(), (shared + own).sorted()].sorted()
+  }
 }
 
-test "each allergy ends up on the dishes that the server means" (scribble: Scribble) {
+// The position of the truthful answer.
+fn Scribble.reply(self, question: Str) -> Int {
+  if allergens.find_where(name => question.contains("allergy to {name}")) is some(at) {
+    return @warnings[at].meant_for else courses.size
+  }
+
+  at = guest_allergens.find_where(name => question.contains("allergy to {name}"))
+    else panic("{question}")
+  if @guest_warnings[at]?.had_earlier == true { 1 } else { 0 }
+}
+
+// The allergies on each portion of each dish, once the questions have been answered.
+fn allergies_sent(
+  typed: Str,
+  most_questions: Int,
+  reply: fn(Str) -> Int,
+) -> List<List<List<Text>>> {
   diner = samples.diner()
-  var line = scribble.line()
-  for _ in 0..=allergens.size {
+  var line = copy typed
+  for _ in 0..=most_questions {
     understood = interpret.interpret(diner, line) catch unclear {
       question = unclear.questions[0]
-      asked = allergens.find_where(name => question.text.contains("allergy to {name}"))
-        else panic("{samples.summary(question, line)}")
-      line = question.answers[scribble.warnings[asked].meant_for else courses.size].apply(line)
+      line = question.answers[reply(question.text)].apply(line)
       continue
     }
 
-    expect understood.order.batches.map(batch => batch.portions[0].plate.allergies)
-      == [0, 1, 2, 3].map(course => scribble.expected(course)).list()
-    return
+    return understood.order.batches.map(
+      batch => batch.portions.map(portion => copy portion.plate.allergies).sorted()
+    )
   }
 
   panic("an allergy was asked about twice")
+}
+
+test "each allergy ends up on the dishes that the server means" (scribble: Scribble) {
+  most_questions = allergens.size + guest_allergens.size
+  expect allergies_sent(scribble.line(), most_questions, question => scribble.reply(question))
+    == [0, 1, 2, 3].map(course => scribble.expected(course)).list()
+}
+
+test "an allergy in several subgroups is spread to just the earlier dishes that lack it" (
+  is_written: [Bool; 4],
+  is_spread: Bool,
+) {
+  var line = "", expected = List<List<List<Text>>>()
+  for at, course in courses {
+    line.add(if is_written[at] { " 2 {course} (1 !soy)" } else { " 2 {course}" })
+    expected.push(
+      if is_written[at] {
+        [[], ["soy"]]
+      } else if is_spread and is_written[at..].has(true) {
+        [["soy"]]
+      } else {
+        [[]]
+      }
+    )
+  }
+
+  expect allergies_sent(line, 2, _ => if is_spread { 1 } else { 0 }) == expected
 }
