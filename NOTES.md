@@ -1,9 +1,6 @@
 # Notes
 
 ## Open questions about the spec
-- **Is an allergy on some of a dish's plates also for the dishes before it?** It isn't:
-  `2 bgr mr 2 cola (1 !nut)` warns only the bar, with no question. The server could be asked, but
-  would have to retype the line to say which burger is that guest's.
 - **Should an allergy that's also an ingredient's code be expanded?** It is, even in quotes. With
   `egg = fried egg`, `!egg` prints FRIED EGG, which says less than the guest did, unless the menu's
   `[allergies]` has `egg` too. A quoted allergy could be printed as it's written.
@@ -15,7 +12,7 @@
 1. I get as many plates as I ordered: the subgroups and the rest add up to the quantity.
 2. A dish never gets a modifier that the menu doesn't allow on it.
 3. If my line is doubtful or lacks a required choice, I'm asked, and the kitchen gets nothing of it
-   until I've answered.
+   until I've answered. That includes any doubt about whose an allergy is.
 4. An allergy is on the ticket of every station that works on that plate.
 5. Plates are combined only if they're identical, allergies included.
 6. The normalized line, typed in again, is the same order and raises no question.
@@ -24,9 +21,13 @@
 - An allergy outside parentheses is for all of that dish's plates, and a subgroup can't take it back.
 - The server is asked whose an allergy is if it follows no dish on a line with several, or if it
   follows several dishes with no comma between them, unless the earlier ones have it too. That
-  includes one in a subgroup that has all of its dish's plates, as in `bgr mr cola (!nut)`, and no
-  other subgroup's. No answer leaves it out, takes it off a dish where it's clear, or decides about
-  a different allergy.
+  includes one in a subgroup that has all of its dish's plates, as in `bgr mr cola (!nut)`.
+- An allergy in any other subgroup is asked about if an earlier dish between the same commas has it
+  on none of its plates. Answer 1 keeps it only where it's written, and answer 2 also puts it on
+  every plate of each such dish. To pick one plate, the server retypes the line.
+- No answer about an allergy takes it off a dish where it's clear, decides about a different
+  allergy, or changes where a modifier goes. A dish that has been answered for isn't asked about
+  again when a later one has the same allergy.
 - A code that's both a dish and an option, such as `ff`, is a dish after a number or a comma. Right
   after a dish that still requires that choice, it's the option. After any other dish that offers
   it, the server is asked.

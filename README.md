@@ -60,6 +60,9 @@ input can't be used, and 3 if the output can't be written.
 A modifier belongs to the dish that it follows. If that dish doesn't allow it, and just one other
 between the same commas can take it, it goes there with a note. Otherwise you're asked.
 
+You're also asked about an allergy that may be meant for the dishes before it, as in
+`2 bgr mr 2 cola (1 !nut)`. To say it yourself, write it on them too, or put a comma between them.
+
 ## The menu
 
 Copy [diner.menu](diner.menu), which uses every feature. It lists the stations, and then has
@@ -107,7 +110,7 @@ Proved:
   plate.
 - **Doubts.** A line isn't sent if a plate lacks a required choice, if the subgroups have too many
   plates, if two different modifiers are for the same choice or ingredient in the same place, or if
-  it's unclear whose an allergy is, as NOTES.md defines that.
+  it's unclear whose an allergy is, as NOTES.md defines that, and no answer has said.
 - **Printing.** Apart from `--help`, standard output is written only to send the order of a line
   that was understood. That happens at most once for a line, and unless the write fails, it starts
   with all of the order's tickets.
@@ -119,7 +122,8 @@ Only tested:
 - That a clear line is accepted and sent, as it was typed, and the exit code. The proofs would
   allow a needless question.
 - The other doubts, such as a modifier that would change nothing, and all of the questions' wording
-  and what their answers do. An answer rewrites the line, and the proofs start from the new one.
+  and what their answers do. An answer rewrites the line, or says that an allergy isn't for the
+  earlier dishes, and the proofs start from there.
 - The rest of a ticket's text: the rows such as `NO onion`, the names of the parts that another
   station makes, the table, and that the letters tell plates apart.
 - The notes, the sentence, and that the normalized line is the same order.

@@ -1,9 +1,9 @@
 // Makes sure whose allergy each one is. An allergy belongs to the plates that it's written on, and
 // no answer to a question about one leaves it out.
-import ./draft { Draft, Entry, Mark }
-import ./meaning { has_clear_allergies, warns, warns_of_dish }
+import ./draft { Draft, Entry, Mark, are_in_order }
+import ./meaning { has_clear_allergies, is_clear_of, is_cut_off, warns, warns_of_dish }
 import ./menu { Menu }
-import ./question { Answer, Edit, Question, Span }
+import ./question { Answer, Cutoff, Question, Span }
 
 pub fn among(marks: [Mark]) -> List<Text> {
   claim every name: Text { result.has(name) == warns(marks, name) }
@@ -24,9 +24,10 @@ fn marks_of_dish(entry: Entry) -> List<Mark> {
 }
 
 // An allergy that comes before several dishes may be meant for all of them, and so may one that
-// follows several with no comma between them, as in `bgr cola !nut`.
-pub fn check_owners(menu: Menu, draft: Draft) {
-  claim succeeds == has_clear_allergies(draft)
+// follows several with no comma between them, as in `bgr cola !nut` or `2 bgr 2 cola (1 !nut)`.
+pub fn check_owners(menu: Menu, draft: Draft, cutoffs: [Cutoff] = []) {
+  proved require are_in_order(draft.entries)
+  claim succeeds == has_clear_allergies(draft, cutoffs)
 
   for mark in draft.loose {
     if mark.wish is :allergy(name) and draft.entries.size > 1 {
@@ -35,38 +36,70 @@ pub fn check_owners(menu: Menu, draft: Draft) {
     }
   }
 
-  for at, entry in draft.entries {
-    for mark in marks_of_dish(entry) {
-      :allergy(name) = mark.wish else continue
-      if is_in_doubt(name, entry, draft.entries[..at]) {
-        fail whose(menu, draft.entries, name, mark.span)
+  // Once a dish is clear, what it has is on those before it too, so it can stand for them.
+  for at in 0..draft.entries.size {
+    invariant every name: Text {
+      every later in 0..at {
+        every earlier in 0..later { is_clear_of(name, draft.entries, earlier, later, cutoffs) }
       }
     }
+
+    check_against_previous(menu, draft.entries, at, cutoffs)
   }
 }
 
-fn is_in_doubt(name: Text, entry: Entry, before: [Entry]) -> Bool {
-  claim result == any earlier in before {
-    earlier.clause == entry.clause and not warns_of_dish(earlier, name)
+fn check_against_previous(menu: Menu, entries: [Entry], at: Int, cutoffs: [Cutoff]) {
+  proved require 0 <= at < entries.size
+  claim succeeds == every name: Text { at == 0 or is_clear_of(name, entries, at - 1, at, cutoffs) }
+
+  entry = entries[at]
+  previous = entries.get(at - 1) else return
+  if previous.clause != entry.clause { return }
+  if unmatched(marks_of_dish(entry), marks_of_dish(previous), at, cutoffs) is some((name, span)) {
+    fail whose(menu, entries, name, span)
   }
 
-  before.any(
-    earlier => earlier.clause == entry.clause and not among(marks_of_dish(earlier)).has(name)
-  )
+  if unmatched(entry.all_marks(), previous.all_marks(), at, cutoffs) is some((name, span)) {
+    fail how_far(menu, entries, at, name, span, cutoffs)
+  }
+}
+
+// The first of a dish's allergies that the previous dish lacks, and that hasn't been answered for.
+fn unmatched(marks: [Mark], previous: [Mark], dish: Int, cutoffs: [Cutoff]) -> (Text, Span)? {
+  claim if result is some((name, _)) {
+    warns(marks, name)
+      and not warns(previous, name)
+      and not is_cut_off(name, dish - 1, dish, cutoffs)
+  }
+
+  claim if result is none {
+    every name: Text {
+      if warns(marks, name) {
+        warns(previous, name) or is_cut_off(name, dish - 1, dish, cutoffs)
+      }
+    }
+  }
+
+  matched = among(previous)
+  for mark in marks {
+    :allergy(name) = mark.wish else continue
+    if not matched.has(name) and not cutoffs.has(Cutoff { allergy: name, dish }) {
+      return (name, mark.span)
+    }
+  }
+
+  none
 }
 
 fn whose(menu: Menu, entries: [Entry], name: Str, span: Span) -> Question {
   written = menu.spell_allergy(name)
   var answers = List<Answer>()
   for at, entry in entries {
-    var edits: List<Edit> = [span.erase(), entry.head.append(written)]
-
-    // Without the comma, the answer would raise the same question again.
-    if entries.get(at - 1)?.clause == entry.clause {
-      edits.append(comma_before(menu, entries, at, name))
-    }
-
-    answers.push(Answer { label: "Only {entry.the()} (dish {at + 1})", edits })
+    answers.push(Answer {
+      label: "Only {entry.the()} (dish {at + 1})",
+      edits: [span.erase(), entry.head.append(written)],
+      cutoff: Cutoff { allergy: name, dish: at },
+    })
   }
 
   answers.push(Answer {
@@ -77,21 +110,38 @@ fn whose(menu: Menu, entries: [Entry], name: Str, span: Span) -> Question {
   Question { span, text: "Which plates does the allergy to {name} apply to?", answers }
 }
 
-// The comma would also settle the other allergies that are in doubt behind it, though nobody has
-// been asked about them. So they move next to it, where they follow no dish.
-fn comma_before(menu: Menu, entries: [Entry], first: Int, settled: Str) -> List<Edit> {
-  var edits = List<Edit>(), comma = ","
-  for at in first..entries.size {
-    entry = entries[at]
-    if entry.clause != entries[first].clause { break }
-    for mark in marks_of_dish(entry) {
-      :allergy(name) = mark.wish else continue
-      if name != settled and is_in_doubt(name, entry, entries[..at]) {
-        edits.push(mark.span.erase())
-        comma.add(" {menu.spell_allergy(name)}")
-      }
-    }
+// Asks about an allergy that's on just some plates of the dish at this position.
+fn how_far(
+  menu: Menu,
+  entries: [Entry],
+  at: Int,
+  name: Text,
+  span: Span,
+  cutoffs: [Cutoff],
+) -> Question {
+  var first = at
+  while first > 0
+      and entries[first - 1].clause == entries[at].clause
+      and not among(entries[first - 1].all_marks()).has(name)
+      and not cutoffs.has(Cutoff { allergy: name, dish: first }) {
+    first -= 1
   }
 
-  edits + [entries[first].head.prepend(comma)]
+  lacking = entries[first..at]
+  Question {
+    span,
+    text: "Does the allergy to {name} apply to an earlier dish too? To pick one plate, retype the line.",
+    answers: [
+      Answer {
+        label: "Only where it's written",
+        edits: [],
+        cutoff: Cutoff { allergy: name, dish: at },
+      },
+      Answer {
+        label: "Also {lacking.map(entry => entry.the()).join(" and ")}",
+        edits: lacking.map(entry => entry.head.append(menu.spell_allergy(name))),
+        cutoff: Cutoff { allergy: name, dish: first },
+      },
+    ],
+  }
 }

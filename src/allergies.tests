@@ -1,21 +1,23 @@
 import ./draft as drafts
 import ./samples
 
-fn outcome(line: Str) -> Text {
+fn outcome(line: Str, cutoffs: [Cutoff] = []) -> Text {
   diner = samples.diner()
-  check_owners(diner, drafts.parse(diner, line)) catch question {
+  check_owners(diner, drafts.parse(diner, line), cutoffs) catch question {
     return samples.summary(question, line)
   }
 
   "clear"
 }
 
-test "an allergy is clear on a lone dish, after a comma, on the first dish or on some plates" {
+test "an allergy is clear on a lone dish, after a comma, or if the earlier dishes have it too" {
   line = each(
     "!nut bgr",
     "bgr, cae !nut",
     "bgr !nut cae",
-    "bgr 2 cae (1 !nut)",
+    "bgr, 2 cae (1 !nut)",
+    "bgr !nut 2 cae (1 !nut)",
+    "2 bgr (1 !nut) 2 cae (1 !nut)",
     "bgr !nuts cae !nut",
     "bgr (!nut) cae !nut",
   )
@@ -25,28 +27,51 @@ test "an allergy is clear on a lone dish, after a comma, on the first dish or on
 test "an allergy before or after several dishes is questioned" {
   expect outcome("bgr cae !nut")
     == "[!nut] Which plates does the allergy to nuts apply to?"
-      + " | bgr !nut cae | bgr, cae !nut | bgr !nut cae !nut"
+      + " | bgr !nut cae <nuts from dish 1> | bgr cae !nut <nuts from dish 2> | bgr !nut cae !nut"
   expect outcome("!\"sea bass\" bgr, cae").ends_with(" | bgr !\"sea bass\", cae !\"sea bass\"")
-  expect outcome("bgr, cae, !kiwi")
-    .ends_with("? | bgr !kiwi, cae, | bgr, cae !kiwi, | bgr !kiwi, cae !kiwi,")
+  expect outcome("bgr, cae, !kiwi").ends_with(
+    "? | bgr !kiwi, cae, <kiwi from dish 1> | bgr, cae !kiwi, <kiwi from dish 2>"
+      + " | bgr !kiwi, cae !kiwi,"
+  )
 }
 
 test "so is one in the middle, since a guest's drink may come between their dish and their allergy" {
   expect outcome("bgr cola !nut cae").ends_with(
-    "? | bgr !nut cola cae | bgr, cola !nut cae | bgr cola, cae !nut | bgr !nut cola !nut cae !nut"
+    "? | bgr !nut cola cae <nuts from dish 1> | bgr cola !nut cae <nuts from dish 2>"
+      + " | bgr cola cae !nut <nuts from dish 3> | bgr !nut cola !nut cae !nut"
   )
 }
 
 test "an answer leaves the other allergies in doubt, or clear, as they were" {
   expect outcome("bgr !gf cola !gf !nut !soy").ends_with(
-    "? | bgr !nut !gf cola !gf !soy | bgr !gf, !soy cola !nut !gf | bgr !nut !gf cola !nut !gf !soy"
+    "? | bgr !nut !gf cola !gf !soy <nuts from dish 1>"
+      + " | bgr !gf cola !nut !gf !soy <nuts from dish 2> | bgr !nut !gf cola !nut !gf !soy"
   )
+  expect outcome("bgr !gf cola !nut !gf !soy", [Cutoff { allergy: "nuts", dish: 1 }])
+    .starts_with("[!soy] Which plates")
 }
 
 test "parentheses around all of a dish's plates don't say whose an allergy is" {
   expect outcome("bgr cola (!nut)")
     == "[!nut] Which plates does the allergy to nuts apply to?"
-      + " | bgr !nut cola () | bgr, cola !nut () | bgr !nut cola !nut ()"
+      + " | bgr !nut cola () <nuts from dish 1> | bgr cola !nut () <nuts from dish 2>"
+      + " | bgr !nut cola !nut ()"
   expect outcome(each("bgr cae (+chk !nut)", "bgr cola (1 !nut)", "2 bgr 2 cola (2 !nut)"))
     .starts_with("[!nut] Which plates")
+}
+
+test "an allergy on some plates may also be for the earlier dishes that have it on none" {
+  expect outcome("stk, 2 bgr (1 !nut) club cae 2 cola (1 !nut) stk").ends_with(
+    " | stk, 2 bgr (1 !nut) club cae 2 cola (1 !nut) stk <nuts from dish 5>"
+      + " | stk, 2 bgr (1 !nut) club !nut cae !nut 2 cola (1 !nut) stk <nuts from dish 3>"
+  )
+  expect outcome(each("bgr 2 cae (1 !nut)", "bgr 2 cae (1 !nut) (1 !nut +chk)"))
+    .starts_with("[!nut] Does the allergy to nuts apply to an earlier dish too?")
+}
+
+test "the dishes that have been answered for aren't asked about again" {
+  answered: List<Cutoff> = [Cutoff { allergy: "nuts", dish: 1 }]
+  expect outcome("bgr 2 cola (1 !nut) 2 cae (1 !nut)", answered) == "clear"
+  expect outcome("bgr 2 cola (1 !nut) club 2 cae (1 !nut)", answered)
+    .ends_with(" | bgr 2 cola (1 !nut) club !nut 2 cae (1 !nut) <nuts from dish 3>")
 }

@@ -1,6 +1,6 @@
 // Finds the dishes and subgroups of an order line, and notes where each modifier was written.
 // Which dish a modifier belongs to is decided later, in attach.stet.
-import ./meaning { warns }
+import ./meaning { warns, warns_of_a_plate }
 import ./menu { Dish, Menu, Modifier }
 import ./plates { Count }
 import ./question { Answer, Question, Span, leave_out }
@@ -27,11 +27,25 @@ pub data Entry {
 
 pub fn Entry.the(self) -> Text { @dish.the(@quantity) }
 
+pub fn Entry.all_marks(self) -> List<Mark> {
+  claim every name: Text { warns(result, name) == warns_of_a_plate(self, name) }
+
+  var marks = copy @marks
+  for group in @groups { marks.extend(group.marks) }
+  marks
+}
+
 // The loose marks are those that come before the first dish of their clause.
 pub data Draft { table_name: Text? = none, entries: List<Entry> = [], loose: List<Mark> = [] }
 
 pub spec fn are_from(entries: [Entry], menu: Menu) -> Bool {
   every entry in entries { menu.dishes.has(entry.dish) }
+}
+
+pub spec fn are_in_order(entries: [Entry]) -> Bool {
+  every at, entry in entries {
+    every earlier in entries[..at] { earlier.clause <= entry.clause }
+  }
 }
 
 // The subgroups have no more plates than were ordered.
@@ -78,9 +92,11 @@ type Parser {
   last_to_offer: Map<Text, Int> = Map(),  // For each option's code, the position of an entry.
 }
   claim are_from(@draft.entries, @menu)
+  claim are_in_order(@draft.entries) and every entry in @draft.entries { entry.clause <= @clause }
 
 pub fn parse(menu: Menu, line: Str) -> Draft {
   claim if succeeds { result.entries.size > 0 and are_from(result.entries, menu) }
+  claim if succeeds { are_in_order(result.entries) }
   claim if succeeds {
     every entry in result.entries { counts_fit(entry) }
   }
@@ -184,7 +200,7 @@ fn Parser.read_counted_dish(edit self, quantity: Count, span: Span) {
 }
 
 fn Parser.add_entry(edit self, take entry: Entry) {
-  proved require @menu.dishes.has(entry.dish)
+  proved require @menu.dishes.has(entry.dish) and entry.clause == @clause
   claim @draft.entries == old @draft.entries + [entry] and @draft.loose == old @draft.loose
 
   for slot in entry.dish.slots {
@@ -212,9 +228,7 @@ fn Parser.is_option(self, code: Str, span: Span) -> Bool {
   if entry.clause != @clause { return false }
   option = Modifier { action: :choose, code }
   slot = entry.dish.slot_for(option) else panic("the dish allows the option")
-  is_chosen = (entry.marks + entry.groups.flat_map(group => group.marks)).any(
-    mark => mark.wish is :modifier(modifier) and slot.has(modifier)
-  )
+  is_chosen = entry.all_marks().any(mark => mark.wish is :modifier(modifier) and slot.has(modifier))
   if slot.standard is none and not is_chosen and @draft.entries.last()?.head == entry.head {
     return true
   }

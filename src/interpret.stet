@@ -9,7 +9,7 @@ import ./meaning {
 import ./menu { Dish, Menu, Modifier, Slot, are_allowed }
 import ./order { Order, is_from, ordered, plates_of }
 import ./plates { Item, Subgroup, Wishes, has_required_choices, is_complete, named_count }
-import ./question { Answer, Question, Span }
+import ./question { Answer, Cutoff, Question, Span }
 
 // The notes tell of decisions that the server should know about.
 pub data Understood { order: Order, notes: List<Text> }
@@ -17,7 +17,8 @@ pub data Understood { order: Order, notes: List<Text> }
 // Only the first question can be answered, since its answer may change the others.
 pub data Unclear { questions: List<Question> } where questions.size > 0
 
-pub fn interpret(menu: Menu, line: Str) -> Understood {
+// The cutoffs are those of the answers that led to this line.
+pub fn interpret(menu: Menu, line: Str, cutoffs: [Cutoff] = []) -> Understood {
   claim if succeeds { is_from(result.order, menu) }
   claim if succeeds {
     draft.parse(menu, line) returns parsed and is_order_for(result.order, parsed)
@@ -27,7 +28,7 @@ pub fn interpret(menu: Menu, line: Str) -> Understood {
   claim if succeeds {
     draft.parse(menu, line) returns parsed
       and has_one_taker_for_each_stray(parsed)
-      and has_clear_allergies(parsed)
+      and has_clear_allergies(parsed, cutoffs)
   }
 
   // There are as many of each dish as were ordered, whatever the subgroups and modifiers are.
@@ -40,7 +41,7 @@ pub fn interpret(menu: Menu, line: Str) -> Understood {
   (written, attached) = {
     parsed = draft.parse(menu, line)
     placed = attach.modifiers(menu, parsed)
-    allergies.check_owners(menu, parsed)
+    allergies.check_owners(menu, parsed, cutoffs)
     (parsed, placed)
   } catch doubt {
     fail Unclear { questions: [doubt] }
@@ -70,7 +71,7 @@ pub fn interpret(menu: Menu, line: Str) -> Understood {
 // A loose allergy only gets this far on a line with one dish.
 fn make_item(entry: Entry, written: Draft, placement: Placement) -> Item {
   proved require is_right(placement, entry, written)
-  proved require written.entries.size > 0 and has_clear_allergies(written)
+  proved require written.entries.size == 1 or every name: Text { not warns(written.loose, name) }
   claim stands_for(result, entry, written)
   claim if counts_fit(entry) { named_count(result) <= result.quantity }
 

@@ -6,7 +6,7 @@ import ./menu { Menu }
 import ./menu_file
 import ./normal_line
 import ./order { is_from }
-import ./question { Answer, Question }
+import ./question { Answer, Cutoff, Question }
 import ./read_back
 import ./tickets
 
@@ -80,9 +80,9 @@ fn Session.ask(edit self, question: Question, line: Str) -> Answer? {
 fn Session.settle(edit self, menu: Menu, typed: Str) -> Understood? {
   claim if succeeds and result is some(understood) { is_from(understood.order, menu) }
 
-  var line = copy typed
+  var line = copy typed, cutoffs = List<Cutoff>()
   loop {
-    return interpret.interpret(menu, line) catch unclear {
+    return interpret.interpret(menu, line, cutoffs) catch unclear {
       if not @can_ask {
         for question in unclear.questions { show(question, line) }
         return none
@@ -90,6 +90,7 @@ fn Session.settle(edit self, menu: Menu, typed: Str) -> Understood? {
 
       answer = try @ask(unclear.questions[0], line)
       line = answer.apply(line)
+      if answer.cutoff is some(cutoff) { cutoffs.push(cutoff) }
       continue
     }
   }

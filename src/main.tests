@@ -262,3 +262,14 @@ test "it isn't if some of the food has it too, or a comma comes between them" wi
     }
   })
 }
+
+test "an answer about an allergy doesn't get in a modifier's way, or last into the next order"
+    with scenarios {
+  with_tool(() => {
+    line = "2 bgr 2 cola (1 !nut) mr"
+    result = run_command("--ask diner.menu", input: "{line}\n1\n{line}\n2\n")
+    expect result.exit_code == 0
+    expect result.stdout.lines().filter(row => row.starts_with("Order: "))
+      == ["Order: 2 bgr mr, 2 cola (1 !nut)", "Order: 2 bgr mr !nut, 2 cola (1 !nut)"]
+  })
+}

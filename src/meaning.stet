@@ -3,6 +3,7 @@ import ./draft { Draft, Entry, Group, Mark }
 import ./menu { Dish, Modifier, are_allowed, is_offered, offers }
 import ./order { Order, are_gathered }
 import ./plates { Item, Wishes, is_complete }
+import ./question { Cutoff }
 
 pub spec fn writes(marks: [Mark], modifier: Modifier) -> Bool {
   any mark in marks { mark.wish is :modifier(written) and written == modifier }
@@ -75,15 +76,32 @@ pub spec fn is_matched(name: Text, entry: Entry, earlier: Entry) -> Bool {
     and (not warns_of_a_plate(entry, name) or warns_of_a_plate(earlier, name))
 }
 
-// No allergy comes before the dishes of a line that has several. One that follows several dishes of
-// a clause is written on the earlier ones too.
-pub spec fn has_clear_allergies(draft: Draft) -> Bool {
+pub spec fn is_cut_off(name: Text, earlier: Int, later: Int, cutoffs: [Cutoff]) -> Bool {
+  any cutoff in cutoffs { cutoff.allergy == name and earlier < cutoff.dish <= later }
+}
+
+// An allergy on the later of two dishes of a clause is written on the earlier one too, unless the
+// server has said that it isn't for that one.
+pub spec fn is_clear_of(
+  name: Text,
+  entries: [Entry],
+  earlier: Int,
+  later: Int,
+  cutoffs: [Cutoff],
+) -> Bool {
+  if entries[earlier].clause == entries[later].clause
+      and not is_cut_off(name, earlier, later, cutoffs) {
+    is_matched(name, entries[later], entries[earlier])
+  }
+}
+
+// No allergy comes before the dishes of a line that has several, or is in doubt between two dishes.
+pub spec fn has_clear_allergies(draft: Draft, cutoffs: [Cutoff]) -> Bool {
   every name: Text {
-    (draft.entries.size <= 1 or not warns(draft.loose, name)) and every at, entry in draft.entries {
-      every earlier in draft.entries[..at] {
-        if earlier.clause == entry.clause { is_matched(name, entry, earlier) }
+    (draft.entries.size <= 1 or not warns(draft.loose, name))
+      and every later in 0..draft.entries.size {
+        every earlier in 0..later { is_clear_of(name, draft.entries, earlier, later, cutoffs) }
       }
-    }
   }
 }
 

@@ -1,5 +1,6 @@
 // A model server, who knows whose each allergy is, writes it anywhere, and answers truthfully.
 import ./interpret
+import ./question { Cutoff }
 import ./samples
 
 // In the menu's order, as an order's batches are.
@@ -101,11 +102,13 @@ fn allergies_sent(
   reply: fn(Str) -> Int,
 ) -> List<List<List<Text>>> {
   diner = samples.diner()
-  var line = copy typed
+  var line = copy typed, cutoffs = List<Cutoff>()
   for _ in 0..=most_questions {
-    understood = interpret.interpret(diner, line) catch unclear {
+    understood = interpret.interpret(diner, line, cutoffs) catch unclear {
       question = unclear.questions[0]
-      line = question.answers[reply(question.text)].apply(line)
+      answer = question.answers[reply(question.text)]
+      line = answer.apply(line)
+      if answer.cutoff is some(cutoff) { cutoffs.push(cutoff) }
       continue
     }
 

@@ -23,8 +23,12 @@ pub fn Span.prepend(self, text: Str) -> Edit { Span { start: @start, end: @start
 
 pub fn Span.append(self, text: Str) -> Edit { Span { start: @end, end: @end }.replace(text) }
 
+// The server has said that the allergy doesn't reach from the dish at this position back to the
+// ones before it. A comma would say that of every allergy, so it's kept beside the line.
+pub data Cutoff { allergy: Text, dish: Int }
+
 // An answer with no code is picked by its number. Its edits mustn't overlap.
-pub data Answer { label: Text, edits: List<Edit>, code: Text? = none }
+pub data Answer { label: Text, edits: List<Edit>, code: Text? = none, cutoff: Cutoff? = none }
 
 pub fn leave_out(span: Span) -> Answer { Answer { label: "Leave it out", edits: [span.erase()] } }
 

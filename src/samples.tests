@@ -94,9 +94,13 @@ pub const cafe_file = """
 
 pub fn dish(code: Str) -> Dish { diner().dish(code) else panic("the diner has no {code}") }
 
-// The part in question, the question, and the line that each answer leads to.
+// The part in question, the question, and the line that each answer leads to, with its cutoff.
 pub fn summary(question: Question, line: Str) -> Text {
-  outcomes = question.answers.map(answer => " | {answer.apply(line)}")
+  outcomes = question.answers.map(answer => {
+    cutoff = answer.cutoff.map(cut => " <{cut.allergy} from dish {cut.dish + 1}>") else ""
+    " | {answer.apply(line)}{cutoff}"
+  })
+
   "[{question.span.of_line(line)}] {question.text}{outcomes.join("")}"
 }
 

@@ -3,6 +3,7 @@ import random
 import ./interpret
 import ./menu { Menu }
 import ./normal_line
+import ./question { Cutoff }
 import ./read_back
 import ./samples
 import ./tickets
@@ -50,12 +51,13 @@ fn written(restaurant: Restaurant, piece: Piece) -> Text {
 
 // Answers until the line is understood, or has to be typed again.
 fn check(menu: Menu, typed: Str, seed: u64) {
-  var line = copy typed, rng = random.new(seed)
+  var line = copy typed, cutoffs = List<Cutoff>(), rng = random.new(seed)
   for _ in 0..20 * typed.size + 1 {
-    understood = interpret.interpret(menu, line) catch unclear {
+    understood = interpret.interpret(menu, line, cutoffs) catch unclear {
       for question in unclear.questions { expect question.rows(line).size >= 3 }
       answer = rng.choice(unclear.questions[0].answers) else return
       line = answer.apply(line)
+      if answer.cutoff is some(cutoff) { cutoffs.push(cutoff) }
       continue
     }
 

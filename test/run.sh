@@ -71,3 +71,8 @@ for code in $(sed -n 's/^\[dish \(.*\)\]$/\1/p' menu); do
   expect_exit 1 timeout 20 "$PROGRAM" menu < crowd
   expect_text err 'This ")" has no "(" before it.'
 done
+
+# Nor does finding that each allergy is on the earlier dishes too.
+yes '2 cola (1 !nut)' | head -n 40000 | tr '\n' ' ' > crowd
+expect_exit 0 timeout 20 "$PROGRAM" menu < crowd
+expect_text out 'Order: 80000 cola (40000 !nut)'
