@@ -273,3 +273,51 @@ test "an answer about an allergy doesn't get in a modifier's way, or last into t
       == ["Order: 2 bgr mr, 2 cola (1 !nut)", "Order: 2 bgr mr !nut, 2 cola (1 !nut)"]
   })
 }
+
+test "an allergy isn't narrowed to the name of an ingredient" with scenarios {
+  with_tool(() => {
+    expect run_command("cafe.menu 'bgr mr !on !egg'") == CommandResult {
+      stdout: """
+        == GRILL =======================
+        A  1 x BURGER
+             *** ALLERGY: EGG ***
+             *** ALLERGY: ONION ***
+             medium rare
+             fries (from Fryer)
+
+        == FRYER =======================
+        A  1 x FRIES
+             *** ALLERGY: EGG ***
+             *** ALLERGY: ONION ***
+             for burger (Grill)
+
+        Read back: One burger medium rare (allergy to egg and onion).
+        Order: 1 bgr mr !egg !on
+
+
+        """,
+    }
+
+    expect run_command("cafe.menu 'bgr mr !\"pea\" !\"fried egg\"'") == CommandResult {
+      stdout: """
+        == GRILL =======================
+        A  1 x BURGER
+             *** ALLERGY: FRIED EGG ***
+             *** ALLERGY: PEA ***
+             medium rare
+             fries (from Fryer)
+
+        == FRYER =======================
+        A  1 x FRIES
+             *** ALLERGY: FRIED EGG ***
+             *** ALLERGY: PEA ***
+             for burger (Grill)
+
+        Read back: One burger medium rare (allergy to fried egg and pea).
+        Order: 1 bgr mr !"fried egg" !"pea"
+
+
+        """,
+    }
+  })
+}
