@@ -1,0 +1,68 @@
+// What the kitchen hears of an allergy, whatever else the menu uses its word for.
+import ./interpret
+import ./menu { Menu }
+import ./menu_file
+import ./normal_line
+import ./order { Order }
+import ./samples
+import ./tickets
+
+// Each row gives a line of the menu, and what `!egg` then means.
+table Ingredient | line: Str                 | heard: Str {
+  absent         | ""                        | "egg"
+  same           | "egg = egg"               | "egg"
+  last_word      | "egg = fried egg"         | "egg"
+  first_word     | "egg = Egg salad @ Fryer" | "egg"
+  hyphenated     | "egg = duck-egg, boiled"  | "egg"
+  start_of_word  | "egg = Eggplant"          | "eggplant"
+  plural         | "egg = quail eggs"        | "quail eggs"
+  unrelated      | "egg = omelet"            | "omelet"
+}
+
+fn menu_with(ingredient: Ingredient, allergy_line: Str) -> Menu {
+  text = """
+    stations = Grill, Fryer
+    [ingredients]
+    {ingredient.line}
+    [allergies]
+    {allergy_line}
+    [choice side]
+    egg = egg roll @ Fryer
+    [dish bgr]
+    name = burger
+    station = Grill
+    choose = side (egg)
+    """
+  menu_file.parse(text) catch e { panic("{e.message}") }
+}
+
+// Both stations warn of just this allergy, and the normalized line is the same order.
+fn expect_heard(menu: Menu, order: Order, name: Str) {
+  row = "     *** ALLERGY: {name.upper_ascii()} ***"
+  expect tickets.rows(menu, order).filter(other => other.contains("ALLERGY")) == [row, row]
+  expect samples.order_of(normal_line.of_order(menu, order), menu) == order
+}
+
+test "an unquoted code is expanded by [allergies], or if it isn't a word of its ingredient" {
+  ingredient = each(Ingredient.all)
+  (allergy_line, name) =
+    each(("", ingredient.heard), ("ov = egg", ingredient.heard), ("egg = Egg yolk", "egg yolk"))
+  menu = menu_with(ingredient, allergy_line)
+  expect_heard(menu, samples.order_of(each("bgr !egg", "2 bgr (1 !EGG)"), menu), name)
+}
+
+test "a quoted allergy reaches every station as it's written, even if an answer moves it" {
+  menu =
+    menu_with(each(Ingredient.all), each("", "ov = egg", "egg = egg yolk", "egg = ov\nov = egg"))
+  for name in ["egg", "ov", "fried egg", "eggplant", "egg yolk", "egg roll", "bgr"] {
+    expect_heard(menu, samples.order_of("2 bgr (1 !\"{name}\")", menu), name)
+
+    line = "!\"{name}\" bgr, bgr"
+    _ = interpret.interpret(menu, line) catch unclear {
+      expect_heard(menu, samples.order_of(unclear.questions[0].answers[0].apply(line), menu), name)
+      continue
+    }
+
+    panic("the server wasn't asked whose it is")
+  }
+}
