@@ -1,9 +1,6 @@
 # Notes
 
 ## Open questions about the spec
-- **Should an allergy that's also an ingredient's code be expanded?** It is, even in quotes. With
-  `egg = fried egg`, `!egg` prints FRIED EGG, which says less than the guest did, unless the menu's
-  `[allergies]` has `egg` too. A quoted allergy could be printed as it's written.
 - **Should "Leave it out" drop more than the unknown word?** It doesn't. In `bgr mr pizza +mush`
   the mushrooms pass to the burger, and `!sea bass` without quotes becomes an allergy to "sea". The
   answer could be withheld there, so that the line has to be retyped.
@@ -13,7 +10,8 @@
 2. A dish never gets a modifier that the menu doesn't allow on it.
 3. If my line is doubtful or lacks a required choice, I'm asked, and the kitchen gets nothing of it
    until I've answered. That includes any doubt about whose an allergy is.
-4. An allergy is on the ticket of every station that works on that plate.
+4. An allergy is on the ticket of every station that works on that plate, and a quoted one is there
+   as I wrote it.
 5. Plates are combined only if they're identical, allergies included.
 6. The normalized line, typed in again, is the same order and raises no question.
 
@@ -28,6 +26,10 @@
 - No answer about an allergy takes it off a dish where it's clear, decides about a different
   allergy, or changes where a modifier goes. A dish that has been answered for isn't asked about
   again when a later one has the same allergy.
+- The words of an ingredient's name are its runs of letters and digits, so `egg` is one in
+  "duck-egg". Quotes keep an allergy's words, but not their case or spacing.
+- The normalized line writes an allergy by its code if it has one, and quotes it if it would
+  otherwise be taken for a different one.
 - A code that's both a dish and an option, such as `ff`, is a dish after a number or a comma. Right
   after a dish that still requires that choice, it's the option. After any other dish that offers
   it, the server is asked.

@@ -60,6 +60,13 @@ input can't be used, and 3 if the output can't be written.
 A modifier belongs to the dish that it follows. If that dish doesn't allow it, and just one other
 between the same commas can take it, it goes there with a note. Otherwise you're asked.
 
+An allergy in quotes is printed as it's written. Without quotes, a code in `[allergies]` is expanded.
+So is an ingredient's code, unless it's a whole word of the ingredient's name: `!on` is ONION, but
+with `egg = fried egg`, `!egg` is EGG. Anything else stays as it's typed, even an option's code.
+
+**Where an ingredient's name says too little, use quotes, or give the code an `[allergies]` entry.**
+With `pea = snow peas`, `!pea` warns only of SNOW PEAS, and `!"pea"` of PEA.
+
 You're also asked about an allergy that may be meant for the dishes before it, as in
 `2 bgr mr 2 cola (1 !nut)`. To say it yourself, write it on them too, or put a comma between them.
 
@@ -102,8 +109,9 @@ Proved:
 - **Each plate.** For every choice and ingredient, a plate has its subgroup's wish, or else the
   shared one, or else the standard. No modifier drops off, except a shared one that the subgroup
   overrides.
-- **Allergies.** The draft has every allergy among the line's words, and no other. A plate has just
-  those of its dish and its subgroup, and on a line with one dish, those that follow no dish.
+- **Allergies.** The draft has every allergy among the line's words, and no other, and a quoted one
+  is never looked up. A plate has just those of its dish and its subgroup, and on a line with one
+  dish, those that follow no dish.
 - **Combining.** Plates are combined exactly when they're identical, allergies included.
 - **Tickets.** Every station that makes a plate or a part of it gets a ticket, under its name. That
   has an entry with the plate's count, and its allergies right below. No other station gets the
@@ -116,7 +124,8 @@ Proved:
   with all of the order's tickets.
 
 Only tested:
-- That the menu's file is read as it's meant, such as which station makes an ingredient.
+- That the menu's file is read as it's meant, such as which station makes an ingredient, and what its
+  code means as an allergy.
 - Cutting the line into words and making the draft, so which dish or subgroup a word was written on,
   and whether `ff` is a dish or a side.
 - That a clear line is accepted and sent, as it was typed, and the exit code. The proofs would

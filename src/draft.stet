@@ -63,7 +63,8 @@ pub spec fn has_allergy(draft: Draft, name: Text) -> Bool {
 }
 
 pub spec fn is_allergy(token: Token, name: Text, menu: Menu) -> Bool {
-  token.kind is :allergy(code) and name == (menu.allergies.get(code) else code)
+  token.kind is :allergy(typed, is_quoted)
+    and name == if is_quoted { typed } else { menu.allergies.get(typed) else typed }
 }
 
 pub spec fn mention_allergy(some_tokens: [Token], name: Text, menu: Menu) -> Bool {
@@ -163,7 +164,7 @@ fn Parser.read_token(edit self, token: Token) {
     :word(code) if @menu.dish(code) is some(dish) and not @is_option(code, span) => {
       @add_entry(Entry { dish, quantity: 1, head: span, clause: @clause })
     }
-    :word(_) | :modifier(_) | :allergy(_) => {
+    :word(_) | :modifier(_) | :allergy(_, _) => {
       mark = @mark(token, is_in_group: false)
       if @current() is some(at) {
         @draft.entries[at].marks.push(mark)
@@ -254,8 +255,8 @@ fn Parser.mark(self, token: Token, is_in_group: Bool) -> Mark {
   wish: Wish = match token.kind {
     :word(code) => :modifier(Modifier { action: :choose, code })
     :modifier(modifier) => :modifier(modifier)
-    // An allergy that the menu doesn't list is passed on as it's written.
-    :allergy(code) => :allergy(@menu.allergies.get(code) else code)
+    :allergy(typed, is_quoted) =>
+      :allergy(if is_quoted { typed } else { @menu.allergy_name(typed) })
     else => fail Question { span, text: "This can't stand inside parentheses." }
   }
 

@@ -23,6 +23,7 @@ fn outline(line: Str) -> Text {
 test "dishes, subgroups and what's written after them" {
   expect outline("3 bgr mr -on (1 +ch sub sal) cola") == "3 bgr mr -on (1 +ch sal) / 1 cola"
   expect outline("4 bgr (1 mr, sal, 2 wd) () (1) -on") == "4 bgr -on (1 mr sal) (2 wd) (1)"
+  expect outline("bgr !vin !\"nut\"") == "1 bgr !vin !nut"
   expect outline("bgr (+ch) !nut !on !kiwi") == "1 bgr !nuts !onion !kiwi (1 +ch)"
 }
 

@@ -125,13 +125,17 @@ pub fn Menu.spell(self, modifier: Modifier) -> Text {
   if is_ambiguous { "sub {modifier.code}" } else { modifier.written() }
 }
 
+// What an unquoted word means after a `!`. One that the menu doesn't list stays as it's written.
+pub fn Menu.allergy_name(self, word: Str) -> Text { @allergies.get(word) else word }
+
 // How to write an allergy so that it's read back under the same name.
 pub fn Menu.spell_allergy(self, name: Str) -> Text {
   for code, meaning in @allergies {
     if meaning == name { return "!{code}" }
   }
 
-  if name.char_list().all(char => is_code_char(char)) { "!{name}" } else { "!\"{name}\"" }
+  is_plain = name.char_list().all(char => is_code_char(char)) and not @allergies.has(name)
+  if is_plain { "!{name}" } else { "!\"{name}\"" }
 }
 
 // Words of the shorthand itself, which can't be codes.

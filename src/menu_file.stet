@@ -47,12 +47,19 @@ pub fn parse(text: Str) -> Menu {
 
   // A guest can be allergic to any ingredient.
   for food in stock.ingredients {
-    if not allergies.has(food.code) { allergies[food.code] = unicode.lower(food.name) }
+    if not allergies.has(food.code) { allergies[food.code] = food.as_allergy() }
   }
 
   dishes = sections.filter(section => section.kind == "dish").map(section => stock.dish(section))
   if dishes.is_empty() { fail sections[0].error("the menu has no dish") }
   Menu(stock.stations, dishes, allergies)
+}
+
+// A code that's a word of the name is kept, since an allergy to "egg" isn't just to "fried egg".
+fn Food.as_allergy(self) -> Text {
+  name = unicode.lower(@name)
+  is_word = unicode.split_where(name, char => not is_code_char(char)).any(word => word == @code)
+  if is_word { @code } else { name }
 }
 
 fn check_code(code: Str, line_number: Int) {

@@ -33,3 +33,8 @@ test "the largest orders come back too, though their normalized lines have more 
     == "9223372036854775800 bgr (9223372036854775799 mr) (1 wd)"
   expect normalized("9223372036854775806 cola, ff") == "1 ff, 9223372036854775806 cola"
 }
+
+test "an allergy is quoted if it would be taken for a code that means something else" {
+  expect normalized("cola !\"nut\" !\"on\" !nut") == "1 cola !\"nut\" !nut !\"on\""
+  expect normalized("cola !\"ice\" !\"kiwi\" !\"onion\" !vin") == "1 cola !ice !kiwi !on !vin"
+}

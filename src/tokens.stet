@@ -8,7 +8,7 @@ pub type Kind =
   | number(Count)
   | word(Text)          // A dish or an option, which only the menu can tell apart.
   | modifier(Modifier)  // `-on`, `no on` or `sub sal`
-  | allergy(Text)
+  | allergy(Text, is_quoted: Bool)
   | table_name(Text)
   | open
   | close
@@ -65,7 +65,7 @@ fn Scanner.next_kind(edit self) -> Kind? {
     ',' | ';' => :comma
     '-' => :modifier(@modifier(:remove))
     '+' => :modifier(@modifier(if @skip("+") { :extra } else { :add }))
-    '!' => :allergy(@allergy())
+    '!' => @allergy()
     '#' => :table_name(@table_name())
     else => fail @problem("This sign isn't part of the shorthand.")
   }
@@ -86,15 +86,16 @@ fn Scanner.modifier(edit self, action: Action) -> Modifier {
 }
 
 // No space may follow the `!`, or `nut! mr` would be an allergy to "mr".
-fn Scanner.allergy(edit self) -> Text {
-  name = if @skip("\"") { @quoted() } else { @word() }
+fn Scanner.allergy(edit self) -> Kind {
+  is_quoted = @skip("\"")
+  name = if is_quoted { @quoted() } else { @word() }
   if name.is_empty() {
     fail @problem(
       "What's the allergy? Write it right after the \"!\", as in !nut or !\"sea bass\"."
     )
   }
 
-  name
+  :allergy(name, is_quoted)
 }
 
 fn Scanner.quoted(edit self) -> Text {
