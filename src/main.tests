@@ -321,3 +321,43 @@ test "an allergy isn't narrowed to the name of an ingredient" with scenarios {
     }
   })
 }
+
+test "a word after an allergy is a part of it, or a further one" with scenarios {
+  with_tool(() => {
+    result = run_command("cafe.menu --ask", input: "bgr mr !sea bass\n1\nbgr mr !nut kiwi\n2\n")
+    expect result.exit_code == 0
+    expect result.stdout == """
+      == GRILL =======================
+      A  1 x BURGER
+           *** ALLERGY: SEA BASS ***
+           medium rare
+           fries (from Fryer)
+
+      == FRYER =======================
+      A  1 x FRIES
+           *** ALLERGY: SEA BASS ***
+           for burger (Grill)
+
+      Read back: One burger medium rare (allergy to sea bass).
+      Order: 1 bgr mr !"sea bass"
+
+      == GRILL =======================
+      A  1 x BURGER
+           *** ALLERGY: KIWI ***
+           *** ALLERGY: NUTS ***
+           medium rare
+           fries (from Fryer)
+
+      == FRYER =======================
+      A  1 x FRIES
+           *** ALLERGY: KIWI ***
+           *** ALLERGY: NUTS ***
+           for burger (Grill)
+
+      Read back: One burger medium rare (allergy to kiwi and nuts).
+      Order: 1 bgr mr !kiwi !nut
+
+
+      """
+  })
+}
