@@ -66,3 +66,43 @@ test "a quoted allergy reaches every station as it's written, even if an answer 
     panic("the server wasn't asked whose it is")
   }
 }
+
+// None of these is near a code on the diner's menu, so nothing else is suggested for them.
+const later_words: [Str; 3] = ["fruit", "juice", "pulp"]
+
+table Gap | text: Str {
+  space   | " "
+  hyphen  | "-"
+}
+
+// A further word of an allergy, and whether the server takes the first answer or the last.
+data Word { gap: Gap, takes_first: Bool }
+
+type Words = List<Word> where it.size <= 3
+
+test "no answer drops a word of an allergy" (words: Words) {
+  diner = samples.diner()
+  (start, first) = each(("!star", "star"), ("!\"red star\"", "red star"))
+  var typed = copy start, expected: List<Text> = [first]
+  for at, word in words {
+    typed.add("{word.gap.text}{later_words[at]}")
+    if word.takes_first {
+      expected[expected.size - 1].add(" {later_words[at]}")
+    } else {
+      expected.push(later_words[at])
+    }
+  }
+
+  var line = each("bgr mr {typed}", "{typed} bgr mr", "bgr {typed} mr", "bgr mr (1 {typed})")
+  for word in words {
+    _ = interpret.interpret(diner, line) catch unclear {
+      answers = unclear.questions[0].answers
+      line = answers[if word.takes_first { 0 } else { answers.size - 1 }].apply(line)
+      continue
+    }
+
+    panic("a word wasn't asked about")
+  }
+
+  expect samples.order_of(line).batches[0].portions[0].plate.allergies == expected.sorted()
+}
