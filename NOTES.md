@@ -1,9 +1,7 @@
 # Notes
 
 ## Open questions about the spec
-- **Should "Leave it out" drop more than the unknown word?** It doesn't. In `bgr mr pizza +mush`
-  the mushrooms pass to the burger, and `!sea bass` without quotes becomes an allergy to "sea". The
-  answer could be withheld there, so that the line has to be retyped.
+None.
 
 ## Rules that must always hold
 1. I get as many plates as I ordered: the subgroups and the rest add up to the quantity.
@@ -11,7 +9,7 @@
 3. If my line is doubtful or lacks a required choice, I'm asked, and the kitchen gets nothing of it
    until I've answered. That includes any doubt about whose an allergy is.
 4. An allergy is on the ticket of every station that works on that plate, and a quoted one is there
-   as I wrote it.
+   as I wrote it. No answer drops or shortens an allergy.
 5. Plates are combined only if they're identical, allergies included.
 6. The normalized line, typed in again, is the same order and raises no question.
 
@@ -26,6 +24,11 @@
 - No answer about an allergy takes it off a dish where it's clear, decides about a different
   allergy, or changes where a modifier goes. A dish that has been answered for isn't asked about
   again when a later one has the same allergy.
+- An unknown bare word right after an allergy, quoted or not, in parentheses or not, can't be left
+  out. Answer 1 makes one allergy of the two, as typed, so `!nut oil` is "nut oil". Answer 2 makes
+  it a further allergy, as if it had its own `!`. Any other suggestions follow.
+- If the menu has no `-fruit`, `!star-fruit` is treated like `!star fruit`, so answer 1 gives
+  "star fruit". With a space before it, `-fruit` is an unknown modifier like any other.
 - The words of an ingredient's name are its runs of letters and digits, so `egg` is one in
   "duck-egg". Quotes keep an allergy's words, but not their case or spacing.
 - The normalized line writes an allergy by its code if it has one, and quotes it if it would

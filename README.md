@@ -67,6 +67,8 @@ with `egg = fried egg`, `!egg` is EGG. Anything else stays as it's typed, even a
 **Where an ingredient's name says too little, use quotes, or give the code an `[allergies]` entry.**
 With `pea = snow peas`, `!pea` warns only of SNOW PEAS, and `!"pea"` of PEA.
 
+For `!sea bass` without quotes, you're asked whether that's one allergy or two.
+
 You're also asked about an allergy that may be meant for the dishes before it, as in
 `2 bgr mr 2 cola (1 !nut)`. To say it yourself, write it on them too, or put a comma between them.
 

@@ -1,7 +1,10 @@
 // Finds the dishes and subgroups of an order line, and notes where each modifier was written.
 // Which dish a modifier belongs to is decided later, in attach.stet.
+part unknown_words
+
+import unicode
 import ./meaning { warns, warns_of_a_plate }
-import ./menu { Dish, Menu, Modifier }
+import ./menu { Dish, Menu, Modifier, is_code_char }
 import ./plates { Count }
 import ./question { Answer, Question, Span, leave_out }
 import ./suggestions
@@ -86,6 +89,7 @@ spec fn has_noted(now: Parser, then: Parser) -> Bool {
 
 type Parser {
   menu: read Menu,
+  line: Str,
   tokens: [Token],
   at: Size = 0,
   clause: Int = 0,
@@ -110,7 +114,7 @@ pub fn parse(menu: Menu, line: Str) -> Draft {
   }
 
   all_tokens = tokens.split(line)
-  var parser = Parser { menu, tokens: all_tokens }
+  var parser = Parser { menu, line, tokens: all_tokens }
   while parser.next() is some(token) {
     invariant every name: Text {
       has_allergy(parser.draft, name) == mention_allergy(all_tokens[..parser.at], name, menu)
@@ -244,6 +248,7 @@ fn Parser.is_option(self, code: Str, span: Span) -> Bool {
   }
 }
 
+// The token is the one that has just been read.
 fn Parser.mark(self, token: Token, is_in_group: Bool) -> Mark {
   claim if succeeds {
     every name: Text {
@@ -265,15 +270,7 @@ fn Parser.mark(self, token: Token, is_in_group: Bool) -> Mark {
       fail Question { span, text: "A dish can't stand inside parentheses." }
     }
 
-    is_bare = token.kind is :word(_)
-    var candidates = suggestions.marks(@menu, if is_bare { none } else { modifier.action })
-    if is_bare and not is_in_group { candidates = suggestions.dishes(@menu, "1 ") + candidates }
-    answers = suggestions.answers(modifier.code, span, candidates) + [leave_out(span)]
-    fail Question {
-      span,
-      text: "The menu has nothing that's written this way. What did you mean?",
-      answers,
-    }
+    fail @unknown(@at - 1, modifier, is_in_group)
   }
 
   Mark { wish, span, clause: @clause }

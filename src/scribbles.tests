@@ -1,9 +1,10 @@
 // Careless lines, with random answers to whatever is asked.
 import random
+import unicode
 import ./interpret
 import ./menu { Menu }
 import ./normal_line
-import ./question { Cutoff }
+import ./question { Answer, Cutoff }
 import ./read_back
 import ./samples
 import ./tickets
@@ -49,23 +50,50 @@ fn written(restaurant: Restaurant, piece: Piece) -> Text {
   }
 }
 
+// Each as it's typed, without its sign, and by its name.
+const watched: [(Str, Str, Str); 3] = [
+  ("!nut", "nut", "nuts"),
+  ("!kiwi", "kiwi", "kiwi"),
+  ("!\"sea bass\"", "sea bass", "sea bass"),
+]
+
+data Allergy { words: Text, name: Text }
+
+// If the answer adds a word to one of the allergies, the kitchen has to hear the longer one.
+fn lengthen(edit allergies: List<Allergy>, answer: Answer) {
+  joined = answer.label.strip_prefix("One allergy, to ") else return
+  (start, _) = joined.cut_last(' ')
+  if allergies.find_where(allergy => allergy.words == start) is some(at) {
+    _ = allergies.remove(at)
+  }
+
+  allergies.push(Allergy { words: joined, name: joined })
+}
+
 // Answers until the line is understood, or has to be typed again.
 fn check(menu: Menu, typed: Str, seed: u64) {
   var line = copy typed, cutoffs = List<Cutoff>(), rng = random.new(seed)
+  var allergies = watched.flat_map(((code, words, name)) => List.filled(typed.count(code), Allergy {
+    words,
+    name,
+  }))
+
   for _ in 0..20 * typed.size + 1 {
     understood = interpret.interpret(menu, line, cutoffs) catch unclear {
       for question in unclear.questions { expect question.rows(line).size >= 3 }
       answer = rng.choice(unclear.questions[0].answers) else return
       line = answer.apply(line)
       if answer.cutoff is some(cutoff) { cutoffs.push(cutoff) }
+      lengthen(edit allergies, answer)
       continue
     }
 
     rows = tickets.rows(menu, understood.order)
     sentence = read_back.sentence(understood.order)
-    for (code, name) in [("!nut", "nuts"), ("!kiwi", "kiwi"), ("!\"sea bass\"", "sea bass")] {
-      expect typed.contains(code) == rows.has("     *** ALLERGY: {name.upper_ascii()} ***")
-      expect typed.contains(code) == sentence.contains(name)
+    names = allergies.map(allergy => copy allergy.name)
+    for name in names + watched.map(allergy => copy allergy.2) {
+      expect names.has(name) == rows.has("     *** ALLERGY: {unicode.upper(name)} ***")
+      expect names.any(other => other.contains(name)) == sentence.contains(name)
     }
 
     again = interpret.interpret(menu, normal_line.of_order(menu, understood.order))

@@ -24,3 +24,23 @@ test "a sign that's missing or wrong" {
   expect offered("bgr +sal") == ["sub sal (salad)", "Leave it out"]
   expect offered(each("bgr nut", "bgr no nuts")) == ["!nut (allergy to nuts)", "Leave it out"]
 }
+
+test "a word after an allergy can't be left out, and the suggestions come after its two answers" {
+  expect offered(each("bgr !star fruit", "bgr !Star-fruit", "2 bgr (1 !\"star\" fruit)"))
+    == ["One allergy, to star fruit", "A further allergy, to fruit"]
+  expect offered(each("bgr !nut cheese", "bgr !nut-cheese")) == [
+    "One allergy, to nut cheese",
+    "A further allergy, to cheese",
+    "-ch (cheese)",
+    "+ch (cheese)",
+    "++ch (cheese)",
+    "!ch (allergy to cheese)",
+  ]
+  expect offered("bgr !nut gf") == ["One allergy, to nut gf", "A further allergy, to gluten"]
+}
+
+test "a modifier after an allergy is still a modifier, unless it's unknown and hangs on a hyphen" {
+  expect offered("bgr mr !nut-on") == []
+  expect offered(each("bgr !nut -fruit", "bgr !nut+fruit", "bgr !\"nut\"no fruit"))
+    == ["Leave it out"]
+}

@@ -1,0 +1,71 @@
+// Asks about a word or a modifier that the menu doesn't have.
+part of draft
+
+// The question about the token at this position.
+fn Parser.unknown(self, at: Int, modifier: Modifier, is_in_group: Bool) -> Question {
+  Token { kind, span } = @tokens[at]
+  code = modifier.code
+  allergy = @continued_allergy(at)
+  is_bare = kind is :word(_) or allergy is not none
+  var candidates = suggestions.marks(@menu, if is_bare { none } else { modifier.action })
+  if is_bare and not is_in_group { candidates = suggestions.dishes(@menu, "1 ") + candidates }
+  guesses = suggestions.answers(code, span, candidates)
+  if allergy is some(start) { return @rest_of_allergy(start, code, span, guesses) }
+
+  Question {
+    span,
+    text: "The menu has nothing that's written this way. What did you mean?",
+    answers: guesses + [leave_out(span)],
+  }
+}
+
+// An allergy as it was typed, without its `!` or its quotes.
+data TypedAllergy { words: Text, span: Span }
+
+// The allergy that the token at this position may be more of, as in `!sea bass` or `!star-fruit`.
+fn Parser.continued_allergy(self, at: Int) -> TypedAllergy? {
+  some(Token { kind: :allergy(words, _), span }) = @tokens.get(at - 1) else return none
+  may_continue = match @tokens[at].kind {
+    :word(_) => true
+    :modifier(modifier) => @line[span.end..].starts_with("-") and not @menu.knows(modifier)
+    else => false
+  }
+
+  if may_continue { TypedAllergy { words, span } } else { none }
+}
+
+// Leaving the word out isn't offered, since the kitchen would hear only a part of the allergy.
+fn Parser.rest_of_allergy(
+  self,
+  start: TypedAllergy,
+  word: Str,
+  span: Span,
+  guesses: [Answer],
+) -> Question {
+  joined = "{start.words} {word}"
+  further = Answer {
+    label: "A further allergy, to {@menu.allergy_name(word)}",
+    edits: [span.replace("!{word}")],
+  }
+
+  var answers: List<Answer> = [
+    Answer {
+      label: "One allergy, to {joined}",
+      edits: [start.span.through(span).replace("!\"{joined}\"")],
+    },
+    further,
+  ]
+
+  answers.append(guesses.filter(guess => guess.edits != further.edits))
+
+  // An edit is followed by a space, which would part `-juice` from the rest of `!star-fruit-juice`.
+  (tail, _) =
+    unicode.split_prefix_where(@line[span.end..], char => char == '-' or is_code_char(char))
+  tail_span = Span { start: span.end, end: span.end + tail.size }
+  for edit answer in answers {
+    answer.edits =
+      answer.edits.map(change => change.span.through(tail_span).replace("{change.text}{tail}"))
+  }
+
+  Question { span, text: "Is this a part of the allergy before it?", answers }
+}
