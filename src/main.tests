@@ -361,3 +361,11 @@ test "a word after an allergy is a part of it, or a further one" with scenarios 
       """
   })
 }
+
+test "an unknown dish's modifier can't be passed to another dish" with scenarios {
+  with_tool(() => {
+    result = run_command("cafe.menu --ask 'bgr mr pizza +mush'", input: "1\n")
+    expect (result.exit_code, result.stdout) == (1, "")
+    expect result.stderr.contains("pizza") and result.stderr.contains("retype")
+  })
+}
