@@ -1,0 +1,44 @@
+// A server orders a dish that the menu doesn't have, among others that it does.
+import ./interpret
+import ./samples
+
+// What's written after the unknown dish, and whether it says how to make that dish.
+table Note     | written: Str  | is_for_dish: Bool {
+  removal      | "-tom"        | true
+  addition     | "add avo"     | true
+  misspelled   | "+cheeze"     | true
+  option       | "wd"          | true
+  substitution | "sub sal"     | true
+  subgroup     | "(1 +ch)"     | true
+  guest        | "(!kiwi)"     | true
+  allergy      | "!nut"        | false
+  long_allergy | "!star-fruit" | false
+  table_name   | "#4"          | false
+  unknown_word | "xyzzy"       | false
+}
+
+fn can_leave_out(line: Str) -> Bool {
+  _ = interpret.interpret(samples.diner(), line) catch unclear {
+    question = unclear.questions[0]
+    expect question.span.of_line(line) == "pizza"
+    return question.answers.any(answer => not answer.apply(line).contains("pizza"))
+  }
+
+  panic("the pizza wasn't asked about")
+}
+
+type Notes = List<Note> where it.size <= 3
+
+test "it can be left out just if nothing of its own would be left for another dish" (notes: Notes) {
+  before = each("", "bgr mr", "stk", "club,")
+  after = each("", "cae -parm", "2 bgr wd", ", mr bgr")
+  expect can_leave_out("{before} pizza {notes.map(note => note.written).join(" ")} {after}")
+    == not notes.any(note => note.is_for_dish)
+}
+
+test "a code that's both a dish and an option counts as an option if an earlier dish offers it" {
+  expect not can_leave_out(each("stk mr pizza ff", "bgr mr pizza ff", "bgr mr cola pizza ff"))
+  expect can_leave_out(each("cola pizza ff", "stk mr, pizza ff", "stk mr pizza 1 ff"))
+}
+
+expect can_leave_out("2 bgr mr (1 pizza +ch) -on")
