@@ -49,6 +49,10 @@ None.
 - Allergies aren't checked against ingredients, so `!dairy +ch` prints both.
 - A side has no modifiers, so in `bgr mr sub sal -tom` the burger loses its tomato.
 - A misspelled code is never corrected without a question.
+- Outside parentheses, an unknown bare word can't be left out if a modifier, an option or a subgroup
+  follows it before the next dish or comma. A code such as `ff` counts as an option there if an
+  earlier dish between the same commas offers it. Suggestions remain. With none, the order isn't
+  sent, and the server is told to retype it.
 - A line's first doubt is reported alone. Once there's none, all of its missing choices are listed.
 - Identical plates are combined within a line, and never across lines. The sides of different plates
   stay apart on a ticket.

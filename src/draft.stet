@@ -226,11 +226,15 @@ fn lone_number(span: Span) -> Question {
   }
 }
 
+// The last dish that offers this option, if it's in the current clause.
+fn Parser.offering(self, code: Str) -> read Entry? {
+  at = try @last_to_offer.get(code)
+  if @draft.entries[at].clause == @clause { @draft.entries[at] } else { none }
+}
+
 // Decides about a bare code that names a dish, and may also be an option, as fries are.
 fn Parser.is_option(self, code: Str, span: Span) -> Bool {
-  at = @last_to_offer.get(code) else return false
-  entry = @draft.entries[at]
-  if entry.clause != @clause { return false }
+  entry = @offering(code) else return false
   option = Modifier { action: :choose, code }
   slot = entry.dish.slot_for(option) else panic("the dish allows the option")
   is_chosen = entry.all_marks().any(mark => mark.wish is :modifier(modifier) and slot.has(modifier))

@@ -12,11 +12,27 @@ fn Parser.unknown(self, at: Int, modifier: Modifier, is_in_group: Bool) -> Quest
   guesses = suggestions.answers(code, span, candidates)
   if allergy is some(start) { return @rest_of_allergy(start, code, span, guesses) }
 
-  Question {
-    span,
-    text: "The menu has nothing that's written this way. What did you mean?",
-    answers: guesses + [leave_out(span)],
+  // If the word is a dish, leaving it out would pass its modifiers to another.
+  can_leave_out = not is_bare or is_in_group or not @is_followed_by_modifier(at)
+  answers = if can_leave_out { guesses + [leave_out(span)] } else { guesses }
+  request = if answers.is_empty() { "Please retype the line." } else { "What did you mean?" }
+  Question { span, text: "The menu has nothing that's written this way. {request}", answers }
+}
+
+// Whether a modifier, an option or a subgroup comes between this token and the next dish or comma.
+fn Parser.is_followed_by_modifier(self, at: Int) -> Bool {
+  for next in at + 1..@tokens.size {
+    match @tokens[next].kind {
+      :comma | :number(_) => return false
+      :open => return true
+      :modifier(_) if @continued_allergy(next) is none => return true
+      :word(code) if @menu.dish(code) is not none => return @offering(code) is not none
+      :word(code) if @menu.knows(Modifier { action: :choose, code }) => return true
+      else => {}
+    }
   }
+
+  false
 }
 
 // An allergy as it was typed, without its `!` or its quotes.
