@@ -369,3 +369,10 @@ test "an unknown dish's modifier can't be passed to another dish" with scenarios
     expect result.stderr.contains("pizza") and result.stderr.contains("retype")
   })
 }
+
+test "a word of a dish's name suggests the dish, and not only the side" with scenarios {
+  with_tool(() => {
+    result = run_command("cafe.menu 'cola, fries'")
+    expect (result.exit_code, result.stdout) == (1, "") and result.stderr.contains("basket")
+  })
+}
