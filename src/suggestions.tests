@@ -44,3 +44,12 @@ test "a modifier after an allergy is still a modifier, unless it's unknown and h
   expect offered(each("bgr !nut -fruit", "bgr !nut+fruit", "bgr !\"nut\"no fruit"))
     == ["Leave it out"]
 }
+
+test "where a dish would start, each word of its name suggests it once" {
+  dish = each(samples.diner().dishes)
+  for word in dish.name.words().filter(word => word != dish.code) {
+    for line in [word, "cola, {word}", "bgr mr;{word} -on"] {
+      expect offered(line).count(label => label == "1 {dish.code} ({dish.name})") == 1
+    }
+  }
+}
