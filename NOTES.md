@@ -29,8 +29,8 @@ None.
   it a further allergy, as if it had its own `!`. Any other suggestions follow.
 - If the menu has no `-fruit`, `!star-fruit` is treated like `!star fruit`, so answer 1 gives
   "star fruit". With a space before it, `-fruit` is an unknown modifier like any other.
-- The words of an ingredient's name are its runs of letters and digits, so `egg` is one in
-  "duck-egg". Quotes keep an allergy's words, but not their case or spacing.
+- The whole words of a name are its runs of letters and digits, so `egg` is one in "duck-egg".
+- Quotes keep an allergy's words, but not their case or spacing.
 - The normalized line writes an allergy by its code if it has one, and quotes it if it would
   otherwise be taken for a different one.
 - A code that's both a dish and an option, such as `ff`, is a dish after a number or a comma. Right
@@ -49,6 +49,8 @@ None.
 - Allergies aren't checked against ingredients, so `!dairy +ch` prints both.
 - A side has no modifiers, so in `bgr mr sub sal -tom` the burger loses its tomato.
 - A misspelled code is never corrected without a question.
+- An unknown word that begins the line or follows a comma is also offered each dish that has it as a
+  whole word of its name, after the other suggestions.
 - Outside parentheses, an unknown bare word can't be left out if a modifier, an option or a subgroup
   follows it before the next dish or comma. A code such as `ff` counts as an option there if an
   earlier dish between the same commas offers it. Suggestions remain. With none, the order isn't

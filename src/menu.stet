@@ -151,3 +151,8 @@ pub fn is_code_char(char: Char) -> Bool {
     or char.is_digit()
     or unicode.category(char) is :nonspacing_mark | :spacing_mark
 }
+
+// Whether this word, in lower case, is a whole word of the name.
+pub fn has_word(name: Str, word: Str) -> Bool {
+  unicode.split_where(unicode.lower(name), char => not is_code_char(char)).any(part => part == word)
+}

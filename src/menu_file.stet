@@ -1,8 +1,8 @@
 // Reads a menu file, such as diner.menu, and checks that its parts fit together.
 import unicode
 import ./menu {
-  Action, Dish, Keyword, Menu, Modifier, Setting, Slot, are_distinct, has_no_repeat, is_code_char,
-  is_made_at, is_servable,
+  Action, Dish, Keyword, Menu, Modifier, Setting, Slot, are_distinct, has_no_repeat, has_word,
+  is_code_char, is_made_at, is_servable,
 }
 import ./menu_sections { Entry, Section }
 
@@ -57,9 +57,7 @@ pub fn parse(text: Str) -> Menu {
 
 // A code that's a word of the name is kept, since an allergy to "egg" isn't just to "fried egg".
 fn Food.as_allergy(self) -> Text {
-  name = unicode.lower(@name)
-  is_word = unicode.split_where(name, char => not is_code_char(char)).any(word => word == @code)
-  if is_word { @code } else { name }
+  if has_word(@name, @code) { @code } else { unicode.lower(@name) }
 }
 
 fn check_code(code: Str, line_number: Int) {

@@ -1,6 +1,6 @@
 // Guesses at a code that the menu doesn't have. A guess is only ever offered as an answer.
 import unicode
-import ./menu { Action, Menu, Modifier }
+import ./menu { Action, Menu, Modifier, has_word }
 import ./question { Answer, Span }
 
 // Shorter words begin too many names to be worth matching.
@@ -57,10 +57,19 @@ pub fn answers(word: Str, span: Span, candidates: [Candidate]) -> List<Answer> {
     exact
   }
 
-  best.map(candidate => Answer {
-    label: "{candidate.written} ({if candidate.written.starts_with("!") { "allergy to " } else { "" }}{candidate.name})",
-    edits: [span.replace(candidate.written)],
-  })
+  best.map(candidate => candidate.answer(span))
+}
+
+// Offers each dish that has the word in its name.
+pub fn dishes_with_word(menu: Menu, word: Str, span: Span) -> List<Answer> {
+  dishes(menu, "1 ").filter(dish => has_word(dish.name, word)).map(dish => dish.answer(span))
+}
+
+fn Candidate.answer(self, span: Span) -> Answer {
+  Answer {
+    label: "{@written} ({if @written.starts_with("!") { "allergy to " } else { "" }}{@name})",
+    edits: [span.replace(@written)],
+  }
 }
 
 fn is_close(word: Str, candidate: Candidate) -> Bool {

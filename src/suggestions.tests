@@ -53,3 +53,9 @@ test "where a dish would start, each word of its name suggests it once" {
     }
   }
 }
+
+test "those dishes come after the other suggestions, and aren't offered anywhere else" {
+  expect offered("cola, fries") == ["sub ff (fries)", "1 ff (basket of fries)", "Leave it out"]
+  expect offered(each("cola fries", "bgr (+ch, fries)", "cola, +fries"))
+    == ["sub ff (fries)", "Leave it out"]
+}

@@ -9,8 +9,12 @@ fn Parser.unknown(self, at: Int, modifier: Modifier, is_in_group: Bool) -> Quest
   is_bare = kind is :word(_) or allergy is not none
   var candidates = suggestions.marks(@menu, if is_bare { none } else { modifier.action })
   if is_bare and not is_in_group { candidates = suggestions.dishes(@menu, "1 ") + candidates }
-  guesses = suggestions.answers(code, span, candidates)
+  var guesses = suggestions.answers(code, span, candidates)
   if allergy is some(start) { return @rest_of_allergy(start, code, span, guesses) }
+
+  if is_bare and not is_in_group and (at == 0 or @tokens[at - 1].kind is :comma) {
+    for guess in suggestions.dishes_with_word(@menu, code, span) { guesses.push_unique(guess) }
+  }
 
   // If the word is a dish, leaving it out would pass its modifiers to another.
   can_leave_out = not is_bare or is_in_group or not @is_followed_by_modifier(at)
