@@ -36,6 +36,9 @@ expect_text err 'no such file or folder'
 expect_exit 0 "$PROGRAM" --help
 expect_text out usage
 
+# The help can't be written, since standard output is closed.
+expect_exit 3 sh -c '"$0" --help >&-' "$PROGRAM"
+
 # The largest quantity.
 expect_exit 0 "$PROGRAM" menu '9223372036854775800 bgr mr (1 wd)' < /dev/null
 expect_text out '9223372036854775799 x BURGER'
