@@ -21,7 +21,9 @@ data Options {
 Options is cli.Cli { menu as "MENU", order as "ORDER" }
 
 // The kitchen gets nothing but the order of a line that raised no question.
-claim never uses Stdout except [send, cli.read, cli.report]
+claim never uses Stdout except [send, print_help, cli.read, cli.report]
+
+claim before print_help(_) { interpret.interpret never called }
 
 claim before send(_, sent) {
   last interpret.interpret returned understood and understood == sent
@@ -136,8 +138,20 @@ fn report_error(exit_code: u8, message: Str) -> u8 {
   io.report(exit_code, "shorthand: {system.unquoted_line(message)}")
 }
 
+// If cli printed the help, it would end with its own exit code when that fails.
+fn print_help(help: [LogLine]) -> u8 {
+  io.write_stdout(help.map(row => "{row.unquoted()}\n").join("")) catch e {
+    return report_error(3, "the help is incomplete: {e.text()}")
+  }
+
+  0
+}
+
 fn main() -> u8 {
-  options = cli.read<Options>("shorthand") catch e { return cli.report(e) }
+  options = cli.read<Options>("shorthand", prints_help: false) catch e {
+    return if e.reason is :help { print_help(e.help) } else { cli.report(e) }
+  }
+
   all_sent = run(options) catch failure {
     return match failure {
       :read_failed(message) => report_error(2, message)
