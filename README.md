@@ -135,10 +135,12 @@ Only tested:
 - The other doubts, such as a modifier that would change nothing, and all of the questions' wording
   and what their answers do. An answer rewrites the line, or says that an allergy isn't for the
   earlier dishes, and the proofs start from there.
+- That no answer drops or shortens an allergy, decides about a different one, or leaves an unknown
+  dish's modifiers to another dish.
 - The rest of a ticket's text: the rows such as `NO onion`, the names of the parts that another
   station makes, the table, and that the letters tell plates apart.
 - The notes, the sentence, and that the normalized line is the same order.
 
 Besides examples, the tests compare the tickets with plain models', on the sample menu and on
 generated ones, and answer the questions about random lines at random, on two menus. A model
-server answers truthfully about allergies, which have to end up on the dishes that were meant.
+server answers truthfully about allergies, which have to end up on the plates that were meant.

@@ -38,6 +38,7 @@ pub fn check_owners(menu: Menu, draft: Draft, cutoffs: [Cutoff] = []) {
 
   // Once a dish is clear, what it has is on those before it too, so it can stand for them.
   for at in 0..draft.entries.size {
+    // So every pair of dishes so far is clear, though only neighbors were compared.
     invariant every name: Text {
       every later in 0..at {
         every earlier in 0..later { is_clear_of(name, draft.entries, earlier, later, cutoffs) }

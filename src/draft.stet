@@ -288,6 +288,7 @@ fn Parser.read_groups(edit self, open: Span) {
   at = @current() else fail Question { span: open, text: "A dish has to come before this \"(\"." }
   var groups = List<Group>()
   loop {
+    // The subgroups have just the allergies that have been read since the parenthesis.
     invariant @at <= @tokens.size and every name: Text {
       groups_warn(groups, name) == mention_allergy(@tokens[old @at..@at], name, @menu)
     }

@@ -1,5 +1,5 @@
-// Questions for the server. An answer is a rewrite of the order line, which is then read afresh, so
-// an answered line passes through the same checks as a typed one.
+// Questions for the server. An answer is a rewrite of the order line, and perhaps a cutoff. The
+// line is then read afresh, so an answered line passes through the same checks as a typed one.
 import printf
 import unicode
 
