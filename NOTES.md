@@ -8,10 +8,12 @@ None.
 2. A dish never gets a modifier that the menu doesn't allow on it.
 3. If my line is doubtful or lacks a required choice, I'm asked, and the kitchen gets nothing of it
    until I've answered. That includes any doubt about whose an allergy is.
-4. An allergy is on the ticket of every station that works on that plate, and a quoted one is there
-   as I wrote it. No answer drops or shortens an allergy.
-5. Plates are combined only if they're identical, allergies included.
+4. An allergy is on the ticket of every station that makes any part of that plate or its side, and a
+   quoted one is there as I wrote it. No answer drops or shortens an allergy.
+5. Plates are combined only if they're identical, sides and allergies included.
 6. The normalized line, typed in again, is the same order and raises no question.
+7. A side's modifier reaches the station that makes that side, and never lands on the dish, nor the
+   dish's on the side. If it could be for either, I'm asked first.
 
 ## Other rules
 - An allergy outside parentheses is for all of that dish's plates, and a subgroup can't take it back.
@@ -35,9 +37,10 @@ None.
   otherwise be taken for a different one.
 - A code that's both a dish and an option, such as `ff`, is a dish after a number or a comma. Right
   after a dish that still requires that choice, it's the option. After any other dish that offers
-  it, the server is asked.
-- A modifier that its dish doesn't allow moves without a question only if just one dish between the
-  same commas can take it, as in `bgr mr cola -on`. It never crosses a comma without one.
+  it, the server is asked. That includes the options of the side that the dish has outside
+  parentheses. Before square brackets, a code is never a dish.
+- A modifier that its dish doesn't allow moves without a question only if just one dish or side
+  between the same commas can take it, as in `bgr mr cola -on`. It never crosses a comma without one.
 - A modifier that follows no dish, as in `mr bgr`, is placed like one that its dish doesn't allow.
 - A modifier inside parentheses never moves to another dish.
 - An ingredient's modifier that would change nothing is questioned, such as `+on` on a dish that has
@@ -47,7 +50,22 @@ None.
 - Subgroups never overlap: `3 bgr mr (1 +ch) (1 +bac)` is three different burgers. Plates that no
   subgroup names get just the modifiers outside the parentheses.
 - Allergies aren't checked against ingredients, so `!dairy +ch` prints both.
-- A side has no modifiers, so in `bgr mr sub sal -tom` the burger loses its tomato.
+- A dish or a side *can take* a modifier if it allows it and, for an ingredient, would be changed by
+  it. In a subgroup, that's judged after the modifiers outside the parentheses. Having been given
+  the same modifier already doesn't count, so `bgr mr -tom sub sal -tom` is asked about.
+- If a side is named both outside and inside parentheses, the last naming before a modifier says
+  whether it had brackets. So in `2 bgr mr sub sal (1 sub sal [] -tom)`, `-tom` is the burger's.
+- A side that has to move takes its brackets along, with one note. If it has none and comes before
+  its dish, as in `sub sal bgr mr -tom`, that dish's modifiers count as written after it.
+- An answer about whose a modifier is decides that modifier alone. Sides are offered in the order of
+  the dish's choices. Later questions show the decision as `<-tom>` for the dish, or `<-tom for sal>`,
+  which can't be typed.
+- A side that's chosen by an answer doesn't put the modifiers that came before it in doubt.
+- An answer that moves a side or leaves it out does the same to the modifiers in its brackets. An
+  allergy in them stays where it was written.
+- Commas inside square brackets are ignored. Misplaced brackets have to be retyped, and an unknown
+  word right before brackets can't be left out.
+- A note or a question calls a side by its name, with no count: "the fries".
 - A misspelled code is never corrected without a question.
 - An unknown word that begins the line or follows a comma is also offered each dish that has it as a
   whole word of its name, after the other suggestions.
