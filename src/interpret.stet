@@ -142,7 +142,10 @@ fn missing_choices(menu: Menu, line: Str, entry: Entry, item: Item) -> List<Ques
 fn unfilled(item: Item, own: Wishes) -> List<Slot> {
   claim result.is_empty() == has_required_choices(item.dish, item.shared, own)
 
-  item.dish.slots.filter(slot => plates.setting_for(slot, item.shared, own) is none)
+  item.dish.slots.filter(slot => {
+    plates.setting_for(slot, item.shared, own) is none
+      and plates.has_slot(item.dish, slot, item.shared, own)
+  })
 }
 
 fn choice_question(menu: Menu, slot: Slot, span: Span, who: Str) -> Question {

@@ -8,8 +8,11 @@ pub table Action | sign: Str {
   choose         | ""
 }
 
-// What a server writes about a dish, such as `-on` or `mr`.
-pub data Modifier { action: Action, code: Text }
+// What a server writes about a dish, such as `-on` or `mr`. One that's for a side has that side's
+// code, so the salad's `-tom` and the burger's are different modifiers.
+pub data Modifier { action: Action, code: Text, side: Text? = none }
+
+pub fn option(code: Str) -> Modifier { Modifier { action: :choose, code } }
 
 pub fn Modifier.written(self) -> Text { "{@action.sign}{@code}" }
 
@@ -23,20 +26,47 @@ pub data Setting {
 
 // A part of a dish that has exactly one setting on each plate. It's either a choice, or an
 // ingredient, whose settings are without it, with it and with extra. A slot that has no standard
-// setting is a required choice.
-pub data Slot { name: Text, settings: List<Setting>, standard: Setting? }
+// setting is a required choice. A side's slot is only on the plates that have that side.
+pub data Slot { name: Text, settings: List<Setting>, standard: Setting?, side: Text? = none }
 
 pub fn Slot.has(self, modifier: Modifier) -> Bool {
   @settings.any(setting => setting.modifier == modifier)
 }
 
-pub data Dish { code: Text, name: Text, plural: Text, station: Text, slots: List<Slot> }
+// The sides are the options that can have slots of their own, which follow their choice's slot.
+pub data Dish {
+  code: Text,
+  name: Text,
+  plural: Text,
+  station: Text,
+  slots: List<Slot>,
+  sides: List<Setting>,
+}
+
+pub fn Dish.side(self, code: Str) -> read Setting? {
+  @sides.first_where(side => side.modifier.code == code)
+}
 
 pub fn Dish.slot_for(self, modifier: Modifier) -> read Slot? {
   @slots.first_where(slot => slot.has(modifier))
 }
 
 pub fn Dish.allows(self, modifier: Modifier) -> Bool { @slots.any(slot => slot.has(modifier)) }
+
+// Whether plates come with the side, given the modifiers outside the parentheses and their own.
+pub fn Dish.serves(self, side: Str, shared: [Modifier], own: [Modifier]) -> Bool {
+  wanted = option(side)
+  @slots.any(
+    slot => slot.has(wanted)
+      and if own.any(modifier => slot.has(modifier)) {
+        own.has(wanted)
+      } else if shared.any(modifier => slot.has(modifier)) {
+        shared.has(wanted)
+      } else {
+        slot.standard?.modifier == wanted
+      }
+  )
+}
 
 // The standard option that this one takes the place of, as a salad does of fries.
 pub fn Dish.replaced_by(self, setting: Setting) -> Setting? {

@@ -10,8 +10,19 @@ import ./menu_sections { Entry, Section }
 type Food { code: Text, name: Text, station: Text? }
 type Choice { name: Text, lead: Text, options: List<Food> }
 
+// `[option side sal]` says what the option `sal` of the choice `side` is made of.
+type Side { choice: Text, code: Text, section: Section }
+
+// Whose slots are being read: a dish's own, or those of the side with this code.
+type Owner { station: Text, side: Text? = none }
+
 // All that a dish can refer to.
-type Stock { stations: List<Text>, ingredients: List<Food> = [], choices: List<Choice> = [] }
+type Stock {
+  stations: List<Text>,
+  ingredients: List<Food> = [],
+  choices: List<Choice> = [],
+  sides: List<Side> = [],
+}
 
 spec fn is_placed(food: Food, stations: [Text]) -> Bool {
   if food.station is some(station) { stations.has(station) }
@@ -39,9 +50,11 @@ pub fn parse(text: Str) -> Menu {
         check_code(entry.key, entry.line_number)
         allergies[entry.key] = unicode.lower(entry.value)
       }
+      ("option", false) => stock.sides.push(read_side(section))
       ("dish", false) => {}
-      else =>
-        fail section.error("expected [ingredients], [choice NAME], [allergies] or [dish CODE]")
+      else => fail section.error(
+        "expected [ingredients], [choice NAME], [option CHOICE CODE], [allergies] or [dish CODE]"
+      )
     }
   }
 
@@ -49,6 +62,8 @@ pub fn parse(text: Str) -> Menu {
   for food in stock.ingredients {
     if not allergies.has(food.code) { allergies[food.code] = food.as_allergy() }
   }
+
+  for side in stock.sides { stock.check_side(side) }
 
   dishes = sections.filter(section => section.kind == "dish").map(section => stock.dish(section))
   if dishes.is_empty() { fail sections[0].error("the menu has no dish") }
@@ -116,6 +131,35 @@ fn Stock.choice(self, section: Section) -> Choice {
   Choice { name: section.name, lead: section.entry("read as")?.value else "", options }
 }
 
+fn read_side(section: Section) -> Side {
+  (choice, some(code)) = section.name.cut_last(' ')
+    else fail section.error("expected a choice and one of its options, as in [option side sal]")
+  section.allow_only(["comes with", "may add", "choose"])
+  Side { choice, code, section }
+}
+
+// A side's mistakes are reported even if no dish has it, so any station will do here.
+fn Stock.check_side(self, side: Side) {
+  proved require is_stocked(self)
+
+  choice = @choices.first_where(each_choice => each_choice.name == side.choice)
+    else fail side.section.error("there's no [choice {side.choice}]")
+  if not choice.options.any(food => food.code == side.code) {
+    fail side.section.error("\"{side.code}\" isn't an option of [choice {choice.name}]")
+  }
+
+  for slot in @slots(side.section, Owner { station: @stations[0], side: side.code }) {
+    if slot.settings.any(setting => @side(slot, setting) is not none) {
+      fail side.section.error("a side can't have sides, but [choice {slot.name}] has some")
+    }
+  }
+}
+
+fn Stock.side(self, slot: Slot, setting: Setting) -> read Side? {
+  if setting.modifier.action is not :choose { return none }
+  @sides.first_where(side => side.choice == slot.name and side.code == setting.modifier.code)
+}
+
 fn Stock.dish(self, section: Section) -> Dish {
   proved require is_stocked(self)
   claim if succeeds { is_servable(result, @stations) }
@@ -130,11 +174,34 @@ fn Stock.dish(self, section: Section) -> Dish {
     plural: section.entry("plural")?.value else "{name}s",
     station: @station(station.value, station),
     slots: [],
+    sides: [],
   }
 
+  for slot in @slots(section, Owner { station: dish.station }) {
+    add_slot(edit dish.slots, slot, section.line_number)
+    for setting in slot.settings {
+      side = @side(slot, setting) else continue
+      dish.sides.push(setting)
+      for part in @slots(side.section, Owner { station: setting.station, side: side.code }) {
+        add_slot(edit dish.slots, part, section.line_number)
+      }
+    }
+  }
+
+  dish
+}
+
+// The choices and then the ingredients of a dish's or a side's section.
+fn Stock.slots(self, section: Section, owner: Owner) -> List<Slot> {
+  proved require is_stocked(self), @stations.has(owner.station)
+  claim if succeeds {
+    every slot in result { is_made_at(slot, @stations) }
+  }
+
+  var slots = List<Slot>()
   if section.entry("choose") is some(entry) {
     for part in unicode.lower(entry.value).split(',') {
-      add_slot(edit dish, @choice_slot(part, dish.station, entry), entry)
+      add_slot(edit slots, @choice_slot(part, owner, entry), entry.line_number)
     }
   }
 
@@ -143,70 +210,71 @@ fn Stock.dish(self, section: Section) -> Dish {
     for code in unicode.lower(entry.value).replace(",", " ").words() {
       food = @ingredients.first_where(each_food => each_food.code == code)
         else fail entry.error("\"{code}\" isn't one of the ingredients")
-      add_slot(edit dish, ingredient_slot(food, standard, dish.station), entry)
+      add_slot(edit slots, ingredient_slot(food, standard, owner), entry.line_number)
     }
   }
 
-  dish
+  slots
 }
 
 // A modifier has to mean one thing on a dish, though it may mean another on the next dish.
-fn add_slot(edit dish: Dish, take slot: Slot, entry: Entry) {
-  claim if succeeds {
-    dish.station == old dish.station and dish.slots == old dish.slots + [slot]
+fn add_slot(edit slots: List<Slot>, take slot: Slot, line_number: Int) {
+  claim if succeeds { slots == old slots + [slot] }
+  claim if succeeds and are_distinct(old slots) { are_distinct(slots) }
+
+  for setting in slot.settings {
+    if slots.any(other => other.has(setting.modifier)) {
+      owner = if slot.side is none { "dish" } else { "side" }
+      message = "this {owner} has \"{setting.modifier.code}\" twice"
+      fail menu_sections.MenuError { line_number, message }
+    }
   }
 
-  claim if succeeds and are_distinct(old dish.slots) { are_distinct(dish.slots) }
-
-  if slot.settings.first_where(setting => dish.allows(setting.modifier)) is some(repeated) {
-    fail entry.error("this dish has \"{repeated.modifier.code}\" twice")
-  }
-
-  dish.slots.push(slot)
+  slots.push(slot)
 }
 
 // Reads `temperature`, which is required, or `side (ff)`, which has a standard option.
-fn Stock.choice_slot(self, text: Str, dish_station: Str, entry: Entry) -> Slot {
-  proved require is_stocked(self), @stations.has(dish_station)
+fn Stock.choice_slot(self, text: Str, owner: Owner, entry: Entry) -> Slot {
+  proved require is_stocked(self), @stations.has(owner.station)
   claim if succeeds { is_made_at(result, @stations) }
 
   (name, rest) = text.cut('(')
   choice = @choices.first_where(each_choice => each_choice.name == name.trim())
     else fail entry.error("there's no [choice {name.trim()}]")
   settings = choice.options.map(food => Setting {
-    modifier: Modifier { action: :choose, code: food.code },
+    modifier: Modifier { action: :choose, code: food.code, side: owner.side },
     name: food.name,
-    station: food.station else dish_station,
+    station: food.station else owner.station,
     lead: choice.lead,
   })
 
-  some(standard_text) = rest else return Slot { name: choice.name, settings, standard: none }
+  some(standard_text) = rest
+    else return Slot { name: choice.name, settings, standard: none, side: owner.side }
   code = standard_text.trim().strip_suffix(")") else fail entry.error("a \")\" is missing")
   standard: Setting = settings.first_where(setting => setting.modifier.code == code.trim())
     else fail entry.error("\"{code.trim()}\" isn't an option of [choice {choice.name}]")
-  Slot { name: choice.name, settings, standard }
+  Slot { name: choice.name, settings, standard, side: owner.side }
 }
 
-fn ingredient_slot(food: Food, standard: Action, dish_station: Str) -> Slot {
+fn ingredient_slot(food: Food, standard: Action, owner: Owner) -> Slot {
   proved require standard is not :choose
   claim every stations: List<Text> {
-    if is_placed(food, stations) and stations.has(dish_station) { is_made_at(result, stations) }
+    if is_placed(food, stations) and stations.has(owner.station) { is_made_at(result, stations) }
   }
 
   Slot {
     name: food.name,
-    settings: [Action.remove, Action.add, Action.extra].map(
-      action => food.setting(action, dish_station)
-    ),
-    standard: food.setting(standard, dish_station),
+    settings: [Action.remove, Action.add, Action.extra].map(action => food.setting(action, owner)),
+    standard: food.setting(standard, owner),
+    side: owner.side,
   }
 }
 
 // An ingredient that's left off gives its own station nothing to do.
-fn Food.setting(self, action: Action, dish_station: Str) -> Setting {
+fn Food.setting(self, action: Action, owner: Owner) -> Setting {
   Setting {
-    modifier: Modifier { action, code: @code },
+    modifier: Modifier { action, code: @code, side: owner.side },
     name: @name,
-    station: if action is :remove { dish_station } else { @station else dish_station },
+    station: if action is :remove { owner.station } else { @station else owner.station },
   }
 }

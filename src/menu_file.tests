@@ -38,9 +38,55 @@ test "a mistake in a dish is refused with its line" {
     ("[dish a-b]", "the code \"a-b\" has to be a letter, and then letters or digits"),
     ("[dish sub]", "\"sub\" is a word of the shorthand, so it can't be a code"),
     ("[choice size]", "the choice has no options"),
-    ("[drinks]", "expected [ingredients], [choice NAME], [allergies] or [dish CODE]"),
+    (
+      "[drinks]",
+      "expected [ingredients], [choice NAME], [option CHOICE CODE], [allergies] or [dish CODE]",
+    ),
   ] {
     expect complaint("{start}{burger}{line}") == "9: {message}"
+  }
+}
+
+test "a side's slots follow its choice, and are made at its station unless they have their own" {
+  dish = samples.tavern().dishes[0]
+  expect dish.sides.map(side => side.name) == ["fries", "salad"]
+  expect dish.slots.map(slot => "{slot.side else "bgr"} {slot.name} {slot.settings[1].station}")
+    == [
+      "bgr temperature Grill",
+      "bgr side Pantry",
+      "ff cheese Fryer",
+      "ff gravy Fryer",
+      "sal dressing Pantry",
+      "sal tomato Pantry",
+      "sal croutons Pantry",
+      "sal bacon Fryer",
+      "bgr tomato Grill",
+      "bgr onion Grill",
+      "bgr cheese Grill",
+    ]
+}
+
+test "a side with no station is made where its dish is, and may come before its choice" {
+  side = "[option Hot Side pot]\nmay add = on\n[choice hot side]\npot = potato\n"
+  dish = parse("{start}{side}[dish cod]\nname = cod\nstation = Fryer\nchoose = hot side").dishes[0]
+  expect dish.slots[1].settings.all(setting => setting.station == "Fryer")
+}
+
+test "a mistake in a side is refused, even if no dish has it" {
+  for (lines, message) in [
+    ("[option side slaw]", "9: \"slaw\" isn't an option of [choice side]"),
+    ("[option size ff]", "9: there's no [choice size]"),
+    ("[option ff]", "9: expected a choice and one of its options, as in [option side sal]"),
+    ("[option side ff]\nchoose = side", "9: a side can't have sides, but [choice side] has some"),
+    ("[option side ff]\nname = x", "10: \"name\" isn't one of: comes with, may add, choose"),
+    ("[option side ff]\nmay add = ch", "10: \"ch\" isn't one of the ingredients"),
+    ("[option side ff]\nmay add = on on", "10: this side has \"on\" twice"),
+    (
+      "[option side ff]\nchoose = dip\n[choice dip]\nmayo = mayo\n[option dip mayo]",
+      "9: a side can't have sides, but [choice dip] has some",
+    ),
+  ] {
+    expect complaint("{start}{burger}{lines}") == message
   }
 }
 

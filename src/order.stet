@@ -11,7 +11,7 @@ pub fn Batch.quantity(self) -> Int { @portions.sum(portion => Int(portion.count)
 
 // The plate's required choices, and whatever else isn't as the dish comes. Substitutions are last.
 pub fn Batch.changes(self, plate: Plate) -> List<Setting> {
-  plate.settings
+  plate.parts()
     .filter(setting => not @dish.slots.any(slot => slot.standard == setting))
     .sorted_by(setting => @dish.replaced_by(setting) is not none)
 }

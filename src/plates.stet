@@ -16,9 +16,12 @@ pub data Item {
   subgroups: List<Subgroup> = [],
 }
 
-// One plate of a dish. It has a setting for each of the dish's slots, and its allergies are sorted,
-// so two plates are equal exactly when the kitchen would treat them alike.
-pub data Plate { settings: List<Setting>, allergies: List<Text> }
+// One plate of a dish. It has a setting for each of the dish's slots, which is none for those of a
+// side that it doesn't have, and its allergies are sorted. So two plates are equal exactly when the
+// kitchen would treat them alike.
+pub data Plate { settings: List<Setting?>, allergies: List<Text> }
+
+pub fn Plate.parts(self) -> List<Setting> { @settings.filter_map(setting => setting) }
 
 pub data Portion { count: Count, plate: Plate }
 
@@ -35,6 +38,11 @@ pub fn setting_for(slot: Slot, shared: Wishes, own: Wishes) -> Setting? {
   own.setting(slot) else shared.setting(slot) else slot.standard
 }
 
+pub fn has_slot(dish: Dish, slot: Slot, shared: Wishes, own: Wishes) -> Bool {
+  side = slot.side else return true
+  dish.serves(side, shared.modifiers, own.modifiers)
+}
+
 // How many plates no subgroup names. It's negative if the subgroups name too many.
 pub fn Item.rest(self) -> Int { @quantity - @subgroups.sum(subgroup => Int(subgroup.count)) }
 
@@ -44,11 +52,15 @@ pub spec fn count_of(plate: Plate, portions: [Portion]) -> Int {
   portions.sum(portion => if portion.plate == plate { Int(portion.count) } else { 0 })
 }
 
-// The plate has one setting for each slot, and the menu offers it there.
+// The plate has one setting for each slot, unless that's a side's, and the menu offers it there.
 pub spec fn is_on_menu(plate: Plate, dish: Dish) -> Bool {
   opaque
   plate.settings.size == dish.slots.size and every at, slot in dish.slots {
-    slot.settings.has(plate.settings[at]) or slot.standard == plate.settings[at]
+    if plate.settings[at] is some(setting) {
+      slot.settings.has(setting) or slot.standard == setting
+    } else {
+      slot.side is not none
+    }
   }
 }
 
@@ -77,7 +89,13 @@ pub spec fn is_first_named(setting: Setting, slot: Slot, wishes: Wishes) -> Bool
 // no others, in order and without repeats, so that those can't make two plates differ.
 pub spec fn is_as_asked(plate: Plate, dish: Dish, shared: Wishes, own: Wishes) -> Bool {
   plate.settings.size == dish.slots.size
-    and every at, slot in dish.slots { is_wanted(plate.settings[at], slot, shared, own) }
+    and every at, slot in dish.slots {
+      if has_slot(dish, slot, shared, own) {
+        plate.settings[at] is some(setting) and is_wanted(setting, slot, shared, own)
+      } else {
+        plate.settings[at] is none
+      }
+    }
     and every allergy in shared.allergies { plate.allergies.has(allergy) }
     and every allergy in own.allergies { plate.allergies.has(allergy) }
     and every allergy in plate.allergies {
@@ -88,7 +106,9 @@ pub spec fn is_as_asked(plate: Plate, dish: Dish, shared: Wishes, own: Wishes) -
 
 pub spec fn has_required_choices(dish: Dish, shared: Wishes, own: Wishes) -> Bool {
   every slot in dish.slots {
-    slot.standard is not none or names_any(shared, slot) or names_any(own, slot)
+    if has_slot(dish, slot, shared, own) {
+      slot.standard is not none or names_any(shared, slot) or names_any(own, slot)
+    }
   }
 }
 
@@ -121,7 +141,7 @@ pub spec fn asked_count(plate: Plate, item: Item) -> Int {
 }
 
 spec fn carries(plate: Plate, modifier: Modifier) -> Bool {
-  any setting in plate.settings { setting.modifier == modifier }
+  any setting in plate.settings { setting?.modifier == modifier }
 }
 
 // No modifier drops off a plate, unless it's a shared one and the subgroup says otherwise. And
@@ -141,8 +161,10 @@ pub proof fn no_modifier_is_lost_or_invented(
       or any slot in dish.slots { offers(slot, modifier) and names_any(own, slot) }
   }
 
-  claim every at, setting in plate.settings {
-    dish.slots[at].standard == setting or (shared.modifiers + own.modifiers).has(setting.modifier)
+  claim every at, part in plate.settings {
+    if part is some(setting) {
+      dish.slots[at].standard == setting or (shared.modifiers + own.modifiers).has(setting.modifier)
+    }
   }
 }
 
@@ -162,8 +184,14 @@ fn make_plate(dish: Dish, shared: Wishes, own: Wishes) -> Plate? {
 
   claim if result is some(plate) { is_on_menu(plate, dish) }
 
-  var settings = List<Setting>()
-  for slot in dish.slots { settings.push(try setting_for(slot, shared, own)) }
+  var settings = List<Setting?>()
+  for slot in dish.slots {
+    if has_slot(dish, slot, shared, own) {
+      settings.push(try setting_for(slot, shared, own))
+    } else {
+      settings.push(none)
+    }
+  }
 
   var allergies = (shared.allergies + own.allergies).sorted()
   allergies.dedup()

@@ -11,7 +11,7 @@ fn burgers(quantity: Count, shared: Wishes, subgroups: List<Subgroup> = []) -> I
 
 fn described(portions: [Portion]) -> List<Text> {
   portions.map(portion => {
-    codes = portion.plate.settings.map(setting => setting.modifier.written())
+    codes = portion.plate.parts().map(setting => setting.modifier.written())
     "{portion.count} {(codes + portion.plate.allergies).join(" ")}"
   })
 }
@@ -42,4 +42,25 @@ test "plates are combined however they were written, unless an allergy tells the
     "5 mr ff +let +tom +on +pk +ch -bac -avo -mush a b",
     "2 mr ff +let +tom +on +pk +ch -bac -avo -mush",
   ]
+}
+
+test "a subgroup with the same side adds to its modifiers, and one with another gets none" {
+  dish = samples.tavern().dish("bgr") else panic("the tavern has burgers")
+  ranch = Modifier { action: :choose, code: "ranch", side: "sal" }
+  vinaigrette = Modifier { ..ranch, code: "vin" }
+  no_croutons = Modifier { ..ranch, action: :remove, code: "crou" }
+  subgroups = [vinaigrette, menu.option("ff")].map(modifier => Subgroup {
+    count: 1,
+    wishes: Wishes { modifiers: [modifier] },
+  })
+
+  shared = Wishes { modifiers: [medium_rare, menu.option("sal"), ranch, no_croutons] }
+  expect described(Item { dish, quantity: 3, shared, subgroups }.split() else []) == [
+    "1 mr sal vin +tom -crou -bac +tom +on -ch",
+    "1 mr ff -ch -gravy +tom +on -ch",
+    "1 mr sal ranch +tom -crou -bac +tom +on -ch",
+  ]
+
+  undressed = Wishes { modifiers: [medium_rare, menu.option("sal")] }
+  expect Item { dish, quantity: 1, shared: undressed }.split() is none
 }

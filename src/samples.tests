@@ -92,6 +92,53 @@ pub const cafe_file = """
   station = Bar
   """
 
+// Both sides have parts of their own. Each shares one with the burger, and the salad's bacon comes
+// from a third station.
+pub const tavern_file = """
+  stations = Grill, Fryer, Pantry, Bar
+  [ingredients]
+  tom = tomato
+  on = onion
+  ch = cheese
+  crou = croutons
+  gravy = gravy
+  bac = bacon @ Fryer
+  [choice temperature]
+  mr = medium rare
+  wd = well done
+  [choice side]
+  read as = with
+  ff = fries @ Fryer
+  sal = salad @ Pantry
+  [choice dressing]
+  read as = with
+  ranch = ranch
+  vin = vinaigrette
+  [option side sal]
+  comes with = tom crou
+  may add = bac
+  choose = dressing
+  [option side ff]
+  may add = ch gravy
+  [allergies]
+  nut = nuts
+  [dish bgr]
+  name = burger
+  plural = burgers
+  station = Grill
+  comes with = tom on
+  may add = ch
+  choose = temperature, side (ff)
+  [dish cola]
+  name = cola
+  plural = colas
+  station = Bar
+  """
+
+pub fn tavern() -> Menu {
+  menu_file.parse(tavern_file) catch e { panic("tavern: {e.message}") }
+}
+
 pub fn dish(code: Str) -> Dish { diner().dish(code) else panic("the diner has no {code}") }
 
 // The part in question, the question, and the line that each answer leads to, with its cutoff.

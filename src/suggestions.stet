@@ -22,7 +22,7 @@ pub fn marks(menu: Menu, typed: Action?) -> List<Candidate> {
   var found = List<Candidate>()
   for dish in menu.dishes {
     for setting in dish.slots.flat_map(slot => slot.settings) {
-      Modifier { action, code } = setting.modifier
+      Modifier { action, code, side: _ } = setting.modifier
       if typed is none or (typed is some(written) and is_mistaken_for(written, action)) {
         found.push_unique(Candidate {
           code,

@@ -2,7 +2,7 @@
 part of tickets
 
 spec fn works_on(station: Text, dish: Dish, plate: Plate) -> Bool {
-  dish.station == station or any setting in plate.settings { setting.station == station }
+  dish.station == station or any setting in plate.settings { setting?.station == station }
 }
 
 spec fn count_in_batches(dish: Dish, plate: Plate, batches: [Batch]) -> Int {

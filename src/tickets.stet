@@ -63,7 +63,7 @@ fn jobs_of(order: Order) -> List<Job> {
 fn Job.involves(self, station: Text) -> Bool {
   claim result == works_on(station, @dish, @portion.plate)
 
-  @dish.station == station or @portion.plate.settings.any(setting => setting.station == station)
+  @dish.station == station or @portion.plate.settings.any(setting => setting?.station == station)
 }
 
 // A ticket for each station that has work to do.
@@ -104,7 +104,7 @@ fn job_rows(station: Str, job: Job) -> List<Text> {
   (title, details) = if job.dish.station == station {
     (copy job.dish.name, instructions(job.dish, plate))
   } else {
-    parts = plate.settings.filter(setting => setting.station == station)
+    parts = plate.parts().filter(setting => setting.station == station)
     (
       parts.map(part => part_name(part)).join(" + "),
       ["for {job.dish.name} ({job.dish.station})"].list(),
@@ -126,7 +126,7 @@ fn part_name(setting: Setting) -> Text {
 fn instructions(dish: Dish, plate: Plate) -> List<Text> {
   var lines = List<Text>()
   for at, slot in dish.slots {
-    setting = plate.settings[at]
+    setting = plate.settings[at] else continue
     source = if setting.station == dish.station { "" } else { " (from {setting.station})" }
     if slot.standard is some(standard) and standard != setting {
       lines.push("{change(setting, standard)}{source}")
