@@ -1,14 +1,26 @@
 // Decides which dish each modifier belongs to. It belongs to the dish that it follows, if that dish
 // allows it, and otherwise to the only dish of its clause that does. Any other case is a question.
-import ./draft { Draft, Entry, Group, Mark, are_from }
+import ./draft { Brackets, Draft, Entry, Group, Mark, are_from }
 import ./meaning {
   belongs, can_take, has_one_taker_for_each_stray, is_loose, is_refused, is_stray, taker_count,
   writes,
 }
 import ./menu { Dish, Menu, Modifier, Slot, are_allowed, are_distinct, is_offered, offers }
-import ./question { Answer, Question, Span, leave_out }
+import ./question { Answer, Edit, Question, Span }
 
-pub data Placed { modifier: Modifier, span: Span }
+pub data Placed { modifier: Modifier, span: Span, brackets: Brackets? }
+
+// A side takes its brackets along, but an allergy in them stays where it is.
+fn Placed.erase(self) -> Edit {
+  some(brackets) = @brackets else return @span.erase()
+  @span.through(brackets.span).replace(brackets.allergies.join(" "))
+}
+
+fn Placed.leave_out(self) -> Answer { Answer { label: "Leave it out", edits: [@erase()] } }
+
+pub fn modifiers_in(all_placed: [Placed]) -> List<Modifier> {
+  all_placed.map(placed => placed.modifier)
+}
 
 // The modifiers of one of the draft's entries, with a list for each of its groups.
 pub data Placement { shared: List<Placed> = [], groups: List<List<Placed>> = [] }
@@ -91,7 +103,8 @@ fn objection(
 }
 
 fn modifier_of(mark: Mark) -> Placed? {
-  if mark.wish is :modifier(modifier) { Placed { modifier, span: mark.span } } else { none }
+  :modifier(modifier) = mark.wish else return none
+  Placed { modifier, span: mark.span, brackets: mark.brackets }
 }
 
 pub fn modifiers(menu: Menu, draft: Draft) -> Attached {
@@ -237,7 +250,11 @@ fn place_strays(menu: Menu, entries: [Entry], strays: [Stray], edit attached: At
     at = sole_taker(stray, entries, attached.placements)
       else fail stray_question(menu, stray, entries, attached.placements)
     attached.placements[at].shared.push(stray.placed)
-    attached.notes.push("\"{stray.placed.modifier.written()}\" went to {entries[at].the()}.")
+
+    // The note about a side is enough for what's in its brackets.
+    if stray.placed.modifier.side is none {
+      attached.notes.push("\"{stray.placed.modifier.written()}\" went to {entries[at].the()}.")
+    }
   }
 }
 
@@ -280,7 +297,7 @@ fn place_in_group(dish: Dish, group: Group, shared: [Placed]) -> List<Placed> {
   var own = List<Placed>()
   for placed in group.marks.filter_map(mark => modifier_of(mark)) {
     if objection(dish, placed.modifier, own, shared) is some(reason) {
-      fail question_for(placed, reason, dish.the(group.count), moves: [])
+      fail question_for(placed, reason, dish.the_owner(placed.modifier, group.count), moves: [])
     }
 
     own.push(placed)
@@ -292,34 +309,38 @@ fn place_in_group(dish: Dish, group: Group, shared: [Placed]) -> List<Placed> {
 // A shared modifier that every subgroup overrides would vanish from the order.
 fn check_reach(entry: Entry, placement: Placement) {
   if entry.groups.sum(group => Int(group.count)) < entry.quantity { return }
+  shared = modifiers_in(placement.shared)
   for placed in placement.shared {
     slot = entry.dish.slot_for(placed.modifier) else panic("a placed modifier is allowed")
-    if placement.groups.all(
-      own => in_slot(slot, own) is some(other) and other.modifier != placed.modifier
-    ) {
+    if placement.groups.all(own => {
+      (in_slot(slot, own) is some(other) and other.modifier != placed.modifier)
+        or (slot.side is some(side) and not entry.dish.serves(side, shared, modifiers_in(own)))
+    }) {
       fail Question {
         span: placed.span,
         text: "No plate is left for this, since every subgroup says otherwise.",
-        answers: [leave_out(placed.span)],
+        answers: [placed.leave_out()],
       }
     }
   }
 }
 
 fn stray_question(menu: Menu, stray: Stray, entries: [Entry], placements: [Placement]) -> Question {
-  Placed { modifier, span } = stray.placed
+  modifier = stray.placed.modifier
+  brackets = stray.placed.brackets.map(inside => " [{inside.modifiers.join(" ")}]") else ""
   var moves = List<Answer>()
   for at, entry in entries {
+    if modifier.side is not none { break }
     if at == stray.home or objection(entry.dish, modifier) is not none { continue }
     var move = Answer {
       label: "It's for {entry.the()} (dish {at + 1})",
-      edits: [span.erase(), entry.head.append(menu.spell(modifier))],
+      edits: [stray.placed.erase(), entry.head.append(menu.spell(modifier) + brackets)],
     }
 
     if objection(entry.dish, modifier, placements[at].shared) is some(:clashes(other)) {
       if other.modifier == modifier { continue }
       move.label.add(", in place of \"{other.modifier.written()}\"")
-      move.edits.push(other.span.erase())
+      move.edits.push(other.erase())
     }
 
     moves.push(move)
@@ -328,30 +349,30 @@ fn stray_question(menu: Menu, stray: Stray, entries: [Entry], placements: [Place
   question_for(
     stray.placed,
     stray.objection,
-    stray.home.map(at => entries[at].the()) else "",
+    stray.home.map(at => entries[at].dish.the_owner(modifier, entries[at].quantity)) else "",
     moves,
   )
 }
 
 fn question_for(placed: Placed, reason: Objection, the_dish: Str, moves: [Answer]) -> Question {
-  Placed { modifier, span } = placed
+  Placed { modifier, span, .. } = placed
   written = modifier.written()
   var answers = copy moves
   if reason is :clashes(other) and other.modifier != modifier {
     answers.push(Answer {
       label: "Use it in place of \"{other.modifier.written()}\"",
-      edits: [other.span.erase()],
+      edits: [other.erase()],
     })
   } else if reason is :clashes(other) and modifier.action is :add {
     answers.push(Answer {
       label: "Make it extra",
-      edits: [other.span.erase(), span.replace("+{written}")],
+      edits: [other.erase(), span.replace("+{written}")],
     })
   } else if reason is :changes_nothing and modifier.action is :add {
     answers.push(Answer { label: "Make it extra", edits: [span.replace("+{written}")] })
   }
 
-  answers.push(leave_out(span))
+  answers.push(placed.leave_out())
   text = match reason {
     :no_dish => "Which dish is \"{written}\" for?"
     :not_allowed => "The menu doesn't allow \"{written}\" on {the_dish}. What did you mean?"

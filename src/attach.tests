@@ -2,7 +2,9 @@ import ./draft as drafts
 import ./samples
 
 fn written(all_placed: [Placed]) -> Text {
-  all_placed.map(placed => " {placed.modifier.written()}").join("")
+  modifiers_in(all_placed)
+    .map(modifier => " {modifier.side.map(side => "{side}:") else ""}{modifier.written()}")
+    .join("")
 }
 
 // Each dish with its modifiers, and then the notes, or else the question.
@@ -70,4 +72,33 @@ test "a code that's in two choices stays with its dish, and is questioned if eit
   expect outcome("stk 1 ff 1 egg m", bistro)
     .ends_with("? | stk m 1 ff 1 egg | stk 1 ff m 1 egg | stk 1 ff 1 egg")
   expect outcome("stk 1 ff lg m", bistro).ends_with("? | stk m 1 ff lg | stk 1 ff m | stk 1 ff lg")
+}
+
+fn at_tavern(line: Str) -> Text { outcome(line, samples.tavern()) }
+
+test "what's in a side's brackets is for that side alone" {
+  expect at_tavern("bgr sub sal [ranch, -tom] -tom") == "bgr sal sal:ranch sal:-tom -tom"
+  expect at_tavern("2 bgr ff [] +ch (1 ff[add ch])") == "bgr ff +ch (ff ff:+ch)"
+}
+
+test "a side that moves takes its brackets along, and leaves their allergies" {
+  expect at_tavern("bgr cola sal [ranch]")
+    == "bgr sal sal:ranch / cola / \"sal\" went to the burger."
+  expect at_tavern("bgr, cola sal [ranch, !nut no tom]")
+    .ends_with("? | bgr sal [ranch no tom], cola !nut | bgr, cola !nut")
+  expect at_tavern("bgr sal [!nut vin] ff [+ch]")
+    .ends_with("? | bgr !nut ff [+ch] | bgr sal [!nut vin]")
+}
+
+test "a side's modifiers that clash, change nothing or reach no plate are questioned" {
+  expect at_tavern("bgr sal [ranch vin]")
+    == "[vin] There's already \"ranch\" on the salad. What did you mean?"
+      + " | bgr sal [vin] | bgr sal [ranch]"
+  expect at_tavern("bgr sal [+tom]")
+    .starts_with("[+tom] \"+tom\" would change nothing on the salad.")
+  expect at_tavern("2 bgr sal [-tom] (1 sal [-tom])").ends_with("? | 2 bgr sal [-tom] (1 sal [])")
+  expect at_tavern("2 bgr sal [ranch] (1 ff) (1 sal [vin])")
+    == "[ranch] No plate is left for this, since every subgroup says otherwise."
+      + " | 2 bgr sal [] (1 ff) (1 sal [vin])"
+  expect at_tavern("2 bgr ff [+gravy] (2 sal [vin])").ends_with(". | 2 bgr (2 sal [vin])")
 }

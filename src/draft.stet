@@ -1,10 +1,10 @@
 // Finds the dishes and subgroups of an order line, and notes where each modifier was written.
 // Which dish a modifier belongs to is decided later, in attach.stet.
-part unknown_words
+part brackets, unknown_words
 
 import unicode
 import ./meaning { warns, warns_of_a_plate }
-import ./menu { Dish, Menu, Modifier, is_code_char }
+import ./menu { Dish, Menu, Modifier, Setting, is_code_char, option }
 import ./plates { Count }
 import ./question { Answer, Question, Span, leave_out }
 import ./suggestions
@@ -12,8 +12,18 @@ import ./tokens { Token }
 
 pub type Wish = modifier(Modifier) | allergy(Text)
 
-// Commas cut a line into clauses, which are numbered from 0.
-pub data Mark { wish: Wish, span: Span, clause: Int }
+// A side's square brackets, with what's in them as it was typed.
+pub data Brackets { span: Span, modifiers: List<Text> = [], allergies: List<Text> = [] }
+
+// Commas cut a line into clauses, which are numbered from 0. What's in a side's brackets has marks
+// of its own, which follow the side's.
+pub data Mark { wish: Wish, span: Span, clause: Int, brackets: Brackets? = none }
+
+table Place      | walls: Str {
+  outside        | ""
+  in_parentheses | "parentheses"
+  in_brackets    | "square brackets"
+}
 
 // The span starts at the count, and leaves out the parentheses.
 pub data Group { count: Count, count_span: Span?, span: Span, marks: List<Mark> = [] }
@@ -168,12 +178,12 @@ fn Parser.read_token(edit self, token: Token) {
     :word(code) if @menu.dish(code) is some(dish) and not @is_option(code, span) => {
       @add_entry(Entry { dish, quantity: 1, head: span, clause: @clause })
     }
-    :word(_) | :modifier(_) | :allergy(_, _) => {
-      mark = @mark(token, is_in_group: false)
+    :word(_) | :modifier(_) | :allergy(_, _) | :open_bracket | :close_bracket => {
+      marks = @read_marks(token, :outside)
       if @current() is some(at) {
-        @draft.entries[at].marks.push(mark)
+        @draft.entries[at].marks.append(marks)
       } else {
-        @draft.loose.push(mark)
+        @draft.loose.append(marks)
       }
     }
     :table_name(name) => {
@@ -210,7 +220,7 @@ fn Parser.add_entry(edit self, take entry: Entry) {
 
   for slot in entry.dish.slots {
     for setting in slot.settings {
-      if setting.modifier.action is :choose {
+      if setting.modifier.action is :choose and slot.side is none {
         @last_to_offer[setting.modifier.code] = @draft.entries.size
       }
     }
@@ -234,9 +244,9 @@ fn Parser.offering(self, code: Str) -> read Entry? {
 
 // Decides about a bare code that names a dish, and may also be an option, as fries are.
 fn Parser.is_option(self, code: Str, span: Span) -> Bool {
+  if @is_before_brackets(@at - 1) { return @menu.knows(option(code)) }
   entry = @offering(code) else return false
-  option = Modifier { action: :choose, code }
-  slot = entry.dish.slot_for(option) else panic("the dish allows the option")
+  slot = entry.dish.slot_for(option(code)) else panic("the dish allows the option")
   is_chosen = entry.all_marks().any(mark => mark.wish is :modifier(modifier) and slot.has(modifier))
   if slot.standard is none and not is_chosen and @draft.entries.last()?.head == entry.head {
     return true
@@ -253,7 +263,7 @@ fn Parser.is_option(self, code: Str, span: Span) -> Bool {
 }
 
 // The token is the one that has just been read.
-fn Parser.mark(self, token: Token, is_in_group: Bool) -> Mark {
+fn Parser.mark(self, token: Token, place: Place) -> Mark {
   claim if succeeds {
     every name: Text {
       (result.wish == :allergy(name)) == is_allergy(token, name, @menu)
@@ -266,15 +276,17 @@ fn Parser.mark(self, token: Token, is_in_group: Bool) -> Mark {
     :modifier(modifier) => :modifier(modifier)
     :allergy(typed, is_quoted) =>
       :allergy(if is_quoted { typed } else { @menu.allergy_name(typed) })
-    else => fail Question { span, text: "This can't stand inside parentheses." }
+    :open_bracket if place is not :in_brackets => fail misplaced_brackets(span)
+    :close_bracket => fail Question { span, text: "This \"]\" has no \"[\" before it." }
+    else => fail Question { span, text: "This can't stand inside {place.walls}." }
   }
 
   if wish is :modifier(modifier) and not @menu.knows(modifier) {
     if token.kind is :word(code) and @menu.dish(code) is not none {
-      fail Question { span, text: "A dish can't stand inside parentheses." }
+      fail Question { span, text: "A dish can't stand inside {place.walls}." }
     }
 
-    fail @unknown(@at - 1, modifier, is_in_group)
+    fail @unknown(@at - 1, modifier, is_enclosed: place is not :outside)
   }
 
   Mark { wish, span, clause: @clause }
@@ -304,8 +316,8 @@ fn Parser.read_groups(edit self, open: Span) {
         }
 
         edit group = groups[groups.size - 1]
-        group.marks.push(@mark(token, is_in_group: true))
-        group.span = group.span.through(token.span)
+        group.marks.append(@read_marks(token, :in_parentheses))
+        group.span = group.span.through(@tokens[@at - 1].span)
       }
     }
   }

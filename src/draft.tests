@@ -10,8 +10,8 @@ fn marks_text(marks: [Mark]) -> Text {
 }
 
 // The draft's dishes, or else its question.
-fn outline(line: Str) -> Text {
-  draft = parse(samples.diner(), line) catch question { return samples.summary(question, line) }
+fn outline(line: Str, menu: Menu = samples.diner()) -> Text {
+  draft = parse(menu, line) catch question { return samples.summary(question, line) }
   draft.entries
     .map(entry => {
       groups = entry.groups.map(group => " ({group.count}{marks_text(group.marks)})")
@@ -81,3 +81,35 @@ test "a line that's malformed has to be typed again" {
 
 expect outline("bgr +truffle mr")
   == "[+truffle] The menu has nothing that's written this way. What did you mean? | bgr mr"
+
+test "an allergy in a side's brackets counts as written just after them" {
+  expect outline("2 bgr sal [!nut vin] (1 ff [!kiwi])", samples.tavern())
+    == "2 bgr sal !nuts vin (1 ff !kiwi)"
+}
+
+test "misplaced brackets have to be typed again" {
+  for (line, start) in [
+    ("bgr mr [ranch]", "[[] Square brackets have to come right after a side."),
+    ("[] bgr", "[[] Square brackets have to"),
+    ("bgr cola []", "[[] Square brackets have to"),
+    ("bgr sal !nut [vin]", "[[] Square brackets have to"),
+    ("bgr sal [vin] [-tom]", "[[] Square brackets have to"),
+    ("2 bgr sal (1 [vin])", "[[] Square brackets have to"),
+    ("bgr sal [vin", "[[] This \"[\" is never closed."),
+    ("bgr sal vin]", "[]] This \"]\" has no"),
+    ("bgr sal [vin []]", "[[] This can't stand inside square brackets."),
+    ("2 bgr (1 sal [vin)", "[)] This can't stand inside square brackets."),
+    ("bgr sal [cola]", "[cola] A dish can't stand inside square brackets."),
+  ] {
+    said = outline(line, samples.tavern())
+    expect said.starts_with(start) and not said.contains("|")
+  }
+}
+
+test "a modifier that the side doesn't allow is questioned, and an unknown side can't be left out" {
+  tavern = samples.tavern()
+  expect outline("bgr sal [vin -on]", tavern)
+    == "[-on] The menu doesn't allow \"-on\" on the salad. What did you mean? | bgr sal [vin]"
+  expect outline("bgr sal [rnch]", tavern).ends_with("? | bgr sal [ranch] | bgr sal []")
+  expect outline("bgr ff sub sla [+ch]", tavern).ends_with("? | bgr ff sal [+ch]")
+}

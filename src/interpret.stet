@@ -103,7 +103,7 @@ fn wishes(all_placed: [Placed], marks: [Mark]) -> Wishes {
     if suit(all_placed, dish) { are_allowed(result.modifiers, dish) }
   }
 
-  Wishes { modifiers: all_placed.map(placed => placed.modifier), allergies: allergies.among(marks) }
+  Wishes { modifiers: attach.modifiers_in(all_placed), allergies: allergies.among(marks) }
 }
 
 // The subgroups come first. The answer for the rest goes outside the parentheses, where it would

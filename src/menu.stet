@@ -14,6 +14,11 @@ pub data Modifier { action: Action, code: Text, side: Text? = none }
 
 pub fn option(code: Str) -> Modifier { Modifier { action: :choose, code } }
 
+// Whether the two are written alike, whoever they're for.
+pub fn Modifier.reads_as(self, other: Modifier) -> Bool {
+  @action == other.action and @code == other.code
+}
+
 pub fn Modifier.written(self) -> Text { "{@action.sign}{@code}" }
 
 // One way for a part of a dish to be, such as "without onion" or "medium rare".
@@ -76,6 +81,15 @@ pub fn Dish.replaced_by(self, setting: Setting) -> Setting? {
 // Returns "the burger" or "the 3 burgers".
 pub fn Dish.the(self, count: Int) -> Text {
   if count == 1 { "the {@name}" } else { "the {count} {@plural}" }
+}
+
+// Returns "the salad" for one of the salad's modifiers, and otherwise the dish.
+pub fn Dish.the_owner(self, modifier: Modifier, count: Int) -> Text {
+  if modifier.side is some(code) and @side(code) is some(side) {
+    "the {side.name}"
+  } else {
+    @the(count)
+  }
 }
 
 pub spec fn offers(slot: Slot, modifier: Modifier) -> Bool {
@@ -147,7 +161,12 @@ pub fn Menu.new(
 
 pub fn Menu.dish(self, code: Str) -> read Dish? { @dishes.first_where(dish => dish.code == code) }
 
-pub fn Menu.knows(self, modifier: Modifier) -> Bool { @dishes.any(dish => dish.allows(modifier)) }
+// Whether some dish or side allows a modifier that's written this way.
+pub fn Menu.knows(self, modifier: Modifier) -> Bool {
+  @dishes.any(dish => dish.slots.any(slot => {
+    slot.settings.any(setting => setting.modifier.reads_as(modifier))
+  }))
+}
 
 // How to write a modifier so that it can't be taken for a dish.
 pub fn Menu.spell(self, modifier: Modifier) -> Text {

@@ -46,8 +46,9 @@ pub fn Answer.apply(self, line: Str) -> Text {
 
 fn add_words(edit line: Text, piece: Str) {
   words = piece.trim()
-  is_tight =
-    line.is_empty() or line.ends_with("(") or words.starts_with(")") or words.starts_with(",")
+  is_tight = line.is_empty()
+    or ["(", "["].any(sign => line.ends_with(sign))
+    or [")", "]", ","].any(sign => words.starts_with(sign))
   if not is_tight and not words.is_empty() { line.push(' ') }
   line.add(words)
 }

@@ -12,6 +12,8 @@ pub type Kind =
   | table_name(Text)
   | open
   | close
+  | open_bracket
+  | close_bracket
   | comma
 
 pub data Token { kind: Kind, span: Span }
@@ -62,6 +64,8 @@ fn Scanner.next_kind(edit self) -> Kind? {
   match first {
     '(' => :open
     ')' => :close
+    '[' => :open_bracket
+    ']' => :close_bracket
     ',' | ';' => :comma
     '-' => :modifier(@modifier(:remove))
     '+' => :modifier(@modifier(if @skip("+") { :extra } else { :add }))

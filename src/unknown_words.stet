@@ -2,22 +2,23 @@
 part of draft
 
 // The question about the token at this position.
-fn Parser.unknown(self, at: Int, modifier: Modifier, is_in_group: Bool) -> Question {
+fn Parser.unknown(self, at: Int, modifier: Modifier, is_enclosed: Bool) -> Question {
   Token { kind, span } = @tokens[at]
   code = modifier.code
   allergy = @continued_allergy(at)
   is_bare = kind is :word(_) or allergy is not none
   var candidates = suggestions.marks(@menu, if is_bare { none } else { modifier.action })
-  if is_bare and not is_in_group { candidates = suggestions.dishes(@menu, "1 ") + candidates }
+  may_be_dish = is_bare and not is_enclosed and not @is_before_brackets(at)
+  if may_be_dish { candidates = suggestions.dishes(@menu, "1 ") + candidates }
   var guesses = suggestions.answers(code, span, candidates)
   if allergy is some(start) { return @rest_of_allergy(start, code, span, guesses) }
 
-  if is_bare and not is_in_group and (at == 0 or @tokens[at - 1].kind is :comma) {
+  if may_be_dish and (at == 0 or @tokens[at - 1].kind is :comma) {
     for guess in suggestions.dishes_with_word(@menu, code, span) { guesses.push_unique(guess) }
   }
 
-  // If the word is a dish, leaving it out would pass its modifiers to another.
-  can_leave_out = not is_bare or is_in_group or not @is_followed_by_modifier(at)
+  // If the word is a dish or a side, leaving it out would pass its modifiers to another.
+  can_leave_out = not (@is_before_brackets(at) or (may_be_dish and @is_followed_by_modifier(at)))
   answers = if can_leave_out { guesses + [leave_out(span)] } else { guesses }
   request = if answers.is_empty() { "Please retype the line." } else { "What did you mean?" }
   Question { span, text: "The menu has nothing that's written this way. {request}", answers }
@@ -28,9 +29,10 @@ fn Parser.is_followed_by_modifier(self, at: Int) -> Bool {
   for next in at + 1..@tokens.size {
     match @tokens[next].kind {
       :comma | :number(_) => return false
-      :open => return true
+      :open | :open_bracket => return true
       :modifier(_) if @continued_allergy(next) is none => return true
-      :word(code) if @menu.dish(code) is not none => return @offering(code) is not none
+      :word(code) if @menu.dish(code) is not none =>
+        return @offering(code) is not none or @is_before_brackets(next)
       :word(code) if @menu.knows(Modifier { action: :choose, code }) => return true
       else => {}
     }
