@@ -2,7 +2,7 @@
 part ticket_rules
 
 import unicode
-import ./menu { Dish, Menu, Setting, is_servable }
+import ./menu { Dish, Menu, Setting, Slot, is_servable }
 import ./order { Batch, Order, is_from, plates_of }
 import ./plates { Plate, Portion, count_of, is_on_menu, total }
 
@@ -102,12 +102,11 @@ fn job_rows(station: Str, job: Job) -> List<Text> {
 
   plate = job.portion.plate
   (title, details) = if job.dish.station == station {
-    (copy job.dish.name, instructions(job.dish, plate))
+    (copy job.dish.name, instructions(job.dish, plate, station))
   } else {
-    parts = plate.parts().filter(setting => setting.station == station)
     (
-      parts.map(part => part_name(part)).join(" + "),
-      ["for {job.dish.name} ({job.dish.station})"].list(),
+      plate.parts().filter_map(part => part_name(job.dish, part, station)).join(" + "),
+      instructions(job.dish, plate, station) + ["for {job.dish.name} ({job.dish.station})"],
     )
   }
 
@@ -117,25 +116,47 @@ fn job_rows(station: Str, job: Job) -> List<Text> {
   rows
 }
 
-fn part_name(setting: Setting) -> Text {
-  if setting.modifier.action is :extra { "extra {setting.name}" } else { setting.name }
+fn side_of(dish: Dish, setting: Setting) -> read Setting? { dish.side(try setting.modifier.side) }
+
+// What the station's entry calls the part, if it's made there. A side's station has the side's own
+// name for the parts of it.
+fn part_name(dish: Dish, part: Setting, station: Str) -> Text? {
+  if part.station != station { return none }
+  name = if part.modifier.action is :extra { "extra {part.name}" } else { copy part.name }
+  side = side_of(dish, part) else return name
+  if side.station == station { none } else { "{name} for {side.name}" }
 }
 
-// The dish's own station puts the plate together, so it hears of every choice, every change, and
-// all that comes from another station.
-fn instructions(dish: Dish, plate: Plate) -> List<Text> {
+// The dish's own station puts the plate together, so it gets every row. Another station gets those
+// of the sides that it makes.
+fn instructions(dish: Dish, plate: Plate, station: Str) -> List<Text> {
   var lines = List<Text>()
   for at, slot in dish.slots {
     setting = plate.settings[at] else continue
-    source = if setting.station == dish.station { "" } else { " (from {setting.station})" }
-    if slot.standard is some(standard) and standard != setting {
-      lines.push("{change(setting, standard)}{source}")
-    } else if setting.modifier.action is :choose or not source.is_empty() {
-      lines.push("{setting.name}{source}")
+    if side_of(dish, setting) is some(side) {
+      if station != dish.station and station != side.station { continue }
+      if instruction(slot, setting, side.station) is some(line) {
+        lines.push("{side.name}: {line}")
+      }
+    } else if station == dish.station and instruction(slot, setting, station) is some(line) {
+      lines.push(line)
     }
   }
 
   lines
+}
+
+// Whoever makes a dish or a side hears of every choice, every change, and all that comes from
+// another station.
+fn instruction(slot: Slot, setting: Setting, maker: Str) -> Text? {
+  source = if setting.station == maker { "" } else { " (from {setting.station})" }
+  if slot.standard is some(standard) and standard != setting {
+    "{change(setting, standard)}{source}"
+  } else if setting.modifier.action is :choose or not source.is_empty() {
+    "{setting.name}{source}"
+  } else {
+    none
+  }
 }
 
 fn change(setting: Setting, standard: Setting) -> Text {

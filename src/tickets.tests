@@ -110,4 +110,42 @@ test "a standard ingredient goes to its station, and a station's parts share an 
     """
 }
 
+test "a side's rows go to its station and the dish's, and a third station gets just its part" {
+  tavern = samples.tavern()
+  order = samples.order_of("2 bgr mr -on (1 sal [++bac -tom vin] !nut) (1 ff [+gravy])", tavern)
+  expect rows(tavern, order).join("\n") == """
+    == GRILL =======================
+    A  1 x BURGER
+         medium rare
+         fries (from Fryer)
+         fries: ADD gravy
+         NO onion
+    B  1 x BURGER
+         *** ALLERGY: NUTS ***
+         medium rare
+         SUB salad for fries (from Pantry)
+         salad: vinaigrette
+         salad: NO tomato
+         salad: ADD EXTRA bacon (from Fryer)
+         NO onion
+
+    == FRYER =======================
+    A  1 x FRIES
+         fries: ADD gravy
+         for burger (Grill)
+    B  1 x EXTRA BACON FOR SALAD
+         *** ALLERGY: NUTS ***
+         for burger (Grill)
+
+    == PANTRY ======================
+    B  1 x SALAD
+         *** ALLERGY: NUTS ***
+         salad: vinaigrette
+         salad: NO tomato
+         salad: ADD EXTRA bacon (from Fryer)
+         for burger (Grill)
+
+    """
+}
+
 expect [0, 25, 26, 701, 702].map(index => letter(index)) == ["A", "Z", "AA", "ZZ", "AAA"]
