@@ -102,6 +102,8 @@ fn objection(
   if current == modifier and modifier.action is not :choose { :changes_nothing } else { none }
 }
 
+pub fn takes(dish: Dish, modifier: Modifier) -> Bool { objection(dish, modifier) is none }
+
 fn modifier_of(mark: Mark) -> Placed? {
   :modifier(modifier) = mark.wish else return none
   Placed { modifier, span: mark.span, brackets: mark.brackets }

@@ -27,7 +27,7 @@ test "the spec's line is three burgers, and one of them differs" {
   [batch] = interpret(samples.diner(), "3 bgr mr -on (1 +ch sub sal)").order.batches
     else panic("there's one dish")
   expect batch.portions.map(portion => {
-    codes = batch.changes(portion.plate).map(setting => setting.modifier.written())
+    codes = batch.changes(portion.plate).map(change => change.setting.modifier.written())
     "{portion.count} {codes.join(" ")}"
   }) == ["2 mr -on", "1 mr -on +ch sal"]
 }

@@ -52,6 +52,10 @@ pub fn Dish.side(self, code: Str) -> read Setting? {
   @sides.first_where(side => side.modifier.code == code)
 }
 
+pub fn Dish.is_side(self, modifier: Modifier) -> Bool {
+  @sides.any(side => side.modifier == modifier)
+}
+
 pub fn Dish.slot_for(self, modifier: Modifier) -> read Slot? {
   @slots.first_where(slot => slot.has(modifier))
 }

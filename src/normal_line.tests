@@ -1,9 +1,9 @@
 import ./samples
 
 // Also expects the result to be the same order.
-fn normalized(line: Str) -> Text {
-  normal = of_order(samples.diner(), samples.order_of(line))
-  expect samples.order_of(normal) == samples.order_of(line)
+fn normalized(line: Str, menu: Menu = samples.diner()) -> Text {
+  normal = of_order(menu, samples.order_of(line, menu))
+  expect samples.order_of(normal, menu) == samples.order_of(line, menu)
   normal
 }
 
@@ -37,4 +37,35 @@ test "the largest orders come back too, though their normalized lines have more 
 test "an allergy is quoted if it would be taken for a code that means something else" {
   expect normalized("cola !\"nut\" !\"on\" !nut") == "1 cola !\"nut\" !nut !\"on\""
   expect normalized("cola !\"ice\" !\"kiwi\" !\"onion\" !vin") == "1 cola !ice !kiwi !on !vin"
+}
+
+test "a side's changes follow it, and a changed standard side goes where a substitution would" {
+  tavern = samples.tavern()
+  expect normalized("bgr sal [-tom ranch] -on mr", tavern) == "1 bgr mr -on sub sal [ranch -tom]"
+  expect normalized("bgr ff [+gravy] +ch mr", tavern) == "1 bgr mr +ch sub ff [+gravy]"
+}
+
+test "a side is given once only if it's identical on all of the plates" {
+  tavern = samples.tavern()
+  expect normalized("2 bgr mr sal [vin] (1 -on)", tavern) == "2 bgr mr sub sal [vin] (1 -on)"
+  expect normalized("2 bgr mr sal [vin -crou] (1 sal [ranch])", tavern)
+    == "2 bgr mr (1 sub sal [ranch -crou]) (1 sub sal [vin -crou])"
+  expect normalized("2 bgr mr (1 ff [+ch])", tavern) == "2 bgr mr (1 sub ff [+ch])"
+}
+
+test "empty brackets are written only where the side could take a later modifier" {
+  for line in [
+    "1 stk ff [] +ch",
+    "1 stk ff +on",
+    "1 stk ff sub sal [+ch sub ranch]",
+    "1 stk nil +ch sub sal",
+    "2 stk ff sub sal [] (1 ++on)",
+    "2 stk ff sub sal (1 +on)",
+    "2 stk +ch (1 ff) (1 nil)",
+    "2 stk sub sal [] (1 ff) (1 nil)",
+  ] {
+    expect normalized(line, samples.inn()) == line
+  }
+
+  expect normalized("stk sub sal [] ff [] +on", samples.inn()) == "1 stk ff +on sub sal"
 }

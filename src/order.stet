@@ -9,36 +9,56 @@ pub data Batch { dish: Dish, portions: List<Portion> }
 
 pub fn Batch.quantity(self) -> Int { @portions.sum(portion => Int(portion.count)) }
 
-// The plate's required choices, and whatever else isn't as the dish comes. Substitutions are last.
-pub fn Batch.changes(self, plate: Plate) -> List<Setting> {
-  plate.parts()
-    .filter(setting => not @dish.slots.any(slot => slot.standard == setting))
-    .sorted_by(setting => @dish.replaced_by(setting) is not none)
+// A required choice, or something that isn't as it comes. A side's own are listed with it.
+pub data Change { setting: Setting, of_side: List<Change> = [] }
+
+fn Change.written(self) -> Text {
+  @setting.modifier.written() + @of_side.map(change => " {change.written()}").join("")
+}
+
+// The changes to the plate's dish, or else to one of its sides. Substitutions are last, and a
+// standard side that has changes is among them.
+pub fn Batch.changes(self, plate: Plate, side: Text? = none) -> List<Change> {
+  var changes = List<Change>()
+  for at, slot in @dish.slots {
+    if slot.side != side { continue }
+    setting = plate.settings[at] else panic("the plate has this side")
+    of_side = if @dish.is_side(setting.modifier) {
+      @changes(plate, setting.modifier.code)
+    } else {
+      []
+    }
+
+    if slot.standard != setting or not of_side.is_empty() {
+      changes.push(Change { setting, of_side })
+    }
+  }
+
+  changes.sorted_by(change => @dish.replaced_by(change.setting) is not none)
 }
 
 // What sets some plates apart, from the menu's dish or from the rest of their batch.
-pub data Traits { settings: List<Setting>, allergies: List<Text> }
+pub data Traits { changes: List<Change>, allergies: List<Text> }
 
 pub data Variant { count: Count, traits: Traits }
 
 // Returns the changes and allergies that all of the plates share, and then what each portion has
 // besides. A portion that has nothing besides is left out.
 pub fn Batch.outline(self) -> (Traits, List<Variant>) {
-  first = @portions[0].plate
+  all_changes = @portions.map(portion => @changes(portion.plate))
   shared = Traits {
-    settings: @changes(first)
-      .filter(setting => @portions.all(portion => portion.plate.settings.has(setting))),
-    allergies: first.allergies.filter(
+    changes: all_changes[0].filter(change => all_changes.all(changes => changes.has(change))),
+    allergies: @portions[0].plate.allergies.filter(
       allergy => @portions.all(portion => portion.plate.allergies.has(allergy))
     ),
   }
 
   var variants = List<Variant>()
-  for portion in @portions {
-    settings = @changes(portion.plate).filter(setting => not shared.settings.has(setting))
+  for at, portion in @portions {
+    changes = all_changes[at].filter(change => not shared.changes.has(change))
     allergies = portion.plate.allergies.filter(allergy => not shared.allergies.has(allergy))
-    if settings.is_empty() and allergies.is_empty() { continue }
-    variants.push(Variant { count: portion.count, traits: Traits { settings, allergies } })
+    if changes.is_empty() and allergies.is_empty() { continue }
+    variants.push(Variant { count: portion.count, traits: Traits { changes, allergies } })
   }
 
   (shared, variants)
@@ -96,7 +116,7 @@ fn make_batch(dish: Dish, items: [Item]) -> Batch? {
     portion => (
       -portion.count,
       portion.plate.allergies,
-      batch.changes(portion.plate).map(setting => setting.modifier.written()),
+      batch.changes(portion.plate).map(change => change.written()),
     )
   )
   prove every plate: Plate { count_of(plate, sorted) == asked_of(plate, dish, items) }

@@ -17,7 +17,7 @@ test "an order comes out the same whichever way round it's written" {
   batches = gather(samples.diner(), items) else []
   expect batches.map(batch => (batch.dish.code, batch.quantity())) == [("bgr", 4), ("cola", 1)]
   expect batches[0].portions.map(portion => {
-    "{portion.count} {batches[0].changes(portion.plate).map(setting => setting.name).join(", ")}"
+    "{portion.count} {batches[0].changes(portion.plate).map(change => change.setting.name).join(", ")}"
   }) == ["3 well done", "1 medium rare, salad"]
 
   expect gather(samples.diner(), items.reversed()) == batches

@@ -1,7 +1,7 @@
 // The sentence that the server reads back to the table.
 import unicode
-import ./menu { Dish, Setting }
-import ./order { Batch, Order, Traits }
+import ./menu { Dish }
+import ./order { Batch, Change, Order, Traits }
 
 const number_words: List<Text> = [
   "one", "two", "three", "four", "five", "six", "seven", "eight", "nine", "ten", "eleven", "twelve",
@@ -39,13 +39,14 @@ fn of_batch(batch: Batch) -> Text {
 // As in " medium rare on rye with cheese and no onion".
 fn of_traits(dish: Dish, traits: Traits) -> Text {
   var text = "", with_parts = List<Text>()
-  for setting in traits.settings {
+  for change in traits.changes {
+    setting = change.setting
     if setting.modifier.action is not :choose or setting.lead == "with" {
-      with_parts.push(phrase(dish, setting))
+      with_parts.push(phrase(dish, change))
     } else if setting.lead.is_empty() {
-      text.add(" {phrase(dish, setting)}")
+      text.add(" {phrase(dish, change)}")
     } else {
-      text.add(" {setting.lead} {phrase(dish, setting)}")
+      text.add(" {setting.lead} {phrase(dish, change)}")
     }
   }
 
@@ -57,12 +58,18 @@ fn of_traits(dish: Dish, traits: Traits) -> Text {
   text
 }
 
-fn phrase(dish: Dish, setting: Setting) -> Text {
+fn phrase(dish: Dish, change: Change) -> Text {
+  Change { setting, of_side } = change
+  var name = copy setting.name
+  if not of_side.is_empty() {
+    name.add(" ({of_traits(dish, Traits { changes: of_side, allergies: [] }).trim()})")
+  }
+
   match setting.modifier.action {
-    :remove => "no {setting.name}"
-    :extra => "extra {setting.name}"
-    :choose if dish.replaced_by(setting) is some(standard) =>
-      "{setting.name} instead of {standard.name}"
-    :add | :choose => setting.name
+    :remove => "no {name}"
+    :extra => "extra {name}"
+    :choose if dish.replaced_by(setting) is some(standard) and standard != setting =>
+      "{name} instead of {standard.name}"
+    :add | :choose => name
   }
 }

@@ -31,3 +31,18 @@ test "nothing that's on the plate is said after a \"no\"" {
   parts = list.replace(" and ", ", ").split_text(", ")
   expect parts.map(part => part.starts_with("no ")).is_sorted()
 }
+
+test "a side's changes follow its name" {
+  tavern = samples.tavern()
+  expect sentence(samples.order_of("bgr mr -tom sal [-tom +bac ranch]", tavern))
+    == "One burger medium rare with salad (with ranch, bacon and no tomato) instead of fries"
+      + " and no tomato."
+  expect sentence(samples.order_of("bgr mr ff [+gravy] +ch", tavern))
+    == "One burger medium rare with cheese and fries (with gravy)."
+}
+
+test "they're worded like a dish's" {
+  expect sentence(samples.order_of("stk pot [btr -on] sal [ranch]", samples.inn()))
+    == "One steak after salad (with ranch instead of vinaigrette) instead of soup"
+      + " with potato (buttered with no onion)."
+}

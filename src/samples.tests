@@ -139,6 +139,67 @@ pub fn tavern() -> Menu {
   menu_file.parse(tavern_file) catch e { panic("tavern: {e.message}") }
 }
 
+// The steak can have two sides, of which one is required. The potato is made where its dish is, and
+// its `chili` is also a dish. `nil` is an option of both the steak and its salad.
+const inn_file = """
+  stations = Grill, Fryer, Pantry
+  [ingredients]
+  on = onion
+  ch = cheese
+  bac = bacon @ Fryer
+  chk = chicken @ Grill
+  [choice side]
+  read as = with
+  ff = fries @ Fryer
+  pot = potato
+  nil = no side
+  [choice first course]
+  read as = after
+  soup = soup @ Pantry
+  sal = salad @ Pantry
+  [choice dressing]
+  read as = with
+  vin = vinaigrette
+  ranch = ranch
+  nil = no dressing
+  [choice topping]
+  chili = chili @ Pantry
+  btr = buttered
+  [option side ff]
+  may add = ch
+  [option side pot]
+  comes with = on
+  may add = ch bac
+  choose = topping
+  [option first course sal]
+  comes with = on
+  may add = ch chk
+  choose = dressing (vin)
+  [dish stk]
+  name = steak
+  station = Grill
+  may add = on ch
+  choose = side, first course (soup)
+  [dish club]
+  name = club
+  station = Pantry
+  comes with = bac
+  choose = side (ff)
+  [dish chili]
+  name = chili
+  station = Pantry
+  may add = ch
+  [dish sal]
+  name = house salad
+  station = Pantry
+  comes with = on
+  choose = dressing
+  """
+
+pub fn inn() -> Menu {
+  menu_file.parse(inn_file) catch e { panic("inn: {e.message}") }
+}
+
 pub fn dish(code: Str) -> Dish { diner().dish(code) else panic("the diner has no {code}") }
 
 // The part in question, the question, and the line that each answer leads to, with its cutoff.
