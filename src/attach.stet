@@ -6,6 +6,7 @@ import ./meaning {
   writes,
 }
 import ./menu { Dish, Menu, Modifier, Slot, are_allowed, are_distinct, is_offered, offers }
+import ./tokens
 import ./question { Answer, Edit, Question, Span }
 
 pub data Placed { modifier: Modifier, span: Span, brackets: Brackets? }
@@ -103,6 +104,11 @@ fn objection(
 }
 
 pub fn takes(dish: Dish, modifier: Modifier) -> Bool { objection(dish, modifier) is none }
+
+// How an answer writes the modifier, so that it goes to its owner wherever on the dish it's put.
+pub fn spell_for(menu: Menu, modifier: Modifier) -> Text {
+  if modifier.side is none { menu.spell(modifier) } else { tokens.spell_settled(modifier) }
+}
 
 fn modifier_of(mark: Mark) -> Placed? {
   :modifier(modifier) = mark.wish else return none
@@ -310,20 +316,30 @@ fn place_in_group(dish: Dish, group: Group, shared: [Placed]) -> List<Placed> {
 
 // A shared modifier that every subgroup overrides would vanish from the order.
 fn check_reach(entry: Entry, placement: Placement) {
-  if entry.groups.sum(group => Int(group.count)) < entry.quantity { return }
   shared = modifiers_in(placement.shared)
+  for placed in placement.shared {
+    if placed.modifier.side is some(side) and not entry.dish.serves(side, shared, []) {
+      fail no_plate_left(placed, "its side is gone")
+    }
+  }
+
+  if entry.groups.sum(group => Int(group.count)) < entry.quantity { return }
   for placed in placement.shared {
     slot = entry.dish.slot_for(placed.modifier) else panic("a placed modifier is allowed")
     if placement.groups.all(own => {
       (in_slot(slot, own) is some(other) and other.modifier != placed.modifier)
         or (slot.side is some(side) and not entry.dish.serves(side, shared, modifiers_in(own)))
     }) {
-      fail Question {
-        span: placed.span,
-        text: "No plate is left for this, since every subgroup says otherwise.",
-        answers: [placed.leave_out()],
-      }
+      fail no_plate_left(placed, "every subgroup says otherwise")
     }
+  }
+}
+
+fn no_plate_left(placed: Placed, reason: Str) -> Question {
+  Question {
+    span: placed.span,
+    text: "No plate is left for this, since {reason}.",
+    answers: [placed.leave_out()],
   }
 }
 

@@ -109,7 +109,7 @@ type Parser {
   claim are_from(@draft.entries, @menu)
   claim are_in_order(@draft.entries) and every entry in @draft.entries { entry.clause <= @clause }
 
-pub fn parse(menu: Menu, line: Str) -> Draft {
+pub fn parse(menu: Menu, line: Str, is_answered: Bool = false) -> Draft {
   claim if succeeds { result.entries.size > 0 and are_from(result.entries, menu) }
   claim if succeeds { are_in_order(result.entries) }
   claim if succeeds {
@@ -118,12 +118,12 @@ pub fn parse(menu: Menu, line: Str) -> Draft {
 
   // No allergy is lost or made up.
   claim if succeeds {
-    tokens.split(line) returns typed and every name: Text {
+    tokens.split(line, is_answered) returns typed and every name: Text {
       has_allergy(result, name) == mention_allergy(typed, name, menu)
     }
   }
 
-  all_tokens = tokens.split(line)
+  all_tokens = tokens.split(line, is_answered)
   var parser = Parser { menu, line, tokens: all_tokens }
   while parser.next() is some(token) {
     invariant every name: Text {
@@ -178,7 +178,7 @@ fn Parser.read_token(edit self, token: Token) {
     :word(code) if @menu.dish(code) is some(dish) and not @is_option(code, span) => {
       @add_entry(Entry { dish, quantity: 1, head: span, clause: @clause })
     }
-    :word(_) | :modifier(_) | :allergy(_, _) | :open_bracket | :close_bracket => {
+    :word(_) | :modifier(_) | :settled(_) | :allergy(_, _) | :open_bracket | :close_bracket => {
       marks = @read_marks(token, :outside)
       if @current() is some(at) {
         @draft.entries[at].marks.append(marks)
@@ -273,7 +273,7 @@ fn Parser.mark(self, token: Token, place: Place) -> Mark {
   span = token.span
   wish: Wish = match token.kind {
     :word(code) => :modifier(Modifier { action: :choose, code })
-    :modifier(modifier) => :modifier(modifier)
+    :modifier(modifier) | :settled(modifier) => :modifier(modifier)
     :allergy(typed, is_quoted) =>
       :allergy(if is_quoted { typed } else { @menu.allergy_name(typed) })
     :open_bracket if place is not :in_brackets => fail misplaced_brackets(span)

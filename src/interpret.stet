@@ -17,29 +17,34 @@ pub data Understood { order: Order, notes: List<Text> }
 // Only the first question can be answered, since its answer may change the others.
 pub data Unclear { questions: List<Question> } where questions.size > 0
 
-// The cutoffs are those of the answers that led to this line.
-pub fn interpret(menu: Menu, line: Str, cutoffs: [Cutoff] = []) -> Understood {
+// The cutoffs are those of the answers that led to this line, and it `is_answered` if any did.
+pub fn interpret(
+  menu: Menu,
+  line: Str,
+  cutoffs: [Cutoff] = [],
+  is_answered: Bool = false,
+) -> Understood {
   claim if succeeds { is_from(result.order, menu) }
   claim if succeeds {
-    draft.parse(menu, line) returns parsed and is_order_for(result.order, parsed)
+    draft.parse(menu, line, is_answered) returns parsed and is_order_for(result.order, parsed)
   }
 
   // A line is never understood while it's in doubt whose a modifier or an allergy is.
   claim if succeeds {
-    draft.parse(menu, line) returns parsed
+    draft.parse(menu, line, is_answered) returns parsed
       and has_one_taker_for_each_stray(parsed)
       and has_clear_allergies(parsed, cutoffs)
   }
 
   // There are as many of each dish as were ordered, whatever the subgroups and modifiers are.
   claim if succeeds {
-    draft.parse(menu, line) returns parsed and every dish: Dish {
+    draft.parse(menu, line, is_answered) returns parsed and every dish: Dish {
       plates_of(dish, result.order.batches) == quantity_of(dish, parsed)
     }
   }
 
   (written, attached) = {
-    parsed = draft.parse(menu, line)
+    parsed = draft.parse(menu, line, is_answered)
     placed = attach.modifiers(menu, parsed)
     allergies.check_owners(menu, parsed, cutoffs)
     (parsed, placed)
@@ -115,7 +120,7 @@ fn missing_choices(menu: Menu, line: Str, entry: Entry, item: Item) -> List<Ques
   var questions = List<Question>()
   for at, group in entry.groups {
     for slot in unfilled(item, item.subgroups[at].wishes) {
-      var asked = choice_question(menu, slot, group.span, item.dish.the(group.count))
+      var asked = choice_question(menu, item.dish, slot, group.span, item.dish.the(group.count))
       if group.count > 1 { asked.answers.push(one_at_a_time(split_group(line, group))) }
       questions.push(asked)
     }
@@ -131,7 +136,7 @@ fn missing_choices(menu: Menu, line: Str, entry: Entry, item: Item) -> List<Ques
       the_rest.replace_first("the", "the other")
     }
 
-    var asked = choice_question(menu, slot, entry.head, who)
+    var asked = choice_question(menu, item.dish, slot, entry.head, who)
     if rest > 1 { asked.answers.push(one_at_a_time(entry.head.append("(1)"))) }
     questions.push(asked)
   }
@@ -148,14 +153,20 @@ fn unfilled(item: Item, own: Wishes) -> List<Slot> {
   })
 }
 
-fn choice_question(menu: Menu, slot: Slot, span: Span, who: Str) -> Question {
+fn choice_question(menu: Menu, dish: Dish, slot: Slot, span: Span, who: Str) -> Question {
   answers = slot.settings.map(setting => Answer {
     label: setting.name,
-    edits: [span.append(menu.spell(setting.modifier))],
+    edits: [span.append(attach.spell_for(menu, setting.modifier))],
     code: setting.modifier.code,
   })
 
-  Question { span, text: "Which {slot.name} for {who}?", answers }
+  side = if slot.side is some(code) and dish.side(code) is some(named) {
+    "the {named.name} with "
+  } else {
+    ""
+  }
+
+  Question { span, text: "Which {slot.name} for {side}{who}?", answers }
 }
 
 // No option's code starts with a digit, so this one is always free.

@@ -1,7 +1,7 @@
 import ./samples
 
-fn asked(line: Str) -> List<Text> {
-  _ = interpret(samples.diner(), line) catch unclear {
+fn asked(line: Str, menu: Menu = samples.diner()) -> List<Text> {
+  _ = interpret(menu, line) catch unclear {
     return unclear.questions.map(each_question => each_question.text)
   }
 
@@ -9,10 +9,10 @@ fn asked(line: Str) -> List<Text> {
 }
 
 // The line after these replies, each to the first question that's open.
-fn answered(line: Str, replies: [Str]) -> Text {
+fn answered(line: Str, replies: [Str], menu: Menu = samples.diner()) -> Text {
   var current = copy line
   for reply in replies {
-    _ = interpret(samples.diner(), current) catch unclear {
+    _ = interpret(menu, current, is_answered: true) catch unclear {
       current = unclear.questions[0].answer_for(reply)?.apply(current) else "no such answer"
       continue
     }
@@ -55,4 +55,21 @@ test "plates that differ are asked about one at a time, and keep their modifiers
 
 test "a doubt is raised before the missing choices" {
   expect asked("bgr cae !nut") == ["Which plates does the allergy to nuts apply to?"]
+}
+
+test "a side's missing choices are asked for, on just the plates that have it" {
+  tavern = samples.tavern()
+  expect asked("4 bgr mr sal (1 ff) (1 sal [vin]) (1 -on)", tavern) == [
+    "Which dressing for the salad with the burger?",
+    "Which dressing for the salad with the other burger?",
+  ]
+  expect answered("3 bgr mr (3 sal [-tom])", ["1", "vin", "ranch"], tavern)
+    == "3 bgr mr (1 sal [-tom] <vin for sal>, 2 sal [-tom] <ranch for sal>)"
+}
+
+test "what only an answer writes can't be typed" {
+  tavern = samples.tavern()
+  line = answered("bgr mr sal", ["vin"], tavern)
+  expect interpret(tavern, line, is_answered: true) == interpret(tavern, "bgr mr sal [vin]")
+  expect asked(line, tavern) == ["This sign isn't part of the shorthand."]
 }

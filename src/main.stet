@@ -82,9 +82,9 @@ fn Session.ask(edit self, question: Question, line: Str) -> Answer? {
 fn Session.settle(edit self, menu: Menu, typed: Str) -> Understood? {
   claim if succeeds and result is some(understood) { is_from(understood.order, menu) }
 
-  var line = copy typed, cutoffs = List<Cutoff>()
+  var line = copy typed, cutoffs = List<Cutoff>(), is_answered = false
   loop {
-    return interpret.interpret(menu, line, cutoffs) catch unclear {
+    return interpret.interpret(menu, line, cutoffs, is_answered) catch unclear {
       if not @can_ask {
         for question in unclear.questions { show(question, line) }
         return none
@@ -92,6 +92,7 @@ fn Session.settle(edit self, menu: Menu, typed: Str) -> Understood? {
 
       answer = try @ask(unclear.questions[0], line)
       line = answer.apply(line)
+      is_answered = true
       if answer.cutoff is some(cutoff) { cutoffs.push(cutoff) }
       continue
     }

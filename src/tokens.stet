@@ -8,6 +8,7 @@ pub type Kind =
   | number(Count)
   | word(Text)          // A dish or an option, which only the menu can tell apart.
   | modifier(Modifier)  // `-on`, `no on` or `sub sal`
+  | settled(Modifier)   // `<-on>` or `<-on for sal>`, by which an answer says whose a modifier is
   | allergy(Text, is_quoted: Bool)
   | table_name(Text)
   | open
@@ -18,10 +19,11 @@ pub type Kind =
 
 pub data Token { kind: Kind, span: Span }
 
-type Scanner { line: Str, at: Size = 0, token_start: Size = 0 }
+type Scanner { line: Str, is_answered: Bool, at: Size = 0, token_start: Size = 0 }
 
-pub fn split(line: Str) -> List<Token> {
-  var scanner = Scanner { line }, tokens = List<Token>()
+// A line `is_answered` once an answer has rewritten it.
+pub fn split(line: Str, is_answered: Bool = false) -> List<Token> {
+  var scanner = Scanner { line, is_answered }, tokens = List<Token>()
   loop {
     scanner.skip_spaces()
     scanner.token_start = scanner.at
@@ -69,6 +71,7 @@ fn Scanner.next_kind(edit self) -> Kind? {
     ',' | ';' => :comma
     '-' => :modifier(@modifier(:remove))
     '+' => :modifier(@modifier(if @skip("+") { :extra } else { :add }))
+    '<' if @is_answered => :settled(@settled())
     '!' => @allergy()
     '#' => :table_name(@table_name())
     else => fail @problem("This sign isn't part of the shorthand.")
@@ -87,6 +90,21 @@ fn Scanner.modifier(edit self, action: Action) -> Modifier {
   code = @word()
   if code.is_empty() { fail missing }
   Modifier { action, code }
+}
+
+// An answer has to decide about one modifier and no other, which the shorthand has no way to do:
+// brackets after a side also say that the modifiers after them aren't the side's.
+pub fn spell_settled(modifier: Modifier) -> Text {
+  "<{modifier.written()}{modifier.side.map(side => " for {side}") else ""}>"
+}
+
+fn Scanner.settled(edit self) -> Modifier {
+  sign = @take_while(char => char is '-' | '+')
+  action = Action.all.first_where(each_action => each_action.sign == sign)
+  code = @word()
+  side: Text? = if @skip(" for ") { @word() } else { none }
+  if action is some(known) and @skip(">") { return Modifier { action: known, code, side } }
+  fail @problem("This sign isn't part of the shorthand.")
 }
 
 // No space may follow the `!`, or `nut! mr` would be an allergy to "mr".

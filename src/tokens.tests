@@ -56,3 +56,9 @@ test "what can't be read is pointed out" {
 }
 
 test "any text is read or questioned" (line: Text) { _ = questioned_part(line) }
+
+test "a settled modifier is read back as it was" {
+  modifier = Modifier { action: each(Action.all), code: each("on", "for"), side: each(none, "for") }
+  expect split(spell_settled(modifier), is_answered: true).map(token => token.kind)
+    == [:settled(modifier)]
+}
