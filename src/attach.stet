@@ -29,7 +29,12 @@ pub data Placement { shared: List<Placed> = [], groups: List<List<Placed>> = [] 
 // There's a placement for each entry, and a note for each modifier that went to another dish.
 pub data Attached { placements: List<Placement>, notes: List<Text> = [] }
 
-type Objection = no_dish | not_allowed | changes_nothing | clashes(Placed)
+type Objection =
+  | no_dish
+  | not_allowed
+  | changes_nothing
+  | clashes(Placed)
+  | is_any_of(List<Modifier>)
 
 // A modifier that can't stay where it was written. Its home is the entry that it follows.
 type Stray { placed: Placed, clause: Int, home: Int?, objection: Objection }
@@ -106,8 +111,38 @@ fn objection(
 pub fn takes(dish: Dish, modifier: Modifier) -> Bool { objection(dish, modifier) is none }
 
 // How an answer writes the modifier, so that it goes to its owner wherever on the dish it's put.
-pub fn spell_for(menu: Menu, modifier: Modifier) -> Text {
-  if modifier.side is none { menu.spell(modifier) } else { tokens.spell_settled(modifier) }
+// If it names a side, the brackets keep the dish's modifiers from seeming to be that side's.
+pub fn spell_for(menu: Menu, dish: Dish, modifier: Modifier, brackets: List<Text>?) -> Text {
+  if dish.is_side(modifier) and brackets is some(inside) {
+    "{menu.spell(modifier)} [{inside.join(" ")}]"
+  } else if modifier.side is none and dish.readings(modifier).size == 1 {
+    menu.spell(modifier)
+  } else {
+    tokens.spell_settled(modifier)
+  }
+}
+
+// The readings that need no move: as it's written, or for one of the mark's open sides.
+fn near(readings: [Modifier], written: Modifier, mark: Mark) -> List<Modifier> {
+  readings.filter(
+    reading => reading == written or (reading.side is some(side) and mark.open_sides.has(side))
+  )
+}
+
+// Puts the modifier with whichever of its readings can be taken. If that can't be done, it also
+// returns why.
+fn settle(
+  dish: Dish,
+  written: Placed,
+  readings: [Modifier],
+  beside: [Placed],
+  inherits: [Placed] = [],
+) -> (Placed, Objection?) {
+  first = readings.first() else return (written, :not_allowed)
+  takers = readings.filter(reading => objection(dish, reading, inherits: inherits) is none)
+  if takers.size > 1 { return (written, :is_any_of(takers)) }
+  modifier = takers.first() else first
+  (Placed { ..written, modifier }, objection(dish, modifier, beside, inherits))
 }
 
 fn modifier_of(mark: Mark) -> Placed? {
@@ -203,8 +238,10 @@ fn sort_marks(entry: Entry, at: Int) -> (List<Placed>, List<Stray>) {
 
   var shared = List<Placed>(), strays = List<Stray>()
   for mark in entry.marks {
-    placed = modifier_of(mark) else continue
-    if objection(entry.dish, placed.modifier, shared) is some(reason) {
+    written = modifier_of(mark) else continue
+    readings = near(entry.dish.readings(written.modifier), written.modifier, mark)
+    (placed, doubt) = settle(entry.dish, written, readings, shared)
+    if doubt is some(reason) {
       strays.push(Stray { placed, clause: entry.clause, home: at, objection: reason })
     } else {
       shared.push(placed)
@@ -286,7 +323,7 @@ fn sole_taker(stray: Stray, entries: [Entry], placements: [Placement]) -> Int? {
     suit(placements[at].shared + [stray.placed], entries[at].dish)
   }
 
-  if stray.objection is :changes_nothing | :clashes(_) { return none }
+  if stray.objection is not (:no_dish | :not_allowed) { return none }
   modifier = stray.placed.modifier
   var takers = List<Int>()
   for at, entry in entries {
@@ -303,9 +340,15 @@ fn place_in_group(dish: Dish, group: Group, shared: [Placed]) -> List<Placed> {
   claim if succeeds { suit(result, dish) and has_just(result, group.marks) }
 
   var own = List<Placed>()
-  for placed in group.marks.filter_map(mark => modifier_of(mark)) {
-    if objection(dish, placed.modifier, own, shared) is some(reason) {
-      fail question_for(placed, reason, dish.the_owner(placed.modifier, group.count), moves: [])
+  outside = modifiers_in(shared)
+  inside = modifiers_in(group.marks.filter_map(mark => modifier_of(mark)))
+  for mark in group.marks {
+    written = modifier_of(mark) else continue
+    served =
+      dish.readings(written.modifier).filter(reading => dish.serves(reading.side, outside, inside))
+    (placed, doubt) = settle(dish, written, near(served, written.modifier, mark), own, shared)
+    if doubt is some(reason) {
+      fail question_for(placed, reason, dish, group.count, moves: [])
     }
 
     own.push(placed)
@@ -318,7 +361,7 @@ fn place_in_group(dish: Dish, group: Group, shared: [Placed]) -> List<Placed> {
 fn check_reach(entry: Entry, placement: Placement) {
   shared = modifiers_in(placement.shared)
   for placed in placement.shared {
-    if placed.modifier.side is some(side) and not entry.dish.serves(side, shared, []) {
+    if not entry.dish.serves(placed.modifier.side, shared, []) {
       fail no_plate_left(placed, "its side is gone")
     }
   }
@@ -328,7 +371,7 @@ fn check_reach(entry: Entry, placement: Placement) {
     slot = entry.dish.slot_for(placed.modifier) else panic("a placed modifier is allowed")
     if placement.groups.all(own => {
       (in_slot(slot, own) is some(other) and other.modifier != placed.modifier)
-        or (slot.side is some(side) and not entry.dish.serves(side, shared, modifiers_in(own)))
+        or not entry.dish.serves(slot.side, shared, modifiers_in(own))
     }) {
       fail no_plate_left(placed, "every subgroup says otherwise")
     }
@@ -344,15 +387,21 @@ fn no_plate_left(placed: Placed, reason: Str) -> Question {
 }
 
 fn stray_question(menu: Menu, stray: Stray, entries: [Entry], placements: [Placement]) -> Question {
-  modifier = stray.placed.modifier
-  brackets = stray.placed.brackets.map(inside => " [{inside.modifiers.join(" ")}]") else ""
+  Placed { modifier, span, brackets } = stray.placed
   var moves = List<Answer>()
   for at, entry in entries {
     if modifier.side is not none { break }
-    if at == stray.home or objection(entry.dish, modifier) is not none { continue }
+    if at == stray.home or not takes(entry.dish, modifier) { continue }
+
+    // A side with no brackets stays open to a dish that it came before.
+    stays_open = brackets is none and span.start < entry.head.start
+    inside: List<Text>? = if stays_open { none } else { brackets?.modifiers else [] }
     var move = Answer {
       label: "It's for {entry.the()} (dish {at + 1})",
-      edits: [stray.placed.erase(), entry.head.append(menu.spell(modifier) + brackets)],
+      edits: [
+        stray.placed.erase(),
+        entry.head.append(spell_for(menu, entry.dish, modifier, inside)),
+      ],
     }
 
     if objection(entry.dish, modifier, placements[at].shared) is some(:clashes(other)) {
@@ -364,17 +413,50 @@ fn stray_question(menu: Menu, stray: Stray, entries: [Entry], placements: [Place
     moves.push(move)
   }
 
-  question_for(
-    stray.placed,
-    stray.objection,
-    stray.home.map(at => entries[at].dish.the_owner(modifier, entries[at].quantity)) else "",
-    moves,
-  )
+  // With no home, the question doesn't name a dish.
+  home = entries[stray.home else 0]
+  question_for(stray.placed, stray.objection, home.dish, home.quantity, moves)
 }
 
-fn question_for(placed: Placed, reason: Objection, the_dish: Str, moves: [Answer]) -> Question {
+fn whose(placed: Placed, readings: [Modifier], dish: Dish, count: Int) -> Question {
+  span = placed.span
+  owners = readings.map(reading => dish.the_owner(reading, count))
+  settled = readings.map(reading => tokens.spell_settled(reading))
+  var answers = List<Answer>()
+  for at, owner in owners {
+    answers.push(Answer { label: "Only {owner}", edits: [span.replace(settled[at])] })
+  }
+
+  answers.push(Answer {
+    label: if owners.size == 2 { "Both" } else { "All of them" },
+    edits: [span.replace(settled.join(" "))],
+  })
+
+  Question { span, text: "Is \"{placed.modifier.written()}\" for {owners.join(" or ")}?", answers }
+}
+
+fn question_for(
+  placed: Placed,
+  reason: Objection,
+  dish: Dish,
+  count: Int,
+  moves: [Answer],
+) -> Question {
   Placed { modifier, span, .. } = placed
   written = modifier.written()
+  owner = dish.the_owner(modifier, count)
+  text = match reason {
+    :is_any_of(readings) => return whose(placed, readings, dish, count)
+    :no_dish => "Which dish is \"{written}\" for?"
+    :not_allowed => "The menu doesn't allow \"{written}\" on {owner}. What did you mean?"
+    :changes_nothing => "\"{written}\" would change nothing on {owner}. What did you mean?"
+    :clashes(other) =>
+      "There's already \"{other.modifier.written()}\" on {owner}. What did you mean?"
+  }
+
+  extra = Modifier { ..modifier, action: :extra }
+  make_extra =
+    span.replace(if extra.side is none { extra.written() } else { tokens.spell_settled(extra) })
   var answers = copy moves
   if reason is :clashes(other) and other.modifier != modifier {
     answers.push(Answer {
@@ -382,22 +464,11 @@ fn question_for(placed: Placed, reason: Objection, the_dish: Str, moves: [Answer
       edits: [other.erase()],
     })
   } else if reason is :clashes(other) and modifier.action is :add {
-    answers.push(Answer {
-      label: "Make it extra",
-      edits: [other.erase(), span.replace("+{written}")],
-    })
+    answers.push(Answer { label: "Make it extra", edits: [other.erase(), make_extra] })
   } else if reason is :changes_nothing and modifier.action is :add {
-    answers.push(Answer { label: "Make it extra", edits: [span.replace("+{written}")] })
+    answers.push(Answer { label: "Make it extra", edits: [make_extra] })
   }
 
   answers.push(placed.leave_out())
-  text = match reason {
-    :no_dish => "Which dish is \"{written}\" for?"
-    :not_allowed => "The menu doesn't allow \"{written}\" on {the_dish}. What did you mean?"
-    :changes_nothing => "\"{written}\" would change nothing on {the_dish}. What did you mean?"
-    :clashes(other) =>
-      "There's already \"{other.modifier.written()}\" on {the_dish}. What did you mean?"
-  }
-
   Question { span, text, answers }
 }

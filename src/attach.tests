@@ -102,3 +102,41 @@ test "a side's modifiers that clash, change nothing or reach no plate are questi
       + " | 2 bgr sal [] (1 ff) (1 sal [vin])"
   expect at_tavern("2 bgr ff [+gravy] (2 sal [vin])").ends_with(". | 2 bgr (2 sal [vin])")
 }
+
+test "after a side with no brackets, a modifier goes to whichever can take it, with no note" {
+  expect at_tavern("bgr sub sal ranch -on -crou mr") == "bgr sal sal:ranch -on sal:-crou mr"
+  expect at_tavern("2 bgr sal (1 vin +ch)") == "bgr sal (sal:vin +ch)"
+  expect at_tavern("2 bgr -tom sal (1 +tom) (1 -tom)") == "bgr -tom sal (+tom) (sal:-tom)"
+  expect at_tavern("bgr sal +crou")
+    .starts_with("[+crou] \"+crou\" would change nothing on the salad.")
+}
+
+test "if several can take it, the server is offered the dish, each side, and then all of them" {
+  expect at_tavern("bgr sal -tom")
+    == "[-tom] Is \"-tom\" for the burger or the salad?"
+      + " | bgr sal <-tom> | bgr sal <-tom for sal> | bgr sal <-tom> <-tom for sal>"
+  expect outcome("stk sub sal ff +ch", samples.inn())
+    .starts_with("[+ch] Is \"+ch\" for the steak or the fries or the salad?")
+  for line in [
+    "2 bgr sal (1 -tom)",
+    "2 bgr sal [] (1 sal -tom)",
+    "2 bgr sal (1 -tom sal)",
+    "2 bgr sal (1 sal []) (1 -tom)",
+    "2 bgr sal (1 sal []) -tom",
+    "bgr -tom sal -tom",
+    "sal bgr -tom",
+    "cola sal bgr -tom",
+  ] {
+    expect at_tavern(line).starts_with("[-tom] Is \"-tom\" for")
+  }
+}
+
+test "any other modifier is the dish's" {
+  expect at_tavern("bgr -tom +ch sal") == "bgr -tom +ch sal"
+  expect at_tavern("2 bgr (1 -tom) sal") == "bgr sal (-tom)"
+  expect at_tavern("2 bgr (1 sal) -tom") == "bgr -tom (sal)"
+  expect at_tavern("2 bgr sal (1 sal [] -tom)") == "bgr sal (sal -tom)"
+  expect at_tavern("2 bgr sal (1 -tom ff)") == "bgr sal (-tom ff)"
+  expect at_tavern("2 bgr (1 ff) (1 +ch)") == "bgr (ff) (+ch)"
+  expect at_tavern("bgr sal bgr -tom sal") == "bgr sal / bgr -tom sal"
+}

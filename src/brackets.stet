@@ -1,4 +1,5 @@
-// Reads a side's square brackets, as in `sub sal [ranch -tom]`.
+// Reads a side's square brackets, as in `sub sal [ranch -tom]`, and keeps track of the sides that
+// have none.
 part of draft
 
 fn Parser.is_before_brackets(self, at: Int) -> Bool { @tokens.get(at + 1)?.kind == :open_bracket }
@@ -15,10 +16,16 @@ fn Parser.read_marks(edit self, token: Token, place: Place) -> List<Mark> {
   }
 
   mark = @mark(token, place)
-  if not @is_before_brackets(@at - 1) { return [mark] }
+  if not @is_before_brackets(@at - 1) {
+    open_sides: List<Text> = if token.kind is :settled(_) { [] } else { @open_sides }
+    if mark.wish is :modifier(modifier) { @leave_open(modifier, place) }
+    return [Mark { ..mark, open_sides }]
+  }
+
   open = @tokens[@at].span
   @at += 1
   side = @side_named(mark) else fail misplaced_brackets(open)
+  @open_sides.retain(code => code != side.modifier.code)
   var inside = List<Mark>(), brackets = Brackets { span: open }
   loop {
     invariant old @at <= @at <= @tokens.size and every name: Text {
@@ -46,6 +53,14 @@ fn Parser.read_marks(edit self, token: Token, place: Place) -> List<Mark> {
   }
 
   [Mark { ..mark, brackets }].list() + inside
+}
+
+// If the modifier names a side, the ones after it may be that side's.
+fn Parser.leave_open(edit self, modifier: Modifier, place: Place) {
+  if not @menu.dishes.any(dish => dish.is_side(modifier)) { return }
+  @open_sides.push_unique(modifier.code)
+  stays = @current() is some(at) and @draft.entries[at].dish.allows(modifier)
+  if place is :outside and not stays { @moving_sides.push_unique(modifier.code) }
 }
 
 fn misplaced_brackets(open: Span) -> Question {

@@ -6,7 +6,7 @@ import unicode
 import ./meaning { warns, warns_of_a_plate }
 import ./menu { Dish, Menu, Modifier, Setting, is_code_char, option }
 import ./plates { Count }
-import ./question { Answer, Question, Span, leave_out }
+import ./question { Answer, Edit, Question, Span, leave_out }
 import ./suggestions
 import ./tokens { Token }
 
@@ -17,7 +17,13 @@ pub data Brackets { span: Span, modifiers: List<Text> = [], allergies: List<Text
 
 // Commas cut a line into clauses, which are numbered from 0. What's in a side's brackets has marks
 // of its own, which follow the side's.
-pub data Mark { wish: Wish, span: Span, clause: Int, brackets: Brackets? = none }
+pub data Mark {
+  wish: Wish,
+  span: Span,
+  clause: Int,
+  brackets: Brackets? = none,
+  open_sides: List<Text> = [],  // The sides that were named before it with no brackets.
+}
 
 table Place      | walls: Str {
   outside        | ""
@@ -105,6 +111,8 @@ type Parser {
   clause: Int = 0,
   draft: Draft = Draft {},
   last_to_offer: Map<Text, Int> = Map(),  // For each option's code, the position of an entry.
+  open_sides: List<Text> = [],            // Those that a mark would have, here.
+  moving_sides: List<Text> = [],          // The clause's open sides that may be for a later dish.
 }
   claim are_from(@draft.entries, @menu)
   claim are_in_order(@draft.entries) and every entry in @draft.entries { entry.clause <= @clause }
@@ -195,7 +203,10 @@ fn Parser.read_token(edit self, token: Token) {
     }
     :open => @read_groups(span)
     :close => fail Question { span, text: "This \")\" has no \"(\" before it." }
-    :comma => @clause += 1
+    :comma => {
+      @clause += 1
+      @moving_sides.clear()
+    }
   }
 }
 
@@ -226,6 +237,7 @@ fn Parser.add_entry(edit self, take entry: Entry) {
     }
   }
 
+  @open_sides = @moving_sides
   @draft.entries.push(entry)
 }
 
@@ -248,15 +260,23 @@ fn Parser.is_option(self, code: Str, span: Span) -> Bool {
   entry = @offering(code) else return false
   slot = entry.dish.slot_for(option(code)) else panic("the dish allows the option")
   is_chosen = entry.all_marks().any(mark => mark.wish is :modifier(modifier) and slot.has(modifier))
-  if slot.standard is none and not is_chosen and @draft.entries.last()?.head == entry.head {
-    return true
+  is_current = @draft.entries.last()?.head == entry.head
+  if slot.standard is none and not is_chosen and is_current { return true }
+
+  // Where a side is written says which modifiers may be its own.
+  edits: List<Edit> = if not entry.dish.is_side(option(code)) {
+    [span.erase(), entry.head.append("sub {code}")]
+  } else if is_current {
+    [span.prepend("sub")]
+  } else {
+    [span.erase(), entry.head.append("sub {code} []")]
   }
 
   fail Question {
     span,
     text: "Is this the {slot.name} for {entry.the()}, or a dish of its own?",
     answers: [
-      Answer { label: "The {slot.name}", edits: [span.erase(), entry.head.append("sub {code}")] },
+      Answer { label: "The {slot.name}", edits },
       Answer { label: "A dish of its own", edits: [span.prepend("1")] },
     ],
   }
@@ -299,6 +319,7 @@ fn Parser.read_groups(edit self, open: Span) {
 
   at = @current() else fail Question { span: open, text: "A dish has to come before this \"(\"." }
   var groups = List<Group>()
+  open_outside = @open_sides
   loop {
     // The subgroups have just the allergies that have been read since the parenthesis.
     invariant @at <= @tokens.size and every name: Text {
@@ -309,7 +330,10 @@ fn Parser.read_groups(edit self, open: Span) {
     match token.kind {
       :close => break
       :comma => {}
-      :number(count) => groups.push(Group { count, count_span: token.span, span: token.span })
+      :number(count) => {
+        groups.push(Group { count, count_span: token.span, span: token.span })
+        @open_sides = open_outside
+      }
       else => {
         if groups.is_empty() {
           groups.push(Group { count: 1, count_span: none, span: token.span })
@@ -322,6 +346,7 @@ fn Parser.read_groups(edit self, open: Span) {
     }
   }
 
+  @open_sides = open_outside
   @draft.entries[at].groups.append(groups)
 }
 

@@ -73,3 +73,37 @@ test "what only an answer writes can't be typed" {
   expect interpret(tavern, line, is_answered: true) == interpret(tavern, "bgr mr sal [vin]")
   expect asked(line, tavern) == ["This sign isn't part of the shorthand."]
 }
+
+// Expects the replies to leave the same order as a line that needs none, with the same notes.
+fn expect_answered(line: Str, replies: [Str], clear: Str, menu: Menu = samples.tavern()) {
+  expect interpret(menu, answered(line, replies, menu), is_answered: true) == interpret(menu, clear)
+}
+
+test "an answer about one modifier doesn't decide about the next" {
+  inn = samples.inn()
+  expect_answered("stk ff sub sal ranch ++on nil", ["2", "2", "1"], "stk ff sal [++on nil]", inn)
+  expect_answered("stk ff sal [] +ch", ["3"], "stk +ch ff [+ch] sal []", inn)
+  expect_answered("stk pot btr ++on +ch", ["2", "1"], "stk +ch pot [btr ++on]", inn)
+  expect_answered("stk pot btr ++on +ch", ["1", "2"], "stk ++on pot [btr +ch]", inn)
+  expect_answered("2 bgr mr sal vin (1 -tom)", ["1"], "2 bgr mr sal [vin] (1 -tom)")
+  expect_answered("2 bgr mr sal vin (1 -tom)", ["2"], "2 bgr mr sal [vin] (1 sal [-tom])")
+}
+
+test "it lasts through the answers after it" {
+  expect_answered(
+    "2 bgr sal vin (2 -tom)",
+    ["2", "1", "mr", "wd"],
+    "2 bgr sal [vin -tom] (1 mr) (1 wd)",
+  )
+  expect_answered("bgr mr ff +ch +ch", ["2", "2", "1"], "bgr mr ff [++ch]")
+  expect answered("bgr mr sal -tom ff", ["2", "1", "1"], samples.tavern()) == "bgr mr ff"
+}
+
+test "a side that an answer names doesn't put the modifiers before it in doubt" {
+  inn = samples.inn()
+  expect_answered("stk +ch", ["ff"], "stk +ch ff", inn)
+  expect_answered("stk nil +ch sal -on", ["1"], "stk nil +ch sal [-on]", inn)
+  expect_answered("stk nil +ch club sal", ["1"], "stk nil +ch sal [], club", inn)
+  expect_answered("bgr mr -tom, sal", ["1", "vin"], "bgr mr -tom sal [vin]")
+  expect_answered("sal, bgr mr -tom", ["1", "2", "vin"], "bgr mr sal [vin -tom]")
+}

@@ -62,9 +62,27 @@ pub fn Dish.slot_for(self, modifier: Modifier) -> read Slot? {
 
 pub fn Dish.allows(self, modifier: Modifier) -> Bool { @slots.any(slot => slot.has(modifier)) }
 
+// What the modifier could be on this dish: the dish's own first, and then each side's. One that's
+// already for a side can only be that side's.
+pub fn Dish.readings(self, written: Modifier) -> List<Modifier> {
+  var readings = List<Modifier>()
+  for slot in @slots {
+    for setting in slot.settings {
+      modifier = setting.modifier
+      if modifier.reads_as(written) and (written.side is none or modifier.side == written.side) {
+        readings.push(modifier)
+      }
+    }
+  }
+
+  readings.sorted_by(reading => reading.side is not none)
+}
+
 // Whether plates come with the side, given the modifiers outside the parentheses and their own.
-pub fn Dish.serves(self, side: Str, shared: [Modifier], own: [Modifier]) -> Bool {
-  wanted = option(side)
+// None stands for the dish itself.
+pub fn Dish.serves(self, side: Text?, shared: [Modifier], own: [Modifier]) -> Bool {
+  code = side else return true
+  wanted = option(code)
   @slots.any(
     slot => slot.has(wanted)
       and if own.any(modifier => slot.has(modifier)) {

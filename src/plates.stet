@@ -39,8 +39,7 @@ pub fn setting_for(slot: Slot, shared: Wishes, own: Wishes) -> Setting? {
 }
 
 pub fn has_slot(dish: Dish, slot: Slot, shared: Wishes, own: Wishes) -> Bool {
-  side = slot.side else return true
-  dish.serves(side, shared.modifiers, own.modifiers)
+  dish.serves(slot.side, shared.modifiers, own.modifiers)
 }
 
 // How many plates no subgroup names. It's negative if the subgroups name too many.
