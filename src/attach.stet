@@ -1,5 +1,6 @@
-// Decides which dish each modifier belongs to. It belongs to the dish that it follows, if that dish
-// allows it, and otherwise to the only dish of its clause that does. Any other case is a question.
+// Decides which dish or side each modifier belongs to. It belongs to the dish that it follows, or
+// to a side that was named there with no brackets. If none of those allows it, it belongs to the
+// only dish or side of its clause that can take it. Any other case is a question.
 import ./draft { Brackets, Draft, Entry, Group, Mark, are_from }
 import ./meaning {
   belongs, can_take, has_one_taker_for_each_stray, is_loose, is_refused, is_stray, taker_count,
@@ -9,7 +10,7 @@ import ./menu { Dish, Menu, Modifier, Slot, are_allowed, are_distinct, is_offere
 import ./tokens
 import ./question { Answer, Edit, Question, Span }
 
-pub data Placed { modifier: Modifier, span: Span, brackets: Brackets? }
+pub data Placed { modifier: Modifier, span: Span, brackets: Brackets?, has_moved: Bool = false }
 
 // A side takes its brackets along, but an allergy in them stays where it is.
 fn Placed.erase(self) -> Edit {
@@ -26,8 +27,8 @@ pub fn modifiers_in(all_placed: [Placed]) -> List<Modifier> {
 // The modifiers of one of the draft's entries, with a list for each of its groups.
 pub data Placement { shared: List<Placed> = [], groups: List<List<Placed>> = [] }
 
-// There's a placement for each entry, and a note for each modifier that went to another dish.
-pub data Attached { placements: List<Placement>, notes: List<Text> = [] }
+// There's a placement for each entry, and a note for each modifier that had to move.
+pub data Attached { placements: List<Placement>, notes: List<Text> }
 
 type Objection =
   | no_dish
@@ -62,7 +63,7 @@ pub spec fn is_right(placement: Placement, entry: Entry, draft: Draft) -> Bool {
     }
 }
 
-spec fn may_move(stray: Stray) -> Bool { stray.objection is :no_dish | :not_allowed }
+fn Stray.may_move(self) -> Bool { @objection is :no_dish | :not_allowed }
 
 spec fn lists(strays: [Stray], modifier: Modifier, clause: Int) -> Bool {
   any stray in strays { stray.placed.modifier == modifier and stray.clause == clause }
@@ -150,6 +151,10 @@ fn modifier_of(mark: Mark) -> Placed? {
   Placed { modifier, span: mark.span, brackets: mark.brackets }
 }
 
+fn written_in(marks: [Mark]) -> List<Modifier> {
+  modifiers_in(marks.filter_map(mark => modifier_of(mark)))
+}
+
 pub fn modifiers(menu: Menu, draft: Draft) -> Attached {
   proved require are_from(draft.entries, menu)
 
@@ -161,28 +166,41 @@ pub fn modifiers(menu: Menu, draft: Draft) -> Attached {
   // A modifier that has to move is neither lost nor put on two dishes.
   claim if succeeds { has_one_taker_for_each_stray(draft) }
 
-  var (attached, strays) = keep_at_home(draft)
-  place_strays(menu, draft.entries, strays, edit attached)
+  var (placements, strays) = keep_at_home(draft)
+  place_strays(menu, draft.entries, strays, edit placements)
   for at, entry in draft.entries {
-    edit placement = attached.placements[at]
+    edit placement = placements[at]
     placement.groups =
       entry.groups.map(group => place_in_group(entry.dish, group, placement.shared))
     check_reach(entry, placement)
   }
 
-  attached
+  Attached { placements, notes: notes(draft.entries, placements) }
+}
+
+fn notes(entries: [Entry], placements: [Placement]) -> List<Text> {
+  var found = List<(Size, Text)>()
+  for at, entry in entries {
+    for placed in placements[at].shared + placements[at].groups.flatten() {
+      if not placed.has_moved { continue }
+      owner = entry.dish.the_owner(placed.modifier, entry.quantity)
+      found.push((placed.span.start, "\"{placed.modifier.written()}\" went to {owner}."))
+    }
+  }
+
+  found.sorted().map(((_, note)) => copy note)
 }
 
 // Gives each dish the modifiers after it that it can take, and returns the others.
-fn keep_at_home(draft: Draft) -> (Attached, List<Stray>) {
+fn keep_at_home(draft: Draft) -> (List<Placement>, List<Stray>) {
   proved require every entry in draft.entries { are_distinct(entry.dish.slots) }
-  claim result.0.placements.size == draft.entries.size
-  claim every at, entry in draft.entries { suit(result.0.placements[at].shared, entry.dish) }
-  claim if result.1.all(stray => may_move(stray)) {
-    every at, entry in draft.entries { has_own(result.0.placements[at].shared, entry) }
+  claim result.0.size == draft.entries.size
+  claim every at, entry in draft.entries { suit(result.0[at].shared, entry.dish) }
+  claim if result.1.all(stray => stray.may_move()) {
+    every at, entry in draft.entries { has_own(result.0[at].shared, entry) }
   }
 
-  claim if result.1.all(stray => may_move(stray)) {
+  claim if result.1.all(stray => stray.may_move()) {
     every modifier: Modifier {
       every clause: Int {
         lists(result.1, modifier, clause) == is_stray(modifier, clause, draft)
@@ -190,7 +208,7 @@ fn keep_at_home(draft: Draft) -> (Attached, List<Stray>) {
     }
   }
 
-  var attached = Attached { placements: [] }, strays = List<Stray>()
+  var placements = List<Placement>(), strays = List<Stray>()
   for at, mark in draft.loose {
     invariant every modifier: Modifier {
       every clause: Int {
@@ -203,7 +221,7 @@ fn keep_at_home(draft: Draft) -> (Attached, List<Stray>) {
   }
 
   for at, entry in draft.entries {
-    invariant if strays.all(stray => may_move(stray)) {
+    invariant if strays.all(stray => stray.may_move()) {
       every modifier: Modifier {
         every clause: Int {
           lists(strays, modifier, clause)
@@ -214,18 +232,18 @@ fn keep_at_home(draft: Draft) -> (Attached, List<Stray>) {
     }
 
     (shared, refused) = sort_marks(entry, at)
-    attached.placements.push(Placement { shared })
+    placements.push(Placement { shared })
     strays.append(refused)
   }
 
-  (attached, strays)
+  (placements, strays)
 }
 
 fn sort_marks(entry: Entry, at: Int) -> (List<Placed>, List<Stray>) {
   proved require are_distinct(entry.dish.slots)
   claim suit(result.0, entry.dish)
-  claim if result.1.all(stray => may_move(stray)) { has_own(result.0, entry) }
-  claim if result.1.all(stray => may_move(stray)) {
+  claim if result.1.all(stray => stray.may_move()) { has_own(result.0, entry) }
+  claim if result.1.all(stray => stray.may_move()) {
     every modifier: Modifier {
       every clause: Int {
         lists(result.1, modifier, clause)
@@ -252,25 +270,25 @@ fn sort_marks(entry: Entry, at: Int) -> (List<Placed>, List<Stray>) {
 }
 
 // Strays wait until every dish has its own modifiers, so that they never displace one.
-fn place_strays(menu: Menu, entries: [Entry], strays: [Stray], edit attached: Attached) {
-  proved require attached.placements.size == entries.size
+fn place_strays(menu: Menu, entries: [Entry], strays: [Stray], edit placements: List<Placement>) {
+  proved require placements.size == entries.size
   proved require every at, entry in entries {
-    are_distinct(entry.dish.slots) and suit(attached.placements[at].shared, entry.dish)
+    are_distinct(entry.dish.slots) and suit(placements[at].shared, entry.dish)
   }
 
-  claim attached.placements.size == entries.size
-  claim every at, entry in entries { suit(attached.placements[at].shared, entry.dish) }
+  claim placements.size == entries.size
+  claim every at, entry in entries { suit(placements[at].shared, entry.dish) }
   claim if succeeds {
     every stray in strays {
-      may_move(stray) and taker_count(stray.placed.modifier, stray.clause, entries) == 1
+      stray.may_move() and taker_count(stray.placed.modifier, stray.clause, entries) == 1
     }
   }
 
   claim if succeeds {
     every at, entry in entries {
       every modifier: Modifier {
-        holds(attached.placements[at].shared, modifier)
-          == (holds((old attached).placements[at].shared, modifier)
+        holds(placements[at].shared, modifier)
+          == (holds((old placements)[at].shared, modifier)
             or (lists(strays, modifier, entry.clause) and can_take(entry.dish, modifier)))
       }
     }
@@ -286,67 +304,74 @@ fn place_strays(menu: Menu, entries: [Entry], strays: [Stray], edit attached: At
   for done, stray in in_order {
     invariant every at, entry in entries {
       every modifier: Modifier {
-        holds(attached.placements[at].shared, modifier)
-          == (holds((old attached).placements[at].shared, modifier)
+        holds(placements[at].shared, modifier)
+          == (holds((old placements)[at].shared, modifier)
             or (lists(in_order[..done], modifier, entry.clause) and can_take(entry.dish, modifier)))
       }
     }
 
-    at = sole_taker(stray, entries, attached.placements)
-      else fail stray_question(menu, stray, entries, attached.placements)
-    attached.placements[at].shared.push(stray.placed)
-
-    // The note about a side is enough for what's in its brackets.
-    if stray.placed.modifier.side is none {
-      attached.notes.push("\"{stray.placed.modifier.written()}\" went to {entries[at].the()}.")
-    }
+    (at, placed) = sole_taker(stray, strays, entries, placements)
+      else fail stray_question(menu, stray, strays, entries, placements)
+    placements[at].shared.push(placed)
   }
 }
 
-fn sole_taker(stray: Stray, entries: [Entry], placements: [Placement]) -> Int? {
+// The readings of a stray that the entry's dish, or a side that it has outside parentheses, can
+// take.
+fn takers(entry: Entry, written: Modifier, strays: [Stray]) -> List<Modifier> {
+  entry.dish.readings(written).filter(reading => {
+    takes(entry.dish, reading)
+      and (reading.side is none or entry.dish.serves(reading.side, in_reach(entry, strays), []))
+  })
+}
+
+// The modifiers that may name the entry's sides, since a side can be a stray too.
+fn in_reach(entry: Entry, strays: [Stray]) -> List<Modifier> {
+  moving = strays.filter(stray => stray.clause == entry.clause and stray.may_move())
+  written_in(entry.marks) + moving.map(stray => stray.placed.modifier)
+}
+
+fn sole_taker(
+  stray: Stray,
+  strays: [Stray],
+  entries: [Entry],
+  placements: [Placement],
+) -> (Int, Placed)? {
   proved require placements.size == entries.size
   proved require every entry in entries { are_distinct(entry.dish.slots) }
-  claim if result is some(at) {
-    may_move(stray)
-      and 0 <= at < entries.size
-      and taker_count(stray.placed.modifier, stray.clause, entries) == 1
-  }
 
-  claim if result is some(at) {
-    every other, entry in entries {
-      (other == at)
-        == (entry.clause == stray.clause and can_take(entry.dish, stray.placed.modifier))
-    }
-  }
-
-  claim if result is some(at) and suit(placements[at].shared, entries[at].dish) {
-    suit(placements[at].shared + [stray.placed], entries[at].dish)
-  }
-
-  if stray.objection is not (:no_dish | :not_allowed) { return none }
-  modifier = stray.placed.modifier
-  var takers = List<Int>()
+  if not stray.may_move() { return none }
+  written = stray.placed.modifier
+  var found = List<(Int, Modifier)>()
   for at, entry in entries {
-    if entry.clause == stray.clause and objection(entry.dish, modifier) is none { takers.push(at) }
+    if entry.clause != stray.clause { continue }
+    for reading in takers(entry, written, strays) { found.push((at, reading)) }
   }
 
-  [at] = takers else return none
-  if objection(entries[at].dish, modifier, placements[at].shared) is none { at } else { none }
+  [(at, modifier)] = found else return none
+  if objection(entries[at].dish, modifier, placements[at].shared) is not none { return none }
+
+  // The note about a side is enough for what's in its brackets.
+  (at, Placed { ..stray.placed, modifier, has_moved: written.side is none })
 }
 
-// A modifier in parentheses never moves to another dish, since the count wouldn't go with it.
+// A modifier in parentheses moves only to its own plates' side, since the count wouldn't go with it
+// to another dish.
 fn place_in_group(dish: Dish, group: Group, shared: [Placed]) -> List<Placed> {
   proved require are_distinct(dish.slots)
   claim if succeeds { suit(result, dish) and has_just(result, group.marks) }
 
   var own = List<Placed>()
   outside = modifiers_in(shared)
-  inside = modifiers_in(group.marks.filter_map(mark => modifier_of(mark)))
+  inside = written_in(group.marks)
   for mark in group.marks {
     written = modifier_of(mark) else continue
     served =
       dish.readings(written.modifier).filter(reading => dish.serves(reading.side, outside, inside))
-    (placed, doubt) = settle(dish, written, near(served, written.modifier, mark), own, shared)
+    in_place = near(served, written.modifier, mark)
+    has_moved = in_place.is_empty()
+    readings = if has_moved { served } else { in_place }
+    (placed, doubt) = settle(dish, Placed { ..written, has_moved }, readings, own, shared)
     if doubt is some(reason) {
       fail question_for(placed, reason, dish, group.count, moves: [])
     }
@@ -386,36 +411,60 @@ fn no_plate_left(placed: Placed, reason: Str) -> Question {
   }
 }
 
-fn stray_question(menu: Menu, stray: Stray, entries: [Entry], placements: [Placement]) -> Question {
-  Placed { modifier, span, brackets } = stray.placed
+fn stray_question(
+  menu: Menu,
+  stray: Stray,
+  strays: [Stray],
+  entries: [Entry],
+  placements: [Placement],
+) -> Question {
+  modifier = stray.placed.modifier
   var moves = List<Answer>()
   for at, entry in entries {
-    if modifier.side is not none { break }
-    if at == stray.home or not takes(entry.dish, modifier) { continue }
-
-    // A side with no brackets stays open to a dish that it came before.
-    stays_open = brackets is none and span.start < entry.head.start
-    inside: List<Text>? = if stays_open { none } else { brackets?.modifiers else [] }
-    var move = Answer {
-      label: "It's for {entry.the()} (dish {at + 1})",
-      edits: [
-        stray.placed.erase(),
-        entry.head.append(spell_for(menu, entry.dish, modifier, inside)),
-      ],
+    shared = placements[at].shared
+    if modifier.side is none {
+      for reading in takers(entry, modifier, strays) {
+        if at == stray.home and reading == modifier { continue }
+        if move_to(menu, stray.placed, reading, at, entry, shared) is some(move) {
+          moves.push(move)
+        }
+      }
+    } else if stray.may_move() and entry.clause == stray.clause and entry.dish.allows(modifier) {
+      // It's in the brackets of a side that has moved here, and is for that side alone.
+      reason = objection(entry.dish, modifier, shared) else continue
+      return question_for(stray.placed, reason, entry.dish, entry.quantity, moves: [])
     }
-
-    if objection(entry.dish, modifier, placements[at].shared) is some(:clashes(other)) {
-      if other.modifier == modifier { continue }
-      move.label.add(", in place of \"{other.modifier.written()}\"")
-      move.edits.push(other.erase())
-    }
-
-    moves.push(move)
   }
 
   // With no home, the question doesn't name a dish.
   home = entries[stray.home else 0]
   question_for(stray.placed, stray.objection, home.dish, home.quantity, moves)
+}
+
+// The answer that gives a stray to the entry at this position, unless that has it already.
+fn move_to(
+  menu: Menu,
+  placed: Placed,
+  reading: Modifier,
+  at: Int,
+  entry: Entry,
+  shared: [Placed],
+) -> Answer? {
+  // A side with no brackets stays open to a dish that it came before.
+  stays_open = placed.brackets is none and placed.span.start < entry.head.start
+  inside: List<Text>? = if stays_open { none } else { placed.brackets?.modifiers else [] }
+  var move = Answer {
+    label: "It's for {entry.dish.side_with(reading.side, entry.the())} (dish {at + 1})",
+    edits: [placed.erase(), entry.head.append(spell_for(menu, entry.dish, reading, inside))],
+  }
+
+  if objection(entry.dish, reading, shared) is some(:clashes(other)) {
+    if other.modifier == reading { return none }
+    move.label.add(", in place of \"{other.modifier.written()}\"")
+    move.edits.push(other.erase())
+  }
+
+  move
 }
 
 fn whose(placed: Placed, readings: [Modifier], dish: Dish, count: Int) -> Question {

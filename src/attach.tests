@@ -140,3 +140,37 @@ test "any other modifier is the dish's" {
   expect at_tavern("2 bgr (1 ff) (1 +ch)") == "bgr (ff) (+ch)"
   expect at_tavern("bgr sal bgr -tom sal") == "bgr sal / bgr -tom sal"
 }
+
+test "when a modifier has to move, sides count as dishes, standard ones included" {
+  expect at_tavern("2 bgr +gravy") == "bgr ff:+gravy / \"+gravy\" went to the fries."
+  expect at_tavern("bgr ranch sal") == "bgr sal sal:ranch / \"ranch\" went to the salad."
+  expect at_tavern("ranch bgr cola sal")
+    == "bgr sal:ranch sal / cola / \"ranch\" went to the salad. / \"sal\" went to the burger."
+  expect at_tavern("bgr bgr sal [] +gravy")
+    == "bgr ff:+gravy / bgr sal / \"+gravy\" went to the fries."
+  expect at_tavern("bgr sal [] cola -tom")
+    .ends_with("? | bgr <-tom> sal [] cola | bgr <-tom for sal> sal [] cola | bgr sal [] cola")
+  expect at_tavern("bgr, +gravy").ends_with("? | bgr <+gravy for ff>, | bgr,")
+  expect at_tavern("bgr sal [vin] ranch")
+    .ends_with("? | bgr <ranch for sal> sal [] | bgr sal [vin]")
+}
+
+test "it doesn't reach a side that's been replaced, or that only a subgroup has" {
+  expect at_tavern("bgr sal +gravy").ends_with("? | bgr sal")
+  expect at_tavern("bgr cola +gravy sal").ends_with("? | bgr cola sal")
+  expect at_tavern("2 bgr ranch (1 sal)").ends_with("? | 2 bgr (1 sal)")
+  expect at_tavern("bgr (sal) ranch").ends_with("? | bgr (sal)")
+  expect at_tavern("2 bgr +gravy (2 sal)").starts_with("[+gravy] No plate is left for this")
+}
+
+test "one in parentheses moves only to its own plates' side" {
+  expect at_tavern("2 bgr (1 ranch) sal [] -crou")
+    == "bgr sal sal:-crou (sal:ranch) / \"ranch\" went to the salad. / \"-crou\" went to the salad."
+  expect at_tavern("2 bgr (1 +gravy sal)").ends_with("? | 2 bgr (1 sal)")
+  expect at_tavern("bgr 2 cola (1 +gravy)").ends_with("? | bgr 2 cola (1)")
+}
+
+test "what's wrong in the brackets of a side that has moved is said of that side" {
+  expect at_tavern("bgr cola sal [vin ranch]")
+    .starts_with("[ranch] There's already \"vin\" on the salad.")
+}

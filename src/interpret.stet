@@ -160,13 +160,7 @@ fn choice_question(menu: Menu, dish: Dish, slot: Slot, span: Span, who: Str) -> 
     code: setting.modifier.code,
   })
 
-  side = if slot.side is some(code) and dish.side(code) is some(named) {
-    "the {named.name} with "
-  } else {
-    ""
-  }
-
-  Question { span, text: "Which {slot.name} for {side}{who}?", answers }
+  Question { span, text: "Which {slot.name} for {dish.side_with(slot.side, who)}?", answers }
 }
 
 // No option's code starts with a digit, so this one is always free.

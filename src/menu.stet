@@ -114,6 +114,15 @@ pub fn Dish.the_owner(self, modifier: Modifier, count: Int) -> Text {
   }
 }
 
+// Returns "the salad with the burger", or with no side just the plates.
+pub fn Dish.side_with(self, side: Text?, plates: Str) -> Text {
+  if side is some(code) and @side(code) is some(named) {
+    "the {named.name} with {plates}"
+  } else {
+    plates
+  }
+}
+
 pub spec fn offers(slot: Slot, modifier: Modifier) -> Bool {
   any setting in slot.settings { setting.modifier == modifier }
 }
