@@ -1,7 +1,7 @@
 // Decides which dish or side each modifier belongs to. It belongs to the dish that it follows, or
 // to a side that was named there with no brackets. If none of those allows it, it belongs to the
 // only dish or side of its clause that can take it. Any other case is a question.
-import ./draft { Brackets, Draft, Entry, Group, Mark, are_from }
+import ./draft { Brackets, Draft, Entry, Group, Mark, are_from, written_in }
 import ./meaning {
   belongs, can_take, has_one_taker_for_each_stray, is_loose, is_refused, is_stray, taker_count,
   writes,
@@ -149,10 +149,6 @@ fn settle(
 fn modifier_of(mark: Mark) -> Placed? {
   :modifier(modifier) = mark.wish else return none
   Placed { modifier, span: mark.span, brackets: mark.brackets }
-}
-
-fn written_in(marks: [Mark]) -> List<Modifier> {
-  modifiers_in(marks.filter_map(mark => modifier_of(mark)))
 }
 
 pub fn modifiers(menu: Menu, draft: Draft) -> Attached {

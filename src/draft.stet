@@ -25,6 +25,10 @@ pub data Mark {
   open_sides: List<Text> = [],  // The sides that were named before it with no brackets.
 }
 
+pub fn written_in(marks: [Mark]) -> List<Modifier> {
+  marks.filter_map(mark => if mark.wish is :modifier(modifier) { copy modifier } else { none })
+}
+
 table Place      | walls: Str {
   outside        | ""
   in_parentheses | "parentheses"
@@ -111,8 +115,9 @@ type Parser {
   clause: Int = 0,
   draft: Draft = Draft {},
   last_to_offer: Map<Text, Int> = Map(),  // For each option's code, the position of an entry.
-  open_sides: List<Text> = [],            // Those that a mark would have, here.
-  moving_sides: List<Text> = [],          // The clause's open sides that may be for a later dish.
+  side_options: Set<Text> = Set(),  // The codes that a side of one of the entries might offer.
+  open_sides: List<Text> = [],  // Those that a mark would have, here.
+  moving_sides: List<Text> = [],  // The clause's open sides that may be for a later dish.
 }
   claim are_from(@draft.entries, @menu)
   claim are_in_order(@draft.entries) and every entry in @draft.entries { entry.clause <= @clause }
@@ -231,8 +236,11 @@ fn Parser.add_entry(edit self, take entry: Entry) {
 
   for slot in entry.dish.slots {
     for setting in slot.settings {
-      if setting.modifier.action is :choose and slot.side is none {
+      if setting.modifier.action is not :choose { continue }
+      if slot.side is none {
         @last_to_offer[setting.modifier.code] = @draft.entries.size
+      } else {
+        @side_options.add(setting.modifier.code)
       }
     }
   }
@@ -248,23 +256,41 @@ fn lone_number(span: Span) -> Question {
   }
 }
 
-// The last dish that offers this option, if it's in the current clause.
-fn Parser.offering(self, code: Str) -> read Entry? {
-  at = try @last_to_offer.get(code)
-  if @draft.entries[at].clause == @clause { @draft.entries[at] } else { none }
+// The position of the last dish in the current clause that offers this option, or else of the last
+// one whose side does, and the option as it's offered there.
+fn Parser.offering(self, code: Str) -> (Int, Modifier)? {
+  if @last_to_offer.get(code) is some(at) and @draft.entries[at].clause == @clause {
+    return (at, option(code))
+  }
+
+  if not @side_options.has(code) { return none }
+  for at, entry in reverse @draft.entries {
+    // Once the code has been a dish, it's clear that it isn't for the sides before that.
+    if entry.clause != @clause or entry.dish.code == code { break }
+    named = written_in(entry.marks) + @moving_sides.map(side => option(side))
+    for reading in entry.dish.readings(option(code)) {
+      if entry.dish.serves(reading.side, named, []) { return (at, reading) }
+    }
+  }
+
+  none
 }
 
 // Decides about a bare code that names a dish, and may also be an option, as fries are.
 fn Parser.is_option(self, code: Str, span: Span) -> Bool {
   if @is_before_brackets(@at - 1) { return @menu.knows(option(code)) }
-  entry = @offering(code) else return false
-  slot = entry.dish.slot_for(option(code)) else panic("the dish allows the option")
-  is_chosen = entry.all_marks().any(mark => mark.wish is :modifier(modifier) and slot.has(modifier))
-  is_current = @draft.entries.last()?.head == entry.head
+  (at, offered) = @offering(code) else return false
+  entry = @draft.entries[at]
+  slot = entry.dish.slot_for(offered) else panic("the dish allows the option")
+  is_chosen = written_in(entry.all_marks())
+    .any(written => slot.has(Modifier { ..written, side: written.side else slot.side }))
+  is_current = at == @draft.entries.size - 1
   if slot.standard is none and not is_chosen and is_current { return true }
 
   // Where a side is written says which modifiers may be its own.
-  edits: List<Edit> = if not entry.dish.is_side(option(code)) {
+  edits: List<Edit> = if offered.side is not none {
+    [span.erase(), entry.head.append(tokens.spell_settled(offered))]
+  } else if not entry.dish.is_side(offered) {
     [span.erase(), entry.head.append("sub {code}")]
   } else if is_current {
     [span.prepend("sub")]
@@ -272,9 +298,10 @@ fn Parser.is_option(self, code: Str, span: Span) -> Bool {
     [span.erase(), entry.head.append("sub {code} []")]
   }
 
+  owner = entry.dish.side_with(slot.side, entry.the())
   fail Question {
     span,
-    text: "Is this the {slot.name} for {entry.the()}, or a dish of its own?",
+    text: "Is this the {slot.name} for {owner}, or a dish of its own?",
     answers: [
       Answer { label: "The {slot.name}", edits },
       Answer { label: "A dish of its own", edits: [span.prepend("1")] },

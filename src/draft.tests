@@ -113,3 +113,21 @@ test "a modifier that the side doesn't allow is questioned, and an unknown side 
   expect outline("bgr sal [rnch]", tavern).ends_with("? | bgr sal [ranch] | bgr sal []")
   expect outline("bgr ff sub sla [+ch]", tavern).ends_with("? | bgr ff sal [+ch]")
 }
+
+test "a code before brackets is never a dish" {
+  inn = samples.inn()
+  expect outline("stk sal [ranch]", inn) == "1 stk sal ranch"
+  expect outline(each("sal [ranch]", "stk, 2 sal [ranch]"), inn).starts_with("[")
+}
+
+test "a code that's both a dish and a side's option is treated like one that's a dish's" {
+  inn = samples.inn()
+  expect outline("stk pot chili", inn) == "1 stk pot chili"
+  expect outline("stk pot [btr] chili", inn)
+    == "[chili] Is this the topping for the potato with the steak, or a dish of its own?"
+      + " | stk <chili for pot> pot [btr] | stk pot [btr] 1 chili"
+  expect outline(each("stk pot club chili", "pot stk btr chili"), inn)
+    .starts_with("[chili] Is this")
+  expect outline("club chili", inn) == "1 club / 1 chili"
+  expect outline("stk pot, chili", inn) == "1 stk pot / 1 chili"
+}
