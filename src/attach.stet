@@ -111,15 +111,22 @@ fn objection(
 
 pub fn takes(dish: Dish, modifier: Modifier) -> Bool { objection(dish, modifier) is none }
 
-// How an answer writes the modifier, so that it goes to its owner wherever on the dish it's put.
-// If it names a side, the brackets keep the dish's modifiers from seeming to be that side's.
-pub fn spell_for(menu: Menu, dish: Dish, modifier: Modifier, brackets: List<Text>?) -> Text {
+// How an answer writes the modifier, so that it goes to its owner. If it names a side, the brackets
+// keep the modifiers after it from seeming to be that side's.
+pub fn spell_for(
+  menu: Menu,
+  dish: Dish,
+  modifier: Modifier,
+  brackets: List<Text>? = [],
+  may_follow_open_side: Bool = true,
+) -> Text {
   if dish.is_side(modifier) and brackets is some(inside) {
     "{menu.spell(modifier)} [{inside.join(" ")}]"
-  } else if modifier.side is none and dish.readings(modifier).size == 1 {
-    menu.spell(modifier)
-  } else {
+  } else if modifier.side is not none
+      or (may_follow_open_side and dish.readings(modifier).size > 1) {
     tokens.spell_settled(modifier)
+  } else {
+    menu.spell(modifier)
   }
 }
 
@@ -449,9 +456,10 @@ fn move_to(
   // A side with no brackets stays open to a dish that it came before.
   stays_open = placed.brackets is none and placed.span.start < entry.head.start
   inside: List<Text>? = if stays_open { none } else { placed.brackets?.modifiers else [] }
+  written = spell_for(menu, entry.dish, reading, inside, entry.follows_open_side)
   var move = Answer {
     label: "It's for {entry.dish.side_with(reading.side, entry.the())} (dish {at + 1})",
-    edits: [placed.erase(), entry.head.append(spell_for(menu, entry.dish, reading, inside))],
+    edits: [placed.erase(), entry.head.append(written)],
   }
 
   if objection(entry.dish, reading, shared) is some(:clashes(other)) {

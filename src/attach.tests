@@ -149,7 +149,8 @@ test "when a modifier has to move, sides count as dishes, standard ones included
   expect at_tavern("bgr bgr sal [] +gravy")
     == "bgr ff:+gravy / bgr sal / \"+gravy\" went to the fries."
   expect at_tavern("bgr sal [] cola -tom")
-    .ends_with("? | bgr <-tom> sal [] cola | bgr <-tom for sal> sal [] cola | bgr sal [] cola")
+    .ends_with("? | bgr -tom sal [] cola | bgr <-tom for sal> sal [] cola | bgr sal [] cola")
+  expect at_tavern("sal bgr cola -tom").contains("? | sal bgr <-tom> cola |")
   expect at_tavern("bgr, +gravy").ends_with("? | bgr <+gravy for ff>, | bgr,")
   expect at_tavern("bgr sal [vin] ranch")
     .ends_with("? | bgr <ranch for sal> sal [] | bgr sal [vin]")

@@ -46,6 +46,7 @@ pub data Entry {
   clause: Int,
   marks: List<Mark> = [],
   groups: List<Group> = [],
+  follows_open_side: Bool,  // A side with no brackets comes before it, and may be its own.
 }
 
 pub fn Entry.the(self) -> Text { @dish.the(@quantity) }
@@ -189,7 +190,7 @@ fn Parser.read_token(edit self, token: Token) {
   match token.kind {
     :number(quantity) => @read_counted_dish(quantity, span)
     :word(code) if @menu.dish(code) is some(dish) and not @is_option(code, span) => {
-      @add_entry(Entry { dish, quantity: 1, head: span, clause: @clause })
+      @add_entry(dish, 1, span)
     }
     :word(_) | :modifier(_) | :settled(_) | :allergy(_, _) | :open_bracket | :close_bracket => {
       marks = @read_marks(token, :outside)
@@ -227,14 +228,14 @@ fn Parser.read_counted_dish(edit self, quantity: Count, span: Span) {
     fail Question { span: code_span, text: "The menu has no such dish.", answers }
   }
 
-  @add_entry(Entry { dish, quantity, head: span.through(code_span), clause: @clause })
+  @add_entry(dish, quantity, span.through(code_span))
 }
 
-fn Parser.add_entry(edit self, take entry: Entry) {
-  proved require @menu.dishes.has(entry.dish) and entry.clause == @clause
-  claim @draft.entries == old @draft.entries + [entry] and @draft.loose == old @draft.loose
+fn Parser.add_entry(edit self, take dish: Dish, quantity: Count, head: Span) {
+  proved require @menu.dishes.has(dish)
+  claim every name: Text { has_allergy(@draft, name) == has_allergy(old @draft, name) }
 
-  for slot in entry.dish.slots {
+  for slot in dish.slots {
     for setting in slot.settings {
       if setting.modifier.action is not :choose { continue }
       if slot.side is none {
@@ -246,7 +247,8 @@ fn Parser.add_entry(edit self, take entry: Entry) {
   }
 
   @open_sides = @moving_sides
-  @draft.entries.push(entry)
+  follows_open_side = not @open_sides.is_empty()
+  @draft.entries.push(Entry { dish, quantity, head, clause: @clause, follows_open_side })
 }
 
 fn lone_number(span: Span) -> Question {

@@ -156,7 +156,7 @@ fn unfilled(item: Item, own: Wishes) -> List<Slot> {
 fn choice_question(menu: Menu, dish: Dish, slot: Slot, span: Span, who: Str) -> Question {
   answers = slot.settings.map(setting => Answer {
     label: setting.name,
-    edits: [span.append(attach.spell_for(menu, dish, setting.modifier, brackets: []))],
+    edits: [span.append(attach.spell_for(menu, dish, setting.modifier))],
     code: setting.modifier.code,
   })
 
