@@ -44,6 +44,12 @@ read as = with
 ranch = ranch
 vin = vinaigrette
 
+# This makes the option "sal" of the choice "side" a side, with parts of its own.
+[option side sal]
+comes with = tom on crou
+may add = chk avo
+choose = dressing (vin)
+
 [allergies]
 nut = nuts
 pnut = peanuts

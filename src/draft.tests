@@ -36,7 +36,7 @@ test "the table, and marks that come before any dish" {
 
 test "a code that's both a dish and an option is questioned, unless its place decides" {
   expect outline("bgr mr sal")
-    == "[sal] Is this the side for the burger, or a dish of its own? | bgr sub sal mr | bgr mr 1 sal"
+    == "[sal] Is this the side for the burger, or a dish of its own? | bgr mr sub sal | bgr mr 1 sal"
   expect outline(each("bgr mr, ff", "bgr mr 1 ff")) == "1 bgr mr / 1 ff"
   expect outline("cola ff") == "1 cola / 1 ff"
   expect outline("stk mr ff") == "1 stk mr ff"

@@ -44,7 +44,7 @@ test "every missing choice is asked for, and no other" {
 
 test "an answer reaches just the plates that were asked about" {
   expect answered("3 bgr (1 +ch)", ["wd", "mr"]) == "3 bgr mr (1 +ch wd)"
-  expect answered("stk", ["r", "sal"]) == "stk sub sal r"
+  expect answered("stk", ["r", "sal"]) == "stk sub sal [] r"
 }
 
 test "plates that differ are asked about one at a time, and keep their modifiers" {

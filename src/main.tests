@@ -114,6 +114,7 @@ test "the spec's order gives tickets, a sentence and a normalized line" with sce
         B  1 x BURGER
              medium rare
              SUB salad for fries (from Pantry)
+             salad: vinaigrette
              NO onion
              ADD cheese
 
@@ -123,6 +124,7 @@ test "the spec's order gives tickets, a sentence and a normalized line" with sce
 
         == PANTRY ======================
         B  1 x SALAD
+             salad: vinaigrette
              for burger (Grill)
 
         Read back: Three burgers medium rare with no onion, one of them with cheese and salad instead of fries.

@@ -15,8 +15,10 @@ test "a dish has its choices and then its ingredients" {
   expect dish.slots.map(slot => slot.standard?.modifier.written() else "?")
     == ["+parm", "+crou", "-chk", "-avo"]
   expect dish.slots[2].settings.map(setting => setting.station) == ["Pantry", "Grill", "Grill"]
-  expect samples.dish("bgr").slots[..3].map(slot => slot.standard?.name else "?")
-    == ["?", "fries", "lettuce"]
+  expect samples.dish("bgr").slots[..9].map(slot => slot.standard?.name else "?") == [
+    "?", "fries", "vinaigrette", "tomato", "onion", "croutons", "grilled chicken", "avocado",
+    "lettuce",
+  ]
 }
 
 test "the plural is optional, and a dish may come before its ingredients" {

@@ -10,9 +10,10 @@ table Temperature | code: Str | words: Str {
   well_done       | "wd"      | "well done"
 }
 
-table Side | code: Str | station: Str | on_grill: Str {
-  fries    | "sub ff"  | "FRYER"      | "fries (from Fryer)"
-  salad    | "sub sal" | "PANTRY"     | "SUB salad for fries (from Pantry)"
+// The brackets say that the onion after a salad is the burger's.
+table Side | code: Str    | station: Str | on_grill: Str                       | rows: Str {
+  fries    | "sub ff"     | "FRYER"      | "fries (from Fryer)"                | ""
+  salad    | "sub sal []" | "PANTRY"     | "SUB salad for fries (from Pantry)" | "/salad: vinaigrette"
 }
 
 table Amount | sign: Str | onion: Str    | cheese: Str {
@@ -79,14 +80,14 @@ fn expected_entries(burgers: [Burger]) -> List<Text> {
     kiwi = if burger.kiwi { "/*** ALLERGY: KIWI ***" } else { "" }
     nuts = if burger.nuts { "/*** ALLERGY: NUTS ***" } else { "" }
     details = [
-      burger.temperature.words,
-      burger.side.on_grill,
+      copy burger.temperature.words,
+      "{burger.side.on_grill}{burger.side.rows}",
       burger.onion.onion,
       burger.cheese.cheese,
     ].filter(detail => not detail.is_empty())
     entries.push("GRILL {count} x BURGER{kiwi}{nuts}/{details.join("/")}")
     entries.push(
-      "{burger.side.station} {count} x {burger.side.name.upper_ascii()}{kiwi}{nuts}/for burger (Grill)"
+      "{burger.side.station} {count} x {burger.side.name.upper_ascii()}{kiwi}{nuts}{burger.side.rows}/for burger (Grill)"
     )
   }
 

@@ -31,6 +31,7 @@ test "each station gets its part of a plate, with the plate's allergies" {
          *** ALLERGY: NUTS ***
          well done
          SUB salad for fries (from Pantry)
+         salad: vinaigrette
          ADD cheese
 
     == FRYER =======================
@@ -41,6 +42,7 @@ test "each station gets its part of a plate, with the plate's allergies" {
     B  1 x SALAD
          *** ALLERGY: EGG ***
          *** ALLERGY: NUTS ***
+         salad: vinaigrette
          for burger (Grill)
 
     """
