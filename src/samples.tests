@@ -148,6 +148,8 @@ const inn_file = """
   ch = cheese
   bac = bacon @ Fryer
   chk = chicken @ Grill
+  [allergies]
+  nut = nuts
   [choice side]
   read as = with
   ff = fries @ Fryer

@@ -18,7 +18,43 @@ fn diner() -> Restaurant {
     dishes: ["bgr", "3 bgr", "2 stk", "club", "2 cae", "sal", "ff", "cola", "2 brg"],
     marks: [
       "mr", "wd", "rye", "sub sal", "sub ff", "ff", "-on", "+on", "++on", "+ch", "-ch", "-tom",
-      "-bac", "+chk", "!nut", "!kiwi", "!\"sea bass\"", "on", "xyz",
+      "-bac", "+chk", "!nut", "!kiwi", "!\"sea bass\"", "on", "xyz", "ranch", "-crou",
+      "sal [ranch !nut]",
+    ],
+  }
+}
+
+fn inn() -> Restaurant {
+  Restaurant {
+    menu: samples.inn(),
+    dishes: ["stk", "3 stk", "2 stk", "club", "2 club", "chili", "sal", "2 sal"],
+    marks: [
+      "ff",
+      "pot",
+      "nil",
+      "soup",
+      "sub sal",
+      "sal",
+      "ranch",
+      "vin",
+      "chili",
+      "btr",
+      "+ch",
+      "-ch",
+      "++ch",
+      "+on",
+      "-on",
+      "++on",
+      "+bac",
+      "-bac",
+      "+chk",
+      "ff []",
+      "ff [+ch]",
+      "pot [chili, !kiwi -on]",
+      "sal [nil !nut]",
+      "sal [+on]",
+      "!nut",
+      "xyz",
     ],
   }
 }
@@ -34,7 +70,7 @@ fn bistro() -> Restaurant {
   }
 }
 
-const signs: List<Text> = ["(", ")", "2", "#4", "#5", "-", "!", "é"]
+const signs: List<Text> = ["(", ")", "[", "]", "2", "#4", "#5", "-", "!", "é"]
 
 type Piece = dish(u8) | mark(u8) | group(count: u8, u8, u8) | comma
 
@@ -79,7 +115,12 @@ fn check(menu: Menu, typed: Str, seed: u64) {
   }))
 
   for _ in 0..20 * typed.size + 1 {
-    understood = interpret.interpret(menu, line, cutoffs) catch unclear {
+    understood = interpret.interpret(
+      menu,
+      line,
+      cutoffs,
+      is_answered: line != typed,
+    ) catch unclear {
       for question in unclear.questions { expect question.rows(line).size >= 3 }
       answer = rng.choice(unclear.questions[0].answers) else return
       line = answer.apply(line)
@@ -134,4 +175,9 @@ test "so too if the words come in any order" (picks: Picks, seed: u64) {
 test "and at the bistro" (first: u8, pieces: Pieces, picks: Picks, seed: u64) {
   check_pieces(bistro(), first, pieces, seed)
   check_words(bistro(), picks, seed)
+}
+
+test "and at the inn, with its many sides" (first: u8, pieces: Pieces, picks: Picks, seed: u64) {
+  check_pieces(inn(), first, pieces, seed)
+  check_words(inn(), picks, seed)
 }
