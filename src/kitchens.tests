@@ -15,6 +15,8 @@ table Food | code: Str | section: Str {
   lassi    | "las"     | "choice drink"
   noodles  | "egg"     | "choice base"
   rice     | "rice"    | "choice base"
+  mild     | "mild"    | "choice sauce"
+  hot      | "hot"     | "choice sauce"
   egg      | "egg"     | "ingredients"
   kale     | "kale"    | "ingredients"
   tofu     | "tofu"    | "ingredients"
@@ -27,11 +29,18 @@ type Offer = standard | optional | absent
 
 data Recipe { station: Station, has_drink: Bool, choices: [Offer; 2], toppings: [Offer; 3] }
 
-// A food with no station is made where its dish is.
-data Kitchen { recipes: [Recipe; 2], stations: [Station?; 9] }
+// These options are sides if they have a recipe.
+const side_foods: [Food; 3] = [:fries, :noodles, :rice]
 
-fn Recipe.choice_names(self) -> List<Text> {
-  [if @has_drink { "drink" } else { "side" }, "base"]
+data SideRecipe { sauce: Offer, toppings: [Offer; 3] }
+
+// A food with no station is made where its dish or side is.
+data Kitchen { recipes: [Recipe; 2], sides: [SideRecipe?; 3], stations: [Station?; 11] }
+
+fn Kitchen.side(self, food: Food) -> SideRecipe? { @sides[try side_foods.find(food)] }
+
+fn Recipe.named_choices(self) -> List<(Text, Offer)> {
+  [(if @has_drink { "drink" } else { "side" }, @choices[0]), ("base", @choices[1])]
 }
 
 fn options(choice: Str) -> List<Food> { Food.all.filter(food => food.section == "choice {choice}") }
@@ -47,25 +56,46 @@ fn menu_text(kitchen: Kitchen) -> Text {
 
   for number, recipe in kitchen.recipes {
     text.add("[dish d{number}]\nname = dish{number}\nstation = {recipe.station.name}\n")
-    var choices = List<Text>()
-    for at, name in recipe.choice_names() {
-      if recipe.choices[at] is :standard { choices.push("{name} ({options(name)[0].code})") }
-      if recipe.choices[at] is :optional { choices.push(name) }
-    }
+    text.add(parts_text(recipe.named_choices(), recipe.toppings))
+  }
 
-    if not choices.is_empty() { text.add("choose = {choices.join(", ")}\n") }
-    for (key, offer) in [("comes with", Offer.standard), ("may add", Offer.optional)] {
-      codes = [0, 1, 2].filter(at => recipe.toppings[at] == offer).map(at => ingredients[at].code)
-      if not codes.is_empty() { text.add("{key} = {codes.join(" ")}\n") }
-    }
+  for food in side_foods {
+    side = kitchen.side(food) else continue
+    text.add("[{food.section.replace("choice", "option")} {food.code}]\n")
+    text.add(parts_text([("sauce", side.sauce)], side.toppings))
   }
 
   text
 }
 
-// One way to have a part of a dish: what the server writes, what the dish's own station is told,
+fn parts_text(named_choices: [(Text, Offer)], toppings: [Offer; 3]) -> Text {
+  var text = "", choices = List<Text>()
+  for (name, offer) in named_choices {
+    if offer is :standard { choices.push("{name} ({options(name)[0].code})") }
+    if offer is :optional { choices.push(name) }
+  }
+
+  if not choices.is_empty() { text.add("choose = {choices.join(", ")}\n") }
+  for (key, offer) in [("comes with", Offer.standard), ("may add", Offer.optional)] {
+    codes = [0, 1, 2].filter(at => toppings[at] == offer).map(at => ingredients[at].code)
+    if not codes.is_empty() { text.add("{key} = {codes.join(" ")}\n") }
+  }
+
+  text
+}
+
+// One way to have a part of a dish or a side: what the server writes, what its own station is told,
 // and what another station has to make for it.
-data Way { written: Text, told: Text, is_standard: Bool, errand: (Station, Text)? = none }
+data Way {
+  written: Text,
+  told: Text,
+  is_standard: Bool,
+  errand: (Station, Text)? = none,
+  side: Side? = none,
+}
+
+// It has a way for each of its parts.
+data Side { name: Text, station: Station, parts: List<List<Way>>, ways: List<Way> }
 
 fn Way.made_at(self, station: Station?, home: Station, title: Str) -> Way {
   some(other) = station else return self
@@ -74,12 +104,26 @@ fn Way.made_at(self, station: Station?, home: Station, title: Str) -> Way {
   Way { ..self, told: "{told} (from {other.name})", errand: (other, title) }
 }
 
-// Each part of the dish, as a list of the ways to have it.
-fn parts_of(kitchen: Kitchen, recipe: Recipe) -> List<List<Way>> {
+fn usual_way(ways: [Way]) -> Way { ways.first_where(way => way.is_standard) else ways[0] }
+
+fn side_for(kitchen: Kitchen, food: Food, home: Station) -> Side? {
+  recipe = try kitchen.side(food)
+  station = kitchen.stations[Int(food)] else home
+  parts = parts_of(kitchen, station, [("sauce", recipe.sauce)], recipe.toppings)
+  Side { name: food.name, station, parts, ways: parts.map(ways => usual_way(ways)) }
+}
+
+// Each part of a dish or a side, as a list of the ways to have it.
+fn parts_of(
+  kitchen: Kitchen,
+  home: Station,
+  choices: [(Text, Offer)],
+  toppings: [Offer; 3],
+) -> List<List<Way>> {
   var parts = List<List<Way>>()
-  for at, name in recipe.choice_names() {
-    if recipe.choices[at] is :absent { continue }
-    has_standard = recipe.choices[at] is :standard
+  for (name, offer) in choices {
+    if offer is :absent { continue }
+    has_standard = offer is :standard
     first = options(name)[0]
     parts.push(options(name).map(food => {
       told = if has_standard and food != first {
@@ -88,19 +132,15 @@ fn parts_of(kitchen: Kitchen, recipe: Recipe) -> List<List<Way>> {
         copy food.name
       }
 
-      Way { written: food.code, told, is_standard: has_standard and food == first }.made_at(
-        kitchen.stations[Int(food)],
-        recipe.station,
-        food.name,
-      )
+      is_standard = has_standard and food == first
+      way = Way { written: food.code, told, is_standard, side: side_for(kitchen, food, home) }
+      way.made_at(kitchen.stations[Int(food)], home, food.name)
     }))
   }
 
   for comes_with in [true, false] {
     for at, food in ingredients {
-      if recipe.toppings[at] != if comes_with { Offer.standard } else { Offer.optional } {
-        continue
-      }
+      if toppings[at] != if comes_with { Offer.standard } else { Offer.optional } { continue }
 
       name = food.name
       station = kitchen.stations[Int(food)]
@@ -113,11 +153,11 @@ fn parts_of(kitchen: Kitchen, recipe: Recipe) -> List<List<Way>> {
       parts.push([
         Way { written: "-{food.code}", told: told[0], is_standard: not comes_with },
         Way { written: "+{food.code}", told: told[1], is_standard: comes_with }.made_at(
-          station, recipe.station, name,
+          station, home, name,
         ),
         Way { written: "++{food.code}", told: told[2], is_standard: false }.made_at(
           station,
-          recipe.station,
+          home,
           "extra {name}",
         ),
       ])
@@ -131,7 +171,7 @@ type Few = Int where 1 <= it <= 3
 type Pick = Int where 0 <= it <= 2
 
 // What a guest wants. Where there's no pick, it's the same as the rest of the table.
-data Guest { picks: [Pick?; 5], kiwi: Bool, soy: Bool }
+data Guest { picks: [Pick?; 5], side_picks: [[Pick?; 4]; 2], kiwi: Bool, soy: Bool }
 
 type Subgroups = List<(Few, Guest)> where it.size <= 4
 
@@ -143,36 +183,61 @@ fn allergy_marks(guest: Guest) -> Text {
   "{if guest.soy { " !soy" } else { "" }}{if guest.kiwi { " !kiwi" } else { "" }}"
 }
 
+// The guest's way to have the part at this position, and what to write for it. A subgroup's guest
+// starts from what's `shared`.
+fn choose(ways: [Way], at: Int, guest: Guest, shared: Way?) -> (Way, Text) {
+  var way = shared else usual_way(ways)
+  var is_new = shared is none and not way.is_standard
+  var is_inherited = shared is not none
+  if guest.picks[at] is some(pick) and ways[pick % ways.size].written != way.written {
+    way = ways[pick % ways.size]
+    is_new = true
+    is_inherited = false
+  }
+
+  var inside = ""
+  if edit way.side is some(side) {
+    for part, own_ways in side.parts {
+      before = side.ways[part]
+      if guest.side_picks[at][part] is some(pick) {
+        side.ways[part] = own_ways[pick % own_ways.size]
+      }
+
+      own = side.ways[part]
+      if own != before or not (is_inherited or own.is_standard) { inside.add(" {own.written}") }
+    }
+  }
+
+  if not is_new and inside.is_empty() { return (way, "") }
+  (way, if way.side is none { " {way.written}" } else { " {way.written} [{inside}]" })
+}
+
 // Returns the round's shorthand, and adds a meal for each of its plates.
 fn serve(kitchen: Kitchen, round: Round, edit meals: List<Meal>) -> Text {
   dish = if round.is_second_dish { 1 } else { 0 }
-  parts = parts_of(kitchen, kitchen.recipes[dish])
+  recipe = kitchen.recipes[dish]
+  parts = parts_of(kitchen, recipe.station, recipe.named_choices(), recipe.toppings)
   rest: Int = round.rest else if round.subgroups.is_empty() { 1 } else { 0 }
   var quantity = rest, marks = allergy_marks(round.shared), usual = List<Way>()
 
   // With no plate outside the subgroups, they could override a shared modifier on every plate, and
   // the server would be asked. So then nothing is shared but allergies.
   for at, ways in parts {
-    standard = ways.first_where(way => way.is_standard) else ways[0]
-    way = if rest > 0 and round.shared.picks[at] is some(pick) {
-      ways[pick % ways.size]
-    } else {
-      standard
-    }
-
-    if rest > 0 and not way.is_standard { marks.add(" {way.written}") }
+    if rest == 0 { break }
+    (way, written) = choose(ways, at, round.shared, none)
+    marks.add(written)
     usual.push(way)
   }
 
   meal = Meal { dish, ways: usual, kiwi: round.shared.kiwi, soy: round.shared.soy }
   meals.grow_by(rest, meal)
   for (count, guest) in round.subgroups {
-    var own = Meal { ..meal, kiwi: meal.kiwi or guest.kiwi, soy: meal.soy or guest.soy }
+    var own = Meal { dish, ways: [], kiwi: meal.kiwi or guest.kiwi, soy: meal.soy or guest.soy }
     marks.add(" ({count}{allergy_marks(guest)}")
     for at, ways in parts {
-      if guest.picks[at] is some(pick) { own.ways[at] = ways[pick % ways.size] }
-      way = own.ways[at]
-      if way != usual[at] or (rest == 0 and not way.is_standard) { marks.add(" {way.written}") }
+      (way, written) = choose(ways, at, guest, usual.get(at))
+      marks.add(written)
+      own.ways.push(way)
     }
 
     marks.add(")")
@@ -181,6 +246,22 @@ fn serve(kitchen: Kitchen, round: Round, edit meals: List<Meal>) -> Text {
   }
 
   "{quantity} d{dish}{marks}"
+}
+
+fn Way.side_rows(self) -> Text {
+  side = @side else return ""
+  side.ways.filter(way => not way.told.is_empty()).map(way => "/{side.name}: {way.told}").join("")
+}
+
+fn Way.errands(self, station: Station) -> List<Text> {
+  var titles = List<Text>()
+  if @errand is some((maker, title)) and maker == station { titles.push(title) }
+  side = @side else return titles
+  for way in side.ways {
+    titles.append(way.errands(station).map(title => "{title} for {side.name}"))
+  }
+
+  titles
 }
 
 // For each kind of plate, its entry at every station that works on it.
@@ -195,14 +276,19 @@ fn expected_jobs(kitchen: Kitchen, meals: [Meal]) -> List<Text> {
     var job = ""
     for station in Station.all {
       start = "[{station.name.upper_ascii()}] {count} x"
-      errands = meal.ways.filter(way => way.errand?.0 == station).filter_map(way => way.errand?.1)
+      errands = meal.ways.flat_map(way => way.errands(station))
       if station == home {
         job.add("{start} DISH{meal.dish}{kiwi}{soy}")
         for way in meal.ways {
           if not way.told.is_empty() { job.add("/{way.told}") }
+          job.add(way.side_rows())
         }
       } else if not errands.is_empty() {
         job.add("{start} {errands.join(" + ").upper_ascii()}{kiwi}{soy}")
+        for way in meal.ways {
+          if way.side?.station == station { job.add(way.side_rows()) }
+        }
+
         job.add("/for dish{meal.dish} ({home.name})")
       }
     }
