@@ -44,7 +44,7 @@ pub data Dish {
   name: Text,
   plural: Text,
   station: Text,
-  slots: List<Slot>,
+  slots: Frozen<List<Slot>>,  // Shared, since a dish is copied each time that it's ordered.
   sides: List<Setting>,
 }
 

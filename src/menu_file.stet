@@ -168,27 +168,21 @@ fn Stock.dish(self, section: Section) -> Dish {
   section.allow_only(["name", "plural", "station", "comes with", "may add", "choose"])
   name = section.required("name").value
   station = section.required("station")
-  var dish = Dish {
-    code: section.name,
-    name,
-    plural: section.entry("plural")?.value else "{name}s",
-    station: @station(station.value, station),
-    slots: [],
-    sides: [],
-  }
-
-  for slot in @slots(section, Owner { station: dish.station }) {
-    add_slot(edit dish.slots, slot, section.line_number)
+  home = @station(station.value, station)
+  var slots = List<Slot>(), sides = List<Setting>()
+  for slot in @slots(section, Owner { station: home }) {
+    add_slot(edit slots, slot, section.line_number)
     for setting in slot.settings {
       side = @side(slot, setting) else continue
-      dish.sides.push(setting)
+      sides.push(setting)
       for part in @slots(side.section, Owner { station: setting.station, side: side.code }) {
-        add_slot(edit dish.slots, part, section.line_number)
+        add_slot(edit slots, part, section.line_number)
       }
     }
   }
 
-  dish
+  plural = section.entry("plural")?.value else "{name}s"
+  Dish { code: section.name, name, plural, station: home, slots: Frozen.of(slots), sides }
 }
 
 // The choices and then the ingredients of a dish's or a side's section.
