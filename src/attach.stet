@@ -3,12 +3,15 @@
 // only dish or side of its clause that can take it. Any other case is a question.
 import ./draft { Brackets, Draft, Entry, Group, Mark, are_from, written_in }
 import ./meaning {
-  belongs, can_take, has_one_taker_for_each_stray, is_loose, is_refused, is_stray, taker_count,
-  writes,
+  all_written, are_of_group, belongs, can_move_as, can_take, goes_as, has_clear_modifiers,
+  has_one_taker, has_one_way, has_side, has_to_move, is_at_hand, is_loose, is_refused, is_settled,
+  is_sole_taker, is_stray, keeps, may_mean, refuses, stays_as, writes,
 }
-import ./menu { Dish, Menu, Modifier, Slot, are_allowed, are_distinct, is_offered, offers }
-import ./tokens
+import ./menu {
+  Dish, Menu, Modifier, Slot, are_allowed, are_distinct, are_served, is_offered, is_reading, offers,
+}
 import ./question { Answer, Edit, Question, Span }
+import ./tokens
 
 pub data Placed { modifier: Modifier, span: Span, brackets: Brackets?, has_moved: Bool = false }
 
@@ -21,6 +24,8 @@ fn Placed.erase(self) -> Edit {
 fn Placed.leave_out(self) -> Answer { Answer { label: "Leave it out", edits: [@erase()] } }
 
 pub fn modifiers_in(all_placed: [Placed]) -> List<Modifier> {
+  claim result == listed(all_placed)
+
   all_placed.map(placed => placed.modifier)
 }
 
@@ -44,12 +49,15 @@ pub spec fn holds(all_placed: [Placed], modifier: Modifier) -> Bool {
   any placed in all_placed { placed.modifier == modifier }
 }
 
-pub spec fn suit(all_placed: [Placed], dish: Dish) -> Bool {
-  are_allowed(all_placed.map(placed => placed.modifier), dish)
-}
+pub spec fn listed(all_placed: [Placed]) -> [Modifier] { all_placed.map(placed => placed.modifier) }
 
-pub spec fn has_just(all_placed: [Placed], marks: [Mark]) -> Bool {
-  every modifier: Modifier { holds(all_placed, modifier) == writes(marks, modifier) }
+pub spec fn suit(all_placed: [Placed], dish: Dish) -> Bool { are_allowed(listed(all_placed), dish) }
+
+// No side's modifier is on plates that lack that side.
+pub spec fn has_sides(placement: Placement, dish: Dish) -> Bool {
+  shared = listed(placement.shared)
+  are_served(shared, dish, shared, [])
+    and every own in placement.groups { are_served(listed(own), dish, shared, listed(own)) }
 }
 
 pub spec fn is_right(placement: Placement, entry: Entry, draft: Draft) -> Bool {
@@ -59,19 +67,45 @@ pub spec fn is_right(placement: Placement, entry: Entry, draft: Draft) -> Bool {
     }
     and placement.groups.size == entry.groups.size
     and every at, group in entry.groups {
-      suit(placement.groups[at], entry.dish) and has_just(placement.groups[at], group.marks)
+      suit(placement.groups[at], entry.dish)
+        and are_of_group(listed(placement.groups[at]), group, entry.dish, listed(placement.shared))
     }
+    and has_sides(placement, entry.dish)
 }
 
 fn Stray.may_move(self) -> Bool { @objection is :no_dish | :not_allowed }
 
 spec fn lists(strays: [Stray], modifier: Modifier, clause: Int) -> Bool {
-  any stray in strays { stray.placed.modifier == modifier and stray.clause == clause }
+  any stray in strays {
+    stray.may_move() and stray.placed.modifier == modifier and stray.clause == clause
+  }
 }
 
-spec fn has_own(shared: [Placed], entry: Entry) -> Bool {
+spec fn are_strays_of(strays: [Stray], draft: Draft) -> Bool {
   every modifier: Modifier {
-    holds(shared, modifier) == (writes(entry.marks, modifier) and is_offered(entry.dish, modifier))
+    every clause: Int {
+      lists(strays, modifier, clause) == is_stray(modifier, clause, draft)
+    }
+  }
+}
+
+spec fn has_own(shared: [Placed], dish: Dish, marks: [Mark]) -> Bool {
+  every modifier: Modifier { holds(shared, modifier) == keeps(dish, marks, modifier) }
+    and every mark in marks { is_settled(mark, dish) }
+}
+
+spec fn bring(strays: [Stray], modifier: Modifier, entry: Entry, draft: Draft) -> Bool {
+  any stray in strays {
+    stray.clause == entry.clause and can_move_as(stray.placed.modifier, modifier, entry, draft)
+  }
+}
+
+// It's for a slot that none of the others is for.
+spec fn fits_beside(modifier: Modifier, beside: [Placed], dish: Dish) -> Bool {
+  is_offered(dish, modifier) and every slot in dish.slots {
+    every other in beside {
+      not (offers(slot, modifier) and offers(slot, other.modifier))
+    }
   }
 }
 
@@ -89,16 +123,12 @@ fn objection(
 ) -> Objection? {
   claim (result is some(:not_allowed)) == not is_offered(dish, modifier)
   claim result is not some(:no_dish)
-  claim if are_distinct(dish.slots) and beside.is_empty() and inherits.is_empty() {
-    (result is none) == can_take(dish, modifier)
+  claim if are_distinct(dish.slots) and suit(inherits, dish) and beside.is_empty() {
+    (result is none) == can_take(dish, modifier, listed(inherits))
   }
 
-  claim if are_distinct(dish.slots) and result is none {
-    every slot in dish.slots {
-      every other in beside {
-        not (offers(slot, modifier) and offers(slot, other.modifier))
-      }
-    }
+  claim if are_distinct(dish.slots) and suit(inherits, dish) and result is none {
+    can_take(dish, modifier, listed(inherits)) and fits_beside(modifier, beside, dish)
   }
 
   slot = dish.slot_for(modifier) else return :not_allowed
@@ -109,7 +139,11 @@ fn objection(
   if current == modifier and modifier.action is not :choose { :changes_nothing } else { none }
 }
 
-pub fn takes(dish: Dish, modifier: Modifier) -> Bool { objection(dish, modifier) is none }
+pub fn takes(dish: Dish, modifier: Modifier) -> Bool {
+  claim if are_distinct(dish.slots) { result == can_take(dish, modifier, []) }
+
+  objection(dish, modifier) is none
+}
 
 // How an answer writes the modifier, so that it goes to its owner. If it names a side, the brackets
 // keep the modifiers after it from seeming to be that side's.
@@ -132,6 +166,12 @@ pub fn spell_for(
 
 // The readings that need no move: as it's written, or for one of the mark's open sides.
 fn near(readings: [Modifier], written: Modifier, mark: Mark) -> List<Modifier> {
+  proved require mark.wish == :modifier(written)
+  proved require every reading in readings { is_reading(reading, written) }
+  claim every modifier: Modifier {
+    result.has(modifier) == (readings.has(modifier) and may_mean(mark, modifier))
+  }
+
   readings.filter(
     reading => reading == written or (reading.side is some(side) and mark.open_sides.has(side))
   )
@@ -146,6 +186,17 @@ fn settle(
   beside: [Placed],
   inherits: [Placed] = [],
 ) -> (Placed, Objection?) {
+  proved require are_distinct(dish.slots) and suit(inherits, dish)
+  proved require every reading in readings { is_offered(dish, reading) }
+  claim (result.1 is some(:no_dish | :not_allowed)) == readings.is_empty()
+  claim if readings.is_empty() { result.0 == written }
+  claim if result.1 is none {
+    fits_beside(result.0.modifier, beside, dish) and every modifier: Modifier {
+      (readings.has(modifier) and can_take(dish, modifier, listed(inherits)))
+        == (modifier == result.0.modifier)
+    }
+  }
+
   first = readings.first() else return (written, :not_allowed)
   takers = readings.filter(reading => objection(dish, reading, inherits: inherits) is none)
   if takers.size > 1 { return (written, :is_any_of(takers)) }
@@ -166,15 +217,15 @@ pub fn modifiers(menu: Menu, draft: Draft) -> Attached {
       and every at, entry in draft.entries { is_right(result.placements[at], entry, draft) }
   }
 
-  // A modifier that has to move is neither lost nor put on two dishes.
-  claim if succeeds { has_one_taker_for_each_stray(draft) }
+  // A modifier is neither lost nor put on two dishes or sides.
+  claim if succeeds { has_clear_modifiers(draft) }
 
   var (placements, strays) = keep_at_home(draft)
-  place_strays(menu, draft.entries, strays, edit placements)
+  place_strays(menu, draft, strays, edit placements)
   for at, entry in draft.entries {
     edit placement = placements[at]
-    placement.groups =
-      entry.groups.map(group => place_in_group(entry.dish, group, placement.shared))
+    placement.groups = entry.groups.map(group => place_group(entry.dish, group, placement.shared))
+    check_sides(entry.dish, placement)
     check_reach(entry, placement)
   }
 
@@ -200,16 +251,10 @@ fn keep_at_home(draft: Draft) -> (List<Placement>, List<Stray>) {
   claim result.0.size == draft.entries.size
   claim every at, entry in draft.entries { suit(result.0[at].shared, entry.dish) }
   claim if result.1.all(stray => stray.may_move()) {
-    every at, entry in draft.entries { has_own(result.0[at].shared, entry) }
+    every at, entry in draft.entries { has_own(result.0[at].shared, entry.dish, entry.marks) }
   }
 
-  claim if result.1.all(stray => stray.may_move()) {
-    every modifier: Modifier {
-      every clause: Int {
-        lists(result.1, modifier, clause) == is_stray(modifier, clause, draft)
-      }
-    }
-  }
+  claim are_strays_of(result.1, draft)
 
   var placements = List<Placement>(), strays = List<Stray>()
   for at, mark in draft.loose {
@@ -224,13 +269,11 @@ fn keep_at_home(draft: Draft) -> (List<Placement>, List<Stray>) {
   }
 
   for at, entry in draft.entries {
-    invariant if strays.all(stray => stray.may_move()) {
-      every modifier: Modifier {
-        every clause: Int {
-          lists(strays, modifier, clause)
-            == (is_loose(modifier, clause, draft.loose)
-              or is_refused(modifier, clause, draft.entries[..at]))
-        }
+    invariant every modifier: Modifier {
+      every clause: Int {
+        lists(strays, modifier, clause)
+          == (is_loose(modifier, clause, draft.loose)
+            or is_refused(modifier, clause, draft.entries[..at]))
       }
     }
 
@@ -245,23 +288,29 @@ fn keep_at_home(draft: Draft) -> (List<Placement>, List<Stray>) {
 fn sort_marks(entry: Entry, at: Int) -> (List<Placed>, List<Stray>) {
   proved require are_distinct(entry.dish.slots)
   claim suit(result.0, entry.dish)
-  claim if result.1.all(stray => stray.may_move()) { has_own(result.0, entry) }
-  claim if result.1.all(stray => stray.may_move()) {
-    every modifier: Modifier {
-      every clause: Int {
-        lists(result.1, modifier, clause)
-          == (entry.clause == clause
-            and writes(entry.marks, modifier)
-            and not is_offered(entry.dish, modifier))
-      }
+  claim if result.1.all(stray => stray.may_move()) { has_own(result.0, entry.dish, entry.marks) }
+  claim every modifier: Modifier {
+    every clause: Int {
+      lists(result.1, modifier, clause)
+        == (entry.clause == clause and refuses(entry.dish, entry.marks, modifier))
     }
   }
 
   var shared = List<Placed>(), strays = List<Stray>()
-  for mark in entry.marks {
-    written = modifier_of(mark) else continue
-    readings = near(entry.dish.readings(written.modifier), written.modifier, mark)
-    (placed, doubt) = settle(entry.dish, written, readings, shared)
+  for done, mark in entry.marks {
+    invariant suit(shared, entry.dish)
+    invariant if strays.all(stray => stray.may_move()) {
+      has_own(shared, entry.dish, entry.marks[..done])
+    }
+
+    invariant every modifier: Modifier {
+      every clause: Int {
+        lists(strays, modifier, clause)
+          == (entry.clause == clause and refuses(entry.dish, entry.marks[..done], modifier))
+      }
+    }
+
+    (placed, doubt) = place_at_home(entry.dish, mark, shared) else continue
     if doubt is some(reason) {
       strays.push(Stray { placed, clause: entry.clause, home: at, objection: reason })
     } else {
@@ -272,49 +321,71 @@ fn sort_marks(entry: Entry, at: Int) -> (List<Placed>, List<Stray>) {
   (shared, strays)
 }
 
+// Returns none for an allergy.
+fn place_at_home(dish: Dish, mark: Mark, shared: [Placed]) -> (Placed, Objection?)? {
+  proved require are_distinct(dish.slots)
+  claim if result is none { mark.wish is :allergy(_) and is_settled(mark, dish) }
+  claim if result is some((placed, doubt)) {
+    (doubt is some(:no_dish | :not_allowed)) == has_to_move(mark, dish)
+      and if has_to_move(mark, dish) {
+        mark.wish == :modifier(placed.modifier) and is_settled(mark, dish)
+      }
+  }
+
+  claim if result is some((placed, none)) {
+    fits_beside(placed.modifier, shared, dish)
+      and every modifier: Modifier {
+        stays_as(mark, modifier, dish) == (modifier == placed.modifier)
+      }
+      and is_settled(mark, dish)
+  }
+
+  written = try modifier_of(mark)
+  settle(dish, written, near(dish.readings(written.modifier), written.modifier, mark), shared)
+}
+
 // Strays wait until every dish has its own modifiers, so that they never displace one.
-fn place_strays(menu: Menu, entries: [Entry], strays: [Stray], edit placements: List<Placement>) {
-  proved require placements.size == entries.size
-  proved require every at, entry in entries {
+fn place_strays(menu: Menu, draft: Draft, strays: [Stray], edit placements: List<Placement>) {
+  proved require placements.size == draft.entries.size and are_strays_of(strays, draft)
+  proved require every at, entry in draft.entries {
     are_distinct(entry.dish.slots) and suit(placements[at].shared, entry.dish)
   }
 
-  claim placements.size == entries.size
-  claim every at, entry in entries { suit(placements[at].shared, entry.dish) }
+  claim placements.size == draft.entries.size
+  claim every at, entry in draft.entries { suit(placements[at].shared, entry.dish) }
   claim if succeeds {
     every stray in strays {
-      stray.may_move() and taker_count(stray.placed.modifier, stray.clause, entries) == 1
+      stray.may_move() and has_one_taker(stray.placed.modifier, stray.clause, draft)
     }
   }
 
   claim if succeeds {
-    every at, entry in entries {
+    every at, entry in draft.entries {
       every modifier: Modifier {
         holds(placements[at].shared, modifier)
-          == (holds((old placements)[at].shared, modifier)
-            or (lists(strays, modifier, entry.clause) and can_take(entry.dish, modifier)))
+          == (holds((old placements)[at].shared, modifier) or bring(strays, modifier, entry, draft))
       }
     }
   }
 
   in_order = strays.sorted_by(stray => stray.placed.span.start)
-  prove every modifier: Modifier {
-    every clause: Int {
-      lists(in_order, modifier, clause) == lists(strays, modifier, clause)
+  prove every entry in draft.entries {
+    every modifier: Modifier {
+      bring(in_order, modifier, entry, draft) == bring(strays, modifier, entry, draft)
     }
   }
 
   for done, stray in in_order {
-    invariant every at, entry in entries {
+    invariant every at, entry in draft.entries {
       every modifier: Modifier {
         holds(placements[at].shared, modifier)
           == (holds((old placements)[at].shared, modifier)
-            or (lists(in_order[..done], modifier, entry.clause) and can_take(entry.dish, modifier)))
+            or bring(in_order[..done], modifier, entry, draft))
       }
     }
 
-    (at, placed) = sole_taker(stray, strays, entries, placements)
-      else fail stray_question(menu, stray, strays, entries, placements)
+    (at, placed) = sole_taker(stray, strays, draft, placements)
+      else fail stray_question(menu, stray, strays, draft.entries, placements)
     placements[at].shared.push(placed)
   }
 }
@@ -322,79 +393,164 @@ fn place_strays(menu: Menu, entries: [Entry], strays: [Stray], edit placements: 
 // The readings of a stray that the entry's dish, or a side that it has outside parentheses, can
 // take.
 fn takers(entry: Entry, written: Modifier, strays: [Stray]) -> List<Modifier> {
-  entry.dish.readings(written).filter(reading => {
-    takes(entry.dish, reading)
-      and (reading.side is none or entry.dish.serves(reading.side, in_reach(entry, strays), []))
-  })
+  claim every draft: Draft {
+    if are_distinct(entry.dish.slots) and are_strays_of(strays, draft) {
+      every modifier: Modifier {
+        result.has(modifier) == can_move_as(written, modifier, entry, draft)
+      }
+    }
+  }
+
+  entry.dish.readings(written)
+    .filter(reading => takes(entry.dish, reading) and is_shared_side(reading.side, entry, strays))
 }
 
-// The modifiers that may name the entry's sides, since a side can be a stray too.
-fn in_reach(entry: Entry, strays: [Stray]) -> List<Modifier> {
+// None stands for the dish itself. The side may be a stray too.
+fn is_shared_side(side: Text?, entry: Entry, strays: [Stray]) -> Bool {
+  claim every draft: Draft {
+    if are_strays_of(strays, draft) {
+      result == if side is some(code) { has_side(entry, code, draft) }
+    }
+  }
+
+  if side is none { return true }
   moving = strays.filter(stray => stray.clause == entry.clause and stray.may_move())
-  written_in(entry.marks) + moving.map(stray => stray.placed.modifier)
+  named = written_in(entry.marks) + moving.map(stray => stray.placed.modifier)
+  prove every modifier: Modifier {
+    named.has(modifier) == (writes(entry.marks, modifier) or lists(strays, modifier, entry.clause))
+  }
+
+  entry.dish.serves(side, named, [])
 }
 
 fn sole_taker(
   stray: Stray,
   strays: [Stray],
-  entries: [Entry],
+  draft: Draft,
   placements: [Placement],
 ) -> (Int, Placed)? {
-  proved require placements.size == entries.size
-  proved require every entry in entries { are_distinct(entry.dish.slots) }
+  proved require placements.size == draft.entries.size and are_strays_of(strays, draft)
+  proved require every entry in draft.entries { are_distinct(entry.dish.slots) }
+  claim if result is some((at, placed)) {
+    stray.may_move()
+      and is_sole_taker(stray.placed.modifier, stray.clause, at, placed.modifier, draft)
+      and has_one_taker(stray.placed.modifier, stray.clause, draft)
+      and fits_beside(placed.modifier, placements[at].shared, draft.entries[at].dish)
+  }
 
   if not stray.may_move() { return none }
   written = stray.placed.modifier
-  var found = List<(Int, Modifier)>()
-  for at, entry in entries {
+  var found: (Int, Modifier)? = none
+  for done, entry in draft.entries {
+    invariant if found is some((at, _)) { 0 <= at < done }
+    invariant every at, earlier in draft.entries[..done] {
+      every modifier: Modifier {
+        (earlier.clause == stray.clause and can_move_as(written, modifier, earlier, draft))
+          == (found == (at, modifier))
+      }
+    }
+
     if entry.clause != stray.clause { continue }
-    for reading in takers(entry, written, strays) { found.push((at, reading)) }
+    readings = takers(entry, written, strays)
+    reading = readings.first() else continue
+    if found is not none or readings.size > 1 { return none }
+    found = (done, reading)
   }
 
-  [(at, modifier)] = found else return none
-  if objection(entries[at].dish, modifier, placements[at].shared) is not none { return none }
+  (at, modifier) = try found
+  if objection(draft.entries[at].dish, modifier, placements[at].shared) is not none { return none }
 
   // The note about a side is enough for what's in its brackets.
   (at, Placed { ..stray.placed, modifier, has_moved: written.side is none })
 }
 
-// A modifier in parentheses moves only to its own plates' side, since the count wouldn't go with it
-// to another dish.
-fn place_in_group(dish: Dish, group: Group, shared: [Placed]) -> List<Placed> {
-  proved require are_distinct(dish.slots)
-  claim if succeeds { suit(result, dish) and has_just(result, group.marks) }
+fn place_group(dish: Dish, group: Group, shared: [Placed]) -> List<Placed> {
+  proved require are_distinct(dish.slots) and suit(shared, dish)
+  claim if succeeds {
+    suit(result, dish) and are_of_group(listed(result), group, dish, listed(shared))
+  }
 
   var own = List<Placed>()
   outside = modifiers_in(shared)
   inside = written_in(group.marks)
-  for mark in group.marks {
-    written = modifier_of(mark) else continue
-    served =
-      dish.readings(written.modifier).filter(reading => dish.serves(reading.side, outside, inside))
-    in_place = near(served, written.modifier, mark)
-    has_moved = in_place.is_empty()
-    readings = if has_moved { served } else { in_place }
-    (placed, doubt) = settle(dish, Placed { ..written, has_moved }, readings, own, shared)
-    if doubt is some(reason) {
-      fail question_for(placed, reason, dish, group.count, moves: [])
+  for done, mark in group.marks {
+    invariant suit(own, dish)
+    invariant every earlier in group.marks[..done] { has_one_way(earlier, group, dish, outside) }
+    invariant every modifier: Modifier {
+      holds(own, modifier)
+        == any earlier in group.marks[..done] { goes_as(earlier, modifier, group, dish, outside) }
     }
 
-    own.push(placed)
+    if place_in_group(dish, group, mark, inside, own, shared) is some(placed) { own.push(placed) }
   }
 
   own
 }
 
-// A shared modifier that every subgroup overrides would vanish from the order.
-fn check_reach(entry: Entry, placement: Placement) {
-  shared = modifiers_in(placement.shared)
-  for placed in placement.shared {
-    if not entry.dish.serves(placed.modifier.side, shared, []) {
-      fail no_plate_left(placed, "its side is gone")
+// A modifier in parentheses moves only to its own plates' side, since the count wouldn't go with it
+// to another dish. Returns none for an allergy.
+fn place_in_group(
+  dish: Dish,
+  group: Group,
+  mark: Mark,
+  inside: [Modifier],
+  own: [Placed],
+  shared: [Placed],
+) -> Placed? {
+  proved require are_distinct(dish.slots)
+    and suit(shared, dish)
+    and inside == all_written(group.marks)
+  claim if succeeds {
+    every modifier: Modifier {
+      goes_as(mark, modifier, group, dish, listed(shared)) == (result?.modifier == modifier)
     }
   }
 
+  claim if succeeds { has_one_way(mark, group, dish, listed(shared)) }
+  claim if succeeds and result is some(placed) { fits_beside(placed.modifier, own, dish) }
+
+  written = try modifier_of(mark)
+  outside = modifiers_in(shared)
+  at_hand = dish.readings(written.modifier)
+    .filter(reading => reading == written.modifier or dish.serves(reading.side, outside, inside))
+  prove every modifier: Modifier {
+    at_hand.has(modifier) == is_at_hand(mark, modifier, group, dish, outside)
+  }
+
+  in_place = near(at_hand, written.modifier, mark)
+  has_moved = in_place.is_empty()
+  readings = if has_moved { at_hand } else { in_place }
+  (placed, doubt) = settle(dish, Placed { ..written, has_moved }, readings, own, shared)
+  if doubt is some(reason) {
+    fail question_for(placed, reason, dish, group.count, moves: [])
+  }
+
+  placed
+}
+
+// An answer may have taken away a side that an earlier answer gave a modifier to.
+fn check_sides(dish: Dish, placement: Placement) {
+  claim if succeeds { has_sides(placement, dish) }
+
+  shared = modifiers_in(placement.shared)
+  check_served(placement.shared, dish, shared, [])
+  for own in placement.groups { check_served(own, dish, shared, modifiers_in(own)) }
+}
+
+fn check_served(all_placed: [Placed], dish: Dish, shared: [Modifier], own: [Modifier]) {
+  claim if succeeds { are_served(listed(all_placed), dish, shared, own) }
+
+  for placed in all_placed {
+    if not dish.serves(placed.modifier.side, shared, own) {
+      fail no_plate_left(placed, "its side is gone")
+    }
+  }
+}
+
+// A shared modifier that every subgroup overrides would vanish from the order.
+fn check_reach(entry: Entry, placement: Placement) {
   if entry.groups.sum(group => Int(group.count)) < entry.quantity { return }
+  shared = modifiers_in(placement.shared)
   for placed in placement.shared {
     slot = entry.dish.slot_for(placed.modifier) else panic("a placed modifier is allowed")
     if placement.groups.all(own => {

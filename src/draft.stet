@@ -3,7 +3,7 @@
 part brackets, unknown_words
 
 import unicode
-import ./meaning { warns, warns_of_a_plate }
+import ./meaning { all_written, warns, warns_of_a_plate }
 import ./menu { Dish, Menu, Modifier, Setting, is_code_char, option }
 import ./plates { Count }
 import ./question { Answer, Edit, Question, Span, leave_out }
@@ -26,6 +26,8 @@ pub data Mark {
 }
 
 pub fn written_in(marks: [Mark]) -> List<Modifier> {
+  claim result == all_written(marks)
+
   marks.filter_map(mark => if mark.wish is :modifier(modifier) { copy modifier } else { none })
 }
 

@@ -1,10 +1,10 @@
 // Turns an order line into an order, or else into questions.
 import ./allergies
-import ./attach { Placed, Placement, holds, is_right, suit }
+import ./attach { Placed, Placement, holds, is_right, listed, suit }
 import ./draft { Draft, Entry, Group, Mark, counts_fit }
 import ./meaning {
-  are_items_of, has_clear_allergies, has_one_taker_for_each_stray, is_in_group, is_order_for,
-  quantity_of, stands_for, warns,
+  are_items_of, has_clear_allergies, has_clear_modifiers, is_in_group, is_order_for, quantity_of,
+  stands_for, warns,
 }
 import ./menu { Dish, Menu, Modifier, Slot, are_allowed }
 import ./order { Order, is_from, ordered, plates_of }
@@ -32,7 +32,7 @@ pub fn interpret(
   // A line is never understood while it's in doubt whose a modifier or an allergy is.
   claim if succeeds {
     draft.parse(menu, line, is_answered) returns parsed
-      and has_one_taker_for_each_stray(parsed)
+      and has_clear_modifiers(parsed)
       and has_clear_allergies(parsed, cutoffs)
   }
 
@@ -80,11 +80,12 @@ fn make_item(entry: Entry, written: Draft, placement: Placement) -> Item {
   claim stands_for(result, entry, written)
   claim if counts_fit(entry) { named_count(result) <= result.quantity }
 
+  shared = wishes(placement.shared, written.loose + entry.marks)
   var subgroups = List<Subgroup>()
   for at, group in entry.groups {
     invariant subgroups.size == at and every done, subgroup in subgroups {
       subgroup.count == entry.groups[done].count
-        and is_in_group(subgroup.wishes, entry.groups[done])
+        and is_in_group(subgroup.wishes, entry.groups[done], entry.dish, shared.modifiers)
         and are_allowed(subgroup.wishes.modifiers, entry.dish)
     }
 
@@ -94,11 +95,11 @@ fn make_item(entry: Entry, written: Draft, placement: Placement) -> Item {
     })
   }
 
-  shared = wishes(placement.shared, written.loose + entry.marks)
   Item { dish: entry.dish, quantity: entry.quantity, shared, subgroups }
 }
 
 fn wishes(all_placed: [Placed], marks: [Mark]) -> Wishes {
+  claim result.modifiers == listed(all_placed)
   claim every modifier: Modifier {
     result.modifiers.has(modifier) == holds(all_placed, modifier)
   }
@@ -149,7 +150,7 @@ fn unfilled(item: Item, own: Wishes) -> List<Slot> {
 
   item.dish.slots.filter(slot => {
     plates.setting_for(slot, item.shared, own) is none
-      and plates.has_slot(item.dish, slot, item.shared, own)
+      and item.dish.serves(slot.side, item.shared.modifiers, own.modifiers)
   })
 }
 

@@ -1,6 +1,8 @@
 // What a draft asks for, in terms that only claims use. Nothing here calls the code that it judges.
 import ./draft { Draft, Entry, Group, Mark }
-import ./menu { Dish, Modifier, are_allowed, is_offered, offers }
+import ./menu {
+  Dish, Modifier, are_allowed, are_for, are_served, is_offered, is_reading, is_served, offers,
+}
 import ./order { Order, are_gathered }
 import ./plates { Item, Wishes, is_complete }
 import ./question { Cutoff }
@@ -9,10 +11,47 @@ pub spec fn writes(marks: [Mark], modifier: Modifier) -> Bool {
   any mark in marks { mark.wish is :modifier(written) and written == modifier }
 }
 
-// The dish allows the modifier, and it's either an option or a change to an ingredient.
-pub spec fn can_take(dish: Dish, modifier: Modifier) -> Bool {
+pub spec fn all_written(marks: [Mark]) -> [Modifier] {
+  marks.filter_map(mark => if mark.wish is :modifier(written) { written } else { none })
+}
+
+// The dish allows the modifier, for itself or for that side. And it's either an option, or it
+// changes an ingredient from how the `shared` modifiers leave it.
+pub spec fn can_take(dish: Dish, modifier: Modifier, shared: [Modifier]) -> Bool {
   any slot in dish.slots {
-    offers(slot, modifier) and (modifier.action is :choose or slot.standard?.modifier != modifier)
+    offers(slot, modifier)
+      and (modifier.action is :choose
+        or if are_for(shared, slot) {
+          not shared.has(modifier)
+        } else {
+          slot.standard?.modifier != modifier
+        })
+  }
+}
+
+// It's the mark's modifier as it's written, which in brackets is the side's and otherwise the
+// dish's. Or it's the same for a side that was named before the mark with no brackets.
+pub spec fn may_mean(mark: Mark, modifier: Modifier) -> Bool {
+  mark.wish is :modifier(written)
+    and is_reading(modifier, written)
+    and (modifier == written or (modifier.side is some(side) and mark.open_sides.has(side)))
+}
+
+pub spec fn stays_as(mark: Mark, modifier: Modifier, dish: Dish) -> Bool {
+  may_mean(mark, modifier) and can_take(dish, modifier, [])
+}
+
+pub spec fn has_to_move(mark: Mark, dish: Dish) -> Bool {
+  every modifier: Modifier {
+    not (may_mean(mark, modifier) and is_offered(dish, modifier))
+  }
+}
+
+// Unless the mark has to move, just one of the dish and its open sides can take it.
+pub spec fn is_settled(mark: Mark, dish: Dish) -> Bool {
+  opaque
+  has_to_move(mark, dish) or any modifier: Modifier {
+    every other: Modifier { stays_as(mark, other, dish) == (other == modifier) }
   }
 }
 
@@ -27,30 +66,137 @@ pub spec fn is_loose(modifier: Modifier, clause: Int, loose: [Mark]) -> Bool {
   }
 }
 
+pub spec fn refuses(dish: Dish, marks: [Mark], modifier: Modifier) -> Bool {
+  any mark in marks {
+    mark.wish is :modifier(written) and written == modifier and has_to_move(mark, dish)
+  }
+}
+
 pub spec fn is_refused(modifier: Modifier, clause: Int, entries: [Entry]) -> Bool {
   any entry in entries {
-    entry.clause == clause
-      and writes(entry.marks, modifier)
-      and not is_offered(entry.dish, modifier)
+    entry.clause == clause and refuses(entry.dish, entry.marks, modifier)
   }
 }
 
-// Whether the modifier is for all of the entry's plates.
+pub spec fn is_within_reach(modifier: Modifier, entry: Entry, draft: Draft) -> Bool {
+  writes(entry.marks, modifier) or is_stray(modifier, entry.clause, draft)
+}
+
+// The side is named outside the entry's parentheses, or it's the standard and no other is named.
+pub spec fn has_side(entry: Entry, code: Text, draft: Draft) -> Bool {
+  wanted = Modifier { action: :choose, code }
+  any slot in entry.dish.slots {
+    is_named = any setting in slot.settings { is_within_reach(setting.modifier, entry, draft) }
+    offers(slot, wanted)
+      and if is_named {
+        is_within_reach(wanted, entry, draft)
+      } else {
+        slot.standard?.modifier == wanted
+      }
+  }
+}
+
+// A stray could go to the entry as this modifier of its dish, or of a side that it has.
+pub spec fn can_move_as(stray: Modifier, modifier: Modifier, entry: Entry, draft: Draft) -> Bool {
+  opaque
+  is_reading(modifier, stray)
+    and can_take(entry.dish, modifier, [])
+    and if modifier.side is some(code) { has_side(entry, code, draft) }
+}
+
+pub spec fn keeps(dish: Dish, marks: [Mark], modifier: Modifier) -> Bool {
+  any mark in marks { stays_as(mark, modifier, dish) }
+}
+
+// Whether the modifier is for all of the entry's plates, or for the side that they share.
 pub spec fn belongs(modifier: Modifier, entry: Entry, draft: Draft) -> Bool {
-  (writes(entry.marks, modifier) and is_offered(entry.dish, modifier))
-    or (is_stray(modifier, entry.clause, draft) and can_take(entry.dish, modifier))
+  keeps(entry.dish, entry.marks, modifier) or any stray: Modifier {
+    is_stray(stray, entry.clause, draft) and can_move_as(stray, modifier, entry, draft)
+  }
 }
 
-pub spec fn taker_count(modifier: Modifier, clause: Int, entries: [Entry]) -> Int {
-  entries.count(entry => entry.clause == clause and can_take(entry.dish, modifier))
-}
-
-pub spec fn has_one_taker_for_each_stray(draft: Draft) -> Bool {
-  every modifier: Modifier {
-    every clause: Int {
-      if is_stray(modifier, clause, draft) { taker_count(modifier, clause, draft.entries) == 1 }
+// The stray can go to the entry at this position as this modifier, and nowhere else in its clause.
+pub spec fn is_sole_taker(
+  stray: Modifier,
+  clause: Int,
+  at: Int,
+  modifier: Modifier,
+  draft: Draft,
+) -> Bool {
+  0 <= at < draft.entries.size and every position, entry in draft.entries {
+    every other: Modifier {
+      (entry.clause == clause and can_move_as(stray, other, entry, draft))
+        == (position == at and other == modifier)
     }
   }
+}
+
+pub spec fn has_one_taker(stray: Modifier, clause: Int, draft: Draft) -> Bool {
+  opaque
+  any at in 0..draft.entries.size {
+    any modifier: Modifier { is_sole_taker(stray, clause, at, modifier, draft) }
+  }
+}
+
+// Each modifier outside parentheses has just one dish or side that it can go to.
+pub spec fn has_clear_modifiers(draft: Draft) -> Bool {
+  every entry in draft.entries {
+    every mark in entry.marks { is_settled(mark, entry.dish) }
+  }
+    and every modifier: Modifier {
+      every clause: Int {
+        if is_stray(modifier, clause, draft) { has_one_taker(modifier, clause, draft) }
+      }
+    }
+}
+
+// It's a way to read the subgroup's mark that the dish allows, as written or for the plates' side.
+pub spec fn is_at_hand(
+  mark: Mark,
+  modifier: Modifier,
+  group: Group,
+  dish: Dish,
+  shared: [Modifier],
+) -> Bool {
+  mark.wish is :modifier(written)
+    and is_reading(modifier, written)
+    and is_offered(dish, modifier)
+    and (modifier == written or is_served(dish, modifier.side, shared, all_written(group.marks)))
+}
+
+// A subgroup's mark goes to a side that isn't open only if neither the dish nor an open side allows
+// it.
+pub spec fn goes_as(
+  mark: Mark,
+  modifier: Modifier,
+  group: Group,
+  dish: Dish,
+  shared: [Modifier],
+) -> Bool {
+  opaque
+  is_at_hand(mark, modifier, group, dish, shared)
+    and can_take(dish, modifier, shared)
+    and (may_mean(mark, modifier) or every other: Modifier {
+      not (is_at_hand(mark, other, group, dish, shared) and may_mean(mark, other))
+    })
+}
+
+pub spec fn has_one_way(mark: Mark, group: Group, dish: Dish, shared: [Modifier]) -> Bool {
+  opaque
+  mark.wish is :allergy(_) or any modifier: Modifier {
+    every other: Modifier {
+      goes_as(mark, other, group, dish, shared) == (other == modifier)
+    }
+  }
+}
+
+// Each modifier in the parentheses has just one way to go, and the subgroup has those and no other.
+pub spec fn are_of_group(own: [Modifier], group: Group, dish: Dish, shared: [Modifier]) -> Bool {
+  opaque
+  every mark in group.marks { has_one_way(mark, group, dish, shared) }
+    and every modifier: Modifier {
+      own.has(modifier) == any mark in group.marks { goes_as(mark, modifier, group, dish, shared) }
+    }
 }
 
 pub spec fn warns(marks: [Mark], name: Text) -> Bool {
@@ -106,8 +252,9 @@ pub spec fn has_clear_allergies(draft: Draft, cutoffs: [Cutoff]) -> Bool {
 }
 
 // A subgroup's own wishes are those in its parentheses.
-pub spec fn is_in_group(own: Wishes, group: Group) -> Bool {
-  every modifier: Modifier { own.modifiers.has(modifier) == writes(group.marks, modifier) }
+pub spec fn is_in_group(own: Wishes, group: Group, dish: Dish, shared: [Modifier]) -> Bool {
+  are_of_group(own.modifiers, group, dish, shared)
+    and are_served(own.modifiers, dish, shared, own.modifiers)
     and every name: Text { own.allergies.has(name) == warns(group.marks, name) }
 }
 
@@ -129,10 +276,11 @@ pub spec fn stands_for(item: Item, entry: Entry, draft: Draft) -> Bool {
     and item.quantity == entry.quantity
     and is_shared_by(item.shared, entry, draft)
     and are_allowed(item.shared.modifiers, item.dish)
+    and are_served(item.shared.modifiers, item.dish, item.shared.modifiers, [])
     and item.subgroups.size == entry.groups.size
     and every at, subgroup in item.subgroups {
       subgroup.count == entry.groups[at].count
-        and is_in_group(subgroup.wishes, entry.groups[at])
+        and is_in_group(subgroup.wishes, entry.groups[at], item.dish, item.shared.modifiers)
         and are_allowed(subgroup.wishes.modifiers, item.dish)
     }
 }

@@ -65,15 +65,18 @@ pub fn Dish.allows(self, modifier: Modifier) -> Bool { @slots.any(slot => slot.h
 // What the modifier could be on this dish: the dish's own first, and then each side's. One that's
 // already for a side can only be that side's.
 pub fn Dish.readings(self, written: Modifier) -> List<Modifier> {
-  var readings = List<Modifier>()
-  for slot in @slots {
-    for setting in slot.settings {
-      modifier = setting.modifier
-      if modifier.reads_as(written) and (written.side is none or modifier.side == written.side) {
-        readings.push(modifier)
-      }
-    }
+  claim every modifier: Modifier {
+    result.has(modifier) == (is_offered(self, modifier) and is_reading(modifier, written))
   }
+
+  readings = @slots.flat_map(slot => {
+    slot.settings.filter_map(setting => {
+      modifier = setting.modifier
+      is_match =
+        modifier.reads_as(written) and (written.side is none or modifier.side == written.side)
+      if is_match { copy modifier } else { none }
+    })
+  })
 
   readings.sorted_by(reading => reading.side is not none)
 }
@@ -81,6 +84,8 @@ pub fn Dish.readings(self, written: Modifier) -> List<Modifier> {
 // Whether plates come with the side, given the modifiers outside the parentheses and their own.
 // None stands for the dish itself.
 pub fn Dish.serves(self, side: Text?, shared: [Modifier], own: [Modifier]) -> Bool {
+  claim result == is_served(self, side, shared, own)
+
   code = side else return true
   wanted = option(code)
   @slots.any(
@@ -131,6 +136,43 @@ pub spec fn is_offered(dish: Dish, modifier: Modifier) -> Bool {
   any slot in dish.slots { offers(slot, modifier) }
 }
 
+// The modifier is what was written, or if that didn't say whose it is, the same for a side.
+pub spec fn is_reading(modifier: Modifier, written: Modifier) -> Bool {
+  modifier.action == written.action
+    and modifier.code == written.code
+    and (written.side is none or modifier.side == written.side)
+}
+
+pub spec fn are_for(modifiers: [Modifier], slot: Slot) -> Bool {
+  any modifier in modifiers { offers(slot, modifier) }
+}
+
+// The side is the option that the subgroup names, or else the shared one, or else the standard.
+pub spec fn is_served(dish: Dish, side: Text?, shared: [Modifier], own: [Modifier]) -> Bool {
+  code = side else return true
+  wanted = Modifier { action: :choose, code }
+  any slot in dish.slots {
+    offers(slot, wanted)
+      and if are_for(own, slot) {
+        own.has(wanted)
+      } else if are_for(shared, slot) {
+        shared.has(wanted)
+      } else {
+        slot.standard?.modifier == wanted
+      }
+  }
+}
+
+// Each of the modifiers is for the dish, or for a side that these plates have.
+pub spec fn are_served(
+  modifiers: [Modifier],
+  dish: Dish,
+  shared: [Modifier],
+  own: [Modifier],
+) -> Bool {
+  every modifier in modifiers { is_served(dish, modifier.side, shared, own) }
+}
+
 // The dish allows each of the modifiers, and no two of them are for the same slot.
 pub spec fn are_allowed(modifiers: [Modifier], dish: Dish) -> Bool {
   every modifier in modifiers { is_offered(dish, modifier) } and every slot in dish.slots {
@@ -148,6 +190,11 @@ pub spec fn is_made_at(slot: Slot, stations: [Text]) -> Bool {
     and if slot.standard is some(standard) { slot.settings.has(standard) }
 }
 
+// A side's slot takes only that side's modifiers, and a dish's only the dish's.
+pub spec fn has_one_owner(slot: Slot) -> Bool {
+  every setting in slot.settings { setting.modifier.side == slot.side }
+}
+
 // No modifier is in two of the slots.
 pub spec fn are_distinct(slots: [Slot]) -> Bool {
   every i in 0..slots.size {
@@ -159,7 +206,7 @@ pub spec fn are_distinct(slots: [Slot]) -> Bool {
 
 pub spec fn is_servable(dish: Dish, stations: [Text]) -> Bool {
   stations.has(dish.station)
-    and every slot in dish.slots { is_made_at(slot, stations) }
+    and every slot in dish.slots { is_made_at(slot, stations) and has_one_owner(slot) }
     and are_distinct(dish.slots)
 }
 

@@ -1,8 +1,8 @@
 // Reads a menu file, such as diner.menu, and checks that its parts fit together.
 import unicode
 import ./menu {
-  Action, Dish, Keyword, Menu, Modifier, Setting, Slot, are_distinct, has_no_repeat, has_word,
-  is_code_char, is_made_at, is_servable,
+  Action, Dish, Keyword, Menu, Modifier, Setting, Slot, are_distinct, has_no_repeat, has_one_owner,
+  has_word, is_code_char, is_made_at, is_servable,
 }
 import ./menu_sections { Entry, Section }
 
@@ -189,7 +189,7 @@ fn Stock.dish(self, section: Section) -> Dish {
 fn Stock.slots(self, section: Section, owner: Owner) -> List<Slot> {
   proved require is_stocked(self), @stations.has(owner.station)
   claim if succeeds {
-    every slot in result { is_made_at(slot, @stations) }
+    every slot in result { is_made_at(slot, @stations) and has_one_owner(slot) }
   }
 
   var slots = List<Slot>()
@@ -230,7 +230,7 @@ fn add_slot(edit slots: List<Slot>, take slot: Slot, line_number: Int) {
 // Reads `temperature`, which is required, or `side (ff)`, which has a standard option.
 fn Stock.choice_slot(self, text: Str, owner: Owner, entry: Entry) -> Slot {
   proved require is_stocked(self), @stations.has(owner.station)
-  claim if succeeds { is_made_at(result, @stations) }
+  claim if succeeds { is_made_at(result, @stations) and has_one_owner(result) }
 
   (name, rest) = text.cut('(')
   choice = @choices.first_where(each_choice => each_choice.name == name.trim())
@@ -252,6 +252,7 @@ fn Stock.choice_slot(self, text: Str, owner: Owner, entry: Entry) -> Slot {
 
 fn ingredient_slot(food: Food, standard: Action, owner: Owner) -> Slot {
   proved require standard is not :choose
+  claim has_one_owner(result)
   claim every stations: List<Text> {
     if is_placed(food, stations) and stations.has(owner.station) { is_made_at(result, stations) }
   }

@@ -1,5 +1,7 @@
 // Works out the individual plates of an order, and combines those that are identical.
-import ./menu { Dish, Modifier, Setting, Slot, are_allowed, offers }
+import ./menu {
+  Dish, Modifier, Setting, Slot, are_allowed, are_served, is_servable, is_served, offers,
+}
 
 pub type Count = Int where it >= 1
 
@@ -36,10 +38,6 @@ pub fn setting_for(slot: Slot, shared: Wishes, own: Wishes) -> Setting? {
   claim if result is some(setting) { is_wanted(setting, slot, shared, own) }
 
   own.setting(slot) else shared.setting(slot) else slot.standard
-}
-
-pub fn has_slot(dish: Dish, slot: Slot, shared: Wishes, own: Wishes) -> Bool {
-  dish.serves(slot.side, shared.modifiers, own.modifiers)
 }
 
 // How many plates no subgroup names. It's negative if the subgroups name too many.
@@ -84,12 +82,13 @@ pub spec fn is_first_named(setting: Setting, slot: Slot, wishes: Wishes) -> Bool
     and slot.settings[at] == setting
 }
 
-// The plate has the wanted setting in every slot. It has the allergies that were written for it and
-// no others, in order and without repeats, so that those can't make two plates differ.
+// The plate has the wanted setting in every slot, except those of the sides that it lacks. It has
+// the allergies that were written for it and no others, in order and without repeats, so that those
+// can't make two plates differ.
 pub spec fn is_as_asked(plate: Plate, dish: Dish, shared: Wishes, own: Wishes) -> Bool {
   plate.settings.size == dish.slots.size
     and every at, slot in dish.slots {
-      if has_slot(dish, slot, shared, own) {
+      if is_served(dish, slot.side, shared.modifiers, own.modifiers) {
         plate.settings[at] is some(setting) and is_wanted(setting, slot, shared, own)
       } else {
         plate.settings[at] is none
@@ -105,7 +104,7 @@ pub spec fn is_as_asked(plate: Plate, dish: Dish, shared: Wishes, own: Wishes) -
 
 pub spec fn has_required_choices(dish: Dish, shared: Wishes, own: Wishes) -> Bool {
   every slot in dish.slots {
-    if has_slot(dish, slot, shared, own) {
+    if is_served(dish, slot.side, shared.modifiers, own.modifiers) {
       slot.standard is not none or names_any(shared, slot) or names_any(own, slot)
     }
   }
@@ -143,7 +142,8 @@ spec fn carries(plate: Plate, modifier: Modifier) -> Bool {
   any setting in plate.settings { setting?.modifier == modifier }
 }
 
-// No modifier drops off a plate, unless it's a shared one and the subgroup says otherwise. And
+// No modifier drops off a plate, unless it's a shared one and the subgroup says otherwise or has
+// another side. And
 // nothing on the plate differs from the standard unless it was asked for.
 pub proof fn no_modifier_is_lost_or_invented(
   plate: Plate,
@@ -153,11 +153,21 @@ pub proof fn no_modifier_is_lost_or_invented(
 ) {
   require is_as_asked(plate, dish, shared, own)
   require are_allowed(shared.modifiers, dish), are_allowed(own.modifiers, dish)
+  require are_served(own.modifiers, dish, shared.modifiers, own.modifiers)
+  require any stations: List<Text> { is_servable(dish, stations) }
 
   claim every modifier in own.modifiers { carries(plate, modifier) }
   claim every modifier in shared.modifiers {
     carries(plate, modifier)
       or any slot in dish.slots { offers(slot, modifier) and names_any(own, slot) }
+      or not is_served(dish, modifier.side, shared.modifiers, own.modifiers)
+  }
+
+  // A plate has a side's parts exactly when it has that side.
+  claim every at, slot in dish.slots {
+    if slot.side is some(code) {
+      (plate.settings[at] is not none) == carries(plate, Modifier { action: :choose, code })
+    }
   }
 
   claim every at, part in plate.settings {
@@ -185,7 +195,7 @@ fn make_plate(dish: Dish, shared: Wishes, own: Wishes) -> Plate? {
 
   var settings = List<Setting?>()
   for slot in dish.slots {
-    if has_slot(dish, slot, shared, own) {
+    if dish.serves(slot.side, shared.modifiers, own.modifiers) {
       settings.push(try setting_for(slot, shared, own))
     } else {
       settings.push(none)
