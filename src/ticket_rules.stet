@@ -56,6 +56,33 @@ spec fn shows_job(rows: [Text], station: Text, job: Job) -> Bool {
       rows[at + 1] == "     *** ALLERGY: {unicode.upper(allergy)} ***"
     }
     and every row in rows[1..] { row.starts_with("     ") }
+    and shows_sides(rows, station, job.dish, job.portion.plate)
+}
+
+// A side's station and the dish's both get a row, under the side's name, for each of its choices
+// and changes.
+spec fn shows_sides(rows: [Text], station: Text, dish: Dish, plate: Plate) -> Bool {
+  opaque
+  every at, slot in dish.slots {
+    if side_to_tell(station, dish, slot, plate.settings.get(at) else none)
+        is some((side, setting)) {
+      any words: Text {
+        words.contains(setting.name) and rows.has("     {side.name}: {words}")
+      }
+    }
+  }
+}
+
+spec fn side_to_tell(station: Text, dish: Dish, slot: Slot, part: Setting?) -> (Setting, Setting)? {
+  setting = try part
+  side = try dish.sides.first_where(each_side => each_side.modifier.code == setting.modifier.side)
+  is_news =
+    setting.modifier.action is :choose or (slot.standard is some(usual) and usual != setting)
+  if is_news and (station == side.station or station == dish.station) {
+    (side, setting)
+  } else {
+    none
+  }
 }
 
 spec fn shows_ticket(rows: [Text], ticket: Ticket) -> Bool {
@@ -86,4 +113,17 @@ spec fn share_of(station: Text, jobs: [Job]) -> [Job] {
 proof fn workers_are_listed(station: Text, dish: Dish, plate: Plate, stations: [Text]) {
   require is_servable(dish, stations), is_on_menu(plate, dish)
   claim if works_on(station, dish, plate) { stations.has(station) }
+}
+
+// As `shows_sides` says, for the first slots, and before the rows are indented.
+spec fn tells_of_sides(lines: [Text], done: Int, station: Text, dish: Dish, plate: Plate) -> Bool {
+  every at, slot in dish.slots {
+    if at < done
+        and side_to_tell(station, dish, slot, plate.settings.get(at) else none)
+          is some((side, setting)) {
+      any words: Text {
+        words.contains(setting.name) and lines.has("{side.name}: {words}")
+      }
+    }
+  }
 }

@@ -130,8 +130,12 @@ fn part_name(dish: Dish, part: Setting, station: Str) -> Text? {
 // The dish's own station puts the plate together, so it gets every row. Another station gets those
 // of the sides that it makes.
 fn instructions(dish: Dish, plate: Plate, station: Str) -> List<Text> {
+  claim tells_of_sides(result, dish.slots.size, station, dish, plate)
+
   var lines = List<Text>()
   for at, slot in dish.slots {
+    invariant tells_of_sides(lines, at, station, dish, plate)
+
     setting = plate.settings[at] else continue
     if side_of(dish, setting) is some(side) {
       if station != dish.station and station != side.station { continue }
@@ -149,6 +153,8 @@ fn instructions(dish: Dish, plate: Plate, station: Str) -> List<Text> {
 // Whoever makes a dish or a side hears of every choice, every change, and all that comes from
 // another station.
 fn instruction(slot: Slot, setting: Setting, maker: Str) -> Text? {
+  claim if result is some(words) { words.contains(setting.name) }
+
   source = if setting.station == maker { "" } else { " (from {setting.station})" }
   if slot.standard is some(standard) and standard != setting {
     "{change(setting, standard)}{source}"
@@ -160,6 +166,8 @@ fn instruction(slot: Slot, setting: Setting, maker: Str) -> Text? {
 }
 
 fn change(setting: Setting, standard: Setting) -> Text {
+  claim result.contains(setting.name)
+
   match setting.modifier.action {
     :remove => "NO {setting.name}"
     :add => "ADD {setting.name}"
