@@ -1,7 +1,9 @@
 # Notes
 
 ## Open questions about the spec
-None.
+- Whose is the allergy in `cola sub sal [!nut] bgr mr`? It counts as written after the brackets, so
+  it's the cola's, yet the salad moves to the burger. Rules 3 and 4 come first here, so the server
+  is asked before the salad moves, and then both plates get the allergy.
 
 ## Rules that must always hold
 1. I get as many plates as I ordered: the subgroups and the rest add up to the quantity.
@@ -62,7 +64,7 @@ None.
   which can't be typed.
 - A side that's chosen by an answer doesn't put the modifiers that came before it in doubt.
 - An answer that moves a side or leaves it out does the same to the modifiers in its brackets. An
-  allergy in them stays where it was written.
+  allergy in them stays where it was written, and also goes along with a side that's moved.
 - Commas inside square brackets are ignored. Misplaced brackets have to be retyped, and an unknown
   word right before brackets can't be left out.
 - A note or a question calls a side by its name, with no count: "the fries".

@@ -15,7 +15,7 @@ import ./tokens
 
 pub data Placed { modifier: Modifier, span: Span, brackets: Brackets?, has_moved: Bool = false }
 
-// A side takes its brackets along, but an allergy in them stays where it is.
+// A side's brackets go with it, but an allergy in them is never erased.
 fn Placed.erase(self) -> Edit {
   some(brackets) = @brackets else return @span.erase()
   @span.through(brackets.span).replace(brackets.allergies.join(" "))
@@ -460,6 +460,11 @@ fn sole_taker(
   (at, modifier) = try found
   if objection(draft.entries[at].dish, modifier, placements[at].shared) is not none { return none }
 
+  // An allergy in a side's brackets counts as written after them, so it would stay behind. Where
+  // the side goes to an earlier dish, allergies.stet asks about it.
+  has_allergy = stray.placed.brackets is some(brackets) and not brackets.allergies.is_empty()
+  if has_allergy and stray.home is some(home) and home < at { return none }
+
   // The note about a side is enough for what's in its brackets.
   (at, Placed { ..stray.placed, modifier, has_moved: written.side is none })
 }
@@ -611,7 +616,12 @@ fn move_to(
 ) -> Answer? {
   // A side with no brackets stays open to a dish that it came before.
   stays_open = placed.brackets is none and placed.span.start < entry.head.start
-  inside: List<Text>? = if stays_open { none } else { placed.brackets?.modifiers else [] }
+  inside: List<Text>? = if stays_open {
+    none
+  } else {
+    placed.brackets.map(typed => typed.modifiers + typed.allergies) else []
+  }
+
   written = spell_for(menu, entry.dish, reading, inside, entry.follows_open_side)
   var move = Answer {
     label: "It's for {entry.dish.side_with(reading.side, entry.the())} (dish {at + 1})",

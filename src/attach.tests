@@ -81,11 +81,11 @@ test "what's in a side's brackets is for that side alone" {
   expect at_tavern("2 bgr ff [] +ch (1 ff[add ch])") == "bgr ff +ch (ff ff:+ch)"
 }
 
-test "a side that moves takes its brackets along, and leaves their allergies" {
+test "a side that moves takes its brackets along, and their allergies also stay where they were" {
   expect at_tavern("bgr cola sal [ranch]")
     == "bgr sal sal:ranch / cola / \"sal\" went to the burger."
   expect at_tavern("bgr, cola sal [ranch, !nut no tom]")
-    .ends_with("? | bgr sal [ranch no tom], cola !nut | bgr, cola !nut")
+    .ends_with("? | bgr sal [ranch no tom !nut], cola !nut | bgr, cola !nut")
   expect at_tavern("bgr sal [!nut vin] ff [+ch]")
     .ends_with("? | bgr !nut ff [+ch] | bgr sal [!nut vin]")
 }

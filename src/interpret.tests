@@ -107,3 +107,10 @@ test "a side that an answer names doesn't put the modifiers before it in doubt" 
   expect_answered("bgr mr -tom, sal", ["1", "vin"], "bgr mr -tom sal [vin]")
   expect_answered("sal, bgr mr -tom", ["1", "2", "vin"], "bgr mr sal [vin -tom]")
 }
+
+test "a side never moves away from the allergy in its brackets without a question" {
+  expect_answered("cola sal [vin !nut] bgr mr", ["1"], "cola !nut, bgr mr sal [vin] !nut")
+  expect_answered("bgr mr, cola sal [vin !nut]", ["1"], "cola !nut, bgr mr sal [vin] !nut")
+  expect asked(each("bgr mr cola sal [vin !nut]", "sal [vin !nut] bgr mr cola"), samples.tavern())
+    == ["Which plates does the allergy to nuts apply to?"]
+}
