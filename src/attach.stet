@@ -45,6 +45,9 @@ type Objection =
 // A modifier that can't stay where it was written. Its home is the entry that it follows.
 type Stray { placed: Placed, clause: Int, home: Int?, objection: Objection }
 
+// The strays that may move, each with its clause.
+type Moving = Set<(Int, Modifier)>
+
 pub spec fn holds(all_placed: [Placed], modifier: Modifier) -> Bool {
   any placed in all_placed { placed.modifier == modifier }
 }
@@ -85,6 +88,14 @@ spec fn are_strays_of(strays: [Stray], draft: Draft) -> Bool {
   every modifier: Modifier {
     every clause: Int {
       lists(strays, modifier, clause) == is_stray(modifier, clause, draft)
+    }
+  }
+}
+
+spec fn are_moving_in(moving: Moving, draft: Draft) -> Bool {
+  every modifier: Modifier {
+    every clause: Int {
+      moving.has((clause, modifier)) == is_stray(modifier, clause, draft)
     }
   }
 }
@@ -368,6 +379,10 @@ fn place_strays(menu: Menu, draft: Draft, strays: [Stray], edit placements: List
     }
   }
 
+  moving = Set.of(
+    strays.filter(stray => stray.may_move()).map(stray => (stray.clause, stray.placed.modifier))
+  )
+  prove are_moving_in(moving, draft)
   in_order = strays.sorted_by(stray => stray.placed.span.start)
   prove every entry in draft.entries {
     every modifier: Modifier {
@@ -384,17 +399,17 @@ fn place_strays(menu: Menu, draft: Draft, strays: [Stray], edit placements: List
       }
     }
 
-    (at, placed) = sole_taker(stray, strays, draft, placements)
-      else fail stray_question(menu, stray, strays, draft.entries, placements)
+    (at, placed) = sole_taker(stray, moving, draft, placements)
+      else fail stray_question(menu, stray, moving, draft.entries, placements)
     placements[at].shared.push(placed)
   }
 }
 
 // The readings of a stray that the entry's dish, or a side that it has outside parentheses, can
 // take.
-fn takers(entry: Entry, written: Modifier, strays: [Stray]) -> List<Modifier> {
+fn takers(entry: Entry, written: Modifier, moving: Moving) -> List<Modifier> {
   claim every draft: Draft {
-    if are_distinct(entry.dish.slots) and are_strays_of(strays, draft) {
+    if are_distinct(entry.dish.slots) and are_moving_in(moving, draft) {
       every modifier: Modifier {
         result.has(modifier) == can_move_as(written, modifier, entry, draft)
       }
@@ -402,22 +417,24 @@ fn takers(entry: Entry, written: Modifier, strays: [Stray]) -> List<Modifier> {
   }
 
   entry.dish.readings(written)
-    .filter(reading => takes(entry.dish, reading) and is_shared_side(reading.side, entry, strays))
+    .filter(reading => takes(entry.dish, reading) and is_shared_side(reading.side, entry, moving))
 }
 
 // None stands for the dish itself. The side may be a stray too.
-fn is_shared_side(side: Text?, entry: Entry, strays: [Stray]) -> Bool {
+fn is_shared_side(side: Text?, entry: Entry, moving: Moving) -> Bool {
   claim every draft: Draft {
-    if are_strays_of(strays, draft) {
+    if are_moving_in(moving, draft) {
       result == if side is some(code) { has_side(entry, code, draft) }
     }
   }
 
   if side is none { return true }
-  moving = strays.filter(stray => stray.clause == entry.clause and stray.may_move())
-  named = written_in(entry.marks) + moving.map(stray => stray.placed.modifier)
+  allowed = entry.dish.slots.flat_map(slot => slot.settings.map(setting => setting.modifier))
+  named = written_in(entry.marks) + allowed.filter(modifier => moving.has((entry.clause, modifier)))
   prove every modifier: Modifier {
-    named.has(modifier) == (writes(entry.marks, modifier) or lists(strays, modifier, entry.clause))
+    if is_offered(entry.dish, modifier) {
+      named.has(modifier) == (writes(entry.marks, modifier) or moving.has((entry.clause, modifier)))
+    }
   }
 
   entry.dish.serves(side, named, [])
@@ -425,11 +442,11 @@ fn is_shared_side(side: Text?, entry: Entry, strays: [Stray]) -> Bool {
 
 fn sole_taker(
   stray: Stray,
-  strays: [Stray],
+  moving: Moving,
   draft: Draft,
   placements: [Placement],
 ) -> (Int, Placed)? {
-  proved require placements.size == draft.entries.size and are_strays_of(strays, draft)
+  proved require placements.size == draft.entries.size and are_moving_in(moving, draft)
   proved require every entry in draft.entries { are_distinct(entry.dish.slots) }
   claim if result is some((at, placed)) {
     stray.may_move()
@@ -451,7 +468,7 @@ fn sole_taker(
     }
 
     if entry.clause != stray.clause { continue }
-    readings = takers(entry, written, strays)
+    readings = takers(entry, written, moving)
     reading = readings.first() else continue
     if found is not none or readings.size > 1 { return none }
     found = (done, reading)
@@ -578,7 +595,7 @@ fn no_plate_left(placed: Placed, reason: Str) -> Question {
 fn stray_question(
   menu: Menu,
   stray: Stray,
-  strays: [Stray],
+  moving: Moving,
   entries: [Entry],
   placements: [Placement],
 ) -> Question {
@@ -587,7 +604,7 @@ fn stray_question(
   for at, entry in entries {
     shared = placements[at].shared
     if modifier.side is none {
-      for reading in takers(entry, modifier, strays) {
+      for reading in takers(entry, modifier, moving) {
         if at == stray.home and reading == modifier { continue }
         if move_to(menu, stray.placed, reading, at, entry, shared) is some(move) {
           moves.push(move)

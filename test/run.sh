@@ -79,3 +79,13 @@ done
 yes '2 cola (1 !nut)' | head -n 40000 | tr '\n' ' ' > crowd
 expect_exit 0 timeout 20 "$PROGRAM" menu < crowd
 expect_text out 'Order: 80000 cola (40000 !nut)'
+
+# Nor does looking for a side that can take a modifier.
+{ yes bgr | head -n 20000; yes ranch | head -n 20000; } | tr '\n' ' ' > crowd
+expect_exit 1 timeout 20 "$PROGRAM" menu < crowd
+expect_text err '"ranch" on the burger'
+
+# Or telling the salads of many subgroups from their burgers.
+{ echo '40000 bgr mr sub sal'; yes '(1 ranch -crou +ch)' | head -n 20000; } | tr '\n' ' ' > crowd
+expect_exit 0 timeout 20 "$PROGRAM" menu < crowd
+expect_text out 'Order: 40000 bgr mr (20000 +ch sub sal [-crou sub ranch]) (20000 sub sal)'
