@@ -15,6 +15,7 @@ Build it with `stet build -o out/shorthand`, and try it with the sample menu:
          *** ALLERGY: NUTS ***
          medium rare
          SUB salad for fries (from Pantry)
+         salad: vinaigrette
          NO onion
          ADD cheese
 
@@ -25,6 +26,7 @@ Build it with `stet build -o out/shorthand`, and try it with the sample menu:
     == PANTRY ======================
     B  1 x SALAD
          *** ALLERGY: NUTS ***
+         salad: vinaigrette
          for burger (Grill)
 
     Read back: Three burgers medium rare with no onion, one of them with cheese and salad instead of fries (allergy to nuts).
@@ -49,6 +51,7 @@ input can't be used, and 3 if the output can't be written.
 | `bgr`, `3 bgr` | one burger, or three |
 | `mr` | an option of a choice, here medium rare |
 | `sub sal` | an option in place of the standard one |
+| `sub sal [ranch -tom]` | a side, with modifiers for it alone |
 | `-on`, `no on` | no onion |
 | `+ch`, `add ch` | with cheese |
 | `++pk`, `extra pk` | extra pickles |
@@ -72,6 +75,56 @@ For `!sea bass` without quotes, you're asked whether that's one allergy or two.
 You're also asked about an allergy that may be meant for the dishes before it, as in
 `2 bgr mr 2 cola (1 !nut)`. To say it yourself, write it on them too, or put a comma between them.
 
+## Sides
+
+A side, such as the sample menu's side salad, has choices and ingredients of its own:
+
+    $ out/shorthand diner.menu 'bgr mr -on sub sal [ranch -tom +chk]'
+    == GRILL =======================
+    A  1 x BURGER
+         medium rare
+         SUB salad for fries (from Pantry)
+         salad: SUB ranch for vinaigrette
+         salad: NO tomato
+         salad: ADD grilled chicken (from Grill)
+         NO onion
+
+    == PANTRY ======================
+    A  1 x SALAD
+         salad: SUB ranch for vinaigrette
+         salad: NO tomato
+         salad: ADD grilled chicken (from Grill)
+         for burger (Grill)
+
+    Read back: One burger medium rare with salad (with grilled chicken, ranch instead of vinaigrette and no tomato) instead of fries and no onion.
+    Order: 1 bgr mr -on sub sal [-tom +chk sub ranch]
+
+A side's rows go to its station and to the dish's. A third station that makes a part of it gets an
+entry such as `BACON FOR SALAD`. A side's missing choices are asked for, like a dish's.
+
+| Write | And the modifier is |
+|-|-|
+| `bgr mr sub sal [-tom]` | the salad's, since it's in the brackets right after it |
+| `bgr mr -tom sub sal`, `bgr mr sub sal [] -tom` | the burger's, since it's before the salad or after its brackets |
+| `bgr mr sub sal ranch` | the salad's, since there are no brackets, and only the salad can take it |
+| `bgr mr sub sal -tom` | asked about: is it for the burger, the salad or both? |
+| `bgr mr ranch sub sal` | moved to the salad, with a note, since the burger doesn't allow it |
+
+When a modifier has to move, sides count as dishes, even a standard one that wasn't named. One in
+parentheses moves only to its own plates' side, and one outside them never reaches a side that only
+a subgroup has. An allergy in brackets counts as written just after them, so it's for the whole
+plate. A code before brackets is never a dish, so `bgr mr sal [ranch]` needs no `sub`.
+
+A subgroup with the same side adds to that side's modifiers, or overrides them, and one with another
+side gets none of them. In `4 bgr mr sub sal [ranch -crou] (1 sub sal [vin]) (1 sub ff)`, none of
+the three salads has croutons.
+
+The normalized line gives a side once if it's the same on all of the dish's plates, and otherwise in
+full in each subgroup that needs it. A standard side that's changed is written as `sub ff [+gravy]`.
+
+Once you've said whose a modifier is, any further question shows it as `<-tom>` for the dish, or as
+`<-tom for sal>`. That isn't shorthand that you can type.
+
 ## The menu
 
 Copy [diner.menu](diner.menu), which uses every feature. It lists the stations, and then has
@@ -88,36 +141,48 @@ Copy [diner.menu](diner.menu), which uses every feature. It lists the stations, 
 A choice is required unless its standard option follows in parentheses. In a choice, `read as = with`
 gives the word that's said before an option.
 
+A section with a choice's name and an option's code makes that option a side:
+
+    [option side sal]
+    comes with = tom on crou
+    may add = chk avo
+    choose = dressing (vin)
+
+A side's parts are made at its station, unless they have an `@`. A side can't have sides.
+
 ## Limits
 
 - Allergies aren't checked against ingredients. `!dairy +ch` prints both, and the kitchen has to
   judge.
-- A side has no modifiers. In `bgr mr sub sal -tom`, it's the burger that loses its tomato.
 
 ## What's proved, and what's tested
 
 The proofs start from the *draft*: the line's dishes, quantities and subgroups, with each modifier
-and allergy where it was written. They end at the text of the tickets. They hold for any menu, and
-say nothing of a run that crashes. src/meaning.stet says what a draft asks for, and
-src/ticket_rules.stet what the tickets have to hold.
+and allergy where it was written, such as in a side's brackets, or after a side with none. They end
+at the text of the tickets. They hold for any menu, and say nothing of a run that crashes.
+src/meaning.stet says what a draft asks for, and src/ticket_rules.stet what the tickets have to hold.
 
 Proved:
 - **Counts.** An order has as many of each dish as were ordered, and the counts on the ticket of the
   dish's own station add up to that. Each subgroup has its count, and the other plates make up the
   rest.
-- **Which dish.** A modifier is on the dish that it follows if the menu allows it there. Otherwise
-  it's on the only dish between the same commas that can take it, or else the line isn't sent. One
-  in parentheses stays with its subgroup. No dish gets a modifier that the menu doesn't allow on it.
-- **Each plate.** For every choice and ingredient, a plate has its subgroup's wish, or else the
-  shared one, or else the standard. No modifier drops off, except a shared one that the subgroup
-  overrides.
+- **Which dish or side.** A modifier in brackets goes only to a side with that code. Any other is on
+  the dish that it follows, or on a side named before it with no brackets, if just one of those can
+  take it. If none of them allows it, it's on the only dish or side between the same commas that can
+  take it. Otherwise the line isn't sent. One in parentheses stays with its subgroup's dish or side.
+  No dish or side gets a modifier that the menu doesn't allow on it.
+- **Each plate.** For every choice and ingredient of the dish and its sides, a plate has its
+  subgroup's wish, or else the shared one, or else the standard. It has a side's parts exactly when
+  it has that side. No modifier drops off, except a shared one that the subgroup overrides, or whose
+  side it replaces.
 - **Allergies.** The draft has every allergy among the line's words, and no other, and a quoted one
   is never looked up. A plate has just those of its dish and its subgroup, and on a line with one
   dish, those that follow no dish.
-- **Combining.** Plates are combined exactly when they're identical, allergies included.
-- **Tickets.** Every station that makes a plate or a part of it gets a ticket, under its name. That
-  has an entry with the plate's count, and its allergies right below. No other station gets the
-  plate.
+- **Combining.** Plates are combined exactly when they're identical, sides and allergies included.
+- **Tickets.** Every station that makes a plate or a part of it or its side gets a ticket, under its
+  name. That has an entry with the plate's count, and its allergies right below. No other station
+  gets the plate. The entries at a side's station and at the dish's have a row, under the side's
+  name, that names each of its choices and changed ingredients.
 - **Doubts.** A line isn't sent if a plate lacks a required choice, if the subgroups have too many
   plates, if two different modifiers are for the same choice or ingredient in the same place, or if
   it's unclear whose an allergy is, as NOTES.md defines that, and no answer has said.
@@ -126,10 +191,10 @@ Proved:
   with all of the order's tickets.
 
 Only tested:
-- That the menu's file is read as it's meant, such as which station makes an ingredient, and what its
-  code means as an allergy.
+- That the menu's file is read as it's meant, such as which station makes an ingredient or a side, and
+  what an ingredient's code means as an allergy.
 - Cutting the line into words and making the draft, so which dish or subgroup a word was written on,
-  and whether `ff` is a dish or a side.
+  which brackets it's in, which sides were named before it, and whether `ff` is a dish or a side.
 - That a clear line is accepted and sent, as it was typed, and the exit code. The proofs would
   allow a needless question.
 - The other doubts, such as a modifier that would change nothing, and all of the questions' wording
@@ -137,10 +202,12 @@ Only tested:
   earlier dishes, and the proofs start from there.
 - That no answer drops or shortens an allergy, decides about a different one, or leaves an unknown
   dish's modifiers to another dish.
-- The rest of a ticket's text: the rows such as `NO onion`, the names of the parts that another
-  station makes, the table, and that the letters tell plates apart.
+- The rest of a ticket's text: the dish's rows such as `NO onion`, the wording of a side's, that
+  there are no others, the names of the parts that another station makes, the table, and that the
+  letters tell plates apart.
 - The notes, the sentence, and that the normalized line is the same order.
 
 Besides examples, the tests compare the tickets with plain models', on the sample menu and on
-generated ones, and answer the questions about random lines at random, on two menus. A model
-server answers truthfully about allergies, which have to end up on the plates that were meant.
+generated ones, and answer the questions about random lines at random, on three menus. Model servers
+answer truthfully about allergies and about sides' modifiers, which have to end up where they were
+meant.
