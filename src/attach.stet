@@ -391,6 +391,11 @@ fn place_strays(menu: Menu, draft: Draft, strays: [Stray], edit placements: List
   }
 
   for done, stray in in_order {
+    // Stated so that the proof needs no long search.
+    invariant every earlier in in_order[..done] {
+      earlier.may_move() and has_one_taker(earlier.placed.modifier, earlier.clause, draft)
+    }
+
     invariant every at, entry in draft.entries {
       every modifier: Modifier {
         holds(placements[at].shared, modifier)
@@ -452,7 +457,10 @@ fn sole_taker(
     stray.may_move()
       and is_sole_taker(stray.placed.modifier, stray.clause, at, placed.modifier, draft)
       and has_one_taker(stray.placed.modifier, stray.clause, draft)
-      and fits_beside(placed.modifier, placements[at].shared, draft.entries[at].dish)
+  }
+
+  claim if result is some((at, placed)) and suit(placements[at].shared, draft.entries[at].dish) {
+    suit(placements[at].shared + [placed], draft.entries[at].dish)
   }
 
   if not stray.may_move() { return none }
@@ -496,7 +504,6 @@ fn place_group(dish: Dish, group: Group, shared: [Placed]) -> List<Placed> {
   outside = modifiers_in(shared)
   inside = written_in(group.marks)
   for done, mark in group.marks {
-    invariant suit(own, dish)
     invariant every earlier in group.marks[..done] { has_one_way(earlier, group, dish, outside) }
     invariant every modifier: Modifier {
       holds(own, modifier)

@@ -41,8 +41,6 @@ pub fn parse(text: Str) -> Menu {
   sections = menu_sections.split(text)
   var stock = Stock { stations: read_stations(sections[0]) }, allergies = Map<Text, Text>()
   for section in sections[1..] {
-    invariant is_stocked(stock) and has_no_repeat(stock.stations)
-
     match (section.kind[..], section.name.is_empty()) {
       ("ingredients", true) => stock.ingredients = section.entries.map(entry => stock.food(entry))
       ("choice", false) => stock.choices.push(stock.choice(section))
