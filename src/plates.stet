@@ -21,7 +21,10 @@ pub data Item {
 // One plate of a dish. It has a setting for each of the dish's slots, which is none for those of a
 // side that it doesn't have, and its allergies are sorted. So two plates are equal exactly when the
 // kitchen would treat them alike.
-pub data Plate { settings: List<Setting?>, allergies: List<Text> }
+pub data Plate {
+  allergies: List<Text>,  // First, since they're quicker to compare.
+  settings: List<Setting?>,
+}
 
 pub fn Plate.parts(self) -> List<Setting> { @settings.filter_map(setting => setting) }
 
