@@ -1,9 +1,9 @@
 # Notes
 
 ## Open questions about the spec
-- Whose is the allergy in `cola sub sal [!nut] bgr mr`? It counts as written after the brackets, so
-  it's the cola's, yet the salad moves to the burger. Rules 3 and 4 come first here, so the server
-  is asked before the salad moves, and then both plates get the allergy.
+- Should a plate with an allergy still print its entry for what's kept ready, as in `bgr mr !nut`
+  when the fries are? Leaving it out would keep the allergy from the station that makes the fries.
+  Rule 4 comes first here, so such a plate prints all of its entries, in full.
 
 ## Rules that must always hold
 1. I get as many plates as I ordered: the subgroups and the rest add up to the quantity.
@@ -15,7 +15,10 @@
 5. Plates are combined only if they're identical, sides and allergies included.
 6. The normalized line, typed in again, is the same order and raises no question.
 7. A side's modifier reaches the station that makes that side, and never lands on the dish, nor the
-   dish's on the side. If it could be for either, I'm asked first.
+   dish's on the side. If it could be for either, I'm asked first. Naming the standard changes
+   nothing, so that alone doesn't bring an entry for a side that's kept ready.
+8. Whatever has to be made to order reaches the station that makes it.
+9. On a menu with no `kept ready` line, no entry is left out.
 
 ## Other rules
 - An allergy outside parentheses is for all of that dish's plates, and a subgroup can't take it back.
@@ -59,6 +62,8 @@
   whether it had brackets. So in `2 bgr mr sub sal (1 sub sal [] -tom)`, `-tom` is the burger's.
 - A side that has to move takes its brackets along, with one note. If it has none and comes before
   its dish, as in `sub sal bgr mr -tom`, that dish's modifiers count as written after it.
+- The server is asked before a side moves away from the dish that has the allergy in its brackets,
+  as in `cola sub sal [!nut] bgr mr`. If the salad then goes to the burger, both plates get it.
 - An answer about whose a modifier is decides that modifier alone. Sides are offered in the order of
   the dish's choices. Later questions show the decision as `<-tom>` for the dish, or `<-tom for sal>`,
   which can't be typed.
@@ -78,6 +83,12 @@
 - A line's first doubt is reported alone. Once there's none, all of its missing choices are listed.
 - Identical plates are combined within a line, and never across lines. The sides of different plates
   stay apart on a ticket.
+- `kept ready` is read like `comes with`, so commas may come between its codes. A code may be there
+  twice. It's for that choice's option alone, and not for another option, an ingredient or a dish
+  with the same code.
+- An option of a side's choice that's kept ready at a third station prints no entry there, even if
+  the side is made to order. A standard part that isn't kept ready prints its entry there, even if
+  the side is kept ready.
 - Dishes are printed in the menu's order, and a dish's largest portion comes first.
 - The sentence says what's added before anything that starts with "no", such as "no side".
 - Case doesn't matter, and `;` is a comma. A code is a letter and then letters or digits, and can't
