@@ -27,6 +27,7 @@ pub data Setting {
   name: Text,
   station: Text,
   lead: Text = "",  // The word that comes before an option's name in speech, as in "on rye".
+  is_kept_ready: Bool = false,  // The menu lists this option as made ahead of any order.
 }
 
 // A part of a dish that has exactly one setting on each plate. It's either a choice, or an

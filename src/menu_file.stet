@@ -8,7 +8,7 @@ import ./menu_sections { Entry, Section }
 
 // An ingredient or an option. If it has no station, it's made where its dish is.
 type Food { code: Text, name: Text, station: Text? }
-type Choice { name: Text, lead: Text, options: List<Food> }
+type Choice { name: Text, lead: Text, options: List<Food>, kept_ready: List<Text> }
 
 // `[option side sal]` says what the option `sal` of the choice `side` is made of.
 type Side { choice: Text, code: Text, section: Section }
@@ -124,9 +124,29 @@ fn Stock.food(self, entry: Entry) -> Food {
 fn Stock.choice(self, section: Section) -> Choice {
   claim if succeeds { are_placed(result.options, @stations) }
 
-  options = section.entries.filter(entry => entry.key != "read as").map(entry => @food(entry))
+  options = section.entries
+    .filter(entry => entry.key != "read as" and entry.key != "kept ready")
+    .map(entry => @food(entry))
+  kept_ready = read_kept_ready(section, options)
   if options.is_empty() { fail section.error("the choice has no options") }
-  Choice { name: section.name, lead: section.entry("read as")?.value else "", options }
+  Choice { name: section.name, lead: section.entry("read as")?.value else "", options, kept_ready }
+}
+
+// Reads `kept ready = ff slaw`, if the choice has such a line.
+fn read_kept_ready(section: Section, options: [Food]) -> List<Text> {
+  entry = section.entry("kept ready") else return []
+  codes = codes_in(entry)
+  for code in codes {
+    if not options.any(food => food.code == code) {
+      fail entry.error("\"{code}\" isn't an option of [choice {section.name}]")
+    }
+  }
+
+  codes
+}
+
+fn codes_in(entry: Entry) -> List<Text> {
+  unicode.lower(entry.value).replace(",", " ").words().map(code => copy code)
 }
 
 fn read_side(section: Section) -> Side {
@@ -199,7 +219,7 @@ fn Stock.slots(self, section: Section, owner: Owner) -> List<Slot> {
 
   for (key, standard) in [("comes with", Action.add), ("may add", Action.remove)] {
     entry = section.entry(key) else continue
-    for code in unicode.lower(entry.value).replace(",", " ").words() {
+    for code in codes_in(entry) {
       food = @ingredients.first_where(each_food => each_food.code == code)
         else fail entry.error("\"{code}\" isn't one of the ingredients")
       add_slot(edit slots, ingredient_slot(food, standard, owner), entry.line_number)
@@ -238,6 +258,7 @@ fn Stock.choice_slot(self, text: Str, owner: Owner, entry: Entry) -> Slot {
     name: food.name,
     station: food.station else owner.station,
     lead: choice.lead,
+    is_kept_ready: choice.kept_ready.has(food.code),
   })
 
   some(standard_text) = rest

@@ -92,6 +92,30 @@ test "a mistake in a side is refused, even if no dish has it" {
   }
 }
 
+// The parts of the burger that are kept ready, given these lines in and after [choice side].
+fn kept_ready(lines: Str) -> List<Text> {
+  dish = parse("{start}{lines}\n{burger}choose = side\nmay add = on").dishes[0]
+  settings = dish.slots.flat_map(slot => slot.settings)
+  settings.filter(setting => setting.is_kept_ready).map(setting => setting.name)
+}
+
+test "a choice may say, anywhere in its section, which of its options are kept ready" {
+  expect kept_ready("slaw = coleslaw") == []
+  expect kept_ready("kept ready = slaw\nslaw = coleslaw") == ["coleslaw"]
+  expect kept_ready("slaw = coleslaw\nKept  Ready = SLAW,ff ff") == ["fries", "coleslaw"]
+}
+
+test "another part with the same code isn't kept ready" {
+  expect kept_ready("on = onion rings\nkept ready = on") == ["onion rings"]
+  expect kept_ready("[choice snack]\nff = chips\nkept ready = ff") == []
+}
+
+test "only a choice's own options can be kept ready, even if no dish has the choice" {
+  code = each("slaw", "on", "bgr", "ket", "+ff")
+  expect complaint("{start}kept ready = ff {code}\n[choice dip]\nket = ketchup\n{burger}")
+    == "6: \"{code}\" isn't an option of [choice side]"
+}
+
 test "everything is made at one of the stations" {
   expect complaint("{start}sal = salad @ Pantry") == "6: \"Pantry\" isn't one of the stations"
   expect complaint("stations = Bar\n{burger}") == "4: \"grill\" isn't one of the stations"
