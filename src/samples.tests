@@ -202,6 +202,65 @@ pub fn inn() -> Menu {
   menu_file.parse(inn_file) catch e { panic("inn: {e.message}") }
 }
 
+// Much here is kept ready. The fries have a standard dip, the potato has a part from a third
+// station, and the salad has a required choice.
+pub const canteen_file = """
+  stations = Grill, Fryer, Pantry, Bar
+  [ingredients]
+  on = onion
+  ch = cheese
+  gravy = gravy
+  bac = bacon @ Fryer
+  sc = sour cream @ Pantry
+  [choice temperature]
+  mr = medium rare
+  wd = well done
+  [choice side]
+  read as = with
+  kept ready = ff slaw sal pot
+  ff = fries @ Fryer
+  rings = onion rings @ Fryer
+  pot = baked potato @ Fryer
+  slaw = coleslaw @ Pantry
+  sal = salad @ Pantry
+  [choice dip]
+  read as = with
+  ket = ketchup
+  aioli = aioli @ Pantry
+  kept ready = aioli
+  [choice dressing]
+  read as = with
+  ranch = ranch
+  vin = vinaigrette
+  [option side ff]
+  may add = gravy
+  choose = dip (ket)
+  [option side pot]
+  comes with = sc
+  [option side sal]
+  choose = dressing
+  [dish bgr]
+  name = burger
+  plural = burgers
+  station = Grill
+  comes with = on
+  may add = ch bac
+  choose = temperature, side (ff)
+  [dish club]
+  name = club sandwich
+  plural = club sandwiches
+  station = Pantry
+  choose = side (slaw)
+  [dish ff]
+  name = basket of fries
+  plural = baskets of fries
+  station = Fryer
+  [dish cola]
+  name = cola
+  plural = colas
+  station = Bar
+  """
+
 pub fn dish(code: Str) -> Dish { diner().dish(code) else panic("the diner has no {code}") }
 
 // The part in question, the question, and the line that each answer leads to, with its cutoff.

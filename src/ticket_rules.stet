@@ -5,6 +5,39 @@ spec fn works_on(station: Text, dish: Dish, plate: Plate) -> Bool {
   dish.station == station or any setting in plate.settings { setting?.station == station }
 }
 
+// The plate has one of this side's ingredients changed, or makes a choice for it that's required or
+// isn't the standard.
+spec fn alters(plate: Plate, dish: Dish, side: Setting) -> Bool {
+  any at, slot in dish.slots {
+    slot.side == side.modifier.code and (plate.settings.get(at) else none) != slot.standard
+  }
+}
+
+spec fn is_made_to_order(part: Setting, dish: Dish, plate: Plate) -> Bool {
+  not part.is_kept_ready
+    or (any side in dish.sides { side.modifier == part.modifier } and alters(plate, dish, part))
+}
+
+// What stands for the part in its entry's first row. That's its side, if one station makes both.
+spec fn named_for(part: Setting, dish: Dish) -> Setting {
+  side = dish.sides.first_where(each_side => each_side.modifier.code == part.modifier.side)
+    else return part
+  if side.station == part.station { side } else { part }
+}
+
+// The entry isn't the dish's own and has no allergy, and all that its first row names is ready.
+spec fn is_left_out(station: Text, dish: Dish, plate: Plate) -> Bool {
+  station != dish.station and plate.allergies.size == 0 and every setting in plate.settings {
+    if setting is some(part) and part.station == station {
+      not is_made_to_order(named_for(part, dish), dish, plate)
+    }
+  }
+}
+
+spec fn gets_entry(station: Text, dish: Dish, plate: Plate) -> Bool {
+  works_on(station, dish, plate) and not is_left_out(station, dish, plate)
+}
+
 spec fn count_in_batches(dish: Dish, plate: Plate, batches: [Batch]) -> Int {
   batches.sum(batch => if batch.dish == dish { count_of(plate, batch.portions) } else { 0 })
 }
@@ -26,13 +59,14 @@ spec fn jobs_at(station: Text, tickets: [Ticket]) -> [Job] {
   tickets.flat_map(ticket => if ticket.station == station { ticket.jobs } else { [] })
 }
 
-// The station gets each kind of plate that it works on exactly as often as the order has it, and
-// gets no other.
+// The station gets each kind of plate that it's due an entry for exactly as often as the order has
+// it, and gets no other.
 spec fn is_share(jobs: [Job], station: Text, order: Order) -> Bool {
   every dish: Dish {
     every plate: Plate {
       in_order = count_in_batches(dish, plate, order.batches)
-      count_in_jobs(dish, plate, jobs) == if works_on(station, dish, plate) { in_order } else { 0 }
+      count_in_jobs(dish, plate, jobs)
+        == if gets_entry(station, dish, plate) { in_order } else { 0 }
     }
   }
 }
@@ -107,7 +141,7 @@ pub spec fn show_order(rows: [Text], order: Order) -> Bool {
 }
 
 spec fn share_of(station: Text, jobs: [Job]) -> [Job] {
-  jobs.filter(job => works_on(station, job.dish, job.portion.plate))
+  jobs.filter(job => gets_entry(station, job.dish, job.portion.plate))
 }
 
 proof fn workers_are_listed(station: Text, dish: Dish, plate: Plate, stations: [Text]) {

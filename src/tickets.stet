@@ -60,10 +60,37 @@ fn jobs_of(order: Order) -> List<Job> {
   jobs
 }
 
+// Whether the station gets an entry. It has to hear of an allergy even if it has nothing to make.
 fn Job.involves(self, station: Text) -> Bool {
-  claim result == works_on(station, @dish, @portion.plate)
+  claim result == gets_entry(station, @dish, @portion.plate)
 
-  @dish.station == station or @portion.plate.settings.any(setting => setting?.station == station)
+  plate = @portion.plate
+  @dish.station == station or plate.settings.any(setting => {
+    setting is some(part)
+      and part.station == station
+      and not (plate.allergies.is_empty() and is_ready(@dish, plate, part))
+  })
+}
+
+// Whether the part's station has nothing to do for it. At a side's own station, its parts are ready
+// if the side is.
+fn is_ready(dish: Dish, plate: Plate, part: Setting) -> Bool {
+  named = if side_of(dish, part) is some(side) and side.station == part.station {
+    side
+  } else {
+    part
+  }
+
+  named.is_kept_ready and not (dish.is_side(named.modifier) and is_changed(dish, plate, named))
+}
+
+// A required choice has no standard, so it counts as a change.
+fn is_changed(dish: Dish, plate: Plate, side: Setting) -> Bool {
+  for at, slot in dish.slots {
+    if slot.side == side.modifier.code and plate.settings[at] != slot.standard { return true }
+  }
+
+  false
 }
 
 // A ticket for each station that has work to do.

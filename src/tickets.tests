@@ -1,4 +1,5 @@
 import ./menu { Action, Modifier }
+import ./menu_file
 import ./order as orders
 import ./plates { Count, Item, Wishes }
 import ./samples
@@ -145,6 +146,44 @@ test "a side's rows go to its station and the dish's, and a third station gets j
          salad: vinaigrette
          salad: NO tomato
          salad: ADD EXTRA bacon (from Fryer)
+         for burger (Grill)
+
+    """
+}
+
+test "a plate with an allergy has all of its entries, even for what's kept ready" {
+  canteen = menu_file.parse(samples.canteen_file)
+  order = samples.order_of("3 bgr mr (1 !nut) (1 sub ff [aioli] !egg)", canteen)
+  expect rows(canteen, order).join("\n") == """
+    == GRILL =======================
+    A  1 x BURGER
+         medium rare
+         fries (from Fryer)
+         fries: ketchup
+    B  1 x BURGER
+         *** ALLERGY: EGG ***
+         medium rare
+         fries (from Fryer)
+         fries: SUB aioli for ketchup (from Pantry)
+    C  1 x BURGER
+         *** ALLERGY: NUT ***
+         medium rare
+         fries (from Fryer)
+         fries: ketchup
+
+    == FRYER =======================
+    B  1 x FRIES
+         *** ALLERGY: EGG ***
+         fries: SUB aioli for ketchup (from Pantry)
+         for burger (Grill)
+    C  1 x FRIES
+         *** ALLERGY: NUT ***
+         fries: ketchup
+         for burger (Grill)
+
+    == PANTRY ======================
+    B  1 x AIOLI FOR FRIES
+         *** ALLERGY: EGG ***
          for burger (Grill)
 
     """
