@@ -34,8 +34,14 @@ const side_foods: [Food; 3] = [:fries, :noodles, :rice]
 
 data SideRecipe { sauce: Offer, toppings: [Offer; 3] }
 
-// A food with no station is made where its dish or side is.
-data Kitchen { recipes: [Recipe; 2], sides: [SideRecipe?; 3], stations: [Station?; 11] }
+data Kitchen {
+  recipes: [Recipe; 2],
+  sides: [SideRecipe?; 3],
+  stations: [Station?; 11],  // A food with none is made where its dish or side is.
+  kept_ready: [Bool; 8],     // For the options, which are the first foods.
+}
+
+fn Kitchen.keeps_ready(self, food: Food) -> Bool { @kept_ready.get(Int(food)) == true }
 
 fn Kitchen.side(self, food: Food) -> SideRecipe? { @sides[try side_foods.find(food)] }
 
@@ -48,7 +54,13 @@ fn options(choice: Str) -> List<Food> { Food.all.filter(food => food.section == 
 fn menu_text(kitchen: Kitchen) -> Text {
   var text = "stations = grill, fryer, pantry\n", section = ""
   for food in Food.all {
-    if food.section != section { text.add("[{food.section}]\n") }
+    if food.section != section {
+      text.add("[{food.section}]\n")
+      ready = Food.all.filter(other => other.section == food.section and kitchen.keeps_ready(other))
+      codes = ready.map(other => copy other.code)
+      if not codes.is_empty() { text.add("kept ready = {codes.join(" ")}\n") }
+    }
+
     section = food.section
     place = kitchen.stations[Int(food)].map(station => " @ {station.name}") else ""
     text.add("{food.code} = {food.name}{place}\n")
@@ -90,6 +102,7 @@ data Way {
   written: Text,
   told: Text,
   is_standard: Bool,
+  is_kept_ready: Bool = false,
   errand: (Station, Text)? = none,
   side: Side? = none,
 }
@@ -133,7 +146,14 @@ fn parts_of(
       }
 
       is_standard = has_standard and food == first
-      way = Way { written: food.code, told, is_standard, side: side_for(kitchen, food, home) }
+      way = Way {
+        written: food.code,
+        told,
+        is_standard,
+        is_kept_ready: kitchen.keeps_ready(food),
+        side: side_for(kitchen, food, home),
+      }
+
       way.made_at(kitchen.stations[Int(food)], home, food.name)
     }))
   }
@@ -253,18 +273,26 @@ fn Way.side_rows(self) -> Text {
   side.ways.filter(way => not way.told.is_empty()).map(way => "/{side.name}: {way.told}").join("")
 }
 
-fn Way.errands(self, station: Station) -> List<Text> {
-  var titles = List<Text>()
-  if @errand is some((maker, title)) and maker == station { titles.push(title) }
-  side = @side else return titles
-  for way in side.ways {
-    titles.append(way.errands(station).map(title => "{title} for {side.name}"))
+// A part that's named in the first row of an entry.
+data Errand { title: Text, is_ready: Bool }
+
+fn Way.errands(self, station: Station) -> List<Errand> {
+  var errands = List<Errand>()
+  if @errand is some((maker, title)) and maker == station {
+    is_as_it_comes = @side?.ways.all(way => way.is_standard) else true
+    errands.push(Errand { title, is_ready: @is_kept_ready and is_as_it_comes })
   }
 
-  titles
+  side = @side else return errands
+  for errand in side.ways.flat_map(way => way.errands(station)) {
+    errands.push(Errand { ..errand, title: "{errand.title} for {side.name}" })
+  }
+
+  errands
 }
 
-// For each kind of plate, its entry at every station that works on it.
+// For each kind of plate, its entry at every station that has something to make for it, or that has
+// a part of it ready and must hear of an allergy.
 fn expected_jobs(kitchen: Kitchen, meals: [Meal]) -> List<Text> {
   var jobs = List<Text>()
   for at, meal in meals {
@@ -283,8 +311,9 @@ fn expected_jobs(kitchen: Kitchen, meals: [Meal]) -> List<Text> {
           if not way.told.is_empty() { job.add("/{way.told}") }
           job.add(way.side_rows())
         }
-      } else if not errands.is_empty() {
-        job.add("{start} {errands.join(" + ").upper_ascii()}{kiwi}{soy}")
+      } else if errands.any(errand => not errand.is_ready or meal.kiwi or meal.soy) {
+        titles = errands.map(errand => errand.title)
+        job.add("{start} {titles.join(" + ").upper_ascii()}{kiwi}{soy}")
         for way in meal.ways {
           if way.side?.station == station { job.add(way.side_rows()) }
         }
