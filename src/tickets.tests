@@ -189,4 +189,23 @@ test "a plate with an allergy has all of its entries, even for what's kept ready
     """
 }
 
+// The first rows of the entries, and the stations' headings.
+fn titles(menu_text: Str, line: Str) -> List<Text> {
+  menu = menu_file.parse(menu_text)
+  rows(menu, samples.order_of(line, menu))
+    .filter(row => not row.is_empty() and not row.starts_with(" "))
+    .map(row => copy row.trim_chars("=").trim())
+}
+
+test "a side is made to order for a dip that its own station has ready" {
+  expect titles(samples.canteen_file.replace("aioli @ Pantry", "aioli"), "bgr mr sub ff [aioli]")
+    == ["GRILL", "A  1 x BURGER", "FRYER", "A  1 x FRIES"]
+}
+
+test "a dip that's kept ready isn't taken for the side that has the same code" {
+  menu_text = samples.canteen_file.replace("aioli =", "pot =").replace("= aioli\n", "= pot\n")
+  expect titles(menu_text, "bgr mr sub ff [pot]")
+    == ["GRILL", "A  1 x BURGER", "FRYER", "A  1 x FRIES"]
+}
+
 expect [0, 25, 26, 701, 702].map(index => letter(index)) == ["A", "Z", "AA", "ZZ", "AAA"]
