@@ -150,6 +150,25 @@ A section with a choice's name and an option's code makes that option a side:
 
 A side's parts are made at its station, unless they have an `@`. A side can't have sides.
 
+### What's kept ready
+
+Anywhere in its section, a choice may list those of its own options that are made ahead:
+
+    [choice side]
+    kept ready = slaw
+    ff = fries @ Fryer
+    slaw = coleslaw @ Pantry
+
+Then `bgr mr sub slaw` prints nothing at the Pantry, and the Grill's entry still says
+`SUB coleslaw for fries (from Pantry)`. A station with no entries gets no ticket, and the letters
+stay as they were.
+
+- An entry is left out only if every part in its first row is kept ready. Otherwise it's printed in
+  full, as in `FRIES + BACON`. The entry at a dish's own station is always printed.
+- A side is kept ready only as it comes. With a changed ingredient, or a choice that's required or
+  isn't the standard, it's made to order.
+- **A plate with an allergy has all of its entries,** so that every station hears of it.
+
 ## Limits
 
 - Allergies aren't checked against ingredients. `!dairy +ch` prints both, and the kitchen has to

@@ -27,11 +27,14 @@ m = medium
 mw = medium well
 wd = well done
 
+# What's "kept ready" needs no entry at the station that it comes from.
 [choice side]
 read as = with
+kept ready = slaw
 ff = fries @ Fryer
 rings = onion rings @ Fryer
 sal = salad @ Pantry
+slaw = coleslaw @ Pantry
 ns = no side
 
 [choice bread]

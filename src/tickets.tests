@@ -189,6 +189,23 @@ test "a plate with an allergy has all of its entries, even for what's kept ready
     """
 }
 
+test "the diner has coleslaw ready, and makes its fries to order" {
+  expect rows(samples.diner(), samples.order_of("3 bgr mr (1 sub slaw)")).join("\n") == """
+    == GRILL =======================
+    A  2 x BURGER
+         medium rare
+         fries (from Fryer)
+    B  1 x BURGER
+         medium rare
+         SUB coleslaw for fries (from Pantry)
+
+    == FRYER =======================
+    A  2 x FRIES
+         for burger (Grill)
+
+    """
+}
+
 // The first rows of the entries, and the stations' headings.
 fn titles(menu_text: Str, line: Str) -> List<Text> {
   menu = menu_file.parse(menu_text)
