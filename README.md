@@ -199,9 +199,14 @@ Proved:
   dish, those that follow no dish.
 - **Combining.** Plates are combined exactly when they're identical, sides and allergies included.
 - **Tickets.** Every station that makes a plate or a part of it or its side gets a ticket, under its
-  name. That has an entry with the plate's count, and its allergies right below. No other station
-  gets the plate. The entries at a side's station and at the dish's have a row, under the side's
-  name, that names each of its choices and changed ingredients.
+  name, except as below. That has an entry with the plate's count, and its allergies right below. No
+  other station gets the plate. Any entry at a side's station, and the one at the dish's, has a row,
+  under the side's name, that names each of its choices and changed ingredients.
+- **Kept ready.** An entry is left out exactly when it's not at the dish's own station, the plate has
+  no allergy, and all that the station makes of it is kept ready. So a side with a change or a
+  required choice reaches its station. So does any part that isn't kept ready, unless it's a
+  standard part of a side that the same station keeps ready. If nothing is kept ready, no entry is
+  left out.
 - **Doubts.** A line isn't sent if a plate lacks a required choice, if the subgroups have too many
   plates, if two different modifiers are for the same choice or ingredient in the same place, or if
   it's unclear whose an allergy is, as NOTES.md defines that, and no answer has said.
@@ -210,8 +215,8 @@ Proved:
   with all of the order's tickets.
 
 Only tested:
-- That the menu's file is read as it's meant, such as which station makes an ingredient or a side, and
-  what an ingredient's code means as an allergy.
+- That the menu's file is read as it's meant, such as which station makes an ingredient or a side,
+  which options are sides or kept ready, and what an ingredient's code means as an allergy.
 - Cutting the line into words and making the draft, so which dish or subgroup a word was written on,
   which brackets it's in, which sides were named before it, and whether `ff` is a dish or a side.
 - That a clear line is accepted and sent, as it was typed, and the exit code. The proofs would

@@ -38,6 +38,48 @@ spec fn gets_entry(station: Text, dish: Dish, plate: Plate) -> Bool {
   works_on(station, dish, plate) and not is_left_out(station, dish, plate)
 }
 
+// What keeping things ready must never cost the kitchen.
+pub proof fn nothing_needed_is_left_out(dish: Dish, plate: Plate) {
+  require is_on_menu(plate, dish), any stations: List<Text> { is_servable(dish, stations) }
+
+  claim gets_entry(dish.station, dish, plate)
+
+  // A part that isn't kept ready reaches its station, unless it's a standard part of a side that
+  // the same station keeps ready.
+  claim every at, slot in dish.slots {
+    if plate.settings[at] is some(part) and not part.is_kept_ready {
+      gets_entry(part.station, dish, plate)
+        or (slot.standard == part and any side in dish.sides {
+          slot.side == side.modifier.code and side.station == part.station and side.is_kept_ready
+        })
+    }
+  }
+
+  // A side reaches its station if anything about it isn't the standard, wherever that's made.
+  claim every setting in plate.settings {
+    if setting is some(side) and side.modifier.side is none and dish.sides.has(side) {
+      every at, slot in dish.slots {
+        if slot.side == side.modifier.code and plate.settings[at] != slot.standard {
+          gets_entry(side.station, dish, plate)
+        }
+      }
+    }
+  }
+
+  // An allergy reaches the station of every part, kept ready or not.
+  claim every setting in plate.settings {
+    if setting is some(part) and plate.allergies.size > 0 { gets_entry(part.station, dish, plate) }
+  }
+}
+
+// If a dish has nothing that's kept ready, its plates go to every station that works on them.
+pub proof fn only_kept_ready_is_left_out(station: Text, dish: Dish, plate: Plate) {
+  require every setting in plate.settings { setting?.is_kept_ready != true }
+  require every side in dish.sides { not side.is_kept_ready }
+
+  claim gets_entry(station, dish, plate) == works_on(station, dish, plate)
+}
+
 spec fn count_in_batches(dish: Dish, plate: Plate, batches: [Batch]) -> Int {
   batches.sum(batch => if batch.dish == dish { count_of(plate, batch.portions) } else { 0 })
 }
