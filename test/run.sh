@@ -53,6 +53,12 @@ yes '3 bgr mr -on (1 +ch sub sal !nut), 2 cola' | head -n 20000 > orders
 expect_exit 0 "$PROGRAM" menu < orders
 [ "$(grep -c 'ALLERGY: NUTS' out)" = 40000 ]
 
+# The Pantry has coleslaw ready, so it hears only of the plates with an allergy.
+yes '3 bgr mr sub slaw (1 !nut)' | head -n 20000 > orders
+expect_exit 0 "$PROGRAM" menu < orders
+[ "$(grep -c ' x COLESLAW' out)" = 20000 ]
+[ "$(grep -c 'ALLERGY: NUTS' out)" = 40000 ]
+
 # A banquet on one line, at which no two plates are alike.
 seq 2000 | sed 's/.*/bgr mr !a&,/' | tr '\n' ' ' > banquet
 expect_exit 0 "$PROGRAM" menu < banquet
