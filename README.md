@@ -202,11 +202,11 @@ Proved:
   name, except as below. That has an entry with the plate's count, and its allergies right below. No
   other station gets the plate. Any entry at a side's station, and the one at the dish's, has a row,
   under the side's name, that names each of its choices and changed ingredients.
-- **Kept ready.** An entry is left out exactly when it's not at the dish's own station, the plate has
-  no allergy, and all that the station makes of it is kept ready. So a side with a change or a
-  required choice reaches its station. So does any part that isn't kept ready, unless it's a
-  standard part of a side that the same station keeps ready. If nothing is kept ready, no entry is
-  left out.
+- **Kept ready.** An entry is left out exactly when it's not at the dish's own station, the plate
+  has no allergy, and each of the station's parts is kept ready. A side counts only as it comes, and
+  at its own station it stands for its parts. So a side with a change or a required choice reaches
+  its station. So does any part that isn't kept ready, unless it's a standard part of a side that
+  the same station keeps ready. If nothing is kept ready, no entry is left out.
 - **Doubts.** A line isn't sent if a plate lacks a required choice, if the subgroups have too many
   plates, if two different modifiers are for the same choice or ingredient in the same place, or if
   it's unclear whose an allergy is, as NOTES.md defines that, and no answer has said.
