@@ -185,11 +185,12 @@ Proved:
 - **Counts.** An order has as many of each dish as were ordered, and the counts on the ticket of the
   dish's own station add up to that. Each subgroup has its count, and the other plates make up the
   rest.
-- **Which dish or side.** A modifier in brackets goes only to a side with that code. Any other is on
-  the dish that it follows, or on a side named before it with no brackets, if just one of those can
-  take it. If none of them allows it, it's on the only dish or side between the same commas that can
-  take it. Otherwise the line isn't sent. One in parentheses stays with its subgroup's dish or side.
-  No dish or side gets a modifier that the menu doesn't allow on it.
+- **Which dish or side.** No dish or side gets a modifier that the menu doesn't allow on it.
+  - A modifier in brackets goes only to a side with that code.
+  - One in parentheses stays with its subgroup's dish or side.
+  - Any other goes to the dish that it follows, or to that dish's own side if it was named earlier
+    with no brackets. If neither allows it, it goes to another dish or side between the same commas.
+    Either way, the line is sent only if just one of them can take it.
 - **Each plate.** For every choice and ingredient of the dish and its sides, a plate has its
   subgroup's wish, or else the shared one, or else the standard. It has a side's parts exactly when
   it has that side. No modifier drops off, except a shared one that the subgroup overrides, or whose
@@ -198,21 +199,27 @@ Proved:
   is never looked up. A plate has just those of its dish and its subgroup, and on a line with one
   dish, those that follow no dish.
 - **Combining.** Plates are combined exactly when they're identical, sides and allergies included.
-- **Tickets.** Every station that makes a plate or a part of it or its side gets a ticket, under its
-  name, except as below. That has an entry with the plate's count, and its allergies right below. No
-  other station gets the plate. Any entry at a side's station, and the one at the dish's, has a row,
-  under the side's name, that names each of its choices and changed ingredients.
+- **Tickets.** A plate has an entry at every station that makes a part of it or its side, except
+  for what's kept ready, and at no other. The entry has the plate's count, and its allergies right
+  below. At the dish's station and at a side's, it names each of that side's choices and changed
+  ingredients.
 - **Kept ready.** An entry is left out exactly when it's not at the dish's own station, the plate
-  has no allergy, and each of the station's parts is kept ready. A side counts only as it comes, and
-  at its own station it stands for its parts. So a side with a change or a required choice reaches
-  its station. So does any part that isn't kept ready, unless it's a standard part of a side that
-  the same station keeps ready. If nothing is kept ready, no entry is left out.
+  has no allergy, and all that the station supplies for it is kept ready. A ready side includes its
+  standard parts from the same station. A side with a change or a required choice is made to order,
+  and always reaches its station. If nothing is kept ready, no entry is left out.
 - **Doubts.** A line isn't sent if a plate lacks a required choice, if the subgroups have too many
-  plates, if two different modifiers are for the same choice or ingredient in the same place, or if
-  it's unclear whose an allergy is, as NOTES.md defines that, and no answer has said.
+  plates, or if two different modifiers are for the same choice or ingredient in the same place.
+- **Whose allergy.** A line with several dishes isn't sent if an allergy follows none of them. Nor
+  is it sent, until you've answered, if a dish has an allergy that an earlier one between the same
+  commas lacks.
 - **Printing.** Apart from `--help`, standard output is written only to send the order of a line
   that was understood. That happens at most once for a line, and unless the write fails, it starts
   with all of the order's tickets.
+
+**When a side moves to another dish, an allergy or a modifier right after it can stay behind.**
+With no question, `cola sub sal !nut bgr mr` warns only the Bar, and `bgr mr cae sub sal -crou`
+changes the Caesar salad. Both are bugs, listed in [REVIEWS.md](REVIEWS.md). Write a side after its
+own dish, before the next one.
 
 Only tested:
 - That the menu's file is read as it's meant, such as which station makes an ingredient or a side,
@@ -221,14 +228,15 @@ Only tested:
   which brackets it's in, which sides were named before it, and whether `ff` is a dish or a side.
 - That a clear line is accepted and sent, as it was typed, and the exit code. The proofs would
   allow a needless question.
-- The other doubts, such as a modifier that would change nothing, and all of the questions' wording
-  and what their answers do. An answer rewrites the line, or says that an allergy isn't for the
-  earlier dishes, and the proofs start from there.
+- The other doubts, such as a modifier that would change nothing, or a side that would move away
+  from the allergy in its brackets.
+- The questions' wording, and what their answers do. An answer rewrites the line, or says that an
+  allergy isn't for the earlier dishes, and the proofs start from there.
 - That no answer drops or shortens an allergy, decides about a different one, or leaves an unknown
   dish's modifiers to another dish.
-- The rest of a ticket's text: the dish's rows such as `NO onion`, the wording of a side's, that
-  there are no others, the names of the parts that another station makes, the table, and that the
-  letters tell plates apart.
+- The rest of a ticket's text: the dish's rows such as `NO onion`, whether a side's row says `NO` or
+  `ADD`, that there are no other rows, the names of the parts that another station makes, the table,
+  and that the letters tell plates apart.
 - The notes, the sentence, and that the normalized line is the same order.
 
 Besides examples, the tests compare the tickets with plain models', on the sample menu and on
