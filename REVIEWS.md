@@ -78,3 +78,109 @@ question in NOTES.md says.
 In README.md's proved rules, two sentences said more than their claims. "A side named before it"
 holds only for the dish's own side (bug 2). And the proved doubts about allergies leave out a side
 that moves (bug 1), even with the allergy in its brackets. Both are corrected there.
+
+## 2027-01-07, a second review, at e80ad73
+
+This one looked mostly at what an answer does to the rest of the line. The code hasn't changed, so
+the three bugs above still stand, and the numbers go on from theirs. Orders are run as above.
+
+### Bugs, worst first
+
+**4. Choosing a side by an answer makes another dish vanish from the order.**
+- Menu: diner.menu, with `bp = baked potato @ Fryer` in `[choice side]`, and these at its end:
+
+      [choice topping]
+      but = butter
+      chili = chili
+
+      [option side bp]
+      choose = topping
+
+      [dish chili]
+      name = bowl of chili
+      station = Pantry
+      may add = on ch
+
+- Input: `stk mr chili`, answering `bp` to "Which side for the steak?".
+- Right: a steak and a bowl of chili, with the topping asked for, as `stk mr chili bp` gives. Or else
+  a question about which the chili is. Rule 1 says "I get as many plates as I ordered", and answering
+  `ff` does send both.
+- Seen: `1 stk mr bp [sub chili]` is sent with no further question, and the Pantry gets no ticket.
+  A note after the tickets says that "chili" went to the baked potato.
+- What was written on the bowl lands on the steak. An answer that moves the side loses the bowl too:
+
+  | Input | Answers | Sent |
+  |-|-|-|
+  | `stk mr chili +on` | `bp` | `1 stk mr bp [sub chili] +on` |
+  | `stk mr chili !nut` | 2, "Only the bowl of chili (dish 2)", and `bp` | `1 stk mr bp [sub chili] !nut` |
+  | `bgr mr chili, sub bp` | 1, "It's for the burger" | `1 bgr mr sub bp [sub chili]` |
+
+**5. A quantity after a stray `-`, `+` or `add` is left out along with it.**
+- Input: `#12 - 3 bgr mr`, answering 1, "Leave it out", which is the only answer.
+- Right: three burgers, or a request to retype the line (rule 1). NOTES.md says that "a code is a
+  letter and then letters or digits", so the `3` can only be a quantity.
+- Seen: `- 3` is underlined as something that the menu lacks, and `#12 1 bgr mr` is sent. The
+  question doesn't say that the count will change.
+- Likewise, with answer 3, "Leave it out". The other two answers are "rare" and "medium".
+
+  | Input | Sent |
+  |-|-|
+  | `bgr mr + 2 cola`, or `bgr mr, add 2 cola` | `1 bgr mr, 1 cola` |
+  | `4 bgr mr (1 +ch + 2 !nut)` | `4 bgr mr (1 +ch !nut)`, so the warning is on the wrong plate, and not on the two |
+
+**6. An unknown dish's modifier lands on another dish, if it's spelled out or has no sign.**
+- Input: `bgr mr pizza mush`, answering 1, "Leave it out", and then 2, "+mush".
+- Right: `pizza` can't be left out, as in `bgr mr pizza +mush`. README.md says that no answer "leaves
+  an unknown dish's modifiers to another dish". NOTES.md's rule is narrower, and doesn't say whether
+  such a word counts as a modifier.
+- Seen: `1 bgr mr +mush`. The second question shows the line as `bgr mr mush`, but doesn't ask whose
+  the mushrooms are.
+- So too for `bgr mr pizza cheese`. And `bgr tuna rare`, answering 1 and 1, sends the burger rare,
+  without asking for its temperature.
+- With a stray sign before a dish, one answer does it. For `bgr mr + club -tom` the only answer is
+  "Leave it out", which sends `1 bgr mr -tom`.
+
+**7. Minor: "ask one at a time" puts a clear allergy in doubt, and an answer then takes it off.**
+- Input: `2 bgr (2 !nut) 2 cola !nut`, answering 1, "They differ, so ask one at a time".
+- Right: just the two temperatures are asked for, since every plate has the allergy. That's what
+  happens for `2 bgr !nut 2 cola !nut`. NOTES.md says "No answer about an allergy takes it off a dish
+  where it's clear".
+- Seen: the next question is "Which plates does the allergy to nuts apply to?". A second 1, "Only the
+  2 burgers", and then `mr` and `wd`, sends the colas with no warning.
+
+**More on bug 1.** It also happens to an option that has no `[option]` section, and so isn't a side.
+`cola sub rings !nut bgr mr` moves the rings to the burger, and warns only the Bar, unasked. So does
+`bgr mr, cola sub rings !gf`, once the answer is "It's for the burger".
+
+### For the owner to decide
+
+- **Should orders that are pasted or typed ahead survive a question?** Paste the three lines `bgr`,
+  `2 cola` and `club !nut` at a terminal, and then answer `mr`. The last two each get "That isn't one
+  of the answers", and are gone. Nothing says that they weren't sent, and the exit code is 0.
+- **Should a hyphen in an allergy always be asked about?** It isn't if the menu has that modifier on
+  any dish. `bgr mr !green-on` warns of GREEN, and holds the onion. `bgr mr !egg-mayo` offers only
+  "Leave it out", which warns of EGG.
+- **Should an allergy on an earlier dish be asked about?** `cola !nut bgr mr` warns only the Bar,
+  unasked, though `bgr mr cola !nut` is a question.
+- **Should a side's modifier go to another dish once an answer replaces the side?** In
+  `club sub sal -on sub rings bgr mr`, putting the rings in place of the salad takes the onion off
+  the burger, with a note.
+- **Should tickets tell orders apart?** The letters start again on each line. After
+  `#4 bgr mr sub sal [ranch]` and `#4 bgr wd sub sal`, the Pantry has two different salads that are
+  both "A" for table 4.
+- **Should two sides with one name be told apart?** A dish with two sides needs two choices, whose
+  codes differ, such as `sal` and `sal2`. If both are named "salad", the question is `Is "-tom" for
+  the salad or the salad?`, and the Pantry's `SALAD + SALAD` starts the rows of both with `salad:`.
+
+### What was tried
+
+- All of the program's source and the owner's earlier tickets were read.
+- By hand: several answers in a row, stray signs, spelled-out words, a code that's both a dish and a
+  side's option, two sides with one name, and Greek, accented and Persian text.
+- About 13,700 clear random orders were typed again without their required choices, and answered at
+  random, often one plate at a time. 46 of them raised a question about an allergy, as in bug 7. All
+  the others kept their counts, their other modifiers and their allergies.
+- diner.menu cut short at every byte, and 6,000 copies with random damage: no panic or hang.
+- A menu through a link or a pipe, a folder as the menu or the input, and a closed input.
+- A real terminal, with pasted lines and Ctrl-D. At a question, Ctrl-D ends the run, with exit code 1.
+- A misspelled code on a menu of 300 dishes with 30 sides each: under half a second.
