@@ -848,3 +848,66 @@ test "a menu that keeps another choice's option ready is refused" with scenarios
     expect (result.exit_code, result.stdout) == (2, "") and result.stderr.contains("\"ranch\"")
   })
 }
+
+test "a modifier doesn't move away from an allergy unasked" with scenarios {
+  line = each(
+    "cola sub sal !nut bgr mr",
+    "cola sub sal [ranch] !nut bgr mr",
+    "cola sub rings !nut bgr mr",
+    "cola !nut sub rings bgr mr",
+    "cola -on !on bgr mr",
+  )
+  with_tool(() => {
+    result = run_command("diner.menu", input: line)
+    expect (result.exit_code, result.stdout) == (1, "")
+  })
+}
+
+test "if the server says that it moves, its new dish gets the allergy too" with scenarios {
+  with_tool(() => {
+    input = "cola sub sal !nut bgr mr\n1\nbgr mr, cola sub rings !gf\n1\n"
+    result = run_command("diner.menu --ask", input: input)
+    expect result.exit_code == 0
+    expect result.stdout == """
+      == GRILL =======================
+      A  1 x BURGER
+           *** ALLERGY: NUTS ***
+           medium rare
+           SUB salad for fries (from Pantry)
+           salad: vinaigrette
+
+      == PANTRY ======================
+      A  1 x SALAD
+           *** ALLERGY: NUTS ***
+           salad: vinaigrette
+           for burger (Grill)
+
+      == BAR =========================
+      B  1 x COLA
+           *** ALLERGY: NUTS ***
+
+      Read back: One burger medium rare with salad instead of fries (allergy to nuts) and one cola (allergy to nuts).
+      Order: 1 bgr mr sub sal !nut, 1 cola !nut
+
+      == GRILL =======================
+      A  1 x BURGER
+           *** ALLERGY: GLUTEN ***
+           medium rare
+           SUB onion rings for fries (from Fryer)
+
+      == FRYER =======================
+      A  1 x ONION RINGS
+           *** ALLERGY: GLUTEN ***
+           for burger (Grill)
+
+      == BAR =========================
+      B  1 x COLA
+           *** ALLERGY: GLUTEN ***
+
+      Read back: One burger medium rare with onion rings instead of fries (allergy to gluten) and one cola (allergy to gluten).
+      Order: 1 bgr mr sub rings !gf, 1 cola !gf
+
+
+      """
+  })
+}
