@@ -3,8 +3,8 @@ import ./allergies
 import ./attach { Placed, Placement, holds, is_right, listed, suit }
 import ./draft { Draft, Entry, Group, Mark, counts_fit }
 import ./meaning {
-  are_items_of, has_clear_allergies, has_clear_modifiers, is_in_group, is_order_for, quantity_of,
-  stands_for, warns,
+  are_items_of, has_clear_allergies, has_clear_modifiers, is_in_group, is_order_for,
+  leaves_no_allergy_behind, quantity_of, stands_for, warns,
 }
 import ./menu { Dish, Menu, Modifier, Slot, are_allowed }
 import ./order { Order, is_from, ordered, plates_of }
@@ -34,6 +34,12 @@ pub fn interpret(
     draft.parse(menu, line, is_answered) returns parsed
       and has_clear_modifiers(parsed)
       and has_clear_allergies(parsed, cutoffs)
+  }
+
+  // Nor while a modifier would move away from an allergy that the server hasn't been asked about.
+  claim if succeeds {
+    draft.parse(menu, line, is_answered) returns parsed
+      and leaves_no_allergy_behind(parsed, cutoffs)
   }
 
   // There are as many of each dish as were ordered, whatever the subgroups and modifiers are.

@@ -251,6 +251,35 @@ pub spec fn has_clear_allergies(draft: Draft, cutoffs: [Cutoff]) -> Bool {
   }
 }
 
+// A modifier that's written after the first of these dishes goes to the second, or to its side.
+pub spec fn passes_modifier(home: Entry, taker: Entry, draft: Draft) -> Bool {
+  home.clause == taker.clause and any stray: Modifier {
+    refuses(home.dish, home.marks, stray)
+      and any modifier: Modifier { can_move_as(stray, modifier, taker, draft) }
+  }
+}
+
+// The server has been asked whose the allergy is, and has named a dish of this clause.
+pub spec fn is_answered_for(name: Text, clause: Int, entries: [Entry], cutoffs: [Cutoff]) -> Bool {
+  any cutoff in cutoffs {
+    cutoff.allergy == name and entries.get(cutoff.dish)?.clause == clause
+  }
+}
+
+// A dish that gets a modifier from another has that one's allergies, unless the server was asked.
+pub spec fn leaves_no_allergy_behind(draft: Draft, cutoffs: [Cutoff]) -> Bool {
+  every home in draft.entries {
+    every taker in draft.entries {
+      every name: Text {
+        if passes_modifier(home, taker, draft) and warns_of_a_plate(home, name) {
+          warns_of_a_plate(taker, name)
+            or is_answered_for(name, home.clause, draft.entries, cutoffs)
+        }
+      }
+    }
+  }
+}
+
 // A subgroup's own wishes are those in its parentheses.
 pub spec fn is_in_group(own: Wishes, group: Group, dish: Dish, shared: [Modifier]) -> Bool {
   are_of_group(own.modifiers, group, dish, shared)

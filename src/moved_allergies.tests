@@ -1,0 +1,63 @@
+// A modifier is written on a drink that has an allergy, and has to move to some other dish.
+import ./order { Batch }
+import ./samples
+
+table Stray | written: Str      | code: Str {
+  side      | "sub sal"         | "sal"
+  dressed   | "sub sal [ranch]" | "sal"
+  option    | "sub rings"       | "rings"
+  removal   | "-on"             | "on"
+  addition  | "+chk"            | "chk"
+  for_many  | "+avo"            | "avo"
+  clashing  | "wd"              | "wd"
+}
+
+// The stray takes the place of the star.
+table Drink  | written: Str {
+  after      | "cola * !nut"
+  before     | "cola !nut *"
+  one_plate  | "2 cola * (1 !nut)"
+  with_other | "cola !\"sea bass\" * !nut"
+}
+
+table Food | written: Str {
+  burger   | "bgr mr"
+  club     | "2 club"
+  caesar   | "cae"
+}
+
+type Position = Int where 0 <= it <= 3
+
+fn has_nuts(batch: Batch) -> Bool {
+  batch.portions.any(portion => portion.plate.allergies.has("nuts"))
+}
+
+test "the dish that gets it has the allergy too, unless the server has said whose that is" (
+  stray: Stray,
+  drink: Drink,
+  position: Position,
+  first_food: Food,
+  has_comma_after: [Bool; 3],
+) {
+  var parts = Food.all.sorted_by(food => food != first_food).map(food => copy food.written)
+  parts.insert(position, drink.written.replace("*", stray.written))
+  for at, has_comma in has_comma_after {
+    if has_comma { parts[at].add(",") }
+  }
+
+  endings = samples.endings(parts.join(" "))
+  var moves = 0
+  for ending in endings {
+    taker = ending.order.batches.first_where(batch => {
+      batch.changes(batch.portions[0].plate)
+        .any(change => change.setting.modifier.code == stray.code)
+    }) else continue
+
+    moves += 1
+    was_moved_by_answer = ending.labels.any(label => label.starts_with("It's for"))
+    was_answered_for = ending.labels.any(label => label.starts_with("Only"))
+    expect has_nuts(taker) or (was_answered_for and not was_moved_by_answer)
+  }
+
+  expect moves > 0
+}
