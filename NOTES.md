@@ -1,9 +1,9 @@
 # Notes
 
 ## Open questions about the spec
-- Should a plate with an allergy still print its entry for what's kept ready, as in `bgr mr !nut`
-  when the fries are? Leaving it out would keep the allergy from the station that makes the fries.
-  Rule 4 comes first here, so such a plate prints all of its entries, in full.
+- Should a move to an *earlier* dish between the same commas be asked about as a move? In
+  `bgr mr cola -on !nut`, the server was already asked whose the allergy is, and that's still the one
+  question. After "Only the cola", the allergy stays as answered, and `-on` moves with a note.
 
 ## Rules that must always hold
 1. I get as many plates as I ordered: the subgroups and the rest add up to the quantity.
@@ -11,7 +11,8 @@
 3. If my line is doubtful or lacks a required choice, I'm asked, and the kitchen gets nothing of it
    until I've answered. That includes any doubt about whose an allergy is.
 4. An allergy is on the ticket of every station that makes any part of that plate or its side, and a
-   quoted one is there as I wrote it. No answer drops or shortens an allergy.
+   quoted one is there as I wrote it. No answer drops or shortens an allergy, and no move leaves one
+   behind unasked. A plate with an allergy prints all of its entries, even for what's kept ready.
 5. Plates are combined only if they're identical, sides and allergies included.
 6. The normalized line, typed in again, is the same order and raises no question.
 7. A side's modifier reaches the station that makes that side, and never lands on the dish, nor the
@@ -62,8 +63,11 @@
   whether it had brackets. So in `2 bgr mr sub sal (1 sub sal [] -tom)`, `-tom` is the burger's.
 - A side that has to move takes its brackets along, with one note. If it has none and comes before
   its dish, as in `sub sal bgr mr -tom`, that dish's modifiers count as written after it.
-- The server is asked before a side moves away from the dish that has the allergy in its brackets,
-  as in `cola sub sal [!nut] bgr mr`. If the salad then goes to the burger, both plates get it.
+- An allergy that goes along with a modifier is put on all of the new dish's plates, even if it was
+  on just some of the old one's. It isn't asked about again there, and no later answer takes it off.
+  It decides nothing about any other dish.
+- The server is asked before a side with an allergy in its brackets moves to a later dish, even if
+  that dish has the allergy already.
 - An answer about whose a modifier is decides that modifier alone. Sides are offered in the order of
   the dish's choices. Later questions show the decision as `<-tom>` for the dish, or `<-tom for sal>`,
   which can't be typed.

@@ -75,6 +75,10 @@ For `!sea bass` without quotes, you're asked whether that's one allergy or two.
 You're also asked about an allergy that may be meant for the dishes before it, as in
 `2 bgr mr 2 cola (1 !nut)`. To say it yourself, write it on them too, or put a comma between them.
 
+And you're asked before a modifier moves from a dish with an allergy to one that has it on none of
+its plates, as in `cola sub sal !nut bgr mr`. If the salad is for the burger, both dishes get the
+allergy. Where you've been asked whose an allergy is, it stays as you answered.
+
 ## Sides
 
 A side, such as the sample menu's side salad, has choices and ingredients of its own:
@@ -123,7 +127,8 @@ The normalized line gives a side once if it's the same on all of the dish's plat
 full in each subgroup that needs it. A standard side that's changed is written as `sub ff [+gravy]`.
 
 Once you've said whose a modifier is, any further question shows it as `<-tom>` for the dish, or as
-`<-tom for sal>`. That isn't shorthand that you can type.
+`<-tom for sal>`. An allergy that went along with it is shown as `<!nut>`. That isn't shorthand that
+you can type.
 
 ## The menu
 

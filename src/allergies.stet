@@ -1,7 +1,10 @@
 // Makes sure whose allergy each one is. An allergy belongs to the plates that it's written on, and
 // no answer to a question about one leaves it out.
 import ./draft { Draft, Entry, Mark, are_in_order }
-import ./meaning { has_clear_allergies, is_clear_of, is_cut_off, warns, warns_of_dish }
+import ./meaning {
+  has_clear_allergies, is_answered_for, is_carried_to, is_clear_of, is_cut_off, warns,
+  warns_of_a_plate, warns_of_dish,
+}
 import ./menu { Menu }
 import ./question { Answer, Cutoff, Question, Span }
 
@@ -9,6 +12,19 @@ pub fn among(marks: [Mark]) -> List<Text> {
   claim every name: Text { result.has(name) == warns(marks, name) }
 
   marks.filter_map(mark => if mark.wish is :allergy(name) { copy name } else { none })
+}
+
+fn has(marks: [Mark], name: Text) -> Bool {
+  claim result == warns(marks, name)
+
+  marks.any(mark => mark.wish is :allergy(written) and written == name)
+}
+
+fn was_carried(entry: Entry, name: Text) -> Bool {
+  claim result == is_carried_to(entry, name)
+  claim if result { warns_of_dish(entry, name) and warns_of_a_plate(entry, name) }
+
+  entry.marks.any(mark => mark.is_carried and mark.wish is :allergy(written) and written == name)
 }
 
 // A subgroup that has all of the plates picks out none, so `cola (!nut)` is just `cola !nut`.
@@ -36,60 +52,106 @@ pub fn check_owners(menu: Menu, draft: Draft, cutoffs: [Cutoff] = []) {
     }
   }
 
-  // Once a dish is clear, what it has is on those before it too, so it can stand for them.
   for at in 0..draft.entries.size {
-    // So every pair of dishes so far is clear, though only neighbors were compared.
-    invariant every name: Text {
-      every later in 0..at {
-        every earlier in 0..later { is_clear_of(name, draft.entries, earlier, later, cutoffs) }
-      }
-    }
+    invariant are_clear_before(at, draft.entries, cutoffs)
 
-    check_against_previous(menu, draft.entries, at, cutoffs)
+    check_against_earlier(menu, draft.entries, at, cutoffs)
   }
 }
 
-fn check_against_previous(menu: Menu, entries: [Entry], at: Int, cutoffs: [Cutoff]) {
-  proved require 0 <= at < entries.size
-  claim succeeds == every name: Text { at == 0 or is_clear_of(name, entries, at - 1, at, cutoffs) }
+spec fn are_clear_before(end: Int, entries: [Entry], cutoffs: [Cutoff]) -> Bool {
+  every name: Text {
+    every later in 0..end {
+      every earlier in 0..later { is_clear_of(name, entries, earlier, later, cutoffs) }
+    }
+  }
+}
+
+fn check_against_earlier(menu: Menu, entries: [Entry], at: Int, cutoffs: [Cutoff]) {
+  proved require 0 <= at < entries.size and are_in_order(entries)
+  proved require are_clear_before(at, entries, cutoffs)
+  claim succeeds == every name: Text {
+    every earlier in 0..at { is_clear_of(name, entries, earlier, at, cutoffs) }
+  }
 
   entry = entries[at]
-  previous = entries.get(at - 1) else return
-  if previous.clause != entry.clause { return }
-  if unmatched(marks_of_dish(entry), marks_of_dish(previous), at, cutoffs) is some((name, span)) {
-    fail whose(menu, entries, name, span)
+  if entries.get(at - 1)?.clause != entry.clause { return }
+  for mark in marks_of_dish(entry) {
+    if mark.wish is :allergy(name) and is_in_doubt(name, :whole_dish, entries, at, cutoffs) {
+      fail whose(menu, entries, name, mark.span)
+    }
   }
 
-  if unmatched(entry.all_marks(), previous.all_marks(), at, cutoffs) is some((name, span)) {
-    fail how_far(menu, entries, at, name, span, cutoffs)
+  for mark in entry.all_marks() {
+    if mark.wish is :allergy(name) and is_in_doubt(name, :some_plate, entries, at, cutoffs) {
+      fail how_far(menu, entries, at, name, mark.span, cutoffs)
+    }
   }
 }
 
-// The first of a dish's allergies that the previous dish lacks, and that hasn't been answered for.
-fn unmatched(marks: [Mark], previous: [Mark], dish: Int, cutoffs: [Cutoff]) -> (Text, Span)? {
-  claim if result is some((name, _)) {
-    warns(marks, name)
-      and not warns(previous, name)
-      and not is_cut_off(name, dish - 1, dish, cutoffs)
+// How much of a dish an allergy is written on.
+type Extent = whole_dish | some_plate
+
+spec fn warns_of(extent: Extent, entry: Entry, name: Text) -> Bool {
+  if extent is :whole_dish { warns_of_dish(entry, name) } else { warns_of_a_plate(entry, name) }
+}
+
+fn is_on(extent: Extent, entry: Entry, name: Text) -> Bool {
+  claim result == warns_of(extent, entry, name)
+
+  has(entry.marks, name) or entry.groups.any(group => {
+    (extent is :some_plate or group.count == entry.quantity) and has(group.marks, name)
+  })
+}
+
+// Whether an earlier dish lacks an allergy that this one has, and hasn't been answered for.
+fn is_in_doubt(name: Text, extent: Extent, entries: [Entry], at: Int, cutoffs: [Cutoff]) -> Bool {
+  proved require 0 <= at < entries.size and are_in_order(entries)
+  proved require are_clear_before(at, entries, cutoffs)
+  claim result
+    == (not is_carried_to(entries[at], name) and any earlier in 0..at {
+      entries[earlier].clause == entries[at].clause
+        and not is_cut_off(name, earlier, at, cutoffs)
+        and not warns_of(extent, entries[earlier], name)
+    })
+
+  if was_carried(entries[at], name) { return false }
+
+  // Once a dish is clear, what it has is on those before it too, so it can stand for them. That
+  // isn't so of what was carried to it.
+  previous = entries[..at].find_last_where(entry => not was_carried(entry, name)) else return false
+  entries[previous].clause == entries[at].clause
+    and not is_on(extent, entries[previous], name)
+    and not cutoffs.any(cutoff => cutoff.allergy == name and previous < cutoff.dish <= at)
+}
+
+// The allergies that a modifier would leave behind by moving between the dishes at these positions,
+// except those that the server has answered for.
+pub fn left_behind(entries: [Entry], home: Int, taker: Int, cutoffs: [Cutoff]) -> List<Text> {
+  claim every name: Text {
+    result.has(name)
+      == (warns_of_a_plate(entries[home], name)
+        and not warns_of_a_plate(entries[taker], name)
+        and not is_answered_for(name, entries[home].clause, entries, cutoffs))
   }
 
-  claim if result is none {
-    every name: Text {
-      if warns(marks, name) {
-        warns(previous, name) or is_cut_off(name, dish - 1, dish, cutoffs)
-      }
-    }
+  var names = List<Text>()
+  for name in among(entries[home].all_marks()) {
+    is_answered = cutoffs.any(cutoff => {
+      cutoff.allergy == name and entries.get(cutoff.dish)?.clause == entries[home].clause
+    })
+
+    if not is_answered and not is_on(:some_plate, entries[taker], name) { names.push_unique(name) }
   }
 
-  matched = among(previous)
-  for mark in marks {
-    :allergy(name) = mark.wish else continue
-    if not matched.has(name) and not cutoffs.has(Cutoff { allergy: name, dish }) {
-      return (name, mark.span)
-    }
-  }
+  names
+}
 
-  none
+// Whether a move within a clause needs a question of its own. If it's to an earlier dish,
+// check_owners asks about each allergy that the server wrote.
+pub fn hold_back_move(entries: [Entry], home: Int, taker: Int, cutoffs: [Cutoff]) -> Bool {
+  left_behind(entries, home, taker, cutoffs)
+    .any(name => home < taker or was_carried(entries[home], name))
 }
 
 fn whose(menu: Menu, entries: [Entry], name: Str, span: Span) -> Question {
@@ -123,12 +185,13 @@ fn how_far(
   var first = at
   while first > 0
       and entries[first - 1].clause == entries[at].clause
-      and not among(entries[first - 1].all_marks()).has(name)
+      and (was_carried(entries[first - 1], name)
+        or not is_on(:some_plate, entries[first - 1], name))
       and not cutoffs.has(Cutoff { allergy: name, dish: first }) {
     first -= 1
   }
 
-  lacking = entries[first..at]
+  lacking = entries[first..at].filter(entry => not was_carried(entry, name))
   Question {
     span,
     text: "Does the allergy to {name} apply to an earlier dish too? To pick one plate, retype the line.",

@@ -1,6 +1,7 @@
 // Decides which dish or side each modifier belongs to. It belongs to the dish that it follows, or
 // to a side that was named there with no brackets. If none of those allows it, it belongs to the
 // only dish or side of its clause that can take it. Any other case is a question.
+import ./allergies
 import ./draft { Brackets, Draft, Entry, Group, Mark, are_from, written_in }
 import ./meaning {
   all_written, are_of_group, belongs, can_move_as, can_take, goes_as, has_clear_modifiers,
@@ -10,7 +11,7 @@ import ./meaning {
 import ./menu {
   Dish, Menu, Modifier, Slot, are_allowed, are_distinct, are_served, is_offered, is_reading, offers,
 }
-import ./question { Answer, Edit, Question, Span }
+import ./question { Answer, Cutoff, Edit, Question, Span }
 import ./tokens
 
 pub data Placed { modifier: Modifier, span: Span, brackets: Brackets?, has_moved: Bool = false }
@@ -220,7 +221,7 @@ fn modifier_of(mark: Mark) -> Placed? {
   Placed { modifier, span: mark.span, brackets: mark.brackets }
 }
 
-pub fn modifiers(menu: Menu, draft: Draft) -> Attached {
+pub fn modifiers(menu: Menu, draft: Draft, cutoffs: [Cutoff] = []) -> Attached {
   proved require are_from(draft.entries, menu)
 
   claim if succeeds {
@@ -232,7 +233,7 @@ pub fn modifiers(menu: Menu, draft: Draft) -> Attached {
   claim if succeeds { has_clear_modifiers(draft) }
 
   var (placements, strays) = keep_at_home(draft)
-  place_strays(menu, draft, strays, edit placements)
+  place_strays(menu, draft, cutoffs, strays, edit placements)
   for at, entry in draft.entries {
     edit placement = placements[at]
     placement.groups = entry.groups.map(group => place_group(entry.dish, group, placement.shared))
@@ -356,7 +357,13 @@ fn place_at_home(dish: Dish, mark: Mark, shared: [Placed]) -> (Placed, Objection
 }
 
 // Strays wait until every dish has its own modifiers, so that they never displace one.
-fn place_strays(menu: Menu, draft: Draft, strays: [Stray], edit placements: List<Placement>) {
+fn place_strays(
+  menu: Menu,
+  draft: Draft,
+  cutoffs: [Cutoff],
+  strays: [Stray],
+  edit placements: List<Placement>,
+) {
   proved require placements.size == draft.entries.size and are_strays_of(strays, draft)
   proved require every at, entry in draft.entries {
     are_distinct(entry.dish.slots) and suit(placements[at].shared, entry.dish)
@@ -404,8 +411,8 @@ fn place_strays(menu: Menu, draft: Draft, strays: [Stray], edit placements: List
       }
     }
 
-    (at, placed) = sole_taker(stray, moving, draft, placements)
-      else fail stray_question(menu, stray, moving, draft.entries, placements)
+    (at, placed) = sole_taker(stray, moving, draft, cutoffs, placements)
+      else fail stray_question(menu, stray, moving, draft.entries, cutoffs, placements)
     placements[at].shared.push(placed)
   }
 }
@@ -449,6 +456,7 @@ fn sole_taker(
   stray: Stray,
   moving: Moving,
   draft: Draft,
+  cutoffs: [Cutoff],
   placements: [Placement],
 ) -> (Int, Placed)? {
   proved require placements.size == draft.entries.size and are_moving_in(moving, draft)
@@ -484,11 +492,13 @@ fn sole_taker(
 
   (at, modifier) = try found
   if objection(draft.entries[at].dish, modifier, placements[at].shared) is not none { return none }
+  if stray.home is some(home) {
+    if allergies.hold_back_move(draft.entries, home, at, cutoffs) { return none }
 
-  // An allergy in a side's brackets counts as written after them, so it would stay behind. Where
-  // the side goes to an earlier dish, allergies.stet asks about it.
-  has_allergy = stray.placed.brackets is some(brackets) and not brackets.allergies.is_empty()
-  if has_allergy and stray.home is some(home) and home < at { return none }
+    // An allergy in a side's brackets has to reach every plate that gets the side.
+    has_allergy = stray.placed.brackets is some(brackets) and not brackets.allergies.is_empty()
+    if has_allergy and home < at { return none }
+  }
 
   // The note about a side is enough for what's in its brackets.
   (at, Placed { ..stray.placed, modifier, has_moved: written.side is none })
@@ -604,6 +614,7 @@ fn stray_question(
   stray: Stray,
   moving: Moving,
   entries: [Entry],
+  cutoffs: [Cutoff],
   placements: [Placement],
 ) -> Question {
   modifier = stray.placed.modifier
@@ -613,7 +624,7 @@ fn stray_question(
     if modifier.side is none {
       for reading in takers(entry, modifier, moving) {
         if at == stray.home and reading == modifier { continue }
-        if move_to(menu, stray.placed, reading, at, entry, shared) is some(move) {
+        if move_to(menu, stray, reading, at, entries, cutoffs, shared) is some(move) {
           moves.push(move)
         }
       }
@@ -632,12 +643,16 @@ fn stray_question(
 // The answer that gives a stray to the entry at this position, unless that has it already.
 fn move_to(
   menu: Menu,
-  placed: Placed,
+  stray: Stray,
   reading: Modifier,
   at: Int,
-  entry: Entry,
+  entries: [Entry],
+  cutoffs: [Cutoff],
   shared: [Placed],
 ) -> Answer? {
+  placed = stray.placed
+  entry = entries[at]
+
   // A side with no brackets stays open to a dish that it came before.
   stays_open = placed.brackets is none and placed.span.start < entry.head.start
   inside: List<Text>? = if stays_open {
@@ -656,6 +671,15 @@ fn move_to(
     if other.modifier == reading { return none }
     move.label.add(", in place of \"{other.modifier.written()}\"")
     move.edits.push(other.erase())
+  }
+
+  carried = stray.home.map(home => allergies.left_behind(entries, home, at, cutoffs)) else []
+  if not carried.is_empty() {
+    move.label.add(", along with the allergy to {carried.join(" and ")}")
+  }
+
+  for name in carried {
+    move.edits.push(entry.head.append(tokens.spell_carried(menu, name)))
   }
 
   move

@@ -85,7 +85,7 @@ test "a side that moves takes its brackets along, and their allergies also stay 
   expect at_tavern("bgr cola sal [ranch]")
     == "bgr sal sal:ranch / cola / \"sal\" went to the burger."
   expect at_tavern("bgr, cola sal [ranch, !nut no tom]")
-    .ends_with("? | bgr sal [ranch no tom !nut], cola !nut | bgr, cola !nut")
+    .ends_with("? | bgr sal [ranch no tom !nut] <!nut>, cola !nut | bgr, cola !nut")
   expect at_tavern("bgr sal [!nut vin] ff [+ch]")
     .ends_with("? | bgr !nut ff [+ch] | bgr sal [!nut vin]")
 }

@@ -23,6 +23,7 @@ pub data Mark {
   clause: Int,
   brackets: Brackets? = none,
   open_sides: List<Text> = [],  // The sides that were named before it with no brackets.
+  is_carried: Bool = false,     // An answer brought this allergy here, along with a modifier.
 }
 
 pub fn written_in(marks: [Mark]) -> List<Modifier> {
@@ -89,7 +90,7 @@ pub spec fn has_allergy(draft: Draft, name: Text) -> Bool {
 }
 
 pub spec fn is_allergy(token: Token, name: Text, menu: Menu) -> Bool {
-  token.kind is :allergy(typed, is_quoted)
+  token.kind is :allergy(typed, is_quoted, _)
     and name == if is_quoted { typed } else { menu.allergies.get(typed) else typed }
 }
 
@@ -194,7 +195,7 @@ fn Parser.read_token(edit self, token: Token) {
     :word(code) if @menu.dish(code) is some(dish) and not @is_option(code, span) => {
       @add_entry(dish, 1, span)
     }
-    :word(_) | :modifier(_) | :settled(_) | :allergy(_, _) | :open_bracket | :close_bracket => {
+    :word(_) | :modifier(_) | :settled(_) | :allergy(_, _, _) | :open_bracket | :close_bracket => {
       marks = @read_marks(token, :outside)
       if @current() is some(at) {
         @draft.entries[at].marks.append(marks)
@@ -325,7 +326,7 @@ fn Parser.mark(self, token: Token, place: Place) -> Mark {
   wish: Wish = match token.kind {
     :word(code) => :modifier(Modifier { action: :choose, code })
     :modifier(modifier) | :settled(modifier) => :modifier(modifier)
-    :allergy(typed, is_quoted) =>
+    :allergy(typed, is_quoted, _) =>
       :allergy(if is_quoted { typed } else { @menu.allergy_name(typed) })
     :open_bracket if place is not :in_brackets => fail misplaced_brackets(span)
     :close_bracket => fail Question { span, text: "This \"]\" has no \"[\" before it." }
@@ -340,7 +341,7 @@ fn Parser.mark(self, token: Token, place: Place) -> Mark {
     fail @unknown(@at - 1, modifier, is_enclosed: place is not :outside)
   }
 
-  Mark { wish, span, clause: @clause }
+  Mark { wish, span, clause: @clause, is_carried: token.kind is :allergy(_, _, true) }
 }
 
 // Reads up to the closing parenthesis. Each number starts a subgroup, as in `(1 mr, 2 wd)`.

@@ -51,7 +51,7 @@ pub fn interpret(
 
   (written, attached) = {
     parsed = draft.parse(menu, line, is_answered)
-    placed = attach.modifiers(menu, parsed)
+    placed = attach.modifiers(menu, parsed, cutoffs)
     allergies.check_owners(menu, parsed, cutoffs)
     (parsed, placed)
   } catch doubt {

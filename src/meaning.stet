@@ -216,6 +216,13 @@ pub spec fn warns_of_a_plate(entry: Entry, name: Text) -> Bool {
   warns(entry.marks, name) or any group in entry.groups { warns(group.marks, name) }
 }
 
+// An answer gave the allergy to all of the dish's plates, along with a modifier.
+pub spec fn is_carried_to(entry: Entry, name: Text) -> Bool {
+  any mark in entry.marks {
+    mark.is_carried and mark.wish is :allergy(written) and written == name
+  }
+}
+
 // The earlier dish has the allergy as widely as this one: on the whole dish, or on some plate.
 pub spec fn is_matched(name: Text, entry: Entry, earlier: Entry) -> Bool {
   (not warns_of_dish(entry, name) or warns_of_dish(earlier, name))
@@ -227,7 +234,7 @@ pub spec fn is_cut_off(name: Text, earlier: Int, later: Int, cutoffs: [Cutoff]) 
 }
 
 // An allergy on the later of two dishes of a clause is written on the earlier one too, unless the
-// server has said that it isn't for that one.
+// server has said that it isn't for that one, or an answer carried it to the later one.
 pub spec fn is_clear_of(
   name: Text,
   entries: [Entry],
@@ -236,7 +243,8 @@ pub spec fn is_clear_of(
   cutoffs: [Cutoff],
 ) -> Bool {
   if entries[earlier].clause == entries[later].clause
-      and not is_cut_off(name, earlier, later, cutoffs) {
+      and not is_cut_off(name, earlier, later, cutoffs)
+      and not is_carried_to(entries[later], name) {
     is_matched(name, entries[later], entries[earlier])
   }
 }

@@ -1,6 +1,6 @@
 // Cuts an order line into its words and signs. Case and spacing make no difference.
 import unicode
-import ./menu { Action, Keyword, Modifier, is_code_char }
+import ./menu { Action, Keyword, Menu, Modifier, is_code_char }
 import ./plates { Count }
 import ./question { Question, Span }
 
@@ -9,7 +9,7 @@ pub type Kind =
   | word(Text)          // A dish or an option, which only the menu can tell apart.
   | modifier(Modifier)  // `-on`, `no on` or `sub sal`
   | settled(Modifier)   // `<-on>` or `<-on for sal>`, by which an answer says whose a modifier is
-  | allergy(Text, is_quoted: Bool)
+  | allergy(Text, is_quoted: Bool, is_carried: Bool)
   | table_name(Text)
   | open
   | close
@@ -71,12 +71,14 @@ fn Scanner.next_kind(edit self) -> Kind? {
     ',' | ';' => :comma
     '-' => :modifier(@modifier(:remove))
     '+' => :modifier(@modifier(if @skip("+") { :extra } else { :add }))
-    '<' if @is_answered => :settled(@settled())
-    '!' => @allergy()
+    '<' if @is_answered => @decision()
+    '!' => @allergy(is_carried: false)
     '#' => :table_name(@table_name())
-    else => fail @problem("This sign isn't part of the shorthand.")
+    else => fail @unknown_sign()
   }
 }
+
+fn Scanner.unknown_sign(self) -> Question { @problem("This sign isn't part of the shorthand.") }
 
 fn Scanner.number(edit self) -> Count {
   number = @take_while(char => char.is_digit()).to_int()
@@ -98,17 +100,27 @@ pub fn spell_settled(modifier: Modifier) -> Text {
   "<{modifier.written()}{modifier.side.map(side => " for {side}") else ""}>"
 }
 
-fn Scanner.settled(edit self) -> Modifier {
+// An allergy is carried if an answer has brought it to a dish along with a modifier. Written
+// plainly, it would be in doubt again wherever an earlier dish lacks it.
+pub fn spell_carried(menu: Menu, name: Str) -> Text { "<{menu.spell_allergy(name)}>" }
+
+// Reads what an answer has written between `<` and `>`.
+fn Scanner.decision(edit self) -> Kind {
+  kind = if @skip("!") { @allergy(is_carried: true) } else { @settled() }
+  if not @skip(">") { fail @unknown_sign() }
+  kind
+}
+
+fn Scanner.settled(edit self) -> Kind {
   sign = @take_while(char => char is '-' | '+')
-  action = Action.all.first_where(each_action => each_action.sign == sign)
+  action = Action.all.first_where(each_action => each_action.sign == sign) else fail @unknown_sign()
   code = @word()
   side: Text? = if @skip(" for ") { @word() } else { none }
-  if action is some(known) and @skip(">") { return Modifier { action: known, code, side } }
-  fail @problem("This sign isn't part of the shorthand.")
+  :settled(Modifier { action, code, side })
 }
 
 // No space may follow the `!`, or `nut! mr` would be an allergy to "mr".
-fn Scanner.allergy(edit self) -> Kind {
+fn Scanner.allergy(edit self, is_carried: Bool) -> Kind {
   is_quoted = @skip("\"")
   name = if is_quoted { @quoted() } else { @word() }
   if name.is_empty() {
@@ -117,7 +129,7 @@ fn Scanner.allergy(edit self) -> Kind {
     )
   }
 
-  :allergy(name, is_quoted)
+  :allergy(name, is_quoted, is_carried)
 }
 
 fn Scanner.quoted(edit self) -> Text {

@@ -32,9 +32,9 @@ test "tables, extras and allergies" {
     change(:extra, "pk"),
     change(:extra, "on"),
     :comma,
-    :allergy("nut", is_quoted: false),
-    :allergy("sea bass", is_quoted: true),
-    :allergy("céleri", is_quoted: false),
+    :allergy("nut", is_quoted: false, is_carried: false),
+    :allergy("sea bass", is_quoted: true, is_carried: false),
+    :allergy("céleri", is_quoted: false, is_carried: false),
   ]
 }
 

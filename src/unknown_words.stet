@@ -46,7 +46,7 @@ data TypedAllergy { words: Text, span: Span }
 
 // The allergy that the token at this position may be more of, as in `!sea bass` or `!star-fruit`.
 fn Parser.continued_allergy(self, at: Int) -> TypedAllergy? {
-  some(Token { kind: :allergy(words, _), span }) = @tokens.get(at - 1) else return none
+  some(Token { kind: :allergy(words, _, _), span }) = @tokens.get(at - 1) else return none
   may_continue = match @tokens[at].kind {
     :word(_) => true
     :modifier(modifier) => @line[span.end..].starts_with("-") and not @menu.knows(modifier)
