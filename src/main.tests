@@ -911,3 +911,93 @@ test "if the server says that it moves, its new dish gets the allergy too" with 
       """
   })
 }
+
+test "a word that's joined to an allergy isn't taken for a modifier" with scenarios {
+  line = each("bgr mr !nut+mush", "bgr mr !green-on")
+  with_tool(() => {
+    result = run_command("diner.menu", input: line)
+    expect (result.exit_code, result.stdout) == (1, "")
+  })
+}
+
+test "a word after an allergy and a sign or a comma is a part of it, or a further one"
+    with scenarios {
+  with_tool(() => {
+    input = "bgr mr !nut+mush\n2\nbgr mr !egg-mayo\n1\ncola, bgr mr !nut, kiwi\n2\n2 bgr mr (1 !nut, kiwi)\n2\n"
+    result = run_command("diner.menu --ask", input: input)
+    expect result.exit_code == 0
+    expect result.stdout == """
+      == GRILL =======================
+      A  1 x BURGER
+           *** ALLERGY: MUSHROOMS ***
+           *** ALLERGY: NUTS ***
+           medium rare
+           fries (from Fryer)
+
+      == FRYER =======================
+      A  1 x FRIES
+           *** ALLERGY: MUSHROOMS ***
+           *** ALLERGY: NUTS ***
+           for burger (Grill)
+
+      Read back: One burger medium rare (allergy to mushrooms and nuts).
+      Order: 1 bgr mr !mush !nut
+
+      == GRILL =======================
+      A  1 x BURGER
+           *** ALLERGY: EGG MAYO ***
+           medium rare
+           fries (from Fryer)
+
+      == FRYER =======================
+      A  1 x FRIES
+           *** ALLERGY: EGG MAYO ***
+           for burger (Grill)
+
+      Read back: One burger medium rare (allergy to egg mayo).
+      Order: 1 bgr mr !"egg mayo"
+
+      == GRILL =======================
+      A  1 x BURGER
+           *** ALLERGY: KIWI ***
+           *** ALLERGY: NUTS ***
+           medium rare
+           fries (from Fryer)
+
+      == FRYER =======================
+      A  1 x FRIES
+           *** ALLERGY: KIWI ***
+           *** ALLERGY: NUTS ***
+           for burger (Grill)
+
+      == BAR =========================
+      B  1 x COLA
+
+      Read back: One burger medium rare (allergy to kiwi and nuts); and one cola.
+      Order: 1 bgr mr !kiwi !nut, 1 cola
+
+      == GRILL =======================
+      A  1 x BURGER
+           medium rare
+           fries (from Fryer)
+      B  1 x BURGER
+           *** ALLERGY: KIWI ***
+           *** ALLERGY: NUTS ***
+           medium rare
+           fries (from Fryer)
+
+      == FRYER =======================
+      A  1 x FRIES
+           for burger (Grill)
+      B  1 x FRIES
+           *** ALLERGY: KIWI ***
+           *** ALLERGY: NUTS ***
+           for burger (Grill)
+
+      Read back: Two burgers medium rare, one of them (allergy to kiwi and nuts).
+      Order: 2 bgr mr (1 !kiwi !nut)
+
+
+      """
+  })
+}
