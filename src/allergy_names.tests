@@ -70,9 +70,15 @@ test "a quoted allergy reaches every station as it's written, even if an answer 
 // None of these is near a code on the diner's menu, so nothing else is suggested for them.
 const later_words: [Str; 3] = ["fruit", "juice", "pulp"]
 
-table Gap | text: Str {
-  space   | " "
-  hyphen  | "-"
+table Gap        | text: Str {
+  space          | " "
+  hyphen         | "-"
+  plus           | "+"
+  two_pluses     | "++"
+  plus_and_space | "+ "
+  comma          | ", "
+  semicolon      | " ;"
+  two_commas     | ",,"
 }
 
 // A further word of an allergy, and whether the server takes the first answer or the last.
@@ -105,4 +111,17 @@ test "no answer drops a word of an allergy" (words: Words) {
   }
 
   expect samples.order_of(line).batches[0].portions[0].plate.allergies == expected.sorted()
+}
+
+// Each can follow some sign on the diner's menu, but none is a code by itself.
+const foods: [Str; 3] = ["mush", "on", "avo"]
+
+test "nor does an ingredient in a list of allergies get into the food" (gaps: [Gap; 3]) {
+  var typed = "!nut"
+  for at, gap in gaps { typed.add("{gap.text}{foods[at]}") }
+  frame = each("bgr mr *", "cola, bgr mr * cae", "2 bgr mr (1 *)", "bgr mr sub sal [*]")
+  expect samples.outcome(frame.replace("*", typed), "2 2 2")
+    == samples.outcome(frame.replace("*", "!nut !mush !on !avo"))
+  expect samples.outcome(frame.replace("*", typed), "1 1 1")
+    == samples.outcome(frame.replace("*", "!\"nut mush on avo\""))
 }
