@@ -70,7 +70,9 @@ with `egg = fried egg`, `!egg` is EGG. Anything else stays as it's typed, even a
 **Where an ingredient's name says too little, use quotes, or give the code an `[allergies]` entry.**
 With `pea = snow peas`, `!pea` warns only of SNOW PEAS, and `!"pea"` of PEA.
 
-For `!sea bass` without quotes, you're asked whether that's one allergy or two.
+For `!sea bass` without quotes, you're asked whether that's one allergy or two. So too for an unknown
+word after a comma, as in `!nut, kiwi`, and for any word that's joined on by `+`, `++` or `-`, as in
+`!nut+mush`. **With a space before the sign, `!nut +mush` adds mushrooms.**
 
 You're also asked about an allergy that may be meant for the dishes before it, as in
 `2 bgr mr 2 cola (1 !nut)`. To say it yourself, write it on them too, or put a comma between them.

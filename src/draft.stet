@@ -333,7 +333,8 @@ fn Parser.mark(self, token: Token, place: Place) -> Mark {
     else => fail Question { span, text: "This can't stand inside {place.walls}." }
   }
 
-  if wish is :modifier(modifier) and not @menu.knows(modifier) {
+  if wish is :modifier(modifier)
+      and (not @menu.knows(modifier) or @continued_allergy(@at - 1) is not none) {
     if token.kind is :word(code) and @menu.dish(code) is not none {
       fail Question { span, text: "A dish can't stand inside {place.walls}." }
     }

@@ -39,10 +39,25 @@ test "a word after an allergy can't be left out, and the suggestions come after 
   expect offered("bgr !nut gf") == ["One allergy, to nut gf", "A further allergy, to gluten"]
 }
 
-test "a modifier after an allergy is still a modifier, unless it's unknown and hangs on a hyphen" {
-  expect offered("bgr mr !nut-on") == []
-  expect offered(each("bgr !nut -fruit", "bgr !nut+fruit", "bgr !\"nut\"no fruit"))
+test "a modifier after an allergy is still a modifier, unless its sign joins the two" {
+  expect offered(each("bgr mr !nut -on", "bgr mr !nut +mush", "bgr mr (!nut,+mush)")) == []
+  expect offered(each("bgr !nut -fruit", "bgr !nut +fruit", "bgr !\"nut\"no fruit"))
     == ["Leave it out"]
+  expect offered(each("bgr !nut-on", "bgr !nut+on", "bgr !\"nut\"++on")) == [
+    "One allergy, to nut on",
+    "A further allergy, to onion",
+    "-on (onion)",
+    "+on (onion)",
+    "++on (onion)",
+  ]
+  expect samples.outcome("bgr mr !nut-on", "3") == "1 bgr mr -on !nut"
+}
+
+test "after an allergy and a comma, a dish is still suggested, and keeps the comma" {
+  expect offered("cola !nut, fries")[2..] == ["sub ff (fries)", "1 ff (basket of fries)"]
+  expect samples.outcome("cola !nut, fries !gf", "4") == "1 ff !gf, 1 cola !nut"
+  expect offered("bgr !nut, gf") == ["One allergy, to nut gf", "A further allergy, to gluten"]
+  expect offered(each("bgr mr !nut, cola", "cola !nut, mr bgr", "bgr (!nut, mr)")) == []
 }
 
 test "where a dish would start, each word of its name suggests it once" {

@@ -13,6 +13,7 @@ table Note     | written: Str  | is_for_dish: Bool {
   guest        | "(!kiwi)"     | true
   allergy      | "!nut"        | false
   long_allergy | "!star-fruit" | false
+  joined       | "!nut+mush"   | true
   table_name   | "#4"          | false
   unknown_word | "xyzzy"       | false
 }

@@ -1,4 +1,4 @@
-// Asks about a word or a modifier that the menu doesn't have.
+// Asks about a word or a modifier that the menu doesn't have, or that may be more of an allergy.
 part of draft
 
 // The question about the token at this position.
@@ -11,11 +11,11 @@ fn Parser.unknown(self, at: Int, modifier: Modifier, is_enclosed: Bool) -> Quest
   may_be_dish = is_bare and not is_enclosed and not @is_before_brackets(at)
   if may_be_dish { candidates = suggestions.dishes(@menu, "1 ") + candidates }
   var guesses = suggestions.answers(code, span, candidates)
-  if allergy is some(start) { return @rest_of_allergy(start, code, span, guesses) }
-
   if may_be_dish and (at == 0 or @tokens[at - 1].kind is :comma) {
     for guess in suggestions.dishes_with_word(@menu, code, span) { guesses.push_unique(guess) }
   }
+
+  if allergy is some(start) { return @rest_of_allergy(start, code, span, guesses) }
 
   // If the word is a dish or a side, leaving it out would pass its modifiers to another.
   can_leave_out = not (@is_before_brackets(at) or (may_be_dish and @is_followed_by_modifier(at)))
@@ -30,7 +30,8 @@ fn Parser.is_followed_by_modifier(self, at: Int) -> Bool {
     match @tokens[next].kind {
       :comma | :number(_) => return false
       :open | :open_bracket => return true
-      :modifier(_) if @continued_allergy(next) is none => return true
+      :modifier(modifier) if @menu.knows(modifier) or @continued_allergy(next) is none =>
+        return true
       :word(code) if @menu.dish(code) is not none =>
         return @offering(code) is not none or @is_before_brackets(next)
       :word(code) if @menu.knows(Modifier { action: :choose, code }) => return true
@@ -44,12 +45,14 @@ fn Parser.is_followed_by_modifier(self, at: Int) -> Bool {
 // An allergy as it was typed, without its `!` or its quotes.
 data TypedAllergy { words: Text, span: Span }
 
-// The allergy that the token at this position may be more of, as in `!sea bass` or `!star-fruit`.
+// The allergy that the token at this position may be more of, as in `!sea bass`, `!nut, kiwi`,
+// `!star-fruit` or `!nut+mush`.
 fn Parser.continued_allergy(self, at: Int) -> TypedAllergy? {
-  some(Token { kind: :allergy(words, _, _), span }) = @tokens.get(at - 1) else return none
+  previous = try @tokens[..at].last_where(token => token.kind is not :comma)
+  Token { kind: :allergy(words, _, _), span } = previous else return none
   may_continue = match @tokens[at].kind {
-    :word(_) => true
-    :modifier(modifier) => @line[span.end..].starts_with("-") and not @menu.knows(modifier)
+    :word(code) => not @menu.knows(option(code))
+    :modifier(_) => @line.get(span.end) is some('-' | '+')
     else => false
   }
 
@@ -65,24 +68,23 @@ fn Parser.rest_of_allergy(
   guesses: [Answer],
 ) -> Question {
   joined = "{start.words} {word}"
-  further = Answer {
-    label: "A further allergy, to {@menu.allergy_name(word)}",
-    edits: [span.replace("!{word}")],
-  }
-
+  with_commas = Span { start: start.span.end, end: span.end }
   var answers: List<Answer> = [
     Answer {
       label: "One allergy, to {joined}",
       edits: [start.span.through(span).replace("!\"{joined}\"")],
     },
-    further,
+    Answer {
+      label: "A further allergy, to {@menu.allergy_name(word)}",
+      edits: [with_commas.replace("!{word}")],
+    },
   ]
 
-  answers.append(guesses.filter(guess => guess.edits != further.edits))
+  answers.append(guesses.filter(guess => guess.edits != [span.replace("!{word}")]))
 
   // An edit is followed by a space, which would part `-juice` from the rest of `!star-fruit-juice`.
   (tail, _) =
-    unicode.split_prefix_where(@line[span.end..], char => char == '-' or is_code_char(char))
+    unicode.split_prefix_where(@line[span.end..], char => char is '-' | '+' or is_code_char(char))
   tail_span = Span { start: span.end, end: span.end + tail.size }
   for edit answer in answers {
     answer.edits =
