@@ -1001,3 +1001,55 @@ test "a word after an allergy and a sign or a comma is a part of it, or a furthe
       """
   })
 }
+
+test "a modifier after a side that moves doesn't go to a dish unasked" with scenarios {
+  line = each("bgr mr cae sub sal -crou", "cae sub sal -crou bgr mr")
+  with_tool(() => {
+    result = run_command("diner.menu", input: line)
+    expect (result.exit_code, result.stdout) == (1, "")
+  })
+}
+
+test "it goes to the dish or to the side that moved, as the server says" with scenarios {
+  with_tool(() => {
+    input = "bgr mr, cae sub sal -crou\n1\n1\nbgr mr, cae sub sal -crou\n1\n2\n"
+    result = run_command("diner.menu --ask", input: input)
+    expect result.exit_code == 0
+    expect result.stdout == """
+      == GRILL =======================
+      A  1 x BURGER
+           medium rare
+           SUB salad for fries (from Pantry)
+           salad: vinaigrette
+
+      == PANTRY ======================
+      A  1 x SALAD
+           salad: vinaigrette
+           for burger (Grill)
+      B  1 x CAESAR SALAD
+           NO croutons
+
+      Read back: One burger medium rare with salad instead of fries and one Caesar salad with no croutons.
+      Order: 1 bgr mr sub sal, 1 cae -crou
+
+      == GRILL =======================
+      A  1 x BURGER
+           medium rare
+           SUB salad for fries (from Pantry)
+           salad: vinaigrette
+           salad: NO croutons
+
+      == PANTRY ======================
+      A  1 x SALAD
+           salad: vinaigrette
+           salad: NO croutons
+           for burger (Grill)
+      B  1 x CAESAR SALAD
+
+      Read back: One burger medium rare with salad (with no croutons) instead of fries and one Caesar salad.
+      Order: 1 bgr mr sub sal [-crou], 1 cae
+
+
+      """
+  })
+}
