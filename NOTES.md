@@ -16,8 +16,9 @@
 5. Plates are combined only if they're identical, sides and allergies included.
 6. The normalized line, typed in again, is the same order and raises no question.
 7. A side's modifier reaches the station that makes that side, and never lands on the dish, nor the
-   dish's on the side. If it could be for either, I'm asked first. Naming the standard changes
-   nothing, so that alone doesn't bring an entry for a side that's kept ready.
+   dish's on the side. If it could be for either, I'm asked first, even if the side has moved to
+   another dish. Naming the standard changes nothing, so that alone doesn't bring an entry for a
+   side that's kept ready.
 8. Whatever has to be made to order reaches the station that makes it.
 9. On a menu with no `kept ready` line, no entry is left out.
 
@@ -48,7 +49,8 @@
 - A modifier that its dish doesn't allow moves without a question only if just one dish or side
   between the same commas can take it, as in `bgr mr cola -on`. It never crosses a comma without one.
 - A modifier that follows no dish, as in `mr bgr`, is placed like one that its dish doesn't allow.
-- A modifier inside parentheses never moves to another dish.
+- A modifier inside parentheses never moves to another dish, except by the answer that it's for a
+  side that moved, as in `bgr mr cae sub sal (-crou)`. It's then for that side on all of its plates.
 - An ingredient's modifier that would change nothing is questioned, such as `+on` on a dish that has
   onion, and so are two for the same ingredient or choice, and one that every subgroup overrides.
 - A subgroup needs a count, unless the dish's quantity is 1. Subgroups don't nest, and a comma alone
@@ -71,6 +73,8 @@
 - An answer about whose a modifier is decides that modifier alone. Sides are offered in the order of
   the dish's choices. Later questions show the decision as `<-tom>` for the dish, or `<-tom for sal>`,
   which can't be typed.
+- A modifier after a side that moved is also asked about before it goes to a different side. If
+  several sides moved, they're offered in the order that they were written.
 - A side that's chosen by an answer doesn't put the modifiers that came before it in doubt.
 - An answer that moves a side or leaves it out does the same to the modifiers in its brackets. An
   allergy in them stays where it was written, and also goes along with a side that's moved.

@@ -115,6 +115,7 @@ entry such as `BACON FOR SALAD`. A side's missing choices are asked for, like a 
 | `bgr mr sub sal ranch` | the salad's, since there are no brackets, and only the salad can take it |
 | `bgr mr sub sal -tom` | asked about: is it for the burger, the salad or both? |
 | `bgr mr ranch sub sal` | moved to the salad, with a note, since the burger doesn't allow it |
+| `bgr mr cae sub sal -crou` | asked about, once the salad has moved to the burger: is it the Caesar's or the salad's? |
 
 When a modifier has to move, sides count as dishes, even a standard one that wasn't named. One in
 parentheses moves only to its own plates' side, and one outside them never reaches a side that only
@@ -129,8 +130,8 @@ The normalized line gives a side once if it's the same on all of the dish's plat
 full in each subgroup that needs it. A standard side that's changed is written as `sub ff [+gravy]`.
 
 Once you've said whose a modifier is, any further question shows it as `<-tom>` for the dish, or as
-`<-tom for sal>`. An allergy that went along with it is shown as `<!nut>`. That isn't shorthand that
-you can type.
+`<-tom for sal>`. An allergy that went along with it is shown as `<!nut>`, and the place where a
+side was as `<sal to dish 1>`. That isn't shorthand that you can type.
 
 ## The menu
 
@@ -222,11 +223,6 @@ Proved:
 - **Printing.** Apart from `--help`, standard output is written only to send the order of a line
   that was understood. That happens at most once for a line, and unless the write fails, it starts
   with all of the order's tickets.
-
-**When a side moves to another dish, an allergy or a modifier right after it can stay behind.**
-With no question, `cola sub sal !nut bgr mr` warns only the Bar, and `bgr mr cae sub sal -crou`
-changes the Caesar salad. Both are bugs, listed in [REVIEWS.md](REVIEWS.md). Write a side after its
-own dish, before the next one.
 
 Only tested:
 - That the menu's file is read as it's meant, such as which station makes an ingredient or a side,

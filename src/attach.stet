@@ -1,6 +1,8 @@
 // Decides which dish or side each modifier belongs to. It belongs to the dish that it follows, or
 // to a side that was named there with no brackets. If none of those allows it, it belongs to the
 // only dish or side of its clause that can take it. Any other case is a question.
+part moved_sides
+
 import ./allergies
 import ./draft { Brackets, Draft, Entry, Group, Mark, are_from, written_in }
 import ./meaning {
@@ -10,11 +12,18 @@ import ./meaning {
 }
 import ./menu {
   Dish, Menu, Modifier, Slot, are_allowed, are_distinct, are_served, is_offered, is_reading, offers,
+  option,
 }
 import ./question { Answer, Cutoff, Edit, Question, Span }
-import ./tokens
+import ./tokens { MovedSide }
 
-pub data Placed { modifier: Modifier, span: Span, brackets: Brackets?, has_moved: Bool = false }
+pub data Placed {
+  modifier: Modifier,
+  span: Span,
+  brackets: Brackets?,
+  moved_sides: List<MovedSide>,
+  has_moved: Bool = false,
+}
 
 // A side's brackets go with it, but an allergy in them is never erased.
 fn Placed.erase(self) -> Edit {
@@ -48,6 +57,9 @@ type Stray { placed: Placed, clause: Int, home: Int?, objection: Objection }
 
 // The strays that may move, each with its clause.
 type Moving = Set<(Int, Modifier)>
+
+// The line's dishes, with the modifiers that they have so far.
+type Progress { menu: read Menu, entries: [Entry], cutoffs: [Cutoff], placements: [Placement] }
 
 pub spec fn holds(all_placed: [Placed], modifier: Modifier) -> Bool {
   any placed in all_placed { placed.modifier == modifier }
@@ -165,10 +177,12 @@ pub fn spell_for(
   modifier: Modifier,
   brackets: List<Text>? = [],
   may_follow_open_side: Bool = true,
+  follows_moved_side: Bool = false,
 ) -> Text {
   if dish.is_side(modifier) and brackets is some(inside) {
     "{menu.spell(modifier)} [{inside.join(" ")}]"
   } else if modifier.side is not none
+      or follows_moved_side
       or (may_follow_open_side and dish.readings(modifier).size > 1) {
     tokens.spell_settled(modifier)
   } else {
@@ -218,7 +232,7 @@ fn settle(
 
 fn modifier_of(mark: Mark) -> Placed? {
   :modifier(modifier) = mark.wish else return none
-  Placed { modifier, span: mark.span, brackets: mark.brackets }
+  Placed { modifier, span: mark.span, brackets: mark.brackets, moved_sides: mark.moved_sides }
 }
 
 pub fn modifiers(menu: Menu, draft: Draft, cutoffs: [Cutoff] = []) -> Attached {
@@ -233,14 +247,22 @@ pub fn modifiers(menu: Menu, draft: Draft, cutoffs: [Cutoff] = []) -> Attached {
   claim if succeeds { has_clear_modifiers(draft) }
 
   var (placements, strays) = keep_at_home(draft)
-  place_strays(menu, draft, cutoffs, strays, edit placements)
-  for at, entry in draft.entries {
-    edit placement = placements[at]
-    placement.groups = entry.groups.map(group => place_group(entry.dish, group, placement.shared))
-    check_sides(entry.dish, placement)
-    check_reach(entry, placement)
+  _ = {
+    place_strays(menu, draft, cutoffs, strays, edit placements)
+    for at, entry in draft.entries {
+      edit placement = placements[at]
+      placement.groups = entry.groups.map(group => place_group(entry.dish, group, placement.shared))
+      check_sides(entry.dish, placement)
+      check_reach(entry, placement)
+    }
+  } catch question {
+    // Of two doubts, the one that's earlier on the line comes first.
+    so_far = Progress { menu, entries: draft.entries, cutoffs, placements }
+    fail so_far.first_side_doubt(before: question.span) else question
   }
 
+  finished = Progress { menu, entries: draft.entries, cutoffs, placements }
+  if finished.first_side_doubt() is some(question) { fail question }
   Attached { placements, notes: notes(draft.entries, placements) }
 }
 
@@ -411,8 +433,14 @@ fn place_strays(
       }
     }
 
-    (at, placed) = sole_taker(stray, moving, draft, cutoffs, placements)
-      else fail stray_question(menu, stray, moving, draft.entries, cutoffs, placements)
+    so_far = Progress { menu, entries: draft.entries, cutoffs, placements }
+    (at, placed) =
+      sole_taker(stray, moving, draft, placements) else fail so_far.stray_question(stray, moving)
+    if so_far.side_doubt(placed, stray.home, at) is some(question) { fail question }
+    if leaves_allergy(stray, at, draft.entries, cutoffs) {
+      fail so_far.stray_question(stray, moving)
+    }
+
     placements[at].shared.push(placed)
   }
 }
@@ -456,7 +484,6 @@ fn sole_taker(
   stray: Stray,
   moving: Moving,
   draft: Draft,
-  cutoffs: [Cutoff],
   placements: [Placement],
 ) -> (Int, Placed)? {
   proved require placements.size == draft.entries.size and are_moving_in(moving, draft)
@@ -492,16 +519,18 @@ fn sole_taker(
 
   (at, modifier) = try found
   if objection(draft.entries[at].dish, modifier, placements[at].shared) is not none { return none }
-  if stray.home is some(home) {
-    if allergies.hold_back_move(draft.entries, home, at, cutoffs) { return none }
-
-    // An allergy in a side's brackets has to reach every plate that gets the side.
-    has_allergy = stray.placed.brackets is some(brackets) and not brackets.allergies.is_empty()
-    if has_allergy and home < at { return none }
-  }
 
   // The note about a side is enough for what's in its brackets.
   (at, Placed { ..stray.placed, modifier, has_moved: written.side is none })
+}
+
+// Whether the stray can't go to the entry at this position unasked, because of an allergy.
+fn leaves_allergy(stray: Stray, at: Int, entries: [Entry], cutoffs: [Cutoff]) -> Bool {
+  home = stray.home else return false
+
+  // An allergy in a side's brackets has to reach every plate that gets the side.
+  is_in_brackets = stray.placed.brackets is some(brackets) and not brackets.allergies.is_empty()
+  (is_in_brackets and home < at) or allergies.hold_back_move(entries, home, at, cutoffs)
 }
 
 fn place_group(dish: Dish, group: Group, shared: [Placed]) -> List<Placed> {
@@ -609,24 +638,16 @@ fn no_plate_left(placed: Placed, reason: Str) -> Question {
   }
 }
 
-fn stray_question(
-  menu: Menu,
-  stray: Stray,
-  moving: Moving,
-  entries: [Entry],
-  cutoffs: [Cutoff],
-  placements: [Placement],
-) -> Question {
+fn Progress.stray_question(self, stray: Stray, moving: Moving) -> Question {
   modifier = stray.placed.modifier
   var moves = List<Answer>()
-  for at, entry in entries {
-    shared = placements[at].shared
+  for at, entry in @entries {
+    shared = @placements[at].shared
     if modifier.side is none {
       for reading in takers(entry, modifier, moving) {
         if at == stray.home and reading == modifier { continue }
-        if move_to(menu, stray, reading, at, entries, cutoffs, shared) is some(move) {
-          moves.push(move)
-        }
+        if modifiers_in(shared).has(reading) { continue }
+        moves.push(@move_to(stray.placed, stray.home, reading, at))
       }
     } else if stray.may_move() and entry.clause == stray.clause and entry.dish.allows(modifier) {
       // It's in the brackets of a side that has moved here, and is for that side alone.
@@ -636,22 +657,18 @@ fn stray_question(
   }
 
   // With no home, the question doesn't name a dish.
-  home = entries[stray.home else 0]
-  question_for(stray.placed, stray.objection, home.dish, home.quantity, moves)
+  home = @entries[stray.home else 0]
+  var question = question_for(stray.placed, stray.objection, home.dish, home.quantity, moves)
+  if stray.objection is :is_any_of(_) and stray.home is some(at) {
+    question.answers.append(@moves_to_sides(stray.placed, at, at))
+  }
+
+  question
 }
 
-// The answer that gives a stray to the entry at this position, unless that has it already.
-fn move_to(
-  menu: Menu,
-  stray: Stray,
-  reading: Modifier,
-  at: Int,
-  entries: [Entry],
-  cutoffs: [Cutoff],
-  shared: [Placed],
-) -> Answer? {
-  placed = stray.placed
-  entry = entries[at]
+// The answer that moves a modifier from its home to the entry at this position.
+fn Progress.move_to(self, placed: Placed, home: Int?, reading: Modifier, at: Int) -> Answer {
+  entry = @entries[at]
 
   // A side with no brackets stays open to a dish that it came before.
   stays_open = placed.brackets is none and placed.span.start < entry.head.start
@@ -661,28 +678,39 @@ fn move_to(
     placed.brackets.map(typed => typed.modifiers + typed.allergies) else []
   }
 
-  written = spell_for(menu, entry.dish, reading, inside, entry.follows_open_side)
-  var move = Answer {
-    label: "It's for {entry.dish.side_with(reading.side, entry.the())} (dish {at + 1})",
-    edits: [placed.erase(), entry.head.append(written)],
+  written = spell_for(@menu, entry.dish, reading, inside, entry.follows_open_side)
+
+  // The modifiers that follow a side with no brackets may still be its own.
+  removal = if placed.brackets is none and entry.dish.is_side(reading) {
+    placed.span.replace(MovedSide { code: reading.code, dish: at }.written())
+  } else {
+    placed.erase()
   }
 
-  if objection(entry.dish, reading, shared) is some(:clashes(other)) {
-    if other.modifier == reading { return none }
+  var move = Answer {
+    label: owner_label(reading, entry, at),
+    edits: [removal, entry.head.append(written)],
+  }
+
+  if objection(entry.dish, reading, @placements[at].shared) is some(:clashes(other)) {
     move.label.add(", in place of \"{other.modifier.written()}\"")
     move.edits.push(other.erase())
   }
 
-  carried = stray.home.map(home => allergies.left_behind(entries, home, at, cutoffs)) else []
+  carried = home.map(from => allergies.left_behind(@entries, from, at, @cutoffs)) else []
   if not carried.is_empty() {
     move.label.add(", along with the allergy to {carried.join(" and ")}")
   }
 
   for name in carried {
-    move.edits.push(entry.head.append(tokens.spell_carried(menu, name)))
+    move.edits.push(entry.head.append(tokens.spell_carried(@menu, name)))
   }
 
   move
+}
+
+fn owner_label(modifier: Modifier, entry: Entry, at: Int) -> Text {
+  "It's for {entry.dish.side_with(modifier.side, entry.the())} (dish {at + 1})"
 }
 
 fn whose(placed: Placed, readings: [Modifier], dish: Dish, count: Int) -> Question {
@@ -721,14 +749,21 @@ fn question_for(
       "There's already \"{other.modifier.written()}\" on {owner}. What did you mean?"
   }
 
+  // If a side that moved is among the answers, the others say that the modifier isn't that side's.
+  settles = not placed.moved_sides.is_empty() and not moves.is_empty()
   extra = Modifier { ..modifier, action: :extra }
-  make_extra =
-    span.replace(if extra.side is none { extra.written() } else { tokens.spell_settled(extra) })
+  make_extra = span.replace(
+    if extra.side is none and not settles { extra.written() } else { tokens.spell_settled(extra) }
+  )
   var answers = copy moves
   if reason is :clashes(other) and other.modifier != modifier {
     answers.push(Answer {
       label: "Use it in place of \"{other.modifier.written()}\"",
-      edits: [other.erase()],
+      edits: if settles {
+        [other.erase(), span.replace(tokens.spell_settled(modifier))]
+      } else {
+        [other.erase()]
+      },
     })
   } else if reason is :clashes(other) and modifier.action is :add {
     answers.push(Answer { label: "Make it extra", edits: [other.erase(), make_extra] })

@@ -38,7 +38,8 @@ test "it's questioned if two dishes or none can take it, or a comma is in the wa
       + " | bgr -tom club cola | bgr club -tom cola | bgr club cola"
   expect outcome("cola +ch")
     == "[+ch] The menu doesn't allow \"+ch\" on the cola. What did you mean? | cola"
-  expect outcome("bgr, sub sal") == "[sub sal] Which dish is \"sal\" for? | bgr sub sal [], | bgr,"
+  expect outcome("bgr, sub sal")
+    == "[sub sal] Which dish is \"sal\" for? | bgr sub sal [], <sal to dish 1> | bgr,"
   expect outcome("bgr, cola mr").ends_with("? | bgr mr, cola | bgr, cola")
 }
 

@@ -18,8 +18,9 @@ fn Parser.read_marks(edit self, token: Token, place: Place) -> List<Mark> {
   mark = @mark(token, place)
   if not @is_before_brackets(@at - 1) {
     open_sides: List<Text> = if token.kind is :settled(_) { [] } else { @open_sides }
+    moved_sides: List<MovedSide> = if token.kind is :settled(_) { [] } else { @moved_sides }
     if mark.wish is :modifier(modifier) { @leave_open(modifier, place) }
-    return [Mark { ..mark, open_sides }]
+    return [Mark { ..mark, open_sides, moved_sides }]
   }
 
   open = @tokens[@at].span
@@ -60,7 +61,10 @@ fn Parser.leave_open(edit self, modifier: Modifier, place: Place) {
   if not @menu.dishes.any(dish => dish.is_side(modifier)) { return }
   @open_sides.push_unique(modifier.code)
   stays = @current() is some(at) and @draft.entries[at].dish.allows(modifier)
-  if place is :outside and not stays { @moving_sides.push_unique(modifier.code) }
+  if place is not :outside or stays { return }
+  @moving_sides.push_unique(modifier.code)
+  dish = @last_in_clause_to_offer(modifier.code) else @draft.entries.size
+  @moved_sides.push_unique(MovedSide { code: modifier.code, dish })
 }
 
 fn misplaced_brackets(open: Span) -> Question {

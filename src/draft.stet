@@ -8,7 +8,7 @@ import ./menu { Dish, Menu, Modifier, Setting, is_code_char, option }
 import ./plates { Count }
 import ./question { Answer, Edit, Question, Span, leave_out }
 import ./suggestions
-import ./tokens { Token }
+import ./tokens { MovedSide, Token }
 
 pub type Wish = modifier(Modifier) | allergy(Text)
 
@@ -22,8 +22,9 @@ pub data Mark {
   span: Span,
   clause: Int,
   brackets: Brackets? = none,
-  open_sides: List<Text> = [],  // The sides that were named before it with no brackets.
-  is_carried: Bool = false,     // An answer brought this allergy here, along with a modifier.
+  open_sides: List<Text> = [],        // The sides that were named before it with no brackets.
+  moved_sides: List<MovedSide> = [],  // Those between it and the last dish or comma.
+  is_carried: Bool = false,           // An answer brought this allergy here, along with a modifier.
 }
 
 pub fn written_in(marks: [Mark]) -> List<Modifier> {
@@ -39,7 +40,13 @@ table Place      | walls: Str {
 }
 
 // The span starts at the count, and leaves out the parentheses.
-pub data Group { count: Count, count_span: Span?, span: Span, marks: List<Mark> = [] }
+pub data Group {
+  count: Count,
+  count_span: Span?,
+  span: Span,
+  marks: List<Mark> = [],
+  follows_moved_side: Bool,
+}
 
 // A dish with all that was written after it. Its head is the quantity and the code.
 pub data Entry {
@@ -122,6 +129,7 @@ type Parser {
   side_options: Set<Text> = Set(),  // The codes that a side of one of the entries might offer.
   open_sides: List<Text> = [],  // Those that a mark would have, here.
   moving_sides: List<Text> = [],  // The clause's open sides that may be for a later dish.
+  moved_sides: List<MovedSide> = [],  // Those that a mark would have, here.
 }
   claim are_from(@draft.entries, @menu)
   claim are_in_order(@draft.entries) and every entry in @draft.entries { entry.clause <= @clause }
@@ -203,6 +211,7 @@ fn Parser.read_token(edit self, token: Token) {
         @draft.loose.append(marks)
       }
     }
+    :moved(side) => @moved_sides.push_unique(side)
     :table_name(name) => {
       if @draft.table_name is some(earlier) and earlier != name {
         fail Question { span, text: "This order already has a table.", answers: [leave_out(span)] }
@@ -215,6 +224,7 @@ fn Parser.read_token(edit self, token: Token) {
     :comma => {
       @clause += 1
       @moving_sides.clear()
+      @moved_sides.clear()
     }
   }
 }
@@ -249,6 +259,7 @@ fn Parser.add_entry(edit self, take dish: Dish, quantity: Count, head: Span) {
     }
   }
 
+  @moved_sides.clear()
   @open_sides = @moving_sides
   follows_open_side = not @open_sides.is_empty()
   @draft.entries.push(Entry { dish, quantity, head, clause: @clause, follows_open_side })
@@ -261,13 +272,15 @@ fn lone_number(span: Span) -> Question {
   }
 }
 
+fn Parser.last_in_clause_to_offer(self, code: Str) -> Int? {
+  at = try @last_to_offer.get(code)
+  if @draft.entries[at].clause == @clause { at } else { none }
+}
+
 // The position of the last dish in the current clause that offers this option, or else of the last
 // one whose side does, and the option as it's offered there.
 fn Parser.offering(self, code: Str) -> (Int, Modifier)? {
-  if @last_to_offer.get(code) is some(at) and @draft.entries[at].clause == @clause {
-    return (at, option(code))
-  }
-
+  if @last_in_clause_to_offer(code) is some(at) { return (at, option(code)) }
   if not @side_options.has(code) { return none }
   for at, entry in reverse @draft.entries {
     // Once the code has been a dish, it's clear that it isn't for the sides before that.
@@ -300,7 +313,7 @@ fn Parser.is_option(self, code: Str, span: Span) -> Bool {
   } else if is_current {
     [span.prepend("sub")]
   } else {
-    [span.erase(), entry.head.append("sub {code} []")]
+    [span.replace(MovedSide { code, dish: at }.written()), entry.head.append("sub {code} []")]
   }
 
   owner = entry.dish.side_with(slot.side, entry.the())
@@ -353,6 +366,7 @@ fn Parser.read_groups(edit self, open: Span) {
   at = @current() else fail Question { span: open, text: "A dish has to come before this \"(\"." }
   var groups = List<Group>()
   open_outside = @open_sides
+  follows_moved_side = not @moved_sides.is_empty()
   loop {
     // The subgroups have just the allergies that have been read since the parenthesis.
     invariant @at <= @tokens.size and every name: Text {
@@ -364,12 +378,12 @@ fn Parser.read_groups(edit self, open: Span) {
       :close => break
       :comma => {}
       :number(count) => {
-        groups.push(Group { count, count_span: token.span, span: token.span })
+        groups.push(Group { count, count_span: token.span, span: token.span, follows_moved_side })
         @open_sides = open_outside
       }
       else => {
         if groups.is_empty() {
-          groups.push(Group { count: 1, count_span: none, span: token.span })
+          groups.push(Group { count: 1, count_span: none, span: token.span, follows_moved_side })
         }
 
         edit group = groups[groups.size - 1]

@@ -127,7 +127,14 @@ fn missing_choices(menu: Menu, line: Str, entry: Entry, item: Item) -> List<Ques
   var questions = List<Question>()
   for at, group in entry.groups {
     for slot in unfilled(item, item.subgroups[at].wishes) {
-      var asked = choice_question(menu, item.dish, slot, group.span, item.dish.the(group.count))
+      var asked = choice_question(
+        menu,
+        item.dish,
+        slot,
+        group.span,
+        item.dish.the(group.count),
+        group.follows_moved_side,
+      )
       if group.count > 1 { asked.answers.push(one_at_a_time(split_group(line, group))) }
       questions.push(asked)
     }
@@ -160,10 +167,21 @@ fn unfilled(item: Item, own: Wishes) -> List<Slot> {
   })
 }
 
-fn choice_question(menu: Menu, dish: Dish, slot: Slot, span: Span, who: Str) -> Question {
+fn choice_question(
+  menu: Menu,
+  dish: Dish,
+  slot: Slot,
+  span: Span,
+  who: Str,
+  follows_moved_side: Bool = false,
+) -> Question {
   answers = slot.settings.map(setting => Answer {
     label: setting.name,
-    edits: [span.append(attach.spell_for(menu, dish, setting.modifier))],
+    edits: [
+      span.append(
+        attach.spell_for(menu, dish, setting.modifier, follows_moved_side: follows_moved_side)
+      ),
+    ],
     code: setting.modifier.code,
   })
 

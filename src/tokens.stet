@@ -4,11 +4,16 @@ import ./menu { Action, Keyword, Menu, Modifier, is_code_char }
 import ./plates { Count }
 import ./question { Question, Span }
 
+// A side with no brackets that doesn't stay where it was written. It's with the first dish that has
+// it, from this position on.
+pub data MovedSide { code: Text, dish: Int }
+
 pub type Kind =
   | number(Count)
   | word(Text)          // A dish or an option, which only the menu can tell apart.
   | modifier(Modifier)  // `-on`, `no on` or `sub sal`
   | settled(Modifier)   // `<-on>` or `<-on for sal>`, by which an answer says whose a modifier is
+  | moved(MovedSide)    // `<sal to dish 1>`, which an answer leaves in a side's place
   | allergy(Text, is_quoted: Bool, is_carried: Bool)
   | table_name(Text)
   | open
@@ -104,17 +109,20 @@ pub fn spell_settled(modifier: Modifier) -> Text {
 // plainly, it would be in doubt again wherever an earlier dish lacks it.
 pub fn spell_carried(menu: Menu, name: Str) -> Text { "<{menu.spell_allergy(name)}>" }
 
+pub fn MovedSide.written(self) -> Text { "<{@code} to dish {@dish + 1}>" }
+
 // Reads what an answer has written between `<` and `>`.
 fn Scanner.decision(edit self) -> Kind {
-  kind = if @skip("!") { @allergy(is_carried: true) } else { @settled() }
+  kind = if @skip("!") { @allergy(is_carried: true) } else { @settled_or_moved() }
   if not @skip(">") { fail @unknown_sign() }
   kind
 }
 
-fn Scanner.settled(edit self) -> Kind {
+fn Scanner.settled_or_moved(edit self) -> Kind {
   sign = @take_while(char => char is '-' | '+')
   action = Action.all.first_where(each_action => each_action.sign == sign) else fail @unknown_sign()
   code = @word()
+  if @skip(" to dish ") { return :moved(MovedSide { code, dish: @number() - 1 }) }
   side: Text? = if @skip(" for ") { @word() } else { none }
   :settled(Modifier { action, code, side })
 }
