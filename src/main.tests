@@ -1053,3 +1053,66 @@ test "it goes to the dish or to the side that moved, as the server says" with sc
       """
   })
 }
+
+test "leaving out a stray sign keeps the number after it" with scenarios {
+  with_tool(() => {
+    input = "#12 - 3 bgr mr\n1\nbgr mr, add 2 cola\n1\n4 bgr mr (1 +ch + 2 !nut)\n1\n"
+    result = run_command("diner.menu --ask", input: input)
+    expect result.exit_code == 0
+    expect result.stdout == """
+      == GRILL / TABLE 12 ============
+      A  3 x BURGER
+           medium rare
+           fries (from Fryer)
+
+      == FRYER / TABLE 12 ============
+      A  3 x FRIES
+           for burger (Grill)
+
+      Read back: Three burgers medium rare.
+      Order: #12 3 bgr mr
+
+      == GRILL =======================
+      A  1 x BURGER
+           medium rare
+           fries (from Fryer)
+
+      == FRYER =======================
+      A  1 x FRIES
+           for burger (Grill)
+
+      == BAR =========================
+      B  2 x COLA
+
+      Read back: One burger medium rare and two colas.
+      Order: 1 bgr mr, 2 cola
+
+      == GRILL =======================
+      A  2 x BURGER
+           *** ALLERGY: NUTS ***
+           medium rare
+           fries (from Fryer)
+      B  1 x BURGER
+           medium rare
+           fries (from Fryer)
+      C  1 x BURGER
+           medium rare
+           fries (from Fryer)
+           ADD cheese
+
+      == FRYER =======================
+      A  2 x FRIES
+           *** ALLERGY: NUTS ***
+           for burger (Grill)
+      B  1 x FRIES
+           for burger (Grill)
+      C  1 x FRIES
+           for burger (Grill)
+
+      Read back: Four burgers medium rare, two of them (allergy to nuts), another one with cheese.
+      Order: 4 bgr mr (2 !nut) (1 +ch)
+
+
+      """
+  })
+}
