@@ -1,0 +1,40 @@
+// Whatever the server answers, the order has each dish that was typed, in its quantity.
+import ./samples
+
+table Sign | written: Str {
+  absent   | ""
+  minus    | "-"
+  plus     | "+"
+  pluses   | "++"
+  dash     | "- "
+  and_sign | "+ "
+  no       | "no "
+  add      | "ADD "
+  extra    | "extra  "
+  sub      | "sub "
+}
+
+type Small = Int where 1 <= it <= 12
+
+test "a stray sign before a quantity or a count doesn't change the order" (
+  signs: [Sign; 4],
+  counts: [Small; 3],
+  has_comma: Bool,
+) {
+  [cheese, nuts, colas] = counts
+  pieces = [
+    "{cheese + nuts + 1} bgr mr (",
+    "{cheese} +ch ",
+    "{nuts} !nut){if has_comma { "," } else { "" }} ",
+    "{colas} cola",
+  ]
+
+  var line = "#12 "
+  for at, piece in pieces { line.add("{signs[at].written}{piece}") }
+  expect samples.endings(line) == [
+    samples.Ending {
+      order: samples.order_of("#12 {pieces.join("")}"),
+      labels: List.filled(signs.count(sign => sign is not :absent), "Leave it out"),
+    },
+  ]
+}
