@@ -4,6 +4,9 @@
 - Should a move to an *earlier* dish between the same commas be asked about as a move? In
   `bgr mr cola -on !nut`, the server was already asked whose the allergy is, and that's still the one
   question. After "Only the cola", the allergy stays as answered, and `-on` moves with a note.
+- Is the number in `!red-40` or `!omega-3` a quantity? "Leave it out" for the hyphen would shorten
+  the allergy, so rule 4 comes first: it's asked about like `!sea bass`, and answer 3 makes it a
+  number of plates. So is `!nut+5spice`. In `!nut+2 cola`, just the sign is questioned.
 
 ## Rules that must always hold
 1. I get as many plates as I ordered: the subgroups and the rest add up to the quantity.

@@ -61,7 +61,9 @@ input can't be used, and 3 if the output can't be written.
 | `#12` | the table |
 
 A modifier belongs to the dish that it follows. If that dish doesn't allow it, and just one other
-between the same commas can take it, it goes there with a note. Otherwise you're asked.
+between the same commas can take it, it goes there with a note. Otherwise you're asked. A
+modifier's sign or word right before a number, as in `#12 - 3 bgr mr`, is questioned, and leaving it
+out keeps the number.
 
 An allergy in quotes is printed as it's written. Without quotes, a code in `[allergies]` is expanded.
 So is an ingredient's code, unless it's a whole word of the ingredient's name: `!on` is ONION, but

@@ -131,3 +131,9 @@ test "a code that's both a dish and a side's option is treated like one that's a
   expect outline("club chili", inn) == "1 club / 1 chili"
   expect outline("stk pot, chili", inn) == "1 stk pot / 1 chili"
 }
+
+test "before a number, just the sign or its word is questioned" {
+  sign = each("-", "+", "++", "no", "Add", "extra", "sub")
+  expect outline("bgr {sign}  2 cola")
+    == "[{sign}] This can't come right before a number. | bgr 2 cola"
+}

@@ -38,3 +38,12 @@ test "a stray sign before a quantity or a count doesn't change the order" (
     },
   ]
 }
+
+test "a number that's joined to an allergy is a quantity, unless it may be a part of the name" {
+  expect samples.outcome(each("bgr mr !nut+2 cola", "bgr mr !nut- 2 cola"), "1")
+    == "1 bgr mr !nut, 2 cola"
+  expect samples.outcome("bgr mr !red-40 cola", "1") == "1 bgr mr !\"red 40\", 1 cola"
+  expect samples.outcome("bgr mr !nut, red-40", "2 1") == "1 bgr mr !nut !\"red 40\""
+  expect samples.outcome("bgr mr !nut+5spice", "2") == "1 bgr mr !5spice !nut"
+  expect samples.outcome("bgr mr !nut-2 cola", "3") == "1 bgr mr !nut, 2 cola"
+}

@@ -6,6 +6,7 @@ fn Parser.unknown(self, at: Int, modifier: Modifier, is_enclosed: Bool) -> Quest
   Token { kind, span } = @tokens[at]
   code = modifier.code
   allergy = @continued_allergy(at)
+  if kind is :modifier(_) and code[0].is_digit() { return @sign_before_number(code, span, allergy) }
   is_bare = kind is :word(_) or allergy is not none
   var candidates = suggestions.marks(@menu, if is_bare { none } else { modifier.action })
   may_be_dish = is_bare and not is_enclosed and not @is_before_brackets(at)
@@ -22,6 +23,24 @@ fn Parser.unknown(self, at: Int, modifier: Modifier, is_enclosed: Bool) -> Quest
   answers = if can_leave_out { guesses + [leave_out(span)] } else { guesses }
   request = if answers.is_empty() { "Please retype the line." } else { "What did you mean?" }
   Question { span, text: "The menu has nothing that's written this way. {request}", answers }
+}
+
+// No code starts with a digit, so the modifier with this span is a stray sign and then a number.
+fn Parser.sign_before_number(self, code: Str, span: Span, allergy: TypedAllergy?) -> Question {
+  (sign, _) = unicode.split_prefix_where(span.of_line(@line), char => not char.is_digit())
+
+  // But leaving the sign out of `!red-40` or `!nut+5spice` would shorten the allergy.
+  if allergy is some(start) and (sign == "-" or not code.bytes.all(byte => byte.is_digit())) {
+    as_count = Answer { label: "A number of plates", edits: [span.replace(code)] }
+    return @rest_of_allergy(start, code, span, [as_count])
+  }
+
+  sign_span = Span { start: span.start, end: span.start + unicode.trim(sign).size }
+  Question {
+    span: sign_span,
+    text: "This can't come right before a number.",
+    answers: [leave_out(sign_span)],
+  }
 }
 
 // Whether a modifier, an option or a subgroup comes between this token and the next dish or comma.
