@@ -19,6 +19,7 @@ const deli_file = """
 fn with_tool(scene: fn()) {
   slaw_file = samples.tavern_file.replace("[option side ff]", "[option side slaw]")
   ranch_file = samples.canteen_file.replace("ready = ff slaw sal pot", "ready = ff ranch")
+  chili_file = samples.chili_file()
   files: List<(Str, [u8])> = [
     ("diner.menu", samples.diner_file),
     ("cafe.menu", samples.cafe_file.bytes),
@@ -26,6 +27,7 @@ fn with_tool(scene: fn()) {
     ("slaw.menu", slaw_file.bytes),
     ("canteen.menu", samples.canteen_file.bytes),
     ("ranch.menu", ranch_file.bytes),
+    ("chili.menu", chili_file.bytes),
     ("deli.menu", deli_file.bytes),
     ("bad.menu", "\nonion".bytes),
   ]
@@ -1111,6 +1113,52 @@ test "leaving out a stray sign keeps the number after it" with scenarios {
 
       Read back: Four burgers medium rare, two of them (allergy to nuts), another one with cheese.
       Order: 4 bgr mr (2 !nut) (1 +ch)
+
+
+      """
+  })
+}
+
+test "an answer about a side doesn't turn a dish into its topping" with scenarios {
+  with_tool(() => {
+    input = "stk mr chili +on\nbp\nbut\nbgr mr chili, sub bp\n1\nbut\n"
+    result = run_command("chili.menu --ask", input: input)
+    expect result.exit_code == 0 and result.stderr.contains("topping")
+    expect result.stdout == """
+      == GRILL =======================
+      A  1 x STEAK
+           medium rare
+           baked potato (from Fryer)
+           baked potato: butter
+
+      == FRYER =======================
+      A  1 x BAKED POTATO
+           baked potato: butter
+           for steak (Grill)
+
+      == PANTRY ======================
+      B  1 x BOWL OF CHILI
+           ADD onion
+
+      Read back: One steak medium rare with baked potato (butter) and one bowl of chili with onion.
+      Order: 1 stk mr bp [but], 1 chili +on
+
+      == GRILL =======================
+      A  1 x BURGER
+           medium rare
+           SUB baked potato for fries (from Fryer)
+           baked potato: butter
+
+      == FRYER =======================
+      A  1 x BAKED POTATO
+           baked potato: butter
+           for burger (Grill)
+
+      == PANTRY ======================
+      B  1 x BOWL OF CHILI
+
+      Read back: One burger medium rare with baked potato (butter) instead of fries and one bowl of chili.
+      Order: 1 bgr mr sub bp [but], 1 chili
 
 
       """

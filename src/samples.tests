@@ -12,6 +12,21 @@ pub fn diner() -> Menu {
   menu_file.parse(diner_file.utf8_lossy()) catch e { panic("diner.menu: {e.message}") }
 }
 
+// The diner with a baked potato, whose topping `chili` is also a dish.
+pub fn chili_file() -> Text {
+  diner_file.utf8_lossy().replace("\nns = ", "\nbp = baked potato @ Fryer\nns = ") + """
+    [choice topping]
+    but = butter
+    chili = chili
+    [option side bp]
+    choose = topping
+    [dish chili]
+    name = bowl of chili
+    station = Pantry
+    may add = on ch
+    """
+}
+
 // What the diner lacks. The bowl comes with chicken from the grill, and can get a second part from
 // there or two from the fryer. `m` is in two choices, `egg` is an ingredient, an option and a dish,
 // and `nut` means two things.
