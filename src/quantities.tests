@@ -1,4 +1,5 @@
 // Whatever the server answers, the order has each dish that was typed, in its quantity.
+import ./menu_file
 import ./samples
 
 table Sign | written: Str {
@@ -46,4 +47,30 @@ test "a number that's joined to an allergy is a quantity, unless it may be a par
   expect samples.outcome("bgr mr !nut, red-40", "2 1") == "1 bgr mr !nut !\"red 40\""
   expect samples.outcome("bgr mr !nut+5spice", "2") == "1 bgr mr !5spice !nut"
   expect samples.outcome("bgr mr !nut-2 cola", "3") == "1 bgr mr !nut, 2 cola"
+}
+
+// An answer gives a baked potato to a dish before the bowl of chili, which takes the star's place.
+table Layout    | written: Str {
+  missing       | "stk mr *"
+  for_several   | "3 stk mr (1 +mush) *"
+  further_back  | "stk mr cola *"
+  from_behind   | "bgr mr *, sub bp"
+  from_ahead    | "sub bp, bgr mr *"
+  with_brackets | "bgr mr *, bp []"
+  clashing      | "bgr mr rings * sub bp"
+  like_a_dish   | "bgr mr * bp"
+}
+
+test "a dish whose code is also a topping stays a dish, with what was written on it" {
+  menu = menu_file.parse(samples.chili_file() + "\n[dish bp]\nname = big potato\nstation = Fryer")
+  bowl = each("chili", "chili +on", "chili (+ch)", "chili !nut")
+  [expected] = samples.order_of(bowl, menu).batches else panic("there's one dish")
+
+  // The server may also say that the allergy is another dish's.
+  endings = samples.endings(each(Layout.all).written.replace("*", bowl), menu).filter(ending => {
+    ending.labels.all(label => not label.starts_with("Only") or label.contains("bowl"))
+  })
+
+  expect not endings.is_empty()
+  for ending in endings { expect ending.order.batches.has(expected) }
 }

@@ -1,6 +1,7 @@
 // Careless lines, with random answers to whatever is asked.
 import random
 import unicode
+import ./draft
 import ./interpret
 import ./menu { Menu }
 import ./normal_line
@@ -106,6 +107,14 @@ fn lengthen(edit allergies: List<Allergy>, answer: Answer) {
   allergies.push(Allergy { words: joined, name: joined })
 }
 
+// How many plates of each dish the line has. It has none while it can't be read.
+fn quantities(menu: Menu, line: Str) -> Map<Text, Int> {
+  var found = Map<Text, Int>()
+  parsed = draft.parse(menu, line, is_answered: true) catch _ { return found }
+  for entry in parsed.entries { found.get_or_insert(entry.dish.code, 0) += entry.quantity }
+  found
+}
+
 // Answers until the line is understood, or has to be typed again.
 fn check(menu: Menu, typed: Str, seed: u64) {
   var line = copy typed, cutoffs = List<Cutoff>(), rng = random.new(seed)
@@ -114,7 +123,14 @@ fn check(menu: Menu, typed: Str, seed: u64) {
     name,
   }))
 
+  var ordered = Map<Text, Int>()
   for _ in 0..20 * typed.size + 1 {
+    now = quantities(menu, line)
+    if not now.is_empty() {
+      for code, quantity in ordered { expect (now.get(code) else 0) >= quantity }
+      ordered = now
+    }
+
     understood = interpret.interpret(
       menu,
       line,
@@ -160,7 +176,7 @@ fn check_words(restaurant: Restaurant, picks: [u8], seed: u64) {
 type Pieces = List<Piece> where it.size <= 80
 type Picks = List<u8> where it.size <= 80
 
-test "the questions end, no allergy is lost, and the normalized line is the same order" (
+test "the questions end, no allergy or dish is lost, and the normalized line is the same order" (
   first: u8,
   pieces: Pieces,
   seed: u64,
