@@ -9,7 +9,8 @@
   number of plates. So is `!nut+5spice`. In `!nut+2 cola`, just the sign is questioned.
 
 ## Rules that must always hold
-1. I get as many plates as I ordered: the subgroups and the rest add up to the quantity.
+1. I get as many plates as I ordered: the subgroups and the rest add up to the quantity. Whatever I
+   answer, I get every dish that I ordered, in its quantity.
 2. A dish never gets a modifier that the menu doesn't allow on it.
 3. If my line is doubtful or lacks a required choice, I'm asked, and the kitchen gets nothing of it
    until I've answered. That includes any doubt about whose an allergy is.
@@ -48,7 +49,8 @@
 - A code that's both a dish and an option, such as `ff`, is a dish after a number or a comma. Right
   after a dish that still requires that choice, it's the option. After any other dish that offers
   it, the server is asked. That includes the options of the side that the dish has outside
-  parentheses. Before square brackets, a code is never a dish.
+  parentheses. Before square brackets, a code is never a dish. One that was read as a dish stays a
+  dish when an answer supplies a choice or moves a side, and later questions show it as `1 ff`.
 - A modifier that its dish doesn't allow moves without a question only if just one dish or side
   between the same commas can take it, as in `bgr mr cola -on`. It never crosses a comma without one.
 - A modifier that follows no dish, as in `mr bgr`, is placed like one that its dish doesn't allow.

@@ -72,6 +72,15 @@ pub fn Entry.all_marks(self) -> List<Mark> {
 // The loose marks are those that come before the first dish of their clause.
 pub data Draft { table_name: Text? = none, entries: List<Entry> = [], loose: List<Mark> = [] }
 
+// The edits that write a `1` before each dish that could be taken for an option, if an answer gave
+// an earlier dish a side that offers it.
+pub fn Draft.keep_dishes(self, menu: Menu, line: Str) -> List<Edit> {
+  @entries.filter_map(entry => {
+    is_bare = not line[entry.head.start].is_digit()
+    if is_bare and menu.knows(option(entry.dish.code)) { entry.head.prepend("1") } else { none }
+  })
+}
+
 pub spec fn are_from(entries: [Entry], menu: Menu) -> Bool {
   every entry in entries { menu.dishes.has(entry.dish) }
 }
@@ -314,6 +323,7 @@ fn Parser.is_option(self, code: Str, span: Span) -> Bool {
     [span.prepend("sub")]
   } else {
     [span.replace(MovedSide { code, dish: at }.written()), entry.head.append("sub {code} []")]
+      + @draft.keep_dishes(@menu, @line)
   }
 
   owner = entry.dish.side_with(slot.side, entry.the())

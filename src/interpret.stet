@@ -49,13 +49,13 @@ pub fn interpret(
     }
   }
 
-  (written, attached) = {
-    parsed = draft.parse(menu, line, is_answered)
-    placed = attach.modifiers(menu, parsed, cutoffs)
-    allergies.check_owners(menu, parsed, cutoffs)
-    (parsed, placed)
+  written = draft.parse(menu, line, is_answered) catch doubt { fail Unclear { questions: [doubt] } }
+  attached = {
+    placed = attach.modifiers(menu, written, cutoffs)
+    allergies.check_owners(menu, written, cutoffs)
+    placed
   } catch doubt {
-    fail Unclear { questions: [doubt] }
+    fail unclear(menu, line, written, [doubt])
   }
 
   var items = List<Item>(), questions = List<Question>()
@@ -70,13 +70,20 @@ pub fn interpret(
     items.push(item)
   }
 
-  if not questions.is_empty() { fail Unclear { questions } }
+  if not questions.is_empty() { fail unclear(menu, line, written, questions) }
 
   // So a missing choice is always a question, and never the panic below.
   prove are_items_of(items, written)
   prove every dish: Dish { ordered(dish, items) == quantity_of(dish, written) }
   batches = order.gather(menu, items) else panic("the counts and choices have been checked")
   Understood { order: Order { table_name: written.table_name, batches }, notes: attached.notes }
+}
+
+// Once the line's dishes are known, they stay dishes, whatever the answer is.
+fn unclear(menu: Menu, line: Str, written: Draft, take questions: List<Question>) -> Unclear {
+  edits = written.keep_dishes(menu, line)
+  for edit answer in questions[0].answers { answer.edits.extend(edits) }
+  Unclear { questions }
 }
 
 // A loose allergy only gets this far on a line with one dish.
