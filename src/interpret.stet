@@ -81,8 +81,8 @@ pub fn interpret(
 
 // Once the line's dishes are known, they stay dishes, whatever the answer is.
 fn unclear(menu: Menu, line: Str, written: Draft, take questions: List<Question>) -> Unclear {
-  edits = written.keep_dishes(menu, line)
-  for edit answer in questions[0].answers { answer.edits.extend(edits) }
+  edits = Frozen.of(written.keep_dishes(menu, line))
+  for edit answer in questions[0].answers { answer.common_edits = edits }
   Unclear { questions }
 }
 

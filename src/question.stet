@@ -28,13 +28,21 @@ pub fn Span.append(self, text: Str) -> Edit { Span { start: @end, end: @end }.re
 pub data Cutoff { allergy: Text, dish: Int }
 
 // An answer with no code is picked by its number. Its edits mustn't overlap.
-pub data Answer { label: Text, edits: List<Edit>, code: Text? = none, cutoff: Cutoff? = none }
+pub data Answer {
+  label: Text,
+  edits: List<Edit>,
+  // Those that each of the question's answers also makes.
+  common_edits: Frozen<List<Edit>>? = none,
+  code: Text? = none,
+  cutoff: Cutoff? = none,
+}
 
 pub fn leave_out(span: Span) -> Answer { Answer { label: "Leave it out", edits: [span.erase()] } }
 
 pub fn Answer.apply(self, line: Str) -> Text {
-  var rewritten = "", done = 0
-  for change in @edits.sorted_by(change => (change.span.start, change.span.end)) {
+  var rewritten = "", done = 0, edits = copy @edits
+  if @common_edits is some(common) { edits.extend(common) }
+  for change in edits.sorted_by(change => (change.span.start, change.span.end)) {
     add_words(edit rewritten, line[done..change.span.start])
     add_words(edit rewritten, change.text)
     done = change.span.end

@@ -95,3 +95,13 @@ expect_text err '"ranch" on the burger'
 { echo '40000 bgr mr sub sal'; yes '(1 ranch -crou +ch)' | head -n 20000; } | tr '\n' ' ' > crowd
 expect_exit 0 timeout 20 "$PROGRAM" menu < crowd
 expect_text out 'Order: 40000 bgr mr (20000 +ch sub sal [-crou sub ranch]) (20000 sub sal)'
+
+# Or keeping each of many baskets of fries a dish, in each of as many answers.
+{ yes ff | head -n 20000; echo '!nut'; } | tr '\n' ' ' > crowd
+expect_exit 1 timeout 20 "$PROGRAM" menu < crowd
+expect_text err 'Only the basket of fries (dish 20000)'
+
+# Or following many sides that move, up to the one that leaves a doubt.
+{ yes 'bgr mr cola sub sal -crou,' | head -n 5000; echo 'cae sub sal -crou bgr mr'; } | tr '\n' ' ' > crowd
+expect_exit 1 timeout 20 "$PROGRAM" menu < crowd
+expect_text err "It's for the salad with the burger (dish 10002)"
