@@ -2,7 +2,7 @@
 // no answer to a question about one leaves it out.
 import ./draft { Draft, Entry, Mark, are_in_order }
 import ./meaning {
-  has_clear_allergies, is_answered_for, is_carried_to, is_clear_of, is_cut_off, warns,
+  has_clear_allergies, is_left_behind, is_carried_to, is_clear_of, is_cut_off, warns,
   warns_of_a_plate, warns_of_dish,
 }
 import ./menu { Menu }
@@ -129,10 +129,7 @@ fn is_in_doubt(name: Text, extent: Extent, entries: [Entry], at: Int, cutoffs: [
 // except those that the server has answered for.
 pub fn left_behind(entries: [Entry], home: Int, taker: Int, cutoffs: [Cutoff]) -> List<Text> {
   claim every name: Text {
-    result.has(name)
-      == (warns_of_a_plate(entries[home], name)
-        and not warns_of_a_plate(entries[taker], name)
-        and not is_answered_for(name, entries[home].clause, entries, cutoffs))
+    result.has(name) == is_left_behind(name, entries, home, taker, cutoffs)
   }
 
   var names = List<Text>()
@@ -147,9 +144,20 @@ pub fn left_behind(entries: [Entry], home: Int, taker: Int, cutoffs: [Cutoff]) -
   names
 }
 
-// Whether a move within a clause needs a question of its own. If it's to an earlier dish,
-// check_owners asks about each allergy that the server wrote.
+// If a move is to an earlier dish, check_owners asks about each allergy that the server wrote.
+pub spec fn may_move_unasked(entries: [Entry], home: Int, taker: Int, cutoffs: [Cutoff]) -> Bool {
+  opaque
+  every name: Text {
+    if is_left_behind(name, entries, home, taker, cutoffs) {
+      taker < home and not is_carried_to(entries[home], name)
+    }
+  }
+}
+
+// Whether a move within a clause needs a question of its own.
 pub fn hold_back_move(entries: [Entry], home: Int, taker: Int, cutoffs: [Cutoff]) -> Bool {
+  claim result or may_move_unasked(entries, home, taker, cutoffs)
+
   left_behind(entries, home, taker, cutoffs)
     .any(name => home < taker or was_carried(entries[home], name))
 }

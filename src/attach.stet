@@ -3,12 +3,12 @@
 // only dish or side of its clause that can take it. Any other case is a question.
 part moved_sides
 
-import ./allergies
+import ./allergies { may_move_unasked }
 import ./draft { Brackets, Draft, Entry, Group, Mark, are_from, written_in }
 import ./meaning {
   all_written, are_of_group, belongs, can_move_as, can_take, goes_as, has_clear_modifiers,
   has_one_taker, has_one_way, has_side, has_to_move, is_at_hand, is_loose, is_refused, is_settled,
-  is_sole_taker, is_stray, keeps, may_mean, refuses, stays_as, writes,
+  is_sole_taker, is_stray, keeps, may_mean, passes_modifier, refuses, stays_as, writes,
 }
 import ./menu {
   Dish, Menu, Modifier, Slot, are_allowed, are_distinct, are_served, is_offered, is_reading, offers,
@@ -101,6 +101,39 @@ spec fn are_strays_of(strays: [Stray], draft: Draft) -> Bool {
   every modifier: Modifier {
     every clause: Int {
       lists(strays, modifier, clause) == is_stray(modifier, clause, draft)
+    }
+  }
+}
+
+// Each modifier that the entry at this position refuses is among the strays, with that home.
+spec fn lists_all_from(strays: [Stray], entry: Entry, home: Int) -> Bool {
+  every modifier: Modifier {
+    if refuses(entry.dish, entry.marks, modifier) {
+      any stray in strays {
+        stray.placed.modifier == modifier and stray.clause == entry.clause and stray.home == home
+      }
+    }
+  }
+}
+
+// No allergy holds the stray back from a dish that can take it.
+spec fn is_free(stray: Stray, draft: Draft, cutoffs: [Cutoff]) -> Bool {
+  opaque
+  home = stray.home else return true
+  every at, entry in draft.entries {
+    every modifier: Modifier {
+      if entry.clause == stray.clause
+          and can_move_as(stray.placed.modifier, modifier, entry, draft) {
+        may_move_unasked(draft.entries, home, at, cutoffs)
+      }
+    }
+  }
+}
+
+pub spec fn are_moves_free(draft: Draft, cutoffs: [Cutoff]) -> Bool {
+  every home, from in draft.entries {
+    every taker, to in draft.entries {
+      if passes_modifier(from, to, draft) { may_move_unasked(draft.entries, home, taker, cutoffs) }
     }
   }
 }
@@ -245,6 +278,7 @@ pub fn modifiers(menu: Menu, draft: Draft, cutoffs: [Cutoff] = []) -> Attached {
 
   // A modifier is neither lost nor put on two dishes or sides.
   claim if succeeds { has_clear_modifiers(draft) }
+  claim if succeeds { are_moves_free(draft, cutoffs) }
 
   var (placements, strays) = keep_at_home(draft)
   _ = {
@@ -289,6 +323,7 @@ fn keep_at_home(draft: Draft) -> (List<Placement>, List<Stray>) {
   }
 
   claim are_strays_of(result.1, draft)
+  claim every at, entry in draft.entries { lists_all_from(result.1, entry, at) }
 
   var placements = List<Placement>(), strays = List<Stray>()
   for at, mark in draft.loose {
@@ -311,7 +346,14 @@ fn keep_at_home(draft: Draft) -> (List<Placement>, List<Stray>) {
       }
     }
 
+    invariant every home, earlier in draft.entries[..at] { lists_all_from(strays, earlier, home) }
+
     (shared, refused) = sort_marks(entry, at)
+    prove every modifier: Modifier {
+      if refuses(entry.dish, entry.marks, modifier) { lists(refused, modifier, entry.clause) }
+    }
+
+    prove lists_all_from(refused, entry, at)
     placements.push(Placement { shared })
     strays.append(refused)
   }
@@ -322,6 +364,7 @@ fn keep_at_home(draft: Draft) -> (List<Placement>, List<Stray>) {
 fn sort_marks(entry: Entry, at: Int) -> (List<Placed>, List<Stray>) {
   proved require are_distinct(entry.dish.slots)
   claim suit(result.0, entry.dish)
+  claim every stray in result.1 { stray.home == at }
   claim if result.1.all(stray => stray.may_move()) { has_own(result.0, entry.dish, entry.marks) }
   claim every modifier: Modifier {
     every clause: Int {
@@ -395,7 +438,9 @@ fn place_strays(
   claim every at, entry in draft.entries { suit(placements[at].shared, entry.dish) }
   claim if succeeds {
     every stray in strays {
-      stray.may_move() and has_one_taker(stray.placed.modifier, stray.clause, draft)
+      stray.may_move()
+        and has_one_taker(stray.placed.modifier, stray.clause, draft)
+        and is_free(stray, draft, cutoffs)
     }
   }
 
@@ -422,7 +467,9 @@ fn place_strays(
   for done, stray in in_order {
     // Stated so that the proof needs no long search.
     invariant every earlier in in_order[..done] {
-      earlier.may_move() and has_one_taker(earlier.placed.modifier, earlier.clause, draft)
+      earlier.may_move()
+        and has_one_taker(earlier.placed.modifier, earlier.clause, draft)
+        and is_free(earlier, draft, cutoffs)
     }
 
     invariant every at, entry in draft.entries {

@@ -274,15 +274,29 @@ pub spec fn is_answered_for(name: Text, clause: Int, entries: [Entry], cutoffs: 
   }
 }
 
+// Of the dishes at these positions, just the first has the allergy, and it hasn't been answered
+// for.
+pub spec fn is_left_behind(
+  name: Text,
+  entries: [Entry],
+  home: Int,
+  taker: Int,
+  cutoffs: [Cutoff],
+) -> Bool {
+  0 <= home < entries.size
+    and 0 <= taker < entries.size
+    and warns_of_a_plate(entries[home], name)
+    and not warns_of_a_plate(entries[taker], name)
+    and not is_answered_for(name, entries[home].clause, entries, cutoffs)
+}
+
 // A dish that gets a modifier from another has that one's allergies, unless the server was asked.
 pub spec fn leaves_no_allergy_behind(draft: Draft, cutoffs: [Cutoff]) -> Bool {
-  every home in draft.entries {
-    every taker in draft.entries {
+  every home, from in draft.entries {
+    every taker, to in draft.entries {
       every name: Text {
-        if passes_modifier(home, taker, draft) and warns_of_a_plate(home, name) {
-          warns_of_a_plate(taker, name)
-            or is_answered_for(name, home.clause, draft.entries, cutoffs)
-        }
+        not (passes_modifier(from, to, draft)
+          and is_left_behind(name, draft.entries, home, taker, cutoffs))
       }
     }
   }
