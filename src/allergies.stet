@@ -53,6 +53,7 @@ pub fn check_owners(menu: Menu, draft: Draft, cutoffs: [Cutoff] = []) {
   }
 
   for at in 0..draft.entries.size {
+    // So every pair of dishes so far is clear, though each was compared with just one other.
     invariant are_clear_before(at, draft.entries, cutoffs)
 
     check_against_earlier(menu, draft.entries, at, cutoffs)

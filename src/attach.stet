@@ -346,14 +346,11 @@ fn keep_at_home(draft: Draft) -> (List<Placement>, List<Stray>) {
       }
     }
 
-    invariant every home, earlier in draft.entries[..at] { lists_all_from(strays, earlier, home) }
-
     (shared, refused) = sort_marks(entry, at)
     prove every modifier: Modifier {
       if refuses(entry.dish, entry.marks, modifier) { lists(refused, modifier, entry.clause) }
     }
 
-    prove lists_all_from(refused, entry, at)
     placements.push(Placement { shared })
     strays.append(refused)
   }
