@@ -125,3 +125,11 @@ test "nor does an ingredient in a list of allergies get into the food" (gaps: [G
   expect samples.outcome(frame.replace("*", typed), "1 1 1")
     == samples.outcome(frame.replace("*", "!\"nut mush on avo\""))
 }
+
+test "a list of allergies may go on past the end of the parentheses or brackets" {
+  frame = each("bgr mr (*)", "bgr mr sub sal [*]", "bgr mr (sub sal [*],)")
+  line =
+    "{frame.replace("*", "!nut")}, kiwi{each(Gap.all.filter(gap => gap is not :space)).text}peel"
+  expect samples.outcome(line, "2 2") == samples.outcome(frame.replace("*", "!nut !kiwi !peel"))
+  expect samples.outcome(line, "1 1") == samples.outcome(frame.replace("*", "!\"nut kiwi peel\""))
+}
