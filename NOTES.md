@@ -37,11 +37,12 @@
 - No answer about an allergy takes it off a dish where it's clear, decides about a different
   allergy, or changes where a modifier goes. A dish that has been answered for isn't asked about
   again when a later one has the same allergy.
-- An unknown bare word after an allergy, with nothing but commas between them, can't be left out.
+- An unknown bare word right after an allergy, or after an allergy and a comma, can't be left out.
   Nor can any word that a sign joins to one. That's so if it's quoted, or in parentheses or brackets.
   Answer 1 makes one allergy of the two, as typed, so `!nut oil` is "nut oil". Answer 2 makes it a
   further allergy, as if it had its own `!`. Both drop the sign or the commas. Any other suggestions
-  follow, and keep the commas.
+  follow, and keep the commas. The brackets or parentheses may close before the comma, so in
+  `2 bgr mr (1 !nut), kiwi`, answer 2 warns of kiwi on both burgers.
 - The whole words of a name are its runs of letters and digits, so `egg` is one in "duck-egg".
 - Quotes keep an allergy's words, but not their case or spacing.
 - The normalized line writes an allergy by its code if it has one, and quotes it if it would

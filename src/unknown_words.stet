@@ -61,21 +61,25 @@ fn Parser.is_followed_by_modifier(self, at: Int) -> Bool {
   false
 }
 
-// An allergy as it was typed, without its `!` or its quotes.
-data TypedAllergy { words: Text, span: Span }
+// An allergy as it was typed, without its `!` or its quotes, and each `]` or `)` that follows it.
+data TypedAllergy { words: Text, span: Span, closers: Text }
 
 // The allergy that the token at this position may be more of, as in `!sea bass`, `!nut, kiwi`,
 // `!star-fruit` or `!nut+mush`.
 fn Parser.continued_allergy(self, at: Int) -> TypedAllergy? {
-  previous = try @tokens[..at].last_where(token => token.kind is not :comma)
+  previous =
+    try @tokens[..at].last_where(token => not (token.kind is :comma | :close | :close_bracket))
   Token { kind: :allergy(words, _, _), span } = previous else return none
+  between = @line[span.end..@tokens[at].span.start]
   may_continue = match @tokens[at].kind {
-    :word(code) => not @menu.knows(option(code))
-    :modifier(_) => @line.get(span.end) is some('-' | '+')
+    :word(code) => (unicode.trim(between).is_empty() or between.has(',') or between.has(';'))
+      and not @menu.knows(option(code))
+    :modifier(_) => @line[span.end] is '-' | '+'
     else => false
   }
 
-  if may_continue { TypedAllergy { words, span } } else { none }
+  if not may_continue { return none }
+  TypedAllergy { words, span, closers: between.replace(",", "").replace(";", "").trim() }
 }
 
 // Leaving the word out isn't offered, since the kitchen would hear only a part of the allergy.
@@ -86,28 +90,31 @@ fn Parser.rest_of_allergy(
   span: Span,
   guesses: [Answer],
 ) -> Question {
+  // An edit is followed by a space, which would part `-juice` from the rest of `!star-fruit-juice`.
+  var end = span.end
+  for token in @tokens[@at..] {
+    if token.span.start != end or token.kind is not :modifier(_) { break }
+    end = token.span.end
+  }
+
+  tail = @line[span.end..end]
+  rest = Span { start: start.span.end, end }
   joined = "{start.words} {word}"
-  with_commas = Span { start: start.span.end, end: span.end }
   var answers: List<Answer> = [
     Answer {
       label: "One allergy, to {joined}",
-      edits: [start.span.through(span).replace("!\"{joined}\"")],
+      edits: [start.span.through(rest).replace("!\"{joined}\"{tail}{start.closers}")],
     },
     Answer {
       label: "A further allergy, to {@menu.allergy_name(word)}",
-      edits: [with_commas.replace("!{word}")],
+      edits: [rest.replace("{start.closers} !{word}{tail}")],
     },
   ]
 
-  answers.append(guesses.filter(guess => guess.edits != [span.replace("!{word}")]))
-
-  // An edit is followed by a space, which would part `-juice` from the rest of `!star-fruit-juice`.
-  (tail, _) =
-    unicode.split_prefix_where(@line[span.end..], char => char is '-' | '+' or is_code_char(char))
-  tail_span = Span { start: span.end, end: span.end + tail.size }
-  for edit answer in answers {
-    answer.edits =
-      answer.edits.map(change => change.span.through(tail_span).replace("{change.text}{tail}"))
+  for guess in guesses {
+    if guess.edits == [span.replace("!{word}")] { continue }
+    edits = guess.edits.map(change => change.span.through(rest).replace("{change.text}{tail}"))
+    answers.push(Answer { label: guess.label, edits })
   }
 
   Question { span, text: "Is this a part of the allergy before it?", answers }
