@@ -7,6 +7,11 @@
 - Is the number in `!red-40` or `!omega-3` a quantity? "Leave it out" for the hyphen would shorten
   the allergy, so rule 4 comes first: it's asked about like `!sea bass`, and answer 3 makes it a
   number of plates. So is `!nut+5spice`. In `!nut+2 cola`, just the sign is questioned.
+- Should a modifier in parentheses be asked about after a side that moves, as in
+  `bgr mr cae sub sal (-crou)`? It is, since the ticket says "each modifier written after it".
+- Should a sign right before a dish be questioned alone, like one before a number? In `bgr mr + cola`,
+  "Leave it out" still drops the cola, against rule 1. It's among the reviews' findings that the
+  ticket leaves as they are, so README.md gives it as a limit.
 
 ## Rules that must always hold
 1. I get as many plates as I ordered: the subgroups and the rest add up to the quantity. Whatever I

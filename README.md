@@ -181,8 +181,39 @@ stay as they were.
 
 ## Limits
 
+Each of these can send a wrong order, so check the sentence that's read back.
+
+Allergies:
 - Allergies aren't checked against ingredients. `!dairy +ch` prints both, and the kitchen has to
   judge.
+- An allergy on an earlier dish isn't asked about. `cola !nut bgr mr` warns only the Bar.
+- Their counts aren't compared. `4 bgr mr (1 !nut) 4 cola (3 !nut)` marks just one burger.
+- A code or a table after an allergy keeps its meaning. `club !wheat rye` puts the sandwich on rye,
+  and `!red #40` is RED, for table 40. Give each allergy its own `!`, or use quotes.
+- An ingredient's name may say too little. On the sample menu, `!chk` warns only of GRILLED CHICKEN.
+- "Ask one at a time" can put a clear allergy in doubt. In `2 bgr (2 !nut) 2 cola !nut`, you're then
+  asked whose it is, and "Only the 2 burgers" takes it off the colas.
+
+Answers:
+- A stray sign before a dish with no quantity makes it an unknown modifier. For `bgr mr + club -tom`,
+  "Leave it out" drops the club, and the burger loses its tomato. `add2` is one unknown word, too.
+- An unknown dish can be left out if its modifier has no sign. `bgr mr pizza mush` can end as a
+  burger with mushrooms.
+- If you leave out or replace a side that has no brackets, what follows it is read without it.
+  Leaving out the side in `bgr mr sub caesar +avo` gives the burger avocado. Choosing the rings in
+  `club sub sal -on sub rings bgr mr` takes the burger's onion. A topping whose code is also a dish
+  becomes that dish.
+- Orders that are pasted or typed ahead of a question are used up as its answers. They aren't sent,
+  and the exit code can still be 0.
+
+Subgroups:
+- A modifier after parentheses is for all of the plates. `3 bgr mr (2) +ch` puts cheese on all three.
+- It never goes to a side inside them. `bgr mr (sub sal) -tom` takes the burger's tomato, unasked.
+
+Tickets and menus:
+- The letters start again on each line, so two orders for one table can both have an "A".
+- Two sides with the same name look alike in questions and on tickets.
+- A misspelling such as `keptready = slaw` is read as one more option of its choice.
 
 ## What's proved, and what's tested
 
@@ -221,7 +252,9 @@ Proved:
   plates, or if two different modifiers are for the same choice or ingredient in the same place.
 - **Whose allergy.** A line with several dishes isn't sent if an allergy follows none of them. Nor
   is it sent, until you've answered, if a dish has an allergy that an earlier one between the same
-  commas lacks.
+  commas lacks. That leaves out an allergy that your answer sent along with a modifier.
+- **Moves.** A modifier never moves by itself from a dish with an allergy to one that has it on none
+  of its plates, unless you've answered for that allergy on a dish between the same commas.
 - **Printing.** Apart from `--help`, standard output is written only to send the order of a line
   that was understood. That happens at most once for a line, and unless the write fails, it starts
   with all of the order's tickets.
@@ -233,12 +266,13 @@ Only tested:
   which brackets it's in, which sides were named before it, and whether `ff` is a dish or a side.
 - That a clear line is accepted and sent, as it was typed, and the exit code. The proofs would
   allow a needless question.
-- The other doubts, such as a modifier that would change nothing, or a side that would move away
-  from the allergy in its brackets.
+- The other doubts, such as a modifier that would change nothing, one that follows a side that has
+  moved, or a word that may be more of an allergy.
 - The questions' wording, and what their answers do. An answer rewrites the line, or says that an
   allergy isn't for the earlier dishes, and the proofs start from there.
-- That no answer drops or shortens an allergy, decides about a different one, or leaves an unknown
-  dish's modifiers to another dish.
+- That no answer drops or shortens an allergy, decides about a different one, loses a dish or its
+  quantity, or leaves an unknown dish's modifiers to another dish, apart from the limits above.
+- That an answer that moves a modifier sends the allergies along.
 - The rest of a ticket's text: the dish's rows such as `NO onion`, whether a side's row says `NO` or
   `ADD`, that there are no other rows, the names of the parts that another station makes, the table,
   and that the letters tell plates apart.

@@ -1,5 +1,8 @@
 # Reviews
 
+Bugs 1, 2, 4 and 5 have since been fixed, and so have the words that follow an allergy after a sign
+or a comma. README.md gives as limits the other findings that could send a wrong order.
+
 ## 2027-01-07, at f51f3a9
 
 Every order below is run as `tmp/main --ask diner.menu 'ORDER'`.
