@@ -2,16 +2,16 @@
 
 ## Open questions about the spec
 - Should a move to an *earlier* dish between the same commas be asked about as a move? In
-  `bgr mr cola -on !nut`, the server was already asked whose the allergy is, and that's still the one
-  question. After "Only the cola", the allergy stays as answered, and `-on` moves with a note.
+  `bgr mr cola -on !nut`, the server was already asked whose the allergy is, and that's still the
+  one question. After "Only the cola", the allergy stays as answered, and `-on` moves with a note.
 - Is the number in `!red-40` or `!omega-3` a quantity? "Leave it out" for the hyphen would shorten
   the allergy, so rule 4 comes first: it's asked about like `!sea bass`, and answer 3 makes it a
   number of plates. So is `!nut+5spice`. In `!nut+2 cola`, just the sign is questioned.
 - Should a modifier in parentheses be asked about after a side that moves, as in
   `bgr mr cae sub sal (-crou)`? It is, since the ticket says "each modifier written after it".
-- Should a sign right before a dish be questioned alone, like one before a number? In `bgr mr + cola`,
-  "Leave it out" still drops the cola, against rule 1. It's among the reviews' findings that the
-  ticket leaves as they are, so README.md gives it as a limit.
+- Should a sign right before a dish be questioned alone, like one before a number? In
+  `bgr mr + cola`, "Leave it out" still drops the cola, against rule 1. It's among the reviews'
+  findings that the ticket leaves as they are, so README.md gives it as a limit.
 
 ## Rules that must always hold
 1. I get as many plates as I ordered: the subgroups and the rest add up to the quantity. Whatever I
@@ -32,7 +32,8 @@
 9. On a menu with no `kept ready` line, no entry is left out.
 
 ## Other rules
-- An allergy outside parentheses is for all of that dish's plates, and a subgroup can't take it back.
+- An allergy outside parentheses is for all of that dish's plates, and a subgroup can't take it
+  back.
 - The server is asked whose an allergy is if it follows no dish on a line with several, or if it
   follows several dishes with no comma between them, unless the earlier ones have it too. That
   includes one in a subgroup that has all of its dish's plates, as in `bgr mr cola (!nut)`.
@@ -43,11 +44,11 @@
   allergy, or changes where a modifier goes. A dish that has been answered for isn't asked about
   again when a later one has the same allergy.
 - An unknown bare word right after an allergy, or after an allergy and a comma, can't be left out.
-  Nor can any word that a sign joins to one. That's so if it's quoted, or in parentheses or brackets.
-  Answer 1 makes one allergy of the two, as typed, so `!nut oil` is "nut oil". Answer 2 makes it a
-  further allergy, as if it had its own `!`. Both drop the sign or the commas. Any other suggestions
-  follow, and keep the commas. The brackets or parentheses may close before the comma, so in
-  `2 bgr mr (1 !nut), kiwi`, answer 2 warns of kiwi on both burgers.
+  Nor can any word that a sign joins to one. That's so if it's quoted, or in parentheses or
+  brackets. Answer 1 makes one allergy of the two, as typed, so `!nut oil` is "nut oil". Answer 2
+  makes it a further allergy, as if it had its own `!`. Both drop the sign or the commas. Any other
+  suggestions follow, and keep the commas. The brackets or parentheses may close before the comma,
+  so in `2 bgr mr (1 !nut), kiwi`, answer 2 warns of kiwi on both burgers.
 - The whole words of a name are its runs of letters and digits, so `egg` is one in "duck-egg".
 - Quotes keep an allergy's words, but not their case or spacing.
 - The normalized line writes an allergy by its code if it has one, and quotes it if it would
@@ -58,7 +59,8 @@
   parentheses. Before square brackets, a code is never a dish. One that was read as a dish stays a
   dish when an answer supplies a choice or moves a side, and later questions show it as `1 ff`.
 - A modifier that its dish doesn't allow moves without a question only if just one dish or side
-  between the same commas can take it, as in `bgr mr cola -on`. It never crosses a comma without one.
+  between the same commas can take it, as in `bgr mr cola -on`. It never crosses a comma without
+  one.
 - A modifier that follows no dish, as in `mr bgr`, is placed like one that its dish doesn't allow.
 - A modifier inside parentheses never moves to another dish, except by the answer that it's for a
   side that moved, as in `bgr mr cae sub sal (-crou)`. It's then for that side on all of its plates.
@@ -82,8 +84,8 @@
 - The server is asked before a side with an allergy in its brackets moves to a later dish, even if
   that dish has the allergy already.
 - An answer about whose a modifier is decides that modifier alone. Sides are offered in the order of
-  the dish's choices. Later questions show the decision as `<-tom>` for the dish, or `<-tom for sal>`,
-  which can't be typed.
+  the dish's choices. Later questions show the decision as `<-tom>` for the dish, or
+  `<-tom for sal>`, which can't be typed.
 - A modifier after a side that moved is also asked about before it goes to a different side. If
   several sides moved, they're offered in the order that they were written.
 - A side that's chosen by an answer doesn't put the modifiers that came before it in doubt.

@@ -195,8 +195,9 @@ Allergies:
   asked whose it is, and "Only the 2 burgers" takes it off the colas.
 
 Answers:
-- A stray sign before a dish with no quantity makes it an unknown modifier. For `bgr mr + club -tom`,
-  "Leave it out" drops the club, and the burger loses its tomato. `add2` is one unknown word, too.
+- A stray sign before a dish with no quantity makes it an unknown modifier. For
+  `bgr mr + club -tom`, "Leave it out" drops the club, and the burger loses its tomato. `add2` is
+  one unknown word, too.
 - An unknown dish can be left out if its modifier has no sign. `bgr mr pizza mush` can end as a
   burger with mushrooms.
 - If you leave out or replace a side that has no brackets, what follows it is read without it.
@@ -207,7 +208,8 @@ Answers:
   and the exit code can still be 0.
 
 Subgroups:
-- A modifier after parentheses is for all of the plates. `3 bgr mr (2) +ch` puts cheese on all three.
+- A modifier after parentheses is for all of the plates. `3 bgr mr (2) +ch` puts cheese on all
+  three.
 - It never goes to a side inside them. `bgr mr (sub sal) -tom` takes the burger's tomato, unasked.
 
 Tickets and menus:
