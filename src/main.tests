@@ -1164,3 +1164,286 @@ test "an answer about a side doesn't turn a dish into its topping" with scenario
       """
   })
 }
+
+test "plates that differ are asked about one at a time, and each gets its own answer"
+    with scenarios {
+  with_tool(() => {
+    input = "3 bgr -on\n1\nr\nwd\n"
+    result = run_command("diner.menu --ask", input: input)
+    expect result.exit_code == 0 and result.stderr.contains("temperature")
+    expect result.stdout == """
+      == GRILL =======================
+      A  2 x BURGER
+           well done
+           fries (from Fryer)
+           NO onion
+      B  1 x BURGER
+           rare
+           fries (from Fryer)
+           NO onion
+
+      == FRYER =======================
+      A  2 x FRIES
+           for burger (Grill)
+      B  1 x FRIES
+           for burger (Grill)
+
+      Read back: Three burgers with no onion, two of them well done, another one rare.
+      Order: 3 bgr -on (2 wd) (1 r)
+
+
+      """
+  })
+}
+
+test "a misspelled dish, and then subgroups with too many plates, are asked about in turn"
+    with scenarios {
+  with_tool(() => {
+    input = "3 brg mr (3 +ch) (1 +bac)\n1\n1\n"
+    result = run_command("diner.menu --ask", input: input)
+    expect result.exit_code == 0 and result.stderr.contains("subgroups")
+    expect result.stdout == """
+      == GRILL =======================
+      A  3 x BURGER
+           medium rare
+           fries (from Fryer)
+           ADD cheese
+      B  1 x BURGER
+           medium rare
+           fries (from Fryer)
+           ADD bacon
+
+      == FRYER =======================
+      A  3 x FRIES
+           for burger (Grill)
+      B  1 x FRIES
+           for burger (Grill)
+
+      Read back: Four burgers medium rare, three of them with cheese, another one with bacon.
+      Order: 4 bgr mr (3 +ch) (1 +bac)
+
+
+      """
+  })
+}
+
+test "a code that's both a dish and a side is whichever the server says" with scenarios {
+  with_tool(() => {
+    input = "bgr mr sal\n1\nbgr mr sal\n2\nranch\n"
+    result = run_command("diner.menu --ask", input: input)
+    expect result.exit_code == 0 and result.stderr.contains("dressing")
+    expect result.stdout == """
+      == GRILL =======================
+      A  1 x BURGER
+           medium rare
+           SUB salad for fries (from Pantry)
+           salad: vinaigrette
+
+      == PANTRY ======================
+      A  1 x SALAD
+           salad: vinaigrette
+           for burger (Grill)
+
+      Read back: One burger medium rare with salad instead of fries.
+      Order: 1 bgr mr sub sal
+
+      == GRILL =======================
+      A  1 x BURGER
+           medium rare
+           fries (from Fryer)
+
+      == FRYER =======================
+      A  1 x FRIES
+           for burger (Grill)
+
+      == PANTRY ======================
+      B  1 x HOUSE SALAD
+           ranch
+
+      Read back: One burger medium rare and one house salad with ranch.
+      Order: 1 bgr mr, 1 sal ranch
+
+
+      """
+  })
+}
+
+test "a move to an earlier dish asks only whose the allergy is" with scenarios {
+  with_tool(() => {
+    input = "bgr mr cola -on !nut\n2\nbgr mr cola -on !nut\n3\n"
+    result = run_command("diner.menu --ask", input: input)
+    expect result.exit_code == 0
+    expect result.stdout == """
+      == GRILL =======================
+      A  1 x BURGER
+           medium rare
+           fries (from Fryer)
+           NO onion
+
+      == FRYER =======================
+      A  1 x FRIES
+           for burger (Grill)
+
+      == BAR =========================
+      B  1 x COLA
+           *** ALLERGY: NUTS ***
+
+      Note: "-on" went to the burger.
+      Read back: One burger medium rare with no onion and one cola (allergy to nuts).
+      Order: 1 bgr mr -on, 1 cola !nut
+
+      == GRILL =======================
+      A  1 x BURGER
+           *** ALLERGY: NUTS ***
+           medium rare
+           fries (from Fryer)
+           NO onion
+
+      == FRYER =======================
+      A  1 x FRIES
+           *** ALLERGY: NUTS ***
+           for burger (Grill)
+
+      == BAR =========================
+      B  1 x COLA
+           *** ALLERGY: NUTS ***
+
+      Note: "-on" went to the burger.
+      Read back: One burger medium rare with no onion (allergy to nuts) and one cola (allergy to nuts).
+      Order: 1 bgr mr -on !nut, 1 cola !nut
+
+
+      """
+  })
+}
+
+test "an allergy goes along with a modifier, and not to the dish that it passes" with scenarios {
+  with_tool(() => {
+    input = "cola -on !nut cae bgr mr\n1\n"
+    result = run_command("diner.menu --ask", input: input)
+    expect result.exit_code == 0 and result.stderr.contains("along")
+    expect result.stdout == """
+      == GRILL =======================
+      A  1 x BURGER
+           *** ALLERGY: NUTS ***
+           medium rare
+           fries (from Fryer)
+           NO onion
+
+      == FRYER =======================
+      A  1 x FRIES
+           *** ALLERGY: NUTS ***
+           for burger (Grill)
+
+      == PANTRY ======================
+      B  1 x CAESAR SALAD
+
+      == BAR =========================
+      C  1 x COLA
+           *** ALLERGY: NUTS ***
+
+      Read back: One burger medium rare with no onion (allergy to nuts), one Caesar salad and one cola (allergy to nuts).
+      Order: 1 bgr mr -on !nut, 1 cae, 1 cola !nut
+
+
+      """
+  })
+}
+
+test "a modifier in parentheses may be for a side that has moved" with scenarios {
+  with_tool(() => {
+    input = "bgr mr cae sub sal (-crou)\n2\n"
+    result = run_command("diner.menu --ask", input: input)
+    expect result.exit_code == 0
+    expect result.stdout == """
+      == GRILL =======================
+      A  1 x BURGER
+           medium rare
+           SUB salad for fries (from Pantry)
+           salad: vinaigrette
+           salad: NO croutons
+
+      == PANTRY ======================
+      A  1 x SALAD
+           salad: vinaigrette
+           salad: NO croutons
+           for burger (Grill)
+      B  1 x CAESAR SALAD
+
+      Note: "sal" went to the burger.
+      Read back: One burger medium rare with salad (with no croutons) instead of fries and one Caesar salad.
+      Order: 1 bgr mr sub sal [-crou], 1 cae
+
+
+      """
+  })
+}
+
+test "a number that's joined to an allergy is a part of it, or else a quantity" with scenarios {
+  with_tool(() => {
+    input = "cola !red-40\n1\ncae !nut+2 cola\n1\ncae !nut-2 cola\n3\n"
+    result = run_command("diner.menu --ask", input: input)
+    expect result.exit_code == 0
+    expect result.stdout == """
+      == BAR =========================
+      A  1 x COLA
+           *** ALLERGY: RED 40 ***
+
+      Read back: One cola (allergy to red 40).
+      Order: 1 cola !"red 40"
+
+      == PANTRY ======================
+      A  1 x CAESAR SALAD
+           *** ALLERGY: NUTS ***
+
+      == BAR =========================
+      B  2 x COLA
+
+      Read back: One Caesar salad (allergy to nuts) and two colas.
+      Order: 1 cae !nut, 2 cola
+
+      == PANTRY ======================
+      A  1 x CAESAR SALAD
+           *** ALLERGY: NUTS ***
+
+      == BAR =========================
+      B  2 x COLA
+
+      Read back: One Caesar salad (allergy to nuts) and two colas.
+      Order: 1 cae !nut, 2 cola
+
+
+      """
+  })
+}
+
+test "what only an answer writes can't be typed, even after an order that had answers"
+    with scenarios {
+  with_tool(() => {
+    input = "bgr\nmr\nbgr mr sub sal <-tom>\nbgr mr cola <!nut>\ncola, bgr\n\n#7 2 cola -ice\n"
+    result = run_command("diner.menu --ask", input: input)
+    expect result.exit_code == 1 and result.stderr.contains("shorthand")
+    expect result.stdout == """
+      == GRILL =======================
+      A  1 x BURGER
+           medium rare
+           fries (from Fryer)
+
+      == FRYER =======================
+      A  1 x FRIES
+           for burger (Grill)
+
+      Read back: One burger medium rare.
+      Order: 1 bgr mr
+
+      == BAR / TABLE 7 ===============
+      A  2 x COLA
+           NO ice
+
+      Read back: Two colas with no ice.
+      Order: #7 2 cola -ice
+
+
+      """
+  })
+}
