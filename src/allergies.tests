@@ -1,9 +1,10 @@
 import ./draft as drafts
+import ./order_line { OrderLine }
 import ./samples
 
 fn outcome(line: Str, cutoffs: [Cutoff] = []) -> Text {
   diner = samples.diner()
-  check_owners(diner, drafts.parse(diner, line), cutoffs) catch question {
+  check_owners(diner, drafts.parse(diner, OrderLine(line)), cutoffs) catch question {
     return samples.summary(question, line)
   }
 

@@ -1,9 +1,11 @@
 // What the kitchen hears of an allergy, whatever else the menu uses its word for.
+import ./dialogs
 import ./interpret
 import ./menu { Menu }
 import ./menu_file
 import ./normal_line
 import ./order { Order }
+import ./order_line { OrderLine }
 import ./samples
 import ./tickets
 
@@ -57,13 +59,8 @@ test "a quoted allergy reaches every station as it's written, even if an answer 
   for name in ["egg", "ov", "fried egg", "eggplant", "egg yolk", "egg roll", "bgr"] {
     expect_heard(menu, samples.order_of("2 bgr (1 !\"{name}\")", menu), name)
 
-    line = "!\"{name}\" bgr, bgr"
-    _ = interpret.interpret(menu, line) catch unclear {
-      expect_heard(menu, samples.order_of(unclear.questions[0].answers[0].apply(line), menu), name)
-      continue
-    }
-
-    panic("the server wasn't asked whose it is")
+    line = dialogs.answered("!\"{name}\" bgr, bgr", "1", menu)
+    expect_heard(menu, interpret.interpret(menu, line).order, name)
   }
 }
 
@@ -99,18 +96,15 @@ test "no answer drops a word of an allergy" (words: Words) {
     }
   }
 
-  var line = each("bgr mr {typed}", "{typed} bgr mr", "bgr {typed} mr", "bgr mr (1 {typed})")
+  var line =
+    OrderLine(each("bgr mr {typed}", "{typed} bgr mr", "bgr {typed} mr", "bgr mr (1 {typed})"))
   for word in words {
-    _ = interpret.interpret(diner, line) catch unclear {
-      answers = unclear.questions[0].answers
-      line = answers[if word.takes_first { 0 } else { answers.size - 1 }].apply(line)
-      continue
-    }
-
-    panic("a word wasn't asked about")
+    answers = dialogs.next_question(line, diner)?.answers else panic("a word wasn't asked about")
+    line = line.after(answers[if word.takes_first { 0 } else { answers.size - 1 }])
   }
 
-  expect samples.order_of(line).batches[0].portions[0].plate.allergies == expected.sorted()
+  order = interpret.interpret(diner, line).order
+  expect order.batches[0].portions[0].plate.allergies == expected.sorted()
 }
 
 // Each can follow some sign on the diner's menu, but none is a code by itself.
@@ -120,16 +114,16 @@ test "nor does an ingredient in a list of allergies get into the food" (gaps: [G
   var typed = "!nut"
   for at, gap in gaps { typed.add("{gap.text}{foods[at]}") }
   frame = each("bgr mr *", "cola, bgr mr * cae", "2 bgr mr (1 *)", "bgr mr sub sal [*]")
-  expect samples.outcome(frame.replace("*", typed), "2 2 2")
-    == samples.outcome(frame.replace("*", "!nut !mush !on !avo"))
-  expect samples.outcome(frame.replace("*", typed), "1 1 1")
-    == samples.outcome(frame.replace("*", "!\"nut mush on avo\""))
+  expect dialogs.outcome(frame.replace("*", typed), "2 2 2")
+    == dialogs.outcome(frame.replace("*", "!nut !mush !on !avo"))
+  expect dialogs.outcome(frame.replace("*", typed), "1 1 1")
+    == dialogs.outcome(frame.replace("*", "!\"nut mush on avo\""))
 }
 
 test "a list of allergies may go on past the end of the parentheses or brackets" {
   frame = each("bgr mr (*)", "bgr mr sub sal [*]", "bgr mr (sub sal [*],)")
   line =
     "{frame.replace("*", "!nut")}, kiwi{each(Gap.all.filter(gap => gap is not :space)).text}peel"
-  expect samples.outcome(line, "2 2") == samples.outcome(frame.replace("*", "!nut !kiwi !peel"))
-  expect samples.outcome(line, "1 1") == samples.outcome(frame.replace("*", "!\"nut kiwi peel\""))
+  expect dialogs.outcome(line, "2 2") == dialogs.outcome(frame.replace("*", "!nut !kiwi !peel"))
+  expect dialogs.outcome(line, "1 1") == dialogs.outcome(frame.replace("*", "!\"nut kiwi peel\""))
 }

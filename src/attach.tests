@@ -1,4 +1,5 @@
 import ./draft as drafts
+import ./order_line { OrderLine }
 import ./samples
 
 fn written(all_placed: [Placed]) -> Text {
@@ -9,7 +10,7 @@ fn written(all_placed: [Placed]) -> Text {
 
 // Each dish with its modifiers, and then the notes, or else the question.
 fn outcome(line: Str, menu: Menu = samples.diner()) -> Text {
-  parsed = drafts.parse(menu, line) catch question { panic("{question.text}") }
+  parsed = drafts.parse(menu, OrderLine(line)) catch question { panic("{question.text}") }
   attached = modifiers(menu, parsed) catch question { return samples.summary(question, line) }
   var parts = List<Text>()
   for at, placement in attached.placements {

@@ -5,6 +5,7 @@ part brackets, unknown_words
 import unicode
 import ./meaning { all_written, warns, warns_of_a_plate }
 import ./menu { Dish, Menu, Modifier, Setting, is_code_char, option }
+import ./order_line { OrderLine }
 import ./plates { Count }
 import ./question { Answer, Edit, Question, Span, leave_out }
 import ./suggestions
@@ -143,7 +144,7 @@ type Parser {
   claim are_from(@draft.entries, @menu)
   claim are_in_order(@draft.entries) and every entry in @draft.entries { entry.clause <= @clause }
 
-pub fn parse(menu: Menu, line: Str, is_answered: Bool = false) -> Draft {
+pub fn parse(menu: Menu, line: OrderLine) -> Draft {
   claim if succeeds { result.entries.size > 0 and are_from(result.entries, menu) }
   claim if succeeds { are_in_order(result.entries) }
   claim if succeeds {
@@ -152,13 +153,13 @@ pub fn parse(menu: Menu, line: Str, is_answered: Bool = false) -> Draft {
 
   // No allergy is lost or made up.
   claim if succeeds {
-    tokens.split(line, is_answered) returns typed and every name: Text {
+    tokens.split(line) returns typed and every name: Text {
       has_allergy(result, name) == mention_allergy(typed, name, menu)
     }
   }
 
-  all_tokens = tokens.split(line, is_answered)
-  var parser = Parser { menu, line, tokens: all_tokens }
+  all_tokens = tokens.split(line)
+  var parser = Parser { menu, line: line.text, tokens: all_tokens }
   while parser.next() is some(token) {
     invariant every name: Text {
       has_allergy(parser.draft, name) == mention_allergy(all_tokens[..parser.at], name, menu)
@@ -168,7 +169,8 @@ pub fn parse(menu: Menu, line: Str, is_answered: Bool = false) -> Draft {
   }
 
   if parser.draft.entries.is_empty() {
-    fail Question { span: Span { start: 0, end: line.size }, text: "There's no dish on this line." }
+    span = Span { start: 0, end: line.text.size }
+    fail Question { span, text: "There's no dish on this line." }
   }
 
   // Since all of the line's plates fit in one sum, so does any count that's made from them.

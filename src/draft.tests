@@ -11,7 +11,7 @@ fn marks_text(marks: [Mark]) -> Text {
 
 // The draft's dishes, or else its question.
 fn outline(line: Str, menu: Menu = samples.diner()) -> Text {
-  draft = parse(menu, line) catch question { return samples.summary(question, line) }
+  draft = parse(menu, OrderLine(line)) catch question { return samples.summary(question, line) }
   draft.entries
     .map(entry => {
       groups = entry.groups.map(group => " ({group.count}{marks_text(group.marks)})")
@@ -28,7 +28,7 @@ test "dishes, subgroups and what's written after them" {
 }
 
 test "the table, and marks that come before any dish" {
-  draft = parse(samples.diner(), "#12 mr bgr, -ice cola #12")
+  draft = parse(samples.diner(), OrderLine("#12 mr bgr, -ice cola #12"))
   expect draft.table_name == "12"
   expect draft.loose.map(mark => mark.clause) == [0, 1]
   expect outline("#1 cola #2") == "[#2] This order already has a table. | #1 cola"

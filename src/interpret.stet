@@ -8,8 +8,9 @@ import ./meaning {
 }
 import ./menu { Dish, Menu, Modifier, Slot, are_allowed }
 import ./order { Order, is_from, ordered, plates_of }
+import ./order_line { OrderLine }
 import ./plates { Item, Subgroup, Wishes, has_required_choices, is_complete, named_count }
-import ./question { Answer, Cutoff, Question, Span }
+import ./question { Answer, Question, Span }
 
 // The notes tell of decisions that the server should know about.
 pub data Understood { order: Order, notes: List<Text> }
@@ -17,45 +18,38 @@ pub data Understood { order: Order, notes: List<Text> }
 // Only the first question can be answered, since its answer may change the others.
 pub data Unclear { questions: List<Question> } where questions.size > 0
 
-// The cutoffs are those of the answers that led to this line, and it `is_answered` if any did.
-pub fn interpret(
-  menu: Menu,
-  line: Str,
-  cutoffs: [Cutoff] = [],
-  is_answered: Bool = false,
-) -> Understood {
+pub fn interpret(menu: Menu, line: OrderLine) -> Understood {
   claim if succeeds { is_from(result.order, menu) }
   claim if succeeds {
-    draft.parse(menu, line, is_answered) returns parsed and is_order_for(result.order, parsed)
+    draft.parse(menu, line) returns parsed and is_order_for(result.order, parsed)
   }
 
   // A line is never understood while it's in doubt whose a modifier or an allergy is.
   claim if succeeds {
-    draft.parse(menu, line, is_answered) returns parsed
+    draft.parse(menu, line) returns parsed
       and has_clear_modifiers(parsed)
-      and has_clear_allergies(parsed, cutoffs)
+      and has_clear_allergies(parsed, line.cutoffs)
   }
 
   // Nor while a modifier would move away from an allergy that the server hasn't been asked about.
   claim if succeeds {
-    draft.parse(menu, line, is_answered) returns parsed
-      and leaves_no_allergy_behind(parsed, cutoffs)
+    draft.parse(menu, line) returns parsed and leaves_no_allergy_behind(parsed, line.cutoffs)
   }
 
   // There are as many of each dish as were ordered, whatever the subgroups and modifiers are.
   claim if succeeds {
-    draft.parse(menu, line, is_answered) returns parsed and every dish: Dish {
+    draft.parse(menu, line) returns parsed and every dish: Dish {
       plates_of(dish, result.order.batches) == quantity_of(dish, parsed)
     }
   }
 
-  written = draft.parse(menu, line, is_answered) catch doubt { fail Unclear { questions: [doubt] } }
+  written = draft.parse(menu, line) catch doubt { fail Unclear { questions: [doubt] } }
   attached = {
-    placed = attach.modifiers(menu, written, cutoffs)
-    allergies.check_owners(menu, written, cutoffs)
+    placed = attach.modifiers(menu, written, line.cutoffs)
+    allergies.check_owners(menu, written, line.cutoffs)
     placed
   } catch doubt {
-    fail unclear(menu, line, written, [doubt])
+    fail unclear(menu, line.text, written, [doubt])
   }
 
   var items = List<Item>(), questions = List<Question>()
@@ -66,11 +60,11 @@ pub fn interpret(
     }
 
     item = make_item(entry, written, attached.placements[at])
-    questions.append(missing_choices(menu, line, entry, item))
+    questions.append(missing_choices(menu, line.text, entry, item))
     items.push(item)
   }
 
-  if not questions.is_empty() { fail unclear(menu, line, written, questions) }
+  if not questions.is_empty() { fail unclear(menu, line.text, written, questions) }
 
   // So a missing choice is always a question, and never the panic below.
   prove are_items_of(items, written)

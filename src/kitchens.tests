@@ -3,6 +3,7 @@
 import ./interpret
 import ./menu_file
 import ./normal_line
+import ./order_line { OrderLine }
 import ./tickets
 
 type Station = grill | fryer | pantry
@@ -356,8 +357,9 @@ test "on any menu, the tickets hold exactly the plates that the guests want" (
   var meals = List<Meal>(), clauses = List<Text>()
   for round in [first].list() + more { clauses.push(serve(kitchen, round, edit meals)) }
 
-  understood = interpret.interpret(menu, clauses.join(", "))
+  understood = interpret.interpret(menu, OrderLine(clauses.join(", ")))
   expect understood.notes == []
   expect printed_jobs(tickets.rows(menu, understood.order)) == expected_jobs(kitchen, meals)
-  expect interpret.interpret(menu, normal_line.of_order(menu, understood.order)) == understood
+  normalized = OrderLine(normal_line.of_order(menu, understood.order))
+  expect interpret.interpret(menu, normalized) == understood
 }

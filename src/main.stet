@@ -6,7 +6,8 @@ import ./menu { Menu }
 import ./menu_file
 import ./normal_line
 import ./order { is_from }
-import ./question { Answer, Cutoff, Question }
+import ./order_line { OrderLine }
+import ./question { Answer, Question }
 import ./read_back
 import ./tickets
 
@@ -82,18 +83,16 @@ fn Session.ask(edit self, question: Question, line: Str) -> Answer? {
 fn Session.settle(edit self, menu: Menu, typed: Str) -> Understood? {
   claim if succeeds and result is some(understood) { is_from(understood.order, menu) }
 
-  var line = copy typed, cutoffs = List<Cutoff>(), is_answered = false
+  var line = OrderLine(typed)
   loop {
-    return interpret.interpret(menu, line, cutoffs, is_answered) catch unclear {
+    return interpret.interpret(menu, line) catch unclear {
       if not @can_ask {
-        for question in unclear.questions { show(question, line) }
+        for question in unclear.questions { show(question, line.text) }
         return none
       }
 
-      answer = try @ask(unclear.questions[0], line)
-      line = answer.apply(line)
-      is_answered = true
-      if answer.cutoff is some(cutoff) { cutoffs.push(cutoff) }
+      answer = try @ask(unclear.questions[0], line.text)
+      line = line.after(answer)
       continue
     }
   }

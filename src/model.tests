@@ -2,6 +2,7 @@
 // none of the program's code.
 import ./interpret
 import ./normal_line
+import ./order_line { OrderLine }
 import ./samples
 import ./tickets
 
@@ -147,14 +148,14 @@ test "one modifier, after each of any three dishes" {
         parts[after].add(" {modifier}")
         line = "{parts[0]}{if has_comma { "," } else { "" }} {parts[1]} {parts[2]}"
         owner = expected_owner(courses, has_comma, after, modifier) else {
-          expect interpret.interpret(diner, line) fails interpret.Unclear { .. }
+          expect interpret.interpret(diner, OrderLine(line)) fails interpret.Unclear { .. }
           continue
         }
 
         var clear = courses.map(course => copy course.written)
         clear[owner].add(" {modifier}")
-        expect interpret.interpret(diner, line).order
-          == interpret.interpret(diner, clear.join(", ")).order
+        expect interpret.interpret(diner, OrderLine(line)).order
+          == interpret.interpret(diner, OrderLine(clear.join(", "))).order
       }
     }
   }

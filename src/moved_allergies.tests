@@ -1,6 +1,6 @@
 // A modifier is written on a drink that has an allergy, and has to move to some other dish.
+import ./dialogs
 import ./order { Batch }
-import ./samples
 
 table Stray | written: Str      | code: Str {
   side      | "sub sal"         | "sal"
@@ -45,7 +45,7 @@ test "the dish that gets it has the allergy too, unless the server has said whos
     if has_comma { parts[at].add(",") }
   }
 
-  endings = samples.endings(parts.join(" "))
+  endings = dialogs.endings(parts.join(" "))
   var moves = 0
   for ending in endings {
     taker = ending.order.batches.first_where(batch => {
@@ -63,30 +63,30 @@ test "the dish that gets it has the allergy too, unless the server has said whos
 }
 
 test "the answer that moves it names the allergies that go along" {
-  expect samples.outcome("cola !nut -on !on !nut bgr mr !gf")
+  expect dialogs.outcome("cola !nut -on !on !nut bgr mr !gf")
     == "The menu doesn't allow \"-on\" on the cola. What did you mean?"
       + " | It's for the burger (dish 2), along with the allergy to nuts and onion | Leave it out"
-  expect samples.outcome("cola -on !on bgr mr", "2") == "1 bgr mr, 1 cola !on"
+  expect dialogs.outcome("cola -on !on bgr mr", "2") == "1 bgr mr, 1 cola !on"
 }
 
 test "there's no question if some plate of that dish has the allergy" {
-  expect samples.outcome("cola -on !nut 2 bgr mr (1 !nut)") == "2 bgr mr -on (1 !nut), 1 cola !nut"
+  expect dialogs.outcome("cola -on !nut 2 bgr mr (1 !nut)") == "2 bgr mr -on (1 !nut), 1 cola !nut"
 }
 
 test "an allergy that has been answered for stays as answered" {
-  expect samples.outcome("bgr mr cola -on !nut", "2") == "1 bgr mr -on, 1 cola !nut"
-  expect samples.outcome("!nut cola -on bgr mr", "1") == "1 bgr mr -on, 1 cola !nut"
-  expect samples.outcome("cola -on !nut cae bgr mr !nut", "2")
+  expect dialogs.outcome("bgr mr cola -on !nut", "2") == "1 bgr mr -on, 1 cola !nut"
+  expect dialogs.outcome("!nut cola -on bgr mr", "1") == "1 bgr mr -on, 1 cola !nut"
+  expect dialogs.outcome("cola -on !nut cae bgr mr !nut", "2")
     == "1 bgr mr -on, 1 cae !nut, 1 cola !nut"
 }
 
 test "an allergy that went along raises no doubt about the dishes between, and settles none" {
-  expect samples.outcome("cola -on !nut cae bgr mr", "1") == "1 bgr mr -on !nut, 1 cae, 1 cola !nut"
-  expect samples.outcome("bgr mr club cola -tom !nut", "2").starts_with("Which plates")
-  expect samples.outcome("bgr mr club 2 cola -tom (1 !nut)", "2").ends_with("| Also the burger")
+  expect dialogs.outcome("cola -on !nut cae bgr mr", "1") == "1 bgr mr -on !nut, 1 cae, 1 cola !nut"
+  expect dialogs.outcome("bgr mr club cola -tom !nut", "2").starts_with("Which plates")
+  expect dialogs.outcome("bgr mr club 2 cola -tom (1 !nut)", "2").ends_with("| Also the burger")
 }
 
 test "it goes on with a modifier that moves from its new dish" {
   line = each("cola -on !nut bgr mr +chk cae", "cola -on !nut cae bgr mr +chk")
-  expect samples.outcome(line, "1 1") == "1 bgr mr -on !nut, 1 cae +chk !nut, 1 cola !nut"
+  expect dialogs.outcome(line, "1 1") == "1 bgr mr -on !nut, 1 cae +chk !nut, 1 cola !nut"
 }

@@ -1,4 +1,5 @@
 // The burger's salad is written away from the burger, with modifiers after it.
+import ./dialogs
 import ./samples
 
 // The modifiers take the place of the star. The replies are those that move the salad.
@@ -35,51 +36,51 @@ test "each modifier that the side can take is asked about, and goes where the se
 
   // The side can't take `-parm`, so that needs no question.
   other = if has_other_salad { "club sub sal, " } else { "" }
-  expect samples.outcome(other + layout.written.replace("*", "{written} -parm"), replies)
-    == samples.outcome("{other}bgr mr sub sal [{on_salad}], cae -parm{on_caesar}")
+  expect dialogs.outcome(other + layout.written.replace("*", "{written} -parm"), replies)
+    == dialogs.outcome("{other}bgr mr sub sal [{on_salad}], cae -parm{on_caesar}")
 }
 
 test "the question offers the dish, and then the side" {
-  expect samples.outcome("bgr mr cae sub sal -crou")
+  expect dialogs.outcome("bgr mr cae sub sal -crou")
     == "Is \"-crou\" for the Caesar salad, or for the side that it follows?"
       + " | It's for the Caesar salad (dish 2) | It's for the salad with the burger (dish 1)"
 }
 
 test "nothing is in doubt before the side, or after its brackets, a dish or a comma" {
-  expect samples.outcome(
+  expect dialogs.outcome(
     each("bgr mr cae -crou sub sal", "bgr mr cae sub sal [] -crou", "sub sal cae -crou bgr mr")
   ) == "1 bgr mr sub sal, 1 cae -crou"
-  expect samples.outcome("bgr mr cola sub sal, -crou cae")
+  expect dialogs.outcome("bgr mr cola sub sal, -crou cae")
     == "1 bgr mr sub sal, 1 cae -crou, 1 cola"
 }
 
 test "a side that an answer moves off its dish is asked about, and one that's replaced isn't" {
-  expect samples.outcome("club bgr mr rings sub sal -tom", "1 2")
+  expect dialogs.outcome("club bgr mr rings sub sal -tom", "1 2")
     == "1 bgr mr sub rings, 1 club sub sal [-tom]"
-  expect samples.outcome("bgr mr, cae sub sal rings -crou", "1 1")
+  expect dialogs.outcome("bgr mr, cae sub sal rings -crou", "1 1")
     == "1 bgr mr sub rings, 1 cae -crou"
 }
 
 test "what another answer has given to the dish isn't asked about again" {
-  expect samples.outcome("bgr mr cae ++crou sub sal -crou", "2") == "1 bgr mr sub sal, 1 cae -crou"
-  expect samples.outcome("bgr mr cae +chk sub sal +chk", "2") == "1 bgr mr sub sal, 1 cae ++chk"
-  expect samples.outcome("bgr mr 2 sal sub sal (1)", "ranch vin")
+  expect dialogs.outcome("bgr mr cae ++crou sub sal -crou", "2") == "1 bgr mr sub sal, 1 cae -crou"
+  expect dialogs.outcome("bgr mr cae +chk sub sal +chk", "2") == "1 bgr mr sub sal, 1 cae ++chk"
+  expect dialogs.outcome("bgr mr 2 sal sub sal (1)", "ranch vin")
     == "1 bgr mr sub sal, 2 sal (1 ranch) (1 vin)"
 }
 
 test "either answer takes an allergy along" {
-  expect samples.outcome("bgr mr cae sub sal -crou !nut", "2")
+  expect dialogs.outcome("bgr mr cae sub sal -crou !nut", "2")
     == "1 bgr mr sub sal [-crou] !nut, 1 cae !nut"
-  expect samples.outcome("bgr mr, cola sub sal -crou !nut cae", "1 1")
+  expect dialogs.outcome("bgr mr, cola sub sal -crou !nut cae", "1 1")
     == "1 bgr mr sub sal !nut, 1 cae -crou !nut, 1 cola !nut"
 }
 
 test "each side that moved is offered, even beside the dish's own side" {
   inn = samples.inn()
-  expect samples.outcome("stk 1 chili sub ff sub sal +ch", "3", inn)
+  expect dialogs.outcome("stk 1 chili sub ff sub sal +ch", "3", inn)
     == "1 stk ff sub sal [+ch], 1 chili"
-  expect samples.outcome("stk nil club ff sub sal +ch", "2", inn)
+  expect dialogs.outcome("stk nil club ff sub sal +ch", "2", inn)
     == "1 stk nil sub sal [+ch], 1 club"
-  expect samples.outcome("stk nil, stk ff soup sub sal +ch", "1 4", inn)
-    == samples.outcome("stk nil sal [+ch], stk ff", menu: inn)
+  expect dialogs.outcome("stk nil, stk ff soup sub sal +ch", "1 4", inn)
+    == dialogs.outcome("stk nil sal [+ch], stk ff", menu: inn)
 }

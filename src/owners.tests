@@ -1,6 +1,5 @@
 // A model server, who knows whose each allergy is, writes it anywhere, and answers truthfully.
-import ./interpret
-import ./question { Cutoff }
+import ./dialogs
 import ./samples
 
 // In the menu's order, as an order's batches are.
@@ -101,23 +100,13 @@ fn allergies_sent(
   most_questions: Int,
   reply: fn(Str) -> Int,
 ) -> List<List<List<Text>>> {
-  diner = samples.diner()
-  var line = copy typed, cutoffs = List<Cutoff>()
-  for _ in 0..=most_questions {
-    understood = interpret.interpret(diner, line, cutoffs) catch unclear {
-      question = unclear.questions[0]
-      answer = question.answers[reply(question.text)]
-      line = answer.apply(line)
-      if answer.cutoff is some(cutoff) { cutoffs.push(cutoff) }
-      continue
-    }
+  understood = dialogs.settled_by(samples.diner(), typed, most_questions, (question, _) => {
+    question.answers[reply(question.text)]
+  })
 
-    return understood.order.batches.map(
-      batch => batch.portions.map(portion => copy portion.plate.allergies).sorted()
-    )
-  }
-
-  panic("an allergy was asked about twice")
+  understood.order.batches.map(
+    batch => batch.portions.map(portion => copy portion.plate.allergies).sorted()
+  )
 }
 
 test "each allergy ends up on the dishes that the server means" (scribble: Scribble) {

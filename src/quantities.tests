@@ -1,4 +1,5 @@
 // Whatever the server answers, the order has each dish that was typed, in its quantity.
+import ./dialogs
 import ./menu_file
 import ./samples
 
@@ -32,8 +33,8 @@ test "a stray sign before a quantity or a count doesn't change the order" (
 
   var line = "#12 "
   for at, piece in pieces { line.add("{signs[at].written}{piece}") }
-  expect samples.endings(line) == [
-    samples.Ending {
+  expect dialogs.endings(line) == [
+    dialogs.Ending {
       order: samples.order_of("#12 {pieces.join("")}"),
       labels: List.filled(signs.count(sign => sign is not :absent), "Leave it out"),
     },
@@ -41,12 +42,12 @@ test "a stray sign before a quantity or a count doesn't change the order" (
 }
 
 test "a number that's joined to an allergy is a quantity, unless it may be a part of the name" {
-  expect samples.outcome(each("bgr mr !nut+2 cola", "bgr mr !nut- 2 cola"), "1")
+  expect dialogs.outcome(each("bgr mr !nut+2 cola", "bgr mr !nut- 2 cola"), "1")
     == "1 bgr mr !nut, 2 cola"
-  expect samples.outcome("bgr mr !red-40 cola", "1") == "1 bgr mr !\"red 40\", 1 cola"
-  expect samples.outcome("bgr mr !nut, red-40", "2 1") == "1 bgr mr !nut !\"red 40\""
-  expect samples.outcome("bgr mr !nut+5spice", "2") == "1 bgr mr !5spice !nut"
-  expect samples.outcome("bgr mr !nut-2 cola", "3") == "1 bgr mr !nut, 2 cola"
+  expect dialogs.outcome("bgr mr !red-40 cola", "1") == "1 bgr mr !\"red 40\", 1 cola"
+  expect dialogs.outcome("bgr mr !nut, red-40", "2 1") == "1 bgr mr !nut !\"red 40\""
+  expect dialogs.outcome("bgr mr !nut+5spice", "2") == "1 bgr mr !5spice !nut"
+  expect dialogs.outcome("bgr mr !nut-2 cola", "3") == "1 bgr mr !nut, 2 cola"
 }
 
 // An answer gives a baked potato to a dish before the bowl of chili, which takes the star's place.
@@ -67,7 +68,7 @@ test "a dish whose code is also a topping stays a dish, with what was written on
   [expected] = samples.order_of(bowl, menu).batches else panic("there's one dish")
 
   // The server may also say that the allergy is another dish's.
-  endings = samples.endings(each(Layout.all).written.replace("*", bowl), menu).filter(ending => {
+  endings = dialogs.endings(each(Layout.all).written.replace("*", bowl), menu).filter(ending => {
     ending.labels.all(label => not label.starts_with("Only") or label.contains("bowl"))
   })
 

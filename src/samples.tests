@@ -2,9 +2,9 @@
 import ./interpret
 import ./menu { Dish, Menu }
 import ./menu_file
-import ./normal_line
 import ./order { Order }
-import ./question { Answer, Cutoff, Question }
+import ./order_line { OrderLine }
+import ./question { Question }
 
 pub const diner_file: [u8] = embed "../diner.menu"
 
@@ -290,58 +290,9 @@ pub fn summary(question: Question, line: Str) -> Text {
 }
 
 pub fn order_of(line: Str, menu: Menu = diner()) -> Order {
-  understood = interpret.interpret(menu, line) catch unclear {
+  understood = interpret.interpret(menu, OrderLine(line)) catch unclear {
     panic("{summary(unclear.questions[0], line)}")
   }
 
   understood.order
-}
-
-// A line as some answers have left it, and the labels of those answers.
-data Dialog { line: Text, cutoffs: List<Cutoff> = [], labels: List<Text> = [] }
-
-fn Dialog.order(self, menu: Menu) -> Order {
-  interpret.interpret(menu, @line, @cutoffs, is_answered: not @labels.is_empty()).order
-}
-
-fn Dialog.after(self, answer: Answer) -> Dialog {
-  var cutoffs = copy @cutoffs
-  if answer.cutoff is some(cutoff) { cutoffs.push(cutoff) }
-  Dialog { line: answer.apply(@line), cutoffs, labels: @labels + [answer.label] }
-}
-
-// The normalized line after these replies, or else the next question with its answers.
-pub fn outcome(line: Str, replies: Str = "", menu: Menu = diner()) -> Text {
-  var dialog = Dialog { line }
-  loop {
-    reply = replies.words().get(dialog.labels.size)
-    order = dialog.order(menu) catch unclear {
-      question = unclear.questions[0]
-      key = reply
-        else return question.text + question.answers.map(answer => " | {answer.label}").join("")
-      dialog = dialog.after(question.answer_for(key) else return "no such answer")
-      continue
-    }
-
-    return if reply is none { normal_line.of_order(menu, order) } else { "no question" }
-  }
-}
-
-// An order that's sent, and the labels of the answers that led to it.
-pub data Ending { order: Order, labels: List<Text> }
-
-// What's sent for every way of answering the line's questions.
-pub fn endings(line: Str, menu: Menu = diner()) -> List<Ending> {
-  var open: List<Dialog> = [Dialog { line }], found = List<Ending>()
-  while open.pop() is some(dialog) {
-    if dialog.labels.size > line.size { panic("the questions never end") }
-    order = dialog.order(menu) catch unclear {
-      open.append(unclear.questions[0].answers.map(answer => dialog.after(answer)))
-      continue
-    }
-
-    found.push(Ending { order, labels: dialog.labels })
-  }
-
-  found
 }

@@ -5,7 +5,8 @@ import ./draft
 import ./interpret
 import ./menu { Menu }
 import ./normal_line
-import ./question { Answer, Cutoff }
+import ./order_line { OrderLine }
+import ./question { Answer }
 import ./read_back
 import ./samples
 import ./tickets
@@ -108,16 +109,16 @@ fn lengthen(edit allergies: List<Allergy>, answer: Answer) {
 }
 
 // How many plates of each dish the line has. It has none while it can't be read.
-fn quantities(menu: Menu, line: Str) -> Map<Text, Int> {
+fn quantities(menu: Menu, line: OrderLine) -> Map<Text, Int> {
   var found = Map<Text, Int>()
-  parsed = draft.parse(menu, line, is_answered: true) catch _ { return found }
+  parsed = draft.parse(menu, line) catch _ { return found }
   for entry in parsed.entries { found.get_or_insert(entry.dish.code, 0) += entry.quantity }
   found
 }
 
 // Answers until the line is understood, or has to be typed again.
 fn check(menu: Menu, typed: Str, seed: u64) {
-  var line = copy typed, cutoffs = List<Cutoff>(), rng = random.new(seed)
+  var line = OrderLine(typed), rng = random.new(seed)
   var allergies = watched.flat_map(((code, words, name)) => List.filled(typed.count(code), Allergy {
     words,
     name,
@@ -131,16 +132,10 @@ fn check(menu: Menu, typed: Str, seed: u64) {
       ordered = now
     }
 
-    understood = interpret.interpret(
-      menu,
-      line,
-      cutoffs,
-      is_answered: line != typed,
-    ) catch unclear {
-      for question in unclear.questions { expect question.rows(line).size >= 3 }
+    understood = interpret.interpret(menu, line) catch unclear {
+      for question in unclear.questions { expect question.rows(line.text).size >= 3 }
       answer = rng.choice(unclear.questions[0].answers) else return
-      line = answer.apply(line)
-      if answer.cutoff is some(cutoff) { cutoffs.push(cutoff) }
+      line = line.after(answer)
       lengthen(edit allergies, answer)
       continue
     }
@@ -153,7 +148,7 @@ fn check(menu: Menu, typed: Str, seed: u64) {
       expect names.any(other => other.contains(name)) == sentence.contains(name)
     }
 
-    again = interpret.interpret(menu, normal_line.of_order(menu, understood.order))
+    again = interpret.interpret(menu, OrderLine(normal_line.of_order(menu, understood.order)))
     expect again == interpret.Understood { order: understood.order, notes: [] }
     return
   }

@@ -1,6 +1,8 @@
 // A model server, who knows whose each modifier is, writes it anywhere after the sides that it's
 // for are named, and answers truthfully.
+import ./dialogs
 import ./interpret
+import ./order_line { OrderLine }
 import ./samples
 
 // At the inn. The steak may have onion added, and both sides come with it.
@@ -59,27 +61,18 @@ test "each modifier ends up on the dish or the side that the server means" (draw
   wishes = sensible(drawn)
   late = wishes.filter(wish => not wish.is_early and not wish.is_for_one_plate)
   own = wishes.filter(wish => wish.is_for_one_plate)
-  var line = "2 stk{written(wishes, wish => wish.is_early)} pot sub sal btr"
-  line.add("{written(late, _ => true)} (1{written(own, _ => true)})")
+  var typed = "2 stk{written(wishes, wish => wish.is_early)} pot sub sal btr"
+  typed.add("{written(late, _ => true)} (1{written(own, _ => true)})")
   meant = "{in_full(wishes)}, {in_full(wishes.filter(wish => not wish.is_for_one_plate))}"
-  for _ in 0..=wishes.size {
-    understood = interpret.interpret(inn, line, is_answered: true) catch unclear {
-      question = unclear.questions[0]
+  understood = dialogs.settled_by(inn, typed, wishes.size, (question, line) => {
+    // Only the wishes have signs, so those before it say which one is in question.
+    position = line.text[..question.span.start].words()
+      .list()
+      .count(word => word.contains("+") or word.contains("-"))
+    wish = (wishes.filter(wish => wish.is_early) + late + own)[position]
+    question.answers.first_where(answer => answer.label.contains(wish.owner.name))
+      else panic("{samples.summary(question, line.text)}")
+  })
 
-      // Only the wishes have signs, so those before it say which one is in question.
-      position = line[..question.span.start].words()
-        .list()
-        .count(word => word.contains("+") or word.contains("-"))
-      wish = (wishes.filter(wish => wish.is_early) + late + own)[position]
-      answer = question.answers.first_where(answer => answer.label.contains(wish.owner.name))
-        else panic("{samples.summary(question, line)}")
-      line = answer.apply(line)
-      continue
-    }
-
-    expect understood == interpret.interpret(inn, meant)
-    return
-  }
-
-  panic("a modifier was asked about twice")
+  expect understood == interpret.interpret(inn, OrderLine(meant))
 }

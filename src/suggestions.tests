@@ -1,12 +1,10 @@
-import ./interpret
+import ./dialogs
+import ./order_line { OrderLine }
 import ./samples
 
 fn offered(line: Str) -> List<Text> {
-  _ = interpret.interpret(samples.diner(), line) catch unclear {
-    return unclear.questions[0].answers.map(answer => answer.label)
-  }
-
-  []
+  question = dialogs.next_question(OrderLine(line)) else return []
+  question.answers.map(answer => answer.label)
 }
 
 test "a slip of one character, or a name in place of the code" {
@@ -50,12 +48,12 @@ test "a modifier after an allergy is still a modifier, unless its sign joins the
     "+on (onion)",
     "++on (onion)",
   ]
-  expect samples.outcome("bgr mr !nut-on", "3") == "1 bgr mr -on !nut"
+  expect dialogs.outcome("bgr mr !nut-on", "3") == "1 bgr mr -on !nut"
 }
 
 test "after an allergy and a comma, a dish is still suggested, and keeps the comma" {
   expect offered("cola !nut, fries")[2..] == ["sub ff (fries)", "1 ff (basket of fries)"]
-  expect samples.outcome("cola !nut, fries !gf", "4") == "1 ff !gf, 1 cola !nut"
+  expect dialogs.outcome("cola !nut, fries !gf", "4") == "1 ff !gf, 1 cola !nut"
   expect offered("bgr !nut, gf") == ["One allergy, to nut gf", "A further allergy, to gluten"]
   expect offered(each("bgr mr !nut, cola", "cola !nut, mr bgr", "bgr (!nut, mr)")) == []
 }

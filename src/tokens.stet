@@ -1,6 +1,7 @@
 // Cuts an order line into its words and signs. Case and spacing make no difference.
 import unicode
 import ./menu { Action, Keyword, Menu, Modifier, is_code_char }
+import ./order_line { OrderLine }
 import ./plates { Count }
 import ./question { Question, Span }
 
@@ -26,9 +27,9 @@ pub data Token { kind: Kind, span: Span }
 
 type Scanner { line: Str, is_answered: Bool, at: Size = 0, token_start: Size = 0 }
 
-// A line `is_answered` once an answer has rewritten it.
-pub fn split(line: Str, is_answered: Bool = false) -> List<Token> {
-  var scanner = Scanner { line, is_answered }, tokens = List<Token>()
+pub fn split(line: OrderLine) -> List<Token> {
+  var scanner = Scanner { line: line.text, is_answered: line.is_answered }
+  var tokens = List<Token>()
   loop {
     scanner.skip_spaces()
     scanner.token_start = scanner.at

@@ -1,9 +1,11 @@
-fn kinds(line: Str) -> List<Kind> { split(line).map(token => token.kind) }
+import ./question { Answer }
+
+fn kinds(line: Str) -> List<Kind> { split(OrderLine(line)).map(token => token.kind) }
 
 fn change(action: Action, code: Str) -> Kind { :modifier(Modifier { action, code }) }
 
 fn questioned_part(line: Str) -> Text {
-  _ = split(line) catch question { return question.span.of_line(line) }
+  _ = split(OrderLine(line)) catch question { return question.span.of_line(line) }
   "nothing"
 }
 
@@ -59,6 +61,6 @@ test "any text is read or questioned" (line: Text) { _ = questioned_part(line) }
 
 test "a settled modifier is read back as it was" {
   modifier = Modifier { action: each(Action.all), code: each("on", "for"), side: each(none, "for") }
-  expect split(spell_settled(modifier), is_answered: true).map(token => token.kind)
-    == [:settled(modifier)]
+  answer = Answer { label: "", edits: [Span { start: 0, end: 0 }.replace(spell_settled(modifier))] }
+  expect split(OrderLine("").after(answer)).map(token => token.kind) == [:settled(modifier)]
 }

@@ -1,6 +1,6 @@
 // A server orders a dish that the menu doesn't have, among others that it does.
-import ./interpret
-import ./samples
+import ./dialogs
+import ./order_line { OrderLine }
 
 // What's written after the unknown dish, and whether it says how to make that dish.
 table Note     | written: Str  | is_for_dish: Bool {
@@ -19,13 +19,9 @@ table Note     | written: Str  | is_for_dish: Bool {
 }
 
 fn can_leave_out(line: Str) -> Bool {
-  _ = interpret.interpret(samples.diner(), line) catch unclear {
-    question = unclear.questions[0]
-    expect question.span.of_line(line) == "pizza"
-    return question.answers.any(answer => not answer.apply(line).contains("pizza"))
-  }
-
-  panic("the pizza wasn't asked about")
+  question = dialogs.next_question(OrderLine(line)) else panic("the pizza wasn't asked about")
+  expect question.span.of_line(line) == "pizza"
+  question.answers.any(answer => not answer.apply(line).contains("pizza"))
 }
 
 type Notes = List<Note> where it.size <= 3
