@@ -9,13 +9,13 @@ part attach_answers, attach_questions, attach_rules, attach_strays, moved_sides
 import ./allergies { may_move_unasked }
 import ./draft { Brackets, Draft, Entry, Group, Mark, are_from, written_in }
 import ./meaning {
-  all_written, are_of_group, belongs, can_move_as, can_take, goes_as, has_clear_modifiers,
-  has_one_taker, has_one_way, has_side, has_to_move, is_at_hand, is_loose, is_refused, is_settled,
-  is_sole_taker, is_stray, keeps, may_mean, passes_modifier, refuses, stays_as, writes,
+  all_written, are_of_group, belongs, can_move_as, goes_as, has_clear_modifiers, has_one_taker,
+  has_one_way, has_side, has_to_move, is_at_hand, is_loose, is_refused, is_settled, is_sole_taker,
+  is_stray, keeps, may_mean, passes_modifier, refuses, stays_as, writes,
 }
 import ./menu {
-  Dish, Menu, Modifier, Slot, are_allowed, are_distinct, are_served, is_offered, is_reading, offers,
-  option,
+  Dish, Menu, Modifier, Slot, are_allowed, are_distinct, are_served, can_take, is_offered,
+  is_reading, offers, option,
 }
 import ./question { Answer, Cutoff, Edit, Question, Span }
 import ./tokens { MovedSide }
@@ -82,16 +82,7 @@ fn objection(
 
   slot = dish.slot_for(modifier) else return :not_allowed
   if in_slot(slot, beside) is some(other) { return :clashes(other) }
-
-  // Naming the standard option is harmless, but `+on` on a dish with onion may well mean extra.
-  current = in_slot(slot, inherits)?.modifier else slot.standard?.modifier
-  if current == modifier and modifier.action is not :choose { :changes_nothing } else { none }
-}
-
-pub fn takes(dish: Dish, modifier: Modifier) -> Bool {
-  claim if are_distinct(dish.slots) { result == can_take(dish, modifier, []) }
-
-  objection(dish, modifier) is none
+  if slot.takes(modifier, in_slot(slot, inherits)?.modifier) { none } else { :changes_nothing }
 }
 
 // How an answer writes the modifier, so that it goes to its owner. If it names a side, the brackets

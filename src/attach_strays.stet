@@ -84,7 +84,7 @@ fn takers(entry: Entry, written: Modifier, moving: Moving) -> List<Modifier> {
   }
 
   entry.dish.readings(written)
-    .filter(reading => takes(entry.dish, reading) and is_shared_side(reading.side, entry, moving))
+    .filter(reading => entry.dish.takes(reading) and is_shared_side(reading.side, entry, moving))
 }
 
 // None stands for the dish itself. The side may be a stray too.

@@ -1,7 +1,7 @@
 // What a draft asks for, in terms that only claims use. Nothing here calls the code that it judges.
 import ./draft { Draft, Entry, Group, Mark }
 import ./menu {
-  Dish, Modifier, are_allowed, are_for, are_served, is_offered, is_reading, is_served, offers,
+  Dish, Modifier, are_allowed, are_served, can_take, is_offered, is_reading, is_served, offers,
 }
 import ./order { Order, are_gathered }
 import ./plates { Item, Wishes, is_complete }
@@ -13,20 +13,6 @@ pub spec fn writes(marks: [Mark], modifier: Modifier) -> Bool {
 
 pub spec fn all_written(marks: [Mark]) -> [Modifier] {
   marks.filter_map(mark => if mark.wish is :modifier(written) { written } else { none })
-}
-
-// The dish allows the modifier, for itself or for that side. And it's either an option, or it
-// changes an ingredient from how the `shared` modifiers leave it.
-pub spec fn can_take(dish: Dish, modifier: Modifier, shared: [Modifier]) -> Bool {
-  any slot in dish.slots {
-    offers(slot, modifier)
-      and (modifier.action is :choose
-        or if are_for(shared, slot) {
-          not shared.has(modifier)
-        } else {
-          slot.standard?.modifier != modifier
-        })
-  }
 }
 
 // It's the mark's modifier as it's written, which in brackets is the side's and otherwise the

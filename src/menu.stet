@@ -39,6 +39,12 @@ pub fn Slot.has(self, modifier: Modifier) -> Bool {
   @settings.any(setting => setting.modifier == modifier)
 }
 
+// Whether one of the slot's modifiers makes sense `instead_of` another, or else of the standard.
+// Naming the same option is harmless, but `+on` on a dish with onion may well mean extra.
+pub fn Slot.takes(self, modifier: Modifier, instead_of: Modifier? = none) -> Bool {
+  modifier.action is :choose or (instead_of else @standard?.modifier) != modifier
+}
+
 // The sides are the options that can have slots of their own, which follow their choice's slot.
 pub data Dish {
   code: Text,
@@ -62,6 +68,13 @@ pub fn Dish.slot_for(self, modifier: Modifier) -> read Slot? {
 }
 
 pub fn Dish.allows(self, modifier: Modifier) -> Bool { @slots.any(slot => slot.has(modifier)) }
+
+// Whether the dish as it comes allows the modifier and, for an ingredient, would be changed by it.
+pub fn Dish.takes(self, modifier: Modifier) -> Bool {
+  claim if are_distinct(@slots) { result == can_take(self, modifier, []) }
+
+  @slot_for(modifier) is some(slot) and slot.takes(modifier)
+}
 
 // What the modifier could be on this dish: the dish's own first, and then each side's. One that's
 // already for a side can only be that side's.
@@ -146,6 +159,20 @@ pub spec fn is_reading(modifier: Modifier, written: Modifier) -> Bool {
 
 pub spec fn are_for(modifiers: [Modifier], slot: Slot) -> Bool {
   any modifier in modifiers { offers(slot, modifier) }
+}
+
+// The dish allows the modifier, for itself or for that side. And it's either an option, or it
+// changes an ingredient from how the `shared` modifiers leave it.
+pub spec fn can_take(dish: Dish, modifier: Modifier, shared: [Modifier]) -> Bool {
+  any slot in dish.slots {
+    offers(slot, modifier)
+      and (modifier.action is :choose
+        or if are_for(shared, slot) {
+          not shared.has(modifier)
+        } else {
+          slot.standard?.modifier != modifier
+        })
+  }
 }
 
 // The side is the option that the subgroup names, or else the shared one, or else the standard.

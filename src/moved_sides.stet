@@ -49,7 +49,7 @@ fn Progress.moves_to_sides(self, placed: Placed, home: Int?, at: Int) -> List<An
   for side in placed.moved_sides {
     owner = @dish_with(side) else continue
     reading = Modifier { ..placed.modifier, side: side.code }
-    if takes(@entries[owner].dish, reading) and (owner != at or reading != placed.modifier) {
+    if @entries[owner].dish.takes(reading) and (owner != at or reading != placed.modifier) {
       answers.push(@move_to(placed, home, reading, owner))
     }
   }

@@ -1,5 +1,4 @@
 // Writes an order back as shorthand, in the one spelling that all ways of typing it come to.
-import ./attach
 import ./menu { Dish, Menu, Modifier }
 import ./order { Batch, Change, Order, Traits }
 
@@ -34,7 +33,7 @@ fn of_traits(
     modifier = change.setting.modifier
     needs_brackets = not change.of_side.is_empty()
       or (dish.is_side(modifier)
-        and later.any(other => attach.takes(dish, Modifier { ..other, side: modifier.code })))
+        and later.any(other => dish.takes(Modifier { ..other, side: modifier.code })))
     if needs_brackets {
       inside = change.of_side.map(part => spell(menu, dish, part)).join(" ")
       words.push(" {spell(menu, dish, change)} [{inside}]")
