@@ -40,14 +40,10 @@ pub data Placement { shared: List<Placed> = [], groups: List<List<Placed>> = [] 
 // There's a placement for each entry, and a note for each modifier that had to move.
 pub data Attached { placements: List<Placement>, notes: List<Text> }
 
-type Objection =
-  | no_dish
-  | not_allowed
-  | changes_nothing
-  | clashes(Placed)
-  | is_any_of(List<Modifier>)
+type Objection = not_allowed | changes_nothing | clashes(Placed) | is_any_of(List<Modifier>)
 
-// A modifier that can't stay where it was written. Its home is the entry that it follows.
+// A modifier that can't stay where it was written. Its home is the entry that it follows. One
+// that follows no dish has no home, and is placed like one that its dish doesn't allow.
 type Stray { placed: Placed, clause: Int, home: Int?, objection: Objection }
 
 // The strays that may move, each with its clause.
@@ -56,7 +52,7 @@ type Moving = Set<(Int, Modifier)>
 // The line's dishes, with the modifiers that they have so far.
 type Progress { menu: read Menu, entries: [Entry], cutoffs: [Cutoff], placements: [Placement] }
 
-fn Stray.may_move(self) -> Bool { @objection is :no_dish | :not_allowed }
+fn Stray.may_move(self) -> Bool { @objection is :not_allowed }
 
 fn in_slot(slot: Slot, all_placed: [Placed]) -> Placed? {
   all_placed.first_where(placed => slot.has(placed.modifier))
@@ -71,7 +67,6 @@ fn objection(
   inherits: [Placed] = [],
 ) -> Objection? {
   claim (result is some(:not_allowed)) == not is_offered(dish, modifier)
-  claim result is not some(:no_dish)
   claim if are_distinct(dish.slots) and suit(inherits, dish) and beside.is_empty() {
     (result is none) == can_take(dish, modifier, listed(inherits))
   }
@@ -130,7 +125,7 @@ fn settle(
 ) -> (Placed, Objection?) {
   proved require are_distinct(dish.slots) and suit(inherits, dish)
   proved require every reading in readings { is_offered(dish, reading) }
-  claim (result.1 is some(:no_dish | :not_allowed)) == readings.is_empty()
+  claim (result.1 is some(:not_allowed)) == readings.is_empty()
   claim if readings.is_empty() { result.0 == written }
   claim if result.1 is none {
     fits_beside(result.0.modifier, beside, dish) and every modifier: Modifier {
@@ -217,7 +212,7 @@ fn keep_at_home(draft: Draft) -> (List<Placement>, List<Stray>) {
     }
 
     placed = modifier_of(mark) else continue
-    strays.push(Stray { placed, clause: mark.clause, home: none, objection: :no_dish })
+    strays.push(Stray { placed, clause: mark.clause, home: none, objection: :not_allowed })
   }
 
   for at, entry in draft.entries {
@@ -283,7 +278,7 @@ fn place_at_home(dish: Dish, mark: Mark, shared: [Placed]) -> (Placed, Objection
   proved require are_distinct(dish.slots)
   claim if result is none { mark.wish is :allergy(_) and is_settled(mark, dish) }
   claim if result is some((placed, doubt)) {
-    (doubt is some(:no_dish | :not_allowed)) == has_to_move(mark, dish)
+    (doubt is some(:not_allowed)) == has_to_move(mark, dish)
       and if has_to_move(mark, dish) {
         mark.wish == :modifier(placed.modifier) and is_settled(mark, dish)
       }

@@ -9,6 +9,7 @@ fn no_plate_left(placed: Placed, reason: Str) -> Question {
   }
 }
 
+// Asks where a stray belongs, and offers each dish or side on the line that can take it.
 fn Progress.stray_question(self, stray: Stray, moving: Moving) -> Question {
   modifier = stray.placed.modifier
   var moves = List<Answer>()
@@ -27,16 +28,26 @@ fn Progress.stray_question(self, stray: Stray, moving: Moving) -> Question {
     }
   }
 
-  // With no home, the question doesn't name a dish.
-  home = @entries[stray.home else 0]
+  at = stray.home else return which_dish(stray.placed, moves)
+  home = @entries[at]
   var question = question_for(stray.placed, stray.objection, home.dish, home.quantity, moves)
-  if stray.objection is :is_any_of(_) and stray.home is some(at) {
+  if stray.objection is :is_any_of(_) {
     question.answers.append(@moves_to_sides(stray.placed, at, at))
   }
 
   question
 }
 
+// Asks about a modifier that follows no dish.
+fn which_dish(placed: Placed, take moves: List<Answer>) -> Question {
+  Question {
+    span: placed.span,
+    text: "Which dish is \"{placed.modifier.written()}\" for?",
+    answers: moves + [placed.leave_out()],
+  }
+}
+
+// Asks about a modifier that both the dish and a side, or several sides, can take.
 fn whose(placed: Placed, readings: [Modifier], dish: Dish, count: Int) -> Question {
   span = placed.span
   owners = readings.map(reading => dish.the_owner(reading, count))
@@ -54,6 +65,7 @@ fn whose(placed: Placed, readings: [Modifier], dish: Dish, count: Int) -> Questi
   Question { span, text: "Is \"{placed.modifier.written()}\" for {owners.join(" or ")}?", answers }
 }
 
+// Puts the objection to the server. The answers that move the modifier come first.
 fn question_for(
   placed: Placed,
   reason: Objection,
@@ -66,7 +78,6 @@ fn question_for(
   owner = dish.the_owner(modifier, count)
   text = match reason {
     :is_any_of(readings) => return whose(placed, readings, dish, count)
-    :no_dish => "Which dish is \"{written}\" for?"
     :not_allowed => "The menu doesn't allow \"{written}\" on {owner}. What did you mean?"
     :changes_nothing => "\"{written}\" would change nothing on {owner}. What did you mean?"
     :clashes(other) =>
