@@ -18,14 +18,15 @@ import ./menu {
   is_reading, offers, option,
 }
 import ./question { Answer, Cutoff, Edit, Question, Span }
-import ./tokens { MovedSide }
+import ./side_tracker { MovedSide }
+import ./tokens
 
 pub data Placed {
   modifier: Modifier,
   span: Span,
   brackets: Brackets?,
-  moved_sides: List<MovedSide>,
-  has_moved: Bool = false,
+  moved_sides: List<MovedSide>,  // Those of its mark's `sides_before`.
+  needs_note: Bool = false,      // It went to a dish or a side that it wasn't written on.
 }
 
 pub fn modifiers_in(all_placed: [Placed]) -> List<Modifier> {
@@ -47,7 +48,7 @@ type Objection = not_allowed | changes_nothing | clashes(Placed) | is_any_of(Lis
 type Stray { placed: Placed, clause: Int, home: Int?, objection: Objection }
 
 // The strays that may move, each with its clause.
-type Moving = Set<(Int, Modifier)>
+type StraySet = Set<(Int, Modifier)>
 
 // The line's dishes, with the modifiers that they have so far.
 type Progress { menu: read Menu, entries: [Entry], cutoffs: [Cutoff], placements: [Placement] }
@@ -110,7 +111,8 @@ fn near(readings: [Modifier], written: Modifier, mark: Mark) -> List<Modifier> {
   }
 
   readings.filter(
-    reading => reading == written or (reading.side is some(side) and mark.open_sides.has(side))
+    reading => reading == written
+      or (reading.side is some(side) and mark.sides_before.open.has(side))
   )
 }
 
@@ -143,7 +145,12 @@ fn settle(
 
 fn modifier_of(mark: Mark) -> Placed? {
   :modifier(modifier) = mark.wish else return none
-  Placed { modifier, span: mark.span, brackets: mark.brackets, moved_sides: mark.moved_sides }
+  Placed {
+    modifier,
+    span: mark.span,
+    brackets: mark.brackets,
+    moved_sides: mark.sides_before.moved,
+  }
 }
 
 pub fn modifiers(menu: Menu, draft: Draft, cutoffs: [Cutoff] = []) -> Attached {
@@ -182,7 +189,7 @@ fn notes(entries: [Entry], placements: [Placement]) -> List<Text> {
   var found = List<(Size, Text)>()
   for at, entry in entries {
     for placed in placements[at].shared + placements[at].groups.flatten() {
-      if not placed.has_moved { continue }
+      if not placed.needs_note { continue }
       owner = entry.dish.the_owner(placed.modifier, entry.quantity)
       found.push((placed.span.start, "\"{placed.modifier.written()}\" went to {owner}."))
     }
@@ -349,9 +356,9 @@ fn place_in_group(
   }
 
   in_place = near(at_hand, written.modifier, mark)
-  has_moved = in_place.is_empty()
-  readings = if has_moved { at_hand } else { in_place }
-  (placed, doubt) = settle(dish, Placed { ..written, has_moved }, readings, own, shared)
+  readings = if in_place.is_empty() { at_hand } else { in_place }
+  (placed, doubt) =
+    settle(dish, Placed { ..written, needs_note: in_place.is_empty() }, readings, own, shared)
   if doubt is some(reason) {
     fail question_for(placed, reason, dish, group.count, moves: [])
   }

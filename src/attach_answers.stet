@@ -21,11 +21,11 @@ fn Progress.move_to(self, placed: Placed, home: Int?, reading: Modifier, at: Int
     placed.brackets.map(typed => typed.modifiers + typed.allergies) else []
   }
 
-  written = spell_for(@menu, entry.dish, reading, inside, entry.follows_open_side)
+  written = spell_for(@menu, entry.dish, reading, inside, not entry.sides_before.open.is_empty())
 
   // The modifiers that follow a side with no brackets may still be its own.
   removal = if placed.brackets is none and entry.dish.is_side(reading) {
-    placed.span.replace(MovedSide { code: reading.code, dish: at }.written())
+    placed.span.replace(tokens.spell_moved(reading.code, at))
   } else {
     placed.erase()
   }

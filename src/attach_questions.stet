@@ -10,13 +10,13 @@ fn no_plate_left(placed: Placed, reason: Str) -> Question {
 }
 
 // Asks where a stray belongs, and offers each dish or side on the line that can take it.
-fn Progress.stray_question(self, stray: Stray, moving: Moving) -> Question {
+fn Progress.stray_question(self, stray: Stray, stray_set: StraySet) -> Question {
   modifier = stray.placed.modifier
   var moves = List<Answer>()
   for at, entry in @entries {
     shared = @placements[at].shared
     if modifier.side is none {
-      for reading in takers(entry, modifier, moving) {
+      for reading in takers(entry, modifier, stray_set) {
         if at == stray.home and reading == modifier { continue }
         if modifiers_in(shared).has(reading) { continue }
         moves.push(@move_to(stray.placed, stray.home, reading, at))

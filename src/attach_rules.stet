@@ -76,10 +76,10 @@ pub spec fn are_moves_free(draft: Draft, cutoffs: [Cutoff]) -> Bool {
   }
 }
 
-spec fn are_moving_in(moving: Moving, draft: Draft) -> Bool {
+spec fn is_stray_set_of(stray_set: StraySet, draft: Draft) -> Bool {
   every modifier: Modifier {
     every clause: Int {
-      moving.has((clause, modifier)) == is_stray(modifier, clause, draft)
+      stray_set.has((clause, modifier)) == is_stray(modifier, clause, draft)
     }
   }
 }

@@ -33,10 +33,10 @@ fn place_strays(
     }
   }
 
-  moving = Set.of(
+  stray_set = Set.of(
     strays.filter(stray => stray.may_move()).map(stray => (stray.clause, stray.placed.modifier))
   )
-  prove are_moving_in(moving, draft)
+  prove is_stray_set_of(stray_set, draft)
   in_order = strays.sorted_by(stray => stray.placed.span.start)
   prove every entry in draft.entries {
     every modifier: Modifier {
@@ -61,11 +61,11 @@ fn place_strays(
     }
 
     so_far = Progress { menu, entries: draft.entries, cutoffs, placements }
-    (at, placed) =
-      sole_taker(stray, moving, draft, placements) else fail so_far.stray_question(stray, moving)
+    (at, placed) = sole_taker(stray, stray_set, draft, placements)
+      else fail so_far.stray_question(stray, stray_set)
     if so_far.side_doubt(placed, stray.home, at) is some(question) { fail question }
     if leaves_allergy(stray, at, draft.entries, cutoffs) {
-      fail so_far.stray_question(stray, moving)
+      fail so_far.stray_question(stray, stray_set)
     }
 
     placements[at].shared.push(placed)
@@ -74,9 +74,9 @@ fn place_strays(
 
 // The readings of a stray that the entry's dish, or a side that it has outside parentheses, can
 // take.
-fn takers(entry: Entry, written: Modifier, moving: Moving) -> List<Modifier> {
+fn takers(entry: Entry, written: Modifier, stray_set: StraySet) -> List<Modifier> {
   claim every draft: Draft {
-    if are_distinct(entry.dish.slots) and are_moving_in(moving, draft) {
+    if are_distinct(entry.dish.slots) and is_stray_set_of(stray_set, draft) {
       every modifier: Modifier {
         result.has(modifier) == can_move_as(written, modifier, entry, draft)
       }
@@ -84,23 +84,25 @@ fn takers(entry: Entry, written: Modifier, moving: Moving) -> List<Modifier> {
   }
 
   entry.dish.readings(written)
-    .filter(reading => entry.dish.takes(reading) and is_shared_side(reading.side, entry, moving))
+    .filter(reading => entry.dish.takes(reading) and is_shared_side(reading.side, entry, stray_set))
 }
 
 // None stands for the dish itself. The side may be a stray too.
-fn is_shared_side(side: Text?, entry: Entry, moving: Moving) -> Bool {
+fn is_shared_side(side: Text?, entry: Entry, stray_set: StraySet) -> Bool {
   claim every draft: Draft {
-    if are_moving_in(moving, draft) {
+    if is_stray_set_of(stray_set, draft) {
       result == if side is some(code) { has_side(entry, code, draft) }
     }
   }
 
   if side is none { return true }
   allowed = entry.dish.slots.flat_map(slot => slot.settings.map(setting => setting.modifier))
-  named = written_in(entry.marks) + allowed.filter(modifier => moving.has((entry.clause, modifier)))
+  named =
+    written_in(entry.marks) + allowed.filter(modifier => stray_set.has((entry.clause, modifier)))
   prove every modifier: Modifier {
     if is_offered(entry.dish, modifier) {
-      named.has(modifier) == (writes(entry.marks, modifier) or moving.has((entry.clause, modifier)))
+      named.has(modifier)
+        == (writes(entry.marks, modifier) or stray_set.has((entry.clause, modifier)))
     }
   }
 
@@ -109,11 +111,11 @@ fn is_shared_side(side: Text?, entry: Entry, moving: Moving) -> Bool {
 
 fn sole_taker(
   stray: Stray,
-  moving: Moving,
+  stray_set: StraySet,
   draft: Draft,
   placements: [Placement],
 ) -> (Int, Placed)? {
-  proved require placements.size == draft.entries.size and are_moving_in(moving, draft)
+  proved require placements.size == draft.entries.size and is_stray_set_of(stray_set, draft)
   proved require every entry in draft.entries { are_distinct(entry.dish.slots) }
   claim if result is some((at, placed)) {
     stray.may_move()
@@ -138,7 +140,7 @@ fn sole_taker(
     }
 
     if entry.clause != stray.clause { continue }
-    readings = takers(entry, written, moving)
+    readings = takers(entry, written, stray_set)
     reading = readings.first() else continue
     if found is not none or readings.size > 1 { return none }
     found = (done, reading)
@@ -148,7 +150,7 @@ fn sole_taker(
   if objection(draft.entries[at].dish, modifier, placements[at].shared) is not none { return none }
 
   // The note about a side is enough for what's in its brackets.
-  (at, Placed { ..stray.placed, modifier, has_moved: written.side is none })
+  (at, Placed { ..stray.placed, modifier, needs_note: written.side is none })
 }
 
 // Whether the stray can't go to the entry at this position unasked, because of an allergy.

@@ -1,5 +1,5 @@
-// Reads a side's square brackets, as in `sub sal [ranch -tom]`, and keeps track of the sides that
-// have none.
+// Reads a side's square brackets, as in `sub sal [ranch -tom]`, and tells the tracker in
+// side_tracker.stet of the sides that have none.
 part of draft
 
 fn Parser.is_before_brackets(self, at: Int) -> Bool { @tokens.get(at + 1)?.kind == :open_bracket }
@@ -17,16 +17,16 @@ fn Parser.read_marks(edit self, token: Token, place: Place) -> List<Mark> {
 
   mark = @mark(token, place)
   if not @is_before_brackets(@at - 1) {
-    open_sides: List<Text> = if token.kind is :settled(_) { [] } else { @open_sides }
-    moved_sides: List<MovedSide> = if token.kind is :settled(_) { [] } else { @moved_sides }
+    // An answer has already said whose a settled modifier is.
+    sides_before = if token.kind is :settled(_) { SidesBefore {} } else { @sides.here }
     if mark.wish is :modifier(modifier) { @leave_open(modifier, place) }
-    return [Mark { ..mark, open_sides, moved_sides }]
+    return [Mark { ..mark, sides_before }]
   }
 
   open = @tokens[@at].span
   @at += 1
   side = @side_named(mark) else fail misplaced_brackets(open)
-  @open_sides.retain(code => code != side.modifier.code)
+  @sides.close(side.modifier.code)
   var inside = List<Mark>(), brackets = Brackets { span: open }
   loop {
     invariant old @at <= @at <= @tokens.size and every name: Text {
@@ -59,12 +59,11 @@ fn Parser.read_marks(edit self, token: Token, place: Place) -> List<Mark> {
 // If the modifier names a side, the ones after it may be that side's.
 fn Parser.leave_open(edit self, modifier: Modifier, place: Place) {
   if not @menu.dishes.any(dish => dish.is_side(modifier)) { return }
-  @open_sides.push_unique(modifier.code)
+  @sides.open(modifier.code)
   stays = @current() is some(at) and @draft.entries[at].dish.allows(modifier)
   if place is not :outside or stays { return }
-  @moving_sides.push_unique(modifier.code)
-  dish = @last_in_clause_to_offer(modifier.code) else @draft.entries.size
-  @moved_sides.push_unique(MovedSide { code: modifier.code, dish })
+  search_from = @last_in_clause_to_offer(modifier.code) else @draft.entries.size
+  @sides.note_stray(MovedSide { code: modifier.code, search_from })
 }
 
 fn misplaced_brackets(open: Span) -> Question {

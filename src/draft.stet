@@ -8,8 +8,9 @@ import ./menu { Dish, Menu, Modifier, Setting, is_code_char, option }
 import ./order_line { OrderLine }
 import ./plates { Count }
 import ./question { Answer, Edit, Question, Span, leave_out }
+import ./side_tracker { MovedSide, SideTracker, SidesBefore }
 import ./suggestions
-import ./tokens { MovedSide, Token }
+import ./tokens { Token }
 
 pub type Wish = modifier(Modifier) | allergy(Text)
 
@@ -23,9 +24,8 @@ pub data Mark {
   span: Span,
   clause: Int,
   brackets: Brackets? = none,
-  open_sides: List<Text> = [],        // The sides that were named before it with no brackets.
-  moved_sides: List<MovedSide> = [],  // Those between it and the last dish or comma.
-  is_carried: Bool = false,           // An answer brought this allergy here, along with a modifier.
+  sides_before: SidesBefore = SidesBefore {},
+  is_carried: Bool = false,  // An answer brought this allergy here, along with a modifier.
 }
 
 pub fn written_in(marks: [Mark]) -> List<Modifier> {
@@ -46,7 +46,7 @@ pub data Group {
   count_span: Span?,
   span: Span,
   marks: List<Mark> = [],
-  follows_moved_side: Bool,
+  sides_before: SidesBefore,
 }
 
 // A dish with all that was written after it. Its head is the quantity and the code.
@@ -57,7 +57,7 @@ pub data Entry {
   clause: Int,
   marks: List<Mark> = [],
   groups: List<Group> = [],
-  follows_open_side: Bool,  // A side with no brackets comes before it, and may be its own.
+  sides_before: SidesBefore,
 }
 
 pub fn Entry.the(self) -> Text { @dish.the(@quantity) }
@@ -137,9 +137,7 @@ type Parser {
   draft: Draft = Draft {},
   last_to_offer: Map<Text, Int> = Map(),  // For each option's code, the position of an entry.
   side_options: Set<Text> = Set(),  // The codes that a side of one of the entries might offer.
-  open_sides: List<Text> = [],  // Those that a mark would have, here.
-  moving_sides: List<Text> = [],  // The clause's open sides that may be for a later dish.
-  moved_sides: List<MovedSide> = [],  // Those that a mark would have, here.
+  sides: SideTracker = SideTracker(),
 }
   claim are_from(@draft.entries, @menu)
   claim are_in_order(@draft.entries) and every entry in @draft.entries { entry.clause <= @clause }
@@ -222,7 +220,7 @@ fn Parser.read_token(edit self, token: Token) {
         @draft.loose.append(marks)
       }
     }
-    :moved(side) => @moved_sides.push_unique(side)
+    :moved(side) => @sides.note_moved_by_answer(side)
     :table_name(name) => {
       if @draft.table_name is some(earlier) and earlier != name {
         fail Question { span, text: "This order already has a table.", answers: [leave_out(span)] }
@@ -234,8 +232,7 @@ fn Parser.read_token(edit self, token: Token) {
     :close => fail Question { span, text: "This \")\" has no \"(\" before it." }
     :comma => {
       @clause += 1
-      @moving_sides.clear()
-      @moved_sides.clear()
+      @sides = SideTracker()
     }
   }
 }
@@ -270,10 +267,8 @@ fn Parser.add_entry(edit self, take dish: Dish, quantity: Count, head: Span) {
     }
   }
 
-  @moved_sides.clear()
-  @open_sides = @moving_sides
-  follows_open_side = not @open_sides.is_empty()
-  @draft.entries.push(Entry { dish, quantity, head, clause: @clause, follows_open_side })
+  @sides.start_dish()
+  @draft.entries.push(Entry { dish, quantity, head, clause: @clause, sides_before: @sides.here })
 }
 
 fn lone_number(span: Span) -> Question {
@@ -296,7 +291,7 @@ fn Parser.offering(self, code: Str) -> (Int, Modifier)? {
   for at, entry in reverse @draft.entries {
     // Once the code has been a dish, it's clear that it isn't for the sides before that.
     if entry.clause != @clause or entry.dish.code == code { break }
-    named = written_in(entry.marks) + @moving_sides.map(side => option(side))
+    named = written_in(entry.marks) + @sides.for_later_dishes.map(side => option(side))
     for reading in entry.dish.readings(option(code)) {
       if entry.dish.serves(reading.side, named, []) { return (at, reading) }
     }
@@ -324,7 +319,7 @@ fn Parser.is_option(self, code: Str, span: Span) -> Bool {
   } else if is_current {
     [span.prepend("sub")]
   } else {
-    [span.replace(MovedSide { code, dish: at }.written()), entry.head.append("sub {code} []")]
+    [span.replace(tokens.spell_moved(code, at)), entry.head.append("sub {code} []")]
       + @draft.keep_dishes(@menu, @line)
   }
 
@@ -377,8 +372,7 @@ fn Parser.read_groups(edit self, open: Span) {
 
   at = @current() else fail Question { span: open, text: "A dish has to come before this \"(\"." }
   var groups = List<Group>()
-  open_outside = @open_sides
-  follows_moved_side = not @moved_sides.is_empty()
+  sides_before = @sides.here
   loop {
     // The subgroups have just the allergies that have been read since the parenthesis.
     invariant @at <= @tokens.size and every name: Text {
@@ -390,12 +384,12 @@ fn Parser.read_groups(edit self, open: Span) {
       :close => break
       :comma => {}
       :number(count) => {
-        groups.push(Group { count, count_span: token.span, span: token.span, follows_moved_side })
-        @open_sides = open_outside
+        @sides.end_subgroup(outside: sides_before)
+        groups.push(Group { count, count_span: token.span, span: token.span, sides_before })
       }
       else => {
         if groups.is_empty() {
-          groups.push(Group { count: 1, count_span: none, span: token.span, follows_moved_side })
+          groups.push(Group { count: 1, count_span: none, span: token.span, sides_before })
         }
 
         edit group = groups[groups.size - 1]
@@ -405,7 +399,7 @@ fn Parser.read_groups(edit self, open: Span) {
     }
   }
 
-  @open_sides = open_outside
+  @sides.end_subgroup(outside: sides_before)
   @draft.entries[at].groups.append(groups)
 }
 

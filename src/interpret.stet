@@ -134,7 +134,7 @@ fn missing_choices(menu: Menu, line: Str, entry: Entry, item: Item) -> List<Ques
         slot,
         group.span,
         item.dish.the(group.count),
-        group.follows_moved_side,
+        not group.sides_before.moved.is_empty(),
       )
       if group.count > 1 { asked.answers.push(one_at_a_time(split_group(line, group))) }
       questions.push(asked)

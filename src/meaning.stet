@@ -20,7 +20,7 @@ pub spec fn all_written(marks: [Mark]) -> [Modifier] {
 pub spec fn may_mean(mark: Mark, modifier: Modifier) -> Bool {
   mark.wish is :modifier(written)
     and is_reading(modifier, written)
-    and (modifier == written or (modifier.side is some(side) and mark.open_sides.has(side)))
+    and (modifier == written or (modifier.side is some(side) and mark.sides_before.open.has(side)))
 }
 
 pub spec fn stays_as(mark: Mark, modifier: Modifier, dish: Dish) -> Bool {

@@ -60,7 +60,7 @@ fn Progress.moves_to_sides(self, placed: Placed, home: Int?, at: Int) -> List<An
 // Returns none if a later answer has taken the side away.
 fn Progress.dish_with(self, side: MovedSide) -> Int? {
   wanted = option(side.code)
-  @placements[side.dish..]
+  @placements[side.search_from..]
     .find_where(placement => placement.shared.any(placed => placed.modifier == wanted))
-    .map(offset => side.dish + offset)
+    .map(offset => side.search_from + offset)
 }

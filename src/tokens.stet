@@ -4,10 +4,7 @@ import ./menu { Action, Keyword, Menu, Modifier, is_code_char }
 import ./order_line { OrderLine }
 import ./plates { Count }
 import ./question { Question, Span }
-
-// A side with no brackets that doesn't stay where it was written. It's with the first dish that has
-// it, from this position on.
-pub data MovedSide { code: Text, dish: Int }
+import ./side_tracker { MovedSide }
 
 pub type Kind =
   | number(Count)
@@ -110,7 +107,9 @@ pub fn spell_settled(modifier: Modifier) -> Text {
 // plainly, it would be in doubt again wherever an earlier dish lacks it.
 pub fn spell_carried(menu: Menu, name: Str) -> Text { "<{menu.spell_allergy(name)}>" }
 
-pub fn MovedSide.written(self) -> Text { "<{@code} to dish {@dish + 1}>" }
+// It's left in the place of a side that an answer moves to the dish at this position, since the
+// modifiers after it may still be that side's.
+pub fn spell_moved(code: Str, dish: Int) -> Text { "<{code} to dish {dish + 1}>" }
 
 // Reads what an answer has written between `<` and `>`.
 fn Scanner.decision(edit self) -> Kind {
@@ -123,7 +122,10 @@ fn Scanner.settled_or_moved(edit self) -> Kind {
   sign = @take_while(char => char is '-' | '+')
   action = Action.all.first_where(each_action => each_action.sign == sign) else fail @unknown_sign()
   code = @word()
-  if @skip(" to dish ") { return :moved(MovedSide { code, dish: @number() - 1 }) }
+  if @skip(" to dish ") {
+    return :moved(MovedSide { code, search_from: @number() - 1 })
+  }
+
   side: Text? = if @skip(" for ") { @word() } else { none }
   :settled(Modifier { action, code, side })
 }
