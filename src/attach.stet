@@ -19,6 +19,7 @@ import ./menu {
 }
 import ./question { Answer, Cutoff, Edit, Question, Span }
 import ./side_tracker { MovedSide }
+import ./spelling
 import ./tokens
 
 pub data Placed {
@@ -79,27 +80,6 @@ fn objection(
   slot = dish.slot_for(modifier) else return :not_allowed
   if in_slot(slot, beside) is some(other) { return :clashes(other) }
   if slot.takes(modifier, in_slot(slot, inherits)?.modifier) { none } else { :changes_nothing }
-}
-
-// How an answer writes the modifier, so that it goes to its owner. If it names a side, the brackets
-// keep the modifiers after it from seeming to be that side's.
-pub fn spell_for(
-  menu: Menu,
-  dish: Dish,
-  modifier: Modifier,
-  brackets: List<Text>? = [],
-  may_follow_open_side: Bool = true,
-  follows_moved_side: Bool = false,
-) -> Text {
-  if dish.is_side(modifier) and brackets is some(inside) {
-    "{menu.spell(modifier)} [{inside.join(" ")}]"
-  } else if modifier.side is not none
-      or follows_moved_side
-      or (may_follow_open_side and dish.readings(modifier).size > 1) {
-    tokens.spell_settled(modifier)
-  } else {
-    menu.spell(modifier)
-  }
 }
 
 // The readings that need no move: as it's written, or for one of the mark's open sides.

@@ -15,16 +15,16 @@ fn Progress.move_to(self, placed: Placed, home: Int?, reading: Modifier, at: Int
 
   // A side with no brackets stays open to a dish that it came before.
   stays_open = placed.brackets is none and placed.span.start < entry.head.start
-  inside: List<Text>? = if stays_open {
-    none
+  is_side = entry.dish.is_side(reading)
+  written = if is_side and not stays_open {
+    inside = placed.brackets.map(typed => typed.modifiers + typed.allergies) else []
+    spelling.side_with_brackets(@menu, reading, inside)
   } else {
-    placed.brackets.map(typed => typed.modifiers + typed.allergies) else []
+    spelling.after_head(@menu, entry, reading)
   }
 
-  written = spell_for(@menu, entry.dish, reading, inside, not entry.sides_before.open.is_empty())
-
   // The modifiers that follow a side with no brackets may still be its own.
-  removal = if placed.brackets is none and entry.dish.is_side(reading) {
+  removal = if placed.brackets is none and is_side {
     placed.span.replace(tokens.spell_moved(reading.code, at))
   } else {
     placed.erase()

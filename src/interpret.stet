@@ -11,6 +11,8 @@ import ./order { Order, is_from, ordered, plates_of }
 import ./order_line { OrderLine }
 import ./plates { Item, Subgroup, Wishes, has_required_choices, is_complete, named_count }
 import ./question { Answer, Question, Span }
+import ./side_tracker { SidesBefore }
+import ./spelling
 
 // The notes tell of decisions that the server should know about.
 pub data Understood { order: Order, notes: List<Text> }
@@ -134,7 +136,7 @@ fn missing_choices(menu: Menu, line: Str, entry: Entry, item: Item) -> List<Ques
         slot,
         group.span,
         item.dish.the(group.count),
-        not group.sides_before.moved.is_empty(),
+        group.sides_before,
       )
       if group.count > 1 { asked.answers.push(one_at_a_time(split_group(line, group))) }
       questions.push(asked)
@@ -151,7 +153,7 @@ fn missing_choices(menu: Menu, line: Str, entry: Entry, item: Item) -> List<Ques
       the_rest.replace_first("the", "the other")
     }
 
-    var asked = choice_question(menu, item.dish, slot, entry.head, who)
+    var asked = choice_question(menu, item.dish, slot, entry.head, who, entry.sides_before)
     if rest > 1 { asked.answers.push(one_at_a_time(entry.head.append("(1)"))) }
     questions.push(asked)
   }
@@ -174,15 +176,11 @@ fn choice_question(
   slot: Slot,
   span: Span,
   who: Str,
-  follows_moved_side: Bool = false,
+  sides_before: SidesBefore,
 ) -> Question {
   answers = slot.settings.map(setting => Answer {
     label: setting.name,
-    edits: [
-      span.append(
-        attach.spell_for(menu, dish, setting.modifier, follows_moved_side: follows_moved_side)
-      ),
-    ],
+    edits: [span.append(spelling.chosen_option(menu, dish, setting.modifier, sides_before))],
     code: setting.modifier.code,
   })
 
