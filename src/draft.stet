@@ -1,10 +1,9 @@
 // Finds the dishes and subgroups of an order line, and notes where each modifier was written.
 // Which dish a modifier belongs to is decided later, in attach.stet.
-part brackets, unknown_words
+part brackets, doubtful_words
 
-import unicode
 import ./meaning { all_written, warns, warns_of_a_plate }
-import ./menu { Dish, Menu, Modifier, Setting, is_code_char, option }
+import ./menu { Dish, Menu, Modifier, Setting, option }
 import ./order_line { OrderLine }
 import ./plates { Count }
 import ./question { Answer, Edit, Question, Span, leave_out }
@@ -212,7 +211,13 @@ fn Parser.read_token(edit self, token: Token) {
     :word(code) if @menu.dish(code) is some(dish) and not @is_option(code, span) => {
       @add_entry(dish, 1, span)
     }
-    :word(_) | :modifier(_) | :settled(_) | :allergy(_, _, _) | :open_bracket | :close_bracket => {
+    :word(_)
+        | :modifier(_)
+        | :settled(_)
+        | :stray_sign(_, _)
+        | :allergy(_, _, _)
+        | :open_bracket
+        | :close_bracket => {
       marks = @read_marks(token, :outside)
       if @current() is some(at) {
         @draft.entries[at].marks.append(marks)
@@ -240,9 +245,9 @@ fn Parser.read_token(edit self, token: Token) {
 fn Parser.read_counted_dish(edit self, quantity: Count, span: Span) {
   claim if succeeds { has_noted(self, old self) }
 
-  some(Token { kind: :word(code), span: code_span }) = @next() else fail lone_number(span)
+  some(Token { kind: :word(code), span: code_span, .. }) = @next() else fail lone_number(span)
   dish = @menu.dish(code) else {
-    if @menu.knows(Modifier { action: :choose, code }) { fail lone_number(span) }
+    if @menu.knows(option(code)) { fail lone_number(span) }
 
     // Leaving the word out isn't offered, since the number would pass to the next dish.
     answers = suggestions.answers(code, code_span, suggestions.dishes(@menu))
@@ -344,24 +349,17 @@ fn Parser.mark(self, token: Token, place: Place) -> Mark {
 
   span = token.span
   wish: Wish = match token.kind {
-    :word(code) => :modifier(Modifier { action: :choose, code })
+    :word(code) => :modifier(option(code))
     :modifier(modifier) | :settled(modifier) => :modifier(modifier)
     :allergy(typed, is_quoted, _) =>
       :allergy(if is_quoted { typed } else { @menu.allergy_name(typed) })
+    :stray_sign(sign, number) => fail @stray_sign(@at - 1, sign, number)
     :open_bracket if place is not :in_brackets => fail misplaced_brackets(span)
     :close_bracket => fail Question { span, text: "This \"]\" has no \"[\" before it." }
     else => fail Question { span, text: "This can't stand inside {place.walls}." }
   }
 
-  if wish is :modifier(modifier)
-      and (not @menu.knows(modifier) or @continued_allergy(@at - 1) is not none) {
-    if token.kind is :word(code) and @menu.dish(code) is not none {
-      fail Question { span, text: "A dish can't stand inside {place.walls}." }
-    }
-
-    fail @unknown(@at - 1, modifier, is_enclosed: place is not :outside)
-  }
-
+  if wish is :modifier(modifier) { @check_code(@at - 1, modifier, place) }
   Mark { wish, span, clause: @clause, is_carried: token.kind is :allergy(_, _, true) }
 }
 

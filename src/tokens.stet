@@ -1,4 +1,5 @@
-// Cuts an order line into its words and signs. Case and spacing make no difference.
+// Cuts an order line into its words and signs. Case makes no difference. Spacing does only
+// around an allergy: `!nut +mush` adds mushrooms, but `!nut+mush` may be two allergies.
 import unicode
 import ./menu { Action, Keyword, Menu, Modifier, is_code_char }
 import ./order_line { OrderLine }
@@ -13,6 +14,8 @@ pub type Kind =
   | settled(Modifier)   // `<-on>` or `<-on for sal>`, by which an answer says whose a modifier is
   | moved(MovedSide)    // `<sal to dish 1>`, which an answer leaves in a side's place
   | allergy(Text, is_quoted: Bool, is_carried: Bool)
+  // `- 3`, `add 2` or `+5spice`, since no code starts with a digit
+  | stray_sign(sign: Span, number: Text)
   | table_name(Text)
   | open
   | close
@@ -20,7 +23,11 @@ pub type Kind =
   | close_bracket
   | comma
 
-pub data Token { kind: Kind, span: Span }
+pub data Token {
+  kind: Kind,
+  span: Span,
+  may_continue_allergy: Bool,  // As in `!sea bass`, `!nut, kiwi`, `!star-fruit` or `!nut+mush`.
+}
 
 type Scanner { line: Str, is_answered: Bool, at: Size = 0, token_start: Size = 0 }
 
@@ -31,8 +38,31 @@ pub fn split(line: OrderLine) -> List<Token> {
     scanner.skip_spaces()
     scanner.token_start = scanner.at
     kind = scanner.next_kind() else return tokens
-    tokens.push(Token { kind, span: scanner.span() })
+    may_continue_allergy = match kind {
+      :word(_) => is_in_allergy_list(tokens)
+      :modifier(_) | :stray_sign(_, _) => scanner.is_joined_to_allergy(tokens)
+      else => false
+    }
+
+    tokens.push(Token { kind, span: scanner.span(), may_continue_allergy })
   }
+}
+
+// Whether the tokens end with an allergy, or with one and a comma, which may come after the end of
+// its brackets or parentheses.
+fn is_in_allergy_list(earlier: [Token]) -> Bool {
+  at = earlier.find_last_where(token => not (token.kind is :comma | :close | :close_bracket))
+    else return false
+  between = earlier[at + 1..]
+  earlier[at].kind is :allergy(_, _, _)
+    and (between.is_empty() or between.any(token => token.kind is :comma))
+}
+
+// Whether the token that has just been read starts with a sign that touches an allergy.
+fn Scanner.is_joined_to_allergy(self, earlier: [Token]) -> Bool {
+  earlier.last() is some(previous)
+    and previous.kind is :allergy(_, _, _)
+    and @line[previous.span.end] is '-' | '+'
 }
 
 fn Scanner.span(self) -> Span { Span { start: @token_start, end: @at } }
@@ -62,7 +92,7 @@ fn Scanner.next_kind(edit self) -> Kind? {
   if is_code_char(first) {
     word = @word()
     keyword = Keyword.from_name(word) else return :word(word)
-    return :modifier(@modifier(keyword.action))
+    return @modifier(keyword.action)
   }
 
   @at += first.utf8_size()
@@ -72,8 +102,8 @@ fn Scanner.next_kind(edit self) -> Kind? {
     '[' => :open_bracket
     ']' => :close_bracket
     ',' | ';' => :comma
-    '-' => :modifier(@modifier(:remove))
-    '+' => :modifier(@modifier(if @skip("+") { :extra } else { :add }))
+    '-' => @modifier(:remove)
+    '+' => @modifier(if @skip("+") { :extra } else { :add })
     '<' if @is_answered => @decision()
     '!' => @allergy(is_carried: false)
     '#' => :table_name(@table_name())
@@ -89,12 +119,20 @@ fn Scanner.number(edit self) -> Count {
   Count.of(number) else fail @problem("A quantity has to be 1 or more.")
 }
 
-fn Scanner.modifier(edit self, action: Action) -> Modifier {
-  missing = @problem("A code has to follow this, as in \"-on\" or \"sub sal\".")
+// Reads what follows a modifier's sign or keyword.
+fn Scanner.modifier(edit self, action: Action) -> Kind {
+  sign = @span()
   @skip_spaces()
   code = @word()
-  if code.is_empty() { fail missing }
-  Modifier { action, code }
+  if code.is_empty() {
+    fail Question { span: sign, text: "A code has to follow this, as in \"-on\" or \"sub sal\"." }
+  }
+
+  if code[0].is_digit() {
+    :stray_sign(sign, number: code)
+  } else {
+    :modifier(Modifier { action, code })
+  }
 }
 
 // An answer has to decide about one modifier and no other, which the shorthand has no way to do:

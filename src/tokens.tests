@@ -64,3 +64,22 @@ test "a settled modifier is read back as it was" {
   answer = Answer { label: "", edits: [Span { start: 0, end: 0 }.replace(spell_settled(modifier))] }
   expect split(OrderLine("").after(answer)).map(token => token.kind) == [:settled(modifier)]
 }
+
+test "a sign or a keyword before a number is no modifier" {
+  sign = each("-", "++", "Add")
+  expect kinds("{sign} 40") == [:stray_sign(Span { start: 0, end: sign.size }, number: "40")]
+}
+
+fn may_end_with_more_of_an_allergy(line: Str) -> Bool {
+  split(OrderLine(line)).last()?.may_continue_allergy == true
+}
+
+test "a word may continue an allergy after a space or a comma, and a sign only if it touches it" {
+  for line in ["!sea bass", "!nut, kiwi", "(!nut); kiwi", "!nut+mush", "!nut+ mush", "!red-40"] {
+    expect may_end_with_more_of_an_allergy(line)
+  }
+
+  for line in ["bass", "(!nut) kiwi", "!nut mr kiwi", "!nut +mush", "!nut,+mush", "!\"nut\"no on"] {
+    expect not may_end_with_more_of_an_allergy(line)
+  }
+}
