@@ -1,8 +1,8 @@
 // Makes sure whose allergy each one is. An allergy belongs to the plates that it's written on, and
 // no answer to a question about one leaves it out.
-import ./draft { Draft, Entry, Mark, are_in_order }
+import ./draft { Draft, Entry, Extent, Mark, are_in_order }
 import ./meaning {
-  has_clear_allergies, is_left_behind, is_carried_to, is_clear_of, is_cut_off, warns,
+  has_clear_allergies, is_left_behind, is_carried_to, is_clear_of, is_cut_off, warns, warns_of,
   warns_of_a_plate, warns_of_dish,
 }
 import ./menu { Menu }
@@ -14,29 +14,11 @@ pub fn among(marks: [Mark]) -> List<Text> {
   marks.filter_map(mark => if mark.wish is :allergy(name) { copy name } else { none })
 }
 
-fn has(marks: [Mark], name: Text) -> Bool {
-  claim result == warns(marks, name)
-
-  marks.any(mark => mark.wish is :allergy(written) and written == name)
-}
-
 fn was_carried(entry: Entry, name: Text) -> Bool {
   claim result == is_carried_to(entry, name)
   claim if result { warns_of_dish(entry, name) and warns_of_a_plate(entry, name) }
 
   entry.marks.any(mark => mark.is_carried and mark.wish is :allergy(written) and written == name)
-}
-
-// A subgroup that has all of the plates picks out none, so `cola (!nut)` is just `cola !nut`.
-fn marks_of_dish(entry: Entry) -> List<Mark> {
-  claim every name: Text { warns(result, name) == warns_of_dish(entry, name) }
-
-  var marks = copy entry.marks
-  for group in entry.groups {
-    if group.count == entry.quantity { marks.extend(group.marks) }
-  }
-
-  marks
 }
 
 // An allergy that comes before several dishes may be meant for all of them, and so may one that
@@ -77,32 +59,17 @@ fn check_against_earlier(menu: Menu, entries: [Entry], at: Int, cutoffs: [Cutoff
 
   entry = entries[at]
   if entries.get(at - 1)?.clause != entry.clause { return }
-  for mark in marks_of_dish(entry) {
+  for mark in entry.marks_on(:whole_dish) {
     if mark.wish is :allergy(name) and is_in_doubt(name, :whole_dish, entries, at, cutoffs) {
       fail whose(menu, entries, name, mark.span)
     }
   }
 
-  for mark in entry.all_marks() {
+  for mark in entry.marks_on(:some_plate) {
     if mark.wish is :allergy(name) and is_in_doubt(name, :some_plate, entries, at, cutoffs) {
       fail how_far(menu, entries, at, name, mark.span, cutoffs)
     }
   }
-}
-
-// How much of a dish an allergy is written on.
-type Extent = whole_dish | some_plate
-
-spec fn warns_of(extent: Extent, entry: Entry, name: Text) -> Bool {
-  if extent is :whole_dish { warns_of_dish(entry, name) } else { warns_of_a_plate(entry, name) }
-}
-
-fn is_on(extent: Extent, entry: Entry, name: Text) -> Bool {
-  claim result == warns_of(extent, entry, name)
-
-  has(entry.marks, name) or entry.groups.any(group => {
-    (extent is :some_plate or group.count == entry.quantity) and has(group.marks, name)
-  })
 }
 
 // Whether an earlier dish lacks an allergy that this one has, and hasn't been answered for.
@@ -117,13 +84,28 @@ fn is_in_doubt(name: Text, extent: Extent, entries: [Entry], at: Int, cutoffs: [
     })
 
   if was_carried(entries[at], name) { return false }
+  entries[start_of_doubt(name, extent, entries, at, cutoffs)..at].any(
+    earlier => not was_carried(earlier, name)
+  )
+}
 
-  // Once a dish is clear, what it has is on those before it too, so it can stand for them. That
-  // isn't so of what was carried to it.
-  previous = entries[..at].find_last_where(entry => not was_carried(entry, name)) else return false
-  entries[previous].clause == entries[at].clause
-    and not is_on(extent, entries[previous], name)
-    and not cutoffs.any(cutoff => cutoff.allergy == name and previous < cutoff.dish <= at)
+// Walks back from the dish at this position, over those that its allergy may also be meant for, and
+// returns the position of the earliest. It stops at a comma, a cutoff or a dish that has the
+// allergy. Once that dish is clear, what it has is on those before it too, so it can stand for
+// them. That isn't so of what was carried to it, so such a dish is passed over.
+fn start_of_doubt(name: Text, extent: Extent, entries: [Entry], at: Int, cutoffs: [Cutoff]) -> Int {
+  proved require 0 <= at < entries.size
+
+  var start = at
+  while start > 0
+      and entries[start - 1].clause == entries[at].clause
+      and (not entries[start - 1].has_allergy_on(extent, name)
+        or was_carried(entries[start - 1], name))
+      and not cutoffs.any(cutoff => cutoff.allergy == name and cutoff.dish == start) {
+    start -= 1
+  }
+
+  start
 }
 
 // The allergies that a modifier would leave behind by moving between the dishes at these positions,
@@ -134,12 +116,14 @@ pub fn left_behind(entries: [Entry], home: Int, taker: Int, cutoffs: [Cutoff]) -
   }
 
   var names = List<Text>()
-  for name in among(entries[home].all_marks()) {
+  for name in among(entries[home].marks_on(:some_plate)) {
     is_answered = cutoffs.any(cutoff => {
       cutoff.allergy == name and entries.get(cutoff.dish)?.clause == entries[home].clause
     })
 
-    if not is_answered and not is_on(:some_plate, entries[taker], name) { names.push_unique(name) }
+    if not is_answered and not entries[taker].has_allergy_on(:some_plate, name) {
+      names.push_unique(name)
+    }
   }
 
   names
@@ -191,15 +175,7 @@ fn how_far(
   span: Span,
   cutoffs: [Cutoff],
 ) -> Question {
-  var first = at
-  while first > 0
-      and entries[first - 1].clause == entries[at].clause
-      and (was_carried(entries[first - 1], name)
-        or not is_on(:some_plate, entries[first - 1], name))
-      and not cutoffs.has(Cutoff { allergy: name, dish: first }) {
-    first -= 1
-  }
-
+  first = start_of_doubt(name, :some_plate, entries, at, cutoffs)
   lacking = entries[first..at].filter(entry => not was_carried(entry, name))
   Question {
     span,

@@ -2,7 +2,7 @@
 // Which dish a modifier belongs to is decided later, in attach.stet.
 part brackets, doubtful_words
 
-import ./meaning { all_written, warns, warns_of_a_plate }
+import ./meaning { all_written, warns, warns_of }
 import ./menu { Dish, Menu, Modifier, Setting, option }
 import ./order_line { OrderLine }
 import ./plates { Count }
@@ -61,12 +61,37 @@ pub data Entry {
 
 pub fn Entry.the(self) -> Text { @dish.the(@quantity) }
 
-pub fn Entry.all_marks(self) -> List<Mark> {
-  claim every name: Text { warns(result, name) == warns_of_a_plate(self, name) }
+// How much of a dish something is written on: all of its plates at once, or at least one of them.
+pub type Extent = whole_dish | some_plate
+
+// A subgroup that has all of the plates picks out none, so `cola (!nut)` is just `cola !nut`.
+fn Entry.group_covers(self, group: Group, extent: Extent) -> Bool {
+  extent is :some_plate or group.count == @quantity
+}
+
+pub fn Entry.marks_on(self, extent: Extent) -> List<Mark> {
+  claim every name: Text { warns(result, name) == warns_of(extent, self, name) }
 
   var marks = copy @marks
-  for group in @groups { marks.extend(group.marks) }
+  for group in @groups {
+    if @group_covers(group, extent) { marks.extend(group.marks) }
+  }
+
   marks
+}
+
+// Whether the allergy is among those marks, without copying them.
+pub fn Entry.has_allergy_on(self, extent: Extent, name: Text) -> Bool {
+  claim result == warns_of(extent, self, name)
+
+  has_allergy_in(@marks, name)
+    or @groups.any(group => @group_covers(group, extent) and has_allergy_in(group.marks, name))
+}
+
+fn has_allergy_in(marks: [Mark], name: Text) -> Bool {
+  claim result == warns(marks, name)
+
+  marks.any(mark => mark.wish is :allergy(written) and written == name)
 }
 
 // The loose marks are those that come before the first dish of their clause.
@@ -311,7 +336,7 @@ fn Parser.is_option(self, code: Str, span: Span) -> Bool {
   (at, offered) = @offering(code) else return false
   entry = @draft.entries[at]
   slot = entry.dish.slot_for(offered) else panic("the dish allows the option")
-  is_chosen = written_in(entry.all_marks())
+  is_chosen = written_in(entry.marks_on(:some_plate))
     .any(written => slot.has(Modifier { ..written, side: written.side else slot.side }))
   is_current = at == @draft.entries.size - 1
   if slot.standard is none and not is_chosen and is_current { return true }

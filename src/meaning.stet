@@ -1,5 +1,5 @@
 // What a draft asks for, in terms that only claims use. Nothing here calls the code that it judges.
-import ./draft { Draft, Entry, Group, Mark }
+import ./draft { Draft, Entry, Extent, Group, Mark }
 import ./menu {
   Dish, Modifier, are_allowed, are_served, can_take, is_offered, is_reading, is_served, offers,
 }
@@ -200,6 +200,10 @@ pub spec fn warns_of_dish(entry: Entry, name: Text) -> Bool {
 pub spec fn warns_of_a_plate(entry: Entry, name: Text) -> Bool {
   opaque
   warns(entry.marks, name) or any group in entry.groups { warns(group.marks, name) }
+}
+
+pub spec fn warns_of(extent: Extent, entry: Entry, name: Text) -> Bool {
+  if extent is :whole_dish { warns_of_dish(entry, name) } else { warns_of_a_plate(entry, name) }
 }
 
 // An answer gave the allergy to all of the dish's plates, along with a modifier.
