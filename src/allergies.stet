@@ -1,9 +1,10 @@
 // Makes sure whose allergy each one is. An allergy belongs to the plates that it's written on, and
-// no answer to a question about one leaves it out.
+// no answer to a question about one leaves it out. moved_allergies.stet has the rule for a modifier
+// that moves away from one.
 import ./draft { Draft, Entry, Extent, Mark, are_in_order }
 import ./meaning {
-  has_clear_allergies, is_left_behind, is_carried_to, is_clear_of, is_cut_off, warns, warns_of,
-  warns_of_a_plate, warns_of_dish,
+  has_clear_allergies, is_carried_to, is_clear_of, is_cut_off, warns, warns_of, warns_of_a_plate,
+  warns_of_dish,
 }
 import ./menu { Menu }
 import ./question { Answer, Cutoff, Question, Span }
@@ -14,7 +15,7 @@ pub fn among(marks: [Mark]) -> List<Text> {
   marks.filter_map(mark => if mark.wish is :allergy(name) { copy name } else { none })
 }
 
-fn was_carried(entry: Entry, name: Text) -> Bool {
+pub fn was_carried(entry: Entry, name: Text) -> Bool {
   claim result == is_carried_to(entry, name)
   claim if result { warns_of_dish(entry, name) and warns_of_a_plate(entry, name) }
 
@@ -106,45 +107,6 @@ fn start_of_doubt(name: Text, extent: Extent, entries: [Entry], at: Int, cutoffs
   }
 
   start
-}
-
-// The allergies that a modifier would leave behind by moving between the dishes at these positions,
-// except those that the server has answered for.
-pub fn left_behind(entries: [Entry], home: Int, taker: Int, cutoffs: [Cutoff]) -> List<Text> {
-  claim every name: Text {
-    result.has(name) == is_left_behind(name, entries, home, taker, cutoffs)
-  }
-
-  var names = List<Text>()
-  for name in among(entries[home].marks_on(:some_plate)) {
-    is_answered = cutoffs.any(cutoff => {
-      cutoff.allergy == name and entries.get(cutoff.dish)?.clause == entries[home].clause
-    })
-
-    if not is_answered and not entries[taker].has_allergy_on(:some_plate, name) {
-      names.push_unique(name)
-    }
-  }
-
-  names
-}
-
-// If a move is to an earlier dish, check_owners asks about each allergy that the server wrote.
-pub spec fn may_move_unasked(entries: [Entry], home: Int, taker: Int, cutoffs: [Cutoff]) -> Bool {
-  opaque
-  every name: Text {
-    if is_left_behind(name, entries, home, taker, cutoffs) {
-      taker < home and not is_carried_to(entries[home], name)
-    }
-  }
-}
-
-// Whether a move within a clause needs a question of its own.
-pub fn hold_back_move(entries: [Entry], home: Int, taker: Int, cutoffs: [Cutoff]) -> Bool {
-  claim result or may_move_unasked(entries, home, taker, cutoffs)
-
-  left_behind(entries, home, taker, cutoffs)
-    .any(name => home < taker or was_carried(entries[home], name))
 }
 
 fn whose(menu: Menu, entries: [Entry], name: Str, span: Span) -> Question {

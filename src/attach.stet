@@ -6,7 +6,6 @@
 // The other parts hold the terms that the claims use, the questions and their answers.
 part attach_answers, attach_questions, attach_rules, attach_strays, moved_sides
 
-import ./allergies { may_move_unasked }
 import ./draft { Brackets, Draft, Entry, Group, Mark, are_from, written_in }
 import ./meaning {
   all_written, are_of_group, belongs, can_move_as, goes_as, has_clear_modifiers, has_one_taker,
@@ -17,6 +16,7 @@ import ./menu {
   Dish, Menu, Modifier, Slot, are_allowed, are_distinct, are_served, can_take, is_offered,
   is_reading, offers, option,
 }
+import ./moved_allergies { may_move_unasked }
 import ./question { Answer, Cutoff, Edit, Question, Span }
 import ./side_tracker { MovedSide }
 import ./spelling

@@ -40,7 +40,7 @@ fn Progress.move_to(self, placed: Placed, home: Int?, reading: Modifier, at: Int
     move.edits.push(other.erase())
   }
 
-  carried = home.map(from => allergies.left_behind(@entries, from, at, @cutoffs)) else []
+  carried = home.map(from => moved_allergies.left_behind(@entries, from, at, @cutoffs)) else []
   if not carried.is_empty() {
     move.label.add(", along with the allergy to {carried.join(" and ")}")
   }

@@ -64,7 +64,8 @@ fn place_strays(
     (at, placed) = sole_taker(stray, stray_set, draft, placements)
       else fail so_far.stray_question(stray, stray_set)
     if so_far.side_doubt(placed, stray.home, at) is some(question) { fail question }
-    if leaves_allergy(stray, at, draft.entries, cutoffs) {
+    if stray.home is some(home)
+        and moved_allergies.needs_question(draft.entries, home, at, placed.brackets, cutoffs) {
       fail so_far.stray_question(stray, stray_set)
     }
 
@@ -151,13 +152,4 @@ fn sole_taker(
 
   // The note about a side is enough for what's in its brackets.
   (at, Placed { ..stray.placed, modifier, needs_note: written.side is none })
-}
-
-// Whether the stray can't go to the entry at this position unasked, because of an allergy.
-fn leaves_allergy(stray: Stray, at: Int, entries: [Entry], cutoffs: [Cutoff]) -> Bool {
-  home = stray.home else return false
-
-  // An allergy in a side's brackets has to reach every plate that gets the side.
-  is_in_brackets = stray.placed.brackets is some(brackets) and not brackets.allergies.is_empty()
-  (is_in_brackets and home < at) or allergies.hold_back_move(entries, home, at, cutoffs)
 }

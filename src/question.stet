@@ -23,8 +23,11 @@ pub fn Span.prepend(self, text: Str) -> Edit { Span { start: @start, end: @start
 
 pub fn Span.append(self, text: Str) -> Edit { Span { start: @end, end: @end }.replace(text) }
 
-// The server has said that the allergy doesn't reach from the dish at this position back to the
-// ones before it. A comma would say that of every allergy, so it's kept beside the line.
+// Records an answer about whose an allergy is. The line can't, since a comma would speak of every
+// allergy, so it's kept beside the line. It says two things:
+// - The allergy doesn't reach from the dish at this position back to the ones before it.
+// - The allergy has been answered for between that dish's commas, so it stays as answered even if a
+//   modifier moves away from it.
 pub data Cutoff { allergy: Text, dish: Int }
 
 // An answer with no code is picked by its number. Its edits mustn't overlap.
