@@ -85,9 +85,8 @@ fn is_in_doubt(name: Text, extent: Extent, entries: [Entry], at: Int, cutoffs: [
     })
 
   if was_carried(entries[at], name) { return false }
-  entries[start_of_doubt(name, extent, entries, at, cutoffs)..at].any(
-    earlier => not was_carried(earlier, name)
-  )
+  start = start_of_doubt(name, extent, entries, at, cutoffs)
+  entries[start..at].any(earlier => not was_carried(earlier, name))
 }
 
 // Walks back from the dish at this position, over those that its allergy may also be meant for, and
@@ -96,6 +95,9 @@ fn is_in_doubt(name: Text, extent: Extent, entries: [Entry], at: Int, cutoffs: [
 // them. That isn't so of what was carried to it, so such a dish is passed over.
 fn start_of_doubt(name: Text, extent: Extent, entries: [Entry], at: Int, cutoffs: [Cutoff]) -> Int {
   proved require 0 <= at < entries.size
+  claim 0 <= result <= at
+    and every earlier in result..at { is_passed(name, extent, entries, earlier, at, cutoffs) }
+  claim result == 0 or not is_passed(name, extent, entries, result - 1, at, cutoffs)
 
   var start = at
   while start > 0
@@ -107,6 +109,20 @@ fn start_of_doubt(name: Text, extent: Extent, entries: [Entry], at: Int, cutoffs
   }
 
   start
+}
+
+// The walk back from `at` doesn't stop at the earlier dish.
+spec fn is_passed(
+  name: Text,
+  extent: Extent,
+  entries: [Entry],
+  earlier: Int,
+  at: Int,
+  cutoffs: [Cutoff],
+) -> Bool {
+  entries[earlier].clause == entries[at].clause
+    and not is_cut_off(name, earlier, at, cutoffs)
+    and (not warns_of(extent, entries[earlier], name) or is_carried_to(entries[earlier], name))
 }
 
 fn whose(menu: Menu, entries: [Entry], name: Str, span: Span) -> Question {
@@ -137,6 +153,8 @@ fn how_far(
   span: Span,
   cutoffs: [Cutoff],
 ) -> Question {
+  proved require 0 <= at < entries.size
+
   first = start_of_doubt(name, :some_plate, entries, at, cutoffs)
   lacking = entries[first..at].filter(entry => not was_carried(entry, name))
   Question {
