@@ -51,8 +51,9 @@ pub data Dish {
   name: Text,
   plural: Text,
   station: Text,
-  slots: Frozen<List<Slot>>,  // Shared, since a dish is copied each time that it's ordered.
-  sides: List<Setting>,
+  // These two are shared, since a dish is copied each time that it's ordered.
+  slots: Frozen<List<Slot>>,
+  sides: Frozen<List<Setting>>,
 }
 
 pub fn Dish.side(self, code: Str) -> read Setting? {

@@ -200,7 +200,14 @@ fn Stock.dish(self, section: Section) -> Dish {
   }
 
   plural = section.entry("plural")?.value else "{name}s"
-  Dish { code: section.name, name, plural, station: home, slots: Frozen.of(slots), sides }
+  Dish {
+    code: section.name,
+    name,
+    plural,
+    station: home,
+    slots: Frozen.of(slots),
+    sides: Frozen.of(sides),
+  }
 }
 
 // The choices and then the ingredients of a dish's or a side's section.
