@@ -110,7 +110,7 @@ test "no answer drops a word of an allergy" (words: Words) {
 // Each can follow some sign on the diner's menu, but none is a code by itself.
 const foods: [Str; 3] = ["mush", "on", "avo"]
 
-test "nor does an ingredient in a list of allergies get into the food" (gaps: [Gap; 3]) {
+test "an ingredient in a list of allergies never gets into the food" (gaps: [Gap; 3]) {
   var typed = "!nut"
   for at, gap in gaps { typed.add("{gap.text}{foods[at]}") }
   frame = each("bgr mr *", "cola, bgr mr * cae", "2 bgr mr (1 *)", "bgr mr sub sal [*]")

@@ -9,7 +9,7 @@ fn written(all_placed: [Placed]) -> Text {
 }
 
 // Each dish with its modifiers, and then the notes, or else the question.
-fn outcome(line: Str, menu: Menu = samples.diner()) -> Text {
+fn placing(line: Str, menu: Menu = samples.diner()) -> Text {
   parsed = drafts.parse(menu, OrderLine(line)) catch question { panic("{question.text}") }
   attached = modifiers(menu, parsed) catch question { return samples.summary(question, line) }
   var parts = List<Text>()
@@ -22,61 +22,61 @@ fn outcome(line: Str, menu: Menu = samples.diner()) -> Text {
 }
 
 test "a modifier belongs to the dish that it follows" {
-  expect outcome("bgr mr club -tom") == "bgr mr / club -tom"
-  expect outcome("3 bgr mr -on (1 wd +on) +ch sub ff") == "bgr mr -on +ch ff (wd +on)"
+  expect placing("bgr mr club -tom") == "bgr mr / club -tom"
+  expect placing("3 bgr mr -on (1 wd +on) +ch sub ff") == "bgr mr -on +ch ff (wd +on)"
 }
 
-test "it goes to the only dish of its clause that can take it, with a note" {
-  expect outcome("2 bgr cola -on") == "bgr -on / cola / \"-on\" went to the 2 burgers."
-  expect outcome("bgr, wd stk") == "bgr / stk wd / \"wd\" went to the steak."
-  expect outcome("club bgr cola -bac")
+test "a stray modifier goes to the only dish of its clause that can take it, with a note" {
+  expect placing("2 bgr cola -on") == "bgr -on / cola / \"-on\" went to the 2 burgers."
+  expect placing("bgr, wd stk") == "bgr / stk wd / \"wd\" went to the steak."
+  expect placing("club bgr cola -bac")
     == "club -bac / bgr / cola / \"-bac\" went to the club sandwich."
 }
 
-test "it's questioned if two dishes or none can take it, or a comma is in the way" {
-  expect outcome("bgr club cola -tom")
+test "a stray modifier is questioned if two dishes or none can take it, or a comma is in the way" {
+  expect placing("bgr club cola -tom")
     == "[-tom] The menu doesn't allow \"-tom\" on the cola. What did you mean?"
       + " | bgr -tom club cola | bgr club -tom cola | bgr club cola"
-  expect outcome("cola +ch")
+  expect placing("cola +ch")
     == "[+ch] The menu doesn't allow \"+ch\" on the cola. What did you mean? | cola"
-  expect outcome("bgr, sub sal")
+  expect placing("bgr, sub sal")
     == "[sub sal] Which dish is \"sal\" for? | bgr sub sal [], <sal to dish 1> | bgr,"
-  expect outcome("bgr, cola mr").ends_with("? | bgr mr, cola | bgr, cola")
+  expect placing("bgr, cola mr").ends_with("? | bgr mr, cola | bgr, cola")
 }
 
-test "it never leaves its parentheses, or displaces another without a question" {
-  expect outcome("bgr 2 cola (1 +ch)").ends_with("? | bgr 2 cola (1)")
-  expect outcome("bgr mr cola wd").ends_with("? | bgr wd cola | bgr mr cola")
+test "a stray modifier never leaves its parentheses, or displaces another without a question" {
+  expect placing("bgr 2 cola (1 +ch)").ends_with("? | bgr 2 cola (1)")
+  expect placing("bgr mr cola wd").ends_with("? | bgr wd cola | bgr mr cola")
 }
 
 test "modifiers that clash or repeat are questioned" {
-  expect outcome("bgr stk mr wd")
+  expect placing("bgr stk mr wd")
     == "[wd] There's already \"mr\" on the steak. What did you mean?"
       + " | bgr wd stk mr | bgr stk wd | bgr stk mr"
-  expect outcome("bgr +ch +ch").ends_with("? | bgr ++ch | bgr +ch")
-  expect outcome("2 bgr (1 -on ++on)").ends_with("? | 2 bgr (1 ++on) | 2 bgr (1 -on)")
+  expect placing("bgr +ch +ch").ends_with("? | bgr ++ch | bgr +ch")
+  expect placing("2 bgr (1 -on ++on)").ends_with("? | 2 bgr (1 ++on) | 2 bgr (1 -on)")
 }
 
 test "a modifier that would have no effect is questioned" {
-  expect outcome("bgr +on")
+  expect placing("bgr +on")
     == "[+on] \"+on\" would change nothing on the burger. What did you mean? | bgr ++on | bgr"
-  expect outcome("club bgr -bac").ends_with("? | club -bac bgr | club bgr")
-  expect outcome("2 bgr +ch (1 +ch)").ends_with("? | 2 bgr +ch (1 ++ch) | 2 bgr +ch (1)")
-  expect outcome("2 bgr mr (1 wd) (1 m)")
+  expect placing("club bgr -bac").ends_with("? | club -bac bgr | club bgr")
+  expect placing("2 bgr +ch (1 +ch)").ends_with("? | 2 bgr +ch (1 ++ch) | 2 bgr +ch (1)")
+  expect placing("2 bgr mr (1 wd) (1 m)")
     == "[mr] No plate is left for this, since every subgroup says otherwise. | 2 bgr (1 wd) (1 m)"
-  expect outcome("2 bgr mr (1 wd) (1 +ch)") == "bgr mr (wd) (+ch)"
+  expect placing("2 bgr mr (1 wd) (1 +ch)") == "bgr mr (wd) (+ch)"
 }
 
 test "a code that's in two choices stays with its dish, and is questioned if either could take it" {
   bistro = samples.bistro()
-  expect outcome("stk m 1 ff m", bistro) == "stk m / ff m"
-  expect outcome("stk 1 egg m, ff", bistro) == "stk m / egg / ff / \"m\" went to the steak."
-  expect outcome("stk 1 ff 1 egg m", bistro)
+  expect placing("stk m 1 ff m", bistro) == "stk m / ff m"
+  expect placing("stk 1 egg m, ff", bistro) == "stk m / egg / ff / \"m\" went to the steak."
+  expect placing("stk 1 ff 1 egg m", bistro)
     .ends_with("? | stk m 1 ff 1 egg | stk 1 ff m 1 egg | stk 1 ff 1 egg")
-  expect outcome("stk 1 ff lg m", bistro).ends_with("? | stk m 1 ff lg | stk 1 ff m | stk 1 ff lg")
+  expect placing("stk 1 ff lg m", bistro).ends_with("? | stk m 1 ff lg | stk 1 ff m | stk 1 ff lg")
 }
 
-fn at_tavern(line: Str) -> Text { outcome(line, samples.tavern()) }
+fn at_tavern(line: Str) -> Text { placing(line, samples.tavern()) }
 
 test "what's in a side's brackets is for that side alone" {
   expect at_tavern("bgr sub sal [ranch, -tom] -tom") == "bgr sal sal:ranch sal:-tom -tom"
@@ -113,11 +113,11 @@ test "after a side with no brackets, a modifier goes to whichever can take it, w
     .starts_with("[+crou] \"+crou\" would change nothing on the salad.")
 }
 
-test "if several can take it, the server is offered the dish, each side, and then all of them" {
+test "if a dish and its sides can take a modifier, the server is offered each, and then all of them" {
   expect at_tavern("bgr sal -tom")
     == "[-tom] Is \"-tom\" for the burger or the salad?"
       + " | bgr sal <-tom> | bgr sal <-tom for sal> | bgr sal <-tom> <-tom for sal>"
-  expect outcome("stk sub sal ff +ch", samples.inn())
+  expect placing("stk sub sal ff +ch", samples.inn())
     .starts_with("[+ch] Is \"+ch\" for the steak or the fries or the salad?")
   for line in [
     "2 bgr sal (1 -tom)",
@@ -133,7 +133,7 @@ test "if several can take it, the server is offered the dish, each side, and the
   }
 }
 
-test "any other modifier is the dish's" {
+test "a modifier that follows no open side is the dish's" {
   expect at_tavern("bgr -tom +ch sal") == "bgr -tom +ch sal"
   expect at_tavern("2 bgr (1 -tom) sal") == "bgr sal (-tom)"
   expect at_tavern("2 bgr (1 sal) -tom") == "bgr -tom (sal)"
@@ -158,7 +158,7 @@ test "when a modifier has to move, sides count as dishes, standard ones included
     .ends_with("? | bgr <ranch for sal> sal [] | bgr sal [vin]")
 }
 
-test "it doesn't reach a side that's been replaced, or that only a subgroup has" {
+test "a stray modifier doesn't reach a side that's been replaced, or that only a subgroup has" {
   expect at_tavern("bgr sal +gravy").ends_with("? | bgr sal")
   expect at_tavern("bgr cola +gravy sal").ends_with("? | bgr cola sal")
   expect at_tavern("2 bgr ranch (1 sal)").ends_with("? | 2 bgr (1 sal)")
@@ -166,7 +166,7 @@ test "it doesn't reach a side that's been replaced, or that only a subgroup has"
   expect at_tavern("2 bgr +gravy (2 sal)").starts_with("[+gravy] No plate is left for this")
 }
 
-test "one in parentheses moves only to its own plates' side" {
+test "a modifier in parentheses moves only to its own plates' side" {
   expect at_tavern("2 bgr (1 ranch) sal [] -crou")
     == "bgr sal sal:-crou (sal:ranch) / \"ranch\" went to the salad. / \"-crou\" went to the salad."
   expect at_tavern("2 bgr (1 +gravy sal)").ends_with("? | 2 bgr (1 sal)")

@@ -277,7 +277,8 @@ test "an allergy on one of the drinks is asked about, since that guest may have 
   })
 }
 
-test "it isn't if some of the food has it too, or a comma comes between them" with scenarios {
+test "an allergy on a drink isn't asked about if some of the food has it, or a comma parts them"
+    with scenarios {
   with_tool(() => {
     expect run_command("cafe.menu '2 bgr mr, 2 cola (1 !nut)'").exit_code == 0
     expect run_command("cafe.menu '2 bgr mr (1 !nut) 2 cola (1 !nut)'") == CommandResult {
@@ -337,7 +338,7 @@ test "a modifier doesn't move away from an allergy unasked" with scenarios {
   })
 }
 
-test "if the server says that it moves, its new dish gets the allergy too" with scenarios {
+test "if the server says that a modifier moves, its new dish gets the allergy too" with scenarios {
   with_tool(() => {
     input = "cola sub sal !nut bgr mr\n1\nbgr mr, cola sub rings !gf\n1\n"
     result = run_command("diner.menu --ask", input: input)

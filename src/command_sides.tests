@@ -279,7 +279,8 @@ test "a modifier after a side that moves doesn't go to a dish unasked" with scen
   })
 }
 
-test "it goes to the dish or to the side that moved, as the server says" with scenarios {
+test "a modifier after a side that moved goes to the dish or the side, as the server says"
+    with scenarios {
   with_tool(() => {
     input = "bgr mr, cae sub sal -crou\n1\n1\nbgr mr, cae sub sal -crou\n1\n2\n"
     result = run_command("diner.menu --ask", input: input)

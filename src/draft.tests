@@ -20,14 +20,14 @@ fn outline(line: Str, menu: Menu = samples.diner()) -> Text {
     .join(" / ")
 }
 
-test "dishes, subgroups and what's written after them" {
+test "a draft has the line's dishes and subgroups, with what's written after each" {
   expect outline("3 bgr mr -on (1 +ch sub sal) cola") == "3 bgr mr -on (1 +ch sal) / 1 cola"
   expect outline("4 bgr (1 mr, sal, 2 wd) () (1) -on") == "4 bgr -on (1 mr sal) (2 wd) (1)"
   expect outline("bgr !vin !\"nut\"") == "1 bgr !vin !nut"
   expect outline("bgr (+ch) !nut !on !kiwi") == "1 bgr !nuts !onion !kiwi (1 +ch)"
 }
 
-test "the table, and marks that come before any dish" {
+test "a draft has one table, and the marks that come before any dish" {
   draft = parse(samples.diner(), OrderLine("#12 mr bgr, -ice cola #12"))
   expect draft.table_name == "12"
   expect draft.loose.map(mark => mark.clause) == [0, 1]

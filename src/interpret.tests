@@ -75,7 +75,7 @@ test "an answer about one modifier doesn't decide about the next" {
   expect_answered("2 bgr mr sal vin (1 -tom)", "2", "2 bgr mr sal [vin] (1 sal [-tom])")
 }
 
-test "it lasts through the answers after it" {
+test "an answer about whose a modifier is lasts through the answers after it" {
   expect_answered("2 bgr sal vin (2 -tom)", "2 1 mr wd", "2 bgr sal [vin -tom] (1 mr) (1 wd)")
   expect_answered("bgr mr ff +ch +ch", "2 2 1", "bgr mr ff [++ch]")
   expect answered("bgr mr sal -tom ff", "2 1 1", samples.tavern()).text == "bgr mr ff"

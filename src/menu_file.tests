@@ -105,7 +105,7 @@ test "a choice may say, anywhere in its section, which of its options are kept r
   expect kept_ready("slaw = coleslaw\nKept  Ready = SLAW,ff ff") == ["fries", "coleslaw"]
 }
 
-test "another part with the same code isn't kept ready" {
+test "a part isn't kept ready just because an option with the same code is" {
   expect kept_ready("on = onion rings\nkept ready = on") == ["onion rings"]
   expect kept_ready("[choice snack]\nff = chips\nkept ready = ff") == []
 }

@@ -111,7 +111,10 @@ fn printed_entries(rows: [Text]) -> List<Text> {
   entries.sorted()
 }
 
-test "the tickets hold exactly the plates that the guests want" (first: Round, more: List<Round>) {
+test "on the sample menu, the tickets hold exactly the plates that the guests want" (
+  first: Round,
+  more: List<Round>,
+) {
   rounds = [first].list() + more
   order = samples.order_of(rounds.map(round => written(round)).join(", "))
   expect printed_entries(tickets.rows(samples.diner(), order))
@@ -138,7 +141,7 @@ fn expected_owner(courses: [Course], has_comma: Bool, after: Int, modifier: Str)
   if takers.size == 1 { takers[0] } else { none }
 }
 
-test "one modifier, after each of any three dishes" {
+test "a modifier after any of three dishes goes to the one that can take it, or is asked about" {
   diner = samples.diner()
   courses = [each(Course.all), each(Course.all), each(Course.all)]
   for modifier in ["-tom", "+tom", "-bac", "+bac", "+avo", "+lem"] {

@@ -32,7 +32,7 @@ fn has_nuts(batch: Batch) -> Bool {
   batch.portions.any(portion => portion.plate.allergies.has("nuts"))
 }
 
-test "the dish that gets it has the allergy too, unless the server has said whose that is" (
+test "a dish that gets a moved modifier has the allergy too, unless the server said whose that is" (
   stray: Stray,
   drink: Drink,
   position: Position,
@@ -62,18 +62,18 @@ test "the dish that gets it has the allergy too, unless the server has said whos
   expect moves > 0
 }
 
-test "the answer that moves it names the allergies that go along" {
+test "the answer that moves a modifier names the allergies that go along" {
   expect dialogs.outcome("cola !nut -on !on !nut bgr mr !gf")
     == "The menu doesn't allow \"-on\" on the cola. What did you mean?"
       + " | It's for the burger (dish 2), along with the allergy to nuts and onion | Leave it out"
   expect dialogs.outcome("cola -on !on bgr mr", "2") == "1 bgr mr, 1 cola !on"
 }
 
-test "there's no question if some plate of that dish has the allergy" {
+test "a modifier moves unasked if some plate of its new dish has the allergy" {
   expect dialogs.outcome("cola -on !nut 2 bgr mr (1 !nut)") == "2 bgr mr -on (1 !nut), 1 cola !nut"
 }
 
-test "an allergy that has been answered for stays as answered" {
+test "an allergy that has been answered for stays as answered when a modifier moves" {
   expect dialogs.outcome("bgr mr cola -on !nut", "2") == "1 bgr mr -on, 1 cola !nut"
   expect dialogs.outcome("!nut cola -on bgr mr", "1") == "1 bgr mr -on, 1 cola !nut"
   expect dialogs.outcome("cola -on !nut cae bgr mr !nut", "2")
@@ -86,7 +86,7 @@ test "an allergy that went along raises no doubt about the dishes between, and s
   expect dialogs.outcome("bgr mr club 2 cola -tom (1 !nut)", "2").ends_with("| Also the burger")
 }
 
-test "it goes on with a modifier that moves from its new dish" {
+test "an allergy that went along goes on with a modifier that moves from its new dish" {
   line = each("cola -on !nut bgr mr +chk cae", "cola -on !nut cae bgr mr +chk")
   expect dialogs.outcome(line, "1 1") == "1 bgr mr -on !nut, 1 cae +chk !nut, 1 cola !nut"
 }

@@ -19,7 +19,7 @@ type Owner = caesar | salad
 // Either salad can take these.
 const changes: [Str; 3] = ["-crou", "+chk", "++crou"]
 
-test "each modifier that the side can take is asked about, and goes where the server says" (
+test "each modifier that a moved side can take is asked about, and goes where the server says" (
   layout: Layout,
   owners: [Owner?; 2],
   is_extra: Bool,
@@ -40,13 +40,13 @@ test "each modifier that the side can take is asked about, and goes where the se
     == dialogs.outcome("{other}bgr mr sub sal [{on_salad}], cae -parm{on_caesar}")
 }
 
-test "the question offers the dish, and then the side" {
+test "the question about a modifier after a moved side offers the dish, and then the side" {
   expect dialogs.outcome("bgr mr cae sub sal -crou")
     == "Is \"-crou\" for the Caesar salad, or for the side that it follows?"
       + " | It's for the Caesar salad (dish 2) | It's for the salad with the burger (dish 1)"
 }
 
-test "nothing is in doubt before the side, or after its brackets, a dish or a comma" {
+test "nothing is in doubt before a moved side, or after its brackets, a dish or a comma" {
   expect dialogs.outcome(
     each("bgr mr cae -crou sub sal", "bgr mr cae sub sal [] -crou", "sub sal cae -crou bgr mr")
   ) == "1 bgr mr sub sal, 1 cae -crou"
@@ -54,21 +54,21 @@ test "nothing is in doubt before the side, or after its brackets, a dish or a co
     == "1 bgr mr sub sal, 1 cae -crou, 1 cola"
 }
 
-test "a side that an answer moves off its dish is asked about, and one that's replaced isn't" {
+test "a modifier is asked about after a side that an answer moves, but not one that it replaces" {
   expect dialogs.outcome("club bgr mr rings sub sal -tom", "1 2")
     == "1 bgr mr sub rings, 1 club sub sal [-tom]"
   expect dialogs.outcome("bgr mr, cae sub sal rings -crou", "1 1")
     == "1 bgr mr sub rings, 1 cae -crou"
 }
 
-test "what another answer has given to the dish isn't asked about again" {
+test "a modifier after a moved side isn't asked about once another answer has given it to the dish" {
   expect dialogs.outcome("bgr mr cae ++crou sub sal -crou", "2") == "1 bgr mr sub sal, 1 cae -crou"
   expect dialogs.outcome("bgr mr cae +chk sub sal +chk", "2") == "1 bgr mr sub sal, 1 cae ++chk"
   expect dialogs.outcome("bgr mr 2 sal sub sal (1)", "ranch vin")
     == "1 bgr mr sub sal, 2 sal (1 ranch) (1 vin)"
 }
 
-test "either answer takes an allergy along" {
+test "either answer about a modifier after a moved side takes an allergy along" {
   expect dialogs.outcome("bgr mr cae sub sal -crou !nut", "2")
     == "1 bgr mr sub sal [-crou] !nut, 1 cae !nut"
   expect dialogs.outcome("bgr mr, cola sub sal -crou !nut cae", "1 1")

@@ -17,7 +17,7 @@ test "every way of typing the spec's order comes to the spec's line" {
   expect normalized(line) == "3 bgr mr -on (1 +ch sub sal)"
 }
 
-test "dishes follow the menu's order, after the table" {
+test "a normalized line's dishes follow the menu's order, after the table" {
   expect normalized("cola stk r ff #7 club rye cola") == "#7 1 stk r sub ff, 1 club sub rye, 2 cola"
   expect normalized("3 bgr mr (2 wd)") == "3 bgr (2 wd) (1 mr)"
 }
@@ -28,7 +28,7 @@ test "allergies keep their plates, whether or not the menu lists them" {
   expect normalized("#İ cola !मूंगफली").ends_with(" 1 cola !मूंगफली")
 }
 
-test "the largest orders come back too, though their normalized lines have more numbers" {
+test "the largest orders can be typed in again, though their normalized lines have more numbers" {
   expect normalized("9223372036854775800 bgr mr (1 wd)")
     == "9223372036854775800 bgr (9223372036854775799 mr) (1 wd)"
   expect normalized("9223372036854775806 cola, ff") == "1 ff, 9223372036854775806 cola"

@@ -2,18 +2,18 @@ import ./samples
 
 fn said(line: Str) -> Text { sentence(samples.order_of(line)) }
 
-test "the spec's order" {
+test "the spec's order is read back as one sentence" {
   expect said("3 bgr mr -on (1 +ch sub sal)")
     == "Three burgers medium rare with no onion, one of them with cheese and salad instead of fries."
 }
 
-test "simple dishes make a plain list" {
+test "simple dishes are read back as a plain list" {
   expect said("cola") == "One cola."
   expect said("13 cola, 2 ff, sal vin")
     == "One house salad with vinaigrette, two baskets of fries and 13 colas."
 }
 
-test "longer ones are kept apart by semicolons" {
+test "dishes with longer descriptions are read back with semicolons between them" {
   expect said("club rye -let -mayo ++bac, 3 stk sub ff (2 r) (1 wd !nut !gf)")
     == "Three steaks with fries, two of them rare, another one well done (allergy to gluten and nuts);"
       + " and one club sandwich on rye instead of white with extra bacon, no lettuce and no mayo."
@@ -41,7 +41,7 @@ test "a side's changes follow its name" {
     == "One burger medium rare with cheese and fries (with gravy)."
 }
 
-test "they're worded like a dish's" {
+test "a side's changes are worded like a dish's" {
   expect sentence(samples.order_of("stk pot [btr -on] sal [ranch]", samples.inn()))
     == "One steak after salad (with ranch instead of vinaigrette) instead of soup"
       + " with potato (buttered with no onion)."

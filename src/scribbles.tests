@@ -171,7 +171,7 @@ fn check_words(restaurant: Restaurant, picks: [u8], seed: u64) {
 type Pieces = List<Piece> where it.size <= 80
 type Picks = List<u8> where it.size <= 80
 
-test "the questions end, no allergy or dish is lost, and the normalized line is the same order" (
+test "at the diner, the questions end, nothing is lost, and the normalized line is the same order" (
   first: u8,
   pieces: Pieces,
   seed: u64,
@@ -179,16 +179,29 @@ test "the questions end, no allergy or dish is lost, and the normalized line is 
   check_pieces(diner(), first, pieces, seed)
 }
 
-test "so too if the words come in any order" (picks: Picks, seed: u64) {
+test "the questions end and nothing is lost even if the diner's words come in any order" (
+  picks: Picks,
+  seed: u64,
+) {
   check_words(diner(), picks, seed)
 }
 
-test "and at the bistro" (first: u8, pieces: Pieces, picks: Picks, seed: u64) {
+test "the questions end and nothing is lost at the bistro, whose codes have several meanings" (
+  first: u8,
+  pieces: Pieces,
+  picks: Picks,
+  seed: u64,
+) {
   check_pieces(bistro(), first, pieces, seed)
   check_words(bistro(), picks, seed)
 }
 
-test "and at the inn, with its many sides" (first: u8, pieces: Pieces, picks: Picks, seed: u64) {
+test "the questions end and nothing is lost at the inn, with its many sides" (
+  first: u8,
+  pieces: Pieces,
+  picks: Picks,
+  seed: u64,
+) {
   check_pieces(inn(), first, pieces, seed)
   check_words(inn(), picks, seed)
 }

@@ -7,7 +7,7 @@ fn offered(line: Str) -> List<Text> {
   question.answers.map(answer => answer.label)
 }
 
-test "a slip of one character, or a name in place of the code" {
+test "a code is suggested for a slip of one character, or for its name" {
   expect offered(each("2 brg", "2 bg", "2 bgrr", "2 bfr", "2 burger", "2 burgers"))
     == ["bgr (burger)"]
   expect offered("burger") == ["1 bgr (burger)", "Leave it out"]
@@ -16,7 +16,7 @@ test "a slip of one character, or a name in place of the code" {
   expect offered("2 pizza") == []
 }
 
-test "a sign that's missing or wrong" {
+test "a modifier is suggested for a sign that's missing or wrong" {
   expect offered("bgr on")
     == ["-on (onion)", "+on (onion)", "++on (onion)", "!on (allergy to onion)", "Leave it out"]
   expect offered("bgr +sal") == ["sub sal (salad)", "Leave it out"]
@@ -58,7 +58,7 @@ test "after an allergy and a comma, a dish is still suggested, and keeps the com
   expect offered(each("bgr mr !nut, cola", "cola !nut, mr bgr", "bgr (!nut, mr)")) == []
 }
 
-test "where a dish would start, each word of its name suggests it once" {
+test "where a dish would start, each word of a dish's name suggests that dish once" {
   dish = each(samples.diner().dishes)
   for word in dish.name.words().filter(word => word != dish.code) {
     for line in [word, "cola, {word}", "bgr mr;{word} -on"] {
@@ -67,7 +67,7 @@ test "where a dish would start, each word of its name suggests it once" {
   }
 }
 
-test "those dishes come after the other suggestions, and aren't offered anywhere else" {
+test "a dish that's suggested by a word of its name comes last, and only where a dish would start" {
   expect offered("cola, fries") == ["sub ff (fries)", "1 ff (basket of fries)", "Leave it out"]
   expect offered(each("cola fries", "bgr (+ch, fries)", "cola, +fries"))
     == ["sub ff (fries)", "Leave it out"]

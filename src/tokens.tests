@@ -9,7 +9,7 @@ fn questioned_part(line: Str) -> Text {
   "nothing"
 }
 
-test "the spec's line, however it's spaced or spelled" {
+test "the spec's line has the same tokens, however it's spaced or spelled" {
   line = each(
     "3 bgr mr -on (1 +ch sub sal)",
     "3BGR\tMr-on(1+ch SUB  sal)",
@@ -28,7 +28,7 @@ test "the spec's line, however it's spaced or spelled" {
   ]
 }
 
-test "tables, extras and allergies" {
+test "tables, extras and allergies are read as tokens" {
   expect kinds("#B4 ++pk extra on; !Nut!\" Sea  bass\" !céleri") == [
     :table_name("b4"),
     change(:extra, "pk"),

@@ -26,14 +26,16 @@ fn can_leave_out(line: Str) -> Bool {
 
 type Notes = List<Note> where it.size <= 3
 
-test "it can be left out just if nothing of its own would be left for another dish" (notes: Notes) {
+test "an unknown dish can be left out just if nothing of its own would be left for another dish" (
+  notes: Notes,
+) {
   before = each("", "bgr mr", "stk", "club,")
   after = each("", "cae -parm", "2 bgr wd", ", mr bgr")
   expect can_leave_out("{before} pizza {notes.map(note => note.written).join(" ")} {after}")
     == not notes.any(note => note.is_for_dish)
 }
 
-test "a code that's both a dish and an option counts as an option if an earlier dish offers it" {
+test "after an unknown dish, a code such as `ff` counts as an option if an earlier dish offers it" {
   expect not can_leave_out(each("stk mr pizza ff", "bgr mr pizza ff", "bgr mr cola pizza ff"))
   expect can_leave_out(each("cola pizza ff", "stk mr, pizza ff", "stk mr pizza 1 ff"))
 }
