@@ -28,10 +28,8 @@ pub fn answered(typed: Str, replies: Str, menu: Menu = samples.diner()) -> Order
 
 // The normalized line after these replies, or else the next question with its answers.
 pub fn outcome(typed: Str, replies: Str = "", menu: Menu = samples.diner()) -> Text {
-  understood = interpret.interpret(
-    menu,
-    answered(typed, replies, menu),
-  ) catch interpret.Unclear(unclear) {
+  line = answered(typed, replies, menu)
+  understood = interpret.interpret(menu, line) catch unclear {
     question = unclear.questions[0]
     return question.text + question.answers.map(answer => " | {answer.label}").join("")
   }

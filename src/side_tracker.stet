@@ -11,16 +11,19 @@
 pub data MovedSide { code: Text, search_from: Int }
 
 // The sides with no brackets that a modifier at some place on the line may be meant for.
-pub data SidesBefore { open: List<Text> = [], moved: List<MovedSide> = [] }
+pub data SidesBefore {
+  open: List<Text> = [],
+  moved: List<MovedSide> = [],  // Just those since the last dish or comma.
+}
 
 pub type SideTracker {
   pub readonly here: SidesBefore,
 
-  // The codes of all the moved sides since the last comma. Each is open again at every later dish.
+  // The codes of the stray sides since the last comma. Each is open again at every later dish.
   pub readonly for_later_dishes: List<Text>,
 }
 
-// No side reaches across a comma, so each clause starts with a new tracker.
+// No side crosses a comma unasked, so each clause starts with a new tracker.
 pub fn SideTracker.new() -> SideTracker {
   SideTracker { here: SidesBefore {}, for_later_dishes: [] }
 }
@@ -33,7 +36,8 @@ pub fn SideTracker.open(edit self, code: Text) { @here.open.push_unique(code) }
 // The side is named with brackets, so what follows isn't its own.
 pub fn SideTracker.close(edit self, code: Str) { @here.open.retain(other => other != code) }
 
-// The side that has just been opened has to move, since it follows no dish that offers it.
+// The side that has just been opened is a stray: it has to move, as it follows no dish that offers
+// it.
 pub fn SideTracker.note_stray(edit self, side: MovedSide) {
   @for_later_dishes.push_unique(side.code)
   @here.moved.push_unique(side)

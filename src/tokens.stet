@@ -1,5 +1,5 @@
-// Cuts an order line into its words and signs. Case makes no difference. Spacing does only
-// around an allergy: `!nut +mush` adds mushrooms, but `!nut+mush` may be two allergies.
+// Cuts an order line into its words and signs. Case makes no difference, but spacing can, next to
+// an allergy: `!nut +mush` adds mushrooms, while `!nut+mush` may be two allergies.
 import unicode
 import ./menu { Action, Keyword, Menu, Modifier, is_code_char }
 import ./order_line { OrderLine }
