@@ -59,7 +59,8 @@ Where a rule has an exception, it points to the [limits] in README.md.
   it. In a subgroup, that's judged after the modifiers outside the parentheses. Having been given
   the same modifier already doesn't count, so `bgr mr -tom sub sal -tom` is asked about.
 - An ingredient's modifier that would change nothing is questioned, such as `+on` on a dish that has
-  onion, and so is a modifier that every subgroup overrides.
+  onion, and so are two for the same ingredient or choice, even if they're alike, and one that every
+  subgroup overrides.
 - A modifier that follows no dish, as in `mr bgr`, is placed like one that its dish doesn't allow.
 - An answer about whose a modifier is decides that modifier alone. A dish's sides are offered in the
   order of its choices, and sides that moved in the order that they were written.

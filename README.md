@@ -1,9 +1,18 @@
 # Server Order Shorthand
 
-Expands a server's order codes into a ticket for each kitchen station, a sentence to read back and
-a normalized order line. It asks about anything that's missing or doubtful.
+This command is for a restaurant's servers. You type an order in short codes, and it prints a ticket
+for each kitchen station, a sentence to read back to the table, and the order line in a standard
+form, which is called the normalized line. If anything is missing or doubtful, it asks you before
+the kitchen gets any of the order.
 
-Build it with `stet build -o out/shorthand`, and try it with the sample menu:
+## Taking an order
+
+Build the program in the project's folder:
+
+    $ stet build -o out/shorthand
+
+Then give it a menu and an order. This one uses the sample menu. It orders three burgers, medium
+rare with no onion, and one of them has cheese and a salad and is for a guest with a nut allergy.
 
     $ out/shorthand diner.menu '3 bgr mr -on (1 +ch sub sal !nut)'
     == GRILL =======================
@@ -32,17 +41,28 @@ Build it with `stet build -o out/shorthand`, and try it with the sample menu:
     Read back: Three burgers medium rare with no onion, one of them with cheese and salad instead of fries (allergy to nuts).
     Order: 3 bgr mr -on (1 +ch sub sal !nut)
 
-The letters let the stations match up the parts of a plate. With no order, `out/shorthand diner.menu`
-reads one from each line of standard input. All that follows the menu is the order, even `-h`,
-except for `--ask` and `--`.
+The letters let the stations match up the parts of a plate.
 
-At a terminal, it asks its questions one at a time: type the code or number beside an answer, or
-just Enter to cancel the order. Otherwise it prints the questions and goes on to the next line,
-unless `--ask` tells it to read the answers too. Questions go to standard error, and an order with
-an open question prints no tickets.
+To take one order after another, run `out/shorthand diner.menu` with no order. It then reads one
+from each line of standard input.
 
-It exits with 0 if every order was printed, 1 if one wasn't, 2 if the arguments, the menu or the
-input can't be used, and 3 if the output can't be written.
+### Answering a question
+
+If you leave out something that the kitchen needs, you're asked for it:
+
+    $ out/shorthand diner.menu '2 bgr -on'
+      2 bgr -on
+      ^^^^^
+    Which temperature for the 2 burgers?
+      r   rare
+      mr  medium rare
+      m   medium
+      mw  medium well
+      wd  well done
+      1   They differ, so ask one at a time
+
+At a terminal, type the code or the number beside an answer, or press just Enter to cancel the
+order. The questions come one at a time, and the tickets are printed after the last one.
 
 ## The shorthand
 
@@ -60,32 +80,29 @@ input can't be used, and 3 if the output can't be written.
 | `,` | the end of a dish, which no modifier crosses without a question |
 | `#12` | the table |
 
-A modifier belongs to the dish that it follows. If that dish doesn't allow it, and just one other
-between the same commas can take it, it goes there with a note. Otherwise you're asked. A
-modifier's sign or word right before a number, as in `#12 - 3 bgr mr`, is questioned, and leaving it
-out keeps the number.
+A modifier, such as `-on` or `mr`, belongs to the dish that it follows. If that dish doesn't allow
+it, and just one other dish between the same commas can take it, it goes there with a note, as in
+`bgr mr cola -on`. Otherwise you're asked.
 
-An allergy in quotes is printed as it's written. Without quotes, a code in `[allergies]` is expanded.
-So is an ingredient's code, unless it's a whole word of the ingredient's name: `!on` is ONION, but
-with `egg = fried egg`, `!egg` is EGG. Anything else stays as it's typed, even an option's code.
+### Allergies
+
+An allergy is printed on the ticket of every station that makes a part of its plate.
+
+An allergy in quotes is printed as it's written. Without quotes, a code in `[allergies]` is
+expanded. So is an ingredient's code, unless it's a whole word of the ingredient's name: `!on` is
+ONION, but with `egg = fried egg`, `!egg` is EGG. Anything else stays as it's typed, even an
+option's code.
 
 **Where an ingredient's name says too little, use quotes, or give the code an `[allergies]` entry.**
 With `pea = snow peas`, `!pea` warns only of SNOW PEAS, and `!"pea"` of PEA.
 
-For `!sea bass` without quotes, you're asked whether that's one allergy or two. So too for an unknown
-word after a comma, as in `!nut, kiwi`, and for any word that's joined on by `+`, `++` or `-`, as in
-`!nut+mush`. **With a space before the sign, `!nut +mush` adds mushrooms.**
-
-You're also asked about an allergy that may be meant for the dishes before it, as in
+You're asked about an allergy that may be meant for the dishes before it, as in
 `2 bgr mr 2 cola (1 !nut)`. To say it yourself, write it on them too, or put a comma between them.
 
-And you're asked before a modifier moves from a dish with an allergy to one that has it on none of
-its plates, as in `cola sub sal !nut bgr mr`. If the salad is for the burger, both dishes get the
-allergy. Where you've been asked whose an allergy is, it stays as you answered.
+### Sides
 
-## Sides
-
-A side, such as the sample menu's side salad, has choices and ingredients of its own:
+A side, such as the sample menu's side salad, has choices and ingredients of its own. Write them in
+square brackets right after it:
 
     $ out/shorthand diner.menu 'bgr mr -on sub sal [ranch -tom +chk]'
     == GRILL =======================
@@ -116,26 +133,8 @@ entry such as `BACON FOR SALAD`. A side's missing choices are asked for, like a 
 | `bgr mr -tom sub sal`, `bgr mr sub sal [] -tom` | the burger's, since it's before the salad or after its brackets |
 | `bgr mr sub sal ranch` | the salad's, since there are no brackets, and only the salad can take it |
 | `bgr mr sub sal -tom` | asked about: is it for the burger, the salad or both? |
-| `bgr mr ranch sub sal` | moved to the salad, with a note, since the burger doesn't allow it |
-| `bgr mr cae sub sal -crou` | asked about, once the salad has moved to the burger: is it the Caesar's or the salad's? |
 
-When a modifier has to move, sides count as dishes, even a standard one that wasn't named. One in
-parentheses moves only to its own plates' side, and one outside them never reaches a side that only
-a subgroup has. An allergy in brackets counts as written just after them, so it's for the whole
-plate. A code before brackets is never a dish, so `bgr mr sal [ranch]` needs no `sub`.
-
-A subgroup with the same side adds to that side's modifiers, or overrides them, and one with another
-side gets none of them. In `4 bgr mr sub sal [ranch -crou] (1 sub sal [vin]) (1 sub ff)`, none of
-the three salads has croutons.
-
-The normalized line gives a side once if it's the same on all of the dish's plates, and otherwise in
-full in each subgroup that needs it. A standard side that's changed is written as `sub ff [+gravy]`.
-
-Once you've said whose a modifier is, any further question shows it as `<-tom>` for the dish, or as
-`<-tom for sal>`. An allergy that went along with it is shown as `<!nut>`, and the place where a
-side was as `<sal to dish 1>`. That isn't shorthand that you can type.
-
-## The menu
+## Writing a menu
 
 Copy [diner.menu](diner.menu), which uses every feature. It lists the stations, and then has
 `[ingredients]`, `[allergies]`, a `[choice NAME]` for each choice and a `[dish CODE]` for each dish:
@@ -148,8 +147,8 @@ Copy [diner.menu](diner.menu), which uses every feature. It lists the stations, 
     may add = ch bac avo mush
     choose = temperature, side (ff)
 
-A choice is required unless its standard option follows in parentheses. In a choice, `read as = with`
-gives the word that's said before an option.
+A choice is required unless its standard option follows in parentheses. In a choice,
+`read as = with` gives the word that's said before an option.
 
 A section with a choice's name and an option's code makes that option a side:
 
@@ -179,25 +178,79 @@ stay as they were.
   isn't the standard, it's made to order.
 - **A plate with an allergy has all of its entries,** so that every station hears of it.
 
+## Running it from a script
+
+If standard input isn't a terminal, the command prints an order's questions and goes on to the next
+line. With `--ask`, it reads the answers from standard input too. Questions go to standard error,
+and an order with an open question prints no tickets.
+
+All that follows the menu on the command line is the order, even `-h`, except for `--ask` and `--`.
+
+The command exits with 0 if every order was printed, with 1 if one wasn't, with 2 if the arguments,
+the menu or the input can't be used, and with 3 if the output can't be written.
+
+## Less common cases
+
+### Stray signs and words
+
+A modifier's sign or word right before a number, as in `#12 - 3 bgr mr`, is questioned, and leaving
+it out keeps the number.
+
+For `!sea bass` without quotes, you're asked whether that's one allergy or two. You're asked the
+same about an unknown word after a comma, as in `!nut, kiwi`, and about any word that's joined on by
+`+`, `++` or `-`, as in `!nut+mush`. **With a space before the sign, `!nut +mush` adds mushrooms.**
+
+### Modifiers that move
+
+When a modifier has to move, sides count as dishes, even a standard one that wasn't named. So in
+`bgr mr ranch sub sal`, the ranch goes to the salad, with a note. A modifier in parentheses moves
+only to its own plates' side, and one outside them never reaches a side that only a subgroup has.
+
+A side can move too. In `bgr mr cae sub sal -crou`, the side salad goes to the burger, and you're
+asked whether `-crou` is for that salad or the Caesar.
+
+You're asked before a modifier moves from a dish with an allergy to one that has it on none of its
+plates, as in `cola sub sal !nut bgr mr`. If the salad is for the burger, both dishes get the
+allergy. Where you've been asked whose an allergy is, it stays as you answered.
+
+### More about sides
+
+An allergy in brackets counts as written just after them, so it's for the whole plate. A code before
+brackets is never a dish, so `bgr mr sal [ranch]` needs no `sub`.
+
+A subgroup with the same side adds to that side's modifiers, or overrides them, and one with another
+side gets none of them. In `4 bgr mr sub sal [ranch -crou] (1 sub sal [vin]) (1 sub ff)`, none of
+the three salads has croutons.
+
+The normalized line gives a side once if it's the same on all of the dish's plates, and otherwise in
+full in each subgroup that needs it. A standard side that's changed is written as `sub ff [+gravy]`.
+
+### Marks that only a question shows
+
+Once you've said whose a modifier is, any further question shows it as `<-tom>` for the dish, or as
+`<-tom for sal>`. An allergy that went along with it is shown as `<!nut>`, and the place where a
+side was as `<sal to dish 1>`. That isn't shorthand that you can type.
+
 ## Limits
 
 Each of these can send a wrong order, so check the sentence that's read back.
 
-Allergies:
+These limits are about allergies:
 - Allergies aren't checked against ingredients. `!dairy +ch` prints both, and the kitchen has to
   judge.
 - An allergy on an earlier dish isn't asked about. `cola !nut bgr mr` warns only the Bar.
-- Their counts aren't compared. `4 bgr mr (1 !nut) 4 cola (3 !nut)` marks just one burger.
+- The counts of allergies aren't compared. `4 bgr mr (1 !nut) 4 cola (3 !nut)` marks just one
+  burger.
 - A code or a table after an allergy keeps its meaning. `club !wheat rye` puts the sandwich on rye,
   and `!red #40` is RED, for table 40. Give each allergy its own `!`, or use quotes.
 - An ingredient's name may say too little. On the sample menu, `!chk` warns only of GRILLED CHICKEN.
 - "Ask one at a time" can put a clear allergy in doubt. In `2 bgr (2 !nut) 2 cola !nut`, you're then
   asked whose it is, and "Only the 2 burgers" takes it off the colas.
 
-Answers:
-- A stray sign before a dish with no quantity makes it an unknown modifier. For
-  `bgr mr + club -tom`, "Leave it out" drops the club, and the burger loses its tomato. `add2` is
-  one unknown word, too.
+These are about answers:
+- A stray sign before a dish with no quantity makes it an unknown modifier. In `bgr mr + cola`,
+  "Leave it out" drops what's underlined, which includes the cola. In `bgr mr + club -tom`, the
+  burger then loses its tomato as well. `add2` is one unknown word, too.
 - An unknown dish can be left out if its modifier has no sign. `bgr mr pizza mush` can end as a
   burger with mushrooms.
 - If you leave out or replace a side that has no brackets, what follows it is read without it.
@@ -207,24 +260,35 @@ Answers:
 - Orders that are pasted or typed ahead of a question are used up as its answers. They aren't sent,
   and the exit code can still be 0.
 
-Subgroups:
+These are about subgroups:
 - A modifier after parentheses is for all of the plates. `3 bgr mr (2) +ch` puts cheese on all
   three.
-- It never goes to a side inside them. `bgr mr (sub sal) -tom` takes the burger's tomato, unasked.
+- A modifier after parentheses never goes to a side inside them. `bgr mr (sub sal) -tom` takes the
+  burger's tomato, unasked.
 
-Tickets and menus:
+These are about tickets and menus:
 - The letters start again on each line, so two orders for one table can both have an "A".
 - Two sides with the same name look alike in questions and on tickets.
 - A misspelling such as `keptready = slaw` is read as one more option of its choice.
 
-## What's proved, and what's tested
+## What's proved, and what's only tested
 
-The proofs start from the *draft*: the line's dishes, quantities and subgroups, with each modifier
-and allergy where it was written, such as in a side's brackets, or after a side with none. They end
-at the text of the tickets. They hold for any menu, and say nothing of a run that crashes.
-src/meaning.stet says what a draft asks for, and src/ticket_rules.stet what the tickets have to hold.
+Stet's compiler proves some of the program's rules for every menu and every order, and the rest are
+tested on examples and on generated orders. `stet prove` checks the proofs, and
+`stet test --scripts` runs the tests.
 
-Proved:
+In short, once a line has been read, it's proved that the plates add up to the quantity, that no
+dish gets a modifier that it doesn't allow, that only identical plates are combined, and that an
+allergy is on every station's ticket for its plate. Reading the menu and the line, and what your
+answers do to the line, are mostly only tested.
+
+### What's proved
+
+The proofs start from the *draft*, which is the line's dishes, quantities and subgroups, with each
+modifier and allergy where it was written, such as in a side's brackets, or after a side with none.
+They end at the text of the tickets, and say nothing of a run that crashes. src/meaning.stet says
+what a draft asks for, and src/ticket_rules.stet says what the tickets have to hold.
+
 - **Counts.** An order has as many of each dish as were ordered, and the counts on the ticket of the
   dish's own station add up to that. Each subgroup has its count, and the other plates make up the
   rest.
@@ -261,24 +325,29 @@ Proved:
   that was understood. That happens at most once for a line, and unless the write fails, it starts
   with all of the order's tickets.
 
-Only tested:
-- That the menu's file is read as it's meant, such as which station makes an ingredient or a side,
-  which options are sides or kept ready, and what an ingredient's code means as an allergy.
-- Cutting the line into words and making the draft, so which dish or subgroup a word was written on,
-  which brackets it's in, which sides were named before it, and whether `ff` is a dish or a side.
-- That a clear line is accepted and sent, as it was typed, and the exit code. The proofs would
-  allow a needless question.
-- The other doubts, such as a modifier that would change nothing, one that follows a side that has
-  moved, or a word that may be more of an allergy.
-- The questions' wording, and what their answers do. An answer rewrites the line, or says that an
-  allergy isn't for the earlier dishes, and the proofs start from there.
-- That no answer drops or shortens an allergy, decides about a different one, loses a dish or its
-  quantity, or leaves an unknown dish's modifiers to another dish, apart from the limits above.
-- That an answer that moves a modifier sends the allergies along.
-- The rest of a ticket's text: the dish's rows such as `NO onion`, whether a side's row says `NO` or
-  `ADD`, that there are no other rows, the names of the parts that another station makes, the table,
-  and that the letters tell plates apart.
-- The notes, the sentence, and that the normalized line is the same order.
+### What's only tested
+
+- **The menu.** It's only tested that the file is read as it's meant, such as which station makes an
+  ingredient or a side, which options are sides or kept ready, and what an ingredient's code means
+  as an allergy.
+- **Reading the line.** Cutting it into words and making the draft are only tested. That decides
+  which dish or subgroup a word was written on, which brackets it's in, which sides were named
+  before it, and whether `ff` is a dish or a side.
+- **Clear lines.** The proofs would allow a needless question. It's only tested that a clear line is
+  accepted and sent as it was typed, and that the exit code is right.
+- **The other doubts.** The tests check that you're asked about a modifier that would change
+  nothing, one that follows a side that has moved, and a word that may be more of an allergy.
+- **Questions and answers.** An answer rewrites the line, or says that an allergy isn't for the
+  earlier dishes, and the proofs start from there. So the questions' wording and what their answers
+  do are only tested. Apart from the limits above, the tests check that no answer drops or shortens
+  an allergy, decides about a different one, loses a dish or its quantity, or leaves an unknown
+  dish's modifiers to another dish. They also check that an answer that moves a modifier sends the
+  allergies along.
+- **The rest of a ticket's text.** The tests check the dish's rows such as `NO onion`, whether a
+  side's row says `NO` or `ADD`, that there are no other rows, the names of the parts that another
+  station makes, the table, and that the letters tell plates apart.
+- **What follows the tickets.** The tests check the notes and the sentence, and that the normalized
+  line is the same order.
 
 Besides examples, the tests compare the tickets with plain models', on the sample menu and on
 generated ones, and answer the questions about random lines at random, on three menus. Model servers
